@@ -1,0 +1,120 @@
+// How high a ship floats and how it hangs, worked out from what's aboard and where it sits. The
+// hangar and the flight both ask this module, and neither has any physics of its own.
+import ./grid { Place, column_of, level_of, place_count }
+
+// The air thins, so gas loses a hundredth of its lift for every hundredth of this many meters.
+const top_of_the_air = 10_000
+const compartment_length = 10
+const deck_height = 8
+const tenths_of_a_degree_per_radian = 573
+
+// What a compartment holds, in kilograms. Gas is counted by what it lifts at sea level.
+pub data Load {
+  gas: Size = 0,
+  frame: Size = 0,
+  water: Size = 0,
+  fuel: Size = 0,
+  cargo: Size = 0,
+  crew: Size = 0,
+  ice: Size = 0,
+}
+
+pub fn Load.weight(self) -> Int { @frame + @water + @fuel + @cargo + @crew + @ice }
+
+// Total lift and weight, each with its moments about the stern and about the lowest deck. These
+// simply add up, so a Balance can also stand for a change, with negative numbers for a loss.
+pub data Balance {
+  lift: Int = 0,
+  lift_along: Int = 0,
+  lift_up: Int = 0,
+  weight: Int = 0,
+  weight_along: Int = 0,
+  weight_up: Int = 0,
+}
+
+pub fn Balance.at(place: Place, load: Load) -> Balance {
+  Balance {
+    lift: load.gas,
+    lift_along: load.gas * column_of(place),
+    lift_up: load.gas * level_of(place),
+    weight: load.weight(),
+    weight_along: load.weight() * column_of(place),
+    weight_up: load.weight() * level_of(place),
+  }
+}
+
+// The balance of a whole ship, which has a load for each place.
+pub fn Balance.of(loads: [Load]) -> Balance {
+  require loads.size == place_count
+
+  var total = Balance {}
+  for place in 0..place_count { total = total.plus(Balance.at(place, loads[place])) }
+  total
+}
+
+pub fn Balance.plus(self, other: Balance) -> Balance {
+  Balance {
+    lift: @lift + other.lift,
+    lift_along: @lift_along + other.lift_along,
+    lift_up: @lift_up + other.lift_up,
+    weight: @weight + other.weight,
+    weight_along: @weight_along + other.weight_along,
+    weight_up: @weight_up + other.weight_up,
+  }
+}
+
+pub fn Balance.minus(self, other: Balance) -> Balance {
+  Balance {
+    lift: @lift - other.lift,
+    lift_along: @lift_along - other.lift_along,
+    lift_up: @lift_up - other.lift_up,
+    weight: @weight - other.weight,
+    weight_along: @weight_along - other.weight_along,
+    weight_up: @weight_up - other.weight_up,
+  }
+}
+
+pub fn Balance.spare_lift(self) -> Int { @lift - @weight }
+
+// The height in meters at which lift equals weight. It's negative for a ship that can't float.
+pub fn Balance.float_height(self) -> Int {
+  claim if @lift <= @weight { result <= 0 }
+
+  top_of_the_air * @spare_lift() / max(max(@lift, @weight), 1)
+}
+
+// How far the center of lift is ahead of the center of weight, in columns times lift times weight.
+fn Balance.lead(self) -> Int { @lift_along * @weight - @weight_along * @lift }
+
+// How far the center of lift is above the center of weight, in decks times lift times weight.
+fn Balance.hang(self) -> Int { @lift_up * @weight - @weight_up * @lift }
+
+// A ship needs its lift at least half a deck above its weight, or it would roll over.
+pub fn Balance.is_top_heavy(self) -> Bool { 2 * @hang() < @lift * @weight }
+
+// The angle that the ship hangs at, in tenths of a degree. It's positive when the tail is down.
+//
+// A ship swings like a pendulum until its weight is below its lift, so low weight steadies it.
+// However top-heavy it becomes, its fins hold it as if it hung by one meter.
+pub fn Balance.trim(self) -> Int {
+  steadiness = max(deck_height * @hang(), @lift * @weight)
+  tenths_of_a_degree_per_radian * compartment_length * @lead() / max(steadiness, 1)
+}
+
+// Gaining weight, such as ice, never lifts a ship. So losing weight, such as fuel, never sinks one.
+pub proof fn weight_never_lifts(light: Balance, heavy: Balance) {
+  require 0 < light.weight <= heavy.weight and 0 <= light.lift == heavy.lift
+  claim heavy.float_height() <= light.float_height()
+}
+
+// Losing gas never lifts a ship.
+pub proof fn leaks_never_lift(full: Balance, leaky: Balance) {
+  require 0 <= leaky.lift <= full.lift and 0 < leaky.weight == full.weight
+  claim leaky.float_height() <= full.float_height()
+}
+
+// A level ship that loses gas aft of its center of weight never goes down by the nose.
+pub proof fn leaks_aft_sink_the_tail(level: Balance, place: Place, gas: Size) {
+  require level.lead() == 0 and column_of(place) * level.weight < level.weight_along
+  claim level.minus(Balance.at(place, Load { gas })).trim() >= 0
+}
