@@ -95,3 +95,11 @@ pub fn Design.is_one_piece(self) -> Bool {
 
   joined.size == places.size
 }
+
+// Whether a ladder leads up from this place. There's one wherever two walkable parts are stacked.
+pub fn Design.has_ladder(self, place: Place) -> Bool {
+  above = grid.step(place, :up) else return false
+  @is_walkable(place) and @is_walkable(above)
+}
+
+pub fn Design.is_walkable(self, place: Place) -> Bool { @part_at(place)?.is_walkable else false }

@@ -1,0 +1,20 @@
+// The state of the interface.
+import /src/design { Design }
+import /src/grid { Place }
+
+pub data App {
+  design: Design = Design.starter(),
+  cursor: Place = grid.named("C6"),
+  // The designs that undoing goes back to, the latest last.
+  earlier_designs: List<Design> = [],
+}
+
+pub fn App.redesign(edit self, change: fn(edit Design)) {
+  before = @design
+  change(edit @design)
+  if @design != before { @earlier_designs.push(before) }
+}
+
+pub fn App.undo(edit self) {
+  if @earlier_designs.pop() is some(earlier) { @design = earlier }
+}

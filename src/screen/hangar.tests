@@ -1,0 +1,33 @@
+import ./player { Player, down, left, right, up }
+
+test "the hangar opens on the starter ship and its forecast" {
+  var player = Player.new()
+  screen = player.screen()
+  expect screen.contains("Floats at 1,133 m  Trim level  Airspeed 64 km/h")
+  expect screen.contains("C6: walkway") and screen.contains("fit to fly")
+}
+
+test "the forecast follows each change, and undo takes it back" {
+  var player = Player.new()
+  expect player.press("{left}{left}{down}--").contains("Floats at 1,466 m  Trim 5.4° nose down")
+  expect player.press("x").contains("Too light")
+  expect player.press("n").contains("Cost £0")
+  _ = player.press("uuuuu")
+  expect player.app.design == Design.starter()
+}
+
+test "each part's key builds it under the cursor" {
+  part = each(Part.all)
+  var player = Player.new()
+  expect player.press("{up}{up}{up}{right}{part.key}").contains("A7: {part.title}")
+}
+
+test "the plan grows to fill the terminal" {
+  var player = Player.new((160, 50))
+  expect player.screen().contains("▟█████████▙")
+}
+
+test "a terminal that's too small is told so" {
+  var player = Player.new((79, 24))
+  expect player.screen().contains("80 by 24")
+}

@@ -1,0 +1,27 @@
+// A player at a terminal that isn't there.
+import extra/term_ui as ui
+import ./app { App }
+import ./view
+
+pub const up = "\x1b[A"
+pub const down = "\x1b[B"
+pub const right = "\x1b[C"
+pub const left = "\x1b[D"
+
+pub data Player { app: App, session: ui.Session }
+
+pub fn Player.new(size: (Int, Int) = (80, 24)) -> Player {
+  var player = Player { app: App {}, session: ui.Session.new(size) }
+  _ = player.screen()
+  player
+}
+
+pub fn Player.screen(edit self) -> Text {
+  @session.render((edit provider) => with ui.View = edit provider { view.show(edit @app) }).text()
+}
+
+// Returns the screen after these keys.
+pub fn Player.press(edit self, keys: Str) -> Text {
+  @session.send_keys(keys)
+  @screen()
+}

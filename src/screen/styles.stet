@@ -1,0 +1,28 @@
+// The styles of text that every screen shares.
+import extra/term_ui as ui
+import extra/tui { Run, Style }
+
+pub const plain = Style {}
+pub const faint = Style { dim: true }
+pub const strong = Style { bold: true }
+pub const good = Style { color: :green, bold: true }
+pub const warning = Style { color: :yellow, bold: true }
+pub const danger = Style { color: :red, bold: true }
+pub const banner = Style { reverse: true, bold: true }
+
+const key_style = Style { color: :cyan, bold: true }
+
+// One row of keys, each followed by what it does.
+pub fn key_row(keys: [(Str, Str)]) {
+  line(keys.flat_map(((key, action)) => [
+    Run { text: " {key}", style: key_style },
+    Run { text: " {action} " },
+  ]))
+}
+
+// A name and its value, as on an instrument panel.
+pub fn gauge(name: Str, value: Str, style: Style = strong) -> List<Run> {
+  [Run { text: " {name} ", style: faint }, Run { text: "{value} ", style }]
+}
+
+pub fn line(take runs: List<Run>) { ui.styled_text(runs, wraps: false) }

@@ -1,0 +1,39 @@
+// Chooses the screen to show, and handles the keys that work on all of them.
+import extra/term_ui as ui
+import extra/tui { Key }
+import /src/grid { Direction }
+import ./app { App }
+import ./hangar
+
+const min_columns = 80
+const min_rows = 24
+
+const arrows: List<(Key, Direction)> = [
+  (:left, :aft),
+  (:right, :forward),
+  (:up, :up),
+  (:down, :down),
+]
+
+pub fn show(edit app: App) {
+  ui.with_size((columns, rows) => {
+    if columns < min_columns or rows < min_rows {
+      ui.text(
+        "The game waits until the terminal is {min_columns} by {min_rows} or larger. Press q to quit."
+      )
+    } else {
+      hangar.show(edit app)
+      move_cursor(edit app)
+    }
+  })
+
+  if ui.is_pressed(:char('q')) { ui.quit() }
+}
+
+fn move_cursor(edit app: App) {
+  for (key, direction) in arrows {
+    if ui.is_pressed(key) {
+      app.cursor = grid.step(app.cursor, direction) else app.cursor
+    }
+  }
+}

@@ -1,0 +1,22 @@
+// Numbers as the player reads them.
+
+pub fn meters(height: Int) -> Text { "{height.with_commas()} m" }
+
+pub fn kilograms(weight: Int) -> Text { "{weight.with_commas()} kg" }
+
+pub fn pounds(money: Int) -> Text { "£{money.with_commas()}" }
+
+pub fn degrees(tenths: Int) -> Text { "{tenths.abs() / 10}.{tenths.abs() % 10}°" }
+
+pub fn trim(tenths: Int) -> Text {
+  match tenths.sign() {
+    0 => "level"
+    1 => "{degrees(tenths)} tail down"
+    else => "{degrees(tenths)} nose down"
+  }
+}
+
+pub fn hours(minutes: Int) -> Text { "{minutes / 60}:{(minutes % 60).zero_pad(2)}" }
+
+expect trim(0) == "level" and trim(5) == "0.5° tail down" and trim(-123) == "12.3° nose down"
+expect hours(125) == "2:05"
