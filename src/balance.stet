@@ -33,6 +33,8 @@ pub data Balance {
 }
 
 pub fn Balance.at(place: Place, load: Load) -> Balance {
+  claim every measure: Measure { result.measure(measure) == share(measure, place, load) }
+
   Balance {
     lift: load.gas,
     lift_along: load.gas * column_of(place),
@@ -43,12 +45,81 @@ pub fn Balance.at(place: Place, load: Load) -> Balance {
   }
 }
 
+// The numbers of a Balance, one at a time, as the claims speak of them.
+pub type Measure = lift | lift_along | lift_up | weight | weight_along | weight_up
+
+pub spec fn Balance.measure(self, measure: Measure) -> Int {
+  match measure {
+    :lift => @lift
+    :lift_along => @lift_along
+    :lift_up => @lift_up
+    :weight => @weight
+    :weight_along => @weight_along
+    :weight_up => @weight_up
+  }
+}
+
+// What a load at this place adds to a measure.
+pub spec fn share(measure: Measure, place: Int, load: Load) -> Int {
+  weight = load.frame + load.water + load.fuel + load.cargo + load.crew + load.ice
+  along = place % grid.columns
+  up = grid.decks - 1 - place / grid.columns
+  match measure {
+    :lift => load.gas
+    :lift_along => load.gas * along
+    :lift_up => load.gas * up
+    :weight => weight
+    :weight_along => weight * along
+    :weight_up => weight * up
+  }
+}
+
+// What the first `count` places add up to.
+pub spec fn sum_of_shares(measure: Measure, loads: [Load], count: Int) -> Int {
+  if count <= 0 or count > loads.size { return 0 }
+  sum_of_shares(measure, loads, count - 1) + share(measure, count - 1, loads[count - 1])
+}
+
+pub spec fn is_sum_of_loads(total: Balance, loads: [Load]) -> Bool {
+  every measure: Measure {
+    total.measure(measure) == sum_of_shares(measure, loads, loads.size)
+  }
+}
+
+// Changing one load changes a sum by that load's share alone.
+pub proof fn one_load_changed(
+  measure: Measure,
+  before: [Load],
+  after: [Load],
+  place: Place,
+  count: Size,
+) {
+  require before.size == after.size and place < before.size and count <= before.size
+  require every other in 0..before.size { other == place or before[other] == after[other] }
+  claim sum_of_shares(measure, after, count) - sum_of_shares(measure, before, count)
+    == if place < count {
+      share(measure, place, after[place]) - share(measure, place, before[place])
+    } else {
+      0
+    }
+
+  if count > 0 { one_load_changed(measure, before, after, place, count - 1) }
+}
+
 // The balance of a whole ship, which has a load for each place.
 pub fn Balance.of(loads: [Load]) -> Balance {
   require loads.size == place_count
+  claim is_sum_of_loads(result, loads)
 
   var total = Balance {}
-  for place in 0..place_count { total = total.plus(Balance.at(place, loads[place])) }
+  for place in 0..place_count {
+    invariant every measure: Measure {
+      total.measure(measure) == sum_of_shares(measure, loads, place)
+    }
+
+    total = total.plus(Balance.at(place, loads[place]))
+  }
+
   total
 }
 

@@ -1,0 +1,77 @@
+// What's aboard a ship in flight. Nothing in it can change without naming the event to blame, and
+// each event has an account of all that it has done to the ship's balance.
+import ./balance { Balance, Load }
+import ./grid { Place, place_count }
+import ./journal { EventId }
+
+pub type Hull {
+  pub readonly loads: List<Load>,
+  pub readonly balance: Balance,
+  pub readonly accounts: Map<EventId, Balance>,
+}
+  // The balance that the ship flies by is that of what's aboard now, where it is now.
+  claim @loads.size == place_count and balance.is_sum_of_loads(@balance, @loads)
+  // The accounts explain all of it.
+  claim is_sum_of_accounts(@balance, @accounts)
+
+spec fn is_sum_of_accounts(total: Balance, accounts: Map<EventId, Balance>) -> Bool {
+  total.lift == accounts.values().sum(account => account.lift)
+    and total.lift_along == accounts.values().sum(account => account.lift_along)
+    and total.lift_up == accounts.values().sum(account => account.lift_up)
+    and total.weight == accounts.values().sum(account => account.weight)
+    and total.weight_along == accounts.values().sum(account => account.weight_along)
+    and total.weight_up == accounts.values().sum(account => account.weight_up)
+}
+
+// All that the ship starts with goes on the account of its launch.
+pub fn Hull.new(take loads: List<Load>, launch: EventId) -> Hull {
+  require loads.size == place_count
+  claim result.loads == loads and result.balance == Balance.of(loads)
+
+  total = Balance.of(loads)
+  var accounts = Map<EventId, Balance>()
+  accounts[launch] = total
+  Hull { loads, balance: total, accounts }
+}
+
+pub fn Hull.account_of(self, event: EventId) -> Balance { @accounts.get(event) else Balance {} }
+
+pub fn Hull.set_load(edit self, place: Place, load: Load, cause: EventId) {
+  claim every other in 0..place_count {
+    @loads[other] == if other == place { load } else { (old @loads)[other] }
+  }
+
+  // No other event gets the blame. Since the accounts add up, this one gets all of it.
+  claim every other: EventId {
+    other == cause or @account_of(other) == (old self).account_of(other)
+  }
+
+  change = Balance.at(place, load).minus(Balance.at(place, @loads[place]))
+  account = @account_of(cause).plus(change)
+  @balance = @balance.plus(change)
+  @accounts[cause] = account
+  @loads[place] = load
+  prove every measure: balance.Measure {
+    @balance.measure(measure) == balance.sum_of_shares(measure, @loads, place_count)
+  } by {
+    balance.one_load_changed(measure, old @loads, @loads, place, place_count)
+  }
+}
+
+pub fn Hull.change(edit self, place: Place, cause: EventId, update: fn(edit Load)) {
+  var load = copy @loads[place]
+  update(edit load)
+  @set_load(place, load, cause)
+}
+
+pub fn Hull.total(self, amount: fn(Load) -> Int) -> Int { @loads.sum(load => amount(load)) }
+
+test "each event's account holds its own changes, net of those that it took back" {
+  var hull = Hull.new(List.filled(place_count, Load { gas: 100 }), 0)
+  hull.change(grid.named("A3"), 1, load => load.gas -= 30)
+  hull.change(grid.named("E2"), 2, load => load.ice += 50)
+  hull.change(grid.named("E2"), 2, load => load.ice -= 40)
+  expect hull.account_of(1) == Balance { lift: -30, lift_along: -60, lift_up: -120 }
+  expect hull.account_of(2) == Balance { weight: 10, weight_along: 10 }
+  expect hull.balance.spare_lift() == 7000 - 40
+}
