@@ -1,0 +1,23 @@
+// Ships for tests to fly.
+import random
+import ./design { Design, Part }
+import ./forecast
+import ./grid
+
+// The starter ship after many random refits, each of which leaves it fit to fly.
+pub fn any_ship(seed: u64) -> Design {
+  var rng = random.new(seed), ship = Design.starter()
+  for _ in 0..rng.below(80) {
+    var refit = ship
+    place = rng.below(grid.place_count)
+    match rng.below(4) {
+      0 => refit.remove(place)
+      1 => refit.change_fill(place, -1)
+      else => refit.fit(place, Part.all[rng.below(Part.all.size)])
+    }
+
+    if forecast.fault_in(refit) is none { ship = refit }
+  }
+
+  ship
+}

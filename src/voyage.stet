@@ -1,0 +1,152 @@
+// One crossing, which moves on a tick at a time. It uses no clock and no chance but its own seed,
+// so the same orders always give the same voyage.
+import random { Rng }
+import ./design { Design }
+import ./engines { Throttle }
+import ./forecast { Forecast }
+import ./grid { Place }
+import ./happening { Ending, Happening }
+import ./hull { Hull }
+import ./journal { Event, EventId, Journal }
+import ./routes { Route, Weather }
+
+pub const ticks_per_minute = 4
+
+// The keel snaps at this pitch, in tenths of a degree.
+pub const breaking_pitch = 300
+
+// A ship is lost after this many ticks in a row with no engine running.
+pub const longest_drift = 60 * ticks_per_minute
+
+pub type Voyage {
+  pub readonly design: Design,
+  pub readonly route: Route,
+  pub readonly legs: List<Weather>,
+  pub readonly hull: Hull,
+  pub readonly journal: Journal,
+  pub readonly tick: Size = 0,
+  // The distance and the altitude are in meters. The pitch is in tenths of a degree, tail down.
+  pub readonly distance: Int = 0,
+  pub readonly altitude: Int,
+  pub readonly pitch: Int,
+  pub readonly throttle: Throttle = :cruise,
+  pub readonly ticks_adrift: Size = 0,
+  pub readonly ending: Ending? = none,
+  // The latest events that set the throttle and the weather.
+  throttle_event: EventId,
+  weather_event: EventId,
+  rng: Rng,
+}
+
+pub fn Voyage.launch(take design: Design, route: Route, seed: u64) -> Voyage {
+  // The ship casts off at the height and trim that were forecast, and is in balance there.
+  claim result.altitude == Forecast.of(design).height and result.pitch == Forecast.of(design).trim
+  claim result.hull.balance == Forecast.of(design).balance
+  claim result.altitude == result.hull.balance.float_height()
+    and result.pitch == result.hull.balance.trim()
+
+  var rng = random.new(seed), journal = Journal.new()
+  legs = route.draw_legs(edit rng)
+  launch = journal.record(Event { tick: 0, what: :cast_off, cause: none })
+  throttle_event = journal.record(Event { tick: 0, what: :throttle_set(:cruise), cause: none })
+  hull = Hull.new(forecast.launch_loads(design), launch)
+  altitude = hull.balance.float_height()
+  pitch = hull.balance.trim()
+  Voyage {
+    design,
+    route,
+    legs,
+    hull,
+    journal,
+    altitude,
+    pitch,
+    throttle_event,
+    weather_event: launch,
+    rng,
+  }
+}
+
+fn Voyage.record(edit self, what: Happening, cause: EventId? = none) -> EventId {
+  @journal.record(Event { tick: @tick, what, cause })
+}
+
+pub fn Voyage.length(self) -> Int { @legs.size * routes.leg_length }
+
+pub fn Voyage.leg(self) -> Int { min(@distance / routes.leg_length, @legs.size - 1) }
+
+pub fn Voyage.weather(self) -> Weather { @legs[@leg()] }
+
+pub fn Voyage.fuel(self) -> Int { @hull.total(load => load.fuel) }
+
+pub fn Voyage.running_engines(self) -> List<Place> {
+  if @fuel() == 0 { [] } else { @design.places_of(:engine) }
+}
+
+pub fn Voyage.airspeed(self) -> Int {
+  engines.airspeed(@running_engines().size, @throttle, @design.places().size, @pitch)
+}
+
+// A headwind can hold a ship still, but doesn't blow her backward.
+pub fn Voyage.ground_speed(self) -> Int { max(@airspeed() - @weather().headwind, 0) }
+
+// The height that the ship is rising or sinking toward.
+pub fn Voyage.settling_height(self) -> Int { @hull.balance.float_height() }
+
+pub fn Voyage.set_throttle(edit self, throttle: Throttle) {
+  if throttle == @throttle or @ending is not none { return }
+  @throttle = throttle
+  @throttle_event = @record(:throttle_set(throttle))
+}
+
+pub fn Voyage.advance(edit self) {
+  if @ending is not none { return }
+  @tick += 1
+  if @tick % ticks_per_minute == 0 { @burn_fuel() }
+  @altitude = approach(@altitude, @settling_height(), lag: 40, fastest: 5)
+  @pitch = approach(@pitch, @hull.balance.trim(), lag: 16, fastest: 2)
+  @make_way()
+
+  @ending = @ending_now()
+  if @ending is some(ending) { _ = @record(:ended(ending)) }
+}
+
+// One tick's movement toward a balance. It slows as it gets near.
+fn approach(now: Int, target: Int, lag: Int, fastest: Int) -> Int {
+  require lag >= 1 and fastest >= 1
+
+  // A ship in balance stays put. Any other moves toward its balance, and never past it.
+  claim if now == target { result == now }
+  claim if now < target { now < result <= target }
+  claim if now > target { target <= result < now }
+
+  gap = target - now
+  now + gap.sign() * min(gap.abs().ceil_div(lag), fastest)
+}
+
+// The engines draw from the fullest tank, so tanks that balance each other stay in balance.
+fn Voyage.burn_fuel(edit self) {
+  tanks = @design.places_of(:fuel)
+  for _ in 0..@running_engines().size * @throttle.burn {
+    tank = tanks.max_by(place => @hull.loads[place].fuel) else panic("engines run without a tank")
+    @hull.change(tank, @throttle_event, load => load.fuel -= 1)
+    if @fuel() == 0 {
+      _ = @record(:fuel_ran_out, @throttle_event)
+      return
+    }
+  }
+}
+
+fn Voyage.make_way(edit self) {
+  before = @weather()
+  @distance += @ground_speed() * 1000 / (60 * ticks_per_minute)
+  if @weather() != before { @weather_event = @record(:entered(@weather())) }
+  @ticks_adrift = if @running_engines().is_empty() { @ticks_adrift + 1 } else { 0 }
+}
+
+fn Voyage.ending_now(self) -> Ending? {
+  if @distance >= @length() { return :landed }
+  if @altitude <= 0 { return :ditched }
+  if @pitch.abs() >= breaking_pitch { return :broke_up }
+  if @ticks_adrift >= longest_drift { return :adrift }
+  none
+}
