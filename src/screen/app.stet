@@ -1,9 +1,13 @@
 // The state of the interface.
 import /src/design { Design }
 import /src/grid { Place }
+import /src/voyage { Voyage }
+import ./flight { Helm }
 
 pub data App {
   design: Design = Design.starter(),
+  voyage: Voyage? = none,
+  helm: Helm = Helm {},
   cursor: Place = grid.named("C6"),
   // The designs that undoing goes back to, the latest last.
   earlier_designs: List<Design> = [],

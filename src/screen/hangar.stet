@@ -4,6 +4,7 @@ import extra/tui { Frame, Run }
 import /src/design { Design, Fitting, Part }
 import /src/forecast { Forecast }
 import /src/grid { Place }
+import /src/voyage { Voyage }
 import ./app { App }
 import ./styles { gauge }
 import ./tiles { Box, Tile, ink }
@@ -56,6 +57,9 @@ fn handle_keys(edit app: App) {
   if ui.is_pressed(:char('-')) { app.redesign(design => design.change_fill(place, -1)) }
   if ui.is_pressed(:char('n')) { app.redesign(design => design = Design.empty()) }
   if ui.is_pressed(:char('u')) { app.undo() }
+  if ui.is_pressed(:enter) and forecast.fault_in(app.design) is none {
+    app.voyage = Voyage.launch(app.design, :sound, Random.bytes(8).load_le64(0))
+  }
 }
 
 fn describe(fitting: Fitting?) -> Text {
@@ -92,7 +96,7 @@ fn show_forecast(design: Design) {
   if forecast.fault_in(design) is some(fault) {
     ui.label(" {fault.advice}", style: styles.danger)
   } else {
-    ui.label(" She's fit to fly.", style: styles.good)
+    ui.label(" She's fit to fly. Press Enter to cast off.", style: styles.good)
   }
 }
 

@@ -25,3 +25,13 @@ pub fn Player.press(edit self, keys: Str) -> Text {
   @session.send_keys(keys)
   @screen()
 }
+
+// Returns the screen after this many seconds, which are minutes aboard.
+pub fn Player.wait(edit self, seconds: Int) -> Text {
+  for _ in 0..4 * seconds {
+    @session.advance(250ms)
+    _ = @screen()
+  }
+
+  @screen()
+}

@@ -3,6 +3,7 @@ import extra/term_ui as ui
 import extra/tui { Key }
 import /src/grid { Direction }
 import ./app { App }
+import ./flight
 import ./hangar
 
 const min_columns = 80
@@ -22,7 +23,12 @@ pub fn show(edit app: App) {
         "The game waits until the terminal is {min_columns} by {min_rows} or larger. Press q to quit."
       )
     } else {
-      hangar.show(edit app)
+      if edit app.voyage is some(voyage) {
+        flight.show(edit voyage, edit app.helm, app.cursor, rows)
+      } else {
+        hangar.show(edit app)
+      }
+
       move_cursor(edit app)
     }
   })

@@ -1,4 +1,5 @@
 // Numbers as the player reads them.
+import /src/voyage { ticks_per_minute }
 
 pub fn meters(height: Int) -> Text { "{height.with_commas()} m" }
 
@@ -17,6 +18,9 @@ pub fn trim(tenths: Int) -> Text {
 }
 
 pub fn hours(minutes: Int) -> Text { "{minutes / 60}:{(minutes % 60).zero_pad(2)}" }
+
+// The time since the ship cast off.
+pub fn clock(tick: Int) -> Text { hours(tick / ticks_per_minute) }
 
 expect trim(0) == "level" and trim(5) == "0.5° tail down" and trim(-123) == "12.3° nose down"
 expect hours(125) == "2:05"
