@@ -1,0 +1,67 @@
+// The crew, the jobs that they do, and who gets sent.
+import ./grid { Place }
+import ./paths { Chart }
+
+// `ticks` is how long the work takes once a hand is there. Some can be done from next door.
+pub table Job | doing: Str | ticks: Int | reaches: Bool {
+  stand       | "stand"    | 0          | false
+  vent        | "vent"     | 4          | true
+  drop_water  | "drop"     | 4          | true
+}
+
+pub data Order { job: Job, place: Place }
+
+// `pace` is the ticks that a step along a deck takes. A hand does their knack in half the time.
+pub table Person | title: Str | pace: Size | knack: Job {
+  ada            | "Ada"      | 2          | :vent
+  bram           | "Bram"     | 3          | :vent
+  cleo           | "Cleo"     | 3          | :vent
+  dov            | "Dov"      | 4          | :vent
+  effie          | "Effie"    | 2          | :vent
+  finn           | "Finn"     | 4          | :vent
+  greta          | "Greta"    | 2          | :vent
+  hugo           | "Hugo"     | 3          | :vent
+}
+
+pub fn Person.ticks_for(self, job: Job) -> Int {
+  if job == @knack { job.ticks / 2 } else { job.ticks }
+}
+
+// `stride` counts the ticks spent on the step that's under way, and `worked` those spent on the
+// job.
+pub data Task { order: Order, stride: Size = 0, worked: Size = 0 }
+
+pub data Hand { person: Person, place: Place, task: Task? = none }
+
+// `who` is a position in the crew, and `ticks` is how long they'll take to get there.
+pub data Assignment { who: Size, ticks: Int }
+
+// Picks the free hand who can reach one of the chart's goals first. A tie goes to the first listed.
+pub fn soonest(crew: [Hand], chart: Chart) -> Assignment? {
+  // The hand who's picked is free, and has a safe route that takes just the time that's promised.
+  claim if result is some(picked) {
+    picked.who < crew.size
+      and crew[picked.who].task is none
+      and chart.trip_from(crew[picked.who].place) is some(trip)
+      and picked.ticks == crew[picked.who].person.pace * trip.effort
+  }
+
+  // If any free hand has any safe route, someone is picked, and gets there no later.
+  claim every who in 0..crew.size {
+    every route: List<Place> {
+      if crew[who].task is none and chart.is_safe_route(crew[who].place, route) {
+        result is some(picked) and picked.ticks <= crew[who].person.pace * paths.effort_of(route)
+      }
+    }
+  }
+
+  var best: Assignment? = none
+  for who, hand in crew {
+    if hand.task is not none { continue }
+    trip = chart.trip_from(hand.place) else continue
+    ticks = hand.person.pace * trip.effort
+    if best is not some(other) or ticks < other.ticks { best = Assignment { who, ticks } }
+  }
+
+  best
+}
