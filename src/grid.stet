@@ -36,7 +36,7 @@ pub fn neighbors(place: Place) -> List<Place> {
   Direction.all.filter_map(direction => step(place, direction))
 }
 
-pub fn places_where(is_wanted: fn(Place) -> Bool) -> List<Place> {
+pub inline fn places_where(is_wanted: fn(Place) -> Bool) -> List<Place> {
   var found = List<Place>()
   for place in 0..place_count {
     if is_wanted(place) { found.push(place) }

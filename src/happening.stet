@@ -1,5 +1,7 @@
 // The kinds of event in a ship's log, and the words for each.
+import ./crew { Person }
 import ./engines { Throttle }
+import ./grid { Place, name_of }
 import ./routes { Weather }
 
 pub type Happening =
@@ -9,6 +11,10 @@ pub type Happening =
   | entered(Weather)
   | fuel_ran_out
   | ended(Ending)
+  // The crew. The numbers are kilograms.
+  | crew_stirred
+  | vented(Person, Place, Size)
+  | dropped_water(Person, Place, Size)
 
 pub table Ending | sentence: Str {
   landed         | "She made landfall."
@@ -24,5 +30,10 @@ pub fn Happening.sentence(self) -> Text {
     :entered(weather) => "Flew into {weather.title}."
     :fuel_ran_out => "The last of the fuel is gone."
     :ended(ending) => ending.sentence
+    :crew_stirred => "The crew began to move about the ship."
+    :vented(person, place, gas) =>
+      "You had {person.title} vent {gas} kg of lift from {name_of(place)}."
+    :dropped_water(person, place, water) =>
+      "You had {person.title} drop {water} kg of water from {name_of(place)}."
   }
 }

@@ -1,6 +1,9 @@
 // One crossing, which moves on a tick at a time. It uses no clock and no chance but its own seed,
 // so the same orders always give the same voyage.
+part orders, jobs
+
 import random { Rng }
+import ./crew { Assignment, Hand, Order, Person, Task }
 import ./design { Design }
 import ./engines { Throttle }
 import ./forecast { Forecast }
@@ -8,6 +11,7 @@ import ./grid { Place }
 import ./happening { Ending, Happening }
 import ./hull { Hull }
 import ./journal { Event, EventId, Journal }
+import ./paths { Chart }
 import ./routes { Route, Weather }
 
 pub const ticks_per_minute = 4
@@ -24,6 +28,7 @@ pub type Voyage {
   pub readonly legs: List<Weather>,
   pub readonly hull: Hull,
   pub readonly journal: Journal,
+  pub readonly crew: List<Hand>,
   pub readonly tick: Size = 0,
   // The distance and the altitude are in meters. The pitch is in tenths of a degree, tail down.
   pub readonly distance: Int = 0,
@@ -35,6 +40,7 @@ pub type Voyage {
   // The latest events that set the throttle and the weather.
   throttle_event: EventId,
   weather_event: EventId,
+  walking_event: EventId? = none,
   rng: Rng,
 }
 
@@ -50,6 +56,11 @@ pub fn Voyage.launch(take design: Design, route: Route, seed: u64) -> Voyage {
   launch = journal.record(Event { tick: 0, what: :cast_off, cause: none })
   throttle_event = journal.record(Event { tick: 0, what: :throttle_set(:cruise), cause: none })
   hull = Hull.new(forecast.launch_loads(design), launch)
+  var hands = List<Hand>()
+  for who, cabin in forecast.berths(design) {
+    hands.push(Hand { person: Person.all[who], place: cabin })
+  }
+
   altitude = hull.balance.float_height()
   pitch = hull.balance.trim()
   Voyage {
@@ -58,6 +69,7 @@ pub fn Voyage.launch(take design: Design, route: Route, seed: u64) -> Voyage {
     legs,
     hull,
     journal,
+    crew: hands,
     altitude,
     pitch,
     throttle_event,
@@ -101,6 +113,7 @@ pub fn Voyage.set_throttle(edit self, throttle: Throttle) {
 pub fn Voyage.advance(edit self) {
   if @ending is not none { return }
   @tick += 1
+  for who in 0..@crew.size { @carry_on(who) }
   if @tick % ticks_per_minute == 0 { @burn_fuel() }
   @altitude = approach(@altitude, @settling_height(), lag: 40, fastest: 5)
   @pitch = approach(@pitch, @hull.balance.trim(), lag: 16, fastest: 2)

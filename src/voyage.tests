@@ -1,4 +1,5 @@
 import ./shipyard
+import ./balance
 
 // A voyage in clear air all the way, where nothing happens unless a test does it.
 fn calm(take ship: Design = Design.starter()) -> Voyage {
@@ -66,4 +67,62 @@ test "full throttle is faster, and burns twice the fuel" {
   voyage.set_throttle(:full)
   voyage.fly(10 * ticks_per_minute)
   expect voyage.airspeed() == 81 and voyage.fuel() == 1500 - 80
+}
+
+// Orders
+
+fn order(job: crew.Job, place: Str) -> Order { Order { job, place: grid.named(place) } }
+
+fn Voyage.load(self, place: Str) -> balance.Load { @hull.loads[grid.named(place)] }
+
+fn Voyage.whereabouts(self) -> Text { @crew.map(hand => grid.name_of(hand.place)).join(" ") }
+
+test "a hand arrives exactly when promised, and their weight goes with them" {
+  var voyage = calm()
+
+  // Ada takes one step aft, two ladders and two more steps.
+  expect voyage.give(order(:stand, "B4")) == Assignment { who: 0, ticks: 2 * 7 }
+  voyage.fly(13)
+  expect voyage.whereabouts() == "B5 D7 D8 D8"
+  voyage.fly(1)
+  expect voyage.whereabouts() == "B4 D7 D8 D8"
+  expect voyage.load("B4").crew == 80 and voyage.load("D7").crew == 80
+  expect voyage.hull.balance.trim() > 0
+}
+
+test "dropping water aft lifts the ship and her tail, and venting aft sinks both" {
+  var light = calm(), heavy = calm()
+  _ = light.give(order(:drop_water, "D4"))
+  _ = heavy.give(order(:vent, "A4"))
+  light.fly(100)
+  heavy.fly(100)
+  expect light.load("D4").water == 800 and light.altitude > 1300 and light.pitch < 0
+  expect heavy.load("A4").gas == 675 and heavy.settling_height() < 1216 and heavy.pitch > 0
+}
+
+test "an order is refused at once when everyone is busy, until someone is recalled" {
+  var voyage = calm()
+  for _ in 0..4 { _ = voyage.give(order(:vent, "A4")) }
+  expect voyage.give(order(:vent, "A4")) fails Refusal.all_busy
+  voyage.recall(2)
+  expect voyage.give(order(:vent, "A4")).who == 2
+}
+
+test "an order is refused if no walkway leads there, or there's nothing to do" {
+  var ship = Design.starter()
+  ship.fit(grid.named("A3"), :hydrogen)
+  var voyage = calm(ship)
+  expect voyage.give(order(:vent, "A3")) fails Refusal.no_safe_route
+  expect voyage.give(order(:vent, "D4")) fails Refusal.nothing_to_do
+  expect voyage.give(order(:stand, "A1")) fails Refusal.nothing_to_do
+}
+
+test "hands who share a tank take no more than it holds" {
+  var ship = Design.starter()
+  ship.change_fill(grid.named("D4"), -4)
+  var voyage = calm(ship)
+  for _ in 0..4 { _ = voyage.give(order(:drop_water, "D4")) }
+  voyage.fly(40)
+  expect voyage.load("D4").water == 0 and voyage.crew.all(hand => hand.task is none)
+  expect voyage.journal.events.count(event => event.what is :dropped_water(_, _, _)) == 1
 }
