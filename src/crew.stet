@@ -5,6 +5,7 @@ import ./paths { Chart }
 // `ticks` is how long the work takes once a hand is there. Some can be done from next door.
 pub table Job | doing: Str | ticks: Int | reaches: Bool {
   stand       | "stand"    | 0          | false
+  patch       | "patch"    | 16         | true
   vent        | "vent"     | 4          | true
   drop_water  | "drop"     | 4          | true
 }

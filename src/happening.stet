@@ -11,10 +11,23 @@ pub type Happening =
   | entered(Weather)
   | fuel_ran_out
   | ended(Ending)
+  | rose_too_high
+  // Damage
+  | downdraft(meters: Int)
+  | torn(Place, Tear)
+  | emptied(Place)
   // The crew. The numbers are kilograms.
   | crew_stirred
+  | patched(Person, Place)
   | vented(Person, Place, Size)
   | dropped_water(Person, Place, Size)
+
+// What tore a cell, and the kilograms of lift that then escape in a tick.
+pub table Tear | culprit: Str   | rate: Int {
+  hail         | "Hail"         | 2
+  gust         | "A gust"       | 4
+  pressure     | "Swelling gas" | 4
+}
 
 pub table Ending | sentence: Str {
   landed         | "She made landfall."
@@ -30,6 +43,11 @@ pub fn Happening.sentence(self) -> Text {
     :entered(weather) => "Flew into {weather.title}."
     :fuel_ran_out => "The last of the fuel is gone."
     :ended(ending) => ending.sentence
+    :rose_too_high => "She rose past 2,000 m, where the gas swells."
+    :downdraft(meters) => "A downdraft began to drag her down by {meters} m."
+    :torn(place, by) => "{by.culprit} tore the cell at {name_of(place)}."
+    :emptied(place) => "The cell at {name_of(place)} has no gas left."
+    :patched(person, place) => "{person.title} patched the cell at {name_of(place)}."
     :crew_stirred => "The crew began to move about the ship."
     :vented(person, place, gas) =>
       "You had {person.title} vent {gas} kg of lift from {name_of(place)}."

@@ -10,6 +10,7 @@ fn Voyage.has_work(self, order: Order) -> Bool {
   load = @hull.loads[order.place]
   match order.job {
     :stand => @design.is_walkable(order.place)
+    :patch => @damage[order.place].leak is not none
     :vent => load.gas > 0
     :drop_water => load.water > 0
   }
@@ -20,6 +21,7 @@ fn Voyage.finish(edit self, who: Size, order: Order) {
   place = order.place
   match order.job {
     :stand => {}
+    :patch => _ = @record(:patched(person, place), @damage[place].leak.take()?.event)
     :vent => {
       gas = min(@hull.loads[place].gas, gas_per_vent)
       event = @record(:vented(person, place, gas))

@@ -1,6 +1,6 @@
 // One crossing, which moves on a tick at a time. It uses no clock and no chance but its own seed,
 // so the same orders always give the same voyage.
-part orders, jobs
+part hazards, jobs, orders
 
 import random { Rng }
 import ./crew { Assignment, Hand, Order, Person, Task }
@@ -8,7 +8,7 @@ import ./design { Design }
 import ./engines { Throttle }
 import ./forecast { Forecast }
 import ./grid { Place }
-import ./happening { Ending, Happening }
+import ./happening { Ending, Happening, Tear }
 import ./hull { Hull }
 import ./journal { Event, EventId, Journal }
 import ./paths { Chart }
@@ -22,6 +22,9 @@ pub const breaking_pitch = 300
 // A ship is lost after this many ticks in a row with no engine running.
 pub const longest_drift = 60 * ticks_per_minute
 
+// Casting off is always the first event in the log.
+pub const launch_event: EventId = 0
+
 pub type Voyage {
   pub readonly design: Design,
   pub readonly route: Route,
@@ -29,6 +32,8 @@ pub type Voyage {
   pub readonly hull: Hull,
   pub readonly journal: Journal,
   pub readonly crew: List<Hand>,
+  pub readonly damage: List<Damage> = List.filled(grid.place_count, Damage {}),
+  pub readonly downdraft: Downdraft? = none,
   pub readonly tick: Size = 0,
   // The distance and the altitude are in meters. The pitch is in tenths of a degree, tail down.
   pub readonly distance: Int = 0,
@@ -40,7 +45,10 @@ pub type Voyage {
   // The latest events that set the throttle and the weather.
   throttle_event: EventId,
   weather_event: EventId,
+  // The events that the crew's walking, and the present spell above the pressure height, go back
+  // to.
   walking_event: EventId? = none,
+  too_high_event: EventId? = none,
   rng: Rng,
 }
 
@@ -53,9 +61,9 @@ pub fn Voyage.launch(take design: Design, route: Route, seed: u64) -> Voyage {
 
   var rng = random.new(seed), journal = Journal.new()
   legs = route.draw_legs(edit rng)
-  launch = journal.record(Event { tick: 0, what: :cast_off, cause: none })
+  _ = journal.record(Event { tick: 0, what: :cast_off, cause: none })
   throttle_event = journal.record(Event { tick: 0, what: :throttle_set(:cruise), cause: none })
-  hull = Hull.new(forecast.launch_loads(design), launch)
+  hull = Hull.new(forecast.launch_loads(design), launch_event)
   var hands = List<Hand>()
   for who, cabin in forecast.berths(design) {
     hands.push(Hand { person: Person.all[who], place: cabin })
@@ -73,7 +81,7 @@ pub fn Voyage.launch(take design: Design, route: Route, seed: u64) -> Voyage {
     altitude,
     pitch,
     throttle_event,
-    weather_event: launch,
+    weather_event: launch_event,
     rng,
   }
 }
@@ -102,7 +110,9 @@ pub fn Voyage.airspeed(self) -> Int {
 pub fn Voyage.ground_speed(self) -> Int { max(@airspeed() - @weather().headwind, 0) }
 
 // The height that the ship is rising or sinking toward.
-pub fn Voyage.settling_height(self) -> Int { @hull.balance.float_height() }
+pub fn Voyage.settling_height(self) -> Int {
+  @hull.balance.float_height() - (@downdraft?.depth else 0)
+}
 
 pub fn Voyage.set_throttle(edit self, throttle: Throttle) {
   if throttle == @throttle or @ending is not none { return }
@@ -113,6 +123,9 @@ pub fn Voyage.set_throttle(edit self, throttle: Throttle) {
 pub fn Voyage.advance(edit self) {
   if @ending is not none { return }
   @tick += 1
+  @suffer_weather()
+  @feel_pressure()
+  @leak_gas()
   for who in 0..@crew.size { @carry_on(who) }
   if @tick % ticks_per_minute == 0 { @burn_fuel() }
   @altitude = approach(@altitude, @settling_height(), lag: 40, fastest: 5)

@@ -126,3 +126,72 @@ test "hands who share a tank take no more than it holds" {
   expect voyage.load("D4").water == 0 and voyage.crew.all(hand => hand.task is none)
   expect voyage.journal.events.count(event => event.what is :dropped_water(_, _, _)) == 1
 }
+
+// Leaks and downdrafts
+
+fn Voyage.tear(edit self, place: Str) { @tear_one_of([grid.named(place)], :gust, launch_event) }
+
+fn Voyage.story(self) -> List<Text> { @journal.events.map(event => event.what.sentence()) }
+
+// The last event that this is true of, then its cause, and so on.
+fn Voyage.chain_to(self, is_wanted: fn(Happening) -> Bool) -> List<Text> {
+  last = @journal.events.find_last_where(event => is_wanted(event.what)) else return []
+  @journal.chain(last).map(id => @journal.events[id].what.sentence())
+}
+
+fn in_weather(weather: Weather, seed: u64, take ship: Design = Design.starter()) -> Voyage {
+  var voyage = Voyage.launch(ship, :banks, seed)
+  voyage.legs = List.filled(voyage.legs.size, weather)
+  voyage.weather_event = voyage.record(:entered(weather))
+  voyage
+}
+
+test "a torn cell aft sinks the tail, until it's empty" {
+  var voyage = calm()
+  voyage.tear("B3")
+  voyage.fly(250)
+  expect voyage.load("B3").gas == 0 and voyage.damage[grid.named("B3")].leak is none
+  expect voyage.pitch > 100 and voyage.altitude < 800
+  expect voyage.story().last() == "The cell at B3 has no gas left."
+}
+
+test "a patch stops the leak, and the gas that was lost stays lost" {
+  var voyage = calm()
+  voyage.tear("C7")
+  picked = voyage.give(order(:patch, "C7"))
+  voyage.fly(100)
+  expect voyage.load("C7").gas == 750 - 4 * (picked.ticks + Person.ada.ticks_for(:patch))
+  expect voyage.chain_to(what => what is :patched(_, _))[1] == "A gust tore the cell at C7."
+}
+
+test "hail only tears cells that are open to the sky" (seed: u64) {
+  var voyage = in_weather(:hail, seed)
+  voyage.fly(150)
+  for event in voyage.journal.events {
+    if event.what is :torn(place, _) {
+      expect grid.name_of(place) is "B3" | "B12" or grid.deck_of(place) == 0
+    }
+  }
+}
+
+test "a downdraft pulls the ship down for a while, and leaves her balance alone" {
+  var voyage = calm()
+  voyage.start_downdraft()
+  expect voyage.hull.balance.float_height() == 1133 and voyage.settling_height() < 1000
+  voyage.fly(40)
+  expect voyage.altitude < 1050
+  voyage.fly(40)
+  expect voyage.downdraft is none
+}
+
+test "dropping too much water sends her up until her cells split" {
+  var voyage = calm()
+  for _ in 0..4 {
+    for tank in ["D4", "D11"] { _ = voyage.give(order(:drop_water, tank)) }
+    voyage.fly(20)
+  }
+
+  while voyage.damage.all(damage => damage.leak is none) { voyage.advance() }
+  chain = voyage.chain_to(what => what is :torn(_, :pressure))
+  expect chain.size == 3 and chain[1].contains("past 2,000 m") and chain[2].contains("drop 200 kg")
+}

@@ -1,0 +1,81 @@
+// What the weather does to a ship.
+part of voyage
+
+// `rate` is the kilograms of lift that escape in a tick.
+pub data Leak { event: EventId, rate: Int }
+
+// What's wrong with one compartment. Each trouble remembers the event that began it.
+pub data Damage { leak: Leak? = none }
+
+// Sinking air, which holds the ship `depth` meters below her float height until the tick `ends`.
+pub data Downdraft { event: EventId, depth: Int, ends: Int }
+
+// Whether something happens in this tick, given its chance in a thousand.
+fn Voyage.happens(edit self, chance: Int) -> Bool { @rng.below(1000) < chance }
+
+fn Voyage.weather_brings(edit self, chance: Int) -> Bool { @happens(chance * @route.fury / 100) }
+
+fn Voyage.suffer_weather(edit self) {
+  if @downdraft is some(draft) and @tick >= draft.ends { @downdraft = none }
+  match @weather() {
+    :clear | :fog => {}
+    :gale => {
+      if @weather_brings(18) { @tear_one_of(@design.places(), :gust, @weather_event) }
+      if @weather_brings(12) { @start_downdraft() }
+    }
+    :hail => if @weather_brings(40) { @tear_one_of(@exposed_places(), :hail, @weather_event) }
+    :thunder => if @weather_brings(10) { @start_downdraft() }
+  }
+}
+
+// The highest part in each column.
+fn Voyage.exposed_places(self) -> List<Place> {
+  @design.places().filter(place => {
+    every deck in 0..grid.deck_of(place) {
+      @design.at(grid.place_at(grid.column_of(place), deck)) is none
+    }
+  })
+}
+
+fn Voyage.start_downdraft(edit self) {
+  if @downdraft is not none { return }
+  depth = 50 * @rng.between(3, 8) * @route.fury / 100
+  event = @record(:downdraft(depth), @weather_event)
+  @downdraft = Downdraft { event, depth, ends: @tick + @rng.between(40, 80) }
+}
+
+// Tears one of these places, if any is a cell that has gas in it and isn't torn already.
+fn Voyage.tear_one_of(edit self, places: [Place], by: Tear, cause: EventId) {
+  whole = places.filter(place => @hull.loads[place].gas > 0 and @damage[place].leak is none)
+  place = @rng.choice(whole) else return
+  @damage[place].leak = Leak { event: @record(:torn(place, by), cause), rate: by.rate }
+}
+
+fn Voyage.leak_gas(edit self) {
+  for place in 0..grid.place_count {
+    leak = @damage[place].leak else continue
+    @hull.change(place, leak.event, load => load.gas -= min(load.gas, leak.rate))
+    if @hull.loads[place].gas == 0 {
+      @damage[place].leak = none
+      _ = @record(:emptied(place), leak.event)
+    }
+  }
+}
+
+fn Voyage.feel_pressure(edit self) {
+  if @altitude <= forecast.pressure_height {
+    @too_high_event = none
+    return
+  }
+
+  too_high = @too_high_event else @record(:rose_too_high, @greatest_lightening())
+  @too_high_event = too_high
+  if @happens(30) { @tear_one_of(@design.places(), :pressure, too_high) }
+}
+
+// The event since the launch that has taken the most weight off the ship.
+fn Voyage.greatest_lightening(self) -> EventId? {
+  lightenings =
+    @hull.accounts.keys().filter(id => id != launch_event and @hull.account_of(id).spare_lift() > 0)
+  lightenings.max_by(id => @hull.account_of(id).spare_lift())
+}
