@@ -6,6 +6,8 @@ import ./paths { Chart }
 pub table Job | doing: Str | ticks: Int | reaches: Bool {
   stand       | "stand"    | 0          | false
   patch       | "patch"    | 16         | true
+  chip_ice    | "de-ice"   | 20         | true
+  mend        | "mend"     | 24         | true
   vent        | "vent"     | 4          | true
   drop_water  | "drop"     | 4          | true
 }

@@ -16,9 +16,13 @@ pub type Happening =
   | downdraft(meters: Int)
   | torn(Place, Tear)
   | emptied(Place)
+  | icing_began
+  | stalled(Place)
   // The crew. The numbers are kilograms.
   | crew_stirred
   | patched(Person, Place)
+  | chipped_ice(Person, Place, Size)
+  | mended(Person, Place)
   | vented(Person, Place, Size)
   | dropped_water(Person, Place, Size)
 
@@ -48,6 +52,11 @@ pub fn Happening.sentence(self) -> Text {
     :torn(place, by) => "{by.culprit} tore the cell at {name_of(place)}."
     :emptied(place) => "The cell at {name_of(place)} has no gas left."
     :patched(person, place) => "{person.title} patched the cell at {name_of(place)}."
+    :icing_began => "Ice began to build up on the hull."
+    :stalled(place) => "The engine at {name_of(place)} iced up and stopped."
+    :chipped_ice(person, place, ice) =>
+      "{person.title} knocked {ice} kg of ice off around {name_of(place)}."
+    :mended(person, place) => "{person.title} restarted the engine at {name_of(place)}."
     :crew_stirred => "The crew began to move about the ship."
     :vented(person, place, gas) =>
       "You had {person.title} vent {gas} kg of lift from {name_of(place)}."

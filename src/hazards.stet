@@ -5,7 +5,7 @@ part of voyage
 pub data Leak { event: EventId, rate: Int }
 
 // What's wrong with one compartment. Each trouble remembers the event that began it.
-pub data Damage { leak: Leak? = none }
+pub data Damage { leak: Leak? = none, stall: EventId? = none }
 
 // Sinking air, which holds the ship `depth` meters below her float height until the tick `ends`.
 pub data Downdraft { event: EventId, depth: Int, ends: Int }

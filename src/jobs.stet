@@ -11,6 +11,8 @@ fn Voyage.has_work(self, order: Order) -> Bool {
   match order.job {
     :stand => @design.is_walkable(order.place)
     :patch => @damage[order.place].leak is not none
+    :chip_ice => load.ice > 0
+    :mend => @damage[order.place].stall is not none
     :vent => load.gas > 0
     :drop_water => load.water > 0
   }
@@ -22,6 +24,8 @@ fn Voyage.finish(edit self, who: Size, order: Order) {
   match order.job {
     :stand => {}
     :patch => _ = @record(:patched(person, place), @damage[place].leak.take()?.event)
+    :chip_ice => _ = @record(:chipped_ice(person, place, @chip_ice(place)))
+    :mend => _ = @record(:mended(person, place), @damage[place].stall.take())
     :vent => {
       gas = min(@hull.loads[place].gas, gas_per_vent)
       event = @record(:vented(person, place, gas))

@@ -1,6 +1,6 @@
 // One crossing, which moves on a tick at a time. It uses no clock and no chance but its own seed,
 // so the same orders always give the same voyage.
-part hazards, jobs, orders
+part hazards, ice, jobs, orders
 
 import random { Rng }
 import ./crew { Assignment, Hand, Order, Person, Task }
@@ -45,10 +45,11 @@ pub type Voyage {
   // The latest events that set the throttle and the weather.
   throttle_event: EventId,
   weather_event: EventId,
-  // The events that the crew's walking, and the present spell above the pressure height, go back
-  // to.
+  // The events that began the crew's walking, and the present spells of height and of icing.
   walking_event: EventId? = none,
   too_high_event: EventId? = none,
+  icing_event: EventId? = none,
+  glazes: List<Glaze> = [],
   rng: Rng,
 }
 
@@ -99,7 +100,11 @@ pub fn Voyage.weather(self) -> Weather { @legs[@leg()] }
 pub fn Voyage.fuel(self) -> Int { @hull.total(load => load.fuel) }
 
 pub fn Voyage.running_engines(self) -> List<Place> {
-  if @fuel() == 0 { [] } else { @design.places_of(:engine) }
+  if @fuel() == 0 {
+    []
+  } else {
+    @design.places_of(:engine).filter(place => @damage[place].stall is none)
+  }
 }
 
 pub fn Voyage.airspeed(self) -> Int {
@@ -124,6 +129,7 @@ pub fn Voyage.advance(edit self) {
   if @ending is not none { return }
   @tick += 1
   @suffer_weather()
+  @freeze_or_thaw()
   @feel_pressure()
   @leak_gas()
   for who in 0..@crew.size { @carry_on(who) }

@@ -195,3 +195,48 @@ test "dropping too much water sends her up until her cells split" {
   chain = voyage.chain_to(what => what is :torn(_, :pressure))
   expect chain.size == 3 and chain[1].contains("past 2,000 m") and chain[2].contains("drop 200 kg")
 }
+
+// Ice
+
+fn Voyage.ice(self) -> Int { @hull.total(load => load.ice) }
+
+test "ice weighs the ship down, mostly by the bow" {
+  var voyage = in_weather(:fog, 1)
+  voyage.fly(80)
+  expect voyage.ice() == 80 * icing_rate and voyage.settling_height() < 650 and voyage.pitch < -20
+}
+
+test "ice melts in clear air, and in fog that's low enough" {
+  var clearing = in_weather(:fog, 1)
+  clearing.fly(20)
+  var low = copy clearing
+  low.altitude = freezing_height - 100
+  low.fly(10)
+  expect low.ice() == 20 * icing_rate - 10 * melting_rate
+
+  clearing.legs = List.filled(clearing.legs.size, Weather.clear)
+  clearing.fly(90)
+  expect clearing.ice() == 0 and clearing.glazes.is_empty()
+}
+
+test "chipping clears three columns, and credits the fog that left each part of the ice" {
+  var voyage = calm()
+  first = voyage.record(:icing_began)
+  second = voyage.record(:icing_began)
+  voyage.add_ice(grid.named("A10"), first, 50)
+  voyage.add_ice(grid.named("A11"), second, 60)
+  voyage.add_ice(grid.named("B12"), first, 70)
+  voyage.add_ice(grid.named("A9"), second, 80)
+  expect voyage.chip_ice(grid.named("A11")) == 180
+  expect voyage.hull.account_of(first).weight == 0 and voyage.hull.account_of(second).weight == 80
+}
+
+test "a stalled engine gives no speed and burns no fuel until it's mended" {
+  var voyage = calm()
+  voyage.damage[grid.named("E6")].stall = launch_event
+  voyage.fly(4)
+  expect voyage.airspeed() == 45 and voyage.fuel() == 1498
+  _ = voyage.give(order(:mend, "E6"))
+  voyage.fly(30)
+  expect voyage.running_engines().size == 2
+}
