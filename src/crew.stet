@@ -3,27 +3,30 @@ import ./grid { Place }
 import ./paths { Chart }
 
 // `ticks` is how long the work takes once a hand is there. Some can be done from next door.
-pub table Job | doing: Str | ticks: Int | reaches: Bool {
-  stand       | "stand"    | 0          | false
-  patch       | "patch"    | 16         | true
-  chip_ice    | "de-ice"   | 20         | true
-  mend        | "mend"     | 24         | true
-  vent        | "vent"     | 4          | true
-  drop_water  | "drop"     | 4          | true
+pub table Job | verb: Str | action: Str          | ticks: Int | reaches: Bool {
+  stand       | "go"      | "go to"              | 0          | false
+  patch       | "patch"   | "patch the leak at"  | 16         | true
+  fight_fire  | "fire"    | "fight the fire at"  | 14         | true
+  chip_ice    | "ice"     | "chip the ice at"    | 20         | true
+  mend        | "mend"    | "mend the engine at" | 24         | true
+  vent        | "vent"    | "vent gas from"      | 4          | true
+  drop_water  | "drop"    | "drop water from"    | 4          | true
 }
 
 pub data Order { job: Job, place: Place }
 
+pub fn Order.phrase(self) -> Text { "{@job.action} {grid.name_of(@place)}" }
+
 // `pace` is the ticks that a step along a deck takes. A hand does their knack in half the time.
 pub table Person | title: Str | pace: Size | knack: Job {
-  ada            | "Ada"      | 2          | :vent
-  bram           | "Bram"     | 3          | :vent
-  cleo           | "Cleo"     | 3          | :vent
-  dov            | "Dov"      | 4          | :vent
-  effie          | "Effie"    | 2          | :vent
-  finn           | "Finn"     | 4          | :vent
-  greta          | "Greta"    | 2          | :vent
-  hugo           | "Hugo"     | 3          | :vent
+  ada            | "Ada"      | 2          | :patch
+  bram           | "Bram"     | 3          | :fight_fire
+  cleo           | "Cleo"     | 3          | :mend
+  dov            | "Dov"      | 4          | :chip_ice
+  effie          | "Effie"    | 2          | :fight_fire
+  finn           | "Finn"     | 4          | :patch
+  greta          | "Greta"    | 2          | :chip_ice
+  hugo           | "Hugo"     | 3          | :mend
 }
 
 pub fn Person.ticks_for(self, job: Job) -> Int {

@@ -1,5 +1,6 @@
 // The kinds of event in a ship's log, and the words for each.
-import ./crew { Person }
+import ./crew { Order, Person }
+import ./design { Part }
 import ./engines { Throttle }
 import ./grid { Place, name_of }
 import ./routes { Weather }
@@ -18,18 +19,27 @@ pub type Happening =
   | emptied(Place)
   | icing_began
   | stalled(Place)
+  | caught_fire(Place, Part, Spark)
+  | burnt_out(Place, Part)
   // The crew. The numbers are kilograms.
   | crew_stirred
   | patched(Person, Place)
   | chipped_ice(Person, Place, Size)
   | mended(Person, Place)
+  | put_out(Person, Place)
+  | turned_back(Person, Order)
+  | took_over(Person, Order)
+  | bailed_out(Person, Place)
   | vented(Person, Place, Size)
   | dropped_water(Person, Place, Size)
+
+pub type Spark = lightning | overheating | spread_from(Place)
 
 // What tore a cell, and the kilograms of lift that then escape in a tick.
 pub table Tear | culprit: Str   | rate: Int {
   hail         | "Hail"         | 2
   gust         | "A gust"       | 4
+  lightning    | "Lightning"    | 5
   pressure     | "Swelling gas" | 4
 }
 
@@ -57,6 +67,18 @@ pub fn Happening.sentence(self) -> Text {
     :chipped_ice(person, place, ice) =>
       "{person.title} knocked {ice} kg of ice off around {name_of(place)}."
     :mended(person, place) => "{person.title} restarted the engine at {name_of(place)}."
+    :caught_fire(place, part, :lightning) =>
+      "Lightning set fire to the {part.title} at {name_of(place)}."
+    :caught_fire(place, _, :overheating) =>
+      "The engine at {name_of(place)} overheated and caught fire."
+    :caught_fire(place, part, :spread_from(from)) =>
+      "Fire spread from {name_of(from)} to the {part.title} at {name_of(place)}."
+    :burnt_out(place, part) => "The {part.title} at {name_of(place)} burned away."
+    :put_out(person, place) => "{person.title} put out the fire at {name_of(place)}."
+    :turned_back(person, order) => "{person.title} was cut off, and couldn't {order.phrase()}."
+    :took_over(person, order) => "{person.title} will {order.phrase()} instead."
+    :bailed_out(person, place) =>
+      "{person.title} was trapped at {name_of(place)}, and jumped with a parachute."
     :crew_stirred => "The crew began to move about the ship."
     :vented(person, place, gas) =>
       "You had {person.title} vent {gas} kg of lift from {name_of(place)}."

@@ -5,7 +5,15 @@ part of voyage
 pub data Leak { event: EventId, rate: Int }
 
 // What's wrong with one compartment. Each trouble remembers the event that began it.
-pub data Damage { leak: Leak? = none, stall: EventId? = none }
+pub data Damage {
+  leak: Leak? = none,
+  stall: EventId? = none,
+  fire: Fire? = none,
+  burnt_out: EventId? = none,
+}
+
+// The event that keeps an engine here from running, if any does.
+pub fn Damage.engine_stopper(self) -> EventId? { @burnt_out else @stall else @fire?.event }
 
 // Sinking air, which holds the ship `depth` meters below her float height until the tick `ends`.
 pub data Downdraft { event: EventId, depth: Int, ends: Int }
@@ -24,7 +32,10 @@ fn Voyage.suffer_weather(edit self) {
       if @weather_brings(12) { @start_downdraft() }
     }
     :hail => if @weather_brings(40) { @tear_one_of(@exposed_places(), :hail, @weather_event) }
-    :thunder => if @weather_brings(10) { @start_downdraft() }
+    :thunder => {
+      if @weather_brings(if @altitude > lightning_height { 30 } else { 15 }) { @strike_lightning() }
+      if @weather_brings(10) { @start_downdraft() }
+    }
   }
 }
 

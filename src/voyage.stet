@@ -1,14 +1,15 @@
 // One crossing, which moves on a tick at a time. It uses no clock and no chance but its own seed,
 // so the same orders always give the same voyage.
-part hazards, ice, jobs, orders
+part fire, hazards, ice, jobs, orders
 
 import random { Rng }
+import ./balance { Load }
 import ./crew { Assignment, Hand, Order, Person, Task }
-import ./design { Design }
+import ./design { Design, Part }
 import ./engines { Throttle }
 import ./forecast { Forecast }
 import ./grid { Place }
-import ./happening { Ending, Happening, Tear }
+import ./happening { Ending, Happening, Spark, Tear }
 import ./hull { Hull }
 import ./journal { Event, EventId, Journal }
 import ./paths { Chart }
@@ -103,7 +104,7 @@ pub fn Voyage.running_engines(self) -> List<Place> {
   if @fuel() == 0 {
     []
   } else {
-    @design.places_of(:engine).filter(place => @damage[place].stall is none)
+    @design.places_of(:engine).filter(place => @damage[place].engine_stopper() is none)
   }
 }
 
@@ -132,7 +133,13 @@ pub fn Voyage.advance(edit self) {
   @freeze_or_thaw()
   @feel_pressure()
   @leak_gas()
-  for who in 0..@crew.size { @carry_on(who) }
+  @overheat_engines()
+  @burn()
+  for who in 0..@crew.size {
+    @flee_fire(who)
+    @carry_on(who)
+  }
+
   if @tick % ticks_per_minute == 0 { @burn_fuel() }
   @altitude = approach(@altitude, @settling_height(), lag: 40, fastest: 5)
   @pitch = approach(@pitch, @hull.balance.trim(), lag: 16, fastest: 2)

@@ -240,3 +240,76 @@ test "a stalled engine gives no speed and burns no fuel until it's mended" {
   voyage.fly(30)
   expect voyage.running_engines().size == 2
 }
+
+// Fire
+
+fn Voyage.set_alight(edit self, place: Str) { @ignite(grid.named(place), :lightning, launch_event) }
+
+test "a fire that's left alone spreads and destroys cells, and each loss goes back to the spark" {
+  var voyage = calm()
+  voyage.set_alight("A7")
+  voyage.fly(160)
+  expect voyage.load("A7") == Load { frame: 140 }
+  chain = voyage.chain_to(what => what is :burnt_out(_, _))
+  expect chain.size > 3 and chain[1].starts_with("Fire spread")
+  expect chain[chain.size - 2] == "Lightning set fire to the gas cell at A7."
+}
+
+test "a fire that's put out in time does no harm" {
+  var voyage = calm()
+  voyage.set_alight("A7")
+  _ = voyage.give(order(:fight_fire, "A7"))
+  voyage.fly(200)
+  expect voyage.damage.all(damage => damage == Damage {}) and voyage.load("A7").gas == 750
+}
+
+test "helium and water don't burn" {
+  var ship = Design.starter()
+  ship.fit(grid.named("A7"), :helium)
+  var voyage = calm(ship)
+  voyage.set_alight("A7")
+  voyage.set_alight("D4")
+  expect voyage.damage.all(damage => damage.fire is none)
+}
+
+test "the crew go the long way round a fire, and are refused when both ways are blocked" {
+  var voyage = calm()
+  voyage.set_alight("C6")
+  expect voyage.give(order(:stand, "B5")) == Assignment { who: 0, ticks: 2 * 10 }
+  voyage.set_alight("C9")
+  expect voyage.give(order(:stand, "B5")) fails Refusal.no_safe_route
+}
+
+test "a hand who's cut off says so at once, and one who's already aloft takes over" {
+  var voyage = calm()
+  voyage.move_hand(3, grid.named("B11"))
+  expect voyage.give(order(:stand, "B5")).who == 0
+  voyage.set_alight("C6")
+  voyage.set_alight("C9")
+  voyage.fly(1)
+  expect voyage.chain_to(what => what is :took_over(_, _)).first_items(3) == [
+    "Dov will go to B5 instead.",
+    "Ada was cut off, and couldn't go to B5.",
+    "Lightning set fire to the walkway at C6.",
+  ]
+}
+
+test "hands jump out of a burning cabin, and bail out if they're trapped in it" {
+  var voyage = calm()
+  voyage.set_alight("D7")
+  voyage.fly(1)
+  expect voyage.whereabouts() == "D6 D6 D8 D8"
+
+  var trapped = calm()
+  for place in ["D8", "D7", "D9"] { trapped.set_alight(place) }
+  trapped.fly(120)
+  expect not trapped.crew.any(hand => hand.person is :cleo | :dov) and trapped.load("D8").crew == 0
+}
+
+test "engines that are kept at full throttle catch fire" {
+  var voyage = calm()
+  voyage.set_throttle(:full)
+  while voyage.ending is none and voyage.running_engines().size == 2 { voyage.advance() }
+  expect voyage.chain_to(what => what is :caught_fire(_, :engine, _))[1]
+    == "The engines were set to full."
+}

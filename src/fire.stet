@@ -1,0 +1,88 @@
+// Fire: how it starts, spreads and ends, and how the crew get away from it.
+part of voyage
+
+// Above this height in meters, lightning strikes twice as often.
+pub const lightning_height = 1200
+
+// A fire has to burn for this many ticks before it can spread.
+const ticks_to_take_hold = 32
+
+pub data Fire { event: EventId, age: Size = 0 }
+
+// The chance in a thousand, each tick, that a part catches from a fire beside it.
+table chance_to_catch(part: Part) -> Int {
+  :helium                                => 0
+  :ballast                               => 0
+  :hydrogen or :fuel                     => 16
+  :walkway or :engine or :cabin or :hold => 10
+}
+
+pub table ticks_to_burn_out(part: Part) -> Int {
+  :hydrogen => 80
+  else      => 120
+}
+
+fn Voyage.can_catch_fire(self, place: Place) -> Bool {
+  part = @design.part_at(place) else return false
+  chance_to_catch(part) > 0 and @damage[place].fire is none and @damage[place].burnt_out is none
+}
+
+fn Voyage.ignite(edit self, place: Place, by: Spark, cause: EventId) {
+  part = @design.part_at(place) else return
+  if not @can_catch_fire(place) { return }
+  @damage[place].fire = Fire { event: @record(:caught_fire(place, part, by), cause) }
+}
+
+fn Voyage.strike_lightning(edit self) {
+  place = @rng.choice(@exposed_places()) else return
+  if @design.part_at(place) == :helium {
+    @tear_one_of([place], :lightning, @weather_event)
+  } else {
+    @ignite(place, :lightning, @weather_event)
+  }
+}
+
+fn Voyage.overheat_engines(edit self) {
+  if @throttle is not :full { return }
+  for engine in @running_engines() {
+    if @happens(2) { @ignite(engine, :overheating, @throttle_event) }
+  }
+}
+
+fn Voyage.burn(edit self) {
+  for place in grid.places_where(place => @damage[place].fire is not none) {
+    fire = @damage[place].fire else continue
+    part = @design.part_at(place) else panic("there's a fire where there's no part")
+    @damage[place].fire = Fire { ..fire, age: fire.age + 1 }
+    if fire.age >= ticks_to_take_hold { @spread_fire(place, fire) }
+    if fire.age + 1 >= ticks_to_burn_out(part) { @burn_out(place, part, fire) }
+  }
+}
+
+fn Voyage.spread_fire(edit self, from: Place, fire: Fire) {
+  for next in grid.neighbors(from) {
+    part = @design.part_at(next) else continue
+    if @happens(chance_to_catch(part)) { @ignite(next, :spread_from(from), fire.event) }
+  }
+}
+
+// Only the girders are left, with any ice that's on them.
+fn Voyage.burn_out(edit self, place: Place, part: Part, fire: Fire) {
+  event = @record(:burnt_out(place, part), fire.event)
+  @damage[place] = Damage { burnt_out: event }
+  for hand in @crew.filter(hand => hand.place == place) {
+    jump = @record(:bailed_out(hand.person, place), event)
+    @hull.change(place, jump, load => load.crew -= forecast.hand_weight)
+  }
+
+  @crew.retain(hand => hand.place != place)
+  @hull.change(place, event, load => load = Load { frame: load.frame, ice: load.ice })
+}
+
+// A hand who's caught in a fire jumps to any safe place beside it, and is trapped if there's none.
+fn Voyage.flee_fire(edit self, who: Size) {
+  if @is_safe(@crew[who].place) { return }
+  for refuge in grid.neighbors(@crew[who].place) {
+    if @is_safe(refuge) { return @move_hand(who, refuge) }
+  }
+}
