@@ -47,26 +47,46 @@ pub fn Voyage.recall(edit self, who: Size) {
   @crew[who].task = none
 }
 
-// The route is worked out afresh at each tick, since the ship may have changed.
 fn Voyage.carry_on(edit self, who: Size) {
-  hand = @crew[who]
-  task = hand.task else return
-  if not @has_work(task.order) { return @recall(who) }
-  trip = @chart_for(task.order).trip_from(hand.place) else return @turn_back(who, task.order)
+  task = @crew[who].task else return
+  if @has_work(task.order) { @pursue(who, task.order) } else { @recall(who) }
+}
 
-  if trip.places.get(1) is some(next) {
-    if task.stride + 1 < hand.person.pace * paths.step_effort(hand.place, next) {
-      @crew[who].task = Task { ..task, stride: task.stride + 1 }
-    } else {
-      @move_hand(who, next)
-      @crew[who].task = Task { ..task, stride: 0 }
-    }
-  } else if task.worked + 1 < hand.person.ticks_for(task.order.job) {
-    @crew[who].task = Task { ..task, worked: task.worked + 1 }
-  } else {
-    @recall(who)
-    @finish(who, task.order)
+// The route is worked out afresh at each tick, since a fire may have started or gone out.
+fn Voyage.pursue(edit self, who: Size, order: Order) {
+  match @next_move(@crew[who].place, order) {
+    :step_to(next) => @walk(who, next)
+    :arrived => @work(who)
+    :cut_off => @turn_back(who, order)
   }
+}
+
+type Move = step_to(Place) | arrived | cut_off
+
+fn Voyage.next_move(self, start: Place, order: Order) -> Move {
+  claim if result is :step_to(next) { @is_safe(next) and paths.are_neighbors(start, next) }
+
+  trip = @chart_for(order).trip_from(start) else return :cut_off
+  if trip.places.size > 1 { :step_to(trip.places[1]) } else { :arrived }
+}
+
+fn Voyage.walk(edit self, who: Size, next: Place) {
+  proved require @is_safe(next)
+
+  needed = @crew[who].person.pace * paths.step_effort(@crew[who].place, next)
+  edit task = @crew[who].task else return
+  task.stride += 1
+  if task.stride >= needed { @move_hand(who, next) }
+}
+
+fn Voyage.work(edit self, who: Size) {
+  person = @crew[who].person
+  edit task = @crew[who].task else return
+  task.worked += 1
+  if task.worked < person.ticks_for(task.order.job) { return }
+  order = task.order
+  @recall(who)
+  @finish(who, order)
 }
 
 // Fire has cut this hand off, so the order goes to whoever else is free and can still get there.
@@ -94,4 +114,5 @@ fn Voyage.move_hand(edit self, who: Size, to: Place) {
   @hull.change(@crew[who].place, walking, load => load.crew -= forecast.hand_weight)
   @hull.change(to, walking, load => load.crew += forecast.hand_weight)
   @crew[who].place = to
+  if edit @crew[who].task is some(task) { task.stride = 0 }
 }
