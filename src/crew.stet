@@ -1,19 +1,24 @@
 // The crew, the jobs that they do, and who gets sent.
 import ./grid { Place }
+import ./journal { EventId }
 import ./paths { Chart }
 
 // `ticks` is how long the work takes once a hand is there. Some can be done from next door.
-pub table Job | verb: Str | action: Str          | ticks: Int | reaches: Bool {
-  stand       | "go"      | "go to"              | 0          | false
-  patch       | "patch"   | "patch the leak at"  | 16         | true
-  fight_fire  | "fire"    | "fight the fire at"  | 14         | true
-  chip_ice    | "ice"     | "chip the ice at"    | 20         | true
-  mend        | "mend"    | "mend the engine at" | 24         | true
-  vent        | "vent"    | "vent gas from"      | 4          | true
-  drop_water  | "drop"    | "drop water from"    | 4          | true
+pub table Job | verb: Str | action: Str             | ticks: Int | reaches: Bool {
+  stand       | "go"      | "go to"                 | 0          | false
+  patch       | "patch"   | "patch the leak at"     | 16         | true
+  fight_fire  | "fire"    | "fight the fire at"     | 14         | true
+  chip_ice    | "ice"     | "chip the ice at"       | 20         | true
+  mend        | "mend"    | "mend the engine at"    | 24         | true
+  fetch_crate | "fetch"   | "shift a crate from"    | 4          | false
+  stow_crate  | "carry"   | "carry a crate to"      | 2          | false
+  jettison    | "dump"    | "jettison a crate from" | 6          | false
+  vent        | "vent"    | "vent gas from"         | 4          | true
+  drop_water  | "drop"    | "drop water from"       | 4          | true
 }
 
-pub data Order { job: Job, place: Place }
+// Only `fetch_crate` has a destination, which is the hold to stow the crate in.
+pub data Order { job: Job, place: Place, destination: Place? = none }
 
 pub fn Order.phrase(self) -> Text { "{@job.action} {grid.name_of(@place)}" }
 
@@ -35,7 +40,13 @@ pub fn Person.ticks_for(self, job: Job) -> Int {
 
 // `stride` counts the ticks spent on the step that's under way, and `worked` those spent on the
 // job.
-pub data Task { order: Order, stride: Size = 0, worked: Size = 0 }
+pub data Task {
+  order: Order,
+  stride: Size = 0,
+  worked: Size = 0,
+  // If the hand has a crate in their arms, the event of picking it up.
+  carrying: EventId? = none,
+}
 
 pub data Hand { person: Person, place: Place, task: Task? = none }
 

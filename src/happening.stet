@@ -30,6 +30,8 @@ pub type Happening =
   | turned_back(Person, Order)
   | took_over(Person, Order)
   | bailed_out(Person, Place)
+  | shifted_crate(Person, Place, Place)
+  | jettisoned(Person, Place)
   | vented(Person, Place, Size)
   | dropped_water(Person, Place, Size)
 
@@ -79,6 +81,10 @@ pub fn Happening.sentence(self) -> Text {
     :took_over(person, order) => "{person.title} will {order.phrase()} instead."
     :bailed_out(person, place) =>
       "{person.title} was trapped at {name_of(place)}, and jumped with a parachute."
+    :shifted_crate(person, from, to) =>
+      "You had {person.title} carry a crate from {name_of(from)} toward {name_of(to)}."
+    :jettisoned(person, place) =>
+      "You had {person.title} throw a crate overboard from {name_of(place)}."
     :crew_stirred => "The crew began to move about the ship."
     :vented(person, place, gas) =>
       "You had {person.title} vent {gas} kg of lift from {name_of(place)}."

@@ -5,16 +5,28 @@ part of voyage
 const gas_per_vent = 75
 const water_per_drop = 200
 
+pub const crate_weight = Part.hold.measure
+
+pub fn Voyage.crates_aboard(self) -> Int { @hull.total(load => load.cargo) / crate_weight }
+
+// A crate that's being carried counts as cargo wherever its carrier is, so a hand who stops has
+// simply put it down. This counts the others.
+pub fn Voyage.loose_crates(self, place: Place) -> Int {
+  @hull.loads[place].cargo / crate_weight
+    - @crew.count(hand => hand.place == place and hand.task?.carrying is not none)
+}
+
 // Whether there's anything for this order to do.
 fn Voyage.has_work(self, order: Order) -> Bool {
   load = @hull.loads[order.place]
   damage = @damage[order.place]
   match order.job {
     :fight_fire => damage.fire is not none
-    :stand => @design.is_walkable(order.place)
+    :stand | :stow_crate => @design.is_walkable(order.place)
     :patch => damage.leak is not none
     :chip_ice => load.ice > 0
     :mend => damage.stall is not none
+    :fetch_crate | :jettison => @loose_crates(order.place) > 0
     :vent => load.gas > 0
     :drop_water => load.water > 0
   }
@@ -24,7 +36,16 @@ fn Voyage.finish(edit self, who: Size, order: Order) {
   person = @crew[who].person
   place = order.place
   match order.job {
-    :stand => {}
+    :stand | :stow_crate => {}
+    :fetch_crate => {
+      hold = order.destination else panic("a crate was fetched with nowhere to take it")
+      event = @record(:shifted_crate(person, place, hold))
+      @crew[who].task = Task { order: Order { job: :stow_crate, place: hold }, carrying: event }
+    }
+    :jettison => {
+      event = @record(:jettisoned(person, place))
+      @hull.change(place, event, load => load.cargo -= crate_weight)
+    }
     :patch => _ = @record(:patched(person, place), @damage[place].leak.take()?.event)
     :chip_ice => _ = @record(:chipped_ice(person, place, @chip_ice(place)))
     :mend => _ = @record(:mended(person, place), @damage[place].stall.take())

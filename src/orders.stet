@@ -28,16 +28,24 @@ pub fn Voyage.give(edit self, order: Order) -> Assignment {
 
   claim fails
     == (not (old self).has_work(order)
+      or not (old self).can_deliver(order)
       or crew.soonest(old @crew, (old self).chart_for(order)) is none)
   claim if fails { identical(self, old self) }
 
   if not @has_work(order) { fail Refusal.nothing_to_do }
+  if not @can_deliver(order) { fail Refusal.no_safe_route }
   picked = crew.soonest(@crew, @chart_for(order)) else {
     fail if @crew.any(hand => hand.task is none) { Refusal.no_safe_route } else { Refusal.all_busy }
   }
 
   @crew[picked.who].task = Task { order }
   picked
+}
+
+// Nobody is sent for a crate that they couldn't then carry safely to its destination.
+fn Voyage.can_deliver(self, order: Order) -> Bool {
+  hold = order.destination else return true
+  @chart_for(Order { job: :stow_crate, place: hold }).trip_from(order.place) is not none
 }
 
 // Frees a hand from their job, where they stand.
@@ -93,6 +101,7 @@ fn Voyage.work(edit self, who: Size) {
 fn Voyage.turn_back(edit self, who: Size, order: Order) {
   @recall(who)
   turned_back = @record(:turned_back(@crew[who].person, order), @obstacle(@crew[who].place, order))
+  if order.job is :stow_crate { return }  // The crate stays where it was put down.
   relief = @give(order) catch _ { return }
   _ = @record(:took_over(@crew[relief.who].person, order), turned_back)
 }
@@ -113,6 +122,11 @@ fn Voyage.move_hand(edit self, who: Size, to: Place) {
   @walking_event = walking
   @hull.change(@crew[who].place, walking, load => load.crew -= forecast.hand_weight)
   @hull.change(to, walking, load => load.crew += forecast.hand_weight)
+  if @crew[who].task?.carrying is some(shift) {
+    @hull.change(@crew[who].place, shift, load => load.cargo -= crate_weight)
+    @hull.change(to, shift, load => load.cargo += crate_weight)
+  }
+
   @crew[who].place = to
   if edit @crew[who].task is some(task) { task.stride = 0 }
 }

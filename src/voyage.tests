@@ -313,3 +313,36 @@ test "engines that are kept at full throttle catch fire" {
   expect voyage.chain_to(what => what is :caught_fire(_, :engine, _))[1]
     == "The engines were set to full."
 }
+
+// Cargo
+
+fn shift(from: Str, to: Str) -> Order {
+  Order { ..order(:fetch_crate, from), destination: grid.named(to) }
+}
+
+test "a crate's weight travels with its carrier, and ends up tipping the ship" {
+  var voyage = calm()
+  _ = voyage.give(shift("D5", "D10"))
+  voyage.fly(2 * 2 + 4 + 3 * 2)
+  expect voyage.load("D5").cargo == 300 and voyage.load("D8").cargo == 150
+  expect voyage.loose_crates(grid.named("D8")) == 0
+  voyage.fly(30)
+  expect voyage.load("D10").cargo == 600 and voyage.crates_aboard() == 6 and voyage.pitch < -20
+}
+
+test "a crate that's put down on the way can be picked up again" {
+  var voyage = calm()
+  _ = voyage.give(shift("D5", "D10"))
+  voyage.fly(2 * 2 + 4 + 2)
+  voyage.recall(0)
+  expect voyage.loose_crates(grid.named("D6")) == 1
+  _ = voyage.give(order(:jettison, "D6"))
+  voyage.fly(6)
+  expect voyage.crates_aboard() == 5 and voyage.load("D6").cargo == 0
+}
+
+test "nobody is sent for a crate if the way on to its hold is on fire" {
+  var voyage = calm()
+  voyage.set_alight("D9")
+  expect voyage.give(shift("D5", "D10")) fails Refusal.no_safe_route
+}
