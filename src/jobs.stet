@@ -2,8 +2,8 @@
 part of voyage
 
 // The most that one order lets go, in kilograms.
-const gas_per_vent = 75
-const water_per_drop = 200
+pub const gas_per_vent = 75
+pub const water_per_drop = 200
 
 pub const crate_weight = Part.hold.measure
 
@@ -17,7 +17,7 @@ pub fn Voyage.loose_crates(self, place: Place) -> Int {
 }
 
 // Whether there's anything for this order to do.
-fn Voyage.has_work(self, order: Order) -> Bool {
+pub fn Voyage.has_work(self, order: Order) -> Bool {
   load = @hull.loads[order.place]
   damage = @damage[order.place]
   match order.job {
