@@ -34,6 +34,9 @@ pub table Person | title: Str | pace: Size | knack: Job {
   hugo           | "Hugo"     | 3          | :mend
 }
 
+// The key that recalls this hand, and their mark on the screen.
+pub fn Person.number(self) -> Int { Int(self) + 1 }
+
 pub fn Person.ticks_for(self, job: Job) -> Int {
   if job == @knack { job.ticks / 2 } else { job.ticks }
 }

@@ -1,14 +1,12 @@
 // The state of the interface.
 import /src/design { Design }
-import /src/grid { Place }
 import /src/voyage { Voyage }
-import ./flight { Helm }
+import ./desk { Desk }
 
 pub data App {
   design: Design = Design.starter(),
   voyage: Voyage? = none,
-  helm: Helm = Helm {},
-  cursor: Place = grid.named("C6"),
+  desk: Desk = Desk {},
   // The designs that undoing goes back to, the latest last.
   earlier_designs: List<Design> = [],
 }

@@ -1,12 +1,15 @@
 // The flight screen: instruments above the ship, and the log below her.
 import extra/term_ui as ui
 import extra/tui { Run, Style }
-import /src/engines { Throttle }
+import /src/crew { Hand }
 import /src/forecast { pressure_height }
 import /src/grid { Place }
+import /src/happening { Happening }
 import /src/journal { Event }
 import /src/routes { Weather }
-import /src/voyage { Voyage, longest_drift, ticks_per_minute }
+import /src/voyage { Voyage, longest_drift, ticks_per_minute, ticks_to_burn_out }
+import ./desk { Desk }
+import ./helm
 import ./scene
 import ./styles { gauge }
 import ./words
@@ -14,24 +17,87 @@ import ./words
 // A minute aboard takes a second.
 const tick_time = 1s / ticks_per_minute
 
-// The player's side of the flight screen.
-pub data Helm { is_paused: Bool = false }
+const hands_per_row = 4
 
-pub fn show(edit voyage: Voyage, edit helm: Helm, cursor: Place, rows: Size) {
-  show_progress(voyage, helm.is_paused)
+pub fn show(edit voyage: Voyage, edit desk: Desk, rows: Size) {
+  show_progress(voyage, desk.is_paused)
   show_instruments(voyage)
-  ui.canvas((edit frame) => scene.draw(edit frame, voyage, cursor))
-  show_log(voyage, rows / 10)
-  styles.key_row([("space", "pause"), ("+ -", "throttle")])
+  ui.canvas((edit frame) => scene.draw(edit frame, voyage, desk.cursor))
+  desk.show_notice_or(describe(voyage, desk.cursor))
+  show_crew(voyage)
+  show_log(voyage, if voyage.crew.size > hands_per_row { rows / 10 } else { rows / 10 + 1 })
+  styles.key_row([
+    ("p", "patch"),
+    ("f", "fire"),
+    ("i", "ice"),
+    ("m", "mend"),
+    ("v", "vent"),
+    ("d", "drop water"),
+    ("< >", "cargo"),
+    ("j", "jettison"),
+  ])
+  styles.key_row([
+    ("space", "pause"),
+    ("+ -", "throttle"),
+    ("tab", "next trouble"),
+    ("1-8", "recall"),
+  ])
 
-  if ui.is_pressed(:char(' ')) { helm.is_paused = not helm.is_paused }
-  if ui.is_pressed(:char('+')) or ui.is_pressed(:char('=')) { move_throttle(edit voyage, 1) }
-  if ui.is_pressed(:char('-')) { move_throttle(edit voyage, -1) }
-  if not helm.is_paused and ui.every("tick", tick_time) { voyage.advance() }
+  if helm.handle_keys(edit voyage, edit desk.cursor) is some(notice) { desk.notice = notice }
+  if ui.is_pressed(:char(' ')) { desk.is_paused = not desk.is_paused }
+  if not desk.is_paused and ui.every("tick", tick_time) { voyage.advance() }
 }
 
-fn move_throttle(edit voyage: Voyage, steps: Int) {
-  if Throttle.all.get(Int(voyage.throttle) + steps) is some(next) { voyage.set_throttle(next) }
+fn describe(voyage: Voyage, place: Place) -> Text {
+  part = voyage.design.part_at(place) else return "open sky"
+  load = voyage.hull.loads[place]
+  damage = voyage.damage[place]
+  var facts: List<Text> = [part.title]
+  if damage.burnt_out is not none { facts.push("burnt out") }
+  if damage.fire is some(fire) {
+    facts.push(
+      "ON FIRE, {(ticks_to_burn_out(part) - fire.age).ceil_div(ticks_per_minute)} min left"
+    )
+  }
+
+  if damage.leak is some(leak) {
+    facts.push("LEAKING {leak.rate * ticks_per_minute} kg a minute")
+  }
+
+  if damage.stall is not none { facts.push("STOPPED") }
+  for (name, amount) in [
+    ("lift", load.gas),
+    ("water", load.water),
+    ("fuel", load.fuel),
+    ("cargo", load.cargo),
+    ("ice", load.ice),
+  ] {
+    if amount > 0 { facts.push("{name} {words.kilograms(amount)}") }
+  }
+
+  facts.join(", ")
+}
+
+fn show_crew(voyage: Voyage) {
+  for hands in voyage.crew.chunks(hands_per_row) {
+    styles.line(hands.flat_map(hand => [
+      Run { text: " {hand.person.number()} {hand.person.title} ", style: styles.strong },
+      Run {
+        text: activity(voyage, hand).pad_end(16 - hand.person.title.size),
+        style: if hand.task is none and voyage.is_safe(hand.place) {
+          styles.good
+        } else {
+          styles.warning
+        },
+      },
+    ]))
+  }
+}
+
+fn activity(voyage: Voyage, hand: Hand) -> Text {
+  if not voyage.is_safe(hand.place) { return "TRAPPED" }
+  task = hand.task else return "free"
+  "{task.order.job.verb} {grid.name_of(task.order.place)}{if task.worked > 0 { "!" } else { "" }}"
 }
 
 pub table weather_style(weather: Weather) -> Style {
@@ -103,10 +169,23 @@ fn show_instruments(voyage: Voyage) {
   )
 }
 
+fn event_style(what: Happening) -> Style {
+  match what {
+    :caught_fire(_, _, _)
+      | :burnt_out(_, _)
+      | :bailed_out(_, _)
+      | :turned_back(_, _)
+      | :fuel_ran_out => styles.danger
+    :torn(_, _) | :emptied(_) | :stalled(_) | :icing_began | :downdraft(_) | :rose_too_high =>
+      styles.warning
+    else => styles.plain
+  }
+}
+
 pub fn log_line(event: Event) -> List<Run> {
   [
     Run { text: " {words.clock(event.tick)} ", style: styles.faint },
-    Run { text: event.what.sentence() },
+    Run { text: event.what.sentence(), style: event_style(event.what) },
   ]
 }
 

@@ -1,4 +1,5 @@
-import ./player { Player, down, left }
+import /src/design { Design }
+import ./player { Player, down, left, up }
 
 test "the instruments first read what the hangar forecast" {
   var player = Player.new()
@@ -37,4 +38,40 @@ test "the throttle stops at full and at slow" {
   var player = Player.new()
   expect player.press("\r+++").contains("81 km/h full")
   expect player.press("----").contains("49 km/h slow")
+}
+
+test "an order is answered at once, even while the game is paused" {
+  var player = Player.new()
+  screen = player.press("\r d")
+  expect screen.contains("Ada will drop water from D4, and is 1 min away.")
+  expect screen.contains("1 Ada drop D4") and screen.contains("2 Bram free")
+  expect player.press("vvvv").contains("Nobody is free to vent gas from")
+  expect player.press("1").contains("1 Ada free")
+  expect player.press("f").contains("No fire is waiting to be fought.")
+  expect player.wait(5).contains("C6: walkway")
+}
+
+test "the player is told at once if there's no way there" {
+  var player = Player.new()
+  _ = player.press("{left}{left}{left}{up}{up}g--\r")
+  expect player.press("v").contains("No free hand has a safe route to vent gas from A3.")
+}
+
+test "an order that's carried out shows in the log and on the instruments" {
+  var player = Player.new()
+  _ = player.press("\rd")
+  screen = player.wait(3)
+  expect screen.contains("You had Ada drop 200 kg of water from D4.")
+    and screen.contains("Water 1,800 kg")
+}
+
+test "a leak is marked on the ship, and Tab finds it" {
+  var player = Player.new(), voyage = Voyage.launch(Design.starter(), :sound, 1)
+  while not voyage.damage.any(damage => damage.leak is not none) and voyage.ending is none {
+    voyage.advance()
+  }
+
+  player.app.voyage = voyage
+  expect player.screen().contains("LEAK") and not player.screen().contains("LEAKING")
+  expect voyage.design.places().any(_ => player.press("\t").contains("LEAKING"))
 }

@@ -17,8 +17,8 @@ pub fn show(edit app: App) {
     [Run { text: " HANGAR ", style: styles.banner }]
       + gauge("Cost", words.pounds(app.design.price()))
   )
-  ui.canvas((edit frame) => draw_plan(edit frame, app.design, app.cursor))
-  ui.label(" {grid.name_of(app.cursor)}: {describe(app.design.at(app.cursor))}")
+  ui.canvas((edit frame) => draw_plan(edit frame, app.design, app.desk.cursor))
+  app.desk.show_notice_or(describe(app.design.at(app.desk.cursor)))
   show_forecast(app.design)
   styles.key_row([
     ("g", "gas"),
@@ -41,7 +41,7 @@ pub fn show(edit app: App) {
 }
 
 fn handle_keys(edit app: App) {
-  place = app.cursor
+  place = app.desk.cursor
   for part in Part.all {
     if ui.is_pressed(:char(part.key)) { app.redesign(design => design.fit(place, part)) }
   }

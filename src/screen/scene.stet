@@ -3,11 +3,12 @@ import extra/tui { Frame, Style }
 import /src/forecast { pressure_height }
 import /src/grid { Place }
 import /src/routes { Weather }
-import /src/voyage { Voyage }
+import /src/voyage { Voyage, ticks_to_burn_out }
 import ./tiles { Box, Tile, ink }
 
 const altimeter_width = 7
 const altimeter_top = 2400
+const ice_per_mark = 30
 
 // The sea starts to climb the screen below this height, and meets the keel at none.
 const spray_height = 400
@@ -104,7 +105,47 @@ fn draw_compartment(edit frame: Frame, box: Box, voyage: Voyage, place: Place, s
     turn: if voyage.running_engines().has(place) { voyage.tick } else { 0 },
   }
 
-  tiles.draw(edit frame, box, tile, sky)
+  damage = voyage.damage[place]
+  if damage.burnt_out is not none {
+    box.fill(edit frame, "x ", ink(244, sky))
+  } else if damage.fire is some(fire) {
+    draw_fire(edit frame, box, voyage.tick, fire.age * 100 / ticks_to_burn_out(part))
+  } else {
+    tiles.draw(edit frame, box, tile, sky)
+    if part is not :hold and load.cargo > 0 {
+      frame.put(box.left + 1, box.bottom() - 1, "■", ink(179, 236))
+    }
+
+    if damage.leak is not none { draw_alarm(edit frame, box, "LEAK", voyage.tick) }
+    if damage.stall is not none { draw_alarm(edit frame, box, "STOP", voyage.tick) }
+  }
+
+  frost = "*".repeat(min(load.ice.ceil_div(ice_per_mark), box.width))
+  box.put_centered(edit frame, box.top, frost, Style { ..ink(24, 195), bold: true })
+
+  // Each hand is shown by their number, and in green while they're free.
+  hands = voyage.crew.filter(hand => hand.place == place).first_items(box.width)
+  for at, hand in hands {
+    style = Style { ..ink(16, if hand.task is none { 120 } else { 231 }), bold: true }
+    frame.put(
+      box.left + (box.width - hands.size + 1) / 2 + at,
+      box.bottom(),
+      "{hand.person.number()}",
+      style,
+    )
+  }
+}
+
+// The flames redden as the part nears its end.
+fn draw_fire(edit frame: Frame, box: Box, tick: Int, percent_burned: Int) {
+  style = Style { ..ink(226, if percent_burned < 50 { 166 } else { 160 }), bold: true }
+  box.fill(edit frame, "▲^)▲(^▲", style, shift: 3 * tick)
+  box.put_centered(edit frame, box.bottom(), "FIRE", style)
+}
+
+fn draw_alarm(edit frame: Frame, box: Box, word: Str, tick: Int) {
+  style = if tick % 4 < 2 { ink(231, 161) } else { ink(16, 226) }
+  box.put_centered(edit frame, box.bottom(), word, Style { ..style, bold: true })
 }
 
 // A solid arrow marks the ship's height, and a hollow one the height that she's settling toward.

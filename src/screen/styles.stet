@@ -26,3 +26,10 @@ pub fn gauge(name: Str, value: Str, style: Style = strong) -> List<Run> {
 }
 
 pub fn line(take runs: List<Run>) { ui.styled_text(runs, wraps: false) }
+
+// The game's answer to the player's last key.
+pub data Notice { text: Text, style: Style }
+
+pub fn Notice.news(text: Str) -> Notice { Notice { text, style: good } }
+
+pub fn Notice.problem(text: Str) -> Notice { Notice { text, style: danger } }

@@ -17,6 +17,12 @@ const arrows: List<(Key, Direction)> = [
 ]
 
 pub fn show(edit app: App) {
+  // A notice is about the last key, so any new key clears it.
+  ui.intercept_keys(_ => {
+    app.desk.notice = none
+    false
+  })
+
   ui.with_size((columns, rows) => {
     if columns < min_columns or rows < min_rows {
       ui.text(
@@ -24,7 +30,7 @@ pub fn show(edit app: App) {
       )
     } else {
       if edit app.voyage is some(voyage) {
-        flight.show(edit voyage, edit app.helm, app.cursor, rows)
+        flight.show(edit voyage, edit app.desk, rows)
       } else {
         hangar.show(edit app)
       }
@@ -39,7 +45,7 @@ pub fn show(edit app: App) {
 fn move_cursor(edit app: App) {
   for (key, direction) in arrows {
     if ui.is_pressed(key) {
-      app.cursor = grid.step(app.cursor, direction) else app.cursor
+      app.desk.cursor = grid.step(app.desk.cursor, direction) else app.desk.cursor
     }
   }
 }

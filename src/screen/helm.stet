@@ -1,0 +1,65 @@
+// The keys that work in flight, and what the game says back.
+import extra/term_ui as ui
+import /src/engines { Throttle }
+import /src/grid { Place }
+import /src/mate { Command, Reply }
+import /src/voyage { Voyage, ticks_per_minute }
+import ./styles { Notice }
+
+// Returns what to tell the player, if a key called for an answer.
+pub fn handle_keys(edit voyage: Voyage, edit cursor: Place) -> Notice? {
+  for what in Command.all {
+    if ui.is_pressed(:char(what.key)) { return give(edit voyage, what, cursor) }
+  }
+
+  if ui.is_pressed(:char('<')) { return give(edit voyage, :shift_aft, cursor) }
+  if ui.is_pressed(:char('>')) { return give(edit voyage, :shift_forward, cursor) }
+
+  for who in 0..voyage.crew.size {
+    person = voyage.crew[who].person
+    if ui.is_pressed(:char(Char(u8('0' + person.number())))) {
+      voyage.recall(who)
+      return Notice.news("{person.title} is free.")
+    }
+  }
+
+  if ui.is_pressed(:char('+')) or ui.is_pressed(:char('=')) { move_throttle(edit voyage, 1) }
+  if ui.is_pressed(:char('-')) { move_throttle(edit voyage, -1) }
+  if ui.is_pressed(:tab) {
+    cursor = next_trouble(voyage, cursor) else return Notice.news("All's well.")
+  }
+
+  none
+}
+
+fn give(edit voyage: Voyage, what: Command, cursor: Place) -> Notice {
+  reply = mate.command(edit voyage, what, cursor)
+  match reply {
+    :sent(order, picked) => {
+      minutes = picked.ticks.ceil_div(ticks_per_minute)
+      distance = if minutes == 0 { "is on the spot" } else { "is {minutes} min away" }
+      Notice.news("{voyage.crew[picked.who].person.title} will {order.phrase()}, and {distance}.")
+    }
+    :refused(order, :all_busy) =>
+      Notice.problem("Nobody is free to {order.phrase()}. A hand's number recalls them.")
+    :refused(order, :no_safe_route) =>
+      Notice.problem("No free hand has a safe route to {order.phrase()}.")
+    :refused(_, :nothing_to_do) | :needless => Notice.problem(what.if_needless)
+  }
+}
+
+fn move_throttle(edit voyage: Voyage, steps: Int) {
+  if Throttle.all.get(Int(voyage.throttle) + steps) is some(next) { voyage.set_throttle(next) }
+}
+
+fn next_trouble(voyage: Voyage, cursor: Place) -> Place? {
+  troubled = grid.places_where(place => {
+    damage = voyage.damage[place]
+    damage.fire is not none
+      or damage.leak is not none
+      or damage.stall is not none
+      or voyage.hull.loads[place].ice > 0
+  })
+
+  troubled.first_where(place => place > cursor) else troubled.first()
+}
