@@ -3,7 +3,7 @@
 import ./grid { Place, column_of, level_of, place_count }
 
 // The air thins, so gas loses a hundredth of its lift for every hundredth of this many meters.
-const top_of_the_air = 10_000
+pub const top_of_the_air = 10_000
 const compartment_length = 10
 const deck_height = 8
 const tenths_of_a_degree_per_radian = 573

@@ -1,3 +1,4 @@
+import ./inquest
 import ./shipyard
 import ./balance
 
@@ -345,4 +346,94 @@ test "nobody is sent for a crate if the way on to its hold is on fire" {
   var voyage = calm()
   voyage.set_alight("D9")
   expect voyage.give(shift("D5", "D10")) fails Refusal.no_safe_route
+}
+
+// Inquests. These are here because only this module's tests can stage a wreck.
+
+fn Voyage.report(self) -> List<Text> {
+  inquest.findings(self).map(finding => {
+    harm = if finding.harm is some(done) { " {done}" } else { "" }
+    "{"> ".repeat(finding.depth)}{@journal.events[finding.event].what.sentence()}{harm}"
+  })
+}
+
+test "a sinking is put down to the leaks, and not to a fire that was put out or ice that melted" {
+  var voyage = calm()
+  voyage.add_ice(grid.named("A7"), voyage.record(:icing_began), 100)
+  voyage.set_alight("A8")
+  _ = voyage.give(order(:fight_fire, "A8"))
+  voyage.fly(60)
+  gale = voyage.record(:entered(:gale))
+  for cell in ["C7", "C8", "A7"] { voyage.tear_one_of([grid.named(cell)], :gust, gale) }
+  voyage.fly_to_end()
+  expect voyage.ending == :ditched
+  expect voyage.report() == [
+    "Flew into a gale.",
+    "> A gust tore the cell at C7. lift_lost(750)",
+    "> A gust tore the cell at C8. lift_lost(750)",
+    "> A gust tore the cell at A7. lift_lost(750)",
+  ]
+}
+
+test "a broken keel is put down to what tipped her that way, and not to a leak at the other end" {
+  var voyage = calm()
+  gale = voyage.record(:entered(:gale))
+  voyage.tear_one_of([grid.named("A10")], :hail, gale)
+  for cell in ["B3", "A4", "C4"] { voyage.tear_one_of([grid.named(cell)], :gust, gale) }
+  for _ in 0..2 { _ = voyage.give(order(:drop_water, "D11")) }
+  voyage.fly_to_end()
+  expect voyage.ending == :broke_up and voyage.pitch > 0
+  report = voyage.report().join("\n")
+  expect report.starts_with("Flew into a gale.\n> A gust tore the cell at B3. tilted(")
+  expect report.count("drop 200 kg of water from D11. tilted(") == 2 and not report.contains("A10")
+}
+
+test "a downdraft is blamed when it's what puts a low ship in the sea" {
+  var voyage = calm()
+  voyage.downdraft = Downdraft { event: voyage.record(:downdraft(2000)), depth: 2000, ends: 9999 }
+  voyage.fly_to_end()
+  expect voyage.report() == ["A downdraft began to drag her down by 2000 m. dragged(2000)"]
+}
+
+test "drifting is put down to whatever took the fuel, or else to what stopped each engine" {
+  var dry = calm()
+  dry.fly(40)
+  for tank in ["E7", "E8"] {
+    dry.set_alight(tank)
+    dry.burn_out(
+      grid.named(tank),
+      :fuel,
+      dry.damage[grid.named(tank)].fire else panic("it's not alight"),
+    )
+  }
+
+  // This keeps her low.
+  dry.hull.change(grid.named("D7"), launch_event, load => load.frame += 1400)
+  dry.fly_to_end()
+  expect dry.ending == :adrift
+    and dry.report() == [
+      "Cast off.",
+      "> Lightning set fire to the fuel tank at E7.",
+      "> > The fuel tank at E7 burned away. fuel_lost(730)",
+      "> Lightning set fire to the fuel tank at E8.",
+      "> > The fuel tank at E8 burned away. fuel_lost(730)",
+      "The engines were set to cruise. fuel_lost(40)",
+    ]
+
+  var iced = calm()
+  for engine in iced.running_engines() { iced.damage[engine].stall = iced.record(:stalled(engine)) }
+  iced.fly_to_end()
+  expect iced.report() == [
+    "The engine at E6 iced up and stopped. engine_stopped",
+    "The engine at E9 iced up and stopped. engine_stopped",
+  ]
+}
+
+test "a fire that kept the crew from a leak is part of the story" {
+  var voyage = calm()
+  for cell in ["A6", "A7", "A8", "A9"] { voyage.tear(cell) }
+  _ = voyage.give(order(:patch, "A7"))
+  for ladder in ["C6", "C9"] { voyage.set_alight(ladder) }
+  voyage.fly_to_end()
+  expect voyage.report().has("> > Ada was cut off, and couldn't patch the leak at A7.")
 }
