@@ -6,10 +6,10 @@ import ./paths { Chart }
 // `ticks` is how long the work takes once a hand is there. Some can be done from next door.
 pub table Job | verb: Str | action: Str             | ticks: Int | reaches: Bool {
   stand       | "go"      | "go to"                 | 0          | false
-  patch       | "patch"   | "patch the leak at"     | 16         | true
-  fight_fire  | "fire"    | "fight the fire at"     | 14         | true
-  chip_ice    | "ice"     | "chip the ice at"       | 20         | true
-  mend        | "mend"    | "mend the engine at"    | 24         | true
+  patch       | "patch"   | "patch the leak at"     | 24         | true
+  fight_fire  | "fire"    | "fight the fire at"     | 24         | true
+  chip_ice    | "ice"     | "chip the ice at"       | 28         | true
+  mend        | "mend"    | "mend the engine at"    | 32         | true
   fetch_crate | "fetch"   | "shift a crate from"    | 4          | false
   stow_crate  | "carry"   | "carry a crate to"      | 2          | false
   jettison    | "dump"    | "jettison a crate from" | 6          | false

@@ -7,6 +7,9 @@ pub const lightning_height = 1200
 // A fire has to burn for this many ticks before it can spread.
 const ticks_to_take_hold = 32
 
+// The kilograms of lift that a burning cell loses in a tick.
+const burning_rate = 6
+
 pub data Fire { event: EventId, age: Size = 0 }
 
 // The chance in a thousand, each tick, that a part catches from a fire beside it.
@@ -54,6 +57,7 @@ fn Voyage.burn(edit self) {
     fire = @damage[place].fire else continue
     part = @design.part_at(place) else panic("there's a fire where there's no part")
     @damage[place].fire = Fire { ..fire, age: fire.age + 1 }
+    @hull.change(place, fire.event, load => load.gas -= min(load.gas, burning_rate))
     if fire.age >= ticks_to_take_hold { @spread_fire(place, fire) }
     if fire.age + 1 >= ticks_to_burn_out(part) { @burn_out(place, part, fire) }
   }

@@ -39,10 +39,10 @@ pub type Spark = lightning | overheating | spread_from(Place)
 
 // What tore a cell, and the kilograms of lift that then escape in a tick.
 pub table Tear | culprit: Str   | rate: Int {
-  hail         | "Hail"         | 2
-  gust         | "A gust"       | 4
-  lightning    | "Lightning"    | 5
-  pressure     | "Swelling gas" | 4
+  hail         | "Hail"         | 4
+  gust         | "A gust"       | 7
+  lightning    | "Lightning"    | 3
+  pressure     | "Swelling gas" | 6
 }
 
 pub table Ending | sentence: Str {

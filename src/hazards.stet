@@ -50,7 +50,7 @@ fn Voyage.exposed_places(self) -> List<Place> {
 
 fn Voyage.start_downdraft(edit self) {
   if @downdraft is not none { return }
-  depth = 50 * @rng.between(3, 8) * @route.fury / 100
+  depth = 50 * @rng.between(3, 8) + @route.fury
   event = @record(:downdraft(depth), @weather_event)
   @downdraft = Downdraft { event, depth, ends: @tick + @rng.between(40, 80) }
 }

@@ -1,8 +1,7 @@
 import ./design { Design }
+import ./shipyard
 
-fn launched(take ship: Design = Design.starter(), seed: u64 = 1) -> Voyage {
-  Voyage.launch(ship, :sound, seed)
-}
+fn launched(take ship: Design = Design.starter()) -> Voyage { Voyage.launch(ship, :sound, 1) }
 
 // Gives a command with the cursor at a place, and says what came of it.
 fn said(edit voyage: Voyage, what: Command, cursor: Str = "A1") -> Text {
@@ -36,12 +35,7 @@ test "crates go to the furthest hold, until it's full counting those on their wa
 }
 
 test "a leak gets one hand, however often the key is pressed" {
-  var voyage = launched()
-  expect said(edit voyage, :patch) == "needless"
-  while voyage.damage.all(damage => damage.leak is none) and voyage.ending is none {
-    voyage.advance()
-  }
-
+  var voyage = shipyard.leaking_voyage()
   expect said(edit voyage, :patch).starts_with("patch the leak at")
   expect said(edit voyage, :patch) == "needless"
 }

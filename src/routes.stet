@@ -16,11 +16,11 @@ pub table Weather | title: Str       | mark: Char | headwind: Int {
 // Each route always has the same amount of each weather, in a new order every time. `fury` scales
 // how often that weather does harm, as a percentage. `rate` is paid for each crate delivered.
 pub table Route | title: Str          | fee: Int | rate: Int | fury: Int | chart: Str {
-  sound         | "Gannet Sound"      | 300      | 30        | 80        | "··≈∴*!·"
-  banks         | "The Herring Banks" | 400      | 50        | 100       | "··≈≈∴∴**!·"
-  skerries      | "Widow's Skerries"  | 500      | 70        | 115       | "··≈≈∴∴**!!!·"
-  ice_gate      | "The Ice Gate"      | 600      | 100       | 130       | "··≈≈∴∴******!!·"
-  maelstrom     | "Cape Maelstrom"    | 800      | 140       | 150       | "··≈≈≈≈∴∴∴***!!!!!·"
+  sound         | "Gannet Sound"      | 300      | 30        | 90        | "··≈∴*!·"
+  banks         | "The Herring Banks" | 400      | 50        | 130       | "··≈≈∴∴**!·"
+  skerries      | "Widow's Skerries"  | 500      | 70        | 170       | "··≈≈∴∴**!!!·"
+  ice_gate      | "The Ice Gate"      | 600      | 100       | 210       | "··≈≈∴∴******!!·"
+  maelstrom     | "Cape Maelstrom"    | 800      | 140       | 230       | "··≈≈≈≈∴∴∴***!!!!!·"
 }
 
 // A route's legs, sorted by kind. There's one more than its chart has, for the first is always

@@ -3,6 +3,7 @@ import random
 import ./design { Design, Part }
 import ./forecast
 import ./grid
+import ./voyage { Damage, Voyage }
 
 // The starter ship after many random refits, each of which leaves it fit to fly.
 pub fn any_ship(seed: u64) -> Design {
@@ -20,4 +21,18 @@ pub fn any_ship(seed: u64) -> Design {
   }
 
   ship
+}
+
+// The starter ship in flight, just as she springs her first leak.
+pub fn leaking_voyage() -> Voyage {
+  for seed in 0..100 {
+    var voyage = Voyage.launch(Design.starter(), :sound, u64(seed))
+    while voyage.ending is none and voyage.damage.all(damage => damage == Damage {}) {
+      voyage.advance()
+    }
+
+    if voyage.damage.any(damage => damage.leak is not none) { return voyage }
+  }
+
+  panic("no voyage began with a leak")
 }

@@ -161,7 +161,8 @@ test "a patch stops the leak, and the gas that was lost stays lost" {
   voyage.tear("C7")
   picked = voyage.give(order(:patch, "C7"))
   voyage.fly(100)
-  expect voyage.load("C7").gas == 750 - 4 * (picked.ticks + Person.ada.ticks_for(:patch))
+  expect voyage.load("C7").gas
+    == 750 - Tear.gust.rate * (picked.ticks + Person.ada.ticks_for(:patch))
   expect voyage.chain_to(what => what is :patched(_, _))[1] == "A gust tore the cell at C7."
 }
 
@@ -204,7 +205,7 @@ fn Voyage.ice(self) -> Int { @hull.total(load => load.ice) }
 test "ice weighs the ship down, mostly by the bow" {
   var voyage = in_weather(:fog, 1)
   voyage.fly(80)
-  expect voyage.ice() == 80 * icing_rate and voyage.settling_height() < 650 and voyage.pitch < -20
+  expect voyage.ice() == 80 * 11 and voyage.settling_height() < 650 and voyage.pitch < -20
 }
 
 test "ice melts in clear air, and in fog that's low enough" {
@@ -213,10 +214,10 @@ test "ice melts in clear air, and in fog that's low enough" {
   var low = copy clearing
   low.altitude = freezing_height - 100
   low.fly(10)
-  expect low.ice() == 20 * icing_rate - 10 * melting_rate
+  expect low.ice() == 20 * 11 - 10 * melting_rate
 
   clearing.legs = List.filled(clearing.legs.size, Weather.clear)
-  clearing.fly(90)
+  clearing.fly(110)
   expect clearing.ice() == 0 and clearing.glazes.is_empty()
 }
 
@@ -238,7 +239,7 @@ test "a stalled engine gives no speed and burns no fuel until it's mended" {
   voyage.fly(4)
   expect voyage.airspeed() == 45 and voyage.fuel() == 1498
   _ = voyage.give(order(:mend, "E6"))
-  voyage.fly(30)
+  voyage.fly(40)
   expect voyage.running_engines().size == 2
 }
 
@@ -256,12 +257,13 @@ test "a fire that's left alone spreads and destroys cells, and each loss goes ba
   expect chain[chain.size - 2] == "Lightning set fire to the gas cell at A7."
 }
 
-test "a fire that's put out in time does no harm" {
+test "a fire that's put out in time only costs the gas that it burned" {
   var voyage = calm()
   voyage.set_alight("A7")
-  _ = voyage.give(order(:fight_fire, "A7"))
+  ticks = voyage.give(order(:fight_fire, "A7")).ticks + Person.ada.ticks_for(:fight_fire)
   voyage.fly(200)
-  expect voyage.damage.all(damage => damage == Damage {}) and voyage.load("A7").gas == 750
+  expect voyage.damage.all(damage => damage == Damage {})
+    and voyage.load("A7").gas == 750 - burning_rate * ticks
 }
 
 test "helium and water don't burn" {
@@ -360,8 +362,8 @@ fn Voyage.report(self) -> List<Text> {
 test "a sinking is put down to the leaks, and not to a fire that was put out or ice that melted" {
   var voyage = calm()
   voyage.add_ice(grid.named("A7"), voyage.record(:icing_began), 100)
-  voyage.set_alight("A8")
-  _ = voyage.give(order(:fight_fire, "A8"))
+  voyage.set_alight("D5")
+  _ = voyage.give(order(:fight_fire, "D5"))
   voyage.fly(60)
   gale = voyage.record(:entered(:gale))
   for cell in ["C7", "C8", "A7"] { voyage.tear_one_of([grid.named(cell)], :gust, gale) }

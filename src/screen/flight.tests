@@ -1,4 +1,5 @@
 import /src/design { Design }
+import /src/shipyard
 import ./player { Player, down, left, up }
 
 test "the instruments first read what the hangar forecast" {
@@ -66,12 +67,8 @@ test "an order that's carried out shows in the log and on the instruments" {
 }
 
 test "a leak is marked on the ship, and Tab finds it" {
-  var player = Player.new(), voyage = Voyage.launch(Design.starter(), :sound, 1)
-  while not voyage.damage.any(damage => damage.leak is not none) and voyage.ending is none {
-    voyage.advance()
-  }
-
-  player.app.voyage = voyage
+  var player = Player.new()
+  player.app.voyage = shipyard.leaking_voyage()
   expect player.screen().contains("LEAK") and not player.screen().contains("LEAKING")
-  expect voyage.design.places().any(_ => player.press("\t").contains("LEAKING"))
+  expect Design.starter().places().any(_ => player.press("\t").contains("LEAKING"))
 }

@@ -1,0 +1,173 @@
+// Whole crossings, in random ships under random orders, checked against what must always hold.
+import random
+import ./balance { Balance }
+import ./captain
+import ./design { Design }
+import ./grid { Place }
+import ./happening { Happening }
+import ./inquest
+import ./routes { Route }
+import ./shipyard
+import ./voyage { Voyage, crate_weight }
+
+fn expect_a_fair_tick(before: Voyage, after: Voyage) {
+  for place in 0..grid.place_count {
+    (was, now) = (before.hull.loads[place], after.hull.loads[place])
+    expect now.gas <= was.gas and now.water <= was.water and now.fuel <= was.fuel
+    expect now.frame == was.frame and now.crew == 80 * after.crew.count(hand => hand.place == place)
+    expect now.cargo % crate_weight == 0 and after.loose_crates(place) >= 0
+  }
+
+  expect after.crates_aboard() <= before.crates_aboard()
+  for hand in after.crew {
+    if not before.crew.any(
+      earlier => earlier.person == hand.person and earlier.place == hand.place
+    ) {
+      damage = after.damage[hand.place]
+      expect damage.fire is none
+        and damage.burnt_out is none
+        and after.design.is_walkable(hand.place)
+    }
+  }
+}
+
+// What could bring an event about, going by the story and not by the code.
+fn could_cause(cause: Happening?, effect: Happening) -> Bool {
+  match effect {
+    :torn(_, :hail) => cause == :entered(:hail)
+    :torn(_, :gust) => cause == :entered(:gale)
+    :torn(_, :lightning) | :caught_fire(_, _, :lightning) => cause == :entered(:thunder)
+    :torn(_, :pressure) => cause == :rose_too_high
+    :downdraft(_) => cause is some(:entered(:gale | :thunder))
+    :icing_began => cause == :entered(:fog)
+    :stalled(_) => cause == :icing_began
+    :caught_fire(_, _, :overheating) => cause == :throttle_set(:full)
+    :caught_fire(place, _, :spread_from(from)) =>
+      is_fire_at(cause, from) and grid.neighbors(place).has(from)
+    :burnt_out(place, _) | :put_out(_, place) => is_fire_at(cause, place)
+    :emptied(place) | :patched(_, place) => cause is some(:torn(torn, _)) and torn == place
+    :mended(_, place) => cause == :stalled(place)
+    :bailed_out(_, place) => cause is some(:burnt_out(burnt, _)) and burnt == place
+    :turned_back(_, _) => cause is some(:caught_fire(_, _, _) | :burnt_out(_, _))
+    :took_over(_, _) => cause is some(:turned_back(_, _))
+    :fuel_ran_out => cause is some(:throttle_set(_))
+    :rose_too_high => cause is some(
+      :throttle_set(_)
+        | :dropped_water(_, _, _)
+        | :jettisoned(_, _)
+        | :burnt_out(_, _)
+        | :bailed_out(_, _)
+    )
+    else => cause is none
+  }
+}
+
+fn is_fire_at(what: Happening?, place: Place) -> Bool {
+  what is some(:caught_fire(at, _, _)) and at == place
+}
+
+// What an event could have done to the ship.
+fn could_do(what: Happening, account: Balance) -> Bool {
+  match what {
+    :cast_off => true
+    :torn(place, _) | :caught_fire(place, _, _) =>
+      account.lift <= 0 and account == lift_at(place, account.lift)
+    :vented(_, place, gas) => account == lift_at(place, -gas)
+    :dropped_water(_, place, water) => account == weight_at(place, -water)
+    :jettisoned(_, place) => account == weight_at(place, -150)
+    :bailed_out(_, place) => account == weight_at(place, -80)
+    :burnt_out(place, _) =>
+      account == lift_at(place, account.lift).plus(weight_at(place, account.weight))
+    :throttle_set(_) => account.lift == 0 and account.weight <= 0
+    :icing_began => account.lift == 0 and account.weight >= 0
+    :crew_stirred | :shifted_crate(_, _, _) => account.lift == 0 and account.weight == 0
+    else => account == Balance {}
+  }
+}
+
+fn lift_at(place: Place, lift: Int) -> Balance {
+  Balance { lift, lift_along: lift * grid.column_of(place), lift_up: lift * grid.level_of(place) }
+}
+
+fn weight_at(place: Place, weight: Int) -> Balance {
+  Balance {
+    weight,
+    weight_along: weight * grid.column_of(place),
+    weight_up: weight * grid.level_of(place),
+  }
+}
+
+fn expect_a_true_log(voyage: Voyage) {
+  events = voyage.journal.events
+  for id, event in events {
+    expect could_cause(event.cause.map(cause => events[cause].what), event.what)
+    expect could_do(event.what, voyage.hull.account_of(id))
+  }
+
+  // A wreck always has something to blame, and each line of the report sits under its cause.
+  findings = inquest.findings(voyage)
+  blamed = inquest.blames(voyage)
+  expect blamed.is_empty() == (voyage.ending == :landed)
+  expect findings.count(finding => finding.harm is not none) == blamed.size
+  for at, finding in findings {
+    above = findings[..at].last_where(other => other.depth < finding.depth)
+    expect events[finding.event].cause == above?.event
+  }
+}
+
+test "whatever is ordered, nothing comes from nowhere and the log is true" (
+  seed: u64,
+  route: Route,
+  is_helped: Bool,
+) {
+  set_time_limit(120s)
+  var voyage = Voyage.launch(shipyard.any_ship(seed), route, seed), rng = random.new(seed)
+  while voyage.ending is none {
+    captain.reckless(edit voyage, edit rng)
+    if is_helped { captain.sensible(edit voyage) }
+    before = voyage
+    voyage.advance()
+    expect_a_fair_tick(before, voyage)
+  }
+
+  expect_a_true_log(voyage)
+}
+
+fn landings(ship: Design, route: Route, is_crewed: Bool) -> Int {
+  var count = 0
+  for seed in 0..20 {
+    var voyage = Voyage.launch(ship, route, u64(seed))
+    while voyage.ending is none {
+      if is_crewed { captain.sensible(edit voyage) }
+      voyage.advance()
+    }
+
+    expect_a_true_log(voyage)
+    if voyage.ending == :landed { count += 1 }
+  }
+
+  count
+}
+
+// The next three keep the game worth playing. Each flies twenty crossings.
+
+test "the first route forgives a captain who gives orders, and not one who doesn't" {
+  expect landings(Design.starter(), :sound, is_crewed: true) == 20
+  expect landings(Design.starter(), :sound, is_crewed: false) <= 3
+}
+
+test "the last route is beyond the starter ship" {
+  expect landings(Design.starter(), :maelstrom, is_crewed: true) == 0
+}
+
+test "a large ship can cross the last route, but can't count on it" {
+  flagship = Design.drawn([
+    ".gggggggggggg.",
+    "gwwwwwwwwwwwwg",
+    "gggwggggggwggg",
+    "gbkwccwwccwkbg",
+    "..beffeeffeb..",
+  ])
+
+  expect 4 <= landings(flagship, :maelstrom, is_crewed: true) <= 16
+}
