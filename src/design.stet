@@ -84,13 +84,12 @@ pub fn Design.price(self) -> Int { @fittings.sum(fitting => fitting?.part.price 
 // Whether every part is joined to every other, side to side or one above another.
 pub fn Design.is_one_piece(self) -> Bool {
   places = @places()
-  var joined = copy places.first_items(1), searched = 0
-  while searched < joined.size {
-    for next in grid.neighbors(joined[searched]) {
+  var joined = copy places.first_items(1)
+  for searched in 0..places.size {
+    place = joined.get(searched) else break
+    for next in grid.neighbors(place) {
       if @at(next) is not none { joined.push_unique(next) }
     }
-
-    searched += 1
   }
 
   joined.size == places.size
