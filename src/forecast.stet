@@ -3,6 +3,7 @@ import ./balance { Balance, Load }
 import ./design { Design, Fitting }
 import ./engines { Throttle }
 import ./grid { Place, place_count }
+import ./paths { Chart }
 
 pub const max_crew = 8
 pub const hand_weight = 80
@@ -95,4 +96,12 @@ pub fn fault_in(design: Design) -> Fault? {
   if forecast.trim > steepest_launch { return :tail_heavy }
   if forecast.trim < -steepest_launch { return :nose_heavy }
   none
+}
+
+// The parts that no hand could walk to, or work on from next door, even with nothing on fire.
+pub fn out_of_reach(design: Design) -> List<Place> {
+  chart = Chart.new(grid.places_where(place => design.is_walkable(place)), berths(design))
+  design.places().filter(place => {
+    ([place] + grid.neighbors(place)).all(station => chart.trip_from(station) is none)
+  })
 }

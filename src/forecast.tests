@@ -40,3 +40,8 @@ test "each fault is found" {
   expect fault_in(refitted([("D11", none), ("D3", :ballast)])) == :tail_heavy
   expect fault_in(refitted([("D4", none), ("D12", :ballast)])) == :nose_heavy
 }
+
+test "a part is out of reach unless it touches a way from a cabin" {
+  expect out_of_reach(Design.starter()).is_empty()
+  expect out_of_reach(Design.drawn(["ggcwewk"])).map(grid.name_of) == ["A1", "A6", "A7"]
+}

@@ -10,6 +10,6 @@ pub data Desk { cursor: Place = grid.named("C6"), is_paused: Bool = false, notic
 // The row that describes what's under the cursor, which a notice takes over for a few seconds.
 pub fn Desk.show_notice_or(edit self, description: Str) {
   notice = @notice else return ui.label(" {grid.name_of(@cursor)}: {description}")
-  ui.label(" {notice.text}", style: notice.style)
+  notice.show()
   if ui.after(notice.text, notice_time) { @notice = none }
 }

@@ -6,7 +6,7 @@ import /src/forecast { pressure_height }
 import /src/grid { Place }
 import /src/happening { Happening }
 import /src/journal { Event }
-import /src/routes { Weather }
+import /src/routes
 import /src/voyage { Voyage, longest_drift, ticks_per_minute, ticks_to_burn_out }
 import ./desk { Desk }
 import ./helm
@@ -100,14 +100,6 @@ fn activity(voyage: Voyage, hand: Hand) -> Text {
   "{task.order.job.verb} {grid.name_of(task.order.place)}{if task.worked > 0 { "!" } else { "" }}"
 }
 
-pub table weather_style(weather: Weather) -> Style {
-  :clear   => Style {}
-  :gale    => Style { color: :green }
-  :hail    => Style { color: :magenta }
-  :fog     => Style { color: :cyan }
-  :thunder => Style { color: :yellow, bold: true }
-}
-
 fn show_progress(voyage: Voyage, is_paused: Bool) {
   var runs: List<Run> = [
     Run {
@@ -124,12 +116,12 @@ fn show_progress(voyage: Voyage, is_paused: Bool) {
     runs.push(match (at - ship_at).sign() {
       -1 => Run { text: "─", style: styles.faint }
       0 => Run { text: "▶", style: styles.strong }
-      else => Run { text: "{weather.mark}", style: weather_style(weather) }
+      else => Run { text: "{weather.mark}", style: styles.of_weather(weather) }
     })
   }
 
   runs.push(Run { text: "⚑ {(voyage.length() - voyage.distance).ceil_div(1000)} km, in " })
-  runs.push(Run { text: voyage.weather().title, style: weather_style(voyage.weather()) })
+  runs.push(Run { text: voyage.weather().title, style: styles.of_weather(voyage.weather()) })
   styles.line(runs)
 }
 

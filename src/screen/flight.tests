@@ -32,7 +32,7 @@ test "time stops while the terminal is too small to play in" {
   player.session.resize((40, 10))
   _ = player.screen()
   _ = player.wait(5)
-  expect player.app.voyage?.tick == 0
+  expect player.app.company.voyage?.tick == 0
 }
 
 test "the throttle stops at full and at slow" {
@@ -68,7 +68,7 @@ test "an order that's carried out shows in the log and on the instruments" {
 
 test "a leak is marked on the ship, and Tab finds it" {
   var player = Player.new()
-  player.app.voyage = shipyard.leaking_voyage()
+  player.app.company.voyage = shipyard.leaking_voyage()
   expect player.screen().contains("LEAK") and not player.screen().contains("LEAKING")
   expect Design.starter().places().any(_ => player.press("\t").contains("LEAKING"))
 }

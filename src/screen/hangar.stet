@@ -1,25 +1,24 @@
 // The hangar, where the player lays out a ship and reads its forecast.
 import extra/term_ui as ui
 import extra/tui { Frame, Run }
+import /src/company { Company }
 import /src/design { Design, Fitting, Part }
 import /src/forecast { Forecast }
 import /src/grid { Place }
-import /src/voyage { Voyage }
+import /src/routes { Route }
 import ./app { App }
-import ./styles { gauge }
+import ./styles { Notice, gauge }
 import ./tiles { Box, Tile, ink }
 import ./words
 
 const blueprint: u8 = 17
 
 pub fn show(edit app: App) {
-  styles.line(
-    [Run { text: " HANGAR ", style: styles.banner }]
-      + gauge("Cost", words.pounds(app.design.price()))
-  )
-  ui.canvas((edit frame) => draw_plan(edit frame, app.design, app.desk.cursor))
-  app.desk.show_notice_or(describe(app.design.at(app.desk.cursor)))
-  show_forecast(app.design)
+  show_heading(app.company)
+  ui.canvas((edit frame) => draw_plan(edit frame, app.company.design, app.desk.cursor))
+  app.desk.show_notice_or(describe(app.company.design.at(app.desk.cursor)))
+  show_forecast(app.company.design, app.company.route)
+  verdict(app.company).show()
   styles.key_row([
     ("g", "gas"),
     ("h", "helium"),
@@ -36,6 +35,7 @@ pub fn show(edit app: App) {
     ("+ -", "fill"),
     ("u", "undo"),
     ("n", "clear"),
+    ("r", "route"),
   ])
   handle_keys(edit app)
 }
@@ -57,8 +57,10 @@ fn handle_keys(edit app: App) {
   if ui.is_pressed(:char('-')) { app.redesign(design => design.change_fill(place, -1)) }
   if ui.is_pressed(:char('n')) { app.redesign(design => design = Design.empty()) }
   if ui.is_pressed(:char('u')) { app.undo() }
-  if ui.is_pressed(:enter) and forecast.fault_in(app.design) is none {
-    app.voyage = Voyage.launch(app.design, :sound, Random.bytes(8).load_le64(0))
+  if ui.is_pressed(:char('r')) { app.company.choose_next_route() }
+  if ui.is_pressed(:enter) and app.company.can_launch() {
+    app.company.launch(Random.bytes(8).load_le64(0))
+    app.desk.is_paused = false
   }
 }
 
@@ -79,25 +81,61 @@ fn describe(fitting: Fitting?) -> Text {
   "{part.title}, {words.pounds(part.price)}, {words.kilograms(part.frame)}; {detail}"
 }
 
-fn show_forecast(design: Design) {
+fn show_forecast(design: Design, route: Route) {
   outlook = Forecast.of(design)
   styles.line(
     gauge("Lift", words.kilograms(outlook.balance.lift))
       + gauge("Weight", words.kilograms(outlook.balance.weight))
       + gauge("Crew", "{forecast.berths(design).size}")
       + gauge("Fuel for", words.hours(outlook.endurance))
+      + gauge("Trip", route.minutes_at(outlook.airspeed).map(words.hours) else "endless")
   )
   styles.line(
     gauge("Floats at", if outlook.height > 0 { words.meters(outlook.height) } else { "no height" })
       + gauge("Trim", words.trim(outlook.trim))
       + gauge("Airspeed", "{outlook.airspeed} km/h")
   )
+}
 
-  if forecast.fault_in(design) is some(fault) {
-    ui.label(" {fault.advice}", style: styles.danger)
-  } else {
-    ui.label(" She's fit to fly. Press Enter to cast off.", style: styles.good)
+fn show_heading(company: Company) {
+  price = company.design.price()
+  route = company.route
+  styles.line(
+    [Run { text: " HANGAR ", style: styles.banner }]
+      + gauge(
+        "Cost",
+        "{words.pounds(price)} of {words.pounds(company.budget)}",
+        if price > company.budget { styles.danger } else { styles.strong },
+      )
+      + gauge("This route pays", "{words.pounds(route.fee)} + {words.pounds(route.rate)} a crate")
+  )
+
+  styles.line(
+    gauge("Route {Int(route) + 1}/{Route.all.size}", "{route.title}, {route.length() / 1000} km")
+      + route.legs().map(leg => Run { text: "{leg.mark}", style: styles.of_weather(leg) })
+      + [Run { text: " in any order", style: styles.faint }]
+  )
+}
+
+// What stops the ship from launching, or else what a prudent captain would want to know first.
+fn verdict(company: Company) -> Notice {
+  design = company.design
+  if forecast.fault_in(design) is some(fault) { return Notice.problem(fault.advice) }
+  if design.price() > company.budget {
+    return Notice.problem("She's {words.pounds(design.price() - company.budget)} over your budget.")
   }
+
+  outlook = Forecast.of(design)
+  if company.route.minutes_at(outlook.airspeed) is not some(minutes)
+      or minutes > outlook.endurance {
+    return Notice.caution("Her fuel won't last the crossing at cruise. Enter casts off anyway.")
+  }
+
+  if not forecast.out_of_reach(design).is_empty() {
+    return Notice.caution("The crew can't reach the parts marked ?. Enter casts off anyway.")
+  }
+
+  Notice.news("She's fit to fly. Press Enter to cast off.")
 }
 
 fn draw_plan(edit frame: Frame, design: Design, cursor: Place) {
@@ -118,6 +156,11 @@ fn draw_plan(edit frame: Frame, design: Design, cursor: Place) {
     } else {
       box.put_centered(edit frame, box.top + box.height / 2, "·", faint)
     }
+  }
+
+  for place in forecast.out_of_reach(design) {
+    box = first.of_place(place)
+    box.put_centered(edit frame, box.top, "?", ink(231, 160))
   }
 
   tiles.draw_cursor(edit frame, first.of_place(cursor))

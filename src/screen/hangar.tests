@@ -13,7 +13,7 @@ test "the forecast follows each change, and undo takes it back" {
   expect player.press("x").contains("Too light")
   expect player.press("n").contains("Cost £0")
   _ = player.press("uuuuu")
-  expect player.app.design == Design.starter()
+  expect player.app.company.design == Design.starter()
 }
 
 test "each part's key builds it under the cursor" {
@@ -30,4 +30,20 @@ test "the plan grows to fill the terminal" {
 test "a terminal that's too small is told so" {
   var player = Player.new((79, 24))
   expect player.screen().contains("80 by 24")
+}
+
+test "the hangar refuses a ship that's over the budget" {
+  var player = Player.new()
+  expect player.press("{up}{up}h{right}h\r").contains("She's £100 over your budget.")
+}
+
+test "the hangar warns of too little fuel" {
+  var player = Player.new()
+  expect player.press("{down}{down}{right}---{right}---").contains("Fuel for 2:30  Trip 2:38")
+  expect player.screen().contains("fuel won't last")
+}
+
+test "the hangar warns of parts that can't be reached" {
+  var player = Player.new()
+  expect player.press("{up}{up}{left}{left}{left}g--").contains("can't reach the parts marked ?")
 }

@@ -28,7 +28,7 @@ table sky_in(weather: Weather) -> Sky {
   :thunder => Sky { color: 233, mark: "/", mark_color: 61, spacing: 11, across: 1, down: 1 }
 }
 
-pub fn draw(edit frame: Frame, voyage: Voyage, cursor: Place) {
+pub fn draw(edit frame: Frame, voyage: Voyage, cursor: Place?) {
   sky = sky_in(voyage.weather())
   draw_sky(edit frame, sky, voyage.tick)
 
@@ -47,7 +47,10 @@ pub fn draw(edit frame: Frame, voyage: Voyage, cursor: Place) {
     draw_compartment(edit frame, leaning(first, place, voyage.pitch), voyage, place, sky.color)
   }
 
-  tiles.draw_cursor(edit frame, leaning(first, cursor, voyage.pitch))
+  if cursor is some(place) {
+    tiles.draw_cursor(edit frame, leaning(first, place, voyage.pitch))
+  }
+
   draw_altimeter(edit frame, voyage)
 }
 

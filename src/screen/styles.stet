@@ -1,6 +1,7 @@
 // The styles of text that every screen shares.
 import extra/term_ui as ui
 import extra/tui { Run, Style }
+import /src/routes { Weather }
 
 pub const plain = Style {}
 pub const faint = Style { dim: true }
@@ -11,6 +12,14 @@ pub const danger = Style { color: :red, bold: true }
 pub const banner = Style { reverse: true, bold: true }
 
 const key_style = Style { color: :cyan, bold: true }
+
+pub table of_weather(weather: Weather) -> Style {
+  :clear   => Style {}
+  :gale    => Style { color: :green }
+  :hail    => Style { color: :magenta }
+  :fog     => Style { color: :cyan }
+  :thunder => Style { color: :yellow, bold: true }
+}
 
 // One row of keys, each followed by what it does.
 pub fn key_row(keys: [(Str, Str)]) {
@@ -27,9 +36,13 @@ pub fn gauge(name: Str, value: Str, style: Style = strong) -> List<Run> {
 
 pub fn line(take runs: List<Run>) { ui.styled_text(runs, wraps: false) }
 
-// The game's answer to the player's last key.
+// A line in which the game tells the player something.
 pub data Notice { text: Text, style: Style }
 
 pub fn Notice.news(text: Str) -> Notice { Notice { text, style: good } }
 
 pub fn Notice.problem(text: Str) -> Notice { Notice { text, style: danger } }
+
+pub fn Notice.caution(text: Str) -> Notice { Notice { text, style: warning } }
+
+pub fn Notice.show(self) { ui.label(" {@text}", style: @style) }

@@ -3,6 +3,7 @@ import extra/term_ui as ui
 import extra/tui { Key }
 import /src/grid { Direction }
 import ./app { App }
+import ./debrief
 import ./flight
 import ./hangar
 
@@ -29,17 +30,27 @@ pub fn show(edit app: App) {
         "The game waits until the terminal is {min_columns} by {min_rows} or larger. Press q to quit."
       )
     } else {
-      if edit app.voyage is some(voyage) {
-        flight.show(edit voyage, edit app.desk, rows)
-      } else {
-        hangar.show(edit app)
-      }
-
-      move_cursor(edit app)
+      show_stage(edit app, rows)
     }
   })
 
   if ui.is_pressed(:char('q')) { ui.quit() }
+}
+
+fn show_stage(edit app: App, rows: Size) {
+  if app.company.voyage is some(voyage) and voyage.ending is some(ending) {
+    debrief.show(app.company, voyage, ending, rows)
+    if ui.is_pressed(:enter) { app.company.settle() }
+    return
+  }
+
+  if edit app.company.voyage is some(voyage) {
+    flight.show(edit voyage, edit app.desk, rows)
+  } else {
+    hangar.show(edit app)
+  }
+
+  move_cursor(edit app)
 }
 
 fn move_cursor(edit app: App) {

@@ -1,0 +1,115 @@
+// The end of a voyage: the pay for a landing, or the inquest into a wreck.
+import extra/term_ui as ui
+import extra/tui { Run }
+import /src/company { Company, Pay }
+import /src/happening { Ending }
+import /src/inquest { Finding, Harm }
+import /src/routes { Route }
+import /src/voyage { Voyage, launch_event }
+import ./scene
+import ./styles { gauge }
+import ./words
+
+// A longer chain of causes is indented no further, so that its words still fit.
+const deepest_indent = 8
+
+// The inquest only has the wreck's picture above it on a screen with this many rows.
+const rows_for_picture = 36
+
+pub fn show(company: Company, voyage: Voyage, ending: Ending, rows: Size) {
+  is_landed = ending is :landed
+  styles.line([
+    Run { text: if is_landed { " LANDFALL " } else { " WRECKED " }, style: styles.banner },
+    Run {
+      text: " {voyage.route.title}, after {words.clock(voyage.tick)} and {voyage.distance / 1000} km",
+    },
+  ])
+
+  if is_landed or rows >= rows_for_picture {
+    ui.canvas((edit frame) => scene.draw(edit frame, voyage, cursor: none))
+  }
+
+  if is_landed { show_pay(company, voyage) } else { show_inquest(company, voyage, ending) }
+  styles.key_row([("enter", "back to the hangar"), ("q", "quit")])
+}
+
+fn show_pay(company: Company, voyage: Voyage) {
+  pay = Pay.of(voyage)
+  styles.line(
+    gauge("Fee", words.pounds(pay.fee))
+      + gauge("+ {voyage.crates_aboard().with_noun("crate", "crates")}", words.pounds(pay.freight))
+      + gauge("- repairs and rescues", words.pounds(pay.repairs))
+      + gauge("=", words.pounds(pay.total()), styles.good)
+  )
+
+  ui.label(" You'll have {words.pounds(company.budget + pay.total())} for the refit.")
+  if Int(voyage.route) == company.routes_crossed {
+    next = Route.all.get(company.routes_crossed + 1)
+    ui.label(
+      if next is some(route) {
+        " A new route is open: {route.title}."
+      } else {
+        " You have crossed every sea on the chart!"
+      },
+      style: styles.good,
+    )
+  }
+}
+
+fn show_inquest(company: Company, voyage: Voyage, ending: Ending) {
+  ui.label(" {ending.sentence}", style: styles.danger)
+  ui.label(" {circumstances(voyage, ending)}")
+  ui.panel("Why: each event led to those indented below it", height: :fill, () => {
+    ui.scroll("findings", () => {
+      for finding in inquest.findings(voyage) { show_finding(voyage, finding) }
+    })
+  })
+
+  cost = company.cost_of_wreck()
+  ui.label(
+    " The crew were picked up. The insurers will rebuild her for {if cost > 0 { words.pounds(cost) } else { "nothing" }}."
+  )
+}
+
+fn circumstances(voyage: Voyage, ending: Ending) -> Text {
+  launch = voyage.hull.account_of(launch_event)
+  now = voyage.hull.balance
+  match ending {
+    :ditched => {
+      spare = now.spare_lift()
+      "She cast off with {words.kilograms(launch.spare_lift())} of lift to spare, and ended {if spare < 0 { "{words.kilograms(-spare)} short" } else { "with {words.kilograms(spare)}" }}."
+    }
+    :broke_up =>
+      "She cast off {words.trim(launch.trim())}, and was settling toward {words.trim(now.trim())}."
+    :adrift | :landed => "She had {words.kilograms(voyage.fuel())} of fuel left."
+  }
+}
+
+fn show_finding(voyage: Voyage, finding: Finding) {
+  event = voyage.journal.events[finding.event]
+  branch = if finding.depth == 0 {
+    ""
+  } else {
+    " ".repeat(min(finding.depth, deepest_indent) - 1) + "└"
+  }
+
+  ui.row(gap: 1, () => {
+    ui.label("{words.clock(event.tick)} {branch}".trim_end(), style: styles.faint)
+    ui.text(
+      event.what.sentence(),
+      style: if finding.depth == 0 { styles.strong } else { styles.plain },
+      width: :fill,
+    )
+    if finding.harm is some(harm) { ui.label(describe(harm), style: styles.danger) }
+  })
+}
+
+fn describe(harm: Harm) -> Text {
+  match harm {
+    :lift_lost(lift) => "-{words.kilograms(lift)}"
+    :dragged(depth) => "-{words.meters(depth)}"
+    :tilted(tenths) => "+{words.degrees(tenths)}"
+    :fuel_lost(fuel) => "-{words.kilograms(fuel)} fuel"
+    :engine_stopped => "-1 engine"
+  }
+}
