@@ -1,4 +1,5 @@
 // The player's airship company: its money, its ship and the routes that it has earned.
+import bytes { Bytes }
 import ./design { Design }
 import ./forecast
 import ./routes { Route }
@@ -20,6 +21,8 @@ pub type Company {
 }
   // No run of wrecks can leave the company unable to afford the starter ship.
   claim @budget >= starting_budget
+
+pub Company is Bytes { is_saved = true }
 
 pub fn Company.new() -> Company { Company {} }
 

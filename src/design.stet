@@ -1,4 +1,5 @@
 // The parts that a ship is built from, and a plan of where they go.
+import bytes { Bytes }
 import ./grid { Place, place_count }
 
 // `frame` is a part's own weight in kilograms. `measure` is how much one step of its fill adds: the
@@ -28,6 +29,8 @@ pub fn Fitting.new(part: Part) -> Fitting {
 }
 
 pub type Design { fittings: List<Fitting?> } where fittings.size == place_count
+
+pub Design is Bytes { is_saved = true }
 
 pub fn Design.empty() -> Design { Design { fittings: List.filled(place_count, none) } }
 

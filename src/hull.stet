@@ -14,6 +14,30 @@ pub type Hull {
   // The accounts explain all of it.
   claim is_sum_of_accounts(@balance, @accounts)
 
+// The balance isn't saved. It's worked out again, and the saved accounts have to add up to it.
+pub Hull is StandIn {
+  fn stand_in(self) -> (List<Load>, Map<EventId, Balance>) { (@loads, @accounts) }
+
+  fn from_stand_in(take saved: (List<Load>, Map<EventId, Balance>)) -> Hull? {
+    (loads, accounts) = take saved
+    if loads.size != place_count { return none }
+    total = Balance.of(loads)
+    if total != sum_of(accounts.values()) { return none }
+    Hull { loads, balance: total, accounts }
+  }
+}
+
+fn sum_of(accounts: [Balance]) -> Balance {
+  Balance {
+    lift: accounts.sum(account => account.lift),
+    lift_along: accounts.sum(account => account.lift_along),
+    lift_up: accounts.sum(account => account.lift_up),
+    weight: accounts.sum(account => account.weight),
+    weight_along: accounts.sum(account => account.weight_along),
+    weight_up: accounts.sum(account => account.weight_up),
+  }
+}
+
 spec fn is_sum_of_accounts(total: Balance, accounts: Map<EventId, Balance>) -> Bool {
   total.lift == accounts.values().sum(account => account.lift)
     and total.lift_along == accounts.values().sum(account => account.lift_along)

@@ -1,5 +1,6 @@
 // The ship's log: what happened, and which earlier event made it happen. Whatever brings an event
 // about names its cause there and then, so nothing has to be guessed after a wreck.
+import bytes { Bytes }
 import ./happening { Happening }
 
 // An event's position in the log.
@@ -10,6 +11,8 @@ pub data Event { tick: Size, what: Happening, cause: EventId? }
 pub type Journal { pub readonly events: List<Event> = [] }
   // A cause always comes before its effect.
   claim every id in 0..@events.size { @events[id].cause is not some(cause) or cause < id }
+
+pub Journal is Bytes
 
 pub fn Journal.new() -> Journal { Journal {} }
 

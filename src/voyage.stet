@@ -2,6 +2,7 @@
 // so the same orders always give the same voyage.
 part fire, hazards, ice, jobs, orders
 
+import bytes { Bytes }
 import random { Rng }
 import ./balance { Load }
 import ./crew { Assignment, Hand, Order, Person, Task }
@@ -53,6 +54,8 @@ pub type Voyage {
   glazes: List<Glaze> = [],
   rng: Rng,
 }
+
+pub Voyage is Bytes
 
 pub fn Voyage.launch(take design: Design, route: Route, seed: u64) -> Voyage {
   // The ship casts off at the height and trim that were forecast, and is in balance there.

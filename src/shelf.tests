@@ -1,0 +1,76 @@
+import random
+import sim
+import system { FakeDisk }
+import ./captain
+import ./shipyard
+
+with Fs, Disk, FileInfo, FileControl = FakeDisk.new()
+
+fn new_shelf() -> Shelf {
+  io.make_folders("saves")
+  Shelf { folder: "saves" }
+}
+
+fn fly(edit company: Company, ticks: Int, seed: u64) {
+  var rng = random.new(seed)
+  edit voyage = company.voyage else panic("there's no voyage")
+  for _ in 0..ticks {
+    captain.reckless(edit voyage, edit rng)
+    voyage.advance()
+  }
+}
+
+test "a design comes back as it was saved" (seed: u64) {
+  shelf = new_shelf()
+  ship = shipyard.any_ship(seed)
+  shelf.save_design("Petrel", ship)
+  expect shelf.load_design("Petrel") == ship
+}
+
+test "a voyage that's loaded carries on exactly as it would have" (seed: u64, ticks: u8) {
+  shelf = new_shelf()
+  var company = Company.new()
+  company.launch(seed)
+  fly(edit company, 2 * Int(ticks), seed)
+  shelf.save_voyage("storm", company)
+  var loaded = shelf.load_voyage("storm")
+  fly(edit company, 100, seed)
+  fly(edit loaded, 100, seed)
+  expect bytes.encode(loaded) == bytes.encode(company)
+}
+
+test "a design and a voyage can share a name, and other files aren't listed" {
+  shelf = new_shelf()
+  shelf.save_voyage("a", Company.new())
+  for name in ["b", "a"] { shelf.save_design(name, Design.empty()) }
+  io.save("saves/notes.txt", "")
+  expect shelf.entries().map(entry => "{entry.kind.name} {entry.name}")
+    == ["design a", "design b", "voyage a"]
+}
+
+test "a name can't lead out of the folder" {
+  expect new_shelf().save_design("../up", Design.empty()) fails io.Error { reason: :invalid, .. }
+}
+
+test "a file that's been changed or cut short is refused" (at: u16, is_cut: Bool) {
+  shelf = new_shelf()
+  shelf.save_design("a", Design.starter())
+  var file = io.read("saves/a.design")
+  spot = at % file.size
+  if is_cut { file.truncate(spot) } else { file[spot] = ~file[spot] }
+  io.save("saves/a.design", file)
+  expect shelf.load_design("a") fails Damaged {}
+}
+
+test "whatever fails during a save, the old design or the new one is there afterward" {
+  shelf = new_shelf()
+  shelf.save_design("a", Design.starter())
+  was_saved = simulate(() => sim.with_crashes(() => {
+    shelf.save_design("a", Design.empty()) catch _ { return false }
+    true
+  }))
+
+  Disk.restart(Sim.below(9))
+  found = shelf.load_design("a")
+  expect found == Design.empty() or (found == Design.starter() and not was_saved)
+}
