@@ -4,11 +4,14 @@ import /src/design { Design }
 import ./desk { Desk }
 
 pub data App {
-  company: Company = Company.new(),
-  desk: Desk = Desk {},
+  company: Company,
+  desk: Desk,
   // The designs that undoing goes back to, the latest last.
   earlier_designs: List<Design> = [],
 }
+
+// A voyage that's picked up again starts paused.
+pub fn App.new(take company: Company) -> App { App { company, desk: Desk { is_paused: true } } }
 
 pub fn App.redesign(edit self, change: fn(edit Design)) {
   before = @company.design

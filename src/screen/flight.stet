@@ -41,11 +41,12 @@ pub fn show(edit voyage: Voyage, edit desk: Desk, rows: Size) {
     ("+ -", "throttle"),
     ("tab", "next trouble"),
     ("1-8", "recall"),
+    ("s", "save"),
   ])
 
   if helm.handle_keys(edit voyage, edit desk.cursor) is some(notice) { desk.notice = notice }
   if ui.is_pressed(:char(' ')) { desk.is_paused = not desk.is_paused }
-  if not desk.is_paused and ui.every("tick", tick_time) { voyage.advance() }
+  if desk.is_time_running() and ui.every("tick", tick_time) { voyage.advance() }
 }
 
 fn describe(voyage: Voyage, place: Place) -> Text {

@@ -30,12 +30,13 @@ pub fn show(edit app: App) {
     ("k", "hold"),
   ])
   styles.key_row([
-    ("arrows", "move"),
     ("x", "remove"),
     ("+ -", "fill"),
     ("u", "undo"),
     ("n", "clear"),
     ("r", "route"),
+    ("s", "save"),
+    ("o", "open"),
   ])
   handle_keys(edit app)
 }

@@ -1,8 +1,11 @@
 // A player at a terminal that isn't there.
 import extra/term_ui as ui
+import /src/company { Company }
+import /src/shelf { Shelf }
 import ./app { App }
 import ./view
 
+pub const escape = "\x1b"
 pub const up = "\x1b[A"
 pub const down = "\x1b[B"
 pub const right = "\x1b[C"
@@ -11,13 +14,17 @@ pub const left = "\x1b[D"
 pub data Player { app: App, session: ui.Session }
 
 pub fn Player.new(size: (Int, Int) = (80, 24)) -> Player {
-  var player = Player { app: App {}, session: ui.Session.new(size) }
+  var player = Player { app: App.new(Company.new()), session: ui.Session.new(size) }
   _ = player.screen()
   player
 }
 
 pub fn Player.screen(edit self) -> Text {
-  @session.render((edit provider) => with ui.View = edit provider { view.show(edit @app) }).text()
+  @session
+    .render((edit provider) => with ui.View = edit provider {
+      view.show(edit @app, Shelf { folder: "saves" })
+    })
+    .text()
 }
 
 // Returns the screen after these keys.

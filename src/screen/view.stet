@@ -2,8 +2,10 @@
 import extra/term_ui as ui
 import extra/tui { Key }
 import /src/grid { Direction }
+import /src/shelf { Shelf }
 import ./app { App }
 import ./debrief
+import ./dialogs
 import ./flight
 import ./hangar
 
@@ -17,7 +19,7 @@ const arrows: List<(Key, Direction)> = [
   (:down, :down),
 ]
 
-pub fn show(edit app: App) {
+pub fn show(edit app: App, shelf: Shelf) {
   // A notice is about the last key, so any new key clears it.
   ui.intercept_keys(_ => {
     app.desk.notice = none
@@ -31,6 +33,8 @@ pub fn show(edit app: App) {
       )
     } else {
       show_stage(edit app, rows)
+      dialogs.handle_keys(edit app, shelf)
+      dialogs.show(edit app, shelf)
     }
   })
 
