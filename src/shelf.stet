@@ -57,6 +57,19 @@ pub fn Shelf.load_voyage(self, name: Str) -> Company {
   decode_company(io.read(@path_of(Entry { kind: :voyage, name })))
 }
 
+// Keeps the game in progress, for the next run to resume.
+pub fn Shelf.keep(self, company: Company) {
+  io.save("{@folder}/game", sealed(bytes.encode(company)))
+}
+
+pub fn Shelf.resume(self) -> Company {
+  contents = io.read("{@folder}/game") catch io.Error { reason: :missing, .. } {
+    return Company.new()
+  }
+
+  decode_company(contents)
+}
+
 fn decode_company(contents: [u8]) -> Company {
   bytes.try_decode<Company>(unsealed(contents)) else fail Damaged {}
 }
