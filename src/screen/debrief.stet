@@ -30,7 +30,13 @@ pub fn show(company: Company, voyage: Voyage, ending: Ending, rows: Size) {
   }
 
   if is_landed { show_pay(company, voyage) } else { show_inquest(company, voyage, ending) }
-  styles.key_row([("enter", "back to the hangar"), ("s", "save"), ("o", "open"), ("q", "quit")])
+  styles.key_row([
+    ("enter", "back to the hangar"),
+    ("l", "whole log"),
+    ("s", "save"),
+    ("o", "open"),
+    ("q", "quit"),
+  ])
 }
 
 fn show_pay(company: Company, voyage: Voyage) {

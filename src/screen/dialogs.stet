@@ -1,15 +1,19 @@
-// The dialogs for saving and opening. Time stands still while one is open.
+// The dialogs for help, the log, saving and opening. Time stands still while one is open.
 import extra/term_ui as ui
 import /src/company { Company }
 import /src/design { Design }
 import /src/shelf { Entry, Shelf }
 import ./app { App }
+import ./flight
+import ./manual
 import ./styles { Notice }
 
 // Something that can be opened.
 pub type Choice = saved(Entry) | starter_ship | new_company
 
 pub type Dialog =
+  | help
+  | log
   | save(Entry)
   | confirm_save(Entry)
   | open(choices: List<Choice>, selected: Size)
@@ -20,6 +24,8 @@ const width = ui.Length.fixed(64)
 // `s` saves the design in the hangar, and otherwise the voyage.
 pub fn handle_keys(edit app: App, shelf: Shelf) {
   is_in_hangar = app.company.voyage is none
+  if ui.is_pressed(:char('?')) { app.desk.dialog = :help }
+  if not is_in_hangar and ui.is_pressed(:char('l')) { app.desk.dialog = :log }
   if ui.is_pressed(:char('s')) {
     app.desk.dialog = :save(Entry { kind: if is_in_hangar { :design } else { :voyage }, name: "" })
   }
@@ -34,6 +40,8 @@ pub fn handle_keys(edit app: App, shelf: Shelf) {
 pub fn show(edit app: App, shelf: Shelf) {
   dialog = app.desk.dialog else return
   match dialog {
+    :help => show_page(edit app, "How to play", show_help)
+    :log => show_page(edit app, "Ship's log", show_log)
     :save(entry) => ask_name(edit app, shelf, entry)
     :confirm_save(entry) => {
       if confirm(edit app, "Replace the saved {entry.kind.name} \"{entry.name}\"?") {
@@ -46,6 +54,31 @@ pub fn show(edit app: App, shelf: Shelf) {
       if confirm(edit app, question) { open(edit app, shelf, choice) }
     }
   }
+}
+
+fn show_page(edit app: App, title: Str, contents: fn(Company)) {
+  ui.dialog("page", title, width: :fixed(78), height: :percent(96), () => {
+    contents(app.company)
+    styles.key_row([("↑ ↓", "scroll"), ("esc", "close")])
+    if ui.is_pressed(:escape) { app.desk.dialog = none }
+  })
+}
+
+fn show_help(company: Company) {
+  ui.scroll("help", () => {
+    if company.voyage is none { manual.show_hangar_page() } else { manual.show_flight_page() }
+  })
+}
+
+fn show_log(company: Company) {
+  voyage = company.voyage else return
+  events = voyage.journal.events
+  ui.scroll_list(
+    "log",
+    events.size,
+    follows_end: true,
+    id => styles.line(flight.log_line(events[id])),
+  )
 }
 
 fn report(edit app: App, problem: Str) { app.desk.notice = Notice.problem(problem) }

@@ -1,5 +1,6 @@
 import io
 import system { FakeDisk }
+import /src/shipyard
 import ./player { Player, down, escape }
 
 with Fs, Disk, FileInfo, FileControl = FakeDisk.new()
@@ -56,4 +57,35 @@ test "a save or a file that fails says why, and changes nothing" {
   expect player.press("sa/b\r").contains("Not saved: a name can't have a /")
   Fs.free_bytes = 0
   expect player.press("sa\r").contains("Not saved")
+}
+
+test "help is about the screen that it's asked for on" {
+  var player = new_player()
+  expect player.press("?").contains("helium cell   £170  140 kg")
+  _ = player.press(escape)
+  expect player.press("\r?").contains("recall that hand")
+  expect player.press(down.repeat(20)).contains("Hugo")
+}
+
+test "the whole log can be read" {
+  var player = new_player()
+  expect player.press("\r+-+-+-").count("Cast off.") == 0
+  expect player.press("l").contains("0:00 Cast off.")
+}
+
+test "no keys, at any size of terminal, upset the game" (
+  keys: List<u8>,
+  columns: u8,
+  rows: u8,
+  is_flying: Bool,
+) {
+  io.make_folders("saves")
+  var player = Player.new((70 + columns / 2, 20 + rows / 6))
+  if is_flying { player.app.company.voyage = shipyard.leaking_voyage() }
+  for key in keys.first_items(60) {
+    events = player.session.active_events()
+    player.session.send_event(events[key % events.size])
+    player.session.advance(250ms)
+    _ = player.screen()
+  }
 }

@@ -39,9 +39,11 @@ pub fn show(edit voyage: Voyage, edit desk: Desk, rows: Size) {
   styles.key_row([
     ("space", "pause"),
     ("+ -", "throttle"),
-    ("tab", "next trouble"),
+    ("tab", "trouble"),
     ("1-8", "recall"),
     ("s", "save"),
+    ("l", "log"),
+    ("?", "help"),
   ])
 
   if helm.handle_keys(edit voyage, edit desk.cursor) is some(notice) { desk.notice = notice }

@@ -37,6 +37,8 @@ pub fn show(edit app: App) {
     ("r", "route"),
     ("s", "save"),
     ("o", "open"),
+    ("?", "help"),
+    ("q", "quit"),
   ])
   handle_keys(edit app)
 }

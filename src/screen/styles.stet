@@ -11,7 +11,7 @@ pub const warning = Style { color: :yellow, bold: true }
 pub const danger = Style { color: :red, bold: true }
 pub const banner = Style { reverse: true, bold: true }
 
-const key_style = Style { color: :cyan, bold: true }
+pub const key_style = Style { color: :cyan, bold: true }
 
 pub table of_weather(weather: Weather) -> Style {
   :clear   => Style {}
