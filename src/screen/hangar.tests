@@ -24,7 +24,7 @@ test "each part's key builds it under the cursor" {
 
 test "the plan grows to fill the terminal" {
   var player = Player.new((160, 50))
-  expect player.screen().contains("▟█████████▙")
+  expect player.screen().contains("▐█████████▌")
 }
 
 test "a terminal that's too small is told so" {

@@ -130,12 +130,9 @@ fn draw_compartment(edit frame: Frame, box: Box, voyage: Voyage, place: Place, s
   hands = voyage.crew.filter(hand => hand.place == place).first_items(box.width)
   for at, hand in hands {
     style = Style { ..ink(16, if hand.task is none { 120 } else { 231 }), bold: true }
-    frame.put(
-      box.left + (box.width - hands.size + 1) / 2 + at,
-      box.bottom(),
-      "{hand.person.number()}",
-      style,
-    )
+    column = box.left + (box.width - hands.size + 1) / 2 + at
+    frame.put(column, box.bottom(), "{hand.person.number()}", style)
+    if box.height > 3 { frame.put(column, box.bottom() - 1, "☺", style) }
   }
 }
 

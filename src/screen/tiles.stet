@@ -77,9 +77,7 @@ pub fn draw(edit frame: Frame, box: Box, tile: Tile, sky: u8) {
     :hold => {
       style = ink(179, 236)
       draw_room(edit frame, box, tile, style)
-      crates = tile.contents / tile.part.measure
-      stack = if crates <= box.width - 2 { "■".repeat(crates) } else { "■×{crates}" }
-      frame.put(box.left + 1, box.bottom() - 1, stack, style)
+      draw_crates(edit frame, box, tile.contents / tile.part.measure, style)
     }
   }
 }
@@ -91,9 +89,9 @@ fn draw_cell(edit frame: Frame, box: Box, tile: Tile, style: Style) {
   for row in 0..box.height {
     count = (filled - row * inner).clamp(0, inner)
     (left, right) = match row {
-      0 => ("▟", "▙")
-      _ if row == box.height - 1 => ("▜", "▛")
-      else => ("█", "█")
+      0 => if box.height > 2 { ("▗", "▖") } else { ("▟", "▙") }
+      _ if row == box.height - 1 => if box.height > 2 { ("▝", "▘") } else { ("▜", "▛") }
+      else => ("▐", "▌")
     }
 
     frame.put(
@@ -117,10 +115,31 @@ fn draw_tank(edit frame: Frame, box: Box, tile: Tile, liquid: Str, label: Str, s
   box.put_centered(edit frame, box.bottom(), label, style)
 }
 
+fn draw_crates(edit frame: Frame, box: Box, crates: Int, style: Style) {
+  per_row = (box.width - 2) / 3
+  if crates > per_row * (box.height - 1) or box.height == 2 {
+    stack = if crates <= box.width - 2 { "■".repeat(crates) } else { "■×{crates}" }
+    return frame.put(box.left + 1, box.bottom() - 1, stack, style)
+  }
+
+  for crate in 0..crates {
+    frame.put(
+      box.left + 1 + 3 * (crate % per_row),
+      box.bottom() - 1 - crate / per_row,
+      "[x]",
+      ink(94, 179),
+    )
+  }
+}
+
 fn draw_engine(edit frame: Frame, box: Box, tile: Tile, sky: u8) {
   style = ink(109, sky)
   blade = ["|", "/", "-", "\\"][tile.turn % 4]
   for row in box.top..box.bottom() { box.put_centered(edit frame, row, " ║║", style) }
+  if box.height > 2 {
+    frame.put(box.left + 1, box.bottom() - 1, "▗{"▄".repeat(box.width - 4)}▖", style)
+  }
+
   frame.put(box.left, box.bottom(), "{blade}{"█".repeat(box.width - 2)}▶", style)
   box.put_centered(edit frame, box.bottom(), "ENG", ink(16, 109))
 }
@@ -130,6 +149,10 @@ fn draw_room(edit frame: Frame, box: Box, tile: Tile, style: Style) {
   for row in box.top..box.bottom() {
     frame.put(box.left, row, "{wall}{" ".repeat(box.width - 2)}{wall}", style)
     if tile.has_ladder { box.put_centered(edit frame, row, "╫", style) }
+  }
+
+  if tile.part is :walkway and not tile.has_ladder and box.height > 2 {
+    Box { ..box, height: 1 }.fill(edit frame, "\\/", Style { ..style, color: Color.numbered(241) })
   }
 
   (left, right) = if tile.part is :walkway { ("═", "═") } else { ("╘", "╛") }
