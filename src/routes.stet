@@ -16,7 +16,7 @@ pub table Weather | title: Str       | mark: Char | headwind: Int {
 // Each route always has the same amount of each weather, in a new order every time. `fury` scales
 // how often that weather does harm, as a percentage. `rate` is paid for each crate delivered.
 pub table Route | title: Str          | fee: Int | rate: Int | fury: Int | chart: Str {
-  sound         | "Gannet Sound"      | 300      | 30        | 90        | "··≈∴*!·"
+  sound         | "Gannet Sound"      | 300      | 30        | 90        | "··≈∴∴*!"
   banks         | "The Herring Banks" | 400      | 50        | 130       | "··≈≈∴∴**!·"
   skerries      | "Widow's Skerries"  | 500      | 70        | 170       | "··≈≈∴∴**!!!·"
   ice_gate      | "The Ice Gate"      | 600      | 100       | 210       | "··≈≈∴∴******!!·"
@@ -34,11 +34,13 @@ pub fn Route.legs(self) -> List<Weather> {
   [Weather.clear] + charted.sorted_by(weather => Int(weather))
 }
 
-// The legs of one voyage. A ship always casts off into clear air.
+// The legs of one voyage. A ship casts off into clear air, and meets weather straight after it.
 pub fn Route.draw_legs(self, edit rng: Rng) -> List<Weather> {
   var legs = @legs()
-  rng.shuffle(edit legs[1..])
-  legs
+  loop {
+    rng.shuffle(edit legs[1..])
+    if legs[1] is not :clear { return legs }
+  }
 }
 
 // In meters.
@@ -54,7 +56,8 @@ pub fn Route.minutes_at(self, airspeed: Int) -> Int? {
 test "every voyage has its route's weather, and starts in clear air" (seed: u64, route: Route) {
   var rng = random.new(seed)
   legs = route.draw_legs(edit rng)
-  expect legs[0] == :clear and legs.sorted_by(weather => Int(weather)) == route.legs()
+  expect legs[0] == :clear and legs[1] != :clear
+  expect legs.sorted_by(weather => Int(weather)) == route.legs()
 }
 
 expect Route.sound.length() == 160_000 and Route.sound.minutes_at(18) is none
