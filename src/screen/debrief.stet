@@ -64,7 +64,7 @@ fn show_pay(company: Company, voyage: Voyage) {
 
 fn show_inquest(company: Company, voyage: Voyage, ending: Ending) {
   ui.label(" {ending.sentence}", style: styles.danger)
-  ui.label(" {circumstances(voyage, ending)}")
+  ui.text(" {circumstances(voyage, ending)}")
   ui.panel("Why: each event led to those indented below it", height: :fill, () => {
     ui.scroll("findings", () => {
       for finding in inquest.findings(voyage) { show_finding(voyage, finding) }
@@ -82,8 +82,13 @@ fn circumstances(voyage: Voyage, ending: Ending) -> Text {
   now = voyage.hull.balance
   match ending {
     :ditched => {
-      spare = now.spare_lift()
-      "She cast off with {words.kilograms(launch.spare_lift())} of lift to spare, and ended {if spare < 0 { "{words.kilograms(-spare)} short" } else { "with {words.kilograms(spare)}" }}."
+      gains = voyage.hull.accounts.map((event, account) => if event == launch_event {
+        0
+      } else {
+        max(account.spare_lift(), 0)
+      })
+
+      "She cast off with {words.kilograms(launch.spare_lift())} of lift to spare, shed {words.kilograms(gains.sum())}, and ended with {words.kilograms(now.spare_lift())}."
     }
     :broke_up =>
       "She cast off {words.trim(launch.trim())}, and was settling toward {words.trim(now.trim())}."

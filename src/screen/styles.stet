@@ -45,4 +45,4 @@ pub fn Notice.problem(text: Str) -> Notice { Notice { text, style: danger } }
 
 pub fn Notice.caution(text: Str) -> Notice { Notice { text, style: warning } }
 
-pub fn Notice.show(self) { ui.label(" {@text}", style: @style) }
+pub fn Notice.show(self) { ui.text(" {@text}", style: @style) }

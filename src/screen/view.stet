@@ -44,6 +44,7 @@ pub fn show(edit app: App, shelf: Shelf) {
 fn show_stage(edit app: App, rows: Size) {
   if app.company.voyage is some(voyage) and voyage.ending is some(ending) {
     debrief.show(app.company, voyage, ending, rows)
+    if app.desk.notice is some(notice) { notice.show() }
     if ui.is_pressed(:enter) { app.company.settle() }
     return
   }
