@@ -151,6 +151,11 @@ pub fn Balance.spare_lift(self) -> Int { @lift - @weight }
 pub fn Balance.float_height(self) -> Int {
   claim if @lift <= @weight { result <= 0 }
 
+  // The thinning gas still bears the weight at this height, and wouldn't one meter higher.
+  claim if 0 <= @weight < @lift {
+    @lift * (10_000 - result) >= @weight * 10_000 > @lift * (10_000 - result - 1)
+  }
+
   top_of_the_air * @spare_lift() / max(max(@lift, @weight), 1)
 }
 
@@ -168,6 +173,10 @@ pub fn Balance.is_top_heavy(self) -> Bool { 2 * @hang() < @lift * @weight }
 // A ship swings like a pendulum until its weight is below its lift, so low weight steadies it.
 // However top-heavy it becomes, its fins hold it as if it hung by one meter.
 pub fn Balance.trim(self) -> Int {
+  // The end that's down is always the one that the weight is toward, as measured from the lift.
+  claim if result > 0 { @weight_along * @lift < @lift_along * @weight }
+  claim if result < 0 { @weight_along * @lift > @lift_along * @weight }
+
   steadiness = max(deck_height * @hang(), @lift * @weight)
   tenths_of_a_degree_per_radian * compartment_length * @lead() / max(steadiness, 1)
 }

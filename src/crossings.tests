@@ -3,6 +3,7 @@ import random
 import ./balance { Balance }
 import ./captain
 import ./design { Design }
+import ./forecast
 import ./grid { Place }
 import ./happening { Happening }
 import ./inquest
@@ -170,4 +171,17 @@ test "a large ship can cross the last route, but can't count on it" {
   ])
 
   expect 4 <= landings(flagship, :maelstrom, is_crewed: true) <= 16
+}
+
+test "a ship that fills the whole grid, with a full crew, flies like any other" {
+  ship = Design.drawn([
+    "gggggggggggggg",
+    "wwwwwwwwwwwwww",
+    "gggwggggggwggg",
+    "bbbwggggggwbbb",
+    "bfekcckkcckefb",
+  ])
+
+  expect forecast.fault_in(ship) is none
+  expect landings(ship, :banks, is_crewed: true) > 10
 }

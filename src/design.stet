@@ -16,8 +16,6 @@ pub table Part | key: Char | title: Str | price: Int | frame: Int | measure: Int
   hold     | 'k' | "cargo hold"   | 60  | 150 | 150 | true
 }
 
-pub fn Part.is_cell(self) -> Bool { self is :hydrogen | :helium }
-
 pub const max_fill = 5
 pub type Fill = Int where 0 <= it <= max_fill
 

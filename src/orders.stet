@@ -3,13 +3,23 @@ part of voyage
 
 pub type Refusal = nothing_to_do | all_busy | no_safe_route
 
+// What the claims mean by a safe place: a walkway, cabin or hold that isn't on fire or burnt out.
+pub spec fn Voyage.is_harmless(self, place: Place) -> Bool {
+  @design.part_at(place) is some(:walkway | :cabin | :hold)
+    and @damage.get(place) is some(damage)
+    and damage.fire is none
+    and damage.burnt_out is none
+}
+
 pub fn Voyage.is_safe(self, place: Place) -> Bool {
+  claim result == @is_harmless(place)
+
   @design.is_walkable(place) and @damage[place].fire is none and @damage[place].burnt_out is none
 }
 
 // The safe ways to wherever this order can be carried out from.
 fn Voyage.chart_for(self, order: Order) -> Chart {
-  claim every place in 0..grid.place_count { result.safe.has(place) == @is_safe(place) }
+  claim every place in 0..grid.place_count { result.safe.has(place) == @is_harmless(place) }
 
   Chart.new(grid.places_where(place => @is_safe(place)), stations_for(order))
 }
@@ -72,14 +82,14 @@ fn Voyage.pursue(edit self, who: Size, order: Order) {
 type Move = step_to(Place) | arrived | cut_off
 
 fn Voyage.next_move(self, start: Place, order: Order) -> Move {
-  claim if result is :step_to(next) { @is_safe(next) and paths.are_neighbors(start, next) }
+  claim if result is :step_to(next) { @is_harmless(next) and paths.are_neighbors(start, next) }
 
   trip = @chart_for(order).trip_from(start) else return :cut_off
   if trip.places.size > 1 { :step_to(trip.places[1]) } else { :arrived }
 }
 
 fn Voyage.walk(edit self, who: Size, next: Place) {
-  proved require @is_safe(next)
+  proved require @is_harmless(next)
 
   needed = @crew[who].person.pace * paths.step_effort(@crew[who].place, next)
   edit task = @crew[who].task else return
@@ -115,7 +125,7 @@ fn Voyage.obstacle(self, start: Place, order: Order) -> EventId? {
 
 // This is the only way that a hand changes place.
 fn Voyage.move_hand(edit self, who: Size, to: Place) {
-  proved require @is_safe(to)
+  proved require @is_harmless(to)
 
   // All walking shares one account, so a hand who goes and comes back is blamed for nothing.
   walking = @walking_event else @record(:crew_stirred)

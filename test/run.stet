@@ -1,6 +1,5 @@
 // Types into the built program, PROGRAM, on a terminal of its own, and checks what it draws.
-//
-// Keep this to starting, a key or two and quitting. Test whole screens with a ui.Session.
+// It saves the design, casts off, and waits in real time for one order to be carried out.
 import exec
 import net
 import settings
@@ -29,8 +28,10 @@ fn main() {
   terminal = Exec.stream(child, :input) else panic("it has no terminal")
   var screen = tui.Pane.new(80, 24, 0)
   wait_for(terminal, edit screen, "Floats at 1,133 m")
-  terminal.add("x".bytes)
-  wait_for(terminal, edit screen, "C6: empty")
+  terminal.add("sPetrel\r".bytes)
+  wait_for(terminal, edit screen, "Saved \"Petrel\"")
+  terminal.add("\rd".bytes)
+  wait_for(terminal, edit screen, "You had Ada drop 200 kg of water")
   terminal.add("q".bytes)
 
   // Read to the end, since it can't end while the terminal's buffer is full.
