@@ -112,13 +112,7 @@ pub fn Balance.of(loads: [Load]) -> Balance {
   claim is_sum_of_loads(result, loads)
 
   var total = Balance {}
-  for place in 0..place_count {
-    invariant every measure: Measure {
-      total.measure(measure) == sum_of_shares(measure, loads, place)
-    }
-
-    total = total.plus(Balance.at(place, loads[place]))
-  }
+  for place in 0..place_count { total = total.plus(Balance.at(place, loads[place])) }
 
   total
 }

@@ -36,8 +36,6 @@ pub fn Journal.chain(self, last: EventId) -> List<EventId> {
   var chain: List<EventId> = [last], id = last
   while @events[id].cause is some(cause) {
     invariant chain.size > 0 and chain[chain.size - 1] == id and id < @events.size
-    invariant every earlier in chain { earlier < @events.size }
-    invariant every i in 1..chain.size { @events[chain[i - 1]].cause == chain[i] }
     decreases id
 
     chain.push(cause)

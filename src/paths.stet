@@ -53,11 +53,11 @@ pub fn Chart.new(take safe: List<Place>, take goals: List<Place>) -> Chart {
 
   var ways: List<Way?> = List.filled(place_count, none)
   loop {
+    // Every way found so far is a real one, though it may not yet be the best.
     invariant ways.size == place_count and ways_lead_to_goals(safe, goals, ways)
 
     var is_settled = true
     for place in 0..place_count {
-      invariant ways.size == place_count and ways_lead_to_goals(safe, goals, ways)
       invariant if is_settled {
         every a in 0..place { has_no_shortcut(safe, goals, ways, a) }
       }
