@@ -13,6 +13,9 @@ const berths_per_cabin = 2
 pub const lowest_launch = 200
 pub const pressure_height = 2000
 
+// A ship rises as she burns fuel, so she has to start well below the pressure height.
+const highest_launch = 1800
+
 // In tenths of a degree.
 const steepest_launch = 80
 
@@ -77,7 +80,7 @@ pub table Fault | advice: Str {
   no_engine     | "She needs an engine."
   no_fuel       | "She needs a fuel tank with fuel in it."
   too_heavy     | "Too heavy: she must float at 200 m or more. Add gas, or lighten her."
-  too_light     | "Too light: her cells would split above 2,000 m. Add weight, or less gas."
+  too_light     | "Too light: she must float at 1,800 m or less. Add weight, or less gas."
   top_heavy     | "Top-heavy: put the gas above the weight."
   tail_heavy    | "Tail-heavy: she must hang within 8° of level. Move weight forward."
   nose_heavy    | "Nose-heavy: she must hang within 8° of level. Move weight aft."
@@ -91,7 +94,7 @@ pub fn fault_in(design: Design) -> Fault? {
   if design.places_of(:engine).is_empty() { return :no_engine }
   if forecast.endurance == 0 { return :no_fuel }
   if forecast.height < lowest_launch { return :too_heavy }
-  if forecast.height > pressure_height { return :too_light }
+  if forecast.height > highest_launch { return :too_light }
   if forecast.balance.is_top_heavy() { return :top_heavy }
   if forecast.trim > steepest_launch { return :tail_heavy }
   if forecast.trim < -steepest_launch { return :nose_heavy }

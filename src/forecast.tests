@@ -45,3 +45,10 @@ test "a part is out of reach unless it touches a way from a cabin" {
   expect out_of_reach(Design.starter()).is_empty()
   expect out_of_reach(Design.drawn(["ggcwewk"])).map(grid.name_of) == ["A1", "A6", "A7"]
 }
+
+test "a ship that her first fuel would lift past the pressure height is refused" {
+  var ship = Design.starter()
+  ship.change_fill(grid.named("D4"), -2)
+  ship.change_fill(grid.named("D11"), -3)
+  expect Forecast.of(ship).height == 1966 and fault_in(ship) == :too_light
+}

@@ -39,7 +39,8 @@ test "the hangar refuses a ship that's over the budget" {
 
 test "the hangar warns of too little fuel" {
   var player = Player.new()
-  expect player.press("{down}{down}{right}---{right}---").contains("Fuel for 2:30  Trip 2:43")
+  _ = player.press("{down}{left}+{right.repeat(5)}+{down}")
+  expect player.press("{left}{left}---{left}---").contains("Fuel for 2:30  Trip 2:43")
   expect player.screen().contains("fuel won't last")
 }
 
