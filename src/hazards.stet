@@ -84,9 +84,27 @@ fn Voyage.feel_pressure(edit self) {
   if @happens(30) { @tear_one_of(@design.places(), :pressure, too_high) }
 }
 
-// The event since the launch that has taken the most weight off the ship.
+// What has done most to lighten the ship. Events of a kind count together, so that many small drops
+// of water outweigh a little fuel, and the largest of that kind is named.
 fn Voyage.greatest_lightening(self) -> EventId? {
-  lightenings =
-    @hull.accounts.keys().filter(id => id != launch_event and @hull.account_of(id).spare_lift() > 0)
-  lightenings.max_by(id => @hull.account_of(id).spare_lift())
+  gains = @hull.accounts.filter_map((id, account) => {
+    if id != launch_event and account.spare_lift() > 0 { (id, account.spare_lift()) } else { none }
+  })
+
+  greatest = try gains.max_by(((id, gain)) => {
+    alike = gains.filter(
+      ((other, _)) => lightens_alike(@journal.events[id].what, @journal.events[other].what)
+    )
+    (alike.sum(((_, amount)) => amount), gain)
+  })
+
+  greatest.0
+}
+
+fn lightens_alike(a: Happening, b: Happening) -> Bool {
+  match a {
+    :dropped_water(_, _, _) | :jettisoned(_, _) => b is :dropped_water(_, _, _) | :jettisoned(_, _)
+    :burnt_out(_, _) | :bailed_out(_, _) => b is :burnt_out(_, _) | :bailed_out(_, _)
+    else => b is :throttle_set(_)
+  }
 }

@@ -188,6 +188,9 @@ test "a downdraft pulls the ship down for a while, and leaves her balance alone"
 
 test "dropping too much water sends her up until her cells split" {
   var voyage = calm()
+
+  // After an hour, she has burned more fuel than any one of the drops weighs.
+  voyage.fly(each(0, 60 * ticks_per_minute))
   for _ in 0..4 {
     for tank in ["D4", "D11"] { _ = voyage.give(order(:drop_water, tank)) }
     voyage.fly(20)

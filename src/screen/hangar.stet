@@ -62,6 +62,7 @@ fn handle_keys(edit app: App) {
   if ui.is_pressed(:char('u')) { app.undo() }
   if ui.is_pressed(:char('r')) { app.company.choose_next_route() }
   if ui.is_pressed(:enter) and app.company.can_launch() {
+    // allow(slow-guard): this runs once for each voyage.
     app.company.launch(Random.bytes(8).load_le64(0))
     app.desk.is_paused = false
   }
