@@ -16,3 +16,28 @@
    put down to an event, and every event to the earlier one that caused it.
 6. **Every crossing that I finish pays, once,** and no wreck leaves me unable to fly again.
 7. **What I save comes back exactly as it was,** and a failed save never destroys an earlier one.
+
+## Other rules
+- A ship can launch if she's in one piece and within the budget, has a cabin, an engine and fuel,
+  floats between 200 m and 1,800 m, hangs within 8° of level, and isn't top-heavy.
+- Too little fuel, or a part that the crew can't reach, only gets a warning.
+- Gas can't be replaced in flight. A torn cell leaks until it's patched or empty.
+- A fire can spread after 8 minutes, and destroys a gas cell in 20 and anything else in 30. Helium
+  cells and ballast tanks don't burn. Lightning tears a helium cell instead.
+- A ladder takes twice as long as a step. When two hands would arrive together, the lower number
+  goes. The choice is by arrival alone, whoever would do the work faster.
+- If fire cuts a hand off, the log says so and the order passes to another free hand, if one can get
+  there. A hand who's cut off or recalled while carrying a crate puts it down where they are.
+- A hand who's caught in a fire steps out of it. With nowhere to step, they can't take orders, and
+  bail out when it burns away. They're back for the next voyage.
+- Hands stay where their last job left them, and their weight counts there.
+- A ship is lost after an hour with no engine running. A headwind never blows her backward.
+- A climb past 2,000 m is put down to one event: the largest of whichever kind has lightened the
+  ship most, out of weight thrown overboard, fuel burned and parts lost to fire.
+- Repairs and rescues come out of a landing's freight, and never out of its fee. Gas, water, fuel
+  and cargo are refilled for nothing.
+- A wreck costs a tenth of the budget, but never takes it below the £2,300 that a company starts with.
+- Time stops while a dialog is open or the terminal is too small. A loaded voyage starts paused.
+- A saved voyage holds the whole company, so opening one also puts back its money and its ship.
+- The game in progress is kept every 15 seconds and at exit. If that file is damaged, the game
+  won't start until it's removed. Only one game at a time can use a folder of saves.
