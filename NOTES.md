@@ -1,10 +1,7 @@
 # Notes
 
 ## Open questions about the spec
-- **Must an order wait when everyone is busy?** The spec only says that the game speaks up at once
-  if nobody can get there. An order that nobody is free for is refused too, and isn't queued.
-- **What is a safe route?** Here, one that never enters a compartment that's on fire or burnt out.
-- **Does a wreck end the game?** Here it doesn't. It costs money, and the ship is rebuilt.
+None.
 
 ## Rules that must always hold
 1. **Lift and trim come only from what's aboard and where it sits.** Losing gas aft sinks the tail,
@@ -18,6 +15,10 @@
 7. **What I save comes back exactly as it was,** and a failed save never destroys an earlier one.
 
 ## Other rules
+The owner has settled the first three.
+- An order that nobody is free for is refused, and isn't queued.
+- A safe route is one that enters nothing on fire or burnt out.
+- A wreck costs money, and doesn't end the game.
 - A ship can launch if she's in one piece and within the budget, has a cabin, an engine and fuel,
   floats between 200 m and 1,800 m, hangs within 8° of level, and isn't top-heavy.
 - Too little fuel, or a part that the crew can't reach, only gets a warning.
