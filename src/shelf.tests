@@ -39,6 +39,30 @@ test "a voyage that's loaded carries on exactly as it would have" (seed: u64, ti
   expect bytes.encode(loaded) == bytes.encode(company)
 }
 
+// The first release wrote these. The ship has 150 kg of fuel, and goes to full throttle at 0:00.
+// The game in progress is ten minutes into her voyage, and "dry" is its end.
+const old_saves = embed "old_saves/"
+
+fn old_shelf() -> Shelf {
+  shelf = new_shelf()
+  for (name, contents) in old_saves { io.save("saves/{name}", contents) }
+  shelf
+}
+
+test "what the first release saved still opens, and flies on as it did then" {
+  shelf = old_shelf()
+  var game = shelf.resume()
+  expect shelf.load_design("Petrel") == game.design
+
+  wreck = shelf.load_voyage("dry").voyage else panic("there's no wreck")
+  edit voyage = game.voyage else panic("there's no voyage")
+  expect voyage.tick == 40 and wreck.ending == :adrift
+  while voyage.ending is none { voyage.advance() }
+  expect voyage.journal.events == wreck.journal.events and voyage.hull.loads == wreck.hull.loads
+  expect (voyage.distance, voyage.altitude, voyage.pitch)
+    == (wreck.distance, wreck.altitude, wreck.pitch)
+}
+
 test "a design and a voyage can share a name, and other files aren't listed" {
   shelf = new_shelf()
   shelf.save_voyage("a", Company.new())
