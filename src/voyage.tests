@@ -1,6 +1,7 @@
 import ./inquest
 import ./shipyard
 import ./balance
+import ./screen/player { Player }
 
 // A voyage in clear air all the way, where nothing happens unless a test does it.
 fn calm(take ship: Design = Design.starter()) -> Voyage {
@@ -441,4 +442,114 @@ test "a fire that kept the crew from a leak is part of the story" {
   for ladder in ["C6", "C9"] { voyage.set_alight(ladder) }
   voyage.fly_to_end()
   expect voyage.report().has("> > Ada was cut off, and couldn't patch the leak at A7.")
+}
+
+// The inquest as a player reads it: the rows of its screen, without their borders or padding.
+fn Voyage.inquest_screen(self) -> List<Text> {
+  var player = Player.new((160, 35))
+  player.app.company.voyage = self
+  player.screen().lines().map(row => row.replace("│", " ").words().list().join(" "))
+}
+
+// The rows of the panel of causes, each of which begins with a time.
+fn Voyage.why(self) -> List<Text> { @inquest_screen().filter(row => row.find(':') == 1) }
+
+// Gives an order, and flies until it has been carried out.
+fn Voyage.carry_out(edit self, order: Order) {
+  who = @give(order).who
+  while @ending is none and @crew[who].task is not none { @advance() }
+}
+
+fn sunk_by_hail_and_vents(count: Int) -> Voyage {
+  var voyage = calm()
+  hail = voyage.record(:entered(:hail))
+  for cell in ["A7", "A8"] { voyage.tear_one_of([grid.named(cell)], :hail, hail) }
+  for turn in 0..count {
+    voyage.altitude = 1500  // This keeps her aloft until the last order.
+    voyage.carry_out(order(:vent, ["A6", "A9", "A5", "A10"][turn % 4]))
+  }
+
+  voyage.fly_to_end()
+  voyage
+}
+
+test "many vents are one cause, which is ranked by their total" {
+  hail: List<Text> = [
+    "0:00 Flew into hail.",
+    "0:00 └ Hail tore the cell at A7. -750 kg",
+    "0:00 └ Hail tore the cell at A8. -750 kg",
+  ]
+
+  expect sunk_by_hail_and_vents(30).why()
+    == ["0:03 You had gas vented 30 times, from 0:03 to 1:30. -2,250 kg"] + hail
+  expect sunk_by_hail_and_vents(10).why()
+    == hail + ["0:03 You had gas vented 10 times, from 0:03 to 0:30. -750 kg"]
+}
+
+test "a lone vent has its own line" {
+  var voyage = calm()
+  for cell in ["A6", "A7", "A8", "A9"] { voyage.tear(cell) }
+  voyage.carry_out(order(:vent, "A5"))
+  voyage.fly_to_end()
+  expect voyage.why().last() == "0:04 You had Ada vent 75 kg of lift from A5. -75 kg"
+}
+
+test "the whole log still lists every vent" {
+  count = each(10, 30)
+  var player = Player.new((80, 60))
+  player.app.company.voyage = sunk_by_hail_and_vents(count)
+  expect player.press("l").count("vent 75 kg of lift") == count
+}
+
+test "drops of water that helped to snap her keel are one cause" {
+  var voyage = calm()
+  voyage.fly(160 * ticks_per_minute)
+  gale = voyage.record(:entered(:gale))
+  for cell in ["A4", "A5", "A6"] { voyage.tear_one_of([grid.named(cell)], :gust, gale) }
+  for _ in 0..5 { voyage.carry_out(order(:drop_water, "D11")) }
+  voyage.fly_to_end()
+  expect inquest.blames(voyage).count(blame => blame.harm == :tilted(46)) == 5
+  expect voyage.why() == [
+    "2:40 Flew into a gale.",
+    "2:40 └ A gust tore the cell at A4. +16.1°",
+    "2:40 └ A gust tore the cell at A5. +12.8°",
+    "2:40 └ A gust tore the cell at A6. +9.4°",
+    "2:42 You had water dropped 5 times, from 2:42 to 2:46. +23.0°",
+    "0:00 The engines were set to cruise. +5.1°",
+  ]
+}
+
+fn after_dropping_all_her_water(seed: u64) -> Voyage {
+  var voyage = calm()
+  voyage.rng = random.new(seed)
+  for _ in 0..5 {
+    for tank in ["D4", "D11"] { voyage.carry_out(order(:drop_water, tank)) }
+  }
+
+  voyage.fly_to_end()
+  voyage
+}
+
+test "a climb that sank her is still traced back to the dropping of water" {
+  voyage = after_dropping_all_her_water(0)
+  expect voyage.ending == :ditched
+  expect voyage.why().first_items(3) == [
+    "0:02 You had Ada drop 200 kg of water from D4.",
+    "0:45 └ She rose past 2,000 m, where the gas swells.",
+    "1:03 └ Swelling gas tore the cell at A11. -750 kg",
+  ]
+}
+
+test "what any of the orders led to is below their one line" {
+  expect after_dropping_all_her_water(1).why().first_items(3) == [
+    "0:02 You had water dropped 5 times, from 0:02 to 0:11. +17.5°",
+    "0:45 └ She rose past 2,000 m, where the gas swells.",
+    "0:53 └ Swelling gas tore the cell at C10. +9.6°",
+  ]
+
+  // Here five drops tipped her by 4.3° each, and the one at 0:02 is only blamed for the climb.
+  expect after_dropping_all_her_water(2).why().first_items(2) == [
+    "0:02 You had water dropped 6 times, from 0:02 to 0:12. +21.5°",
+    "0:45 └ She rose past 2,000 m, where the gas swells.",
+  ]
 }
