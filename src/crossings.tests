@@ -6,7 +6,8 @@ import ./design { Design }
 import ./forecast
 import ./grid { Place }
 import ./happening { Happening }
-import ./inquest
+import ./inquest { Harm }
+import ./journal { EventId }
 import ./routes { Route }
 import ./shipyard
 import ./voyage { Voyage, crate_weight }
@@ -114,6 +115,52 @@ fn expect_a_true_log(voyage: Voyage) {
     above = findings[..at].last_where(other => other.depth < finding.depth)
     expect events[finding.event].cause == above?.event
   }
+
+  expect_the_worst_first(voyage)
+}
+
+// What a player would call a first cause. To them, all the orders of a kind are one thing they did.
+fn name_of_cause(voyage: Voyage, id: EventId) -> Text {
+  match voyage.journal.events[id].what {
+    :vented(_, _, _) => "venting"
+    :dropped_water(_, _, _) => "dropping water"
+    :jettisoned(_, _) => "jettisoning"
+    :shifted_crate(_, _, _) => "shifting crates"
+    else => "event {id}"
+  }
+}
+
+fn size_of(voyage: Voyage, harm: Harm) -> Int {
+  match harm {
+    :lift_lost(size) | :tilted(size) | :fuel_lost(size) => size
+    :dragged(meters) => voyage.hull.balance.lift * meters / 10_000
+    :engine_stopped => 1
+  }
+}
+
+// Each first cause has one tree, whose figures add up to all the harm that it led to, and no tree
+// comes after one that did less.
+fn expect_the_worst_first(voyage: Voyage) {
+  var done = Map<Text, Int>()
+  for blame in inquest.blames(voyage) {
+    first_cause = voyage.journal.chain(blame.event).last() else panic("a chain is empty")
+    done.get_or_insert(name_of_cause(voyage, first_cause), 0) += size_of(voyage, blame.harm)
+  }
+
+  var shown = Map<Text, Int>(), tree = ""
+  for finding in inquest.findings(voyage) {
+    if finding.depth == 0 {
+      tree = name_of_cause(voyage, finding.event)
+      expect not shown.has(tree)
+      shown[tree] = 0
+    }
+
+    if finding.harm is some(harm) { shown.get_or_insert(tree, 0) += size_of(voyage, harm) }
+  }
+
+  expect shown.values().reversed().is_sorted()
+  shown.retain((_, size) => size > 0)
+  expect shown == done
 }
 
 test "whatever is ordered, nothing comes from nowhere and the log is true" (
