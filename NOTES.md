@@ -10,9 +10,12 @@ None.
 3. **My order goes to the free hand who can get there soonest, or I'm told at once why nobody can.**
 4. **Nobody is ever walked into a fire,** or through a compartment that has burnt out.
 5. **After a wreck, the log blames what really did it.** Every kilogram gained, lost or moved is
-   put down to an event, and every event to the earlier one that caused it.
+   put down to an event, and every event to the earlier one that caused it. Every wreck has a cause,
+   and the one that did the most harm comes first. A sinking's figures add up, with no kilogram
+   counted twice.
 6. **Every crossing that I finish pays, once,** and no wreck leaves me unable to fly again.
 7. **What I save comes back exactly as it was,** and a failed save never destroys an earlier one.
+   What an earlier release saved still opens.
 
 ## Other rules
 The owner has settled the first three.
@@ -35,6 +38,11 @@ The owner has settled the first three.
 - A ship is lost after an hour with no engine running. A headwind never blows her backward.
 - A climb past 2,000 m is put down to one event: the largest of whichever kind has lightened the
   ship most, out of weight thrown overboard, fuel burned and parts lost to fire.
+- An inquest ranks each first cause by all the harm that's indented below it, along with its own.
+- Blamed orders of one kind are one cause. The kinds are venting, dropping water, jettisoning and
+  shifting crates. Two or more make one line, with their number, their first and last times and
+  their total. An order that's only blamed for what it led to, such as a climb, is one of that
+  number. The whole log still lists each.
 - Repairs and rescues come out of a landing's freight, and never out of its fee. Gas, water, fuel
   and cargo are refilled for nothing.
 - A wreck costs a tenth of the budget, but never takes it below the £2,300 that a company starts with.

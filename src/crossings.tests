@@ -6,7 +6,7 @@ import ./design { Design }
 import ./forecast
 import ./grid { Place }
 import ./happening { Happening }
-import ./inquest { Harm }
+import ./inquest { Finding, Harm }
 import ./journal { EventId }
 import ./routes { Route }
 import ./shipyard
@@ -110,13 +110,31 @@ fn expect_a_true_log(voyage: Voyage) {
   findings = inquest.findings(voyage)
   blamed = inquest.blames(voyage)
   expect blamed.is_empty() == (voyage.ending == :landed)
-  expect findings.count(finding => finding.harm is not none) == blamed.size
+  shown = findings.flat_map(events_in)
+  expect Set.of(shown).size == shown.size and blamed.all(blame => shown.has(blame.event))
   for at, finding in findings {
+    own = blamed.filter(blame => events_in(finding).has(blame.event))
+    expect finding.harm.map(harm => size_of(voyage, harm))
+      == if own.is_empty() { none } else { own.sum(blame => size_of(voyage, blame.harm)) }
+
     above = findings[..at].last_where(other => other.depth < finding.depth)
-    expect events[finding.event].cause == above?.event
+    for id in events_in(finding) {
+      expect name_of_cause(voyage, id) == name_of_cause(voyage, events_in(finding)[0])
+      match above {
+        some(line) => expect events[id].cause is some(cause) and events_in(line).has(cause)
+        none => expect events[id].cause is none
+      }
+    }
   }
 
   expect_the_worst_first(voyage)
+}
+
+fn events_in(finding: Finding) -> List<EventId> {
+  match finding.cause {
+    :event(id) => [id]
+    :orders(_, ids) => ids
+  }
 }
 
 // What a player would call a first cause. To them, all the orders of a kind are one thing they did.
@@ -150,7 +168,7 @@ fn expect_the_worst_first(voyage: Voyage) {
   var shown = Map<Text, Int>(), tree = ""
   for finding in inquest.findings(voyage) {
     if finding.depth == 0 {
-      tree = name_of_cause(voyage, finding.event)
+      tree = name_of_cause(voyage, events_in(finding)[0])
       expect not shown.has(tree)
       shown[tree] = 0
     }

@@ -2,6 +2,7 @@
 // says what caused each of those.
 import ./balance
 import ./crew { Order }
+import ./happening { Happening }
 import ./journal { EventId }
 import ./voyage { Voyage, launch_event }
 
@@ -83,59 +84,114 @@ fn engine_stoppers(voyage: Voyage) -> List<Blame> {
   stoppers.map(event => Blame { event, harm: :engine_stopped })
 }
 
-// A line of the report. It's caused by the nearest line above it that has one less depth.
-pub data Finding { event: EventId, depth: Size, harm: Harm? }
+// The orders that can harm a ship, a little at a time.
+pub table OrderKind | deed: Str {
+  venting           | "gas vented"
+  dropping_water    | "water dropped"
+  jettisoning       | "a crate thrown overboard"
+  shifting_crates   | "a crate shifted"
+}
 
-// Traces each blamed event back to its first cause. Chains that share a cause are drawn as one
+// What a line of the report is about. `orders` has two or more, the earliest first.
+pub type Cause = event(EventId) | orders(OrderKind, List<EventId>)
+
+// A line of the report. It's caused by the nearest line above it that has one less depth.
+pub data Finding { cause: Cause, depth: Size, harm: Harm? }
+
+// A first cause, then what that led to, and so on down to the one that did the harm.
+data Trail { causes: List<Cause>, harm: Harm? }
+
+// Traces each blamed event back to its first cause. Trails that share a cause are drawn as one
 // tree, and the tree that did the most harm comes first.
 pub fn findings(voyage: Voyage) -> List<Finding> {
-  blamed = blames(voyage)
-  var involved = Set<EventId>(), harm_by_root = Map<EventId, Int>()
-  for blame in blamed {
-    chain = voyage.journal.chain(blame.event)
-    involved.extend(chain)
-    harm_by_root.get_or_insert(chain[chain.size - 1], 0) += weight_of(voyage, blame.harm)
-  }
+  var trails = blames(voyage).map(blame => {
+    Trail { causes: trace_back(voyage, blame.event), harm: blame.harm }
+  })
 
   // A fire that kept the crew from one of those troubles had a part in it too.
   for id, event in voyage.journal.events {
     if event.what is :turned_back(_, order)
         and trouble_behind(voyage, order, id) is some(trouble)
-        and involved.has(trouble) {
-      chain = voyage.journal.chain(id)
-      involved.extend(chain)
-      _ = harm_by_root.get_or_insert(chain[chain.size - 1], 0)
+        and trails.any(trail => trail.causes.has(:event(trouble))) {
+      trails.push(Trail { causes: trace_back(voyage, id), harm: none })
     }
   }
 
-  var found = List<Finding>()
-  in_order = involved.keys().sorted()
-  for root in harm_by_root.entry_list().sorted_by(entry => (-entry.value, entry.key)) {
-    add_tree(edit found, voyage, in_order, blamed, root.key, 0)
-  }
+  for kind in OrderKind.all { join_orders(edit trails, voyage, kind) }
 
+  var found = List<Finding>()
+  add_trees(edit found, voyage, trails, 0)
   found
 }
 
-fn add_tree(
-  edit found: List<Finding>,
-  voyage: Voyage,
-  involved: [EventId],
-  blamed: [Blame],
-  event: EventId,
-  depth: Size,
-) {
-  found.push(Finding {
-    event,
-    depth,
-    harm: blamed.first_where(blame => blame.event == event)?.harm,
+fn trace_back(voyage: Voyage, last: EventId) -> List<Cause> {
+  voyage.journal.chain(last).reversed().map(id => Cause.event(id))
+}
+
+// Makes one cause of all the orders of this kind. Nothing causes an order, so each begins its
+// trail.
+fn join_orders(edit trails: List<Trail>, voyage: Voyage, kind: OrderKind) {
+  var orders = trails.filter_map(trail => {
+    :event(id) = trail.causes[0] else return none
+    if kind_of(voyage.journal.events[id].what) == kind { id } else { none }
   })
 
-  for effect in involved {
-    if voyage.journal.events[effect].cause == event {
-      add_tree(edit found, voyage, involved, blamed, effect, depth + 1)
+  orders.sort()
+  orders.dedup()
+  if orders.size < 2 { return }
+  for edit trail in trails {
+    if trail.causes[0] is :event(id) and orders.has(id) { trail.causes[0] = :orders(kind, orders) }
+  }
+}
+
+fn kind_of(what: Happening) -> OrderKind? {
+  match what {
+    :vented(_, _, _) => :venting
+    :dropped_water(_, _, _) => :dropping_water
+    :jettisoned(_, _) => :jettisoning
+    :shifted_crate(_, _, _) => :shifting_crates
+    else => none
+  }
+}
+
+// These trails have the same causes above `depth`. What one cause led to is told in order of time.
+fn add_trees(edit found: List<Finding>, voyage: Voyage, trails: [Trail], depth: Size) {
+  trees = trails.group_by(trail => copy trail.causes[depth]).entry_list().sorted_by(tree => {
+    harm = tree.value.filter_map(trail => trail.harm).sum(harm => weight_of(voyage, harm))
+    (if depth == 0 { -harm } else { 0 }, tree.key.first_event())
+  })
+
+  for tree in trees {
+    own = tree.value.filter(trail => trail.causes.size == depth + 1)
+    found.push(Finding { cause: tree.key, depth, harm: total(own.filter_map(trail => trail.harm)) })
+    add_trees(
+      edit found,
+      voyage,
+      tree.value.filter(trail => trail.causes.size > depth + 1),
+      depth + 1,
+    )
+  }
+}
+
+pub fn Cause.first_event(self) -> EventId {
+  match self {
+    :event(id) => id
+    :orders(_, ids) => ids[0]
+  }
+}
+
+// Only orders share a line, and they're blamed either for lift or for tilt.
+fn total(harms: [Harm]) -> Harm? {
+  var sum = try harms.first()
+  for harm in harms[1..] {
+    sum = match (sum, harm) {
+      (:lift_lost(a), :lift_lost(b)) => :lift_lost(a + b)
+      (:tilted(a), :tilted(b)) => :tilted(a + b)
+      else => panic("one line has harms that don't add up")
     }
   }
+
+  sum
 }
 
 // A number for ranking the harms of one wreck. A downdraft counts as the lift that would offset it.

@@ -359,7 +359,13 @@ test "nobody is sent for a crate if the way on to its hold is on fire" {
 fn Voyage.report(self) -> List<Text> {
   inquest.findings(self).map(finding => {
     harm = if finding.harm is some(done) { " {done}" } else { "" }
-    "{"> ".repeat(finding.depth)}{@journal.events[finding.event].what.sentence()}{harm}"
+    cause = if finding.cause is :event(id) {
+      @journal.events[id].what.sentence()
+    } else {
+      "{finding.cause}"
+    }
+
+    "{"> ".repeat(finding.depth)}{cause}{harm}"
   })
 }
 
@@ -391,7 +397,8 @@ test "a broken keel is put down to what tipped her that way, and not to a leak a
   expect voyage.ending == :broke_up and voyage.pitch > 0
   report = voyage.report().join("\n")
   expect report.starts_with("Flew into a gale.\n> A gust tore the cell at B3. tilted(")
-  expect report.count("drop 200 kg of water from D11. tilted(") == 2 and not report.contains("A10")
+  expect voyage.why().any(row => row.contains("water dropped 2 times") and row.ends_with("°"))
+  expect not report.contains("A10")
 }
 
 test "a downdraft is blamed when it's what puts a low ship in the sea" {
@@ -551,5 +558,23 @@ test "what any of the orders led to is below their one line" {
   expect after_dropping_all_her_water(2).why().first_items(2) == [
     "0:02 You had water dropped 6 times, from 0:02 to 0:12. +21.5°",
     "0:45 └ She rose past 2,000 m, where the gas swells.",
+  ]
+}
+
+test "each kind of order has its own line" {
+  var ship = Design.starter()
+  ship.change_fill(grid.named("D10"), 1)
+  var voyage = calm(ship)
+  for _ in 0..2 { voyage.carry_out(shift("D10", "D5")) }
+  for _ in 0..2 { voyage.carry_out(order(:jettison, "D10")) }
+  for _ in 0..2 { voyage.carry_out(order(:drop_water, "D11")) }
+  for _ in 0..2 { voyage.carry_out(order(:vent, "A4")) }
+  voyage.tear("B3")
+  voyage.fly_to_end()
+  expect voyage.why().filter(row => row.contains("You had")) == [
+    "0:18 You had water dropped 2 times, from 0:18 to 0:19. +6.8°",
+    "0:02 You had a crate shifted 2 times, from 0:02 to 0:08. +6.4°",
+    "0:15 You had a crate thrown overboard 2 times, from 0:15 to 0:17. +4.0°",
+    "0:23 You had gas vented 2 times, from 0:23 to 0:24. +2.4°",
   ]
 }

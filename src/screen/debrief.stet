@@ -3,7 +3,7 @@ import extra/term_ui as ui
 import extra/tui { Run }
 import /src/company { Company, Pay }
 import /src/happening { Ending }
-import /src/inquest { Finding, Harm }
+import /src/inquest { Cause, Finding, Harm }
 import /src/routes { Route }
 import /src/voyage { Voyage, launch_event }
 import ./scene
@@ -97,7 +97,7 @@ fn circumstances(voyage: Voyage, ending: Ending) -> Text {
 }
 
 fn show_finding(voyage: Voyage, finding: Finding) {
-  event = voyage.journal.events[finding.event]
+  event = voyage.journal.events[finding.cause.first_event()]
   branch = if finding.depth == 0 {
     ""
   } else {
@@ -107,12 +107,23 @@ fn show_finding(voyage: Voyage, finding: Finding) {
   ui.row(gap: 1, () => {
     ui.label("{words.clock(event.tick)} {branch}".trim_end(), style: styles.faint)
     ui.text(
-      event.what.sentence(),
+      sentence(voyage, finding.cause),
       style: if finding.depth == 0 { styles.strong } else { styles.plain },
       width: :fill,
     )
     if finding.harm is some(harm) { ui.label(describe(harm), style: styles.danger) }
   })
+}
+
+fn sentence(voyage: Voyage, cause: Cause) -> Text {
+  events = voyage.journal.events
+  match cause {
+    :event(id) => events[id].what.sentence()
+    :orders(kind, ids) => {
+      (first, last) = (events[ids[0]].tick, events[ids[ids.size - 1]].tick)
+      "You had {kind.deed} {ids.size} times, from {words.clock(first)} to {words.clock(last)}."
+    }
+  }
 }
 
 fn describe(harm: Harm) -> Text {
