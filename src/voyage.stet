@@ -1,6 +1,6 @@
 // One crossing, which moves on a tick at a time. It uses no clock and no chance but its own seed,
 // so the same orders always give the same voyage.
-part fire, hazards, ice, jobs, orders
+part fire, fuel, hazards, ice, jobs, orders
 
 import bytes { Bytes }
 import random { Rng }
@@ -163,19 +163,6 @@ fn approach(now: Int, target: Int, lag: Int, fastest: Int) -> Int {
 
   gap = target - now
   now + gap.sign() * min(gap.abs().ceil_div(lag), fastest)
-}
-
-// The engines draw from the fullest tank, so tanks that balance each other stay in balance.
-fn Voyage.burn_fuel(edit self) {
-  tanks = @design.places_of(:fuel)
-  for _ in 0..@running_engines().size * @throttle.burn {
-    tank = tanks.max_by(place => @hull.loads[place].fuel) else panic("engines run without a tank")
-    @hull.change(tank, @throttle_event, load => load.fuel -= 1)
-    if @fuel() == 0 {
-      _ = @record(:fuel_ran_out, @throttle_event)
-      return
-    }
-  }
 }
 
 fn Voyage.make_way(edit self) {

@@ -4,8 +4,8 @@ import ./balance
 import ./screen/player { Player }
 
 // A voyage in clear air all the way, where nothing happens unless a test does it.
-fn calm(take ship: Design = Design.starter()) -> Voyage {
-  var voyage = Voyage.launch(ship, :maelstrom, 1)
+fn calm(take ship: Design = Design.starter(), route: Route = :maelstrom) -> Voyage {
+  var voyage = Voyage.launch(ship, route, 1)
   voyage.legs = List.filled(voyage.legs.size, Weather.clear)
   voyage
 }
