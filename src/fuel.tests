@@ -1,0 +1,90 @@
+// The inquests of ships that ran dry. The helpers that aren't here are in voyage.tests.
+
+// The starter ship, with these fills in her tanks and this many crates in each hold.
+fn starter_with(aft_tank: Int, forward_tank: Int, crates: Int = 3) -> Design {
+  var ship = Design.starter()
+  ship.change_fill(grid.named("E7"), aft_tank - 5)
+  ship.change_fill(grid.named("E8"), forward_tank - 5)
+  for hold in ship.places_of(:hold) { ship.change_fill(hold, crates - 3) }
+  ship
+}
+
+fn Voyage.burn_away(edit self, tank: Str, storm: EventId) {
+  place = grid.named(tank)
+  @ignite(place, :lightning, storm)
+  @burn_out(place, :fuel, @damage[place].fire else panic("it's not alight"))
+}
+
+// The inquest's words, without the breaks between its rows.
+fn Voyage.inquest_text(self) -> Text { @inquest_screen().join(" ") }
+
+test "a ship that cast off short of fuel is told so, and by how much" {
+  var voyage = calm(starter_with(1, 0, crates: 5), :sound)
+  voyage.fly_to_end()
+  expect voyage.ending == :adrift and voyage.tick / ticks_per_minute == 97
+  expect voyage.why() == ["0:00 She cast off short of fuel for the trip. -510 kg fuel"]
+
+  // She has drifted 5 km nearer since then.
+  expect voyage.inquest_text().contains(
+    "She cast off with 150 kg of fuel. The hangar gave fuel for 0:38 against a trip of 2:45. The fuel ran out at 0:38, with 118 km to go."
+  )
+}
+
+test "full throttle is blamed for what it burned beyond cruise" {
+  var voyage = calm(starter_with(1, 0, crates: 5), :sound)
+  voyage.set_throttle(:full)
+  voyage.fly_to_end()
+
+  // She makes 85 km/h and not 68, so cruise would have needed 94 kg of her 150.
+  expect voyage.why() == [
+    "0:00 She cast off short of fuel for the trip. -510 kg fuel",
+    "0:00 The engines were set to full. -56 kg fuel",
+  ]
+}
+
+test "fuel that steep flying wasted is traced back to what tipped her" {
+  var voyage = calm(starter_with(3, 3), :banks)
+  voyage.fly(20 * ticks_per_minute)
+  voyage.tear_one_of([grid.named("B3")], :hail, voyage.record(:entered(:hail)))
+  voyage.fly_to_end()
+  expect voyage.inquest_text().contains("fuel for 3:45 against a trip of 3:45")
+
+  // She flew 206 km on her 900 kg. Level, at 69 km/h, that would have taken about 718.
+  expect voyage.why() == [
+    "0:20 Flew into hail.",
+    "0:20 └ Hail tore the cell at B3.",
+    "3:41 └ She lost speed by flying steeply, at worst 13.5° tail down. -181 kg fuel",
+  ]
+}
+
+test "each tank that burned away is blamed for its fuel, and cruising isn't" {
+  var voyage = calm(route: :sound)
+  voyage.fly(10 * ticks_per_minute)
+  storm = voyage.record(:entered(:thunder))
+  for tank in ["E7", "E8"] { voyage.burn_away(tank, storm) }
+  _ = voyage.record(:entered(:clear))
+  voyage.hull.change(grid.named("D7"), launch_event, load => load.frame += 1400)  // Keep her low.
+  voyage.fly_to_end()
+  expect voyage.why() == [
+    "0:10 Flew into a thunderstorm.",
+    "0:10 └ Lightning set fire to the fuel tank at E7.",
+    "0:10 └ The fuel tank at E7 burned away. -730 kg fuel",
+    "0:10 └ Lightning set fire to the fuel tank at E8.",
+    "0:10 └ The fuel tank at E8 burned away. -730 kg fuel",
+  ]
+  expect voyage.inquest_text().contains("The fuel ran out at 0:10, with 149 km to go.")
+}
+
+test "a ship that drifts with fuel aboard is only told of her engines" {
+  var voyage = calm(starter_with(1, 0, crates: 5), :sound)
+  for engine in voyage.running_engines() {
+    voyage.damage[engine].stall = voyage.record(:stalled(engine))
+  }
+
+  voyage.fly_to_end()
+  expect voyage.inquest_screen().has("She had 150 kg of fuel left.")
+  expect voyage.why() == [
+    "0:00 The engine at E6 iced up and stopped. -1 engine",
+    "0:00 The engine at E9 iced up and stopped. -1 engine",
+  ]
+}
