@@ -199,6 +199,24 @@ test "whatever is ordered, nothing comes from nowhere and the log is true" (
   expect_a_true_log(voyage)
 }
 
+test "a ship that runs dry in any weather has a true inquest, which never blames cruising" (
+  seed: u64,
+  route: Route,
+) {
+  set_time_limit(120s)
+  var voyage = Voyage.launch(shipyard.thirsty_ship(seed), route, seed), rng = random.new(seed)
+  while voyage.ending is none {
+    if rng.below(4) == 0 { captain.reckless(edit voyage, edit rng) }
+    captain.sensible(edit voyage)
+    voyage.advance()
+  }
+
+  expect_a_true_log(voyage)
+  if voyage.ending != :adrift or voyage.fuel() > 0 { return }
+  shown = inquest.findings(voyage).flat_map(events_in)
+  expect shown.all(id => voyage.journal.events[id].what != :throttle_set(:cruise))
+}
+
 fn landings(ship: Design, route: Route, is_crewed: Bool) -> Int {
   var count = 0
   for seed in 0..20 {

@@ -1,4 +1,5 @@
 // The inquests of ships that ran dry. The helpers that aren't here are in voyage.tests.
+import ./inquest
 
 // The starter ship, with these fills in her tanks and this many crates in each hold.
 fn starter_with(aft_tank: Int, forward_tank: Int, crates: Int = 3) -> Design {
@@ -87,4 +88,39 @@ test "a ship that drifts with fuel aboard is only told of her engines" {
     "0:00 The engine at E6 iced up and stopped. -1 engine",
     "0:00 The engine at E9 iced up and stopped. -1 engine",
   ]
+}
+
+// This goes by how far she really got in each tick, and knows nothing of why she was slow.
+test "the fuel that's blamed is the fuel that didn't carry her anywhere" (seed: u64) {
+  var rng = random.new(seed)
+  fill = rng.between(1, 3)
+  var voyage = calm(starter_with(fill, fill, crates: 5), :maelstrom), needed = 0.0
+  while voyage.ending is none {
+    if voyage.tick % ticks_per_minute == 0 {
+      match rng.below(40) {
+        0 => voyage.set_throttle(:full)
+        1..=3 => voyage.set_throttle(:cruise)
+        4 => voyage.tear_one_of(voyage.design.places(), :gust, launch_event)
+        else => {}
+      }
+    }
+
+    // Level and at cruise, she makes 69 km/h on 4 kg a minute, or 50 on one engine and 2 kg.
+    before = voyage.distance
+    voyage.advance()
+    needed += F64(voyage.distance - before) * match voyage.running_engines().size {
+      2 => 4.0 * 60.0 / 69_000.0
+      1 => 2.0 * 60.0 / 50_000.0
+      else => 0.0
+    }
+  }
+
+  if voyage.ending != :adrift or voyage.fuel() > 0 { return }
+  blamed = inquest.findings(voyage).sum(finding => {
+    if finding.harm is some(:fuel_lost(fuel)) { fuel } else { 0 }
+  })
+
+  // The hangar said 6:46, which takes 1,624 kg. So she was short by that less what she had, and
+  // what she had was either needed or wasted. Fuel is drawn by the minute, hence the margin.
+  expect (F64(blamed) - (1624.0 - needed)).abs() <= 8.0
 }

@@ -23,6 +23,19 @@ pub fn any_ship(seed: u64) -> Design {
   ship
 }
 
+// Any ship, with much of her fuel given up for cargo. She's still fit to fly.
+pub fn thirsty_ship(seed: u64) -> Design {
+  var rng = random.new(seed), ship = any_ship(seed)
+  for _ in 0..rng.between(4, 20) {
+    var refit = ship
+    if rng.choice(ship.places_of(:fuel)) is some(tank) { refit.change_fill(tank, -1) }
+    if rng.choice(ship.places_of(:hold)) is some(hold) { refit.change_fill(hold, 1) }
+    if forecast.fault_in(refit) is none { ship = refit }
+  }
+
+  ship
+}
+
 // The starter ship in flight, just as she springs her first leak.
 pub fn leaking_voyage() -> Voyage {
   for seed in 0..100 {
