@@ -1,7 +1,13 @@
 # Notes
 
 ## Open questions about the spec
-None.
+- **Who pays when she's both steep and at full throttle?** The two wastes overlap. Here the
+  throttle is blamed in full, and steep flying for its share of the rest, so no fuel is counted twice.
+- **What if cruising is what tipped her?** Steep flying is traced to what tipped her most, yet
+  cruising is never a cause of running dry. Here the trace stops short of it, and if fuel burned
+  from an off-center tank tipped her most, the line for steep flying says so itself.
+- **What if her engines had all stopped before fire took her fuel?** The ticket's four causes leave
+  engines out, but they're what set her adrift, so by rule 5 they're still listed, after the fuel.
 
 ## Rules that must always hold
 1. **Lift and trim come only from what's aboard and where it sits.** Losing gas aft sinks the tail,
@@ -43,6 +49,18 @@ The owner has settled the first three.
   shifting crates. Two or more make one line, with their number, their first and last times and
   their total. An order that's only blamed for what it led to, such as a climb, is one of that
   number. The whole log still lists each.
+- The inquest of a ship that's lost adrift with no fuel says what she cast off with, the hangar's
+  two times, when the fuel ran out and how far she then had to go. Its causes are these, in
+  kilograms of fuel, the largest first. One that cost less than a kilogram is left out.
+  - Casting off short, if the hangar warned of it: the forecast trip's fuel at cruise, less what she
+    had. For an endless trip it comes first, with no figure.
+  - Each tank that burned away.
+  - Each setting of the throttle, for what it burned beyond what cruise would have over the same
+    distance. While cruise would have made no headway, a setting that does is neither blamed nor
+    credited.
+  - Flying more steeply than she cast off, for the fuel that the lost speed wasted.
+  - If there's none of those, casting off with too little to spare, with no figure.
+- Each minute's fuel is judged by her speed over the sea as it's drawn, wind included.
 - Repairs and rescues come out of a landing's freight, and never out of its fee. Gas, water, fuel
   and cargo are refilled for nothing.
 - A wreck costs a tenth of the budget, but never takes it below the £2,300 that a company starts with.

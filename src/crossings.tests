@@ -6,8 +6,7 @@ import ./design { Design }
 import ./forecast
 import ./grid { Place }
 import ./happening { Happening }
-import ./inquest { Finding, Harm }
-import ./journal { EventId }
+import ./inquest { Cause, Harm }
 import ./routes { Route }
 import ./shipyard
 import ./voyage { Voyage, crate_weight }
@@ -110,19 +109,21 @@ fn expect_a_true_log(voyage: Voyage) {
   findings = inquest.findings(voyage)
   blamed = inquest.blames(voyage)
   expect blamed.is_empty() == (voyage.ending == :landed)
-  shown = findings.flat_map(events_in)
-  expect Set.of(shown).size == shown.size and blamed.all(blame => shown.has(blame.event))
+  shown = findings.flat_map(finding => parts_of(finding.cause))
+  expect Set.of(shown).size == shown.size and blamed.all(blame => shown.has(blame.cause))
   for at, finding in findings {
-    own = blamed.filter(blame => events_in(finding).has(blame.event))
+    parts = parts_of(finding.cause)
+    own = blamed.filter(blame => parts.has(blame.cause)).filter_map(blame => blame.harm)
     expect finding.harm.map(harm => size_of(voyage, harm))
-      == if own.is_empty() { none } else { own.sum(blame => size_of(voyage, blame.harm)) }
+      == if own.is_empty() { none } else { own.sum(harm => size_of(voyage, harm)) }
 
     above = findings[..at].last_where(other => other.depth < finding.depth)
-    for id in events_in(finding) {
-      expect name_of_cause(voyage, id) == name_of_cause(voyage, events_in(finding)[0])
+    for cause in parts {
+      expect name_of_cause(voyage, cause) == name_of_cause(voyage, parts[0])
       match above {
-        some(line) => expect events[id].cause is some(cause) and events_in(line).has(cause)
-        none => expect events[id].cause is none
+        some(line) =>
+          expect cause_of(voyage, cause) is some(earlier) and parts_of(line.cause).has(earlier)
+        none => expect cause_of(voyage, cause) is none
       }
     }
   }
@@ -130,15 +131,28 @@ fn expect_a_true_log(voyage: Voyage) {
   expect_the_worst_first(voyage)
 }
 
-fn events_in(finding: Finding) -> List<EventId> {
-  match finding.cause {
-    :event(id) => [id]
-    :orders(_, ids) => ids
+fn parts_of(cause: Cause) -> List<Cause> {
+  if cause is :orders(_, ids) { ids.map(id => Cause.event(id)) } else { [cause] }
+}
+
+// What the report should put above this. If she was lost adrift, that's never cruising.
+fn cause_of(voyage: Voyage, effect: Cause) -> Cause? {
+  id = try match effect {
+    :event(event) => voyage.journal.events[event].cause
+    :steep_flying(steepest) => steepest.tipper
+    else => none
   }
+
+  if voyage.ending == :adrift and is_cruising(voyage, :event(id)) { none } else { :event(id) }
+}
+
+fn is_cruising(voyage: Voyage, cause: Cause) -> Bool {
+  cause is :event(id) and voyage.journal.events[id].what == :throttle_set(:cruise)
 }
 
 // What a player would call a first cause. To them, all the orders of a kind are one thing they did.
-fn name_of_cause(voyage: Voyage, id: EventId) -> Text {
+fn name_of_cause(voyage: Voyage, cause: Cause) -> Text {
+  :event(id) = cause else return "{cause}"
   match voyage.journal.events[id].what {
     :vented(_, _, _) => "venting"
     :dropped_water(_, _, _) => "dropping water"
@@ -161,14 +175,17 @@ fn size_of(voyage: Voyage, harm: Harm) -> Int {
 fn expect_the_worst_first(voyage: Voyage) {
   var done = Map<Text, Int>()
   for blame in inquest.blames(voyage) {
-    first_cause = voyage.journal.chain(blame.event).last() else panic("a chain is empty")
-    done.get_or_insert(name_of_cause(voyage, first_cause), 0) += size_of(voyage, blame.harm)
+    harm = blame.harm else continue
+    var first_cause = blame.cause
+    while cause_of(voyage, first_cause) is some(earlier) { first_cause = earlier }
+    done.get_or_insert(name_of_cause(voyage, first_cause), 0) += size_of(voyage, harm)
   }
 
   var shown = Map<Text, Int>(), tree = ""
-  for finding in inquest.findings(voyage) {
+  for at, finding in inquest.findings(voyage) {
+    if at == 0 and finding.cause is :endless_trip { continue }
     if finding.depth == 0 {
-      tree = name_of_cause(voyage, events_in(finding)[0])
+      tree = name_of_cause(voyage, parts_of(finding.cause)[0])
       expect not shown.has(tree)
       shown[tree] = 0
     }
@@ -213,8 +230,7 @@ test "a ship that runs dry in any weather has a true inquest, which never blames
 
   expect_a_true_log(voyage)
   if voyage.ending != :adrift or voyage.fuel() > 0 { return }
-  shown = inquest.findings(voyage).flat_map(events_in)
-  expect shown.all(id => voyage.journal.events[id].what != :throttle_set(:cruise))
+  expect not inquest.findings(voyage).any(finding => is_cruising(voyage, finding.cause))
 }
 
 fn landings(ship: Design, route: Route, is_crewed: Bool) -> Int {

@@ -4,6 +4,7 @@ import ./design { Design, Fitting }
 import ./engines { Throttle }
 import ./grid { Place, place_count }
 import ./paths { Chart }
+import ./routes { Route }
 
 pub const max_crew = 8
 pub const hand_weight = 80
@@ -55,8 +56,10 @@ pub data Forecast {
   balance: Balance,
   height: Int,
   trim: Int,
-  // Both are at cruising power. The endurance is in minutes.
+  fuel: Int,
+  // These are at cruising power. The burn is in kilograms a minute, and the endurance in minutes.
   airspeed: Int,
+  burn: Int,
   endurance: Int,
 }
 
@@ -65,13 +68,25 @@ pub fn Forecast.of(design: Design) -> Forecast {
   balance = Balance.of(loads)
   engine_count = design.places_of(:engine).size
   burn = engine_count * Throttle.cruise.burn
+  fuel = loads.sum(load => load.fuel)
   Forecast {
     balance,
     height: balance.float_height(),
     trim: balance.trim(),
+    fuel,
     airspeed: engines.airspeed(engine_count, :cruise, design.places().size, balance.trim()),
-    endurance: if burn == 0 { 0 } else { loads.sum(load => load.fuel).ceil_div(burn) },
+    burn,
+    endurance: if burn == 0 { 0 } else { fuel.ceil_div(burn) },
   }
+}
+
+// How much more fuel a trip needs. An endless one has a wind that she can't beat.
+pub type Shortfall = kilograms(Int) | endless
+
+// The hangar warns of this, and the inquest blames it.
+pub fn Forecast.shortfall(self, route: Route) -> Shortfall? {
+  minutes = route.minutes_at(@airspeed) else return :endless
+  if minutes > @endurance { :kilograms(minutes * @burn - @fuel) } else { none }
 }
 
 pub table Fault | advice: Str {

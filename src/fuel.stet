@@ -1,15 +1,99 @@
-// Burning fuel.
+// Burning fuel, and keeping track of where it went.
 part of voyage
 
 // The engines draw from the fullest tank, so tanks that balance each other stay in balance.
 fn Voyage.burn_fuel(edit self) {
   tanks = @design.places_of(:fuel)
-  for _ in 0..@running_engines().size * @throttle.burn {
+  fuel = min(@running_engines().size * @throttle.burn, @fuel())
+  @waste.add(@throttle_event, Draw {
+    fuel,
+    throttle: @throttle,
+    speed: ground_speed(@airspeed(), @weather()),
+    speed_at_cruise: ground_speed(@airspeed_at(:cruise, @pitch), @weather()),
+    speed_in_trim: ground_speed(@airspeed_at(@throttle, @launch_balance().trim()), @weather()),
+  })
+
+  for _ in 0..fuel {
     tank = tanks.max_by(place => @hull.loads[place].fuel) else panic("engines run without a tank")
     @hull.change(tank, @throttle_event, load => load.fuel -= 1)
-    if @fuel() == 0 {
-      _ = @record(:fuel_ran_out, @throttle_event)
-      return
+    if @fuel() == 0 { _ = @record(:fuel_ran_out, @throttle_event) }
+  }
+}
+
+fn Voyage.launch_balance(self) -> Balance { @hull.account_of(launch_event) }
+
+fn Voyage.note_steepness(edit self) {
+  if @pitch.abs() > (@waste.steepest?.pitch.abs() else 0) and @fuel() > 0 {
+    @waste.steepest = Steepest { tick: @tick, pitch: @pitch, tipper: @greatest_tipper() }
+  }
+}
+
+// The event since the launch that's doing most to tip her the way that she hangs.
+fn Voyage.greatest_tipper(self) -> EventId? {
+  launch = @launch_balance()
+  tilts = @hull.accounts.filter_map((id, account) => {
+    if id == launch_event { return none }
+
+    // Burning fuel also leaves her less steady, which makes any other tilt worse. Cruising isn't
+    // charged with that, or it would outweigh each of the small things that really tipped her.
+    trim = if @journal.events[id].what is :throttle_set(:cruise) {
+      launch.plus(account).trim() - launch.trim()
+    } else {
+      @hull.trim_due_to(id)
+    }
+
+    tilt = @pitch.sign() * trim
+    if tilt > 0 { (id, tilt) } else { none }
+  })
+
+  tilts.max_by(((_, tilt)) => tilt).map(((id, _)) => id)
+}
+
+// The kilograms that this setting of the throttle burned beyond what cruise would have over the
+// same distance. It's negative if the setting saved fuel.
+pub fn Voyage.fuel_beyond_cruise(self, setting: EventId, throttle: Throttle) -> Int {
+  stint = @waste.stints.get(setting) else Stint {}
+
+  // The first release saved no stints, so what was burned under it is judged as if in still air.
+  (engine_count, parts) = (@design.places_of(:engine).size, @design.places().size)
+  level_speed = engines.airspeed(engine_count, throttle, parts, 0)
+  unrecorded = Draw {
+    fuel: -@hull.account_of(setting).weight - stint.fuel,
+    throttle,
+    speed: level_speed,
+    speed_at_cruise: engines.airspeed(engine_count, :cruise, parts, 0),
+    speed_in_trim: level_speed,
+  }
+
+  (stint.grams_beyond_cruise + unrecorded.grams_beyond_cruise()) / waste.grams_per_kilogram
+}
+
+// When the last of the fuel went, and the meters that she then had to go.
+pub data Dry { tick: Size, distance_left: Int }
+
+// This is read from the log, so that it's also known of a voyage that the first release saved.
+pub fn Voyage.ran_dry(self) -> Dry? {
+  claim (result is none) == (@fuel() > 0)
+
+  if @fuel() > 0 { return none }
+  var dry_at: Size = 0
+  for id, event in @journal.events {
+    if event.what is :fuel_ran_out
+        or (event.what is :burnt_out(_, :fuel) and @hull.account_of(id).weight < 0) {
+      dry_at = event.tick
     }
   }
+
+  // A tailwind may have carried her on since then.
+  var distance_left = @length() - @distance
+  for tick in dry_at..=@tick { distance_left += meters_in_a_tick(0, @weather_during(tick)) }
+  Dry { tick: dry_at, distance_left }
+}
+
+fn Voyage.weather_during(self, tick: Size) -> Weather {
+  for event in reverse @journal.events {
+    if event.tick < tick and event.what is :entered(weather) { return weather }
+  }
+
+  @legs[0]
 }

@@ -60,6 +60,11 @@ pub fn Hull.new(take loads: List<Load>, launch: EventId) -> Hull {
 
 pub fn Hull.account_of(self, event: EventId) -> Balance { @accounts.get(event) else Balance {} }
 
+// How much further tail down she hangs than she would without this event, in tenths of a degree.
+pub fn Hull.trim_due_to(self, event: EventId) -> Int {
+  @balance.trim() - @balance.minus(@account_of(event)).trim()
+}
+
 pub fn Hull.set_load(edit self, place: Place, load: Load, cause: EventId) {
   claim every other in 0..place_count {
     @loads[other] == if other == place { load } else { (old @loads)[other] }

@@ -2,87 +2,14 @@
 // says what caused each of those.
 import ./balance
 import ./crew { Order }
+import ./forecast { Forecast }
 import ./happening { Happening }
 import ./journal { EventId }
 import ./voyage { Voyage, launch_event }
+import ./waste { Steepest }
 
 // Lift and fuel are in kilograms, a drag is in meters, and a tilt is in tenths of a degree.
 pub type Harm = lift_lost(Int) | dragged(Int) | tilted(Int) | fuel_lost(Int) | engine_stopped
-
-pub data Blame { event: EventId, harm: Harm }
-
-// The events that directly brought about the wreck. There are none unless there has been one.
-pub fn blames(voyage: Voyage) -> List<Blame> {
-  ending = voyage.ending else return []
-  match ending {
-    :landed => []
-    :ditched => sinkers(voyage) + downdrafts(voyage)
-    :broke_up => tilters(voyage)
-    :adrift => fuel_users(voyage) + engine_stoppers(voyage)
-  }
-}
-
-// Ice that has melted, and weight that has only been moved, leave nothing in an account to blame.
-fn sinkers(voyage: Voyage) -> List<Blame> {
-  // Whatever is blamed cost the ship just the lift that's stated.
-  claim every blame in result {
-    blame.harm is :lift_lost(loss)
-      and loss > 0
-      and loss == -voyage.hull.account_of(blame.event).spare_lift()
-  }
-
-  // Whatever cost her any is blamed.
-  claim every event, account in voyage.hull.accounts {
-    event == launch_event
-      or account.lift >= account.weight
-      or result.any(blame => blame.event == event)
-  }
-
-  voyage.hull.accounts.filter_map((event, account) => {
-    loss = -account.spare_lift()
-    if event != launch_event and loss > 0 { Blame { event, harm: :lift_lost(loss) } } else { none }
-  })
-}
-
-fn downdrafts(voyage: Voyage) -> List<Blame> {
-  draft = voyage.downdraft else return []
-  [Blame { event: draft.event, harm: :dragged(draft.depth) }]
-}
-
-// An event is to blame by how much less steeply the ship would have hung without it.
-fn tilters(voyage: Voyage) -> List<Blame> {
-  total = voyage.hull.balance
-  voyage.hull.accounts.filter_map((event, account) => {
-    without = if event == launch_event {
-      total.trim() - account.trim()
-    } else {
-      total.minus(account).trim()
-    }
-
-    tilt = voyage.pitch.sign() * (total.trim() - without)
-    if tilt > 0 { Blame { event, harm: :tilted(tilt) } } else { none }
-  })
-}
-
-fn fuel_users(voyage: Voyage) -> List<Blame> {
-  if voyage.fuel() > 0 { return [] }
-  voyage.hull.accounts.filter_map((event, account) => {
-    took_fuel = voyage.journal.events[event].what is :throttle_set(_) | :burnt_out(_, :fuel)
-    if took_fuel and account.weight < 0 {
-      Blame { event, harm: :fuel_lost(-account.weight) }
-    } else {
-      none
-    }
-  })
-}
-
-// A stopped engine is only to blame if all the others have stopped too.
-fn engine_stoppers(voyage: Voyage) -> List<Blame> {
-  engines = voyage.design.places_of(:engine)
-  stoppers = engines.filter_map(place => voyage.damage[place].engine_stopper())
-  if stoppers.size < engines.size { return [] }
-  stoppers.map(event => Blame { event, harm: :engine_stopped })
-}
 
 // The orders that can harm a ship, a little at a time.
 pub table OrderKind | deed: Str {
@@ -92,8 +19,124 @@ pub table OrderKind | deed: Str {
   shifting_crates   | "a crate shifted"
 }
 
-// What a line of the report is about. `orders` has two or more, the earliest first.
-pub type Cause = event(EventId) | orders(OrderKind, List<EventId>)
+pub type Cause =
+  | event(EventId)
+  // There are two or more, the earliest first.
+  | orders(OrderKind, List<EventId>)
+  | steep_flying(Steepest)
+  // These are about the fuel that she cast off with.
+  | short_of_fuel
+  | endless_trip
+  | little_to_spare
+
+// The harm is none if no figure can be put on it.
+pub data Blame { cause: Cause, harm: Harm? }
+
+// What directly brought about the wreck. There's nothing unless there has been one.
+pub fn blames(voyage: Voyage) -> List<Blame> {
+  ending = voyage.ending else return []
+  match ending {
+    :landed => []
+    :ditched => sinkers(voyage) + downdrafts(voyage)
+    :broke_up => tilters(voyage)
+    :adrift => drifters(voyage)
+  }
+}
+
+// Ice that has melted, and weight that has only been moved, leave nothing in an account to blame.
+fn sinkers(voyage: Voyage) -> List<Blame> {
+  // Whatever is blamed cost the ship just the lift that's stated.
+  claim every blame in result {
+    blame.cause is :event(event)
+      and blame.harm is some(:lift_lost(loss))
+      and loss > 0
+      and loss == -voyage.hull.account_of(event).spare_lift()
+  }
+
+  // Whatever cost her any is blamed.
+  claim every event, account in voyage.hull.accounts {
+    event == launch_event
+      or account.lift >= account.weight
+      or result.any(blame => blame.cause is :event(blamed) and blamed == event)
+  }
+
+  voyage.hull.accounts.filter_map((event, account) => {
+    loss = -account.spare_lift()
+    if event != launch_event and loss > 0 {
+      Blame { cause: :event(event), harm: :lift_lost(loss) }
+    } else {
+      none
+    }
+  })
+}
+
+fn downdrafts(voyage: Voyage) -> List<Blame> {
+  draft = voyage.downdraft else return []
+  [Blame { cause: :event(draft.event), harm: :dragged(draft.depth) }]
+}
+
+// An event is to blame by how much less steeply the ship would have hung without it.
+fn tilters(voyage: Voyage) -> List<Blame> {
+  voyage.hull.accounts.filter_map((event, account) => {
+    trim = if event == launch_event { account.trim() } else { voyage.hull.trim_due_to(event) }
+    tilt = voyage.pitch.sign() * trim
+    if tilt > 0 { Blame { cause: :event(event), harm: :tilted(tilt) } } else { none }
+  })
+}
+
+// Engines that had all stopped while there was still fuel share the blame for a ship that ran dry.
+fn drifters(voyage: Voyage) -> List<Blame> {
+  dry = voyage.ran_dry() else return engine_stoppers(voyage)
+  first_tick_adrift = voyage.tick - voyage.ticks_adrift + 1
+  fuel_wasters(voyage) + if first_tick_adrift < dry.tick { engine_stoppers(voyage) } else { [] }
+}
+
+// Why the fuel didn't last.
+fn fuel_wasters(voyage: Voyage) -> List<Blame> {
+  // There's always a cause, nothing is blamed that cost no fuel, and cruising is never blamed.
+  claim result.size > 0
+  claim every blame in result { blame.harm is not some(:fuel_lost(fuel)) or fuel > 0 }
+  claim every blame in result {
+    blame.cause is not :event(id) or voyage.journal.events[id].what is not :throttle_set(:cruise)
+  }
+
+  var blamed = List<Blame>()
+  match Forecast.of(voyage.design).shortfall(voyage.route) {
+    some(:endless) => blamed.push(Blame { cause: :endless_trip, harm: none })
+    some(:kilograms(fuel)) => blame_for_fuel(edit blamed, :short_of_fuel, fuel)
+    none => {}
+  }
+
+  for id, event in voyage.journal.events {
+    fuel = match event.what {
+      :burnt_out(_, :fuel) => -voyage.hull.account_of(id).weight
+      :throttle_set(throttle) if throttle is not :cruise => voyage.fuel_beyond_cruise(id, throttle)
+      else => 0
+    }
+
+    blame_for_fuel(edit blamed, :event(id), fuel)
+  }
+
+  if voyage.waste.steepest is some(steepest) {
+    fuel = voyage.waste.grams_lost_to_pitch / waste.grams_per_kilogram
+    blame_for_fuel(edit blamed, :steep_flying(steepest), fuel)
+  }
+
+  if blamed.is_empty() { blamed.push(Blame { cause: :little_to_spare, harm: none }) }
+  blamed
+}
+
+fn blame_for_fuel(edit blamed: List<Blame>, cause: Cause, fuel: Int) {
+  if fuel > 0 { blamed.push(Blame { cause, harm: :fuel_lost(fuel) }) }
+}
+
+// A stopped engine is only to blame if all the others have stopped too.
+fn engine_stoppers(voyage: Voyage) -> List<Blame> {
+  engines = voyage.design.places_of(:engine)
+  stoppers = engines.filter_map(place => voyage.damage[place].engine_stopper())
+  if stoppers.size < engines.size { return [] }
+  stoppers.map(event => Blame { cause: :event(event), harm: :engine_stopped })
+}
 
 // A line of the report. It's caused by the nearest line above it that has one less depth.
 pub data Finding { cause: Cause, depth: Size, harm: Harm? }
@@ -105,7 +148,7 @@ data Trail { causes: List<Cause>, harm: Harm? }
 // tree, and the tree that did the most harm comes first.
 pub fn findings(voyage: Voyage) -> List<Finding> {
   var trails = blames(voyage).map(blame => {
-    Trail { causes: trace_back(voyage, blame.event), harm: blame.harm }
+    Trail { causes: trace_back(voyage, blame.cause), harm: blame.harm }
   })
 
   // A fire that kept the crew from one of those troubles had a part in it too.
@@ -113,7 +156,7 @@ pub fn findings(voyage: Voyage) -> List<Finding> {
     if event.what is :turned_back(_, order)
         and trouble_behind(voyage, order, id) is some(trouble)
         and trails.any(trail => trail.causes.has(:event(trouble))) {
-      trails.push(Trail { causes: trace_back(voyage, id), harm: none })
+      trails.push(Trail { causes: trace_back(voyage, :event(id)), harm: none })
     }
   }
 
@@ -124,8 +167,19 @@ pub fn findings(voyage: Voyage) -> List<Finding> {
   found
 }
 
-fn trace_back(voyage: Voyage, last: EventId) -> List<Cause> {
-  voyage.journal.chain(last).reversed().map(id => Cause.event(id))
+fn trace_back(voyage: Voyage, last: Cause) -> List<Cause> {
+  match last {
+    :event(id) => voyage.journal.chain(id).reversed().map(link => Cause.event(link))
+    :steep_flying(Steepest { tipper: some(tipper), .. }) => {
+      // Cruising can tip her, or lift her until a cell splits, but is never why she ran dry.
+      before = trace_back(voyage, :event(tipper)).filter(cause => {
+        cause is not :event(id) or voyage.journal.events[id].what is not :throttle_set(:cruise)
+      })
+
+      before + [last]
+    }
+    else => [last]
+  }
 }
 
 // Makes one cause of all the orders of this kind. Nothing causes an order, so each begins its
@@ -154,11 +208,17 @@ fn kind_of(what: Happening) -> OrderKind? {
   }
 }
 
-// These trails have the same causes above `depth`. What one cause led to is told in order of time.
+// These trails have the same causes above `depth`. What one cause led to is told in order of time,
+// except that whatever cost the most fuel comes first.
 fn add_trees(edit found: List<Finding>, voyage: Voyage, trails: [Trail], depth: Size) {
   trees = trails.group_by(trail => copy trail.causes[depth]).entry_list().sorted_by(tree => {
-    harm = tree.value.filter_map(trail => trail.harm).sum(harm => weight_of(voyage, harm))
-    (if depth == 0 { -harm } else { 0 }, tree.key.first_event())
+    ranked =
+      tree.value.filter_map(trail => trail.harm).filter(harm => depth == 0 or harm is :fuel_lost(_))
+    (
+      tree.key is not :endless_trip,
+      -ranked.sum(harm => weight_of(voyage, harm)),
+      tree.key.first_event(),
+    )
   })
 
   for tree in trees {
@@ -173,10 +233,17 @@ fn add_trees(edit found: List<Finding>, voyage: Voyage, trails: [Trail], depth: 
   }
 }
 
-pub fn Cause.first_event(self) -> EventId {
+// When it began, or for steep flying, when it was at its worst.
+pub fn Cause.tick(self, voyage: Voyage) -> Size {
+  if self is :steep_flying(steepest) { return steepest.tick }
+  voyage.journal.events[@first_event()].tick
+}
+
+fn Cause.first_event(self) -> EventId {
   match self {
     :event(id) => id
     :orders(_, ids) => ids[0]
+    :steep_flying(_) | :short_of_fuel | :endless_trip | :little_to_spare => launch_event
   }
 }
 

@@ -4,7 +4,7 @@ part fire, fuel, hazards, ice, jobs, orders
 
 import bytes { Bytes }
 import random { Rng }
-import ./balance { Load }
+import ./balance { Balance, Load }
 import ./crew { Assignment, Hand, Order, Person, Task }
 import ./design { Design, Part }
 import ./engines { Throttle }
@@ -15,6 +15,7 @@ import ./hull { Hull }
 import ./journal { Event, EventId, Journal }
 import ./paths { Chart }
 import ./routes { Route, Weather }
+import ./waste { Draw, Steepest, Stint, Waste }
 
 pub const ticks_per_minute = 4
 
@@ -44,6 +45,7 @@ pub type Voyage {
   pub readonly throttle: Throttle = :cruise,
   pub readonly ticks_adrift: Size = 0,
   pub readonly ending: Ending? = none,
+  pub readonly waste: Waste = Waste {},
   // The latest events that set the throttle and the weather.
   throttle_event: EventId,
   weather_event: EventId,
@@ -111,12 +113,18 @@ pub fn Voyage.running_engines(self) -> List<Place> {
   }
 }
 
-pub fn Voyage.airspeed(self) -> Int {
-  engines.airspeed(@running_engines().size, @throttle, @design.places().size, @pitch)
+pub fn Voyage.airspeed(self) -> Int { @airspeed_at(@throttle, @pitch) }
+
+fn Voyage.airspeed_at(self, throttle: Throttle, pitch: Int) -> Int {
+  engines.airspeed(@running_engines().size, throttle, @design.places().size, pitch)
 }
 
 // A headwind can hold a ship still, but doesn't blow her backward.
-pub fn Voyage.ground_speed(self) -> Int { max(@airspeed() - @weather().headwind, 0) }
+fn ground_speed(airspeed: Int, weather: Weather) -> Size { max(airspeed - weather.headwind, 0) }
+
+fn meters_in_a_tick(airspeed: Int, weather: Weather) -> Int {
+  ground_speed(airspeed, weather) * 1000 / (60 * ticks_per_minute)
+}
 
 // The height that the ship is rising or sinking toward.
 pub fn Voyage.settling_height(self) -> Int {
@@ -146,6 +154,7 @@ pub fn Voyage.advance(edit self) {
   if @tick % ticks_per_minute == 0 { @burn_fuel() }
   @altitude = approach(@altitude, @settling_height(), lag: 40, fastest: 5)
   @pitch = approach(@pitch, @hull.balance.trim(), lag: 16, fastest: 2)
+  @note_steepness()
   @make_way()
 
   @ending = @ending_now()
@@ -167,7 +176,7 @@ fn approach(now: Int, target: Int, lag: Int, fastest: Int) -> Int {
 
 fn Voyage.make_way(edit self) {
   before = @weather()
-  @distance += @ground_speed() * 1000 / (60 * ticks_per_minute)
+  @distance += meters_in_a_tick(@airspeed(), before)
   if @weather() != before { @weather_event = @record(:entered(@weather())) }
   @ticks_adrift = if @running_engines().is_empty() { @ticks_adrift + 1 } else { 0 }
 }

@@ -408,31 +408,7 @@ test "a downdraft is blamed when it's what puts a low ship in the sea" {
   expect voyage.report() == ["A downdraft began to drag her down by 2000 m. dragged(2000)"]
 }
 
-test "drifting is put down to whatever took the fuel, or else to what stopped each engine" {
-  var dry = calm()
-  dry.fly(40)
-  for tank in ["E7", "E8"] {
-    dry.set_alight(tank)
-    dry.burn_out(
-      grid.named(tank),
-      :fuel,
-      dry.damage[grid.named(tank)].fire else panic("it's not alight"),
-    )
-  }
-
-  // This keeps her low.
-  dry.hull.change(grid.named("D7"), launch_event, load => load.frame += 1400)
-  dry.fly_to_end()
-  expect dry.ending == :adrift
-    and dry.report() == [
-      "Cast off.",
-      "> Lightning set fire to the fuel tank at E7.",
-      "> > The fuel tank at E7 burned away. fuel_lost(730)",
-      "> Lightning set fire to the fuel tank at E8.",
-      "> > The fuel tank at E8 burned away. fuel_lost(730)",
-      "The engines were set to cruise. fuel_lost(40)",
-    ]
-
+test "drifting with fuel aboard is put down to what stopped each engine" {
   var iced = calm()
   for engine in iced.running_engines() { iced.damage[engine].stall = iced.record(:stalled(engine)) }
   iced.fly_to_end()

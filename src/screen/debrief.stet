@@ -2,6 +2,7 @@
 import extra/term_ui as ui
 import extra/tui { Run }
 import /src/company { Company, Pay }
+import /src/forecast { Forecast }
 import /src/happening { Ending }
 import /src/inquest { Cause, Finding, Harm }
 import /src/routes { Route }
@@ -92,12 +93,21 @@ fn circumstances(voyage: Voyage, ending: Ending) -> Text {
     }
     :broke_up =>
       "She cast off {words.trim(launch.trim())}, and was settling toward {words.trim(now.trim())}."
-    :adrift | :landed => "She had {words.kilograms(voyage.fuel())} of fuel left."
+    :adrift | :landed => fuel_story(voyage)
   }
 }
 
+fn fuel_story(voyage: Voyage) -> Text {
+  dry = voyage.ran_dry() else return "She had {words.kilograms(voyage.fuel())} of fuel left."
+  outlook = Forecast.of(voyage.design)
+  minutes = voyage.route.minutes_at(outlook.airspeed)
+  trip = minutes.map(length => "a trip of {words.hours(length)}") else "an endless trip"
+  "She cast off with {words.kilograms(outlook.fuel)} of fuel. "
+    + "The hangar gave fuel for {words.hours(outlook.endurance)} against {trip}. "
+    + "The fuel ran out at {words.clock(dry.tick)}, with {dry.distance_left.ceil_div(1000)} km to go."
+}
+
 fn show_finding(voyage: Voyage, finding: Finding) {
-  event = voyage.journal.events[finding.cause.first_event()]
   branch = if finding.depth == 0 {
     ""
   } else {
@@ -105,7 +115,7 @@ fn show_finding(voyage: Voyage, finding: Finding) {
   }
 
   ui.row(gap: 1, () => {
-    ui.label("{words.clock(event.tick)} {branch}".trim_end(), style: styles.faint)
+    ui.label("{words.clock(finding.cause.tick(voyage))} {branch}".trim_end(), style: styles.faint)
     ui.text(
       sentence(voyage, finding.cause),
       style: if finding.depth == 0 { styles.strong } else { styles.plain },
@@ -123,6 +133,17 @@ fn sentence(voyage: Voyage, cause: Cause) -> Text {
       (first, last) = (events[ids[0]].tick, events[ids[ids.size - 1]].tick)
       "You had {kind.deed} {ids.size} times, from {words.clock(first)} to {words.clock(last)}."
     }
+    :steep_flying(steepest) => {
+      angle = words.trim(steepest.pitch)
+      if steepest.tipper is some(id) and events[id].what is :throttle_set(:cruise) {
+        "Burning fuel tipped her to {angle}, and she lost speed."
+      } else {
+        "She lost speed by flying steeply, at worst {angle}."
+      }
+    }
+    :short_of_fuel => "She cast off short of fuel for the trip."
+    :endless_trip => "She cast off short of fuel, for a trip that was endless."
+    :little_to_spare => "She cast off with too little fuel to spare."
   }
 }
 

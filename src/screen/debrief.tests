@@ -37,7 +37,8 @@ test "the figures of a sinking add up" {
   var player = after_voyage(is_crewed: false, size: (120, 120))
   screen = player.screen()
   voyage = player.app.company.voyage else panic("there's no voyage")
-  lost = inquest.blames(voyage).sum(blame => if blame.harm is :lift_lost(lift) { lift } else { 0 })
+  lost =
+    inquest.blames(voyage).sum(blame => if blame.harm is some(:lift_lost(lift)) { lift } else { 0 })
   left = voyage.hull.balance.spare_lift()
   expect screen.contains(
     "with 1,360 kg of lift to spare, shed {words.kilograms(left + lost - 1360)}, and ended with {words.kilograms(left)}."

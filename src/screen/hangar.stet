@@ -129,9 +129,7 @@ fn verdict(company: Company) -> Notice {
     return Notice.problem("She's {words.pounds(design.price() - company.budget)} over your budget.")
   }
 
-  outlook = Forecast.of(design)
-  if company.route.minutes_at(outlook.airspeed) is not some(minutes)
-      or minutes > outlook.endurance {
+  if Forecast.of(design).shortfall(company.route) is not none {
     return Notice.caution("Her fuel won't last the crossing at cruise. Enter casts off anyway.")
   }
 
