@@ -9,7 +9,7 @@ import ./happening { Happening }
 import ./inquest { Cause, Harm }
 import ./routes { Route }
 import ./shipyard
-import ./voyage { Voyage, crate_weight }
+import ./voyage { Dry, Voyage, crate_weight }
 
 fn expect_a_fair_tick(before: Voyage, after: Voyage) {
   for place in 0..grid.place_count {
@@ -222,15 +222,35 @@ test "a ship that runs dry in any weather has a true inquest, which never blames
 ) {
   set_time_limit(120s)
   var voyage = Voyage.launch(shipyard.thirsty_ship(seed), route, seed), rng = random.new(seed)
+  (fuel, launch_pitch) = (voyage.fuel(), voyage.pitch)
+  var dry: Dry? = none, steepest = 0
   while voyage.ending is none {
     if rng.below(4) == 0 { captain.reckless(edit voyage, edit rng) }
     captain.sensible(edit voyage)
+    distance_left = voyage.length() - voyage.distance
     voyage.advance()
+    if voyage.fuel() > 0 {
+      steepest = max(steepest, voyage.pitch.abs())
+    } else if dry is none {
+      dry = Dry { tick: voyage.tick, distance_left }
+    }
   }
 
+  expect voyage.ran_dry() == dry
   expect_a_true_log(voyage)
   if voyage.ending != :adrift or voyage.fuel() > 0 { return }
   expect not inquest.findings(voyage).any(finding => is_cruising(voyage, finding.cause))
+
+  // She can't have wasted more than she had, or lost speed unless she got steeper.
+  var wasted = 0
+  for blame in inquest.blames(voyage) {
+    if blame.cause is not :short_of_fuel and blame.harm is some(:fuel_lost(lost)) { wasted += lost }
+    if blame.cause is :steep_flying(worst) {
+      expect worst.pitch.abs() == steepest > launch_pitch.abs()
+    }
+  }
+
+  expect wasted <= fuel
 }
 
 fn landings(ship: Design, route: Route, is_crewed: Bool) -> Int {

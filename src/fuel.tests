@@ -90,6 +90,132 @@ test "a ship that drifts with fuel aboard is only told of her engines" {
   ]
 }
 
+test "an endless trip comes first, with no figure" {
+  // No ship that may launch is too slow for today's winds, so this one has no engines.
+  var ship = starter_with(1, 0, crates: 5)
+  for engine in ship.places_of(:engine) { ship.fit(engine, :ballast) }
+  var voyage = calm(ship, :sound)
+  voyage.burn_away("E7", voyage.record(:entered(:thunder)))
+  voyage.fly_to_end()
+  expect voyage.inquest_text().contains("against an endless trip.")
+  expect voyage.why()[0] == "0:00 She cast off short of fuel, for a trip that was endless."
+  expect voyage.why().last() == "0:00 └ The fuel tank at E7 burned away. -150 kg fuel"
+}
+
+test "if nothing wasted her fuel, she had too little to spare" {
+  var voyage = calm(starter_with(3, 3, crates: 5), :banks)
+  voyage.legs.extend([Weather.clear, Weather.clear, Weather.clear])  // It's further than forecast.
+
+  // Slow saves fuel, so it isn't blamed, and nor is the return to cruise.
+  voyage.set_throttle(:slow)
+  voyage.fly(10 * ticks_per_minute)
+  voyage.set_throttle(:cruise)
+  voyage.fly_to_end()
+  expect voyage.why() == ["0:00 She cast off with too little fuel to spare."]
+}
+
+test "a storm is ranked by all the fuel that it cost, and its largest loss comes first" {
+  var voyage = calm(starter_with(1, 4, crates: 5), :banks)
+  storm = voyage.record(:entered(:thunder))
+  _ = voyage.record(:entered(:clear))
+  voyage.set_throttle(:full)
+  voyage.fly(5 * ticks_per_minute)
+  for tank in ["E7", "E8"] { voyage.burn_away(tank, storm) }
+  voyage.fly_to_end()
+  expect voyage.why().filter(row => row.ends_with("kg fuel")) == [
+    "0:05 └ The fuel tank at E8 burned away. -560 kg fuel",
+    "0:05 └ The fuel tank at E7 burned away. -150 kg fuel",
+    "0:00 She cast off short of fuel for the trip. -182 kg fuel",
+    "0:00 The engines were set to full. -14 kg fuel",
+  ]
+}
+
+test "steep flying is traced to what tipped her at her steepest, and not to what came later" {
+  var voyage = calm(starter_with(1, 1, crates: 5), :sound)
+  voyage.add_ice(grid.named("B12"), voyage.record(:icing_began), 600)
+  voyage.fly(60)
+  _ = voyage.chip_ice(grid.named("B12"))
+
+  // A vent tips her less, for far longer. Then a tear tips her more, but the fuel has gone.
+  voyage.carry_out(order(:vent, "B3"))
+  while voyage.fuel() > 0 { voyage.advance() }
+  voyage.tear("B3")
+  voyage.fly_to_end()
+  expect voyage.why()[1..] == [
+    "0:00 Ice began to build up on the hull.",
+    "0:13 └ She lost speed by flying steeply, at worst 9.5° nose down. -19 kg fuel",
+  ]
+}
+
+test "flying no more steeply than she cast off isn't blamed" {
+  var ship = starter_with(1, 1, crates: 5)
+  ship.change_fill(grid.named("D11"), -1)
+  var voyage = calm(ship, :sound)
+  expect voyage.pitch > 20
+  voyage.carry_out(shift("D5", "D10"))
+  voyage.fly_to_end()
+  expect voyage.why() == ["0:00 She cast off short of fuel for the trip. -400 kg fuel"]
+}
+
+test "fuel that's burned from one end tips her, and cruising still has no line" {
+  var ship = Design.starter()
+  for tank in ship.places_of(:fuel) { ship.fit(tank, :ballast) }
+  ship.fit(grid.named("D4"), :fuel)
+  ship.change_fill(grid.named("D11"), -1)
+  expect forecast.fault_in(ship) is none
+  var voyage = calm(ship, :banks)
+  voyage.fly_to_end()
+  expect voyage.why()[1..]
+    == ["3:07 Burning fuel tipped her to 11.0° nose down, and she lost speed. -73 kg fuel"]
+}
+
+test "burning fuel isn't said to have tipped a ship that many small vents tipped" {
+  var voyage = calm(starter_with(3, 3), :banks)
+  for _ in 0..8 {
+    for cell in ["A5", "C5"] { voyage.carry_out(order(:vent, cell)) }
+  }
+
+  for who, cabin in forecast.berths(voyage.design) { voyage.move_hand(who, cabin) }
+  voyage.fly_to_end()
+  unsteadiness = voyage.hull.trim_due_to(voyage.throttle_event)
+  for id, event in voyage.journal.events {
+    if event.what is :vented(_, _, _) { expect voyage.hull.trim_due_to(id) < unsteadiness }
+  }
+
+  [vent, steep] = voyage.why() else panic("there aren't two lines")
+  expect vent.contains("vent 75 kg of lift")
+    and steep.contains("└ She lost speed by flying steeply")
+}
+
+test "a cell that split as the fuel burned off is traced back to the climb, and no further" {
+  var voyage = calm(starter_with(3, 3), :maelstrom)
+  while voyage.damage.all(damage => damage.leak is none) { voyage.advance() }
+  voyage.fly_to_end()
+  expect voyage.why()[1..] == [
+    "1:51 She rose past 2,000 m, where the gas swells.",
+    "1:57 └ Swelling gas tore the cell at A11.",
+    "3:44 └ She lost speed by flying steeply, at worst 19.2° nose down. -130 kg fuel",
+  ]
+}
+
+test "stopped engines are only blamed if they stopped before the fuel went" {
+  is_stopped_first = each(true, false)
+  var voyage = calm(starter_with(5, 0, crates: 5), :sound)
+  if not is_stopped_first { voyage.burn_away("E7", launch_event) }
+  voyage.fly(10)
+  for engine in voyage.design.places_of(:engine) {
+    voyage.damage[engine].stall = voyage.record(:stalled(engine))
+  }
+
+  voyage.fly(10)
+  if is_stopped_first { voyage.burn_away("E7", launch_event) }
+  voyage.hull.change(grid.named("D7"), launch_event, load => load.frame += 700)  // Keep her low.
+  voyage.fly_to_end()
+  expect voyage.why()[2].contains("The fuel tank at E7 burned away.")
+  expect voyage.why().count(row => row.ends_with("-1 engine"))
+    == if is_stopped_first { 2 } else { 0 }
+}
+
 // This goes by how far she really got in each tick, and knows nothing of why she was slow.
 test "the fuel that's blamed is the fuel that didn't carry her anywhere" (seed: u64) {
   var rng = random.new(seed)

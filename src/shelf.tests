@@ -2,6 +2,7 @@ import random
 import sim
 import system { FakeDisk }
 import ./captain
+import ./screen/player { Player }
 import ./shipyard
 
 with Fs, Disk, FileInfo, FileControl = FakeDisk.new()
@@ -61,6 +62,21 @@ test "what the first release saved still opens, and flies on as it did then" {
   expect voyage.journal.events == wreck.journal.events and voyage.hull.loads == wreck.hull.loads
   expect (voyage.distance, voyage.altitude, voyage.pitch)
     == (wreck.distance, wreck.altitude, wreck.pitch)
+}
+
+test "a voyage that the first release saved has a true inquest" {
+  var player = Player.new()
+  (company, throttle_waste) = each((old_shelf().load_voyage("dry"), 55), (old_shelf().resume(), 54))
+  player.app.company = company
+  if edit player.app.company.voyage is some(voyage) {
+    while voyage.ending is none { voyage.advance() }
+  }
+
+  // The throttle's figure is an estimate for whatever was burned before the save.
+  screen = player.screen().words().list().join(" ")
+  expect screen.contains("The fuel ran out at 0:19, with 135 km to go.")
+  expect screen.contains("She cast off short of fuel for the trip. -510 kg fuel")
+  expect screen.contains("The engines were set to full. -{throttle_waste} kg fuel")
 }
 
 test "a design and a voyage can share a name, and other files aren't listed" {
