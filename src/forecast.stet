@@ -81,7 +81,8 @@ pub fn Forecast.of(design: Design) -> Forecast {
 }
 
 // How much more fuel a trip needs. An endless one has a wind that she can't beat.
-pub type Shortfall = kilograms(Int) | endless
+pub type Shortfall = kilograms(Positive) | endless
+pub type Positive = Int where it > 0
 
 // The hangar warns of this, and the inquest blames it.
 pub fn Forecast.shortfall(self, route: Route) -> Shortfall? {

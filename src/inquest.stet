@@ -97,8 +97,15 @@ fn fuel_wasters(voyage: Voyage) -> List<Blame> {
   claim result.size > 0
   claim every blame in result { blame.harm is not some(:fuel_lost(fuel)) or fuel > 0 }
   claim every blame in result {
-    blame.cause is not :event(id) or voyage.journal.events[id].what is not :throttle_set(:cruise)
+    if blame.cause is :event(id) {
+      id < voyage.journal.events.size
+        and voyage.journal.events[id].what is not :throttle_set(:cruise)
+    }
   }
+
+  // Casting off short is blamed just when the hangar warned of it.
+  claim result.any(blame => blame.cause is :short_of_fuel | :endless_trip)
+    == (Forecast.of(voyage.design).shortfall(voyage.route) is not none)
 
   var blamed = List<Blame>()
   match Forecast.of(voyage.design).shortfall(voyage.route) {
