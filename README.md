@@ -33,6 +33,15 @@ Tab moves the cursor to the next trouble, and `l` shows the log.
 
 `s` saves the design in the hangar, or the voyage in flight, and `o` opens one.
 
+**After a wreck,** the inquest draws its causes as trees, with the one that did the most harm first.
+Your orders of one kind, such as venting, share a line with their total, and `l` still lists each.
+If she was lost adrift with no fuel, it blames casting off short, fire, your throttle settings and
+steep flying, or else having too little to spare. It has two limits:
+- Steep flying is traced back through only one event: the one that was tipping her most when she was
+  at her steepest before the fuel ran out. Others may have tipped her too, or for longer.
+- The first release didn't save what her fuel was wasted on. For the part of a voyage that was flown
+  in it, the throttle's figure is worked out for still air, and steep flying isn't counted.
+
 ## What's proved
 - The lift, the weight and the balance that a ship flies by are always the sums of what her
   compartments hold and where they are. Her float height is the one at which the lift bears the
@@ -48,7 +57,12 @@ Tab moves the cursor to the next trouble, and `l` shows the log.
 - Every change to a ship's load is on the account of one event, and the accounts add up to her
   balance. Every cause comes before its effect. Each loss of lift that a sinking is blamed on is
   just what that event's account shows, and none is left out. That each change and each event names
-  the right cause is only tested, and so is the blame for other kinds of wreck.
+  the right cause is only tested. So are adding orders up into one line, the order of the lines, and
+  the blame for a broken keel or stopped engines.
+- The search for why a ship ran dry always finds a cause. It never blames cruising for fuel, gives no
+  figure of nothing, and blames casting off short just when the forecast falls short. In any one
+  minute, the throttle and steep flying together are blamed for no more fuel than was drawn. The
+  sizes of the figures, and tracing them back, are only tested.
 - Settling a landing adds at least the route's fee to the budget, and ends that voyage, so it can't
   be paid for twice. The budget never falls below what a company starts with.
 
