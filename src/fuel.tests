@@ -54,7 +54,7 @@ test "fuel that steep flying wasted is traced back to what tipped her" {
   expect voyage.why() == [
     "0:20 Flew into hail.",
     "0:20 └ Hail tore the cell at B3.",
-    "3:41 └ She lost speed by flying steeply, at worst 13.5° tail down. -181 kg fuel",
+    "3:41 └ She flew steeply, at worst 13.5° tail down. -181 kg fuel",
   ]
 }
 
@@ -143,7 +143,7 @@ test "steep flying is traced to what tipped her at her steepest, and not to what
   voyage.fly_to_end()
   expect voyage.why()[1..] == [
     "0:00 Ice began to build up on the hull.",
-    "0:13 └ She lost speed by flying steeply, at worst 9.5° nose down. -19 kg fuel",
+    "0:13 └ She flew steeply, at worst 9.5° nose down. -19 kg fuel",
   ]
 }
 
@@ -183,8 +183,7 @@ test "burning fuel isn't said to have tipped a ship that many small vents tipped
   }
 
   [vent, steep] = voyage.why() else panic("there aren't two lines")
-  expect vent.contains("vent 75 kg of lift")
-    and steep.contains("└ She lost speed by flying steeply")
+  expect vent.contains("vent 75 kg of lift") and steep.contains("└ She flew steeply")
 }
 
 test "a cell that split as the fuel burned off is traced back to the climb, and no further" {
@@ -194,7 +193,7 @@ test "a cell that split as the fuel burned off is traced back to the climb, and 
   expect voyage.why()[1..] == [
     "1:51 She rose past 2,000 m, where the gas swells.",
     "1:57 └ Swelling gas tore the cell at A11.",
-    "3:44 └ She lost speed by flying steeply, at worst 19.2° nose down. -130 kg fuel",
+    "3:44 └ She flew steeply, at worst 19.2° nose down. -130 kg fuel",
   ]
 }
 

@@ -138,7 +138,7 @@ fn sentence(voyage: Voyage, cause: Cause) -> Text {
       if steepest.tipper is some(id) and events[id].what is :throttle_set(:cruise) {
         "Burning fuel tipped her to {angle}, and she lost speed."
       } else {
-        "She lost speed by flying steeply, at worst {angle}."
+        "She flew steeply, at worst {angle}."
       }
     }
     :short_of_fuel => "She cast off short of fuel for the trip."
