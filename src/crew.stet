@@ -66,11 +66,13 @@ pub fn soonest(crew: [Hand], chart: Chart) -> Assignment? {
       and picked.ticks == crew[picked.who].person.pace * trip.effort
   }
 
-  // If any free hand has any safe route, someone is picked, and gets there no later.
+  // If any free hand has any safe route, someone is picked, who gets there sooner or wins the tie.
   claim every who in 0..crew.size {
     every route: List<Place> {
       if crew[who].task is none and chart.is_safe_route(crew[who].place, route) {
-        result is some(picked) and picked.ticks <= crew[who].person.pace * paths.effort_of(route)
+        ticks = crew[who].person.pace * paths.effort_of(route)
+        result is some(picked)
+          and (picked.ticks < ticks or (picked.ticks == ticks and picked.who <= who))
       }
     }
   }

@@ -32,7 +32,14 @@ pub fn step(place: Place, direction: Direction) -> Place? {
   }
 }
 
+// Side by side on one deck, or one above the other.
+pub spec fn are_neighbors(a: Int, b: Int) -> Bool {
+  (a / columns == b / columns and (a - b).abs() == 1) or (a - b).abs() == columns
+}
+
 pub fn neighbors(place: Place) -> List<Place> {
+  claim every other in 0..place_count { result.has(other) == are_neighbors(place, other) }
+
   Direction.all.filter_map(direction => step(place, direction))
 }
 

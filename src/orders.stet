@@ -17,9 +17,78 @@ pub fn Voyage.is_safe(self, place: Place) -> Bool {
   @design.is_walkable(place) and @damage[place].fire is none and @damage[place].burnt_out is none
 }
 
+// Where a hand can do a job from. Crates need them on the spot, and the rest can be done from next
+// door.
+pub spec fn can_work_from(order: Order, place: Place) -> Bool {
+  place == order.place
+    or (order.job is :patch | :fight_fire | :chip_ice | :mend | :vent | :drop_water
+      and grid.are_neighbors(order.place, place))
+}
+
+// A walk through harmless places, one neighbor after another, to where the job can be done.
+pub spec fn Voyage.is_safe_route(self, start: Place, order: Order, route: [Place]) -> Bool {
+  route.size > 0
+    and route[0] == start
+    and (every i in 0..route.size { @is_harmless(route[i]) })
+    and (every i in 1..route.size { grid.are_neighbors(route[i - 1], route[i]) })
+    and can_work_from(order, route[route.size - 1])
+}
+
+// The hand is free and has a safe route that takes just the time that's promised. No free hand has
+// a quicker one, or one as quick and a lower number.
+pub spec fn Voyage.is_soonest(self, order: Order, picked: Assignment) -> Bool {
+  @crew.get(picked.who) is some(sent)
+    and sent.task is none
+    and (any route: List<Place> {
+      @is_safe_route(sent.place, order, route)
+        and picked.ticks == sent.person.pace * paths.effort_of(route)
+    })
+    and every who, hand in @crew {
+      every route: List<Place> {
+        if hand.task is none and @is_safe_route(hand.place, order, route) {
+          ticks = hand.person.pace * paths.effort_of(route)
+          picked.ticks < ticks or (picked.ticks == ticks and picked.who <= who)
+        }
+      }
+    }
+}
+
+// Whether this is a true reason not to send anybody.
+pub spec fn Voyage.is_true_refusal(self, order: Order, refusal: Refusal) -> Bool {
+  match refusal {
+    :nothing_to_do => not @has_work(order)
+    :all_busy => every hand in @crew { hand.task is not none }
+    :no_safe_route => @is_undeliverable(order) or @is_out_of_reach(order)
+  }
+}
+
+spec fn Voyage.is_out_of_reach(self, order: Order) -> Bool {
+  every hand in @crew {
+    every route: List<Place> {
+      hand.task is not none or not @is_safe_route(hand.place, order, route)
+    }
+  }
+}
+
+spec fn Voyage.is_undeliverable(self, order: Order) -> Bool {
+  order.destination is some(hold) and every route: List<Place> {
+    not @is_safe_route(order.place, Order { job: :stow_crate, place: hold }, route)
+  }
+}
+
+// The one hand has the order, and nothing else about the voyage has changed.
+pub spec fn Voyage.has_only_sent(self, before: Voyage, who: Size, order: Order) -> Bool {
+  before.crew.get(who) is some(hand)
+    and @crew == before.crew.with_item_at(who, Hand { ..hand, task: Task { order } })
+    and identical(self, Voyage { ..before, crew: @crew })
+}
+
 // The safe ways to wherever this order can be carried out from.
 fn Voyage.chart_for(self, order: Order) -> Chart {
   claim every place in 0..grid.place_count { result.safe.has(place) == @is_harmless(place) }
+  claim every place in 0..grid.place_count {
+    result.goals.has(place) == can_work_from(order, place)
+  }
 
   Chart.new(grid.places_where(place => @is_safe(place)), stations_for(order))
 }
@@ -32,14 +101,13 @@ fn stations_for(order: Order) -> List<Place> {
 // Sends the free hand who can get there soonest, or fails at once with the reason that nobody can.
 pub fn Voyage.give(edit self, order: Order) -> Assignment {
   claim if succeeds {
-    crew.soonest(old @crew, (old self).chart_for(order)) == result
-      and @crew[result.who].task == Task { order }
+    (old self).has_work(order)
+      and not (old self).is_undeliverable(order)
+      and (old self).is_soonest(order, result)
+      and @has_only_sent(old self, result.who, order)
   }
 
-  claim fails
-    == (not (old self).has_work(order)
-      or not (old self).can_deliver(order)
-      or crew.soonest(old @crew, (old self).chart_for(order)) is none)
+  claim if fails refusal { (old self).is_true_refusal(order, refusal) }
   claim if fails { identical(self, old self) }
 
   if not @has_work(order) { fail Refusal.nothing_to_do }
@@ -54,6 +122,8 @@ pub fn Voyage.give(edit self, order: Order) -> Assignment {
 
 // Nobody is sent for a crate that they couldn't then carry safely to its destination.
 fn Voyage.can_deliver(self, order: Order) -> Bool {
+  claim result == not @is_undeliverable(order)
+
   hold = order.destination else return true
   @chart_for(Order { job: :stow_crate, place: hold }).trip_from(order.place) is not none
 }
@@ -82,7 +152,11 @@ fn Voyage.pursue(edit self, who: Size, order: Order) {
 type Move = step_to(Place) | arrived | cut_off
 
 fn Voyage.next_move(self, start: Place, order: Order) -> Move {
-  claim if result is :step_to(next) { @is_harmless(next) and paths.are_neighbors(start, next) }
+  claim if result is :step_to(next) { @is_harmless(next) and grid.are_neighbors(start, next) }
+  claim if result is :arrived { @is_harmless(start) and can_work_from(order, start) }
+  claim if result is :cut_off {
+    every route: List<Place> { not @is_safe_route(start, order, route) }
+  }
 
   trip = @chart_for(order).trip_from(start) else return :cut_off
   if trip.places.size > 1 { :step_to(trip.places[1]) } else { :arrived }

@@ -1,10 +1,6 @@
 // The quickest safe way from anywhere in a ship to a job. A route's effort is one for each step
 // along a deck, and two for each ladder.
-import ./grid { Direction, Place, columns, place_count }
-
-pub spec fn are_neighbors(a: Int, b: Int) -> Bool {
-  (a / columns == b / columns and (a - b).abs() == 1) or (a - b).abs() == columns
-}
+import ./grid { Direction, Place, are_neighbors, columns, place_count }
 
 spec fn effort_between(a: Int, b: Int) -> Int {
   if a / columns == b / columns { 1 } else { 2 }
