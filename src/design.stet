@@ -62,11 +62,17 @@ pub fn Design.at(self, place: Place) -> Fitting? { @fittings[place] }
 pub fn Design.part_at(self, place: Place) -> Part? { @fittings[place]?.part }
 
 pub fn Design.places_of(self, part: Part) -> List<Place> {
+  claim every place in 0..place_count { result.has(place) == (@part_at(place) == part) }
+
   grid.places_where(place => @part_at(place) == part)
 }
 
 // Every place that has a part.
-pub fn Design.places(self) -> List<Place> { grid.places_where(place => @at(place) is not none) }
+pub fn Design.places(self) -> List<Place> {
+  claim every place in 0..place_count { result.has(place) == (@at(place) is not none) }
+
+  grid.places_where(place => @at(place) is not none)
+}
 
 pub fn Design.fit(edit self, place: Place, part: Part) { @fittings[place] = Fitting.new(part) }
 

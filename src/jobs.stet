@@ -12,12 +12,36 @@ pub fn Voyage.crates_aboard(self) -> Int { @hull.total(load => load.cargo) / cra
 // A crate that's being carried counts as cargo wherever its carrier is, so a hand who stops has
 // simply put it down. This counts the others.
 pub fn Voyage.loose_crates(self, place: Place) -> Int {
+  claim result == @crates_lying_at(place)
+
   @hull.loads[place].cargo / crate_weight
     - @crew.count(hand => hand.place == place and hand.task?.carrying is not none)
 }
 
+// What the claims mean by crates that nobody is carrying.
+pub spec fn Voyage.crates_lying_at(self, place: Place) -> Int {
+  @hull.loads[place].cargo / 150
+    - @crew.count(hand => hand.place == place and hand.task?.carrying is not none)
+}
+
+// What the claims mean by an order that has something to do.
+pub spec fn Voyage.is_called_for(self, order: Order) -> Bool {
+  match order.job {
+    :stand | :stow_crate => @design.part_at(order.place) is some(:walkway | :cabin | :hold)
+    :patch => @damage[order.place].leak is not none
+    :fight_fire => @damage[order.place].fire is not none
+    :mend => @damage[order.place].stall is not none
+    :chip_ice => @hull.loads[order.place].ice > 0
+    :vent => @hull.loads[order.place].gas > 0
+    :drop_water => @hull.loads[order.place].water > 0
+    :fetch_crate | :jettison => @crates_lying_at(order.place) > 0
+  }
+}
+
 // Whether there's anything for this order to do.
 pub fn Voyage.has_work(self, order: Order) -> Bool {
+  claim result == @is_called_for(order)
+
   load = @hull.loads[order.place]
   damage = @damage[order.place]
   match order.job {

@@ -21,10 +21,87 @@ pub table Command | key: Char | job: Job     | if_needless: Str {
 
 pub type Reply = sent(Order, Assignment) | refused(Order, Refusal) | needless
 
+// Whether there's work here that the hands who already have orders won't see to.
+spec fn is_left_to_do(voyage: Voyage, order: Order) -> Bool {
+  alike = voyage.crew.count(hand => {
+    hand.task is some(task) and task.order.place == order.place and task.order.job == order.job
+  })
+
+  takers = voyage.crew.count(hand => {
+    hand.task is some(task)
+      and task.order.place == order.place
+      and task.order.job is :fetch_crate | :jettison
+  })
+
+  voyage.is_called_for(order) and match order.job {
+    :stand | :stow_crate => true
+    :patch | :fight_fire | :chip_ice | :mend => alike == 0
+    :vent => voyage.hull.loads[order.place].gas > alike * 75
+    :drop_water => voyage.hull.loads[order.place].water > alike * 200
+    :fetch_crate | :jettison => voyage.crates_lying_at(order.place) > takers
+  }
+}
+
+// A hold that's still there, with room for a crate besides those that are on their way.
+spec fn can_take_a_crate(voyage: Voyage, hold: Place) -> Bool {
+  coming = voyage.crew.count(hand => {
+    hand.task is some(task)
+      and (task.order.destination == hold or task.order == Order { job: :stow_crate, place: hold })
+  })
+
+  voyage.design.part_at(hold) == :hold
+    and voyage.damage[hold].burnt_out is none
+    and voyage.crates_lying_at(hold) + coming < 5
+}
+
+// Whether the order does what the command asks, and still needs doing.
+spec fn fits(voyage: Voyage, what: Command, order: Order) -> Bool {
+  order.job == what.job and is_left_to_do(voyage, order) and match order.destination {
+    none => what is not :shift_aft | :shift_forward
+    some(hold) => can_take_a_crate(voyage, hold)
+      and ((what is :shift_aft and column_of(hold) < column_of(order.place))
+        or (what is :shift_forward and column_of(hold) > column_of(order.place)))
+  }
+}
+
+// A command means the cursor's place if it fits there. If not, any but `go` may mean any part.
+spec fn could_mean(voyage: Voyage, what: Command, cursor: Place, order: Order) -> Bool {
+  fits(voyage, what, order)
+    and (order.place == cursor
+      or (what is not :go
+        and voyage.design.at(order.place) is not none
+        and every other: Order { other.place != cursor or not fits(voyage, what, other) }))
+}
+
 // If nobody can get to the most pressing place, the next is tried. A refusal is about the first.
 pub fn command(edit voyage: Voyage, what: Command, cursor: Place) -> Reply {
+  // The order is one that was meant, and goes to the free hand who can get there soonest.
+  claim if result is :sent(order, picked) {
+    could_mean(old voyage, what, cursor, order)
+      and (old voyage).is_soonest(order, picked)
+      and voyage.has_only_sent(old voyage, picked.who, order)
+  }
+
+  // Otherwise nothing changes, and there's a true reason against every order that it could mean.
+  claim if result is not :sent(_, _) {
+    identical(voyage, old voyage) and every order: Order {
+      if could_mean(old voyage, what, cursor, order) {
+        result is not :needless and (old voyage).is_impossible(order)
+      }
+    }
+  }
+
+  // The reason that the player is given is true.
+  claim if result is :refused(order, refusal) {
+    could_mean(old voyage, what, cursor, order) and (old voyage).is_true_refusal(order, refusal)
+  }
+
   var reply = Reply.needless
-  for order in candidates(voyage, what, cursor) {
+  orders = candidates(voyage, what, cursor)
+  for tried, order in orders {
+    invariant identical(voyage, old voyage) and (tried == 0 or reply is not :needless)
+    invariant every at in 0..tried { (old voyage).is_impossible(orders[at]) }
+
     picked = voyage.give(order) catch refusal {
       if reply is :needless { reply = :refused(order, refusal) }
       continue
@@ -38,13 +115,24 @@ pub fn command(edit voyage: Voyage, what: Command, cursor: Place) -> Reply {
 
 // The orders that a command could mean, the best first.
 fn candidates(voyage: Voyage, what: Command, cursor: Place) -> List<Order> {
+  claim every order: Order { result.has(order) == could_mean(voyage, what, cursor, order) }
+
   at_cursor = orders_at(voyage, what, cursor)
   if what is :go or not at_cursor.is_empty() { return at_cursor }
   everywhere = voyage.design.places().flat_map(place => orders_at(voyage, what, place))
+  prove every order: Order {
+    everywhere.has(order)
+      == (voyage.design.at(order.place) is not none and fits(voyage, what, order))
+  }
+
   everywhere.sorted_by(order => rank(voyage, order))
 }
 
 fn orders_at(voyage: Voyage, what: Command, place: Place) -> List<Order> {
+  claim every order: Order {
+    result.has(order) == (order.place == place and fits(voyage, what, order))
+  }
+
   order = Order { job: what.job, place }
   if not is_waiting(voyage, order) { return [] }
   if what is not :shift_aft | :shift_forward { return [order] }
@@ -54,31 +142,38 @@ fn orders_at(voyage: Voyage, what: Command, place: Place) -> List<Order> {
     (column_of(hold) - column_of(place)).sign() == direction and has_room(voyage, hold)
   })
 
-  holds.map(hold => Order { ..order, destination: hold }).sorted_by(shift => rank(voyage, shift))
+  shifts = holds.map(hold => Order { ..order, destination: hold })
+  prove every shift in shifts { shift.place == place and fits(voyage, what, shift) }
+  shifts.sorted_by(shift => rank(voyage, shift))
 }
 
-fn orders_under_way(voyage: Voyage) -> List<Order> {
-  voyage.crew.filter_map(hand => hand.task?.order)
+inline fn count_under_way(voyage: Voyage, is_counted: fn(Order) -> Bool) -> Int {
+  voyage.crew.count(hand => hand.task is some(task) and is_counted(task.order))
 }
 
 // Whether there's work here beyond what has been ordered already.
 fn is_waiting(voyage: Voyage, order: Order) -> Bool {
+  claim result == is_left_to_do(voyage, order)
+
   if not voyage.has_work(order) { return false }
-  here = orders_under_way(voyage).filter(other => other.place == order.place)
-  alike = here.count(other => other.job == order.job)
+  alike = count_under_way(voyage, other => other.place == order.place and other.job == order.job)
   load = voyage.hull.loads[order.place]
   match order.job {
     :stand | :stow_crate => true
     :patch | :fight_fire | :chip_ice | :mend => alike == 0
     :vent => load.gas > alike * gas_per_vent
     :drop_water => load.water > alike * water_per_drop
-    :fetch_crate | :jettison =>
-      voyage.loose_crates(order.place) > here.count(other => other.job is :fetch_crate | :jettison)
+    :fetch_crate | :jettison => voyage.loose_crates(order.place)
+      > count_under_way(voyage, other => {
+        other.place == order.place and other.job is :fetch_crate | :jettison
+      })
   }
 }
 
 fn has_room(voyage: Voyage, hold: Place) -> Bool {
-  coming = orders_under_way(voyage).count(order => {
+  claim if voyage.design.part_at(hold) == :hold { result == can_take_a_crate(voyage, hold) }
+
+  coming = count_under_way(voyage, order => {
     order.destination == hold or order == Order { job: :stow_crate, place: hold }
   })
 
@@ -96,7 +191,10 @@ fn rank(voyage: Voyage, order: Order) -> Int {
     :fetch_crate => -(column_of(order.destination else order.place) - column_of(order.place)).abs()
     :vent | :drop_water | :jettison => {
       var after = voyage.hull.balance.minus(let_go_by(order))
-      for other in orders_under_way(voyage) { after = after.minus(let_go_by(other)) }
+      for other in voyage.crew.filter_map(hand => hand.task?.order) {
+        after = after.minus(let_go_by(other))
+      }
+
       after.trim().abs()
     }
   }

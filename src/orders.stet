@@ -56,10 +56,14 @@ pub spec fn Voyage.is_soonest(self, order: Order, picked: Assignment) -> Bool {
 // Whether this is a true reason not to send anybody.
 pub spec fn Voyage.is_true_refusal(self, order: Order, refusal: Refusal) -> Bool {
   match refusal {
-    :nothing_to_do => not @has_work(order)
+    :nothing_to_do => not @is_called_for(order)
     :all_busy => every hand in @crew { hand.task is not none }
     :no_safe_route => @is_undeliverable(order) or @is_out_of_reach(order)
   }
+}
+
+pub spec fn Voyage.is_impossible(self, order: Order) -> Bool {
+  not @is_called_for(order) or @is_undeliverable(order) or @is_out_of_reach(order)
 }
 
 spec fn Voyage.is_out_of_reach(self, order: Order) -> Bool {
@@ -101,7 +105,7 @@ fn stations_for(order: Order) -> List<Place> {
 // Sends the free hand who can get there soonest, or fails at once with the reason that nobody can.
 pub fn Voyage.give(edit self, order: Order) -> Assignment {
   claim if succeeds {
-    (old self).has_work(order)
+    (old self).is_called_for(order)
       and not (old self).is_undeliverable(order)
       and (old self).is_soonest(order, result)
       and @has_only_sent(old self, result.who, order)

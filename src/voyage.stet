@@ -56,6 +56,7 @@ pub type Voyage {
   glazes: List<Glaze> = [],
   rng: Rng,
 }
+  claim @damage.size == grid.place_count
 
 pub Voyage is Bytes
 
