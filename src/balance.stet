@@ -171,6 +171,14 @@ pub fn Balance.trim(self) -> Int {
   claim if result > 0 { @weight_along * @lift < @lift_along * @weight }
   claim if result < 0 { @weight_along * @lift > @lift_along * @weight }
 
+  // Its size is 57.3° times how far the lift is ahead of the weight over how far it's above it,
+  // rounded toward level. Both distances are in meters, times the lift and the weight.
+  spec ahead = 10 * (@lift_along * @weight - @weight_along * @lift).abs()
+  spec above = max(8 * (@lift_up * @weight - @weight_up * @lift), @lift * @weight)
+  claim if @lift > 0 and @weight > 0 {
+    result.abs() * above <= 573 * ahead < (result.abs() + 1) * above
+  }
+
   steadiness = max(deck_height * @hang(), @lift * @weight)
   tenths_of_a_degree_per_radian * compartment_length * @lead() / max(steadiness, 1)
 }
@@ -191,4 +199,11 @@ pub proof fn leaks_never_lift(full: Balance, leaky: Balance) {
 pub proof fn leaks_aft_sink_the_tail(level: Balance, place: Place, gas: Size) {
   require level.lead() == 0 and column_of(place) * level.weight < level.weight_along
   claim level.minus(Balance.at(place, Load { gas })).trim() >= 0
+}
+
+// Moving weight aft along a deck never raises the tail.
+pub proof fn weight_aft_sinks_the_tail(before: Balance, after: Balance) {
+  require after == Balance { ..before, weight_along: after.weight_along }
+  require before.lift >= 0 and after.weight_along <= before.weight_along
+  claim after.trim() >= before.trim()
 }
