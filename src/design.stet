@@ -67,6 +67,11 @@ pub fn Design.places_of(self, part: Part) -> List<Place> {
   grid.places_where(place => @part_at(place) == part)
 }
 
+// How many of this part there are in the places before `end`.
+pub spec fn Design.count_before(self, part: Part, end: Int) -> Int {
+  @fittings[..end].count(fitting => fitting?.part == part)
+}
+
 // Every place that has a part.
 pub fn Design.places(self) -> List<Place> {
   claim every place in 0..place_count { result.has(place) == (@at(place) is not none) }

@@ -20,11 +20,49 @@ const highest_launch = 1800
 // In tenths of a degree.
 const steepest_launch = 80
 
+// Each of the first four cabins berths two hands.
+pub spec fn hands_berthed_at(design: Design, place: Place) -> Int {
+  if design.part_at(place) == :cabin and design.count_before(:cabin, place) < 4 { 2 } else { 0 }
+}
+
 // The cabin that each hand starts in.
 pub fn berths(design: Design) -> List<Place> {
-  var all = design.places_of(:cabin).flat_map(cabin => List.filled(berths_per_cabin, cabin))
-  all.truncate(max_crew)
+  claim every place in 0..place_count {
+    result.count(berth => berth == place) == hands_berthed_at(design, place)
+  }
+
+  var all = List<Place>()
+  for place in 0..place_count {
+    invariant all.size == 2 * min(design.count_before(:cabin, place), 4)
+    invariant every other in 0..place_count {
+      all.count(berth => berth == other)
+        == if other < place { hands_berthed_at(design, other) } else { 0 }
+    }
+
+    if design.part_at(place) == :cabin and all.size < max_crew {
+      all.extend([place; berths_per_cabin])
+    }
+  }
+
   all
+}
+
+// A place holds its part's frame and filling, and any hands who berth there. It holds nothing else.
+pub spec fn is_as_designed(design: Design, place: Place, load: Load) -> Bool {
+  fitting = design.at(place) else return load == Load {}
+  contents = fitting.fill * fitting.part.measure
+  load.frame == fitting.part.frame
+    and load.gas == (if fitting.part is :hydrogen | :helium { contents } else { 0 })
+    and load.water == (if fitting.part is :ballast { contents } else { 0 })
+    and load.fuel == (if fitting.part is :fuel { contents } else { 0 })
+    and load.cargo == (if fitting.part is :hold { contents } else { 0 })
+    and load.crew == 80 * hands_berthed_at(design, place)
+    and load.ice == 0
+}
+
+pub spec fn are_as_designed(design: Design, loads: [Load]) -> Bool {
+  loads.size == place_count
+    and every place in 0..place_count { is_as_designed(design, place, loads[place]) }
 }
 
 fn load_of(fitting: Fitting) -> Load {
@@ -41,14 +79,16 @@ fn load_of(fitting: Fitting) -> Load {
 
 // What's in each place when the ship casts off.
 pub fn launch_loads(design: Design) -> List<Load> {
-  claim result.size == place_count
+  claim are_as_designed(design, result)
 
+  cabins = berths(design)
   var loads = List.filled(place_count, Load {})
   for place in 0..place_count {
-    if design.at(place) is some(fitting) { loads[place] = load_of(fitting) }
+    fitting = design.at(place) else continue
+    hands = cabins.count(cabin => cabin == place)
+    loads[place] = Load { ..load_of(fitting), crew: hands * hand_weight }
   }
 
-  for cabin in berths(design) { loads[cabin].crew += hand_weight }
   loads
 }
 
@@ -64,17 +104,27 @@ pub data Forecast {
 }
 
 pub fn Forecast.of(design: Design) -> Forecast {
+  // The forecast is of the ship that was designed.
+  claim balance.is_sum_of_loads(result.balance, launch_loads(design))
+  claim result.height == result.balance.float_height() and result.trim == result.balance.trim()
+  claim result.fuel == launch_loads(design).sum(load => load.fuel)
+
+  // The endurance ends with the minute in which the last of the fuel is drawn.
+  claim if result.burn > 0 {
+    (result.endurance - 1) * result.burn < result.fuel <= result.endurance * result.burn
+  }
+
   loads = launch_loads(design)
-  balance = Balance.of(loads)
+  total = Balance.of(loads)
   engine_count = design.places_of(:engine).size
   burn = engine_count * Throttle.cruise.burn
   fuel = loads.sum(load => load.fuel)
   Forecast {
-    balance,
-    height: balance.float_height(),
-    trim: balance.trim(),
+    balance: total,
+    height: total.float_height(),
+    trim: total.trim(),
     fuel,
-    airspeed: engines.airspeed(engine_count, :cruise, design.places().size, balance.trim()),
+    airspeed: engines.airspeed(engine_count, :cruise, design.places().size, total.trim()),
     burn,
     endurance: if burn == 0 { 0 } else { fuel.ceil_div(burn) },
   }
@@ -104,6 +154,15 @@ pub table Fault | advice: Str {
 
 // Returns the first reason that the design can't fly, or none if it can.
 pub fn fault_in(design: Design) -> Fault? {
+  claim (result is none)
+    == (design.is_one_piece()
+      and berths(design).size > 0
+      and design.places_of(:engine).size > 0
+      and Forecast.of(design).fuel > 0
+      and 200 <= Forecast.of(design).height <= 1800
+      and Forecast.of(design).trim.abs() <= 80
+      and not Forecast.of(design).balance.is_top_heavy())
+
   forecast = Forecast.of(design)
   if not design.is_one_piece() { return :in_pieces }
   if berths(design).is_empty() { return :no_crew }

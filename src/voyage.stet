@@ -64,6 +64,7 @@ pub fn Voyage.launch(take design: Design, route: Route, seed: u64) -> Voyage {
   // The ship casts off at the height and trim that were forecast, and is in balance there.
   claim result.altitude == Forecast.of(design).height and result.pitch == Forecast.of(design).trim
   claim result.hull.balance == Forecast.of(design).balance
+  claim forecast.are_as_designed(design, result.hull.loads)
   claim result.altitude == result.hull.balance.float_height()
     and result.pitch == result.hull.balance.trim()
 
