@@ -74,13 +74,15 @@ fn Voyage.spread_fire(edit self, from: Place, fire: Fire) {
 fn Voyage.burn_out(edit self, place: Place, part: Part, fire: Fire) {
   event = @record(:burnt_out(place, part), fire.event)
   @damage[place] = Damage { burnt_out: event }
-  for hand in @crew.filter(hand => hand.place == place) {
-    jump = @record(:bailed_out(hand.person, place), event)
-    @hull.change(place, jump, load => load.crew -= forecast.hand_weight)
-  }
-
-  @crew.retain(hand => hand.place != place)
+  while @crew.find_where(hand => hand.place == place) is some(who) { @bail_out(who, event) }
   @hull.change(place, event, load => load = Load { frame: load.frame, ice: load.ice })
+}
+
+fn Voyage.bail_out(edit self, who: Size, cause: EventId) {
+  Hand { person, place, .. } = @crew[who]
+  jump = @record(:bailed_out(person, place), cause)
+  @hull.change(place, jump, load => load.crew -= forecast.hand_weight)
+  _ = @crew.remove(who)
 }
 
 // A hand who's caught in a fire jumps to any safe place beside it, and is trapped if there's none.

@@ -57,6 +57,13 @@ pub type Voyage {
   rng: Rng,
 }
   claim @damage.size == grid.place_count
+  // Each hand weighs 80 kg, in the place where they are now.
+  // allow(slow-guard): there are 70 places and at most 8 hands.
+  claim is_crew_weighed(@crew, @hull.loads)
+
+spec fn is_crew_weighed(hands: [Hand], loads: [Load]) -> Bool {
+  every place, load in loads { load.crew == 80 * hands.count(hand => hand.place == place) }
+}
 
 pub Voyage is Bytes
 
