@@ -16,6 +16,8 @@ pub Journal is Bytes
 
 pub fn Journal.new() -> Journal { Journal {} }
 
+pub spec fn Journal.what(self, id: Int) -> Happening? { @events.get(id)?.what }
+
 pub fn Journal.record(edit self, event: Event) -> EventId {
   require event.cause is not some(cause) or cause < @events.size
   claim @events == old @events + [event] and result == (old @events).size

@@ -1,6 +1,6 @@
 // One crossing, which moves on a tick at a time. It uses no clock and no chance but its own seed,
 // so the same orders always give the same voyage.
-part fire, fuel, hazards, ice, jobs, orders
+part causes, fire, fuel, hazards, ice, jobs, orders
 
 import bytes { Bytes }
 import random { Rng }
@@ -60,6 +60,18 @@ pub type Voyage {
   // Each hand weighs 80 kg, in the place where they are now.
   // allow(slow-guard): there are 70 places and at most 8 hands.
   claim is_crew_weighed(@crew, @hull.loads)
+  // Whatever is still going on remembers the event that began it.
+  claim every place, damage in @damage { is_damage_explained(@journal, place, damage) }
+  claim every hand in @crew {
+    hand.task?.carrying is not some(id) or @journal.what(id) is some(:shifted_crate(_, _, _))
+  }
+  claim every glaze in @glazes { @journal.what(glaze.event) == :icing_began }
+  claim @journal.what(launch_event) == :cast_off
+    and @journal.what(@throttle_event) == :throttle_set(@throttle)
+    and (@walking_event is not some(id) or @journal.what(id) == :crew_stirred)
+    and (@icing_event is not some(id) or @journal.what(id) == :icing_began)
+    and (@too_high_event is not some(id) or @journal.what(id) == :rose_too_high)
+  claim @downdraft is not some(draft) or @journal.what(draft.event) == :downdraft(draft.depth)
 
 spec fn is_crew_weighed(hands: [Hand], loads: [Load]) -> Bool {
   every place, load in loads { load.crew == 80 * hands.count(hand => hand.place == place) }
@@ -142,8 +154,8 @@ pub fn Voyage.settling_height(self) -> Int {
 
 pub fn Voyage.set_throttle(edit self, throttle: Throttle) {
   if throttle == @throttle or @ending is not none { return }
-  @throttle = throttle
   @throttle_event = @record(:throttle_set(throttle))
+  @throttle = throttle
 }
 
 pub fn Voyage.advance(edit self) {
