@@ -62,14 +62,12 @@ fn Voyage.tear_one_of(edit self, places: [Place], by: Tear, cause: EventId) {
   @damage[place].leak = Leak { event: @record(:torn(place, by), cause), rate: by.rate }
 }
 
-fn Voyage.leak_gas(edit self) {
-  for place in 0..grid.place_count {
-    leak = @damage[place].leak else continue
-    @hull.change(place, leak.event, load => load.gas -= min(load.gas, leak.rate))
-    if @hull.loads[place].gas == 0 {
-      @damage[place].leak = none
-      _ = @record(:emptied(place), leak.event)
-    }
+fn Voyage.leak_gas(edit self, place: Place) {
+  leak = @damage[place].leak else return
+  @hull.change(place, leak.event, load => load.gas -= min(load.gas, leak.rate))
+  if @hull.loads[place].gas == 0 {
+    @damage[place].leak = none
+    _ = @record(:emptied(place), leak.event)
   }
 }
 

@@ -51,6 +51,9 @@ spec fn is_sum_of_accounts(total: Balance, accounts: Map<EventId, Balance>) -> B
 pub fn Hull.new(take loads: List<Load>, launch: EventId) -> Hull {
   require loads.size == place_count
   claim result.loads == loads and result.balance == Balance.of(loads)
+  claim every id: EventId {
+    result.accounts.get(id) == if id == launch { result.balance } else { none }
+  }
 
   total = Balance.of(loads)
   var accounts = Map<EventId, Balance>()
@@ -74,6 +77,15 @@ pub fn Hull.set_load(edit self, place: Place, load: Load, cause: EventId) {
   claim every other: EventId {
     other == cause or @account_of(other) == (old self).account_of(other)
   }
+
+  claim every other: EventId {
+    @accounts.has(other) == (other == cause or (old @accounts).has(other))
+  }
+
+  claim @account_of(cause).lift - (old self).account_of(cause).lift
+    == load.gas - (old @loads)[place].gas
+  claim @account_of(cause).weight - (old self).account_of(cause).weight
+    == load.weight() - (old @loads)[place].weight()
 
   change = Balance.at(place, load).minus(Balance.at(place, @loads[place]))
   account = @account_of(cause).plus(change)

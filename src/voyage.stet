@@ -72,6 +72,14 @@ pub type Voyage {
     and (@icing_event is not some(id) or @journal.what(id) == :icing_began)
     and (@too_high_event is not some(id) or @journal.what(id) == :rose_too_high)
   claim @downdraft is not some(draft) or @journal.what(draft.event) == :downdraft(draft.depth)
+  // No event is charged with a change that its kind couldn't make.
+  claim every id, account in @hull.accounts { could_do(@journal.what(id), account) }
+  // All the ice on the hull was left by some spell of icing, and each spell is charged with just
+  // the ice of its own that's still there.
+  // allow(slow-guard): each of a route's few fog banks glazes at most 14 places.
+  claim is_ice_weighed(@glazes, @hull.loads)
+  // allow(slow-guard): as above.
+  claim is_ice_charged(@glazes, @journal, @hull)
 
 spec fn is_crew_weighed(hands: [Hand], loads: [Load]) -> Bool {
   every place, load in loads { load.crew == 80 * hands.count(hand => hand.place == place) }
@@ -164,7 +172,7 @@ pub fn Voyage.advance(edit self) {
   @suffer_weather()
   @freeze_or_thaw()
   @feel_pressure()
-  @leak_gas()
+  for place in 0..grid.place_count { @leak_gas(place) }
   @overheat_engines()
   @burn()
   for who in 0..@crew.size {
