@@ -15,7 +15,6 @@ spec fn is_damage_explained(log: Journal, place: Int, damage: Damage) -> Bool {
 // Whether an event of this kind could have done this to the ship's lift and weight.
 pub spec fn could_do(what: Happening?, account: Balance) -> Bool {
   match what {
-    some(:cast_off) => true
     some(:torn(_, _) | :caught_fire(_, _, _) | :vented(_, _, _)) =>
       account.lift <= 0 and account.weight == 0
     some(:throttle_set(_) | :dropped_water(_, _, _) | :jettisoned(_, _) | :bailed_out(_, _)) =>
@@ -40,4 +39,43 @@ spec fn is_ice_charged(glazes: [Glaze], log: Journal, aboard: Hull) -> Bool {
         == glazes.sum(glaze => if glaze.event == id { glaze.weight } else { 0 })
     }
   }
+}
+
+// Whether the log may give this as the cause of that. The weather and the player have no cause.
+pub spec fn could_lead_to(cause: Happening?, effect: Happening) -> Bool {
+  match effect {
+    :torn(_, :hail) => cause == :entered(:hail)
+    :torn(_, :gust) => cause == :entered(:gale)
+    :torn(_, :lightning) | :caught_fire(_, _, :lightning) => cause == :entered(:thunder)
+    :torn(_, :pressure) => cause == :rose_too_high
+    :downdraft(_) => cause is some(:entered(:gale | :thunder))
+    :icing_began => cause == :entered(:fog)
+    :stalled(_) => cause == :icing_began
+    :caught_fire(_, _, :overheating) => cause == :throttle_set(:full)
+    :caught_fire(place, _, :spread_from(from)) =>
+      cause is some(:caught_fire(at, _, _)) and at == from and grid.are_neighbors(from, place)
+    :burnt_out(place, _) | :put_out(_, place) =>
+      cause is some(:caught_fire(at, _, _)) and at == place
+    :emptied(place) | :patched(_, place) => cause is some(:torn(at, _)) and at == place
+    :mended(_, place) => cause == :stalled(place)
+    :bailed_out(_, place) => cause is some(:burnt_out(at, _)) and at == place
+    :took_over(_, order) => cause is some(:turned_back(_, dropped)) and dropped == order
+    :fuel_ran_out => cause is some(:throttle_set(_))
+    // These two are found by a search, and it's only tested that it finds something.
+    :turned_back(_, _) => cause is none | some(:caught_fire(_, _, _) | :burnt_out(_, _))
+    :rose_too_high => cause is none
+      or cause is some(:throttle_set(_) | :dropped_water(_, _, _) | :jettisoned(_, _))
+      or cause is some(:burnt_out(_, _) | :bailed_out(_, _))
+    :cast_off | :throttle_set(_) | :entered(_) | :ended(_) | :crew_stirred => cause is none
+    :chipped_ice(_, _, _) | :shifted_crate(_, _, _) | :jettisoned(_, _) => cause is none
+    :vented(_, _, _) | :dropped_water(_, _, _) => cause is none
+  }
+}
+
+pub spec fn is_fair(log: Journal, cause: EventId?, effect: Happening) -> Bool {
+  could_lead_to(if cause is some(id) { log.what(id) } else { none }, effect)
+}
+
+spec fn weather_at(legs: [Weather], distance: Int) -> Weather? {
+  legs.get(min(distance / routes.leg_length, legs.size - 1))
 }

@@ -31,12 +31,16 @@ fn Voyage.can_catch_fire(self, place: Place) -> Bool {
 }
 
 fn Voyage.ignite(edit self, place: Place, by: Spark, cause: EventId) {
+  proved require every part: Part { is_fair(@journal, cause, :caught_fire(place, part, by)) }
+
   part = @design.part_at(place) else return
   if not @can_catch_fire(place) { return }
   @damage[place].fire = Fire { event: @record(:caught_fire(place, part, by), cause) }
 }
 
 fn Voyage.strike_lightning(edit self) {
+  proved require @journal.what(@weather_event) == :entered(:thunder)
+
   place = @rng.choice(@exposed_places()) else return
   if @design.part_at(place) == :helium {
     @tear_one_of([place], :lightning, @weather_event)
@@ -64,6 +68,8 @@ fn Voyage.burn(edit self) {
 }
 
 fn Voyage.spread_fire(edit self, from: Place, fire: Fire) {
+  proved require @journal.what(fire.event) is some(:caught_fire(at, _, _)) and at == from
+
   for next in grid.neighbors(from) {
     part = @design.part_at(next) else continue
     if @happens(chance_to_catch(part)) { @ignite(next, :spread_from(from), fire.event) }
@@ -72,6 +78,8 @@ fn Voyage.spread_fire(edit self, from: Place, fire: Fire) {
 
 // Only the girders are left, with any ice that's on them.
 fn Voyage.burn_out(edit self, place: Place, part: Part, fire: Fire) {
+  proved require @journal.what(fire.event) is some(:caught_fire(at, _, _)) and at == place
+
   event = @record(:burnt_out(place, part), fire.event)
   @damage[place] = Damage { burnt_out: event }
   while @crew.find_where(hand => hand.place == place) is some(who) { @bail_out(who, event) }
@@ -79,6 +87,8 @@ fn Voyage.burn_out(edit self, place: Place, part: Part, fire: Fire) {
 }
 
 fn Voyage.bail_out(edit self, who: Size, cause: EventId) {
+  proved require @journal.what(cause) is some(:burnt_out(at, _)) and @crew.get(who)?.place == at
+
   Hand { person, place, .. } = @crew[who]
   jump = @record(:bailed_out(person, place), cause)
   @hull.change(place, jump, load => load.crew -= forecast.hand_weight)

@@ -49,6 +49,8 @@ fn Voyage.exposed_places(self) -> List<Place> {
 }
 
 fn Voyage.start_downdraft(edit self) {
+  proved require @journal.what(@weather_event) is some(:entered(:gale | :thunder))
+
   if @downdraft is not none { return }
   depth = 50 * @rng.between(3, 8) + @route.fury
   event = @record(:downdraft(depth), @weather_event)
@@ -57,6 +59,8 @@ fn Voyage.start_downdraft(edit self) {
 
 // Tears one of these places, if any is a cell that has gas in it and isn't torn already.
 fn Voyage.tear_one_of(edit self, places: [Place], by: Tear, cause: EventId) {
+  proved require every place: Place { is_fair(@journal, cause, :torn(place, by)) }
+
   whole = places.filter(place => @hull.loads[place].gas > 0 and @damage[place].leak is none)
   place = @rng.choice(whole) else return
   @damage[place].leak = Leak { event: @record(:torn(place, by), cause), rate: by.rate }
@@ -85,6 +89,12 @@ fn Voyage.feel_pressure(edit self) {
 // What has done most to lighten the ship. Events of a kind count together, so that many small drops
 // of water outweigh a little fuel, and the largest of that kind is named.
 fn Voyage.greatest_lightening(self) -> EventId? {
+  claim if result is some(id) {
+    id != launch_event and @hull.accounts.get(id) is some(account) and account.lift > account.weight
+  }
+
+  claim is_fair(@journal, result, :rose_too_high)
+
   gains = @hull.accounts.filter_map((id, account) => {
     if id != launch_event and account.spare_lift() > 0 { (id, account.spare_lift()) } else { none }
   })
@@ -96,6 +106,8 @@ fn Voyage.greatest_lightening(self) -> EventId? {
     (alike.sum(((_, amount)) => amount), gain)
   })
 
+  prove @hull.accounts.get(greatest.0) is some(account)
+    and could_do(@journal.what(greatest.0), account)
   greatest.0
 }
 

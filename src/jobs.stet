@@ -57,6 +57,8 @@ pub fn Voyage.has_work(self, order: Order) -> Bool {
 }
 
 fn Voyage.finish(edit self, who: Size, order: Order) {
+  proved require @is_called_for(order)
+
   person = @crew[who].person
   place = order.place
   match order.job {

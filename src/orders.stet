@@ -146,6 +146,8 @@ fn Voyage.carry_on(edit self, who: Size) {
 
 // The route is worked out afresh at each tick, since a fire may have started or gone out.
 fn Voyage.pursue(edit self, who: Size, order: Order) {
+  proved require @crew.get(who)?.task?.order == order and @is_called_for(order)
+
   match @next_move(@crew[who].place, order) {
     :step_to(next) => @walk(who, next)
     :arrived => @work(who)
@@ -176,6 +178,8 @@ fn Voyage.walk(edit self, who: Size, next: Place) {
 }
 
 fn Voyage.work(edit self, who: Size) {
+  proved require @crew.get(who)?.task is some(task) and @is_called_for(task.order)
+
   person = @crew[who].person
   edit task = @crew[who].task else return
   task.worked += 1
@@ -196,6 +200,10 @@ fn Voyage.turn_back(edit self, who: Size, order: Order) {
 
 // The first fire, or what it left, on the route that would be quickest in an undamaged ship.
 fn Voyage.obstacle(self, start: Place, order: Order) -> EventId? {
+  claim if result is some(id) {
+    @journal.what(id) is some(:caught_fire(_, _, _) | :burnt_out(_, _))
+  }
+
   undamaged = Chart.new(grid.places_where(place => @design.is_walkable(place)), stations_for(order))
   blocked = try (try undamaged.trip_from(start)).places.first_where(place => not @is_safe(place))
   @damage[blocked].fire?.event else @damage[blocked].burnt_out

@@ -36,6 +36,8 @@ pub fn Route.legs(self) -> List<Weather> {
 
 // The legs of one voyage. A ship casts off into clear air, and meets weather straight after it.
 pub fn Route.draw_legs(self, edit rng: Rng) -> List<Weather> {
+  claim result.first() == :clear
+
   var legs = @legs()
   loop {
     rng.shuffle(edit legs[1..])

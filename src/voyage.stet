@@ -72,8 +72,15 @@ pub type Voyage {
     and (@icing_event is not some(id) or @journal.what(id) == :icing_began)
     and (@too_high_event is not some(id) or @journal.what(id) == :rose_too_high)
   claim @downdraft is not some(draft) or @journal.what(draft.event) == :downdraft(draft.depth)
+  claim weather_at(@legs, @distance) is not some(weather)
+    or weather is :clear
+    or @journal.what(@weather_event) == :entered(weather)
+  // Every cause in the log is one that could have had that effect.
+  claim every event in @journal.events { is_fair(@journal, event.cause, event.what) }
   // No event is charged with a change that its kind couldn't make.
-  claim every id, account in @hull.accounts { could_do(@journal.what(id), account) }
+  claim every id, account in @hull.accounts {
+    id == launch_event or could_do(@journal.what(id), account)
+  }
   // All the ice on the hull was left by some spell of icing, and each spell is charged with just
   // the ice of its own that's still there.
   // allow(slow-guard): each of a route's few fog banks glazes at most 14 places.
@@ -123,12 +130,16 @@ pub fn Voyage.launch(take design: Design, route: Route, seed: u64) -> Voyage {
 }
 
 fn Voyage.record(edit self, what: Happening, cause: EventId? = none) -> EventId {
+  proved require is_fair(@journal, cause, what)
+
   @journal.record(Event { tick: @tick, what, cause })
 }
 
 pub fn Voyage.length(self) -> Int { @legs.size * routes.leg_length }
 
-pub fn Voyage.leg(self) -> Int { min(@distance / routes.leg_length, @legs.size - 1) }
+pub fn Voyage.leg(self) -> Int { @leg_at(@distance) }
+
+fn Voyage.leg_at(self, distance: Int) -> Int { min(distance / routes.leg_length, @legs.size - 1) }
 
 pub fn Voyage.weather(self) -> Weather { @legs[@leg()] }
 
@@ -204,9 +215,10 @@ fn approach(now: Int, target: Int, lag: Int, fastest: Int) -> Int {
 }
 
 fn Voyage.make_way(edit self) {
-  before = @weather()
-  @distance += meters_in_a_tick(@airspeed(), before)
-  if @weather() != before { @weather_event = @record(:entered(@weather())) }
+  distance = @distance + meters_in_a_tick(@airspeed(), @weather())
+  ahead = @legs[@leg_at(distance)]
+  if ahead != @weather() { @weather_event = @record(:entered(ahead)) }
+  @distance = distance
   @ticks_adrift = if @running_engines().is_empty() { @ticks_adrift + 1 } else { 0 }
 }
 
