@@ -79,3 +79,18 @@ pub spec fn is_fair(log: Journal, cause: EventId?, effect: Happening) -> Bool {
 spec fn weather_at(legs: [Weather], distance: Int) -> Weather? {
   legs.get(min(distance / routes.leg_length, legs.size - 1))
 }
+
+spec fn Voyage.is_freezing(self) -> Bool {
+  weather_at(@legs, @distance) == :fog and @altitude >= 400
+}
+
+spec fn has_gained_nothing(before: [Load], after: [Load], but_ice: Bool) -> Bool {
+  after.size == before.size and every place, now in after {
+    was = before[place]
+    now.frame == was.frame
+      and now.gas <= was.gas
+      and now.water <= was.water
+      and now.fuel <= was.fuel
+      and (but_ice or now.ice <= was.ice)
+  }
+}

@@ -56,15 +56,23 @@ fn Voyage.overheat_engines(edit self) {
   }
 }
 
+// A fire that starts during this doesn't burn until the next tick.
 fn Voyage.burn(edit self) {
-  for place in grid.places_where(place => @damage[place].fire is not none) {
-    fire = @damage[place].fire else continue
-    part = @design.part_at(place) else panic("there's a fire where there's no part")
-    @damage[place].fire = Fire { ..fire, age: fire.age + 1 }
-    @hull.change(place, fire.event, load => load.gas -= min(load.gas, burning_rate))
-    if fire.age >= ticks_to_take_hold { @spread_fire(place, fire) }
-    if fire.age + 1 >= ticks_to_burn_out(part) { @burn_out(place, part, fire) }
-  }
+  for place in grid.places_where(place => @damage[place].fire is not none) { @burn_at(place) }
+}
+
+fn Voyage.burn_at(edit self, place: Place) {
+  fire = @damage[place].fire else return
+  part = @design.part_at(place) else panic("there's a fire where there's no part")
+  @feed_fire(place)
+  if fire.age >= ticks_to_take_hold { @spread_fire(place, fire) }
+  if fire.age + 1 >= ticks_to_burn_out(part) { @burn_out(place, part, fire) }
+}
+
+fn Voyage.feed_fire(edit self, place: Place) {
+  fire = @damage[place].fire else return
+  @damage[place].fire = Fire { ..fire, age: fire.age + 1 }
+  @hull.change(place, fire.event, load => load.gas -= min(load.gas, burning_rate))
 }
 
 fn Voyage.spread_fire(edit self, from: Place, fire: Fire) {

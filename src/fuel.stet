@@ -15,9 +15,13 @@ fn Voyage.burn_fuel(edit self) {
 
   for _ in 0..fuel {
     tank = tanks.max_by(place => @hull.loads[place].fuel) else panic("engines run without a tank")
-    @hull.change(tank, @throttle_event, load => load.fuel -= 1)
-    if @fuel() == 0 { _ = @record(:fuel_ran_out, @throttle_event) }
+    @draw_a_kilogram(tank)
   }
+}
+
+fn Voyage.draw_a_kilogram(edit self, tank: Place) {
+  @hull.change(tank, @throttle_event, load => load.fuel -= 1)
+  if @fuel() == 0 { _ = @record(:fuel_ran_out, @throttle_event) }
 }
 
 fn Voyage.launch_balance(self) -> Balance { @hull.account_of(launch_event) }

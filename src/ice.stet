@@ -30,7 +30,7 @@ fn Voyage.freeze_or_thaw(edit self) {
 }
 
 fn Voyage.add_ice(edit self, place: Place, event: EventId, weight: Size) {
-  proved require @journal.what(event) == :icing_began
+  proved require @journal.what(event) == :icing_began and @is_freezing()
 
   @hull.change(place, event, load => load.ice += weight)
   if @glazes.find_where(glaze => glaze.place == place and glaze.event == event) is some(at) {

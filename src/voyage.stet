@@ -87,6 +87,16 @@ pub type Voyage {
   claim is_ice_weighed(@glazes, @hull.loads)
   // allow(slow-guard): as above.
   claim is_ice_charged(@glazes, @journal, @hull)
+  // Nothing comes aboard in flight but ice, and that only in fog that's high enough to freeze.
+  claim every method {
+    has_gained_nothing((old self).hull.loads, @hull.loads, (old self).is_freezing())
+  }
+  // Nothing is ever added to what she cast off with, or taken out of the log.
+  claim every method {
+    @hull.account_of(launch_event) == (old @hull).account_of(launch_event)
+      and @design == old @design
+      and (old @journal).events.is_prefix_of(@journal.events)
+  }
 
 spec fn is_crew_weighed(hands: [Hand], loads: [Load]) -> Bool {
   every place, load in loads { load.crew == 80 * hands.count(hand => hand.place == place) }
@@ -107,11 +117,8 @@ pub fn Voyage.launch(take design: Design, route: Route, seed: u64) -> Voyage {
   _ = journal.record(Event { tick: 0, what: :cast_off, cause: none })
   throttle_event = journal.record(Event { tick: 0, what: :throttle_set(:cruise), cause: none })
   hull = Hull.new(forecast.launch_loads(design), launch_event)
-  var hands = List<Hand>()
-  for who, cabin in forecast.berths(design) {
-    hands.push(Hand { person: Person.all[who], place: cabin })
-  }
-
+  hands = muster(design)
+  prove is_crew_weighed(hands, hull.loads)
   altitude = hull.balance.float_height()
   pitch = hull.balance.trim()
   Voyage {
@@ -127,6 +134,20 @@ pub fn Voyage.launch(take design: Design, route: Route, seed: u64) -> Voyage {
     weather_event: launch_event,
     rng,
   }
+}
+
+fn muster(design: Design) -> List<Hand> {
+  claim every hand in result { hand.task is none }
+  claim every place in 0..grid.place_count {
+    result.count(hand => hand.place == place) == forecast.hands_berthed_at(design, place)
+  }
+
+  var hands = List<Hand>()
+  for who, cabin in forecast.berths(design) {
+    hands.push(Hand { person: Person.all[who], place: cabin })
+  }
+
+  hands
 }
 
 fn Voyage.record(edit self, what: Happening, cause: EventId? = none) -> EventId {
