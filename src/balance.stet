@@ -110,6 +110,7 @@ pub proof fn one_load_changed(
 pub fn Balance.of(loads: [Load]) -> Balance {
   require loads.size == place_count
   claim is_sum_of_loads(result, loads)
+  claim result.lift >= 0 and result.weight >= 0
 
   var total = Balance {}
   for place in 0..place_count { total = total.plus(Balance.at(place, loads[place])) }

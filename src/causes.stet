@@ -94,3 +94,35 @@ spec fn has_gained_nothing(before: [Load], after: [Load], but_ice: Bool) -> Bool
       and (but_ice or now.ice <= was.ice)
   }
 }
+
+pub spec fn Voyage.is_dry(self) -> Bool {
+  every load in @hull.loads { load.fuel == 0 }
+}
+
+pub spec fn Voyage.are_engines_stopped(self) -> Bool {
+  every place in 0..grid.place_count {
+    damage = @damage[place]
+    @design.part_at(place) != :engine
+      or damage.stall is not none
+      or damage.fire is not none
+      or damage.burnt_out is not none
+  }
+}
+
+// She cast off with an engine and with lift to spare. If she has been wrecked since, what's aboard
+// or a downdraft accounts for it.
+pub spec fn Voyage.is_fate_true(self) -> Bool {
+  (launch, now) = (@hull.account_of(launch_event), @hull.balance)
+  (any place in 0..grid.place_count { @design.part_at(place) == :engine })
+    and 50 * (launch.lift - launch.weight) >= launch.lift > 0
+    and match @ending {
+      none => @altitude > 0 and @pitch.abs() < 300
+      some(:landed) => @distance >= @legs.size * routes.leg_length
+      some(:ditched) =>
+        @downdraft is not none or 10_000 * (now.lift - now.weight) < max(now.lift, 1)
+      some(:broke_up) => (@pitch >= 300
+          and now.weight_along * now.lift < now.lift_along * now.weight)
+        or (@pitch <= -300 and now.weight_along * now.lift > now.lift_along * now.weight)
+      some(:adrift) => @is_dry() or @are_engines_stopped()
+    }
+}

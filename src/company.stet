@@ -41,6 +41,7 @@ pub fn Company.can_launch(self) -> Bool {
 
 pub fn Company.launch(edit self, seed: u64) {
   require @can_launch()
+  claim @voyage is some(launched) and launched.design == @design and launched.is_fate_true()
 
   @voyage = Voyage.launch(@design, @route, seed)
 }

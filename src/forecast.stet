@@ -107,6 +107,7 @@ pub fn Forecast.of(design: Design) -> Forecast {
   // The forecast is of the ship that was designed.
   claim balance.is_sum_of_loads(result.balance, launch_loads(design))
   claim result.height == result.balance.float_height() and result.trim == result.balance.trim()
+  claim result.balance.lift >= 0 and result.balance.weight >= 0
   claim result.fuel == launch_loads(design).sum(load => load.fuel)
 
   // The endurance ends with the minute in which the last of the fuel is drawn.
@@ -163,10 +164,18 @@ pub fn fault_in(design: Design) -> Fault? {
       and Forecast.of(design).trim.abs() <= 80
       and not Forecast.of(design).balance.is_top_heavy())
 
+  // So she has an engine, and a fiftieth of her lift to spare.
+  claim if result is none {
+    total = Forecast.of(design).balance
+    (any place in 0..place_count { design.part_at(place) == :engine })
+      and 50 * (total.lift - total.weight) >= total.lift > 0
+  }
+
   forecast = Forecast.of(design)
   if not design.is_one_piece() { return :in_pieces }
   if berths(design).is_empty() { return :no_crew }
   if design.places_of(:engine).is_empty() { return :no_engine }
+  prove design.part_at(design.places_of(:engine)[0]) == :engine
   if forecast.endurance == 0 { return :no_fuel }
   if forecast.height < lowest_launch { return :too_heavy }
   if forecast.height > highest_launch { return :too_light }

@@ -97,6 +97,10 @@ pub type Voyage {
       and @design == old @design
       and (old @journal).events.is_prefix_of(@journal.events)
   }
+  // This is true of any ship that the hangar lets launch, and so for the whole of her voyage.
+  claim every pub method {
+    if (old self).is_fate_true() { @is_fate_true() }
+  }
 
 spec fn is_crew_weighed(hands: [Hand], loads: [Load]) -> Bool {
   every place, load in loads { load.crew == 80 * hands.count(hand => hand.place == place) }
@@ -109,6 +113,8 @@ pub fn Voyage.launch(take design: Design, route: Route, seed: u64) -> Voyage {
   claim result.altitude == Forecast.of(design).height and result.pitch == Forecast.of(design).trim
   claim result.hull.balance == Forecast.of(design).balance
   claim forecast.are_as_designed(design, result.hull.loads)
+  claim result.hull.account_of(launch_event) == result.hull.balance
+  claim if forecast.fault_in(design) is none { result.is_fate_true() }
   claim result.altitude == result.hull.balance.float_height()
     and result.pitch == result.hull.balance.trim()
 
@@ -121,6 +127,10 @@ pub fn Voyage.launch(take design: Design, route: Route, seed: u64) -> Voyage {
   prove is_crew_weighed(hands, hull.loads)
   altitude = hull.balance.float_height()
   pitch = hull.balance.trim()
+  prove hull.balance == Forecast.of(design).balance
+    and hull.account_of(launch_event) == hull.balance
+  prove altitude == Forecast.of(design).height and pitch == Forecast.of(design).trim
+  prove if forecast.fault_in(design) is none { altitude >= 200 and pitch.abs() <= 80 }
   Voyage {
     design,
     route,
@@ -164,9 +174,15 @@ fn Voyage.leg_at(self, distance: Int) -> Int { min(distance / routes.leg_length,
 
 pub fn Voyage.weather(self) -> Weather { @legs[@leg()] }
 
-pub fn Voyage.fuel(self) -> Int { @hull.total(load => load.fuel) }
+pub fn Voyage.fuel(self) -> Int {
+  claim result >= 0 and (result == 0) == @is_dry()
+
+  @hull.total(load => load.fuel)
+}
 
 pub fn Voyage.running_engines(self) -> List<Place> {
+  claim result.is_empty() == (@is_dry() or @are_engines_stopped())
+
   if @fuel() == 0 {
     []
   } else {
