@@ -160,6 +160,19 @@ fn Balance.lead(self) -> Int { @lift_along * @weight - @weight_along * @lift }
 // How far the center of lift is above the center of weight, in decks times lift times weight.
 fn Balance.hang(self) -> Int { @lift_up * @weight - @weight_up * @lift }
 
+// How hard a part of this balance turns the tail down, about the center of weight. It's in
+// kilograms times columns times the whole weight.
+pub spec fn moment(whole: Balance, part: Balance) -> Int {
+  whole.weight * (part.lift_along - part.weight_along)
+    - whole.weight_along * (part.lift - part.weight)
+}
+
+pub fn Balance.moment_of(self, part: Balance) -> Int {
+  claim result == moment(self, part)
+
+  (part.lift_along - part.weight_along) * @weight - part.spare_lift() * @weight_along
+}
+
 // A ship needs its lift at least half a deck above its weight, or it would roll over.
 pub fn Balance.is_top_heavy(self) -> Bool { 2 * @hang() < @lift * @weight }
 

@@ -107,6 +107,36 @@ pub fn Hull.change(edit self, place: Place, cause: EventId, update: fn(edit Load
 
 pub fn Hull.total(self, amount: fn(Load) -> Int) -> Int { @loads.sum(load => amount(load)) }
 
+// If no other event has cost her any spare lift, or given her gas, one account bounds the whole.
+pub proof fn one_account_and_the_rest(hull: Hull, one: EventId) {
+  spec its = hull.account_of(one)
+  claim if every id, account in hull.accounts { id == one or account.weight <= account.lift <= 0 } {
+    hull.balance.lift - hull.balance.weight >= its.lift - its.weight
+      and hull.balance.lift <= its.lift
+  }
+}
+
+// If a ship is out of trim, some event has turned her that way.
+pub proof fn moments_add_up(hull: Hull) {
+  spec whole = hull.balance
+  claim hull.accounts.values().sum(account => balance.moment(whole, account))
+    == whole.lift_along * whole.weight - whole.weight_along * whole.lift
+
+  moments_of(whole, hull.accounts.values())
+}
+
+proof fn moments_of(whole: Balance, accounts: [Balance]) {
+  claim accounts.sum(account => balance.moment(whole, account))
+    == whole.weight * (
+      accounts.sum(account => account.lift_along) - accounts.sum(account => account.weight_along)
+    )
+      - whole.weight_along * (
+        accounts.sum(account => account.lift) - accounts.sum(account => account.weight)
+      )
+
+  if accounts.size > 0 { moments_of(whole, accounts[..accounts.size - 1]) }
+}
+
 test "each event's account holds its own changes, net of those that it took back" {
   var hull = Hull.new(List.filled(place_count, Load { gas: 100 }), 0)
   hull.change(grid.named("A3"), 1, load => load.gas -= 30)

@@ -4,6 +4,7 @@ import ./balance
 import ./crew { Order }
 import ./forecast { Forecast }
 import ./happening { Happening }
+import ./hull
 import ./journal { EventId }
 import ./voyage { Voyage, launch_event }
 import ./waste { Steepest }
@@ -34,11 +35,17 @@ pub data Blame { cause: Cause, harm: Harm? }
 
 // What directly brought about the wreck. There's nothing unless there has been one.
 pub fn blames(voyage: Voyage) -> List<Blame> {
+  // Every wreck has a cause, and nothing else has.
+  claim if voyage.is_fate_true() { result.is_empty() == (voyage.ending is none | some(:landed)) }
+
   ending = voyage.ending else return []
   match ending {
     :landed => []
     :ditched => sinkers(voyage) + downdrafts(voyage)
-    :broke_up => tilters(voyage)
+    :broke_up => {
+      tipped = tilters(voyage)
+      if tipped.is_empty() { greatest_pusher(voyage) } else { tipped }
+    }
     :adrift => drifters(voyage)
   }
 }
@@ -60,6 +67,13 @@ fn sinkers(voyage: Voyage) -> List<Blame> {
       or result.any(blame => blame.cause is :event(blamed) and blamed == event)
   }
 
+  // So if nothing is, she has no less lift to spare than she cast off with, and no more gas.
+  claim if result.is_empty() {
+    (launch, now) = (voyage.hull.account_of(launch_event), voyage.hull.balance)
+    now.lift - now.weight >= launch.lift - launch.weight and now.lift <= launch.lift
+  }
+
+  proof hull.one_account_and_the_rest(voyage.hull, launch_event)
   voyage.hull.accounts.filter_map((event, account) => {
     loss = -account.spare_lift()
     if event != launch_event and loss > 0 {
@@ -75,17 +89,75 @@ fn downdrafts(voyage: Voyage) -> List<Blame> {
   [Blame { cause: :event(draft.event), harm: :dragged(draft.depth) }]
 }
 
-// An event is to blame by how much less steeply the ship would have hung without it.
 fn tilters(voyage: Voyage) -> List<Blame> {
-  voyage.hull.accounts.filter_map((event, account) => {
-    trim = if event == launch_event { account.trim() } else { voyage.hull.trim_due_to(event) }
-    tilt = voyage.pitch.sign() * trim
+  // Whatever is blamed tipped her the way that she hangs, by just the angle that's stated.
+  claim every blame in result {
+    blame.cause is :event(event)
+      and voyage.hull.accounts.has(event)
+      and blame.harm is some(:tilted(tilt))
+      and tilt > 0
+      and tilt == tilt_by(voyage, event)
+  }
+
+  // Whatever tipped her that way is blamed.
+  claim every event, _ in voyage.hull.accounts {
+    tilt_by(voyage, event) <= 0 or result.any(blame => blame.cause == :event(event))
+  }
+
+  voyage.hull.accounts.filter_map((event, _) => {
+    tilt = tilt_by(voyage, event)
     if tilt > 0 { Blame { cause: :event(event), harm: :tilted(tilt) } } else { none }
   })
 }
 
+// An event is to blame by how much less steeply the ship would have hung without it, and the launch
+// by the trim that she cast off with.
+fn tilt_by(voyage: Voyage, event: EventId) -> Int {
+  spec now = voyage.hull.balance
+  spec its = voyage.hull.account_of(event)
+  claim result
+    == voyage.pitch.sign()
+      * if event == launch_event { its.trim() } else { now.trim() - now.minus(its).trim() }
+
+  account = voyage.hull.account_of(event)
+  trim = if event == launch_event { account.trim() } else { voyage.hull.trim_due_to(event) }
+  voyage.pitch.sign() * trim
+}
+
+// This is for a ship that was tipped by so many small things that none makes a tenth of a degree.
+fn greatest_pusher(voyage: Voyage) -> List<Blame> {
+  claim every blame in result {
+    blame.harm is none
+      and blame.cause is :event(event)
+      and voyage.hull.accounts.get(event) is some(account)
+      and voyage.pitch.sign() * balance.moment(voyage.hull.balance, account) > 0
+  }
+
+  claim if voyage.is_fate_true() and voyage.ending == :broke_up { result.size == 1 }
+
+  proof hull.moments_add_up(voyage.hull)
+  prove if voyage.is_fate_true() and voyage.ending == :broke_up {
+    any account in voyage.hull.accounts.values() {
+      voyage.pitch.sign() * balance.moment(voyage.hull.balance, account) > 0
+    }
+  } by {
+    cases voyage.pitch > 0
+  }
+
+  pushes = voyage.hull.accounts.filter_map((event, account) => {
+    push = voyage.pitch.sign() * voyage.hull.balance.moment_of(account)
+    if push > 0 { (event, push) } else { none }
+  })
+
+  (event, _) = pushes.max_by(((_, push)) => push) else return []
+  [Blame { cause: :event(event), harm: none }]
+}
+
 // Engines that had all stopped while there was still fuel share the blame for a ship that ran dry.
 fn drifters(voyage: Voyage) -> List<Blame> {
+  claim if not voyage.is_dry() { result == engine_stoppers(voyage) }
+  claim if voyage.is_dry() { fuel_wasters(voyage).is_prefix_of(result) }
+
   dry = voyage.ran_dry() else return engine_stoppers(voyage)
   first_tick_adrift = voyage.tick - voyage.ticks_adrift + 1
   fuel_wasters(voyage) + if first_tick_adrift < dry.tick { engine_stoppers(voyage) } else { [] }
@@ -139,10 +211,28 @@ fn blame_for_fuel(edit blamed: List<Blame>, cause: Cause, fuel: Int) {
 
 // A stopped engine is only to blame if all the others have stopped too.
 fn engine_stoppers(voyage: Voyage) -> List<Blame> {
-  engines = voyage.design.places_of(:engine)
-  stoppers = engines.filter_map(place => voyage.damage[place].engine_stopper())
-  if stoppers.size < engines.size { return [] }
-  stoppers.map(event => Blame { cause: :event(event), harm: :engine_stopped })
+  claim if not voyage.are_engines_stopped() { result.is_empty() }
+
+  // Otherwise each engine has one event to blame, which stalled it, set it alight or destroyed it.
+  claim if voyage.are_engines_stopped() {
+    places = voyage.design.places_of(:engine)
+    result.size == places.size and every at, blame in result {
+      blame.harm == :engine_stopped
+        and blame.cause is :event(id)
+        and voyage.damage[places[at]].engine_stopper() == id
+        and voyage.journal.what(id)
+          is some(:stalled(place) | :caught_fire(place, _, _) | :burnt_out(place, _))
+        and place == places[at]
+    }
+  }
+
+  var blamed = List<Blame>()
+  for engine in voyage.design.places_of(:engine) {
+    stopper = voyage.damage[engine].engine_stopper() else return []
+    blamed.push(Blame { cause: :event(stopper), harm: :engine_stopped })
+  }
+
+  blamed
 }
 
 // A line of the report. It's caused by the nearest line above it that has one less depth.

@@ -401,6 +401,26 @@ test "a broken keel is put down to what tipped her that way, and not to a leak a
   expect not report.contains("A10")
 }
 
+test "a keel that's snapped by things too small to measure still has a cause" {
+  var voyage = calm()
+
+  // With her engines stopped, she burns no fuel that could be blamed.
+  for engine in voyage.running_engines() {
+    voyage.damage[engine].stall = voyage.record(:stalled(engine))
+  }
+
+  for cell in ["A4", "C4", "B3"] {
+    place = grid.named(cell)
+    for _ in 0..740 {
+      voyage.hull.change(place, voyage.record(:vented(:ada, place, 1)), load => load.gas -= 1)
+    }
+  }
+
+  voyage.fly_to_end()
+  expect voyage.ending == :broke_up
+  expect voyage.why() == ["0:00 You had Ada vent 1 kg of lift from B3."]
+}
+
 test "a downdraft is blamed when it's what puts a low ship in the sea" {
   var voyage = calm()
   voyage.downdraft = Downdraft { event: voyage.record(:downdraft(2000)), depth: 2000, ends: 9999 }
