@@ -39,6 +39,7 @@ pub data Blame { cause: Cause, harm: Harm? }
 pub fn blames(voyage: Voyage) -> List<Blame> {
   // Every wreck has a cause, and nothing else has.
   claim if voyage.is_fate_true() { result.is_empty() == (voyage.ending is none | some(:landed)) }
+  claim every blame in result { blame.cause is :event(_) or voyage.ending == :adrift }
 
   ending = voyage.ending else return []
   match ending {
