@@ -58,6 +58,56 @@ spec fn is_parent(lines: [Finding], above: Int, below: Int) -> Bool {
     and every between in above + 1..below { lines[between].depth >= lines[below].depth }
 }
 
+// A figure as a number. A downdraft counts as the lift that would offset it.
+spec fn size_of(lift: Int, harm: Harm?) -> Int {
+  match harm {
+    none => 0
+    some(:lift_lost(size) | :tilted(size) | :fuel_lost(size)) => size
+    some(:dragged(meters)) => lift * meters / 10_000
+    some(:engine_stopped) => 1
+  }
+}
+
+// To a player, all the orders of a kind are one cause.
+type Topic = orders(OrderKind) | single(Cause)
+
+spec fn topic_of(voyage: Voyage, cause: Cause) -> Topic {
+  if cause is :orders(kind, _) { return :orders(kind) }
+  :event(id) = cause else return :single(cause)
+  match voyage.journal.what(id) {
+    some(:vented(_, _, _)) => :orders(:venting)
+    some(:dropped_water(_, _, _)) => :orders(:dropping_water)
+    some(:jettisoned(_, _)) => :orders(:jettisoning)
+    some(:shifted_crate(_, _, _)) => :orders(:shifting_crates)
+    else => :single(cause)
+  }
+}
+
+// How much of this harm counts toward a topic. All of it counts toward none in particular.
+spec fn share(voyage: Voyage, topic: Topic?, cause: Cause, harm: Harm?) -> Int {
+  if topic is none or topic == topic_of(voyage, cause) {
+    size_of(voyage.hull.balance.lift, harm)
+  } else {
+    0
+  }
+}
+
+spec fn harm_shown(voyage: Voyage, topic: Topic?, lines: [Finding]) -> Int {
+  lines.sum(line => share(voyage, topic, line.cause, line.harm))
+}
+
+spec fn harm_blamed(voyage: Voyage, topic: Topic?, blamed: [Blame]) -> Int {
+  blamed.sum(blame => share(voyage, topic, blame.cause, blame.harm))
+}
+
+spec fn harm_traced(voyage: Voyage, topic: Topic?, trails: [Trail]) -> Int {
+  trails.sum(trail => trail_share(voyage, topic, trail))
+}
+
+spec fn trail_share(voyage: Voyage, topic: Topic?, trail: Trail) -> Int {
+  if trail.causes.last() is some(last) { share(voyage, topic, last, trail.harm) } else { 0 }
+}
+
 // Traces each blamed event back to its first cause. Trails that share a cause are drawn as one
 // tree, and the tree that did the most harm comes first.
 pub fn findings(voyage: Voyage) -> List<Finding> {
@@ -74,6 +124,11 @@ pub fn findings(voyage: Voyage) -> List<Finding> {
     result.size > 0
   }
 
+  // The figures against each cause add up to what it's blamed for, and so do all of them together.
+  claim every topic: Topic? {
+    harm_shown(voyage, topic, result) == harm_blamed(voyage, topic, blames(voyage))
+  }
+
   trees(voyage, trails_of(voyage), 0)
 }
 
@@ -85,9 +140,19 @@ fn trails_of(voyage: Voyage) -> List<Trail> {
       and stands_for(last, blame.cause)
   }
 
-  var trails = blames(voyage).map(blame => {
-    Trail { causes: trace_back(voyage, blame.cause), harm: blame.harm }
-  })
+  claim every topic: Topic? {
+    harm_traced(voyage, topic, result) == harm_blamed(voyage, topic, blames(voyage))
+  }
+
+  blamed = blames(voyage)
+  var trails = List<Trail>()
+  for done, blame in blamed {
+    invariant every topic: Topic? {
+      harm_traced(voyage, topic, trails) == harm_blamed(voyage, topic, blamed[..done])
+    }
+
+    trails.push(Trail { causes: trace_back(voyage, blame.cause), harm: blame.harm })
+  }
 
   // A fire that kept the crew from one of those troubles had a part in it too.
   for id, event in voyage.journal.events {
@@ -143,6 +208,10 @@ fn join_orders(edit trails: List<Trail>, voyage: Voyage, kind: OrderKind) {
       and is_true_trail(voyage, now.causes)
   }
 
+  claim every topic: Topic? {
+    harm_traced(voyage, topic, trails) == harm_traced(voyage, topic, old trails)
+  }
+
   var orders = trails.filter_map(trail => {
     :event(id) = trail.causes[0] else return none
     if kind_of(voyage.journal.events[id].what) == kind { id } else { none }
@@ -151,8 +220,15 @@ fn join_orders(edit trails: List<Trail>, voyage: Voyage, kind: OrderKind) {
   orders.sort()
   orders.dedup()
   if orders.size < 2 { return }
+  prove every id in orders { topic_of(voyage, :event(id)) == :orders(kind) }
   for edit trail in trails {
     if trail.causes[0] is :event(id) and orders.has(id) { trail.causes[0] = :orders(kind, orders) }
+  }
+
+  prove every topic: Topic? {
+    harm_traced(voyage, topic, trails) == harm_traced(voyage, topic, old trails)
+  } by {
+    same_shares(voyage, topic, trails, old trails)
   }
 }
 
@@ -183,10 +259,22 @@ fn branches(voyage: Voyage, trails: [Trail], depth: Size) -> List<Branch> {
     any branch in result { branch.trails.has(trail) }
   }
 
+  claim every topic: Topic? {
+    result.sum(branch => harm_traced(voyage, topic, branch.trails))
+      == harm_traced(voyage, topic, trails)
+  }
+
   groups = trails.group_by(trail => copy trail.causes[depth])
   var found = groups.entry_list().map(group => {
     Branch { cause: group.key, trails: group.value, harm: ranking_harm(voyage, group.value, depth) }
   })
+
+  prove every topic: Topic? {
+    found.sum(branch => harm_traced(voyage, topic, branch.trails))
+      == harm_traced(voyage, topic, trails)
+  } by {
+    branches_add_up(voyage, topic, trails, depth, found)
+  }
 
   found.sort_by(
     branch => (branch.cause is not :endless_trip, -branch.harm, branch.cause.first_event())
@@ -220,6 +308,10 @@ fn trees(voyage: Voyage, trails: [Trail], depth: Size) -> List<Finding> {
     any line in result { trail.causes.last() == line.cause }
   }
 
+  claim every topic: Topic? {
+    harm_shown(voyage, topic, result) == harm_traced(voyage, topic, trails)
+  }
+
   var found = List<Finding>()
   all = branches(voyage, trails, depth)
   for done, branch in all {
@@ -232,6 +324,11 @@ fn trees(voyage: Voyage, trails: [Trail], depth: Size) -> List<Finding> {
       every trail in all[at].trails {
         any line in found { trail.causes.last() == line.cause }
       }
+    }
+
+    invariant every topic: Topic? {
+      harm_shown(voyage, topic, found)
+        == all[..done].sum(earlier => harm_traced(voyage, topic, earlier.trails))
     }
 
     lines = tree(voyage, branch, depth)
@@ -255,12 +352,112 @@ fn tree(voyage: Voyage, branch: Branch, depth: Size) -> List<Finding> {
     any line in result { trail.causes.last() == line.cause }
   }
 
+  claim every topic: Topic? {
+    harm_shown(voyage, topic, result) == harm_traced(voyage, topic, branch.trails)
+  }
+
   own = branch.trails.filter(trail => trail.causes.size == depth + 1)
   further = branch.trails.filter(trail => trail.causes.size > depth + 1)
   line = Finding { cause: branch.cause, depth, harm: total(own) }
   below = trees(voyage, further, depth + 1)
   proof one_above(voyage, line, below)
+  prove every topic: Topic? {
+    harm_traced(voyage, topic, branch.trails)
+      == share(voyage, topic, line.cause, line.harm) + harm_traced(voyage, topic, further)
+  } by {
+    own_and_further(voyage, topic, branch.cause, branch.trails, depth)
+  }
+
   [line] + below
+}
+
+proof fn same_shares(voyage: Voyage, topic: Topic?, a: [Trail], b: [Trail]) {
+  require a.size == b.size
+  require every at in 0..a.size {
+    trail_share(voyage, topic, a[at]) == trail_share(voyage, topic, b[at])
+  }
+
+  claim harm_traced(voyage, topic, a) == harm_traced(voyage, topic, b)
+
+  if a.size > 0 { same_shares(voyage, topic, a[..a.size - 1], b[..b.size - 1]) }
+}
+
+// Each trail counts in just one branch.
+proof fn branches_add_up(
+  voyage: Voyage,
+  topic: Topic?,
+  trails: [Trail],
+  depth: Size,
+  all: [Branch],
+) {
+  require every trail in trails { trail.causes.size > depth }
+  require every branch in all {
+    branch.trails == trails.filter(trail => trail.causes[depth] == branch.cause)
+  }
+
+  require every later in 0..all.size {
+    every earlier in 0..later { all[earlier].cause != all[later].cause }
+  }
+
+  claim all.sum(branch => harm_traced(voyage, topic, branch.trails))
+    == harm_in(voyage, topic, trails, depth, all)
+
+  if all.last() is some(last) {
+    branches_add_up(voyage, topic, trails, depth, all[..all.size - 1])
+    one_more_branch(voyage, topic, trails, depth, all)
+  }
+}
+
+spec fn harm_in(voyage: Voyage, topic: Topic?, trails: [Trail], depth: Size, all: [Branch]) -> Int {
+  trails.sum(trail => {
+    if all.any(branch => trail.causes.get(depth) == branch.cause) {
+      trail_share(voyage, topic, trail)
+    } else {
+      0
+    }
+  })
+}
+
+proof fn one_more_branch(
+  voyage: Voyage,
+  topic: Topic?,
+  trails: [Trail],
+  depth: Size,
+  all: [Branch],
+) {
+  require all.size > 0 and every trail in trails { trail.causes.size > depth }
+  require every earlier in 0..all.size - 1 { all[earlier].cause != all[all.size - 1].cause }
+  claim harm_in(voyage, topic, trails, depth, all)
+    == harm_in(voyage, topic, trails, depth, all[..all.size - 1]) + harm_traced(
+      voyage,
+      topic,
+      trails.filter(trail => trail.causes[depth] == all[all.size - 1].cause),
+    )
+
+  if trails.size > 0 {
+    one_more_branch(voyage, topic, trails[..trails.size - 1], depth, all)
+  }
+}
+
+proof fn own_and_further(
+  voyage: Voyage,
+  topic: Topic?,
+  cause: Cause,
+  trails: [Trail],
+  depth: Size,
+) {
+  require every trail in trails { trail.causes.get(depth) == cause }
+
+  spec own = trails
+    .filter(trail => trail.causes.size == depth + 1)
+    .sum(trail => size_of(voyage.hull.balance.lift, trail.harm))
+  claim harm_traced(voyage, topic, trails)
+    == (if topic is none or topic == topic_of(voyage, cause) { own } else { 0 })
+      + harm_traced(voyage, topic, trails.filter(trail => trail.causes.size > depth + 1))
+
+  if trails.size > 0 {
+    own_and_further(voyage, topic, cause, trails[..trails.size - 1], depth)
+  }
 }
 
 proof fn side_by_side(voyage: Voyage, first: [Finding], second: [Finding], depth: Int) {
@@ -315,6 +512,12 @@ fn Cause.first_event(self) -> EventId {
 
 // Only orders share a line, and they're blamed either for lift or for tilt.
 fn total(trails: [Trail]) -> Harm? {
+  claim every lift: Int {
+    size_of(lift, result) == trails.sum(trail => size_of(lift, trail.harm))
+  }
+
+  claim (result is none) == every trail in trails { trail.harm is none }
+
   var sum: Harm? = none
   for trail in trails {
     harm = trail.harm else continue
