@@ -40,6 +40,7 @@ pub fn blames(voyage: Voyage) -> List<Blame> {
   // Every wreck has a cause, and nothing else has.
   claim if voyage.is_fate_true() { result.is_empty() == (voyage.ending is none | some(:landed)) }
   claim every blame in result { blame.cause is :event(_) or voyage.ending == :adrift }
+  claim every blame in result { blame.cause is not :orders(_, _) }
 
   ending = voyage.ending else return []
   match ending {
@@ -160,6 +161,7 @@ fn greatest_pusher(voyage: Voyage) -> List<Blame> {
 fn drifters(voyage: Voyage) -> List<Blame> {
   claim if not voyage.is_dry() { result == engine_stoppers(voyage) }
   claim if voyage.is_dry() { fuel_wasters(voyage).is_prefix_of(result) }
+  claim every blame in result { blame.cause is not :orders(_, _) }
 
   dry = voyage.ran_dry() else return engine_stoppers(voyage)
   first_tick_adrift = voyage.tick - voyage.ticks_adrift + 1
@@ -177,6 +179,8 @@ fn fuel_wasters(voyage: Voyage) -> List<Blame> {
         and voyage.journal.events[id].what is not :throttle_set(:cruise)
     }
   }
+
+  claim every blame in result { blame.cause is not :orders(_, _) }
 
   // Casting off short is blamed just when the hangar warned of it.
   claim result.any(blame => blame.cause is :short_of_fuel | :endless_trip)

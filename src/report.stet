@@ -108,6 +108,47 @@ spec fn trail_share(voyage: Voyage, topic: Topic?, trail: Trail) -> Int {
   if trail.causes.last() is some(last) { share(voyage, topic, last, trail.harm) } else { 0 }
 }
 
+// A first cause, and the figures of its own line and of all that's indented below it.
+spec data Tally { cause: Cause, harm: Int }
+
+spec fn tallies(voyage: Voyage, lines: [Finding]) -> [Tally] {
+  line = lines.last() else return []
+  before = tallies(voyage, lines[..lines.size - 1])
+  harm = size_of(voyage.hull.balance.lift, line.harm)
+  if line.depth == 0 { return before + [Tally { cause: line.cause, harm }] }
+  open = before.last() else return []
+  before[..before.size - 1] + [Tally { ..open, harm: open.harm + harm }]
+}
+
+// Only an endless trip, which has no figure, comes before something that did more harm.
+spec fn is_worst_first(all: [Tally]) -> Bool {
+  every later in 0..all.size {
+    every earlier in 0..later {
+      all[later].cause is not :endless_trip
+        and (all[earlier].cause is :endless_trip or all[earlier].harm >= all[later].harm)
+    }
+  }
+}
+
+spec fn has_each_topic_once(voyage: Voyage, all: [Tally]) -> Bool {
+  every later in 0..all.size {
+    every earlier in 0..later {
+      topic_of(voyage, all[earlier].cause) != topic_of(voyage, all[later].cause)
+    }
+  }
+}
+
+// Trails that start with the same topic start with the very same line.
+spec fn are_joined(voyage: Voyage, topic: Topic, trails: [Trail]) -> Bool {
+  every one in trails {
+    every other in trails {
+      if one.causes.first() is some(a) and other.causes.first() is some(b) {
+        a == b or topic_of(voyage, a) != topic or topic_of(voyage, b) != topic
+      }
+    }
+  }
+}
+
 // Traces each blamed event back to its first cause. Trails that share a cause are drawn as one
 // tree, and the tree that did the most harm comes first.
 pub fn findings(voyage: Voyage) -> List<Finding> {
@@ -129,6 +170,10 @@ pub fn findings(voyage: Voyage) -> List<Finding> {
     harm_shown(voyage, topic, result) == harm_blamed(voyage, topic, blames(voyage))
   }
 
+  // Each first cause has one tree, as do all the orders of a kind, and the worst comes first.
+  claim has_each_topic_once(voyage, tallies(voyage, result))
+    and is_worst_first(tallies(voyage, result))
+
   trees(voyage, trails_of(voyage), 0)
 }
 
@@ -143,6 +188,8 @@ fn trails_of(voyage: Voyage) -> List<Trail> {
   claim every topic: Topic? {
     harm_traced(voyage, topic, result) == harm_blamed(voyage, topic, blames(voyage))
   }
+
+  claim every kind: OrderKind { are_joined(voyage, :orders(kind), result) }
 
   blamed = blames(voyage)
   var trails = List<Trail>()
@@ -163,12 +210,23 @@ fn trails_of(voyage: Voyage) -> List<Trail> {
     }
   }
 
-  for kind in OrderKind.all { join_orders(edit trails, voyage, kind) }
+  for done, kind in OrderKind.all {
+    invariant every other: OrderKind {
+      if Int(other) < done {
+        are_joined(voyage, :orders(other), trails)
+      } else {
+        every trail in trails { trail.causes[0] is not :orders(joined, _) or joined != other }
+      }
+    }
+
+    join_orders(edit trails, voyage, kind)
+  }
+
   trails
 }
 
 fn trace_back(voyage: Voyage, last: Cause) -> List<Cause> {
-  claim result.last() == last
+  claim result.last() == last and (result[0] == last or result[0] is :event(_))
   claim if last is not :steep_flying(_) or voyage.ending == :adrift {
     is_true_trail(voyage, result)
   }
@@ -212,6 +270,15 @@ fn join_orders(edit trails: List<Trail>, voyage: Voyage, kind: OrderKind) {
     harm_traced(voyage, topic, trails) == harm_traced(voyage, topic, old trails)
   }
 
+  claim if every was in old trails { was.causes[0] is not :orders(joined, _) or joined != kind } {
+    are_joined(voyage, :orders(kind), trails)
+  }
+
+  claim every at, was in old trails {
+    trails[at].causes[0] == was.causes[0]
+      or (trails[at].causes[0] is :orders(joined, _) and joined == kind)
+  }
+
   var orders = trails.filter_map(trail => {
     :event(id) = trail.causes[0] else return none
     if kind_of(voyage.journal.events[id].what) == kind { id } else { none }
@@ -219,10 +286,31 @@ fn join_orders(edit trails: List<Trail>, voyage: Voyage, kind: OrderKind) {
 
   orders.sort()
   orders.dedup()
+  prove every trail in trails {
+    trail.causes[0] is not :event(id)
+      or topic_of(voyage, :event(id)) != :orders(kind)
+      or orders.has(id)
+  }
+
   if orders.size < 2 { return }
   prove every id in orders { topic_of(voyage, :event(id)) == :orders(kind) }
   for edit trail in trails {
     if trail.causes[0] is :event(id) and orders.has(id) { trail.causes[0] = :orders(kind, orders) }
+  }
+
+  prove every at, was in old trails {
+    trails[at].causes[0]
+      == if was.causes[0] is :event(id) and orders.has(id) {
+        Cause.orders(kind, orders)
+      } else {
+        was.causes[0]
+      }
+  }
+
+  prove if every was in old trails { was.causes[0] is not :orders(joined, _) or joined != kind } {
+    every trail in trails {
+      topic_of(voyage, trail.causes[0]) != :orders(kind) or trail.causes[0] == :orders(kind, orders)
+    }
   }
 
   prove every topic: Topic? {
@@ -264,6 +352,17 @@ fn branches(voyage: Voyage, trails: [Trail], depth: Size) -> List<Branch> {
       == harm_traced(voyage, topic, trails)
   }
 
+  claim every later in 0..result.size {
+    every earlier in 0..later {
+      result[earlier].cause != result[later].cause
+        and result[later].cause is not :endless_trip
+        and (result[earlier].cause is :endless_trip or result[earlier].harm >= result[later].harm)
+    }
+  }
+
+  claim depth > 0
+    or every branch in result { branch.harm == harm_traced(voyage, none, branch.trails) }
+
   groups = trails.group_by(trail => copy trail.causes[depth])
   var found = groups.entry_list().map(group => {
     Branch { cause: group.key, trails: group.value, harm: ranking_harm(voyage, group.value, depth) }
@@ -283,6 +382,10 @@ fn branches(voyage: Voyage, trails: [Trail], depth: Size) -> List<Branch> {
 }
 
 fn ranking_harm(voyage: Voyage, trails: [Trail], depth: Size) -> Int {
+  claim if depth == 0 and every trail in trails { trail.causes.size > 0 } {
+    result == harm_traced(voyage, none, trails)
+  }
+
   var sum = 0
   for trail in trails {
     if trail.harm is some(harm) and (depth == 0 or harm is :fuel_lost(_)) {
@@ -312,8 +415,33 @@ fn trees(voyage: Voyage, trails: [Trail], depth: Size) -> List<Finding> {
     harm_shown(voyage, topic, result) == harm_traced(voyage, topic, trails)
   }
 
+  claim if depth == 0 { is_worst_first(tallies(voyage, result)) }
+  claim if depth == 0 and every kind: OrderKind { are_joined(voyage, :orders(kind), trails) } {
+    has_each_topic_once(voyage, tallies(voyage, result))
+  }
+
   var found = List<Finding>()
   all = branches(voyage, trails, depth)
+  prove if depth == 0 and every kind: OrderKind { are_joined(voyage, :orders(kind), trails) } {
+    every later in 0..all.size {
+      every earlier in 0..later {
+        topic_of(voyage, all[earlier].cause) != topic_of(voyage, all[later].cause)
+      }
+    }
+  } by {
+    prove every branch in all {
+      trails.has(branch.trails[0]) and branch.trails[0].causes.first() == branch.cause
+    }
+
+    prove every a in all {
+      every b in all {
+        a.cause == b.cause or topic_of(voyage, a.cause) != topic_of(voyage, b.cause)
+      }
+    } by {
+      one_line_for_a_topic(voyage, trails, a.trails[0], b.trails[0])
+    }
+  }
+
   for done, branch in all {
     invariant is_nested(voyage, found, depth)
     invariant every line in found {
@@ -331,8 +459,16 @@ fn trees(voyage: Voyage, trails: [Trail], depth: Size) -> List<Finding> {
         == all[..done].sum(earlier => harm_traced(voyage, topic, earlier.trails))
     }
 
+    invariant if depth == 0 {
+      sums = tallies(voyage, found)
+      sums.size == done and every at in 0..done {
+        sums[at].cause == all[at].cause and sums[at].harm == all[at].harm
+      }
+    }
+
     lines = tree(voyage, branch, depth)
     proof side_by_side(voyage, found, lines, depth)
+    proof if depth == 0 { one_more_tree(voyage, found, lines) }
     found.extend(lines)
   }
 
@@ -457,6 +593,29 @@ proof fn own_and_further(
 
   if trails.size > 0 {
     own_and_further(voyage, topic, cause, trails[..trails.size - 1], depth)
+  }
+}
+
+proof fn one_more_tree(voyage: Voyage, before: [Finding], lines: [Finding]) {
+  require lines.size > 0
+    and lines[0].depth == 0
+    and every at in 1..lines.size { lines[at].depth > 0 }
+  claim tallies(voyage, before + lines)
+    == tallies(voyage, before)
+      + [Tally { cause: lines[0].cause, harm: harm_shown(voyage, none, lines) }]
+
+  prove (before + lines)[..before.size + lines.size - 1] == before + lines[..lines.size - 1]
+
+  if lines.size > 1 { one_more_tree(voyage, before, lines[..lines.size - 1]) }
+}
+
+proof fn one_line_for_a_topic(voyage: Voyage, trails: [Trail], a: Trail, b: Trail) {
+  require every kind: OrderKind { are_joined(voyage, :orders(kind), trails) }
+  require trails.has(a) and trails.has(b) and a.causes.size > 0 and b.causes.size > 0
+  claim a.causes[0] == b.causes[0] or topic_of(voyage, a.causes[0]) != topic_of(voyage, b.causes[0])
+
+  if topic_of(voyage, a.causes[0]) is :orders(kind) {
+    prove are_joined(voyage, :orders(kind), trails)
   }
 }
 
