@@ -1,6 +1,6 @@
 // Why a ship was lost. The hull's accounts say which events did the harm, and how much, and the log
 // says what caused each of those.
-part report
+part reading, report, lemmas/report
 
 import ./balance
 import ./crew { Order }

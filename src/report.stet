@@ -7,148 +7,6 @@ pub data Finding { cause: Cause, depth: Size, harm: Harm? }
 // A first cause, then what that led to, and so on down to the one that did the harm.
 data Trail { causes: List<Cause>, harm: Harm? }
 
-// What the log gives as the cause of this. Nothing causes an order, or what she cast off with.
-spec fn cause_of(voyage: Voyage, effect: Cause) -> EventId? {
-  match effect {
-    :event(id) => voyage.journal.events.get(id)?.cause
-    :steep_flying(steepest) => steepest.tipper
-    :orders(_, _) | :short_of_fuel | :endless_trip | :little_to_spare => none
-  }
-}
-
-// A line stands for its own cause, or for each of the orders that it joins.
-spec fn stands_for(line: Cause, cause: Cause) -> Bool {
-  line == cause or (line is :orders(_, ids) and cause is :event(id) and ids.has(id))
-}
-
-spec fn led_to(voyage: Voyage, above: Cause, below: Cause) -> Bool {
-  cause_of(voyage, below) is some(id) and stands_for(above, :event(id))
-}
-
-// A trace goes all the way back, except that one from running dry stops short of cruising.
-spec fn is_first_cause(voyage: Voyage, cause: Cause) -> Bool {
-  cause_of(voyage, cause) is not some(id)
-    or (voyage.ending == :adrift and voyage.journal.what(id) == :throttle_set(:cruise))
-}
-
-spec fn is_true_trail(voyage: Voyage, causes: [Cause]) -> Bool {
-  causes.size > 0
-    and is_first_cause(voyage, causes[0])
-    and every at in 1..causes.size { led_to(voyage, causes[at - 1], causes[at]) }
-}
-
-// The lines start at `depth`. Each that's deeper is one step in from the nearest line above it
-// that's further out, and that line led to it.
-spec fn is_nested(voyage: Voyage, lines: [Finding], depth: Int) -> Bool {
-  (lines.size == 0 or lines[0].depth == depth)
-    and (every line in lines { line.depth >= depth })
-    and every below in 0..lines.size {
-      every above in 0..below {
-        if is_parent(lines, above, below) {
-          lines[below].depth == lines[above].depth + 1
-            and led_to(voyage, lines[above].cause, lines[below].cause)
-        }
-      }
-    }
-}
-
-spec fn is_parent(lines: [Finding], above: Int, below: Int) -> Bool {
-  0 <= above < below < lines.size
-    and lines[above].depth < lines[below].depth
-    and every between in above + 1..below { lines[between].depth >= lines[below].depth }
-}
-
-// A figure as a number. A downdraft counts as the lift that would offset it.
-spec fn size_of(lift: Int, harm: Harm?) -> Int {
-  match harm {
-    none => 0
-    some(:lift_lost(size) | :tilted(size) | :fuel_lost(size)) => size
-    some(:dragged(meters)) => lift * meters / 10_000
-    some(:engine_stopped) => 1
-  }
-}
-
-// To a player, all the orders of a kind are one cause.
-type Topic = orders(OrderKind) | single(Cause)
-
-spec fn topic_of(voyage: Voyage, cause: Cause) -> Topic {
-  if cause is :orders(kind, _) { return :orders(kind) }
-  :event(id) = cause else return :single(cause)
-  match voyage.journal.what(id) {
-    some(:vented(_, _, _)) => :orders(:venting)
-    some(:dropped_water(_, _, _)) => :orders(:dropping_water)
-    some(:jettisoned(_, _)) => :orders(:jettisoning)
-    some(:shifted_crate(_, _, _)) => :orders(:shifting_crates)
-    else => :single(cause)
-  }
-}
-
-// How much of this harm counts toward a topic. All of it counts toward none in particular.
-spec fn share(voyage: Voyage, topic: Topic?, cause: Cause, harm: Harm?) -> Int {
-  if topic is none or topic == topic_of(voyage, cause) {
-    size_of(voyage.hull.balance.lift, harm)
-  } else {
-    0
-  }
-}
-
-spec fn harm_shown(voyage: Voyage, topic: Topic?, lines: [Finding]) -> Int {
-  lines.sum(line => share(voyage, topic, line.cause, line.harm))
-}
-
-spec fn harm_blamed(voyage: Voyage, topic: Topic?, blamed: [Blame]) -> Int {
-  blamed.sum(blame => share(voyage, topic, blame.cause, blame.harm))
-}
-
-spec fn harm_traced(voyage: Voyage, topic: Topic?, trails: [Trail]) -> Int {
-  trails.sum(trail => trail_share(voyage, topic, trail))
-}
-
-spec fn trail_share(voyage: Voyage, topic: Topic?, trail: Trail) -> Int {
-  if trail.causes.last() is some(last) { share(voyage, topic, last, trail.harm) } else { 0 }
-}
-
-// A first cause, and the figures of its own line and of all that's indented below it.
-spec data Tally { cause: Cause, harm: Int }
-
-spec fn tallies(voyage: Voyage, lines: [Finding]) -> [Tally] {
-  line = lines.last() else return []
-  before = tallies(voyage, lines[..lines.size - 1])
-  harm = size_of(voyage.hull.balance.lift, line.harm)
-  if line.depth == 0 { return before + [Tally { cause: line.cause, harm }] }
-  open = before.last() else return []
-  before[..before.size - 1] + [Tally { ..open, harm: open.harm + harm }]
-}
-
-// Only an endless trip, which has no figure, comes before something that did more harm.
-spec fn is_worst_first(all: [Tally]) -> Bool {
-  every later in 0..all.size {
-    every earlier in 0..later {
-      all[later].cause is not :endless_trip
-        and (all[earlier].cause is :endless_trip or all[earlier].harm >= all[later].harm)
-    }
-  }
-}
-
-spec fn has_each_topic_once(voyage: Voyage, all: [Tally]) -> Bool {
-  every later in 0..all.size {
-    every earlier in 0..later {
-      topic_of(voyage, all[earlier].cause) != topic_of(voyage, all[later].cause)
-    }
-  }
-}
-
-// Trails that start with the same topic start with the very same line.
-spec fn are_joined(voyage: Voyage, topic: Topic, trails: [Trail]) -> Bool {
-  every one in trails {
-    every other in trails {
-      if one.causes.first() is some(a) and other.causes.first() is some(b) {
-        a == b or topic_of(voyage, a) != topic or topic_of(voyage, b) != topic
-      }
-    }
-  }
-}
-
 // Traces each blamed event back to its first cause. Trails that share a cause are drawn as one
 // tree, and the tree that did the most harm comes first.
 pub fn findings(voyage: Voyage) -> List<Finding> {
@@ -505,154 +363,6 @@ fn tree(voyage: Voyage, branch: Branch, depth: Size) -> List<Finding> {
   }
 
   [line] + below
-}
-
-proof fn same_shares(voyage: Voyage, topic: Topic?, a: [Trail], b: [Trail]) {
-  require a.size == b.size
-  require every at in 0..a.size {
-    trail_share(voyage, topic, a[at]) == trail_share(voyage, topic, b[at])
-  }
-
-  claim harm_traced(voyage, topic, a) == harm_traced(voyage, topic, b)
-
-  if a.size > 0 { same_shares(voyage, topic, a[..a.size - 1], b[..b.size - 1]) }
-}
-
-// Each trail counts in just one branch.
-proof fn branches_add_up(
-  voyage: Voyage,
-  topic: Topic?,
-  trails: [Trail],
-  depth: Size,
-  all: [Branch],
-) {
-  require every trail in trails { trail.causes.size > depth }
-  require every branch in all {
-    branch.trails == trails.filter(trail => trail.causes[depth] == branch.cause)
-  }
-
-  require every later in 0..all.size {
-    every earlier in 0..later { all[earlier].cause != all[later].cause }
-  }
-
-  claim all.sum(branch => harm_traced(voyage, topic, branch.trails))
-    == harm_in(voyage, topic, trails, depth, all)
-
-  if all.last() is some(last) {
-    branches_add_up(voyage, topic, trails, depth, all[..all.size - 1])
-    one_more_branch(voyage, topic, trails, depth, all)
-  }
-}
-
-spec fn harm_in(voyage: Voyage, topic: Topic?, trails: [Trail], depth: Size, all: [Branch]) -> Int {
-  trails.sum(trail => {
-    if all.any(branch => trail.causes.get(depth) == branch.cause) {
-      trail_share(voyage, topic, trail)
-    } else {
-      0
-    }
-  })
-}
-
-proof fn one_more_branch(
-  voyage: Voyage,
-  topic: Topic?,
-  trails: [Trail],
-  depth: Size,
-  all: [Branch],
-) {
-  require all.size > 0 and every trail in trails { trail.causes.size > depth }
-  require every earlier in 0..all.size - 1 { all[earlier].cause != all[all.size - 1].cause }
-  claim harm_in(voyage, topic, trails, depth, all)
-    == harm_in(voyage, topic, trails, depth, all[..all.size - 1]) + harm_traced(
-      voyage,
-      topic,
-      trails.filter(trail => trail.causes[depth] == all[all.size - 1].cause),
-    )
-
-  if trails.size > 0 {
-    one_more_branch(voyage, topic, trails[..trails.size - 1], depth, all)
-  }
-}
-
-proof fn own_and_further(
-  voyage: Voyage,
-  topic: Topic?,
-  cause: Cause,
-  trails: [Trail],
-  depth: Size,
-) {
-  require every trail in trails { trail.causes.get(depth) == cause }
-
-  spec own = trails
-    .filter(trail => trail.causes.size == depth + 1)
-    .sum(trail => size_of(voyage.hull.balance.lift, trail.harm))
-  claim harm_traced(voyage, topic, trails)
-    == (if topic is none or topic == topic_of(voyage, cause) { own } else { 0 })
-      + harm_traced(voyage, topic, trails.filter(trail => trail.causes.size > depth + 1))
-
-  if trails.size > 0 {
-    own_and_further(voyage, topic, cause, trails[..trails.size - 1], depth)
-  }
-}
-
-proof fn one_more_tree(voyage: Voyage, before: [Finding], lines: [Finding]) {
-  require lines.size > 0
-    and lines[0].depth == 0
-    and every at in 1..lines.size { lines[at].depth > 0 }
-  claim tallies(voyage, before + lines)
-    == tallies(voyage, before)
-      + [Tally { cause: lines[0].cause, harm: harm_shown(voyage, none, lines) }]
-
-  prove (before + lines)[..before.size + lines.size - 1] == before + lines[..lines.size - 1]
-
-  if lines.size > 1 { one_more_tree(voyage, before, lines[..lines.size - 1]) }
-}
-
-proof fn one_line_for_a_topic(voyage: Voyage, trails: [Trail], a: Trail, b: Trail) {
-  require every kind: OrderKind { are_joined(voyage, :orders(kind), trails) }
-  require trails.has(a) and trails.has(b) and a.causes.size > 0 and b.causes.size > 0
-  claim a.causes[0] == b.causes[0] or topic_of(voyage, a.causes[0]) != topic_of(voyage, b.causes[0])
-
-  if topic_of(voyage, a.causes[0]) is :orders(kind) {
-    prove are_joined(voyage, :orders(kind), trails)
-  }
-}
-
-proof fn side_by_side(voyage: Voyage, first: [Finding], second: [Finding], depth: Int) {
-  require is_nested(voyage, first, depth) and is_nested(voyage, second, depth)
-  claim is_nested(voyage, first + second, depth)
-
-  both = first + second
-  prove every below in 0..both.size {
-    every above in 0..below {
-      if is_parent(both, above, below) {
-        is_parent(first, above, below) or is_parent(second, above - first.size, below - first.size)
-      }
-    }
-  }
-}
-
-proof fn one_above(voyage: Voyage, top: Finding, rest: [Finding]) {
-  require is_nested(voyage, rest, top.depth + 1)
-  require every line in rest {
-    line.depth > top.depth + 1 or led_to(voyage, top.cause, line.cause)
-  }
-
-  claim is_nested(voyage, [top] + rest, top.depth)
-
-  both = [top] + rest
-  prove every below in 0..both.size {
-    every above in 0..below {
-      if is_parent(both, above, below) {
-        if above == 0 {
-          both[below].depth == top.depth + 1
-        } else {
-          is_parent(rest, above - 1, below - 1)
-        }
-      }
-    }
-  }
 }
 
 // When it began, or for steep flying, when it was at its worst.
