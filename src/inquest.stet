@@ -1,12 +1,12 @@
 // Why a ship was lost. The hull's accounts say which events did the harm, and how much, and the log
 // says what caused each of those.
-part reading, report, lemmas/report
+part reading, report, lemmas/inquest
 
-import ./balance
+import ./balance { Balance }
 import ./crew { Order }
 import ./forecast { Forecast }
 import ./happening { Happening }
-import ./hull
+import ./hull { Hull }
 import ./journal { EventId }
 import ./voyage { Voyage, launch_event }
 import ./waste { Steepest }
@@ -41,6 +41,23 @@ pub fn blames(voyage: Voyage) -> List<Blame> {
   claim if voyage.is_fate_true() { result.is_empty() == (voyage.ending is none | some(:landed)) }
   claim every blame in result { blame.cause is :event(_) or voyage.ending == :adrift }
   claim every blame in result { blame.cause is not :orders(_, _) }
+
+  // Each kind of wreck is put down to its own kind of cause.
+  claim if voyage.ending == :ditched {
+    result
+      == sinkers(voyage)
+        + if voyage.downdraft is some(draft) {
+          [Blame { cause: :event(draft.event), harm: :dragged(draft.depth) }]
+        } else {
+          []
+        }
+  }
+
+  claim if voyage.ending == :broke_up {
+    result == tilters(voyage) or (tilters(voyage).is_empty() and result == greatest_pusher(voyage))
+  }
+
+  claim if voyage.ending == :adrift { result == drifters(voyage) }
 
   ending = voyage.ending else return []
   match ending {
@@ -77,6 +94,10 @@ fn sinkers(voyage: Voyage) -> List<Blame> {
     now.lift - now.weight >= launch.lift - launch.weight and now.lift <= launch.lift
   }
 
+  claim harm_blamed(voyage, none, result) == voyage.hull.accounts.entry_list().sum(entry => {
+    if entry.key == launch_event { 0 } else { max(entry.value.weight - entry.value.lift, 0) }
+  })
+
   proof hull.one_account_and_the_rest(voyage.hull, launch_event)
   voyage.hull.accounts.filter_map((event, account) => {
     loss = -account.spare_lift()
@@ -85,6 +106,24 @@ fn sinkers(voyage: Voyage) -> List<Blame> {
     } else {
       none
     }
+  })
+}
+
+// The spare lift that she has gained since the launch, by burning fuel or losing weight.
+pub fn weight_shed(voyage: Voyage) -> Int {
+  // A sinking's figures add up, with no kilogram left out or counted twice.
+  spec launch = voyage.hull.account_of(launch_event)
+  spec now = voyage.hull.balance
+  claim launch.lift - launch.weight + result - harm_blamed(voyage, none, sinkers(voyage))
+    == now.lift - now.weight
+
+  entries = voyage.hull.accounts.entry_list()
+  proof gains_and_losses(entries)
+  proof spare_lift_adds_up(voyage.hull)
+  entries.sum(entry => if entry.key == launch_event {
+    0
+  } else {
+    max(entry.value.lift - entry.value.weight, 0)
   })
 }
 

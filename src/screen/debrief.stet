@@ -82,15 +82,7 @@ fn circumstances(voyage: Voyage, ending: Ending) -> Text {
   launch = voyage.hull.account_of(launch_event)
   now = voyage.hull.balance
   match ending {
-    :ditched => {
-      gains = voyage.hull.accounts.map((event, account) => if event == launch_event {
-        0
-      } else {
-        max(account.spare_lift(), 0)
-      })
-
-      "She cast off with {words.kilograms(launch.spare_lift())} of lift to spare, shed {words.kilograms(gains.sum())}, and ended with {words.kilograms(now.spare_lift())}."
-    }
+    :ditched => "She cast off with {words.kilograms(launch.spare_lift())} of lift to spare, shed {words.kilograms(inquest.weight_shed(voyage))}, and ended with {words.kilograms(now.spare_lift())}."
     :broke_up =>
       "She cast off {words.trim(launch.trim())}, and was settling toward {words.trim(now.trim())}."
     :adrift | :landed => fuel_story(voyage)

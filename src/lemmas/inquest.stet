@@ -1,4 +1,4 @@
-// The lemmas behind the claims in report.stet.
+// The lemmas behind the inquest's claims.
 part of inquest
 
 proof fn same_shares(voyage: Voyage, topic: Topic?, a: [Trail], b: [Trail]) {
@@ -147,4 +147,37 @@ proof fn one_above(voyage: Voyage, top: Finding, rest: [Finding]) {
       }
     }
   }
+}
+
+proof fn gains_and_losses(entries: [MapEntry<EventId, Balance>]) {
+  claim entries.sum(entry => entry.value.lift) - entries.sum(entry => entry.value.weight)
+    == entries.sum(entry => if entry.key == launch_event {
+      entry.value.lift - entry.value.weight
+    } else {
+      0
+    })
+      + entries.sum(entry => if entry.key == launch_event {
+        0
+      } else {
+        max(entry.value.lift - entry.value.weight, 0)
+      })
+      - entries.sum(entry => if entry.key == launch_event {
+        0
+      } else {
+        max(entry.value.weight - entry.value.lift, 0)
+      })
+
+  if entries.size > 0 { gains_and_losses(entries[..entries.size - 1]) }
+}
+
+proof fn spare_lift_adds_up(aboard: Hull) {
+  spec entries = aboard.accounts.entry_list()
+  claim aboard.balance.lift == entries.sum(entry => entry.value.lift)
+  claim aboard.balance.weight == entries.sum(entry => entry.value.weight)
+  claim aboard.account_of(launch_event).lift - aboard.account_of(launch_event).weight
+    == entries.sum(entry => if entry.key == launch_event {
+      entry.value.lift - entry.value.weight
+    } else {
+      0
+    })
 }
