@@ -105,6 +105,8 @@ fn Voyage.bail_out(edit self, who: Size, cause: EventId) {
 
 // A hand who's caught in a fire jumps to any safe place beside it, and is trapped if there's none.
 fn Voyage.flee_fire(edit self, who: Size) {
+  claim @has_walked_safely(old @crew) and @is_no_less_safe(old self)
+
   if @is_safe(@crew[who].place) { return }
   for refuge in grid.neighbors(@crew[who].place) {
     if @is_safe(refuge) { return @move_hand(who, refuge) }

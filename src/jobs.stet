@@ -58,6 +58,7 @@ pub fn Voyage.has_work(self, order: Order) -> Bool {
 
 fn Voyage.finish(edit self, who: Size, order: Order) {
   proved require @is_called_for(order)
+  claim @is_no_less_safe(old self)
 
   person = @crew[who].person
   place = order.place

@@ -11,6 +11,26 @@ pub spec fn Voyage.is_harmless(self, place: Place) -> Bool {
     and damage.burnt_out is none
 }
 
+// Every hand is where they were before.
+spec fn has_nobody_moved(before: [Hand], after: [Hand]) -> Bool {
+  every hand in after {
+    any was in before { was.person == hand.person and was.place == hand.place }
+  }
+}
+
+// Every hand is where they were before, or else somewhere harmless.
+pub spec fn Voyage.has_walked_safely(self, before: [Hand]) -> Bool {
+  every hand in @crew {
+    @is_harmless(hand.place)
+      or any was in before { was.person == hand.person and was.place == hand.place }
+  }
+}
+
+// What the crew do never makes a place harmful.
+spec fn Voyage.is_no_less_safe(self, before: Voyage) -> Bool {
+  every place in 0..grid.place_count { not before.is_harmless(place) or @is_harmless(place) }
+}
+
 pub fn Voyage.is_safe(self, place: Place) -> Bool {
   claim result == @is_harmless(place)
 
@@ -140,6 +160,8 @@ pub fn Voyage.recall(edit self, who: Size) {
 }
 
 fn Voyage.carry_on(edit self, who: Size) {
+  claim @has_walked_safely(old @crew) and @is_no_less_safe(old self)
+
   task = @crew[who].task else return
   if @has_work(task.order) { @pursue(who, task.order) } else { @recall(who) }
 }
@@ -147,6 +169,7 @@ fn Voyage.carry_on(edit self, who: Size) {
 // The route is worked out afresh at each tick, since a fire may have started or gone out.
 fn Voyage.pursue(edit self, who: Size, order: Order) {
   proved require @crew.get(who)?.task?.order == order and @is_called_for(order)
+  claim @has_walked_safely(old @crew) and @is_no_less_safe(old self)
 
   match @next_move(@crew[who].place, order) {
     :step_to(next) => @walk(who, next)
@@ -170,6 +193,7 @@ fn Voyage.next_move(self, start: Place, order: Order) -> Move {
 
 fn Voyage.walk(edit self, who: Size, next: Place) {
   proved require @is_harmless(next)
+  claim @has_walked_safely(old @crew) and @is_no_less_safe(old self)
 
   needed = @crew[who].person.pace * paths.step_effort(@crew[who].place, next)
   edit task = @crew[who].task else return
@@ -179,6 +203,7 @@ fn Voyage.walk(edit self, who: Size, next: Place) {
 
 fn Voyage.work(edit self, who: Size) {
   proved require @crew.get(who)?.task is some(task) and @is_called_for(task.order)
+  claim @is_no_less_safe(old self)
 
   person = @crew[who].person
   edit task = @crew[who].task else return
@@ -191,6 +216,8 @@ fn Voyage.work(edit self, who: Size) {
 
 // Fire has cut this hand off, so the order goes to whoever else is free and can still get there.
 fn Voyage.turn_back(edit self, who: Size, order: Order) {
+  claim @is_no_less_safe(old self)
+
   @recall(who)
   turned_back = @record(:turned_back(@crew[who].person, order), @obstacle(@crew[who].place, order))
   if order.job is :stow_crate { return }  // The crate stays where it was put down.
@@ -212,6 +239,7 @@ fn Voyage.obstacle(self, start: Place, order: Order) -> EventId? {
 // This is the only way that a hand changes place.
 fn Voyage.move_hand(edit self, who: Size, to: Place) {
   proved require @is_harmless(to)
+  claim @has_walked_safely(old @crew) and @is_no_less_safe(old self)
 
   // All walking shares one account, so a hand who goes and comes back is blamed for nothing.
   walking = @walking_event else @record(:crew_stirred)

@@ -97,6 +97,10 @@ pub type Voyage {
       and @design == old @design
       and (old @journal).events.is_prefix_of(@journal.events)
   }
+  // Only walking and fleeing move a hand.
+  claim every method except [advance, work_the_ship, carry_on, pursue, walk, flee_fire, move_hand] {
+    has_nobody_moved(old @crew, @crew)
+  }
   // This is true of any ship that the hangar lets launch, and so for the whole of her voyage.
   claim every pub method {
     if (old self).is_fate_true() { @is_fate_true() }
@@ -215,19 +219,13 @@ pub fn Voyage.set_throttle(edit self, throttle: Throttle) {
 }
 
 pub fn Voyage.advance(edit self) {
+  // Nobody is ever walked into a fire, or into what one has left.
+  claim @has_walked_safely(old @crew)
+
   if @ending is not none { return }
   @tick += 1
-  @suffer_weather()
-  @freeze_or_thaw()
-  @feel_pressure()
-  for place in 0..grid.place_count { @leak_gas(place) }
-  @overheat_engines()
-  @burn()
-  for who in 0..@crew.size {
-    @flee_fire(who)
-    @carry_on(who)
-  }
-
+  @suffer_hazards()
+  @work_the_ship()
   if @tick % ticks_per_minute == 0 { @burn_fuel() }
   @altitude = approach(@altitude, @settling_height(), lag: 40, fastest: 5)
   @pitch = approach(@pitch, @hull.balance.trim(), lag: 16, fastest: 2)
@@ -236,6 +234,26 @@ pub fn Voyage.advance(edit self) {
 
   @ending = @ending_now()
   if @ending is some(ending) { _ = @record(:ended(ending)) }
+}
+
+fn Voyage.suffer_hazards(edit self) {
+  @suffer_weather()
+  @freeze_or_thaw()
+  @feel_pressure()
+  for place in 0..grid.place_count { @leak_gas(place) }
+  @overheat_engines()
+  @burn()
+}
+
+fn Voyage.work_the_ship(edit self) {
+  claim @has_walked_safely(old @crew)
+
+  for who in 0..@crew.size {
+    invariant @has_walked_safely(old @crew)
+
+    @flee_fire(who)
+    @carry_on(who)
+  }
 }
 
 // One tick's movement toward a balance. It slows as it gets near.
