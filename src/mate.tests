@@ -52,3 +52,11 @@ test "a hand is only ever sent to stand at the cursor" {
   var voyage = launched()
   expect said(edit voyage, :go) == "needless" and said(edit voyage, :go, "B4") == "go to B4"
 }
+
+test "of several holds with room, a crate goes to the furthest" {
+  var ship = Design.starter()
+  ship.fit(grid.named("D9"), :hold)
+  var voyage = launched(ship)
+  expect said(edit voyage, :shift_forward, "D5") == "shift a crate from D5 to D10"
+  expect said(edit voyage, :shift_aft) == "shift a crate from D10 to D5"
+}

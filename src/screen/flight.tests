@@ -1,6 +1,6 @@
 import /src/design { Design }
 import /src/shipyard
-import ./player { Player, down, left, up }
+import ./player { Player, down, left, right, up }
 
 test "the instruments first read what the hangar forecast" {
   var player = Player.new()
@@ -50,6 +50,25 @@ test "an order is answered at once, even while the game is paused" {
   expect player.press("1").contains("1 Ada free")
   expect player.press("f").contains("No fire is waiting to be fought.")
   expect player.wait(5).contains("C6: walkway")
+}
+
+test "each key gives its own order, and the answer names the hand who was sent" {
+  (keys, answer) = each(
+    ("<", "Ada will shift a crate from D10, and is 2 min away."),
+    (",", "Ada will shift a crate from D10, and is 2 min away."),
+    (">", "Ada will shift a crate from D5, and is 1 min away."),
+    (".", "Ada will shift a crate from D5, and is 1 min away."),
+    ("{down}{left}j", "Ada will jettison a crate from D5, and is 1 min away."),
+    ("{right}v", "Ada will vent gas from C7, and is on the spot."),
+    ("{right}{right}v", "Cleo will vent gas from C8, and is on the spot."),
+    ("g", "Ada will go to C6, and is 2 min away."),
+    ("p", "No leak is waiting for a patch."),
+    ("i", "No ice is waiting to be chipped off."),
+    ("m", "No engine is waiting to be mended."),
+  )
+
+  var player = Player.new()
+  expect player.press("\r {keys}").contains(answer)
 }
 
 test "the player is told at once if there's no way there" {

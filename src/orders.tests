@@ -1,0 +1,52 @@
+// Which trouble a key goes to, and orders that fire interrupts. The helpers that aren't here are in
+// voyage.tests.
+import ./mate { Command }
+
+// The places that are chosen when the key is pressed again and again, with the cursor on nothing.
+fn Voyage.chosen_by(edit self, what: Command) -> List<Text> {
+  var places = List<Text>()
+  while mate.command(edit self, what, grid.named("A1")) is :sent(sent, _) {
+    places.push(grid.name_of(sent.place))
+  }
+
+  places
+}
+
+test "the fastest leak is patched first" {
+  var voyage = calm()
+  voyage.tear_one_of([grid.named("A5")], :hail, voyage.record(:entered(:hail)))
+  voyage.tear_one_of([grid.named("A7")], :gust, voyage.record(:entered(:gale)))
+  voyage.tear_one_of([grid.named("A9")], :lightning, voyage.record(:entered(:thunder)))
+  expect voyage.chosen_by(:patch) == ["A7", "A5", "A9"]
+}
+
+test "the oldest fire is fought first" {
+  var voyage = calm()
+  for cell in ["A7", "A9", "A5"] {
+    voyage.set_alight(cell)
+    voyage.fly(1)
+  }
+
+  expect voyage.chosen_by(:fight_fire) == ["A7", "A9", "A5"]
+}
+
+test "the thickest ice is chipped first" {
+  var voyage = calm()
+  icing = voyage.record(:icing_began)
+  for (cell, weight) in [("A5", 20), ("A7", 30), ("A9", 10)] {
+    voyage.add_ice(grid.named(cell), icing, weight)
+  }
+
+  expect voyage.chosen_by(:chip_ice) == ["A7", "A5", "A9"]
+}
+
+test "a hand who's cut off puts down their crate, and nobody is sent on without it" {
+  var voyage = calm()
+  voyage.move_hand(3, grid.named("D10"))
+  _ = voyage.give(shift("D5", "D10"))
+  voyage.fly(2 * 2 + 4 + 2)
+  voyage.set_alight("D9")
+  voyage.fly(1)
+  expect voyage.story().last() == "Ada was cut off, and couldn't carry a crate to D10."
+  expect voyage.loose_crates(grid.named("D6")) == 1 and voyage.crew.all(hand => hand.task is none)
+}
