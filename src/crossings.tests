@@ -117,6 +117,12 @@ fn expect_a_true_log(voyage: Voyage) {
     expect finding.harm.map(harm => size_of(voyage, harm))
       == if own.is_empty() { none } else { own.sum(harm => size_of(voyage, harm)) }
 
+    // A line that led to nothing is there because it's blamed, or because a hand was cut off.
+    if findings.get(at + 1) is not some(next) or next.depth <= finding.depth {
+      expect blamed.any(blame => parts.has(blame.cause))
+        or (finding.cause is :event(id) and events[id].what is :turned_back(_, _))
+    }
+
     above = findings[..at].last_where(other => other.depth < finding.depth)
     for cause in parts {
       expect name_of_cause(voyage, cause) == name_of_cause(voyage, parts[0])

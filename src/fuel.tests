@@ -215,6 +215,15 @@ test "stopped engines are only blamed if they stopped before the fuel went" {
     == if is_stopped_first { 2 } else { 0 }
 }
 
+test "an engine that was already stopped isn't blamed if the other ran until the fuel went" {
+  var voyage = calm(starter_with(1, 0, crates: 5), :sound)
+  voyage.damage[grid.named("E6")].stall = voyage.record(:stalled(grid.named("E6")))
+  while voyage.fuel() > 0 { voyage.advance() }
+  voyage.damage[grid.named("E9")].stall = voyage.record(:stalled(grid.named("E9")))
+  voyage.fly_to_end()
+  expect voyage.ending == :adrift and not voyage.inquest_text().contains("-1 engine")
+}
+
 // This goes by how far she really got in each tick, and knows nothing of why she was slow.
 test "the fuel that's blamed is the fuel that didn't carry her anywhere" (seed: u64) {
   var rng = random.new(seed)

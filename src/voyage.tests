@@ -1,3 +1,4 @@
+import ./company { Pay }
 import ./inquest
 import ./shipyard
 import ./balance
@@ -200,6 +201,18 @@ test "dropping too much water sends her up until her cells split" {
   while voyage.damage.all(damage => damage.leak is none) { voyage.advance() }
   chain = voyage.chain_to(what => what is :torn(_, :pressure))
   expect chain.size == 3 and chain[1].contains("past 2,000 m") and chain[2].contains("drop 200 kg")
+}
+
+test "water and crates that are thrown overboard count together toward a climb" {
+  var voyage = calm()
+
+  // She burns 280 kg, which is more than either and less than both.
+  voyage.fly(70 * ticks_per_minute)
+  voyage.carry_out(order(:jettison, "D5"))
+  voyage.carry_out(order(:drop_water, "D11"))
+  voyage.altitude = 2100
+  voyage.fly(1)
+  expect voyage.chain_to(what => what is :rose_too_high)[1].contains("drop 200 kg of water")
 }
 
 // Ice
@@ -447,6 +460,28 @@ test "a fire that kept the crew from a leak is part of the story" {
   expect voyage.report().has("> > Ada was cut off, and couldn't patch the leak at A7.")
 }
 
+test "a fire that only kept the crew from a harmless trouble isn't part of the story" {
+  var voyage = calm()
+  voyage.downdraft = Downdraft { event: voyage.record(:downdraft(2000)), depth: 2000, ends: 9999 }
+  engine = grid.named("E6")
+  voyage.damage[engine].stall = voyage.record(:stalled(engine))
+  _ = voyage.record(:turned_back(:ada, order(:mend, "E6")))
+  voyage.fly_to_end()
+  expect voyage.report() == ["A downdraft began to drag her down by 2000 m. dragged(2000)"]
+}
+
+test "a hand who couldn't reach an engine is only in the story if that stall set her adrift" {
+  var voyage = calm()
+  (aft, forward) = (grid.named("E6"), grid.named("E9"))
+  _ = voyage.record(:stalled(aft))  // This one is over before she drifts.
+  voyage.damage[forward].stall = voyage.record(:stalled(forward))
+  for engine in ["E6", "E9"] { _ = voyage.record(:turned_back(:ada, order(:mend, engine))) }
+  voyage.damage[aft].stall = voyage.record(:stalled(aft))
+  voyage.fly_to_end()
+  expect voyage.report().filter(line => line.contains("cut off"))
+    == ["Ada was cut off, and couldn't mend the engine at E9."]
+}
+
 // The inquest as a player reads it: the rows of its screen, without their borders or padding.
 fn Voyage.inquest_screen(self) -> List<Text> {
   var player = Player.new((160, 35))
@@ -573,4 +608,12 @@ test "each kind of order has its own line" {
     "0:15 You had a crate thrown overboard 2 times, from 0:15 to 0:17. +4.0°",
     "0:23 You had gas vented 2 times, from 0:23 to 0:24. +2.4°",
   ]
+}
+
+test "repairs are the price of what burned away, and 50 for each hand who bailed out" {
+  var voyage = calm()
+  voyage.set_alight("D8")
+  cabin = grid.named("D8")
+  voyage.burn_out(cabin, :cabin, voyage.damage[cabin].fire else panic("it's not alight"))
+  expect Pay.of(voyage) == Pay { fee: 800, freight: 6 * 140, repairs: 150 + 2 * 50 }
 }
