@@ -1,4 +1,5 @@
 // Whole crossings, in random ships under random orders, checked against what must always hold.
+import bytes
 import random
 import ./balance { Balance }
 import ./captain
@@ -135,6 +136,9 @@ fn expect_a_true_log(voyage: Voyage) {
   }
 
   expect_the_worst_first(voyage)
+
+  // A voyage is held to its claims as it's opened, and no real one may fall foul of that.
+  expect bytes.try_decode<Voyage>(bytes.encode(voyage)) is not none
 }
 
 fn parts_of(cause: Cause) -> List<Cause> {

@@ -79,6 +79,18 @@ test "a voyage that the first release saved has a true inquest" {
   expect screen.contains("The engines were set to full. -{throttle_waste} kg fuel")
 }
 
+// The first and second releases each saved this voyage. She has a fire, a leak, a stalled engine, a
+// burnt part, ice and a crate in someone's arms, so opening it meets all that a Voyage claims.
+test "a voyage that was saved in the thick of a storm still opens, and ends as it did then" {
+  company = old_shelf().load_voyage(each("first_storm", "second_storm"))
+  var voyage = company.voyage else panic("there's no voyage")
+  expect voyage.tick == 594
+  while voyage.ending is none { voyage.advance() }
+  expect voyage.ending == :ditched and voyage.tick == 789 and voyage.journal.events.size == 121
+  expect (voyage.distance, voyage.hull.balance.lift, voyage.hull.balance.weight)
+    == (155_509, 648, 8824)
+}
+
 test "a design and a voyage can share a name, and other files aren't listed" {
   shelf = new_shelf()
   shelf.save_voyage("a", Company.new())
@@ -113,4 +125,24 @@ test "whatever fails during a save, the old design or the new one is there after
   Disk.restart(Sim.below(9))
   found = shelf.load_design("a")
   expect found == Design.empty() or (found == Design.starter() and not was_saved)
+}
+
+test "whatever fails while a voyage or the game is saved, the old or the new is there afterward" {
+  is_named = each(true, false)
+  shelf = new_shelf()
+  var flying = Company.new()
+  flying.launch(1)
+  shelf.save_voyage("a", Company.new())
+  shelf.keep(Company.new())
+  was_saved = simulate(() => sim.with_crashes(() => {
+    (if is_named { shelf.save_voyage("a", flying) } else { shelf.keep(flying) }) catch _ {
+      return false
+    }
+
+    true
+  }))
+
+  Disk.restart(Sim.below(9))
+  found = bytes.encode(if is_named { shelf.load_voyage("a") } else { shelf.resume() })
+  expect found == bytes.encode(flying) or (found == bytes.encode(Company.new()) and not was_saved)
 }

@@ -617,3 +617,17 @@ test "repairs are the price of what burned away, and 50 for each hand who bailed
   voyage.burn_out(cabin, :cabin, voyage.damage[cabin].fire else panic("it's not alight"))
   expect Pay.of(voyage) == Pay { fee: 800, freight: 6 * 140, repairs: 150 + 2 * 50 }
 }
+
+test "a saved voyage whose crew, ice or causes don't agree with the rest of it is refused" {
+  var voyage = in_weather(:fog, 1)
+  voyage.fly(20)
+  expect bytes.try_decode<Voyage>(bytes.encode(voyage)) is not none
+  match each(0..4) {
+    0 => voyage.crew[0].place = grid.named("B4")
+    1 => voyage.glazes[0].weight += 1
+    2 => voyage.damage[grid.named("E6")].stall = launch_event
+    else => voyage.damage.clear()
+  }
+
+  expect bytes.try_decode<Voyage>(bytes.encode(voyage)) is none
+}
