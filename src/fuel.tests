@@ -78,15 +78,15 @@ test "each tank that burned away is blamed for its fuel, and cruising isn't" {
 
 test "a ship that drifts with fuel aboard is only told of her engines" {
   var voyage = calm(starter_with(1, 0, crates: 5), :sound)
-  for engine in voyage.running_engines() {
-    voyage.damage[engine].stall = voyage.record(:stalled(engine))
-  }
+  for engine in voyage.running_engines() { voyage.stall(engine) }
 
   voyage.fly_to_end()
   expect voyage.inquest_screen().has("She had 150 kg of fuel left.")
   expect voyage.why() == [
-    "0:00 The engine at E6 iced up and stopped. -1 engine",
-    "0:00 The engine at E9 iced up and stopped. -1 engine",
+    "0:00 Flew into freezing fog.",
+    "0:00 └ Ice began to build up on the hull.",
+    "0:00 └ The engine at E6 iced up and stopped. -1 engine",
+    "0:00 └ The engine at E9 iced up and stopped. -1 engine",
   ]
 }
 
@@ -132,7 +132,7 @@ test "a storm is ranked by all the fuel that it cost, and its largest loss comes
 
 test "steep flying is traced to what tipped her at her steepest, and not to what came later" {
   var voyage = calm(starter_with(1, 1, crates: 5), :sound)
-  voyage.add_ice(grid.named("B12"), voyage.record(:icing_began), 600)
+  glaze(edit voyage, "B12", voyage.begin_icing(), 600)
   voyage.fly(60)
   _ = voyage.chip_ice(grid.named("B12"))
 
@@ -142,7 +142,8 @@ test "steep flying is traced to what tipped her at her steepest, and not to what
   voyage.tear("B3")
   voyage.fly_to_end()
   expect voyage.why()[1..] == [
-    "0:00 Ice began to build up on the hull.",
+    "0:00 Flew into freezing fog.",
+    "0:00 └ Ice began to build up on the hull.",
     "0:13 └ She flew steeply, at worst 9.5° nose down. -19 kg fuel",
   ]
 }
@@ -200,14 +201,12 @@ test "a cell that split as the fuel burned off is traced back to the climb, and 
 test "stopped engines are only blamed if they stopped before the fuel went" {
   is_stopped_first = each(true, false)
   var voyage = calm(starter_with(5, 0, crates: 5), :sound)
-  if not is_stopped_first { voyage.burn_away("E7", launch_event) }
+  if not is_stopped_first { voyage.burn_away("E7", voyage.brush_with(:thunder)) }
   voyage.fly(10)
-  for engine in voyage.design.places_of(:engine) {
-    voyage.damage[engine].stall = voyage.record(:stalled(engine))
-  }
+  for engine in voyage.design.places_of(:engine) { voyage.stall(engine) }
 
   voyage.fly(10)
-  if is_stopped_first { voyage.burn_away("E7", launch_event) }
+  if is_stopped_first { voyage.burn_away("E7", voyage.brush_with(:thunder)) }
   voyage.hull.change(grid.named("D7"), launch_event, load => load.frame += 700)  // Keep her low.
   voyage.fly_to_end()
   expect voyage.why()[2].contains("The fuel tank at E7 burned away.")
@@ -217,9 +216,9 @@ test "stopped engines are only blamed if they stopped before the fuel went" {
 
 test "an engine that was already stopped isn't blamed if the other ran until the fuel went" {
   var voyage = calm(starter_with(1, 0, crates: 5), :sound)
-  voyage.damage[grid.named("E6")].stall = voyage.record(:stalled(grid.named("E6")))
+  voyage.stall(grid.named("E6"))
   while voyage.fuel() > 0 { voyage.advance() }
-  voyage.damage[grid.named("E9")].stall = voyage.record(:stalled(grid.named("E9")))
+  voyage.stall(grid.named("E9"))
   voyage.fly_to_end()
   expect voyage.ending == :adrift and not voyage.inquest_text().contains("-1 engine")
 }
@@ -234,7 +233,7 @@ test "the fuel that's blamed is the fuel that didn't carry her anywhere" (seed: 
       match rng.below(40) {
         0 => voyage.set_throttle(:full)
         1..=3 => voyage.set_throttle(:cruise)
-        4 => voyage.tear_one_of(voyage.design.places(), :gust, launch_event)
+        4 => voyage.tear_one_of(voyage.design.places(), :gust, voyage.brush_with(:gale))
         else => {}
       }
     }

@@ -32,9 +32,9 @@ test "the oldest fire is fought first" {
 
 test "the thickest ice is chipped first" {
   var voyage = calm()
-  icing = voyage.record(:icing_began)
+  icing = voyage.begin_icing()
   for (cell, weight) in [("A5", 20), ("A7", 30), ("A9", 10)] {
-    voyage.add_ice(grid.named(cell), icing, weight)
+    glaze(edit voyage, cell, icing, weight)
   }
 
   expect voyage.chosen_by(:chip_ice) == ["A7", "A5", "A9"]

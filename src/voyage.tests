@@ -15,6 +15,35 @@ fn Voyage.fly(edit self, ticks: Int) {
   for _ in 0..ticks { @advance() }
 }
 
+// The event of a brief brush with this weather, to be the cause of what a test stages.
+fn Voyage.brush_with(edit self, weather: Weather) -> EventId {
+  if @journal.events.find_where(event => event.what == :entered(weather)) is some(id) { return id }
+  event = @record(:entered(weather))
+  _ = @record(:entered(:clear))
+  event
+}
+
+fn Voyage.begin_icing(edit self) -> EventId { @record(:icing_began, @brush_with(:fog)) }
+
+fn Voyage.stall(edit self, engine: Place) {
+  icing = @icing_event else @begin_icing()
+  @icing_event = icing
+  @damage[engine].stall = @record(:stalled(engine), icing)
+}
+
+// Ice only forms in fog, so this takes a calm voyage into some for a moment.
+fn glaze(edit voyage: Voyage, place: Str, icing: EventId, weight: Size) {
+  voyage.weather_event = voyage.brush_with(:fog)
+  voyage.legs[voyage.leg()] = :fog
+  voyage.add_ice(grid.named(place), icing, weight)
+  voyage.legs[voyage.leg()] = :clear
+}
+
+fn Voyage.drag_into_the_sea(edit self) {
+  event = @record(:downdraft(2000), @brush_with(:gale))
+  @downdraft = Downdraft { event, depth: 2000, ends: 9999 }
+}
+
 fn Voyage.fly_to_end(edit self) {
   while @ending is none { @advance() }
 }
@@ -132,7 +161,9 @@ test "hands who share a tank take no more than it holds" {
 
 // Leaks and downdrafts
 
-fn Voyage.tear(edit self, place: Str) { @tear_one_of([grid.named(place)], :gust, launch_event) }
+fn Voyage.tear(edit self, place: Str) {
+  @tear_one_of([grid.named(place)], :gust, @brush_with(:gale))
+}
 
 fn Voyage.story(self) -> List<Text> { @journal.events.map(event => event.what.sentence()) }
 
@@ -144,8 +175,8 @@ fn Voyage.chain_to(self, is_wanted: fn(Happening) -> Bool) -> List<Text> {
 
 fn in_weather(weather: Weather, seed: u64, take ship: Design = Design.starter()) -> Voyage {
   var voyage = Voyage.launch(ship, :banks, seed)
-  voyage.legs = List.filled(voyage.legs.size, weather)
   voyage.weather_event = voyage.record(:entered(weather))
+  voyage.legs = List.filled(voyage.legs.size, weather)
   voyage
 }
 
@@ -180,6 +211,7 @@ test "hail only tears cells that are open to the sky" (seed: u64) {
 
 test "a downdraft pulls the ship down for a while, and leaves her balance alone" {
   var voyage = calm()
+  voyage.weather_event = voyage.brush_with(:gale)
   voyage.start_downdraft()
   expect voyage.hull.balance.float_height() == 1133 and voyage.settling_height() < 1000
   voyage.fly(40)
@@ -240,19 +272,19 @@ test "ice melts in clear air, and in fog that's low enough" {
 
 test "chipping clears three columns, and credits the fog that left each part of the ice" {
   var voyage = calm()
-  first = voyage.record(:icing_began)
-  second = voyage.record(:icing_began)
-  voyage.add_ice(grid.named("A10"), first, 50)
-  voyage.add_ice(grid.named("A11"), second, 60)
-  voyage.add_ice(grid.named("B12"), first, 70)
-  voyage.add_ice(grid.named("A9"), second, 80)
+  first = voyage.begin_icing()
+  second = voyage.begin_icing()
+  glaze(edit voyage, "A10", first, 50)
+  glaze(edit voyage, "A11", second, 60)
+  glaze(edit voyage, "B12", first, 70)
+  glaze(edit voyage, "A9", second, 80)
   expect voyage.chip_ice(grid.named("A11")) == 180
   expect voyage.hull.account_of(first).weight == 0 and voyage.hull.account_of(second).weight == 80
 }
 
 test "a stalled engine gives no speed and burns no fuel until it's mended" {
   var voyage = calm()
-  voyage.damage[grid.named("E6")].stall = launch_event
+  voyage.stall(grid.named("E6"))
   voyage.fly(4)
   expect voyage.airspeed() == 45 and voyage.fuel() == 1498
   _ = voyage.give(order(:mend, "E6"))
@@ -262,7 +294,9 @@ test "a stalled engine gives no speed and burns no fuel until it's mended" {
 
 // Fire
 
-fn Voyage.set_alight(edit self, place: Str) { @ignite(grid.named(place), :lightning, launch_event) }
+fn Voyage.set_alight(edit self, place: Str) {
+  @ignite(grid.named(place), :lightning, @brush_with(:thunder))
+}
 
 test "a fire that's left alone spreads and destroys cells, and each loss goes back to the spark" {
   var voyage = calm()
@@ -384,7 +418,7 @@ fn Voyage.report(self) -> List<Text> {
 
 test "a sinking is put down to the leaks, and not to a fire that was put out or ice that melted" {
   var voyage = calm()
-  voyage.add_ice(grid.named("A7"), voyage.record(:icing_began), 100)
+  glaze(edit voyage, "A7", voyage.begin_icing(), 100)
   voyage.set_alight("D5")
   _ = voyage.give(order(:fight_fire, "D5"))
   voyage.fly(60)
@@ -403,7 +437,7 @@ test "a sinking is put down to the leaks, and not to a fire that was put out or 
 test "a broken keel is put down to what tipped her that way, and not to a leak at the other end" {
   var voyage = calm()
   gale = voyage.record(:entered(:gale))
-  voyage.tear_one_of([grid.named("A10")], :hail, gale)
+  voyage.tear_one_of([grid.named("A10")], :hail, voyage.brush_with(:hail))
   for cell in ["B3", "A4", "C4"] { voyage.tear_one_of([grid.named(cell)], :gust, gale) }
   for _ in 0..2 { _ = voyage.give(order(:drop_water, "D11")) }
   voyage.fly_to_end()
@@ -418,9 +452,7 @@ test "a keel that's snapped by things too small to measure still has a cause" {
   var voyage = calm()
 
   // With her engines stopped, she burns no fuel that could be blamed.
-  for engine in voyage.running_engines() {
-    voyage.damage[engine].stall = voyage.record(:stalled(engine))
-  }
+  for engine in voyage.running_engines() { voyage.stall(engine) }
 
   for cell in ["A4", "C4", "B3"] {
     place = grid.named(cell)
@@ -436,18 +468,21 @@ test "a keel that's snapped by things too small to measure still has a cause" {
 
 test "a downdraft is blamed when it's what puts a low ship in the sea" {
   var voyage = calm()
-  voyage.downdraft = Downdraft { event: voyage.record(:downdraft(2000)), depth: 2000, ends: 9999 }
+  voyage.drag_into_the_sea()
   voyage.fly_to_end()
-  expect voyage.report() == ["A downdraft began to drag her down by 2000 m. dragged(2000)"]
+  expect voyage.report()
+    == ["Flew into a gale.", "> A downdraft began to drag her down by 2000 m. dragged(2000)"]
 }
 
 test "drifting with fuel aboard is put down to what stopped each engine" {
   var iced = calm()
-  for engine in iced.running_engines() { iced.damage[engine].stall = iced.record(:stalled(engine)) }
+  for engine in iced.running_engines() { iced.stall(engine) }
   iced.fly_to_end()
   expect iced.report() == [
-    "The engine at E6 iced up and stopped. engine_stopped",
-    "The engine at E9 iced up and stopped. engine_stopped",
+    "Flew into freezing fog.",
+    "> Ice began to build up on the hull.",
+    "> > The engine at E6 iced up and stopped. engine_stopped",
+    "> > The engine at E9 iced up and stopped. engine_stopped",
   ]
 }
 
@@ -462,21 +497,22 @@ test "a fire that kept the crew from a leak is part of the story" {
 
 test "a fire that only kept the crew from a harmless trouble isn't part of the story" {
   var voyage = calm()
-  voyage.downdraft = Downdraft { event: voyage.record(:downdraft(2000)), depth: 2000, ends: 9999 }
+  voyage.drag_into_the_sea()
   engine = grid.named("E6")
-  voyage.damage[engine].stall = voyage.record(:stalled(engine))
+  voyage.stall(engine)
   _ = voyage.record(:turned_back(:ada, order(:mend, "E6")))
   voyage.fly_to_end()
-  expect voyage.report() == ["A downdraft began to drag her down by 2000 m. dragged(2000)"]
+  expect voyage.report()
+    == ["Flew into a gale.", "> A downdraft began to drag her down by 2000 m. dragged(2000)"]
 }
 
 test "a hand who couldn't reach an engine is only in the story if that stall set her adrift" {
   var voyage = calm()
   (aft, forward) = (grid.named("E6"), grid.named("E9"))
-  _ = voyage.record(:stalled(aft))  // This one is over before she drifts.
-  voyage.damage[forward].stall = voyage.record(:stalled(forward))
+  voyage.stall(aft)  // This one is over before she drifts.
+  voyage.stall(forward)
   for engine in ["E6", "E9"] { _ = voyage.record(:turned_back(:ada, order(:mend, engine))) }
-  voyage.damage[aft].stall = voyage.record(:stalled(aft))
+  voyage.stall(aft)
   voyage.fly_to_end()
   expect voyage.report().filter(line => line.contains("cut off"))
     == ["Ada was cut off, and couldn't mend the engine at E9."]
