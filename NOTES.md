@@ -68,5 +68,6 @@ The owner has settled the first three.
 - A wreck costs a tenth of the budget, but never takes it below the £2,300 that a company starts with.
 - Time stops while a dialog is open or the terminal is too small. A loaded voyage starts paused.
 - A saved voyage holds the whole company, so opening one also puts back its money and its ship.
+- A saved voyage whose weights or causes don't agree with each other is refused as damaged.
 - The game in progress is kept every 15 seconds and at exit. If that file is damaged, the game
   won't start until it's removed. Only one game at a time can use a folder of saves.

@@ -43,35 +43,85 @@ steep flying, or else having too little to spare. It has two limits:
   in it, the throttle's figure is worked out for still air, and steep flying isn't counted.
 
 ## What's proved
+**Lift and trim**
 - The lift, the weight and the balance that a ship flies by are always the sums of what her
   compartments hold and where they are. Her float height is the one at which the lift bears the
-  weight, and extra weight or lost gas never raises it. The end that she trims down by is the one
-  that the weight is toward. The size of that angle, and her movement toward both, are only tested.
-- A ship casts off at exactly the height and trim of her forecast, and is in balance there. That the
-  screens show those numbers, and that she goes on as forecast, is only tested.
-- An order goes to a free hand with a safe route, and no free hand could get there sooner by any
-  safe route. If there's work to do and any free hand has a safe route, it isn't refused, unless
-  it's for a crate that couldn't then be delivered. Which place a key means, and which compartments
-  a job can be done from, are only tested.
-- Each step that a hand takes is into a walkway, cabin or hold that isn't on fire or burnt out.
+  weight, and extra weight or lost gas never raises it.
+- She trims down by the end that the weight is toward. While she has any gas, the angle is 57.3°
+  times how far the lift is ahead of the weight over how far it's above it, which counts as at least
+  a meter. How she moves toward her height and trim is only tested.
+- The forecast and the launch are both of the ship that was designed. Each place holds its part's
+  frame and filling, two hands if it's one of the first four cabins, and nothing else. She casts off
+  at exactly the forecast height and trim, and is in balance there. The forecast's speed, that the
+  screens show its numbers, and that she goes on as forecast, are only tested.
+- Each hand always weighs 80 kg in the place where they are. That a crate goes with its carrier is
+  only tested.
+- No compartment gains gas, water or fuel in flight, and ice only forms in fog at 400 m or higher.
+  All the ice on the hull was left by some spell of icing, and each spell is charged with just the
+  weight of its own ice that's still there. How fast ice forms and melts, where it forms and what
+  chipping takes off are only tested.
+
+**Orders**
+- A command, such as patching, gives an order of that kind for work that nobody is seeing to yet.
+  It's for the cursor's place if it fits there. The order goes to a free hand with a safe route to
+  that place, or to next door for a job that can be done from there. No free hand could get there
+  sooner by any safe route, a tie goes to the lower number, and nothing else changes.
+- If nobody is sent, nothing changes and the reason is true. No free hand could then have safely
+  carried out any order that the command could mean.
+- At the end of a tick, every hand who has moved is in a walkway, cabin or hold that isn't on fire
+  or burnt out.
+- Which key gives which command, which of several places needs it most, the words of the answer, and
+  that the hand arrives when promised, are only tested.
+
+**The log**
 - Every change to a ship's load is on the account of one event, and the accounts add up to her
-  balance. Every cause comes before its effect. Each loss of lift that a sinking is blamed on is
-  just what that event's account shows, and none is left out. That each change and each event names
-  the right cause is only tested. So are adding orders up into one line, the order of the lines, and
-  the blame for a broken keel or stopped engines.
-- The search for why a ship ran dry always finds a cause. It never blames cruising for fuel, gives no
-  figure of nothing, and blames casting off short just when the forecast falls short. In any one
-  minute, the throttle and steep flying together are blamed for no more fuel than was drawn. The
-  sizes of the figures, and tracing them back, are only tested.
+  balance. No account shows a gain or loss that its kind of event couldn't make: a tear only loses
+  gas, for instance, and walking only moves weight.
+- Every cause comes before its effect, and is of a kind and in a place that could have had it: hail
+  for a tear by hail, or a fire next door for one that spread. Which of several such events is
+  named or charged is only tested, and so is that a climb or a hand's turning back names any.
+
+**The inquest**
+- Every wreck of a ship that the hangar let launch shows at least one cause.
+- A sinking is blamed on any downdraft, and on each event that cost her spare lift, for just what
+  its account shows. What she cast off with, plus what she shed, less those losses, is what she ended
+  with.
+- A broken keel is blamed on each event without which she'd have hung less steeply, by just that
+  angle, and on the launch for any trim that way. If there's none, it's blamed on an event that
+  turned her that way. That this one turned her hardest is only tested.
+- Drifting with fuel aboard is blamed on one event for each engine, which is the stall, the fire or
+  the burning away that keeps it stopped. Whether engines share the blame for a ship that also ran
+  dry is only tested.
+- The search for why a ship ran dry never blames cruising for fuel, gives no figure of nothing, and
+  blames casting off short just when the forecast falls short. In any one minute, the throttle and
+  steep flying together are blamed for no more fuel than was drawn. The sizes of the figures, and
+  picking what tipped her, are only tested.
+- All that's blamed is shown, and each line is indented below the cause that the log gives for it.
+  Each tree starts from a first cause, or just short of cruising if she was lost adrift. Each first
+  cause has one tree, as do all the orders of a kind. The figures against each cause add up to what
+  it's blamed for, and no tree comes after one whose figures come to less, except an endless trip.
+- The order of the lines within a tree, that a cause has only one line there, that nothing else is
+  shown, the count and times on a line of orders, and the words and units on the screen, are only
+  tested.
+
+**Money**
 - Settling a landing adds at least the route's fee to the budget, and ends that voyage, so it can't
   be paid for twice. The budget never falls below what a company starts with.
 
 ## What's only tested
-Everything else: the weather, fire and ice, the crew's timing, saving and loading, and the screens.
-Random ships fly whole crossings under random orders, and every cause in their logs is checked
-against the story. Saving is tried under crashes and disk faults. An index or a sum that isn't
-proved safe is checked as the game runs.
+Everything else: the weather, how fire spreads, the crew's timing, saving and loading, and the
+screens. Random ships fly whole crossings under random orders, and every cause in their logs is
+checked against the story. Saving is tried under crashes and disk faults, and saves from both
+earlier releases are opened and flown on.
+
+## What's checked as the game runs
+- A voyage that's opened is refused unless its accounts, its crew's weight, its ice and its log keep
+  the rules above. That a wreck shows a cause isn't checked then, so it's only proved of a voyage
+  that this release has flown from its launch.
+- An index or a sum that isn't proved safe is checked, and so is that only like harms share a line.
+  The proofs are about the calls that pass those checks.
 
 ## The code
 src/ has the rules, which know nothing of the screen: start at voyage.stet. src/screen/ draws them
-and reads the keys. NOTES.md lists the rules that the spec left open.
+and reads the keys. The terms that the claims use for a voyage and an inquest are in causes.stet and
+reading.stet. NOTES.md lists the rules that the spec left open.
