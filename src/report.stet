@@ -32,7 +32,15 @@ pub fn findings(voyage: Voyage) -> List<Finding> {
   claim has_each_topic_once(voyage, tallies(voyage, result))
     and is_worst_first(tallies(voyage, result))
 
-  trees(voyage, trails_of(voyage), 0)
+  lines = trees(voyage, trails_of(voyage), 0)
+
+  // The first thing that's blamed has a line.
+  prove if blames(voyage).size > 0 {
+    any line in lines { trails_of(voyage)[0].causes.last() == line.cause }
+  }
+
+  prove blames(voyage).size == 0 or lines.size > 0
+  lines
 }
 
 fn trails_of(voyage: Voyage) -> List<Trail> {
