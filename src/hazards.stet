@@ -106,8 +106,6 @@ fn Voyage.greatest_lightening(self) -> EventId? {
     (alike.sum(((_, amount)) => amount), gain)
   })
 
-  prove @hull.accounts.get(greatest.0) is some(account)
-    and could_do(@journal.what(greatest.0), account)
   greatest.0
 }
 

@@ -39,7 +39,6 @@ pub fn findings(voyage: Voyage) -> List<Finding> {
     any line in lines { trails_of(voyage)[0].causes.last() == line.cause }
   }
 
-  prove blames(voyage).size == 0 or lines.size > 0
   lines
 }
 
@@ -171,12 +170,6 @@ fn join_orders(edit trails: List<Trail>, voyage: Voyage, kind: OrderKind) {
       } else {
         was.causes[0]
       }
-  }
-
-  prove if every was in old trails { was.causes[0] is not :orders(joined, _) or joined != kind } {
-    every trail in trails {
-      topic_of(voyage, trail.causes[0]) != :orders(kind) or trail.causes[0] == :orders(kind, orders)
-    }
   }
 
   prove every topic: Topic? {

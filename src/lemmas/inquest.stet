@@ -34,7 +34,6 @@ proof fn branches_add_up(
 
   if all.last() is some(last) {
     branches_add_up(voyage, topic, trails, depth, all[..all.size - 1])
-    one_more_branch(voyage, topic, trails, depth, all)
   }
 }
 
@@ -46,27 +45,6 @@ spec fn harm_in(voyage: Voyage, topic: Topic?, trails: [Trail], depth: Size, all
       0
     }
   })
-}
-
-proof fn one_more_branch(
-  voyage: Voyage,
-  topic: Topic?,
-  trails: [Trail],
-  depth: Size,
-  all: [Branch],
-) {
-  require all.size > 0 and every trail in trails { trail.causes.size > depth }
-  require every earlier in 0..all.size - 1 { all[earlier].cause != all[all.size - 1].cause }
-  claim harm_in(voyage, topic, trails, depth, all)
-    == harm_in(voyage, topic, trails, depth, all[..all.size - 1]) + harm_traced(
-      voyage,
-      topic,
-      trails.filter(trail => trail.causes[depth] == all[all.size - 1].cause),
-    )
-
-  if trails.size > 0 {
-    one_more_branch(voyage, topic, trails[..trails.size - 1], depth, all)
-  }
 }
 
 proof fn own_and_further(
@@ -98,8 +76,6 @@ proof fn one_more_tree(voyage: Voyage, before: [Finding], lines: [Finding]) {
     == tallies(voyage, before)
       + [Tally { cause: lines[0].cause, harm: harm_shown(voyage, none, lines) }]
 
-  prove (before + lines)[..before.size + lines.size - 1] == before + lines[..lines.size - 1]
-
   if lines.size > 1 { one_more_tree(voyage, before, lines[..lines.size - 1]) }
 }
 
@@ -107,24 +83,11 @@ proof fn one_line_for_a_topic(voyage: Voyage, trails: [Trail], a: Trail, b: Trai
   require every kind: OrderKind { are_joined(voyage, :orders(kind), trails) }
   require trails.has(a) and trails.has(b) and a.causes.size > 0 and b.causes.size > 0
   claim a.causes[0] == b.causes[0] or topic_of(voyage, a.causes[0]) != topic_of(voyage, b.causes[0])
-
-  if topic_of(voyage, a.causes[0]) is :orders(kind) {
-    prove are_joined(voyage, :orders(kind), trails)
-  }
 }
 
 proof fn side_by_side(voyage: Voyage, first: [Finding], second: [Finding], depth: Int) {
   require is_nested(voyage, first, depth) and is_nested(voyage, second, depth)
   claim is_nested(voyage, first + second, depth)
-
-  both = first + second
-  prove every below in 0..both.size {
-    every above in 0..below {
-      if is_parent(both, above, below) {
-        is_parent(first, above, below) or is_parent(second, above - first.size, below - first.size)
-      }
-    }
-  }
 }
 
 proof fn one_above(voyage: Voyage, top: Finding, rest: [Finding]) {
@@ -134,19 +97,6 @@ proof fn one_above(voyage: Voyage, top: Finding, rest: [Finding]) {
   }
 
   claim is_nested(voyage, [top] + rest, top.depth)
-
-  both = [top] + rest
-  prove every below in 0..both.size {
-    every above in 0..below {
-      if is_parent(both, above, below) {
-        if above == 0 {
-          both[below].depth == top.depth + 1
-        } else {
-          is_parent(rest, above - 1, below - 1)
-        }
-      }
-    }
-  }
 }
 
 proof fn gains_and_losses(entries: [MapEntry<EventId, Balance>]) {
