@@ -1,0 +1,42 @@
+// What's blamed for crates that are carried to and fro. The helpers that aren't here are in
+// voyage.tests.
+
+// The starter ship, after a crate has been carried aft and back again this many times.
+fn after_round_trips(count: Int) -> Voyage {
+  var voyage = calm()
+  for _ in 0..count {
+    voyage.carry_out(shift("D10", "D5"))
+    voyage.carry_out(shift("D5", "D10"))
+  }
+
+  voyage
+}
+
+fn Voyage.snap_her_keel(edit self) {
+  for cell in ["B3", "A4", "C4"] { @tear(cell) }
+  @fly_to_end()
+  expect @ending == :broke_up
+}
+
+test "crates that were put back aren't blamed for a broken keel" {
+  var voyage = after_round_trips(each(1, 16))
+  voyage.snap_her_keel()
+  expect voyage.why()[0].contains("Flew into a gale.")
+  expect voyage.why().filter(row => row.contains("crate")) == []
+}
+
+test "of many shifts, only the one that wasn't undone is blamed" {
+  var voyage = after_round_trips(3)
+  voyage.carry_out(shift("D10", "D5"))
+  voyage.snap_her_keel()
+  expect voyage.why().filter(row => row.contains("crate"))
+    == ["0:26 You had Ada carry a crate from D10 toward D5. +2.9°"]
+}
+
+test "steep flying isn't traced to a crate that was put back" {
+  var voyage = after_round_trips(1)
+  for _ in 0..6 { voyage.carry_out(order(:vent, "A5")) }
+  voyage.fly(200)
+  tipper = voyage.waste.steepest?.tipper else panic("nothing tipped her")
+  expect voyage.journal.events[tipper].what is :vented(_, _, _)
+}
