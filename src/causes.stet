@@ -41,6 +41,24 @@ spec fn is_ice_charged(glazes: [Glaze], log: Journal, aboard: Hull) -> Bool {
   }
 }
 
+spec fn Voyage.is_shift(self, id: Int) -> Bool {
+  @journal.what(id) is some(:shifted_crate(_, _, _))
+}
+
+// Each shift is charged with whole steps of a crate, and none with moving crates one way while
+// another is charged with moving them back.
+pub spec fn Voyage.do_shifts_agree(self) -> Bool {
+  every one, a in @hull.accounts {
+    if @is_shift(one) {
+      a.weight_along % 150 == 0 and a.weight_up % 150 == 0 and every other, b in @hull.accounts {
+        if @is_shift(other) {
+          not (a.weight_along < 0 < b.weight_along) and not (a.weight_up < 0 < b.weight_up)
+        }
+      }
+    }
+  }
+}
+
 // Whether the log may give this as the cause of that. The weather and the player have no cause.
 pub spec fn could_lead_to(cause: Happening?, effect: Happening) -> Bool {
   match effect {

@@ -1,5 +1,7 @@
 // What's blamed for crates that are carried to and fro. The helpers that aren't here are in
 // voyage.tests.
+import ./mate
+import ./shipyard
 
 // The starter ship, after a crate has been carried aft and back again this many times.
 fn after_round_trips(count: Int) -> Voyage {
@@ -39,4 +41,36 @@ test "steep flying isn't traced to a crate that was put back" {
   voyage.fly(200)
   tipper = voyage.waste.steepest?.tipper else panic("nothing tipped her")
   expect voyage.journal.events[tipper].what is :vented(_, _, _)
+}
+
+// This goes by where the crates really are, and knows nothing of who carried them.
+test "shifts are charged with just as far as the crates have got" (seed: u64) {
+  var ship = shipyard.any_ship(seed), rng = random.new(seed)
+  for walkway in ship.places_of(:walkway) {
+    if rng.below(6) == 0 { ship.fit(walkway, :hold) }
+  }
+
+  var voyage = calm(ship)
+  before = voyage.balance_of_cargo()
+  while voyage.ending is none and voyage.tick < 300 {
+    cursor = rng.below(grid.place_count)
+    match rng.below(20) {
+      0 => voyage.recall(rng.below(voyage.crew.size))
+      1..=2 => _ = mate.command(edit voyage, :shift_aft, cursor)
+      3..=4 => _ = mate.command(edit voyage, :shift_forward, cursor)
+      else => voyage.advance()
+    }
+
+    moved = voyage.balance_of_cargo().minus(before)
+    charged = voyage.hull.accounts.filter_map((id, account) => {
+      if voyage.journal.events[id].what is :shifted_crate(_, _, _) { account } else { none }
+    })
+
+    expect charged.sum(account => account.weight_along.abs()) == moved.weight_along.abs()
+    expect charged.sum(account => account.weight_up.abs()) == moved.weight_up.abs()
+  }
+}
+
+fn Voyage.balance_of_cargo(self) -> Balance {
+  Balance.of(@hull.loads.map(load => Load { cargo: load.cargo }))
 }

@@ -101,6 +101,11 @@ pub type Voyage {
   claim every method except [advance, work_the_ship, carry_on, pursue, walk, flee_fire, move_hand] {
     has_nobody_moved(old @crew, @crew)
   }
+  // A crate that's carried away and back again leaves nothing to blame. This isn't claimed of
+  // every voyage, since earlier releases saved some that it isn't true of.
+  claim every method {
+    if (old self).do_shifts_agree() { @do_shifts_agree() }
+  }
   // This is true of any ship that the hangar lets launch, and so for the whole of her voyage.
   claim every pub method {
     if (old self).is_fate_true() { @is_fate_true() }
@@ -119,6 +124,7 @@ pub fn Voyage.launch(take design: Design, route: Route, seed: u64) -> Voyage {
   claim forecast.are_as_designed(design, result.hull.loads)
   claim result.hull.account_of(launch_event) == result.hull.balance
   claim if forecast.fault_in(design) is none { result.is_fate_true() }
+  claim result.do_shifts_agree()
   claim result.altitude == result.hull.balance.float_height()
     and result.pitch == result.hull.balance.trim()
 
