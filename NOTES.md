@@ -46,6 +46,8 @@ The owner has settled the first three.
   ship most, out of weight thrown overboard, fuel burned and parts lost to fire.
 - A broken keel is blamed on each event without which she'd have hung at least a tenth of a degree
   less steeply. If there's none, it's blamed on the one that turned her hardest, with no figure.
+- A crate's step that undoes an earlier shift comes off the latest such shift, whichever crate that
+  moved. So crates that end up where they began are blamed for nothing, as with the crew's walking.
 - An inquest ranks each first cause by all the harm that's indented below it, along with its own.
 - Blamed orders of one kind are one cause. The kinds are venting, dropping water, jettisoning and
   shifting crates. Two or more make one line, with their number, their first and last times and

@@ -39,8 +39,9 @@ If she was lost adrift with no fuel, it blames casting off short, fire, your thr
 steep flying, or else having too little to spare. It has two limits:
 - Steep flying is traced back through only one event: the one that was tipping her most when she was
   at her steepest before the fuel ran out. Others may have tipped her too, or for longer.
-- The first release didn't save what her fuel was wasted on. For the part of a voyage that was flown
-  in it, the throttle's figure is worked out for still air, and steep flying isn't counted.
+- The part of a saved voyage that an earlier release flew is judged by what that release kept. A
+  crate that it carried away and back can still be blamed. The first release didn't save what her
+  fuel was wasted on, so the throttle's figure is for still air, and steep flying isn't counted.
 
 ## What's proved
 **Lift and trim**
@@ -77,6 +78,8 @@ steep flying, or else having too little to spare. It has two limits:
 - Every change to a ship's load is on the account of one event, and the accounts add up to her
   balance. No account shows a gain or loss that its kind of event couldn't make: a tear only loses
   gas, for instance, and walking only moves weight.
+- No shift of a crate is charged with moving weight one way while another is charged with moving it
+  back. Which of several shifts a return trip undoes is only tested.
 - Every cause comes before its effect, and is of a kind and in a place that could have had it: hail
   for a tear by hail, or a fire next door for one that spread. Which of several such events is
   named or charged is only tested, and so is that a climb or a hand's turning back names any.

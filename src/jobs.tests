@@ -35,6 +35,15 @@ test "of many shifts, only the one that wasn't undone is blamed" {
     == ["0:26 You had Ada carry a crate from D10 toward D5. +2.9°"]
 }
 
+test "a return trip undoes the latest shift" {
+  var voyage = calm()
+  for _ in 0..2 { voyage.carry_out(shift("D10", "D5")) }
+  voyage.carry_out(shift("D5", "D10"))
+  voyage.snap_her_keel()
+  [row] = voyage.why().filter(row => row.contains("crate")) else panic("there isn't one line")
+  expect row.starts_with("0:02 You had Ada carry a crate from D10 toward D5.")
+}
+
 test "steep flying isn't traced to a crate that was put back" {
   var voyage = after_round_trips(1)
   for _ in 0..6 { voyage.carry_out(order(:vent, "A5")) }

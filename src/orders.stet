@@ -193,6 +193,7 @@ fn Voyage.next_move(self, start: Place, order: Order) -> Move {
 
 fn Voyage.walk(edit self, who: Size, next: Place) {
   proved require @is_harmless(next)
+  proved require @crew.get(who) is some(hand) and grid.are_neighbors(hand.place, next)
   claim @has_walked_safely(old @crew) and @is_no_less_safe(old self)
 
   needed = @crew[who].person.pace * paths.step_effort(@crew[who].place, next)
@@ -239,18 +240,58 @@ fn Voyage.obstacle(self, start: Place, order: Order) -> EventId? {
 // This is the only way that a hand changes place.
 fn Voyage.move_hand(edit self, who: Size, to: Place) {
   proved require @is_harmless(to)
+  proved require @crew.get(who) is some(hand)
+    and (hand.task?.carrying is none or grid.are_neighbors(hand.place, to))
   claim @has_walked_safely(old @crew) and @is_no_less_safe(old self)
 
   // All walking shares one account, so a hand who goes and comes back is blamed for nothing.
   walking = @walking_event else @record(:crew_stirred)
   @walking_event = walking
+  if @crew[who].task?.carrying is some(shift) { @move_crate(@crew[who].place, to, shift) }
   @hull.change(@crew[who].place, walking, load => load.crew -= forecast.hand_weight)
   @hull.change(to, walking, load => load.crew += forecast.hand_weight)
-  if @crew[who].task?.carrying is some(shift) {
-    @hull.change(@crew[who].place, shift, load => load.cargo -= crate_weight)
-    @hull.change(to, shift, load => load.cargo += crate_weight)
-  }
-
   @crew[who].place = to
   if edit @crew[who].task is some(task) { task.stride = 0 }
+}
+
+// Takes a crate one step, as part of this shift. If the step undoes an earlier shift, it comes off
+// that one's account instead, so a crate that's carried away and back again is blamed for nothing.
+fn Voyage.move_crate(edit self, from: Place, to: Place, shift: EventId) {
+  proved require @journal.what(shift) is some(:shifted_crate(_, _, _))
+  proved require grid.are_neighbors(from, to)
+  claim identical(self, Voyage { ..old self, hull: @hull })
+
+  charged = @shift_undone_by(from, to) else shift
+  @hull.change(from, charged, load => load.cargo -= crate_weight)
+  @hull.change(to, charged, load => load.cargo += crate_weight)
+
+  spec was = (old @hull).account_of(charged)
+  spec along = grid.column_of(to) - grid.column_of(from)
+  spec up = grid.level_of(to) - grid.level_of(from)
+  prove (along == 0 and up.abs() == 1) or (up == 0 and along.abs() == 1)
+  prove @hull.account_of(charged).weight_along == was.weight_along + 150 * along
+  prove @hull.account_of(charged).weight_up == was.weight_up + 150 * up
+}
+
+// The latest shift that's still charged with moving crates the opposite way to this step.
+fn Voyage.shift_undone_by(self, from: Place, to: Place) -> EventId? {
+  claim if result is some(id) { @is_shift(id) and is_opposed(@hull.account_of(id), from, to) }
+
+  claim if result is none {
+    every id, account in @hull.accounts { not (@is_shift(id) and is_opposed(account, from, to)) }
+  }
+
+  for id, event in reverse @journal.events {
+    if event.what is :shifted_crate(_, _, _) and is_opposed(@hull.account_of(id), from, to) {
+      return id
+    }
+  }
+
+  none
+}
+
+fn is_opposed(moved: Balance, from: Place, to: Place) -> Bool {
+  along = grid.column_of(to) - grid.column_of(from)
+  up = grid.level_of(to) - grid.level_of(from)
+  along * moved.weight_along + up * moved.weight_up < 0
 }
