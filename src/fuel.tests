@@ -170,6 +170,17 @@ test "fuel that's burned from one end tips her, and cruising still has no line" 
     == ["3:07 Burning fuel tipped her to 11.0° nose down, and she lost speed. -73 kg fuel"]
 }
 
+test "fuel that's burned from one end is said to have tipped her at any throttle" {
+  var ship = Design.starter()
+  for tank in ship.places_of(:fuel) { ship.fit(tank, :ballast) }
+  ship.fit(grid.named("D4"), :fuel)
+  ship.change_fill(grid.named("D11"), -1)
+  var voyage = calm(ship, :maelstrom)
+  voyage.set_throttle(:slow)
+  voyage.fly_to_end()
+  expect voyage.why().last() is some(row) and row.contains("Burning fuel tipped her")
+}
+
 test "burning fuel isn't said to have tipped a ship that many small vents tipped" {
   var voyage = calm(starter_with(3, 3), :banks)
   for _ in 0..8 {
@@ -184,6 +195,19 @@ test "burning fuel isn't said to have tipped a ship that many small vents tipped
   }
 
   [vent, steep] = voyage.why() else panic("there aren't two lines")
+  expect vent.contains("vent 75 kg of lift") and steep.contains("└ She flew steeply")
+}
+
+test "the throttle isn't said to have tipped a ship that many small vents tipped" {
+  var voyage = calm(starter_with(3, 3, crates: 5), :maelstrom)
+  voyage.set_throttle(:slow)
+  for _ in 0..8 {
+    for cell in ["A5", "C5"] { voyage.carry_out(order(:vent, cell)) }
+  }
+
+  for who, cabin in forecast.berths(voyage.design) { voyage.move_hand(who, cabin) }
+  voyage.fly_to_end()
+  [_, vent, steep] = voyage.why() else panic("there aren't three lines")
   expect vent.contains("vent 75 kg of lift") and steep.contains("└ She flew steeply")
 }
 
