@@ -281,3 +281,31 @@ test "the fuel that's blamed is the fuel that didn't carry her anywhere" (seed: 
   // what she had was either needed or wasted. Fuel is drawn by the minute, hence the margin.
   expect (F64(blamed) - (1624.0 - needed)).abs() <= 8.0
 }
+
+// Her tanks are amidships, so no amount of burning would put her out of trim by itself.
+test "whatever the throttle, fuel from amidships is never what tipped her" (
+  seed: u64,
+  first: Throttle,
+  is_aft: Bool,
+) {
+  var voyage = calm(), rng = random.new(seed)
+  cells = if is_aft { ["A5", "C5", "A6"] } else { ["A10", "C10", "A9"] }
+  voyage.set_throttle(first)
+
+  // A fire could unbalance her tanks, so the test ends at one.
+  while voyage.ending is none and voyage.damage.all(damage => damage.fire is none) {
+    if voyage.waste.steepest?.tipper is some(id) {
+      expect voyage.journal.events[id].what is not :throttle_set(_)
+    }
+
+    if rng.below(1000) == 0 {
+      voyage.set_throttle(Throttle.all[rng.below(Throttle.all.size)])
+    }
+
+    if rng.below(60) == 0 {
+      _ = voyage.give(order(:vent, cells[rng.below(3)])) catch _ {}
+    }
+
+    voyage.advance()
+  }
+}
