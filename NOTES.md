@@ -62,7 +62,8 @@ The owner has settled the first three.
   - Each setting of the throttle, for what it burned beyond what cruise would have over the same
     distance. While cruise would have made no headway, a setting that does is neither blamed nor
     credited.
-  - Flying more steeply than she cast off, for the fuel that the lost speed wasted.
+  - Flying more steeply than she cast off, for the fuel that the lost speed wasted. At any
+    throttle, burning fuel is only what tipped her as far as it would have by itself.
   - If there's none of those, casting off with too little to spare, with no figure.
 - Each minute's fuel is judged by her speed over the sea as it's drawn, wind included.
 - Repairs and rescues come out of a landing's freight, and never out of its fee. Gas, water, fuel

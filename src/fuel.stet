@@ -38,9 +38,9 @@ fn Voyage.greatest_tipper(self) -> EventId? {
   tilts = @hull.accounts.filter_map((id, account) => {
     if id == launch_event { return none }
 
-    // Burning fuel also leaves her less steady, which makes any other tilt worse. Cruising isn't
+    // Burning fuel also leaves her less steady, which makes any other tilt worse. It isn't
     // charged with that, or it would outweigh each of the small things that really tipped her.
-    trim = if @journal.events[id].what is :throttle_set(:cruise) {
+    trim = if @journal.events[id].what is :throttle_set(_) {
       launch.plus(account).trim() - launch.trim()
     } else {
       @hull.trim_due_to(id)

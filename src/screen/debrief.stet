@@ -127,7 +127,7 @@ fn sentence(voyage: Voyage, cause: Cause) -> Text {
     }
     :steep_flying(steepest) => {
       angle = words.trim(steepest.pitch)
-      if steepest.tipper is some(id) and events[id].what is :throttle_set(:cruise) {
+      if steepest.tipper is some(id) and events[id].what is :throttle_set(_) {
         "Burning fuel tipped her to {angle}, and she lost speed."
       } else {
         "She flew steeply, at worst {angle}."
