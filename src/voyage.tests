@@ -528,6 +528,45 @@ fn Voyage.inquest_screen(self) -> List<Text> {
 // The rows of the panel of causes, each of which begins with a time.
 fn Voyage.why(self) -> List<Text> { @inquest_screen().filter(row => row.find(':') == 1) }
 
+// The column at which each row of the panel of causes has its └, or none if it's a first cause.
+fn Voyage.indents(self) -> List<Int?> {
+  var player = Player.new((80, 250))
+  player.app.company.voyage = self
+  rows = player.screen().lines().filter(row => row.starts_with("│") and row.has(':'))
+  rows.map(row => row.char_list().find('└'))
+}
+
+test "a tear after ten hours isn't drawn below the tear before it" {
+  var voyage = calm()
+  voyage.tick = 599 * ticks_per_minute
+  voyage.tear("A7")
+  voyage.fly(2 * ticks_per_minute)
+  for cell in ["A8", "C7"] { voyage.tear(cell) }
+  voyage.fly_to_end()
+  [none, some(first), second, third] = voyage.indents() else panic("there aren't four lines")
+  expect second == first and third == first
+}
+
+// A fire that runs along this path, and is put out behind it, so that only its end is blamed.
+fn Voyage.run_fire_along(edit self, path: [Place]) {
+  @ignite(path[0], :lightning, @brush_with(:thunder))
+  for at in 1..path.size {
+    fire = @damage[path[at - 1]].fire.take() else panic("it's not alight")
+    @ignite(path[at], :spread_from(path[at - 1]), fire.event)
+  }
+}
+
+test "each step of a fire that ran the length of the ship is drawn below the last" {
+  var voyage = calm()
+  voyage.run_fire_along(List.filled_by(10, at => grid.named("B{3 + at}")))
+  voyage.fly(1)
+  voyage.drag_into_the_sea()
+  voyage.altitude = 1
+  voyage.fly_to_end()
+  indents = voyage.indents().last_items(10).filter_map(indent => indent)
+  expect indents == List.filled_by(10, at => indents[0] + at)
+}
+
 // Gives an order, and flies until it has been carried out.
 fn Voyage.carry_out(edit self, order: Order) {
   who = @give(order).who
