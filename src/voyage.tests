@@ -567,6 +567,32 @@ test "each step of a fire that ran the length of the ship is drawn below the las
   expect indents == List.filled_by(10, at => indents[0] + at)
 }
 
+test "at any hour and any depth up to 30, each line is drawn as far in as it's deep" (seed: u64) {
+  var voyage = calm(), rng = random.new(seed)
+  for _ in 0..3 {
+    voyage.tick += rng.below(7 * 60 * ticks_per_minute)
+
+    // The fire wanders about the ship, and is blamed if it ends in a gas cell.
+    var path: List<Place> = [grid.named("B7")]
+    for _ in 0..rng.below(28) {
+      onward = grid.neighbors(path[path.size - 1]).filter(next => voyage.can_catch_fire(next))
+      path.push(rng.choice(onward) else break)
+    }
+
+    voyage.run_fire_along(path)
+    voyage.fly(1)
+    for edit damage in voyage.damage { damage.fire = none }
+  }
+
+  voyage.drag_into_the_sea()
+  voyage.altitude = 1
+  voyage.fly_to_end()
+  indents = voyage.indents()
+  first_step = indents[1] else panic("the second line isn't indented")
+  expect indents.map(indent => if indent is some(column) { column - first_step + 1 } else { 0 })
+    == inquest.findings(voyage).map(finding => finding.depth)
+}
+
 // Gives an order, and flies until it has been carried out.
 fn Voyage.carry_out(edit self, order: Order) {
   who = @give(order).who
