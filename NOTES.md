@@ -49,6 +49,7 @@ The owner has settled the first three.
 - A crate's step that undoes an earlier shift comes off the latest such shift, whichever crate that
   moved. So crates that end up where they began are blamed for nothing, as with the crew's walking.
 - An inquest ranks each first cause by all the harm that's indented below it, along with its own.
+- A chain of causes is indented for its first 30 steps, and no further, so that its words still fit.
 - Blamed orders of one kind are one cause. The kinds are venting, dropping water, jettisoning and
   shifting crates. Two or more make one line, with their number, their first and last times and
   their total. An order that's only blamed for what it led to, such as a climb, is one of that

@@ -12,7 +12,7 @@ import ./styles { gauge }
 import ./words
 
 // A longer chain of causes is indented no further, so that its words still fit.
-const deepest_indent = 8
+const deepest_indent = 30
 
 // The inquest only has the wreck's picture above it on a screen with this many rows.
 const rows_for_picture = 36
@@ -106,8 +106,10 @@ fn show_finding(voyage: Voyage, finding: Finding) {
     " ".repeat(min(finding.depth, deepest_indent) - 1) + "└"
   }
 
+  // Every time is as wide as the last, or a late one would seem to be indented.
+  time = words.clock(finding.cause.tick(voyage)).pad_start(words.clock(voyage.tick).size)
   ui.row(gap: 1, () => {
-    ui.label("{words.clock(finding.cause.tick(voyage))} {branch}".trim_end(), style: styles.faint)
+    ui.label("{time} {branch}".trim_end(), style: styles.faint)
     ui.text(
       sentence(voyage, finding.cause),
       style: if finding.depth == 0 { styles.strong } else { styles.plain },
