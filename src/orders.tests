@@ -1,6 +1,7 @@
 // Which trouble a key goes to, and orders that fire interrupts. The helpers that aren't here are in
 // voyage.tests.
 import ./mate { Command }
+import ./shipyard
 
 // The places that are chosen when the key is pressed again and again, with the cursor on nothing.
 fn Voyage.chosen_by(edit self, what: Command) -> List<Text> {
@@ -49,4 +50,22 @@ test "a hand who's cut off puts down their crate, and nobody is sent on without 
   voyage.fly(1)
   expect voyage.story().last() == "Ada was cut off, and couldn't carry a crate to D10."
   expect voyage.loose_crates(grid.named("D6")) == 1 and voyage.crew.all(hand => hand.task is none)
+}
+
+test "in any ship, whoever is sent arrives just when promised" (seed: u64) {
+  var voyage = calm(shipyard.any_ship(seed)), rng = random.new(seed)
+  for _ in 0..8 {
+    what = [Command.go, :vent, :drop_water, :jettison][rng.below(4)]
+    cursor = rng.choice(voyage.design.places()) else panic("she has no parts")
+    :sent(sent, picked) = mate.command(edit voyage, what, cursor) else continue
+    stations = stations_for(sent)
+    for _ in 0..picked.ticks {
+      expect not stations.has(voyage.crew[picked.who].place)
+      voyage.advance()
+    }
+
+    if voyage.ending is not none { return }
+    expect stations.has(voyage.crew[picked.who].place)
+    voyage.recall(picked.who)
+  }
 }
