@@ -1,6 +1,20 @@
 # Notes
 
 ## Open questions about the spec
+- **Should orders at opposite ends offset each other in a broken keel's blame?** Here they don't,
+  since their line is the total of those that are blamed. So water that's dropped evenly, as `d`
+  drops it, is blamed for the half from the high end. It can come first with 33° when all the drops
+  together made 4°. Vents and jettisoned crates are the same. The line could show the net instead.
+- **Should steep flying be traced to all the orders of a kind?** Here it's traced to one event, as
+  the ticket asked. So sixteen vents that cost 1,200 kg of lift hide behind a tear that cost 100 kg.
+  They could count together, as they do for a climb.
+- **Should fuel be drawn for every moment at a throttle?** Here each minute is charged at whatever
+  is set as it ends. A player who flies at full, and flicks to slow for the last quarter of each
+  minute, goes 13% further than at cruise on half the fuel. Charging each tick would change how a
+  ship flies.
+- **Should a trim be shown past 90°?** The formula has no limit, so a wreck can be "settling toward
+  111.5° tail down", and an inquest's angles can come to far more than hers. The keel snaps at 30°
+  either way. The screens could say "on end" instead.
 - **Who pays when she's both steep and at full throttle?** The two wastes overlap. Here the
   throttle is blamed in full, and steep flying for its share of the rest, so no fuel is counted twice.
 - **What if cruising is what tipped her?** Steep flying is traced to what tipped her most, yet

@@ -91,7 +91,8 @@ steep flying, or else having too little to spare. It has two limits:
   with.
 - A broken keel is blamed on each event without which she'd have hung less steeply, by just that
   angle, and on the launch for any trim that way. If there's none, it's blamed on an event that
-  turned her that way. That this one turned her hardest is only tested.
+  turned her that way. That this one turned her hardest is only tested. Each event is judged alone,
+  so the angles needn't add up to hers, and one that another offset is still blamed in full.
 - Drifting with fuel aboard is blamed on one event for each engine, which is the stall, the fire or
   the burning away that keeps it stopped. Whether engines share the blame for a ship that also ran
   dry is only tested.
@@ -99,17 +100,18 @@ steep flying, or else having too little to spare. It has two limits:
   blames casting off short just when the forecast falls short. In any one minute, the throttle and
   steep flying together are blamed for no more fuel than was drawn. The sizes of the figures, and
   picking what tipped her, are only tested.
-- All that's blamed is shown, and each line is indented below the cause that the log gives for it.
+- All that's blamed is shown, and each line is placed below the cause that the log gives for it.
   Each tree starts from a first cause, or just short of cruising if she was lost adrift. Each first
   cause has one tree, as do all the orders of a kind. The figures against each cause add up to what
   it's blamed for, and no tree comes after one whose figures come to less, except an endless trip.
 - The order of the lines within a tree, that a cause has only one line there, that nothing else is
-  shown, the count and times on a line of orders, and the words and units on the screen, are only
-  tested.
+  shown, the count and times on a line of orders, and the indents, words and units on the screen,
+  are only tested.
 
 **Money**
 - Settling a landing adds at least the route's fee to the budget, and ends that voyage, so it can't
-  be paid for twice. The budget never falls below what a company starts with.
+  be paid for twice. The budget never falls below what a company starts with. The freight, the
+  repairs and the cost of a wreck are only tested.
 
 ## What's only tested
 Everything else: the weather, how fire spreads, the crew's timing, saving and loading, and the
@@ -119,8 +121,9 @@ earlier releases are opened and flown on.
 
 ## What's checked as the game runs
 - A voyage that's opened is refused unless its accounts, its crew's weight, its ice and its log keep
-  the rules above. That a wreck shows a cause isn't checked then, so it's only proved of a voyage
-  that this release has flown from its launch.
+  the rules above. Two aren't checked then, and so are only proved of a voyage that this release has
+  flown from its launch: that a wreck shows a cause, and that no two shifts are charged with opposite
+  moves.
 - An index or a sum that isn't proved safe is checked, and so is that only like harms share a line.
   The proofs are about the calls that pass those checks.
 
