@@ -6,7 +6,7 @@
   drops it, is blamed for the half from the high end. It can come first with 33° when all the drops
   together made 4°. Vents and jettisoned crates are the same. The line could show the net instead.
 - **Should steep flying be traced to all the orders of a kind?** Here it's traced to one event, as
-  the ticket asked. So sixteen vents that cost 1,200 kg of lift hide behind a tear that cost 100 kg.
+  the ticket asked. So sixteen vents that cost 1,200 kg of lift hide behind a tear that cost 98 kg.
   They could count together, as they do for a climb.
 - **Should fuel be drawn for every moment at a throttle?** Here each minute is charged at whatever
   is set as it ends. A player who flies at full, and flicks to slow for the last quarter of each
