@@ -16,9 +16,6 @@ fn Voyage.burn_away(edit self, tank: Str, storm: EventId) {
   @burn_out(place, :fuel, @damage[place].fire else panic("it's not alight"))
 }
 
-// The inquest's words, without the breaks between its rows.
-fn Voyage.inquest_text(self) -> Text { @inquest_screen().join(" ") }
-
 test "a ship that cast off short of fuel is told so, and by how much" {
   var voyage = calm(starter_with(1, 0, crates: 5), :sound)
   voyage.fly_to_end()

@@ -525,6 +525,9 @@ fn Voyage.inquest_screen(self) -> List<Text> {
   player.screen().lines().map(row => row.replace("│", " ").words().list().join(" "))
 }
 
+// The inquest's words, without the breaks between its rows.
+fn Voyage.inquest_text(self) -> Text { @inquest_screen().join(" ") }
+
 // The rows of the panel of causes, each of which begins with a time.
 fn Voyage.why(self) -> List<Text> { @inquest_screen().filter(row => row.find(':') == 1) }
 
