@@ -1,4 +1,6 @@
 // The inquests of keels that orders broke. The helpers that aren't here are in voyage.tests.
+import ./inquest
+import ./shipyard
 
 // Does this job so many times at each place, a minute apart. Nobody walks, and no fuel is burned.
 fn Voyage.stage(edit self, job: crew.Job, places: [Str], times: Int) {
@@ -51,4 +53,49 @@ test "a lone drop that helped to snap her keel is told in full" {
     "0:01 You had gas vented 30 times, from 0:01 to 0:30. +34.8°",
     "0:31 You had Ada drop 200 kg of water from D11. +2.8°",
   ]
+}
+
+// The ship after all of these orders that have work to do, leaving out any for the job `spared`.
+fn after_orders(ship: Design, orders: [Order], spared: crew.Job?) -> Voyage {
+  var voyage = calm(ship)
+  for given in orders {
+    voyage.tick += ticks_per_minute
+    if given.job != spared and voyage.has_work(given) { voyage.finish(0, given) }
+  }
+
+  voyage
+}
+
+// This goes by a sister ship that never got those orders, and knows nothing of the accounts.
+test "a kind of order is blamed for just how much less she'd have hung without it" (seed: u64) {
+  var rng = random.new(seed), orders = List<Order>()
+  ship = shipyard.any_ship(seed)
+  is_aft = rng.below(2) == 0
+  for place in ship.places() {
+    is_low_end = (grid.column_of(place) < grid.columns / 2) == is_aft
+    for _ in 0..rng.below(if is_low_end { 20 } else { 3 }) {
+      orders.push(Order { job: :vent, place })
+    }
+
+    for _ in 0..rng.below(4) { orders.push(Order { job: :drop_water, place }) }
+    for _ in 0..rng.below(3) { orders.push(Order { job: :jettison, place }) }
+  }
+
+  rng.shuffle(edit orders)
+  var voyage = after_orders(ship, orders, none)
+  if voyage.hull.balance.trim().abs() < breaking_pitch { return }
+  logged = voyage.journal.events.size
+  voyage.skip_to_the_wreck()
+
+  kinds: List<(crew.Job, Str)> = [(:vent, "vent"), (:drop_water, "water"), (:jettison, "crate")]
+  for (job, word) in kinds {
+    sister = after_orders(ship, orders, job)
+    tilt = voyage.pitch.sign() * (voyage.hull.balance.trim() - sister.hull.balance.trim())
+    count = logged - sister.journal.events.size
+    rows = voyage.why()
+    expect rows.count(row => row.contains(word)) == if tilt > 0 { 1 } else { 0 }
+    at = rows.find_where(row => row.contains(word)) else continue
+    expect inquest.findings(voyage)[at].harm == :tilted(tilt)
+    expect rows[at].contains(" {count} times") == (count > 1)
+  }
 }
