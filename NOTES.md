@@ -1,10 +1,6 @@
 # Notes
 
 ## Open questions about the spec
-- **Should orders at opposite ends offset each other in a broken keel's blame?** Here they don't,
-  since their line is the total of those that are blamed. So water that's dropped evenly, as `d`
-  drops it, is blamed for the half from the high end. It can come first with 33° when all the drops
-  together made 4°. Vents and jettisoned crates are the same. The line could show the net instead.
 - **Should steep flying be traced to all the orders of a kind?** Here it's traced to one event, as
   the ticket asked. So sixteen vents that cost 1,200 kg of lift hide behind a tear that cost 98 kg.
   They could count together, as they do for a climb.
@@ -32,7 +28,7 @@
 5. **After a wreck, the log blames what really did it.** Every kilogram gained, lost or moved is
    put down to an event, and every event to the earlier one that caused it. Every wreck has a cause,
    and the one that did the most harm comes first. A sinking's figures add up, with no kilogram
-   counted twice.
+   counted twice. No kind of order is blamed for more tilt than those orders made together.
 6. **Every crossing that I finish pays, once,** and no wreck leaves me unable to fly again.
 7. **What I save comes back exactly as it was,** and a failed save never destroys an earlier one.
    What an earlier release saved still opens.
@@ -58,16 +54,20 @@ The owner has settled the first three.
 - A ship is lost after an hour with no engine running. A headwind never blows her backward.
 - A climb past 2,000 m is put down to one event: the largest of whichever kind has lightened the
   ship most, out of weight thrown overboard, fuel burned and parts lost to fire.
-- A broken keel is blamed on each event without which she'd have hung at least a tenth of a degree
-  less steeply. If there's none, it's blamed on the one that turned her hardest, with no figure.
+- A broken keel is blamed on each cause without which she'd have hung at least a tenth of a degree
+  less steeply. All the orders of a kind are judged together, and their line counts every one of
+  them. If together they make less than that, they have no figure, and only have a line if they led
+  to something that's blamed. Any other event is judged alone.
+- If nothing makes a tenth of a degree, a broken keel is blamed on the one event that turned her
+  hardest, with no figure. That may be one order of many.
 - A crate's step that undoes an earlier shift comes off the latest such shift, whichever crate that
   moved. So crates that end up where they began are blamed for nothing, as with the crew's walking.
 - An inquest ranks each first cause by all the harm that's indented below it, along with its own.
 - A chain of causes is indented for its first 30 steps, and no further, so that its words still fit.
-- Blamed orders of one kind are one cause. The kinds are venting, dropping water, jettisoning and
-  shifting crates. Two or more make one line, with their number, their first and last times and
-  their total. An order that's only blamed for what it led to, such as a climb, is one of that
-  number. The whole log still lists each.
+- Orders of one kind are one cause. The kinds are venting, dropping water, jettisoning and shifting
+  crates. Two or more make one line, with their number and their first and last times. Unless her
+  keel broke, the line counts those that are blamed, even if only for what they led to, such as a
+  climb, and gives their total. The whole log still lists each.
 - The inquest of a ship that's lost adrift with no fuel says what she cast off with, the hangar's
   two times, when the fuel ran out and how far she then had to go. Its causes are these, in
   kilograms of fuel, the largest first. One that cost less than a kilogram is left out.

@@ -55,6 +55,64 @@ test "a lone drop that helped to snap her keel is told in full" {
   ]
 }
 
+test "drops that together helped her, but led to a tear, have a line with no figure" {
+  var voyage = vented_aft()
+  voyage.stage(:drop_water, ["D4", "D4", "D11"], 1)
+  climb = voyage.record(:rose_too_high, voyage.greatest_lightening())
+  voyage.tear_one_of([grid.named("A5")], :pressure, climb)
+  for _ in 0..10 { voyage.leak_gas(grid.named("A5")) }
+  voyage.skip_to_the_wreck()
+  expect voyage.why()[1..] == [
+    "0:31 You had water dropped 3 times, from 0:31 to 0:33.",
+    "0:33 └ She rose past 2,000 m, where the gas swells.",
+    "0:33 └ Swelling gas tore the cell at A5. +1.1°",
+  ]
+}
+
+// Three cells aft lose their gas a kilogram at a time, by vents or by tears.
+fn tipped_by_trifles(is_vented: Bool) -> Voyage {
+  var voyage = calm()
+
+  // With her engines stopped, she burns no fuel that could be blamed.
+  for engine in voyage.running_engines() { voyage.stall(engine) }
+
+  hail = voyage.brush_with(:hail)
+  for cell in ["A4", "C4", "B3"] {
+    place = grid.named(cell)
+    for _ in 0..740 {
+      event = if is_vented {
+        voyage.record(:vented(:ada, place, 1))
+      } else {
+        voyage.record(:torn(place, :hail), hail)
+      }
+
+      voyage.hull.change(place, event, load => load.gas -= 1)
+    }
+  }
+
+  voyage
+}
+
+test "vents that are each too small to measure are blamed for what they did together" {
+  var voyage = tipped_by_trifles(is_vented: true)
+  voyage.fly_to_end()
+  expect voyage.why() == ["0:00 You had gas vented 2220 times, from 0:00 to 0:00. +34.1°"]
+}
+
+test "a keel that's snapped by things too small to measure still has a cause" {
+  var voyage = tipped_by_trifles(is_vented: false)
+  voyage.fly_to_end()
+  expect voyage.ending == :broke_up
+  expect voyage.why() == ["0:00 Flew into hail.", "0:00 └ Hail tore the cell at B3."]
+}
+
+test "if nothing makes a tenth of a degree, the order that turned her hardest stands alone" {
+  var voyage = tipped_by_trifles(is_vented: false)
+  voyage.stage(:drop_water, ["D4", "D4", "D11"], 1)
+  voyage.skip_to_the_wreck()
+  expect voyage.why() == ["0:03 You had Ada drop 200 kg of water from D11."]
+}
+
 // The ship after all of these orders that have work to do, leaving out any for the job `spared`.
 fn after_orders(ship: Design, orders: [Order], spared: crew.Job?) -> Voyage {
   var voyage = calm(ship)

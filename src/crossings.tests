@@ -111,16 +111,18 @@ fn expect_a_true_log(voyage: Voyage) {
   blamed = inquest.blames(voyage)
   expect blamed.is_empty() == (voyage.ending == :landed)
   shown = findings.flat_map(finding => parts_of(finding.cause))
-  expect Set.of(shown).size == shown.size and blamed.all(blame => shown.has(blame.cause))
+  expect Set.of(shown).size == shown.size
+  expect blamed.flat_map(blame => parts_of(blame.cause)).all(cause => shown.has(cause))
   for at, finding in findings {
     parts = parts_of(finding.cause)
-    own = blamed.filter(blame => parts.has(blame.cause)).filter_map(blame => blame.harm)
+    against = blamed.filter(blame => blame.cause == finding.cause or parts.has(blame.cause))
+    own = against.filter_map(blame => blame.harm)
     expect finding.harm.map(harm => size_of(voyage, harm))
       == if own.is_empty() { none } else { own.sum(harm => size_of(voyage, harm)) }
 
     // A line that led to nothing is there because it's blamed, or because a hand was cut off.
     if findings.get(at + 1) is not some(next) or next.depth <= finding.depth {
-      expect blamed.any(blame => parts.has(blame.cause))
+      expect not against.is_empty()
         or (finding.cause is :event(id) and events[id].what is :turned_back(_, _))
     }
 
@@ -136,6 +138,7 @@ fn expect_a_true_log(voyage: Voyage) {
   }
 
   expect_the_worst_first(voyage)
+  if voyage.ending == :broke_up { expect_orders_judged_together(voyage) }
 
   // A voyage is held to its claims as it's opened, and no real one may fall foul of that.
   expect bytes.try_decode<Voyage>(bytes.encode(voyage)) is not none
@@ -162,7 +165,7 @@ fn is_cruising(voyage: Voyage, cause: Cause) -> Bool {
 
 // What a player would call a first cause. To them, all the orders of a kind are one thing they did.
 fn name_of_cause(voyage: Voyage, cause: Cause) -> Text {
-  :event(id) = cause else return "{cause}"
+  :event(id) = parts_of(cause)[0] else return "{cause}"
   match voyage.journal.events[id].what {
     :vented(_, _, _) => "venting"
     :dropped_water(_, _, _) => "dropping water"
@@ -195,7 +198,7 @@ fn expect_the_worst_first(voyage: Voyage) {
   for at, finding in inquest.findings(voyage) {
     if at == 0 and finding.cause is :endless_trip { continue }
     if finding.depth == 0 {
-      tree = name_of_cause(voyage, parts_of(finding.cause)[0])
+      tree = name_of_cause(voyage, finding.cause)
       expect not shown.has(tree)
       shown[tree] = 0
     }
@@ -206,6 +209,23 @@ fn expect_the_worst_first(voyage: Voyage) {
   expect shown.values().reversed().is_sorted()
   shown.retain((_, size) => size > 0)
   expect shown == done
+}
+
+fn expect_orders_judged_together(voyage: Voyage) {
+  findings = inquest.findings(voyage)
+  events = List.filled_by(voyage.journal.events.size, id => Cause.event(id))
+  for kind in ["venting", "dropping water", "jettisoning", "shifting crates"] {
+    orders = events.filter(event => name_of_cause(voyage, event) == kind)
+    var spared = Balance {}
+    for id, account in voyage.hull.accounts {
+      if not orders.has(:event(id)) { spared = spared.plus(account) }
+    }
+
+    tilt = voyage.pitch.sign() * (voyage.hull.balance.trim() - spared.trim())
+    line = findings.first_where(finding => orders.has(parts_of(finding.cause)[0]))
+    expect line?.harm == if tilt > 0 { Harm.tilted(tilt) } else { none }
+    if line is some(finding) { expect parts_of(finding.cause) == orders }
+  }
 }
 
 test "whatever is ordered, nothing comes from nowhere and the log is true" (

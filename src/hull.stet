@@ -68,6 +68,11 @@ pub fn Hull.trim_due_to(self, event: EventId) -> Int {
   @balance.trim() - @balance.minus(@account_of(event)).trim()
 }
 
+// The same, had none of these events happened. Trim isn't a sum, so this isn't the sum of theirs.
+pub fn Hull.trim_due_to_all(self, events: [EventId]) -> Int {
+  @balance.trim() - @balance.minus(sum_of(events.map(event => @account_of(event)))).trim()
+}
+
 pub fn Hull.set_load(edit self, place: Place, load: Load, cause: EventId) {
   claim every other in 0..place_count {
     @loads[other] == if other == place { load } else { (old @loads)[other] }

@@ -39,8 +39,13 @@ pub data Blame { cause: Cause, harm: Harm? }
 pub fn blames(voyage: Voyage) -> List<Blame> {
   // Every wreck has a cause, and nothing else has.
   claim if voyage.is_fate_true() { result.is_empty() == (voyage.ending is none | some(:landed)) }
-  claim every blame in result { blame.cause is :event(_) or voyage.ending == :adrift }
-  claim every blame in result { blame.cause is not :orders(_, _) }
+  claim every blame in result {
+    match blame.cause {
+      :event(_) => true
+      :orders(kind, ids) => blame.harm is some(:tilted(_)) and ids == orders_of(voyage, kind)
+      else => voyage.ending == :adrift
+    }
+  }
 
   // Each kind of wreck is put down to its own kind of cause.
   claim if voyage.ending == :ditched {
@@ -132,10 +137,14 @@ fn downdrafts(voyage: Voyage) -> List<Blame> {
   [Blame { cause: :event(draft.event), harm: :dragged(draft.depth) }]
 }
 
-fn tilters(voyage: Voyage) -> List<Blame> {
+fn tilters(voyage: Voyage) -> List<Blame> { tilting_events(voyage) + tilting_orders(voyage) }
+
+// Each event that isn't an order is judged alone.
+fn tilting_events(voyage: Voyage) -> List<Blame> {
   // Whatever is blamed tipped her the way that she hangs, by just the angle that's stated.
   claim every blame in result {
     blame.cause is :event(event)
+      and topic_of(voyage, blame.cause) is :single(_)
       and voyage.hull.accounts.has(event)
       and blame.harm is some(:tilted(tilt))
       and tilt > 0
@@ -144,13 +153,37 @@ fn tilters(voyage: Voyage) -> List<Blame> {
 
   // Whatever tipped her that way is blamed.
   claim every event, _ in voyage.hull.accounts {
-    tilt_by(voyage, event) <= 0 or result.any(blame => blame.cause == :event(event))
+    topic_of(voyage, :event(event)) is :orders(_)
+      or tilt_by(voyage, event) <= 0
+      or result.any(blame => blame.cause == :event(event))
   }
 
   voyage.hull.accounts.filter_map((event, _) => {
+    if kind_of(voyage.journal.events[event].what) is not none { return none }
     tilt = tilt_by(voyage, event)
     if tilt > 0 { Blame { cause: :event(event), harm: :tilted(tilt) } } else { none }
   })
+}
+
+// All the orders of a kind are judged together, so those at one end offset those at the other.
+fn tilting_orders(voyage: Voyage) -> List<Blame> {
+  OrderKind.all.filter_map(kind => {
+    orders = orders_of(voyage, kind)
+    tilt = voyage.pitch.sign() * voyage.hull.trim_due_to_all(orders)
+    if tilt <= 0 { return none }
+    cause: Cause = if orders is [lone] { :event(lone) } else { :orders(kind, orders) }
+    Blame { cause, harm: :tilted(tilt) }
+  })
+}
+
+// Every order of this kind in the log, the earliest first.
+fn orders_of(voyage: Voyage, kind: OrderKind) -> List<EventId> {
+  var orders = List<EventId>()
+  for id, event in voyage.journal.events {
+    if kind_of(event.what) == kind { orders.push(id) }
+  }
+
+  orders
 }
 
 // An event is to blame by how much less steeply the ship would have hung without it, and the launch

@@ -1,6 +1,7 @@
 // What's blamed for crates that are carried to and fro. The helpers that aren't here are in
 // voyage.tests.
 import ./mate
+import ./screen/words
 import ./shipyard
 
 // The starter ship, after a crate has been carried aft and back again this many times.
@@ -27,21 +28,29 @@ test "crates that were put back aren't blamed for a broken keel" {
   expect voyage.why().filter(row => row.contains("crate")) == []
 }
 
-test "of many shifts, only the one that wasn't undone is blamed" {
+// The shifts that are still charged with moving any weight, each with its time.
+fn Voyage.shifts_charged(self) -> List<Text> {
+  @hull.accounts.filter_map((id, account) => {
+    event = @journal.events[id]
+    if event.what is not :shifted_crate(_, _, _) or account == Balance {} { return none }
+    "{words.clock(event.tick)} {event.what.sentence()}"
+  })
+}
+
+test "of many shifts, all are counted, and only the one that wasn't undone adds to the figure" {
   var voyage = after_round_trips(3)
   voyage.carry_out(shift("D10", "D5"))
   voyage.snap_her_keel()
+  expect voyage.shifts_charged() == ["0:26 You had Ada carry a crate from D10 toward D5."]
   expect voyage.why().filter(row => row.contains("crate"))
-    == ["0:26 You had Ada carry a crate from D10 toward D5. +2.9°"]
+    == ["0:02 You had a crate shifted 7 times, from 0:02 to 0:26. +2.9°"]
 }
 
 test "a return trip undoes the latest shift" {
   var voyage = calm()
   for _ in 0..2 { voyage.carry_out(shift("D10", "D5")) }
   voyage.carry_out(shift("D5", "D10"))
-  voyage.snap_her_keel()
-  [row] = voyage.why().filter(row => row.contains("crate")) else panic("there isn't one line")
-  expect row.starts_with("0:02 You had Ada carry a crate from D10 toward D5.")
+  expect voyage.shifts_charged() == ["0:02 You had Ada carry a crate from D10 toward D5."]
 }
 
 test "steep flying isn't traced to a crate that was put back" {

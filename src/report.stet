@@ -75,6 +75,8 @@ fn trails_of(voyage: Voyage) -> List<Trail> {
     }
   }
 
+  // Orders that were judged together all count in their line, even if it has no figure.
+  is_judged_by_tilt = blamed.any(blame => blame.harm is some(:tilted(_)))
   for done, kind in OrderKind.all {
     invariant every other: OrderKind {
       if Int(other) < done {
@@ -84,7 +86,13 @@ fn trails_of(voyage: Voyage) -> List<Trail> {
       }
     }
 
-    join_orders(edit trails, voyage, kind)
+    orders = if is_judged_by_tilt {
+      orders_of(voyage, kind)
+    } else {
+      orders_in(trails, voyage, kind)
+    }
+
+    join_orders(edit trails, voyage, kind, orders)
   }
 
   trails
@@ -119,9 +127,21 @@ fn chain_to(voyage: Voyage, last: EventId) -> List<Cause> {
   voyage.journal.chain(last).reversed().map(link => Cause.event(link))
 }
 
-// Makes one cause of all the orders of this kind. Nothing causes an order, so each begins its
-// trail.
-fn join_orders(edit trails: List<Trail>, voyage: Voyage, kind: OrderKind) {
+// The orders of this kind that have a trail, the earliest first. Nothing causes an order, so each
+// begins its trail.
+fn orders_in(trails: [Trail], voyage: Voyage, kind: OrderKind) -> List<EventId> {
+  var orders = trails.filter_map(trail => {
+    :event(id) = trail.causes[0] else return none
+    if kind_of(voyage.journal.events[id].what) == kind { id } else { none }
+  })
+
+  orders.sort()
+  orders.dedup()
+  orders
+}
+
+// Makes one cause of these orders, which are all of this kind.
+fn join_orders(edit trails: List<Trail>, voyage: Voyage, kind: OrderKind, orders: List<EventId>) {
   proved require every trail in trails { is_true_trail(voyage, trail.causes) }
   claim trails.size == (old trails).size and every at, was in old trails {
     now = trails[at]
@@ -142,19 +162,6 @@ fn join_orders(edit trails: List<Trail>, voyage: Voyage, kind: OrderKind) {
   claim every at, was in old trails {
     trails[at].causes[0] == was.causes[0]
       or (trails[at].causes[0] is :orders(joined, _) and joined == kind)
-  }
-
-  var orders = trails.filter_map(trail => {
-    :event(id) = trail.causes[0] else return none
-    if kind_of(voyage.journal.events[id].what) == kind { id } else { none }
-  })
-
-  orders.sort()
-  orders.dedup()
-  prove every trail in trails {
-    trail.causes[0] is not :event(id)
-      or topic_of(voyage, :event(id)) != :orders(kind)
-      or orders.has(id)
   }
 
   if orders.size < 2 { return }

@@ -448,24 +448,6 @@ test "a broken keel is put down to what tipped her that way, and not to a leak a
   expect not report.contains("A10")
 }
 
-test "a keel that's snapped by things too small to measure still has a cause" {
-  var voyage = calm()
-
-  // With her engines stopped, she burns no fuel that could be blamed.
-  for engine in voyage.running_engines() { voyage.stall(engine) }
-
-  for cell in ["A4", "C4", "B3"] {
-    place = grid.named(cell)
-    for _ in 0..740 {
-      voyage.hull.change(place, voyage.record(:vented(:ada, place, 1)), load => load.gas -= 1)
-    }
-  }
-
-  voyage.fly_to_end()
-  expect voyage.ending == :broke_up
-  expect voyage.why() == ["0:00 You had Ada vent 1 kg of lift from B3."]
-}
-
 test "a downdraft is blamed when it's what puts a low ship in the sea" {
   var voyage = calm()
   voyage.drag_into_the_sea()
@@ -650,13 +632,13 @@ test "drops of water that helped to snap her keel are one cause" {
   for cell in ["A4", "A5", "A6"] { voyage.tear_one_of([grid.named(cell)], :gust, gale) }
   for _ in 0..5 { voyage.carry_out(order(:drop_water, "D11")) }
   voyage.fly_to_end()
-  expect inquest.blames(voyage).count(blame => blame.harm == :tilted(46)) == 5
+  expect inquest.blames(voyage).count(blame => blame.cause is :orders(:dropping_water, _)) == 1
   expect voyage.why() == [
     "2:40 Flew into a gale.",
     "2:40 └ A gust tore the cell at A4. +16.1°",
     "2:40 └ A gust tore the cell at A5. +12.8°",
     "2:40 └ A gust tore the cell at A6. +9.4°",
-    "2:42 You had water dropped 5 times, from 2:42 to 2:46. +23.0°",
+    "2:42 You had water dropped 5 times, from 2:42 to 2:46. +20.5°",
     "0:00 The engines were set to cruise. +5.1°",
   ]
 }
@@ -684,14 +666,14 @@ test "a climb that sank her is still traced back to the dropping of water" {
 
 test "what any of the orders led to is below their one line" {
   expect after_dropping_all_her_water(1).why().first_items(3) == [
-    "0:02 You had water dropped 5 times, from 0:02 to 0:11. +17.5°",
+    "0:02 You had water dropped 10 times, from 0:02 to 0:12. +1.6°",
     "0:45 └ She rose past 2,000 m, where the gas swells.",
     "0:53 └ Swelling gas tore the cell at C10. +9.6°",
   ]
 
-  // Here five drops tipped her by 4.3° each, and the one at 0:02 is only blamed for the climb.
+  // Here the drop that's blamed for the climb was from the end that went down.
   expect after_dropping_all_her_water(2).why().first_items(2) == [
-    "0:02 You had water dropped 6 times, from 0:02 to 0:12. +21.5°",
+    "0:02 You had water dropped 10 times, from 0:02 to 0:12. +1.9°",
     "0:45 └ She rose past 2,000 m, where the gas swells.",
   ]
 }
@@ -707,9 +689,9 @@ test "each kind of order has its own line" {
   voyage.tear("B3")
   voyage.fly_to_end()
   expect voyage.why().filter(row => row.contains("You had")) == [
-    "0:18 You had water dropped 2 times, from 0:18 to 0:19. +6.8°",
-    "0:02 You had a crate shifted 2 times, from 0:02 to 0:08. +6.4°",
-    "0:15 You had a crate thrown overboard 2 times, from 0:15 to 0:17. +4.0°",
+    "0:18 You had water dropped 2 times, from 0:18 to 0:19. +6.6°",
+    "0:02 You had a crate shifted 2 times, from 0:02 to 0:08. +6.5°",
+    "0:15 You had a crate thrown overboard 2 times, from 0:15 to 0:17. +3.8°",
     "0:23 You had gas vented 2 times, from 0:23 to 0:24. +2.4°",
   ]
 }
