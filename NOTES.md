@@ -58,6 +58,7 @@ The owner has settled the first three.
   less steeply. All the orders of a kind are judged together, and their line counts every one of
   them. If together they make less than that, they have no figure, and only have a line if they led
   to something that's blamed. Any other event is judged alone.
+- A broken keel's inquest says in one sentence what its figures mean, and that they needn't add up.
 - If nothing makes a tenth of a degree, a broken keel is blamed on the one event that turned her
   hardest, with no figure. That may be one order of many.
 - A crate's step that undoes an earlier shift comes off the latest such shift, whichever crate that

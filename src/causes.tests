@@ -36,6 +36,16 @@ test "water that was dropped evenly is only blamed for what all the drops did to
   ]
 }
 
+const about_the_figures =
+  "Figures show how much less she'd tilt without each cause, and needn't add up."
+
+test "a broken keel's inquest says what its figures mean, and a sinking's doesn't" {
+  var voyage = vented_aft()
+  voyage.skip_to_the_wreck()
+  expect voyage.inquest_screen().has(about_the_figures)
+  expect not sunk_by_hail_and_vents(10).inquest_text().contains("needn't add up")
+}
+
 test "drops that together helped her have no line" {
   var voyage = vented_aft()
   voyage.stage(:drop_water, ["D4", "D4", "D11"], 1)

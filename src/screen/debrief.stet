@@ -66,6 +66,10 @@ fn show_pay(company: Company, voyage: Voyage) {
 fn show_inquest(company: Company, voyage: Voyage, ending: Ending) {
   ui.label(" {ending.sentence}", style: styles.danger)
   ui.text(" {circumstances(voyage, ending)}")
+  if ending is :broke_up {
+    ui.text(" Figures show how much less she'd tilt without each cause, and needn't add up.")
+  }
+
   ui.panel("Why: each event led to those indented below it", height: :fill, () => {
     ui.scroll("findings", () => {
       for finding in inquest.findings(voyage) { show_finding(voyage, finding) }
