@@ -1,5 +1,6 @@
 // The inquests of keels that orders broke. The helpers that aren't here are in voyage.tests.
 import ./inquest
+import ./screen/player { Player }
 import ./shipyard
 
 // Does this job so many times at each place, a minute apart. Nobody walks, and no fuel is burned.
@@ -76,6 +77,25 @@ test "drops that together helped her, but led to a tear, have a line with no fig
     "0:31 You had water dropped 3 times, from 0:31 to 0:33.",
     "0:33 └ She rose past 2,000 m, where the gas swells.",
     "0:33 └ Swelling gas tore the cell at A5. +1.1°",
+  ]
+}
+
+test "a trim and a figure past 90° read as over 90°, and all fits the smallest screen" {
+  var voyage = vented_aft()
+  voyage.stage(:vent, ["A5", "C5", "A6", "A7"], 10)
+  voyage.stage(:drop_water, ["D11"], 5)
+  var player = Player.new((80, 24))
+  player.app.company.voyage = voyage
+  expect player.screen().contains("Trim level  → over 90° tail down")
+
+  voyage.skip_to_the_wreck()
+  expect inquest.findings(voyage)[0].harm == :tilted(909)
+  rows = voyage.inquest_screen((80, 24))
+  expect rows.has("She cast off level, and was settling toward over 90° tail down.")
+  expect rows.has(about_the_figures)
+  expect rows.filter(row => row.contains("You had")) == [
+    "0:01 You had gas vented 70 times, from 0:01 to 1:10. over 90°",
+    "1:11 You had water dropped 5 times, from 1:11 to 1:15. +17.6°",
   ]
 }
 

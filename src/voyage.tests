@@ -501,8 +501,8 @@ test "a hand who couldn't reach an engine is only in the story if that stall set
 }
 
 // The inquest as a player reads it: the rows of its screen, without their borders or padding.
-fn Voyage.inquest_screen(self) -> List<Text> {
-  var player = Player.new((160, 35))
+fn Voyage.inquest_screen(self, size: (Int, Int) = (160, 35)) -> List<Text> {
+  var player = Player.new(size)
   player.app.company.voyage = self
   player.screen().lines().map(row => row.replace("│", " ").words().list().join(" "))
 }

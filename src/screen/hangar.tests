@@ -16,6 +16,12 @@ test "the forecast follows each change, and undo takes it back" {
   expect player.app.company.design == Design.starter()
 }
 
+test "a trim past 90° isn't given a number" {
+  var player = Player.new()
+  screen = player.press("n{up}{left.repeat(5)}e{right}c{right}g{right}g")
+  expect screen.contains("B4: gas cell") and screen.contains("Trim over 90° tail down")
+}
+
 test "each part's key builds it under the cursor" {
   part = each(Part.all)
   var player = Player.new()
