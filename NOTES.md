@@ -8,9 +8,6 @@
   is set as it ends. A player who flies at full, and flicks to slow for the last quarter of each
   minute, goes 13% further than at cruise on half the fuel. Charging each tick would change how a
   ship flies.
-- **Should a trim be shown past 90°?** The formula has no limit, so a wreck can be "settling toward
-  111.5° tail down", and an inquest's angles can come to far more than hers. The keel snaps at 30°
-  either way. The screens could say "on end" instead.
 - **Who pays when she's both steep and at full throttle?** The two wastes overlap. Here the
   throttle is blamed in full, and steep flying for its share of the rest, so no fuel is counted twice.
 - **What if cruising is what tipped her?** Steep flying is traced to what tipped her most, yet
@@ -64,6 +61,8 @@ The owner has settled the first three.
 - A crate's step that undoes an earlier shift comes off the latest such shift, whichever crate that
   moved. So crates that end up where they began are blamed for nothing, as with the crew's walking.
 - An inquest ranks each first cause by all the harm that's indented below it, along with its own.
+- A trim or a cause's figure of more than 90.0° reads "over 90°" on every screen, with no plus sign.
+  She still flies by the true size, and causes are ranked by it.
 - A chain of causes is indented for its first 30 steps, and no further, so that its words still fit.
 - Orders of one kind are one cause. The kinds are venting, dropping water, jettisoning and shifting
   crates. Two or more make one line, with their number and their first and last times. Unless her

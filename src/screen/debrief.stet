@@ -149,7 +149,7 @@ fn describe(harm: Harm) -> Text {
   match harm {
     :lift_lost(lift) => "-{words.kilograms(lift)}"
     :dragged(depth) => "-{words.meters(depth)}"
-    :tilted(tenths) => "+{words.degrees(tenths)}"
+    :tilted(tenths) => words.tilt(tenths)
     :fuel_lost(fuel) => "-{words.kilograms(fuel)} fuel"
     :engine_stopped => "-1 engine"
   }

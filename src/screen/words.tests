@@ -12,3 +12,4 @@ test "an angle reads as its true number up to 90.0°, and as over 90° beyond" (
 
 expect trim(900) == "90.0° tail down" and trim(-900) == "90.0° nose down"
 expect trim(901) == "over 90° tail down" and trim(-901) == "over 90° nose down"
+expect tilt(900) == "+90.0°" and tilt(901) == "over 90°"
