@@ -91,6 +91,14 @@ test "a voyage that was saved in the thick of a storm still opens, and ends as i
     == (155_509, 648, 8824)
 }
 
+// A release that charged by the minute saved the starter ship after 10¾ minutes at full throttle.
+test "a minute that an earlier release left unfinished still costs a whole minute's fuel" {
+  var voyage = old_shelf().load_voyage("mid_minute").voyage else panic("there's no voyage")
+  expect voyage.tick == 43 and voyage.fuel() == 1500 - 10 * 8
+  voyage.advance()
+  expect voyage.fuel() == 1500 - 11 * 8
+}
+
 test "a design and a voyage can share a name, and other files aren't listed" {
   shelf = new_shelf()
   shelf.save_voyage("a", Company.new())
