@@ -1,4 +1,5 @@
-// The inquests of ships that ran dry. The helpers that aren't here are in voyage.tests.
+// What the engines burn, and the inquests of ships that ran dry. The helpers that aren't here are
+// in voyage.tests.
 import ./inquest
 
 // The starter ship, with these fills in her tanks and this many crates in each hold.
@@ -14,6 +15,51 @@ fn Voyage.burn_away(edit self, tank: Str, storm: EventId) {
   place = grid.named(tank)
   @ignite(place, :lightning, storm)
   @burn_out(place, :fuel, @damage[place].fire else panic("it's not alight"))
+}
+
+// Flies a quarter of a minute at each of these settings.
+fn Voyage.fly_at(edit self, settings: [Throttle]) {
+  for throttle in settings {
+    @set_throttle(throttle)
+    @advance()
+  }
+}
+
+fn Voyage.reopened(self) -> Voyage {
+  bytes.try_decode<Voyage>(bytes.encode(self)) else panic("it was refused")
+}
+
+test "each quarter of a minute is paid for at its own setting" {
+  var hasty = calm(), thrifty = calm()
+  for _ in 0..12 {
+    hasty.fly_at([:full, :full, :full, :slow])
+    thrifty.fly_at([:slow, :slow, :slow, :full])
+  }
+
+  expect hasty.fuel() == 1422 and thrifty.fuel() == 1500 - 42
+}
+
+test "part of a kilogram carries over, through changes of setting and through a save" {
+  is_saved = each(false, true)
+  var ship = Design.starter()
+  ship.remove(grid.named("E9"))
+  var voyage = calm(ship)
+  for quarter in 0..8 * ticks_per_minute {
+    voyage.fly_at([if quarter % 2 == 0 { :slow } else { :cruise }])
+    if is_saved { voyage = voyage.reopened() }
+  }
+
+  expect voyage.fuel() == 1500 - 12
+}
+
+test "a setting that was never in force as a minute ended is still blamed for its own quarters" {
+  var voyage = calm(starter_with(1, 0, crates: 5), :sound)
+  while voyage.fuel() > 0 { voyage.fly_at([:full, :full, :full, :slow]) }
+  voyage.fly_to_end()
+
+  // Each spell at full took 6 kg at 85 km/h, for which cruise would have needed 3.75 kg at 68.
+  expect voyage.why()[1..]
+    == List.filled_by(23, at => "0:{at.zero_pad(2)} The engines were set to full. -2 kg fuel")
 }
 
 test "a ship that cast off short of fuel is told so, and by how much" {
