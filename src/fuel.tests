@@ -1,6 +1,7 @@
 // What the engines burn, and the inquests of ships that ran dry. The helpers that aren't here are
 // in voyage.tests.
 import ./inquest
+import ./shipyard
 
 // The starter ship, with these fills in her tanks and this many crates in each hold.
 fn starter_with(aft_tank: Int, forward_tank: Int, crates: Int = 3) -> Design {
@@ -60,6 +61,74 @@ test "a setting that was never in force as a minute ended is still blamed for it
   // Each spell at full took 6 kg at 85 km/h, for which cruise would have needed 3.75 kg at 68.
   expect voyage.why()[1..]
     == List.filled_by(23, at => "0:{at.zero_pad(2)} The engines were set to full. -2 kg fuel")
+}
+
+// The kilograms that the quarter of a minute that she has just flown should cost.
+fn Voyage.fair_cost(self) -> F64 {
+  F64(@running_engines().size) * match @throttle {
+    :slow => 0.25
+    :cruise => 0.5
+    :full => 1.0
+  }
+}
+
+// Level and at cruise, the starter ship makes 69 km/h on 4 kg a minute, or 50 on one engine and 2
+// kg.
+fn Voyage.fuel_to_cruise(self, meters: Int) -> F64 {
+  F64(meters) * match @running_engines().size {
+    2 => 4.0 * 60.0 / 69_000.0
+    1 => 2.0 * 60.0 / 50_000.0
+    else => 0.0
+  }
+}
+
+test "however the throttle is worked and engines stop, she burns what her quarters cost" (
+  seed: u64,
+) {
+  var voyage = calm(shipyard.thirsty_ship(seed)), rng = random.new(seed)
+  var costs = Map<EventId, F64>()
+  at_launch = voyage.fuel()
+  while voyage.ending is none and voyage.tick < 400 {
+    engine = rng.choice(voyage.design.places_of(:engine)) else panic("she has no engine")
+    match rng.below(40) {
+      0..=15 => voyage.set_throttle(Throttle.all[rng.below(Throttle.all.size)])
+      16..=17 => voyage.stall(engine)
+      18..=25 => voyage.damage[engine] = Damage {}
+      26 => voyage = voyage.reopened()
+      else => {}
+    }
+
+    voyage.advance()
+    if voyage.fuel() == 0 { return }
+    costs.get_or_insert(voyage.throttle_event, 0.0) += voyage.fair_cost()
+    if voyage.tick % ticks_per_minute != 0 { continue }
+    expect 0.0 <= costs.values().sum() - F64(at_launch - voyage.fuel()) < 1.0
+    for setting, cost in costs {
+      expect (cost + F64(voyage.hull.account_of(setting).weight)).abs() < 1.0
+    }
+  }
+}
+
+// This goes by how far she really got in each tick.
+test "each setting is judged by the fuel and the distance of its own quarters" (seed: u64) {
+  var voyage = calm(), rng = random.new(seed), wasted = Map<EventId, F64>()
+  for _ in 0..30 * ticks_per_minute {
+    if rng.below(5) == 0 {
+      voyage.set_throttle(Throttle.all[rng.below(Throttle.all.size)])
+    }
+
+    before = voyage.distance
+    voyage.advance()
+    wasted.get_or_insert(voyage.throttle_event, 0.0) += voyage.fair_cost()
+      - voyage.fuel_to_cruise(voyage.distance - before)
+    for edit damage in voyage.damage { damage.fire = none }
+  }
+
+  // The figure is in whole kilograms, and a tick's distance in whole meters.
+  for setting, fuel in wasted {
+    :throttle_set(throttle) = voyage.journal.events[setting].what else panic("it's no setting")
+    expect (F64(voyage.fuel_beyond_cruise(setting, throttle)) - fuel).abs() < 1.5
+  }
 }
 
 test "a ship that cast off short of fuel is told so, and by how much" {
@@ -305,14 +374,9 @@ test "the fuel that's blamed is the fuel that didn't carry her anywhere" (seed: 
       }
     }
 
-    // Level and at cruise, she makes 69 km/h on 4 kg a minute, or 50 on one engine and 2 kg.
     before = voyage.distance
     voyage.advance()
-    needed += F64(voyage.distance - before) * match voyage.running_engines().size {
-      2 => 4.0 * 60.0 / 69_000.0
-      1 => 2.0 * 60.0 / 50_000.0
-      else => 0.0
-    }
+    needed += voyage.fuel_to_cruise(voyage.distance - before)
   }
 
   if voyage.ending != :adrift or voyage.fuel() > 0 { return }
