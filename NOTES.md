@@ -4,10 +4,6 @@
 - **Should steep flying be traced to all the orders of a kind?** Here it's traced to one event, as
   the ticket asked. So sixteen vents that cost 1,200 kg of lift hide behind a tear that cost 98 kg.
   They could count together, as they do for a climb.
-- **Should fuel be drawn for every moment at a throttle?** Here each minute is charged at whatever
-  is set as it ends. A player who flies at full, and flicks to slow for the last quarter of each
-  minute, goes 13% further than at cruise on half the fuel. Charging each tick would change how a
-  ship flies.
 - **Who pays when she's both steep and at full throttle?** The two wastes overlap. Here the
   throttle is blamed in full, and steep flying for its share of the rest, so no fuel is counted twice.
 - **What if cruising is what tipped her?** Steep flying is traced to what tipped her most, yet
@@ -29,6 +25,8 @@
 6. **Every crossing that I finish pays, once,** and no wreck leaves me unable to fly again.
 7. **What I save comes back exactly as it was,** and a failed save never destroys an earlier one.
    What an earlier release saved still opens.
+8. **However I work the throttle, at each whole minute the fuel burned is within a kilogram of what
+   my quarter minutes cost,** until she runs dry.
 
 ## Other rules
 The owner has settled the first three.
@@ -74,13 +72,21 @@ The owner has settled the first three.
   - Casting off short, if the hangar warned of it: the forecast trip's fuel at cruise, less what she
     had. For an endless trip it comes first, with no figure.
   - Each tank that burned away.
-  - Each setting of the throttle, for what it burned beyond what cruise would have over the same
-    distance. While cruise would have made no headway, a setting that does is neither blamed nor
-    credited.
+  - Each setting of the throttle, for what its own quarters burned beyond what cruise would have
+    over the same distance. While cruise would have made no headway, a setting that does is neither
+    blamed nor credited.
   - Flying more steeply than she cast off, for the fuel that the lost speed wasted. At any
     throttle, burning fuel is only what tipped her as far as it would have by itself.
   - If there's none of those, casting off with too little to spare, with no figure.
-- Each minute's fuel is judged by her speed over the sea as it's drawn, wind included.
+- Each quarter minute costs a quarter of a minute's fuel, at the setting and with the engines that
+  drove her in it. It's judged by her speed over the sea in that quarter, wind included.
+- The fuel leaves the tanks as each minute ends, in whole kilograms, and the rest carries over,
+  through changes of setting and through a save. So the engines only run her dry on a whole minute,
+  which at cruise is the one that the hangar gave.
+- If fire takes the last of the fuel partway through a minute, it's blamed for all that was in the
+  tank, and that minute's quarters cost nothing.
+- If an earlier release saved her partway through a minute, the quarters that it didn't keep cost
+  the same as the next one that she flies.
 - Repairs and rescues come out of a landing's freight, and never out of its fee. Gas, water, fuel
   and cargo are refilled for nothing.
 - A wreck costs a tenth of the budget, but never takes it below the £2,300 that a company starts with.

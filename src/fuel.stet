@@ -1,27 +1,55 @@
 // Burning fuel, and keeping track of where it went.
 part of voyage
 
-// The engines draw from the fullest tank, so tanks that balance each other stay in balance.
+// A quarter of a minute that has been flown, and the event that set the throttle for it.
+data Quarter { setting: EventId, draw: Draw }
+
+type OddGrams = Int where 0 <= it < grams_per_kilogram
+
+// Each quarter has its own cost, but the fuel leaves the tanks as the minute ends. So she runs dry
+// on a whole minute, as the hangar says.
 fn Voyage.burn_fuel(edit self) {
-  tanks = @design.places_of(:fuel)
-  fuel = min(@running_engines().size * @throttle.burn, @fuel())
-  @waste.add(@throttle_event, Draw {
-    fuel,
+  // Earlier releases saved no quarters, so any that this minute lacks are taken to be like this
+  // one.
+  latest = @this_quarter()
+  @unpaid.grow_to((@tick - 1) % ticks_per_minute + 1, latest)
+  if @tick % ticks_per_minute != 0 { return }
+  for quarter in replace(edit @unpaid, []) { @pay_for(quarter) }
+}
+
+fn Voyage.this_quarter(self) -> Quarter {
+  draw = Draw {
+    grams: @running_engines().size * @throttle.burn * grams_per_kilogram / ticks_per_minute,
     throttle: @throttle,
     speed: ground_speed(@airspeed(), @weather()),
     speed_at_cruise: ground_speed(@airspeed_at(:cruise, @pitch), @weather()),
     speed_in_trim: ground_speed(@airspeed_at(@throttle, @launch_balance().trim()), @weather()),
-  })
-
-  for _ in 0..fuel {
-    tank = tanks.max_by(place => @hull.loads[place].fuel) else panic("engines run without a tank")
-    @draw_a_kilogram(tank)
   }
+
+  Quarter { setting: @throttle_event, draw }
 }
 
-fn Voyage.draw_a_kilogram(edit self, tank: Place) {
-  @hull.change(tank, @throttle_event, load => load.fuel -= 1)
-  if @fuel() == 0 { _ = @record(:fuel_ran_out, @throttle_event) }
+// The tanks give whole kilograms, and the rest carries over.
+fn Voyage.pay_for(edit self, quarter: Quarter) {
+  proved require @journal.what(quarter.setting) is some(:throttle_set(_))
+
+  if @fuel() == 0 { return }
+  grams = min(quarter.draw.grams, @fuel() * grams_per_kilogram - @grams_carried)
+  owed = @grams_carried + grams
+  kilograms = owed / grams_per_kilogram
+  @grams_carried = owed % grams_per_kilogram
+  @waste.add(quarter.setting, Draw { ..quarter.draw, grams }, kilograms)
+  for _ in 0..kilograms { @draw_a_kilogram(quarter.setting) }
+}
+
+// The engines draw from the fullest tank, so tanks that balance each other stay in balance.
+fn Voyage.draw_a_kilogram(edit self, setting: EventId) {
+  proved require @journal.what(setting) is some(:throttle_set(_))
+
+  tanks = @design.places_of(:fuel)
+  tank = tanks.max_by(place => @hull.loads[place].fuel) else panic("engines run without a tank")
+  @hull.change(tank, setting, load => load.fuel -= 1)
+  if @fuel() == 0 { _ = @record(:fuel_ran_out, setting) }
 }
 
 fn Voyage.launch_balance(self) -> Balance { @hull.account_of(launch_event) }
@@ -62,14 +90,14 @@ pub fn Voyage.fuel_beyond_cruise(self, setting: EventId, throttle: Throttle) -> 
   (engine_count, parts) = (@design.places_of(:engine).size, @design.places().size)
   level_speed = engines.airspeed(engine_count, throttle, parts, 0)
   unrecorded = Draw {
-    fuel: -@hull.account_of(setting).weight - stint.fuel,
+    grams: (-@hull.account_of(setting).weight - stint.fuel) * grams_per_kilogram,
     throttle,
     speed: level_speed,
     speed_at_cruise: engines.airspeed(engine_count, :cruise, parts, 0),
     speed_in_trim: level_speed,
   }
 
-  (stint.grams_beyond_cruise + unrecorded.grams_beyond_cruise()) / waste.grams_per_kilogram
+  (stint.grams_beyond_cruise + unrecorded.grams_beyond_cruise()) / grams_per_kilogram
 }
 
 // When the last of the fuel went, and the meters that she then had to go.

@@ -109,6 +109,34 @@ test "however the throttle is worked and engines stop, she burns what her quarte
   }
 }
 
+test "at one setting, each minute takes a whole minute's fuel, and cruise lasts as forecast" (
+  seed: u64,
+  throttle: Throttle,
+) {
+  ship = shipyard.thirsty_ship(seed)
+  outlook = Forecast.of(ship)
+  burn = ship.places_of(:engine).size * throttle.burn
+  var voyage = calm(ship)
+  voyage.set_throttle(throttle)
+  while voyage.ending is none and voyage.damage.all(damage => damage.fire is none) {
+    expect voyage.fuel() == max(outlook.fuel - burn * (voyage.tick / ticks_per_minute), 0)
+    voyage.advance()
+  }
+
+  if throttle is :cruise and voyage.ran_dry() is some(dry) {
+    expect dry.tick == outlook.endurance * ticks_per_minute
+  }
+}
+
+test "if fire takes a tank partway through a minute, its quarters come out of any other" {
+  (forward_tank, left) = each((1, 148), (0, 0))
+  var voyage = calm(starter_with(2, forward_tank, crates: 5))
+  voyage.fly_at([:slow, :cruise, :cruise, :cruise, :slow, :slow])
+  voyage.burn_away("E7", voyage.brush_with(:thunder))
+  voyage.fly(2)
+  expect voyage.fuel() == left and voyage.unpaid.is_empty()
+}
+
 // This goes by how far she really got in each tick.
 test "each setting is judged by the fuel and the distance of its own quarters" (seed: u64) {
   var voyage = calm(), rng = random.new(seed), wasted = Map<EventId, F64>()
@@ -166,7 +194,7 @@ test "fuel that steep flying wasted is traced back to what tipped her" {
   expect voyage.why() == [
     "0:20 Flew into hail.",
     "0:20 └ Hail tore the cell at B3.",
-    "3:41 └ She flew steeply, at worst 13.5° tail down. -181 kg fuel",
+    "3:41 └ She flew steeply, at worst 13.5° tail down. -180 kg fuel",
   ]
 }
 
@@ -330,7 +358,7 @@ test "a cell that split as the fuel burned off is traced back to the climb, and 
   expect voyage.why()[1..] == [
     "1:51 She rose past 2,000 m, where the gas swells.",
     "1:57 └ Swelling gas tore the cell at A11.",
-    "3:44 └ She flew steeply, at worst 19.2° nose down. -130 kg fuel",
+    "3:44 └ She flew steeply, at worst 19.2° nose down. -129 kg fuel",
   ]
 }
 

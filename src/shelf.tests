@@ -87,8 +87,10 @@ test "a voyage that was saved in the thick of a storm still opens, and ends as i
   expect voyage.tick == 594
   while voyage.ending is none { voyage.advance() }
   expect voyage.ending == :ditched and voyage.tick == 789 and voyage.journal.events.size == 121
+
+  // Her last engine stops halfway through a minute, and those releases didn't charge for that half.
   expect (voyage.distance, voyage.hull.balance.lift, voyage.hull.balance.weight)
-    == (155_509, 648, 8824)
+    == (155_509, 648, 8824 - 2)
 }
 
 // A release that charged by the minute saved the starter ship after 10¾ minutes at full throttle.

@@ -15,7 +15,7 @@ import ./hull { Hull }
 import ./journal { Event, EventId, Journal }
 import ./paths { Chart }
 import ./routes { Route, Weather }
-import ./waste { Draw, Steepest, Stint, Waste }
+import ./waste { Draw, Steepest, Stint, Waste, grams_per_kilogram }
 
 pub const ticks_per_minute = 4
 
@@ -54,6 +54,10 @@ pub type Voyage {
   too_high_event: EventId? = none,
   icing_event: EventId? = none,
   glazes: List<Glaze> = [],
+  // What the engines have burned and the tanks haven't yet given: this minute's quarters so far,
+  // and part of a kilogram from before them.
+  unpaid: List<Quarter> = [],
+  grams_carried: OddGrams = 0,
   rng: Rng,
 }
   claim @damage.size == grid.place_count
@@ -66,6 +70,7 @@ pub type Voyage {
     hand.task?.carrying is not some(id) or @journal.what(id) is some(:shifted_crate(_, _, _))
   }
   claim every glaze in @glazes { @journal.what(glaze.event) == :icing_began }
+  claim every quarter in @unpaid { @journal.what(quarter.setting) is some(:throttle_set(_)) }
   claim @journal.what(launch_event) == :cast_off
     and @journal.what(@throttle_event) == :throttle_set(@throttle)
     and (@walking_event is not some(id) or @journal.what(id) == :crew_stirred)
@@ -227,7 +232,7 @@ pub fn Voyage.advance(edit self) {
   @tick += 1
   @suffer_hazards()
   @work_the_ship()
-  if @tick % ticks_per_minute == 0 { @burn_fuel() }
+  @burn_fuel()
   @altitude = approach(@altitude, @settling_height(), lag: 40, fastest: 5)
   @pitch = approach(@pitch, @hull.balance.trim(), lag: 16, fastest: 2)
   @note_steepness()

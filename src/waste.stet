@@ -5,9 +5,9 @@ import ./journal { EventId }
 
 pub const grams_per_kilogram = 1000
 
-// The kilograms that the engines drew in one go, and the speeds over the sea that judge them.
+// Fuel that the engines burned in one go, and the speeds over the sea that judge it.
 pub data Draw {
-  fuel: Size,
+  grams: Size,
   throttle: Throttle,
   speed: Size,
   // What she would have made at cruise, and what she would have made at the trim she cast off with.
@@ -17,19 +17,18 @@ pub data Draw {
 
 // What cruise would have burned over the same distance.
 fn Draw.grams_at_cruise(self) -> Size {
-  grams = @fuel * grams_per_kilogram
-  if @speed == @speed_at_cruise { return grams * Throttle.cruise.burn / @throttle.burn }
+  if @speed == @speed_at_cruise { return @grams * Throttle.cruise.burn / @throttle.burn }
 
   // If cruise would have made no headway, the setting gets neither blame nor credit.
-  if @speed_at_cruise == 0 { return grams }
-  grams * Throttle.cruise.burn * @speed / (@throttle.burn * @speed_at_cruise)
+  if @speed_at_cruise == 0 { return @grams }
+  @grams * Throttle.cruise.burn * @speed / (@throttle.burn * @speed_at_cruise)
 }
 
 // It's negative if the setting saved fuel.
 pub fn Draw.grams_beyond_cruise(self) -> Int {
-  claim result <= @fuel * 1000
+  claim result <= @grams
 
-  @fuel * grams_per_kilogram - @grams_at_cruise()
+  @grams - @grams_at_cruise()
 }
 
 // The share of her speed that her angle took, of the fuel that the throttle isn't blamed for.
@@ -37,10 +36,10 @@ pub fn Draw.grams_lost_to_pitch(self) -> Size {
   claim if @speed >= @speed_in_trim { result == 0 }
 
   // No fuel is blamed on both the angle and the throttle.
-  claim result + max(@grams_beyond_cruise(), 0) <= @fuel * 1000
+  claim result + max(@grams_beyond_cruise(), 0) <= @grams
 
   if @speed >= @speed_in_trim { return 0 }
-  grams = min(@fuel * grams_per_kilogram, @grams_at_cruise())
+  grams = min(@grams, @grams_at_cruise())
   grams * (@speed_in_trim - @speed) / @speed_in_trim
 }
 
@@ -57,9 +56,10 @@ pub data Waste {
   steepest: Steepest? = none,
 }
 
-pub fn Waste.add(edit self, setting: EventId, draw: Draw) {
+// `kilograms` is what left the tanks for this draw.
+pub fn Waste.add(edit self, setting: EventId, draw: Draw, kilograms: Size) {
   edit stint = @stints.get_or_insert(setting, Stint {})
-  stint.fuel += draw.fuel
+  stint.fuel += kilograms
   stint.grams_beyond_cruise += draw.grams_beyond_cruise()
   @grams_lost_to_pitch += draw.grams_lost_to_pitch()
 }

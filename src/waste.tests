@@ -5,7 +5,7 @@ fn split(
   speed_at_cruise: Size,
   speed_in_trim: Size,
 ) -> (Int, Int) {
-  draw = Draw { fuel: 8, throttle, speed, speed_at_cruise, speed_in_trim }
+  draw = Draw { grams: 8000, throttle, speed, speed_at_cruise, speed_in_trim }
   (draw.grams_beyond_cruise(), draw.grams_lost_to_pitch())
 }
 
