@@ -68,9 +68,18 @@ pub fn Hull.trim_due_to(self, event: EventId) -> Int {
   @balance.trim() - @balance.minus(@account_of(event)).trim()
 }
 
-// The same, had none of these events happened. Trim isn't a sum, so this isn't the sum of theirs.
-pub fn Hull.trim_due_to_all(self, events: [EventId]) -> Int {
-  @balance.trim() - @balance.minus(sum_of(events.map(event => @account_of(event)))).trim()
+// What her balance would be if none of these events had happened.
+pub fn Hull.balance_without(self, events: [EventId]) -> Balance {
+  claim every measure: balance.Measure {
+    result.measure(measure)
+      == @balance.measure(measure) - events.sum(event => @account_of(event).measure(measure))
+  }
+
+  claim if events.is_empty() { result == @balance }
+
+  var rest = @balance
+  for event in events { rest = rest.minus(@account_of(event)) }
+  rest
 }
 
 pub fn Hull.set_load(edit self, place: Place, load: Load, cause: EventId) {

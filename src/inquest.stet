@@ -42,7 +42,8 @@ pub fn blames(voyage: Voyage) -> List<Blame> {
   claim every blame in result {
     match blame.cause {
       :event(_) => true
-      :orders(kind, ids) => blame.harm is some(:tilted(_)) and ids == orders_of(voyage, kind)
+      :orders(kind, ids) =>
+        blame.harm is some(:tilted(_)) and ids == orders_of(voyage, kind) and ids.size >= 2
       else => voyage.ending == :adrift
     }
   }
@@ -63,6 +64,13 @@ pub fn blames(voyage: Voyage) -> List<Blame> {
   }
 
   claim if voyage.ending == :adrift { result == drifters(voyage) }
+
+  // No kind of order is blamed for more tilt than those orders made together, or for less.
+  claim if voyage.ending == :broke_up {
+    every kind: OrderKind {
+      harm_blamed(voyage, :orders(kind), result) == max(tilt_by_orders(voyage, kind), 0)
+    }
+  }
 
   ending = voyage.ending else return []
   match ending {
@@ -167,17 +175,58 @@ fn tilting_events(voyage: Voyage) -> List<Blame> {
 
 // All the orders of a kind are judged together, so those at one end offset those at the other.
 fn tilting_orders(voyage: Voyage) -> List<Blame> {
-  OrderKind.all.filter_map(kind => {
+  // Each blame is of every order of one kind, for just the angle that they made together.
+  claim every blame in result {
+    topic_of(voyage, blame.cause) is :orders(kind)
+      and blame.harm is some(:tilted(tilt))
+      and tilt > 0
+      and tilt == tilt_by_orders(voyage, kind)
+      and match blame.cause {
+        :event(lone) => orders_of(voyage, kind) == [lone]
+        :orders(_, ids) => orders_of(voyage, kind) == ids and ids.size >= 2
+        else => false
+      }
+  }
+
+  claim every kind: OrderKind {
+    harm_blamed(voyage, :orders(kind), result) == max(tilt_by_orders(voyage, kind), 0)
+  }
+
+  var blamed = List<Blame>()
+  for done, kind in OrderKind.all {
+    invariant every other: OrderKind {
+      harm_blamed(voyage, :orders(other), blamed)
+        == if Int(other) < done { max(tilt_by_orders(voyage, other), 0) } else { 0 }
+    }
+
+    tilt = tilt_by_orders(voyage, kind)
+    if tilt <= 0 { continue }
     orders = orders_of(voyage, kind)
-    tilt = voyage.pitch.sign() * voyage.hull.trim_due_to_all(orders)
-    if tilt <= 0 { return none }
     cause: Cause = if orders is [lone] { :event(lone) } else { :orders(kind, orders) }
-    Blame { cause, harm: :tilted(tilt) }
-  })
+    blamed.push(Blame { cause, harm: :tilted(tilt) })
+  }
+
+  blamed
 }
 
-// Every order of this kind in the log, the earliest first.
+// How much less steeply she'd have hung with no order of this kind.
+fn tilt_by_orders(voyage: Voyage, kind: OrderKind) -> Int {
+  spec spared = voyage.hull.balance_without(orders_of(voyage, kind))
+  claim result == voyage.pitch.sign() * (voyage.hull.balance.trim() - spared.trim())
+  claim if orders_of(voyage, kind).is_empty() { result == 0 }
+
+  rest = voyage.hull.balance_without(orders_of(voyage, kind))
+  voyage.pitch.sign() * (voyage.hull.balance.trim() - rest.trim())
+}
+
 fn orders_of(voyage: Voyage, kind: OrderKind) -> List<EventId> {
+  // It has every order of this kind in the log, once, with the earliest first.
+  claim every id: EventId {
+    result.has(id) == (topic_of(voyage, :event(id)) == :orders(kind))
+  }
+
+  claim every at in 1..result.size { result[at - 1] < result[at] }
+
   var orders = List<EventId>()
   for id, event in voyage.journal.events {
     if kind_of(event.what) == kind { orders.push(id) }

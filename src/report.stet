@@ -82,7 +82,11 @@ fn trails_of(voyage: Voyage) -> List<Trail> {
       if Int(other) < done {
         are_joined(voyage, :orders(other), trails)
       } else {
-        every trail in trails { trail.causes[0] is not :orders(joined, _) or joined != other }
+        every trail in trails {
+          trail.causes[0] is not :orders(joined, ids)
+            or joined != other
+            or (is_judged_by_tilt and ids == orders_of(voyage, other) and ids.size >= 2)
+        }
       }
     }
 
@@ -130,6 +134,13 @@ fn chain_to(voyage: Voyage, last: EventId) -> List<Cause> {
 // The orders of this kind that have a trail, the earliest first. Nothing causes an order, so each
 // begins its trail.
 fn orders_in(trails: [Trail], voyage: Voyage, kind: OrderKind) -> List<EventId> {
+  claim every id in result { topic_of(voyage, :event(id)) == :orders(kind) }
+  claim every trail in trails {
+    trail.causes.first() is not some(:event(id))
+      or topic_of(voyage, :event(id)) != :orders(kind)
+      or result.has(id)
+  }
+
   var orders = trails.filter_map(trail => {
     :event(id) = trail.causes[0] else return none
     if kind_of(voyage.journal.events[id].what) == kind { id } else { none }
@@ -143,6 +154,13 @@ fn orders_in(trails: [Trail], voyage: Voyage, kind: OrderKind) -> List<EventId> 
 // Makes one cause of these orders, which are all of this kind.
 fn join_orders(edit trails: List<Trail>, voyage: Voyage, kind: OrderKind, orders: List<EventId>) {
   proved require every trail in trails { is_true_trail(voyage, trail.causes) }
+  proved require every id in orders { topic_of(voyage, :event(id)) == :orders(kind) }
+  proved require every trail in trails {
+    topic_of(voyage, trail.causes[0]) != :orders(kind)
+      or (trail.causes[0] is :event(id) and orders.has(id))
+      or (trail.causes[0] is :orders(_, ids) and ids == orders and ids.size >= 2)
+  }
+
   claim trails.size == (old trails).size and every at, was in old trails {
     now = trails[at]
     now.harm == was.harm
@@ -155,17 +173,13 @@ fn join_orders(edit trails: List<Trail>, voyage: Voyage, kind: OrderKind, orders
     harm_traced(voyage, topic, trails) == harm_traced(voyage, topic, old trails)
   }
 
-  claim if every was in old trails { was.causes[0] is not :orders(joined, _) or joined != kind } {
-    are_joined(voyage, :orders(kind), trails)
-  }
-
+  claim are_joined(voyage, :orders(kind), trails)
   claim every at, was in old trails {
     trails[at].causes[0] == was.causes[0]
       or (trails[at].causes[0] is :orders(joined, _) and joined == kind)
   }
 
   if orders.size < 2 { return }
-  prove every id in orders { topic_of(voyage, :event(id)) == :orders(kind) }
   for edit trail in trails {
     if trail.causes[0] is :event(id) and orders.has(id) { trail.causes[0] = :orders(kind, orders) }
   }
