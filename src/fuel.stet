@@ -6,18 +6,53 @@ data Quarter { setting: EventId, draw: Draw }
 
 type OddGrams = Int where 0 <= it < grams_per_kilogram
 
+// What the claims mean by the fuel that isn't yet spent.
+spec fn Voyage.grams_left(self) -> Int {
+  1000 * @hull.loads.sum(load => load.fuel)
+    - @grams_carried
+    - @unpaid.sum(quarter => quarter.draw.grams)
+}
+
 // Each quarter has its own cost, but the fuel leaves the tanks as the minute ends. So she runs dry
 // on a whole minute, as the hangar says.
 fn Voyage.burn_fuel(edit self) {
+  proved require @tick > 0
+
+  // Each running engine spends a quarter of a minute's fuel, and she's only dry once all is spent.
+  spec cost = 250 * (old self).running_engines().size * (old @throttle).burn
+  spec left = (old self).grams_left() - cost
+  claim if (old @unpaid).size == (@tick - 1) % 4 {
+    @unpaid.size == @tick % 4 and if @is_dry() { left <= 0 } else { @grams_left() == left }
+  }
+
+  // At a whole minute, the tanks have given all that's spent, to within a kilogram.
+  claim if @tick % 4 == 0 {
+    0 <= 1000 * @hull.loads.sum(load => load.fuel) - @grams_left() < 1000
+  }
+
   // Earlier releases saved no quarters, so any that this minute lacks are taken to be like this
   // one.
   latest = @this_quarter()
   @unpaid.grow_to((@tick - 1) % ticks_per_minute + 1, latest)
   if @tick % ticks_per_minute != 0 { return }
-  for quarter in replace(edit @unpaid, []) { @pay_for(quarter) }
+  minute = replace(edit @unpaid, [])
+  spec before = @grams_left()
+  for done, quarter in minute {
+    invariant @unpaid.is_empty()
+    invariant if @is_dry() {
+      before <= minute[..done].sum(paid => paid.draw.grams)
+    } else {
+      @grams_left() == before - minute[..done].sum(paid => paid.draw.grams)
+    }
+
+    @pay_for(quarter)
+  }
 }
 
 fn Voyage.this_quarter(self) -> Quarter {
+  claim result.setting == @throttle_event
+  claim result.draw.grams == 250 * @running_engines().size * @throttle.burn
+
   draw = Draw {
     grams: @running_engines().size * @throttle.burn * grams_per_kilogram / ticks_per_minute,
     throttle: @throttle,
@@ -32,6 +67,8 @@ fn Voyage.this_quarter(self) -> Quarter {
 // The tanks give whole kilograms, and the rest carries over.
 fn Voyage.pay_for(edit self, quarter: Quarter) {
   proved require @journal.what(quarter.setting) is some(:throttle_set(_))
+  spec left = (old self).grams_left() - quarter.draw.grams
+  claim if @is_dry() { left <= 0 } else { @grams_left() == left }
 
   if @fuel() == 0 { return }
   grams = min(quarter.draw.grams, @fuel() * grams_per_kilogram - @grams_carried)
@@ -39,12 +76,18 @@ fn Voyage.pay_for(edit self, quarter: Quarter) {
   kilograms = owed / grams_per_kilogram
   @grams_carried = owed % grams_per_kilogram
   @waste.add(quarter.setting, Draw { ..quarter.draw, grams }, kilograms)
-  for _ in 0..kilograms { @draw_a_kilogram(quarter.setting) }
+  spec before = @grams_left()
+  for drawn in 0..kilograms {
+    invariant @grams_left() == before - 1000 * drawn
+
+    @draw_a_kilogram(quarter.setting)
+  }
 }
 
 // The engines draw from the fullest tank, so tanks that balance each other stay in balance.
 fn Voyage.draw_a_kilogram(edit self, setting: EventId) {
   proved require @journal.what(setting) is some(:throttle_set(_))
+  claim @grams_left() == (old self).grams_left() - 1000
 
   tanks = @design.places_of(:fuel)
   tank = tanks.max_by(place => @hull.loads[place].fuel) else panic("engines run without a tank")
