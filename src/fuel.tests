@@ -63,6 +63,20 @@ test "a setting that was never in force as a minute ended is still blamed for it
     == List.filled_by(23, at => "0:{at.zero_pad(2)} The engines were set to full. -2 kg fuel")
 }
 
+test "bursts of full throttle that each waste under a kilogram are still blamed for it all" {
+  var voyage = calm(starter_with(3, 3, crates: 5), :banks)
+  voyage.legs.push(:clear)  // It's further than forecast, but cruise would get her there.
+  while voyage.ending is none {
+    voyage.fly_at([if voyage.tick % ticks_per_minute == 0 { :full } else { :cruise }])
+    for edit damage in voyage.damage { damage.fire = none }
+  }
+
+  // There were 180 bursts, and each wasted three quarters of a kilogram.
+  rows = voyage.inquest_screen((80, 400)).filter(row => row.find(':') == 1)
+  expect rows[0].ends_with("The engines were set to full. -1 kg fuel")
+  expect rows.size == 135 and rows.all(row => row.ends_with("set to full. -1 kg fuel"))
+}
+
 // The kilograms that the quarter of a minute that she has just flown should cost.
 fn Voyage.fair_cost(self) -> F64 {
   F64(@running_engines().size) * match @throttle {
