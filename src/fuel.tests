@@ -402,7 +402,10 @@ test "an engine that was already stopped isn't blamed if the other ran until the
 }
 
 // This goes by how far she really got in each tick, and knows nothing of why she was slow.
-test "the fuel that's blamed is the fuel that didn't carry her anywhere" (seed: u64) {
+test "the fuel that's blamed is the fuel that didn't carry her anywhere" (
+  seed: u64,
+  is_restless: Bool,
+) {
   var rng = random.new(seed)
   fill = rng.between(1, 3)
   var voyage = calm(starter_with(fill, fill, crates: 5), :maelstrom), needed = 0.0
@@ -414,6 +417,10 @@ test "the fuel that's blamed is the fuel that didn't carry her anywhere" (seed: 
         4 => voyage.tear_one_of(voyage.design.places(), :gust, voyage.brush_with(:gale))
         else => {}
       }
+    }
+
+    if is_restless {
+      voyage.set_throttle(if rng.below(4) == 0 { :full } else { :cruise })
     }
 
     before = voyage.distance
