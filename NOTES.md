@@ -74,7 +74,8 @@ The owner has settled the first three.
   - Each tank that burned away.
   - Each setting of the throttle, for what its own quarters burned beyond what cruise would have
     over the same distance. While cruise would have made no headway, a setting that does is neither
-    blamed nor credited.
+    blamed nor credited. Part of a kilogram of waste carries over to the next wasteful spell at the
+    same setting, so many short spells are still blamed for their total.
   - Flying more steeply than she cast off, for the fuel that the lost speed wasted. At any
     throttle, burning fuel is only what tipped her as far as it would have by itself.
   - If there's none of those, casting off with too little to spare, with no figure.

@@ -30,8 +30,7 @@ fn Voyage.burn_fuel(edit self) {
     0 <= 1000 * @hull.loads.sum(load => load.fuel) - @grams_left() < 1000
   }
 
-  // Earlier releases saved no quarters, so any that this minute lacks are taken to be like this
-  // one.
+  // Earlier releases saved no quarters, so any that this minute lacks cost the same as this one.
   latest = @this_quarter()
   @unpaid.grow_to((@tick - 1) % ticks_per_minute + 1, latest)
   if @tick % ticks_per_minute != 0 { return }
@@ -124,9 +123,9 @@ fn Voyage.greatest_tipper(self) -> EventId? {
   tilts.max_by(((_, tilt)) => tilt).map(((id, _)) => id)
 }
 
-// The kilograms that this setting of the throttle burned beyond what cruise would have over the
+// The grams that this setting of the throttle burned beyond what cruise would have over the
 // same distance. It's negative if the setting saved fuel.
-pub fn Voyage.fuel_beyond_cruise(self, setting: EventId, throttle: Throttle) -> Int {
+pub fn Voyage.grams_beyond_cruise(self, setting: EventId, throttle: Throttle) -> Int {
   stint = @waste.stints.get(setting) else Stint {}
 
   // The first release saved no stints, so what was burned under it is judged as if in still air.
@@ -140,7 +139,7 @@ pub fn Voyage.fuel_beyond_cruise(self, setting: EventId, throttle: Throttle) -> 
     speed_in_trim: level_speed,
   }
 
-  (stint.grams_beyond_cruise + unrecorded.grams_beyond_cruise()) / grams_per_kilogram
+  stint.grams_beyond_cruise + unrecorded.grams_beyond_cruise()
 }
 
 // When the last of the fuel went, and the meters that she then had to go.

@@ -59,8 +59,14 @@ test "a setting that was never in force as a minute ended is still blamed for it
   voyage.fly_to_end()
 
   // Each spell at full took 6 kg at 85 km/h, for which cruise would have needed 3.75 kg at 68.
-  expect voyage.why()[1..]
-    == List.filled_by(23, at => "0:{at.zero_pad(2)} The engines were set to full. -2 kg fuel")
+  // The odd quarters of a kilogram make a whole one at every fourth spell.
+  spells = List.filled_by(23, at => {
+    "0:{at.zero_pad(2)} The engines were set to full. -{if at % 4 == 3 { 3 } else { 2 }} kg fuel"
+  })
+
+  // The last spell had half a kilogram to burn, and what it wasted tops up what was carried over.
+  last: List<Text> = ["0:23 The engines were set to full. -1 kg fuel"]
+  expect voyage.why()[1..] == spells.sorted_by(row => row.contains("-2 kg")) + last
 }
 
 test "bursts of full throttle that each waste under a kilogram are still blamed for it all" {
@@ -166,10 +172,10 @@ test "each setting is judged by the fuel and the distance of its own quarters" (
     for edit damage in voyage.damage { damage.fire = none }
   }
 
-  // The figure is in whole kilograms, and a tick's distance in whole meters.
+  // A tick's distance is in whole meters, hence the margin.
   for setting, fuel in wasted {
     :throttle_set(throttle) = voyage.journal.events[setting].what else panic("it's no setting")
-    expect (F64(voyage.fuel_beyond_cruise(setting, throttle)) - fuel).abs() < 1.5
+    expect (F64(voyage.grams_beyond_cruise(setting, throttle)) / 1000.0 - fuel).abs() < 0.5
   }
 }
 

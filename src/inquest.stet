@@ -4,6 +4,7 @@ part reading, report, lemmas/inquest
 
 import ./balance { Balance }
 import ./crew { Order }
+import ./engines { Throttle }
 import ./forecast { Forecast }
 import ./happening { Happening }
 import ./hull { Hull }
@@ -314,10 +315,18 @@ fn fuel_wasters(voyage: Voyage) -> List<Blame> {
     none => {}
   }
 
+  // Part of a kilogram carries over to the next spell at that throttle, or short ones would vanish.
+  var odd_grams = Map<Throttle, Int>()
   for id, event in voyage.journal.events {
     fuel = match event.what {
       :burnt_out(_, :fuel) => -voyage.hull.account_of(id).weight
-      :throttle_set(throttle) if throttle is not :cruise => voyage.fuel_beyond_cruise(id, throttle)
+      :throttle_set(throttle) if throttle is not :cruise => {
+        wasted = voyage.grams_beyond_cruise(id, throttle)
+        if wasted <= 0 { continue }
+        grams = wasted + (odd_grams.get(throttle) else 0)
+        odd_grams[throttle] = grams % waste.grams_per_kilogram
+        grams / waste.grams_per_kilogram
+      }
       else => 0
     }
 
