@@ -1,16 +1,10 @@
 # Notes
 
 ## Open questions about the spec
-- **Should steep flying be traced to all the orders of a kind?** Here it's traced to one event, as
-  the ticket asked. So sixteen vents that cost 1,200 kg of lift hide behind a tear that cost 98 kg.
-  They could count together, as they do for a climb.
-- **Who pays when she's both steep and at full throttle?** The two wastes overlap. Here the
-  throttle is blamed in full, and steep flying for its share of the rest, so no fuel is counted twice.
-- **What if cruising is what tipped her?** Steep flying is traced to what tipped her most, yet
-  cruising is never a cause of running dry. Here the trace stops short of it, and if fuel burned
-  from an off-center tank tipped her most, the line for steep flying says so itself.
-- **What if her engines had all stopped before fire took her fuel?** The ticket's four causes leave
-  engines out, but they're what set her adrift, so by rule 5 they're still listed, after the fuel.
+- **Should all the spells at one throttle setting share a line in the inquest?** Here each time that
+  the throttle is set is a cause of its own. So 180 bursts at full that wasted 135 kg make 135 lines
+  of 1 kg, which rank below any one larger cause. They could be one line with their total, as the
+  orders of a kind are.
 
 ## Rules that must always hold
 1. **Lift and trim come only from what's aboard and where it sits.** Losing gas aft sinks the tail,
@@ -29,10 +23,18 @@
    my quarter minutes cost,** until she runs dry.
 
 ## Other rules
-The owner has settled the first three.
+The owner has settled the first nine.
 - An order that nobody is free for is refused, and isn't queued.
 - A safe route is one that enters nothing on fire or burnt out.
 - A wreck costs money, and doesn't end the game.
+- Steep flying is traced through one event, and README.md gives that limit.
+- What an earlier release flew is judged by what that release kept.
+- An engine that stalled and then burned away is blamed on the fire.
+- When she's both steep and at full throttle, the throttle is blamed first, and steep flying for its
+  share of the rest, so no fuel is counted twice.
+- The trace of steep flying stops short of cruising. If fuel burned from an off-center tank tipped
+  her most, the line for steep flying says so itself.
+- Engines that had all stopped before fire took the fuel are listed after the fuel.
 - A ship can launch if she's in one piece and within the budget, has a cabin, an engine and fuel,
   floats between 200 m and 1,800 m, hangs within 8° of level, and isn't top-heavy.
 - Too little fuel, or a part that the crew can't reach, only gets a warning.
