@@ -17,7 +17,8 @@ fill it. The forecast below the plan follows every change. `r` picks a route, an
 The starter ship is ready to fly.
 
 **In flight,** a second is a minute aboard, and Space pauses. Stay out of the sea, under 2,000 m and
-within 30° of level, with an engine running.
+within 30° of level, with an engine running. Each quarter minute costs fuel at its own throttle
+setting, and the gauge drops as the minute ends.
 
 | Key | Order |
 |-|-|
@@ -34,7 +35,11 @@ Tab moves the cursor to the next trouble, and `l` shows the log.
 `s` saves the design in the hangar, or the voyage in flight, and `o` opens one.
 
 **After a wreck,** the inquest draws its causes as trees, with the one that did the most harm first.
-Your orders of one kind, such as venting, share a line with their total, and `l` still lists each.
+Your orders of one kind, such as venting, share a line, and `l` still lists each. For a sinking,
+that line has their total. For a broken keel, each figure is how much less steeply she'd have hung
+without that cause, or with none of those orders, so the figures needn't add up. Any angle past
+90.0° reads "over 90°".
+
 If she was lost adrift with no fuel, it blames casting off short, fire, your throttle settings and
 steep flying, or else having too little to spare. It has two limits:
 - Steep flying is traced back through only one event: the one that was tipping her most when she was
@@ -61,6 +66,15 @@ steep flying, or else having too little to spare. It has two limits:
   All the ice on the hull was left by some spell of icing, and each spell is charged with just the
   weight of its own ice that's still there. How fast ice forms and melts, where it forms and what
   chipping takes off are only tested.
+
+**Fuel**
+- Charging a quarter minute spends just a quarter of a minute's fuel for each running engine, at the
+  throttle's setting, and only leaves her dry if all her fuel is spent. At a whole minute, the tanks
+  have given all that's spent, to within a kilogram. The first quarter after opening an earlier
+  release's save is left out, since it also pays for those that the release didn't keep.
+- That every quarter of a voyage is charged once and never forgotten, what a minute costs at each
+  setting, which setting a kilogram is put down to, and that she runs dry when the hangar said, are
+  only tested.
 
 **Orders**
 - A command, such as patching, gives an order of that kind for work that nobody is seeing to yet.
@@ -89,17 +103,19 @@ steep flying, or else having too little to spare. It has two limits:
 - A sinking is blamed on any downdraft, and on each event that cost her spare lift, for just what
   its account shows. What she cast off with, plus what she shed, less those losses, is what she ended
   with.
-- A broken keel is blamed on each event without which she'd have hung less steeply, by just that
-  angle, and on the launch for any trim that way. If there's none, it's blamed on an event that
-  turned her that way. That this one turned her hardest is only tested. Each event is judged alone,
-  so the angles needn't add up to hers, and one that another offset is still blamed in full.
+- A broken keel is blamed on each cause without which she'd have hung less steeply, by just that
+  angle, and on the launch for any trim that way. All the orders of a kind in the log are one such
+  cause, so no kind is blamed for more or less tilt than its orders made together. Any other event is
+  judged alone, so one that another offset is still blamed in full.
+- If there's no such cause, the keel is blamed on an event that turned her that way. That this one
+  turned her hardest is only tested.
 - Drifting with fuel aboard is blamed on one event for each engine, which is the stall, the fire or
   the burning away that keeps it stopped. Whether engines share the blame for a ship that also ran
   dry is only tested.
 - The search for why a ship ran dry never blames cruising for fuel, gives no figure of nothing, and
-  blames casting off short just when the forecast falls short. In any one minute, the throttle and
-  steep flying together are blamed for no more fuel than was drawn. The sizes of the figures, and
-  picking what tipped her, are only tested.
+  blames casting off short just when the forecast falls short. In any one quarter minute, the
+  throttle and steep flying together are charged with no more fuel than was burned. The sizes of the
+  figures, and picking what tipped her, are only tested.
 - All that's blamed is shown, and each line is placed below the cause that the log gives for it.
   Each tree starts from a first cause, or just short of cruising if she was lost adrift. Each first
   cause has one tree, as do all the orders of a kind. The figures against each cause add up to what
@@ -116,7 +132,7 @@ steep flying, or else having too little to spare. It has two limits:
 ## What's only tested
 Everything else: the weather, how fire spreads, the crew's timing, saving and loading, and the
 screens. Random ships fly whole crossings under random orders, and every cause in their logs is
-checked against the story. Saving is tried under crashes and disk faults, and saves from both
+checked against the story. Saving is tried under crashes and disk faults, and saves from
 earlier releases are opened and flown on.
 
 ## What's checked as the game runs
