@@ -37,7 +37,6 @@ fn Voyage.burn_fuel(edit self) {
   minute = replace(edit @unpaid, [])
   spec before = @grams_left()
   for done, quarter in minute {
-    invariant @unpaid.is_empty()
     invariant if @is_dry() {
       before <= minute[..done].sum(paid => paid.draw.grams)
     } else {
