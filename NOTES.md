@@ -1,10 +1,12 @@
 # Notes
 
 ## Open questions about the spec
-- **Should all the spells at one throttle setting share a line in the inquest?** Here each time that
-  the throttle is set is a cause of its own. So 180 bursts at full that wasted 135 kg make 135 lines
-  of 1 kg, which rank below any one larger cause. They could be one line with their total, as the
-  orders of a kind are.
+- **Is a spell at the throttle "blamed" if it wasted less than a kilogram?** Here it is, so long as
+  its setting wasted a kilogram in all. So 180 bursts at full that wasted 135 kg read "180 times".
+  The other reading counts just the 135 that had a line of their own before.
+- **Does a top-up whose cell has since been torn still hold its gas back from later orders?** Here
+  it doesn't, since as things stand it will use none. If the cell is patched in time after all,
+  whichever top-up ends last may go short.
 
 ## Rules that must always hold
 1. **Lift and trim come only from what's aboard and where it sits.** Losing gas aft sinks the tail,
@@ -15,12 +17,15 @@
 5. **After a wreck, the log blames what really did it.** Every kilogram gained, lost or moved is
    put down to an event, and every event to the earlier one that caused it. Every wreck has a cause,
    and the one that did the most harm comes first. A sinking's figures add up, with no kilogram
-   counted twice. No kind of order is blamed for more tilt than those orders made together.
+   counted twice: what she cast off with, plus what she shed and topped up, less her losses, is what
+   she ended with. No kind of order is blamed for more tilt than those orders made together.
 6. **Every crossing that I finish pays, once,** and no wreck leaves me unable to fly again.
-7. **What I save comes back exactly as it was,** and a failed save never destroys an earlier one.
-   What an earlier release saved still opens.
+7. **What I save comes back exactly as it was,** even partway through a top-up, and a failed save
+   never destroys an earlier one. What an earlier release saved still opens.
 8. **However I work the throttle, at each whole minute the fuel burned is within a kilogram of what
    my quarter minutes cost,** until she runs dry.
+9. **Gas never comes from nowhere.** What the cells gain in flight is just what the racks gave them,
+   and no cell holds more than 750 kg.
 
 ## Other rules
 The owner has settled the first nine.
@@ -38,9 +43,26 @@ The owner has settled the first nine.
 - A ship can launch if she's in one piece and within the budget, has a cabin, an engine and fuel,
   floats between 200 m and 1,800 m, hangs within 8° of level, and isn't top-heavy.
 - Too little fuel, or a part that the crew can't reach, only gets a warning.
-- Gas can't be replaced in flight. A torn cell leaks until it's patched or empty.
-- A fire can spread after 8 minutes, and destroys a gas cell in 20 and anything else in 30. Helium
-  cells and ballast tanks don't burn. Lightning tears a helium cell instead.
+- A torn cell leaks until it's patched or empty. One that leaked empty is still torn, and looks it
+  on any ship. If it's a hydrogen cell and any bottled gas is left, even in a burning rack, Tab
+  stops at it and `p` patches it, after live leaks unless the cursor is on it.
+- A top-up takes three minutes beside the cell, whoever does it. As it ends, the cell gains the
+  least of 200 kg, its room below 750 kg, and the gas in the fullest rack that isn't alight. A tie
+  goes to the higher rack, then the one further aft.
+- Only a hydrogen cell that isn't torn, alight or burnt out can be topped up. A hand who has been
+  sent goes on whatever becomes of the cell or the racks. If no gas can move at the end, the log
+  says why, and an inquest doesn't count that order.
+- Unless the cursor is on a cell with room, cells with room for 100 kg are topped up first, and then
+  the rest. Of either, it's the one that leaves her nearest level once the orders under way are done.
+  Venting, dropping water and jettisoning allow for top-ups under way too.
+- Room or gas that earlier top-ups will use isn't offered again. That's judged as things stand, in
+  the order that they're due to end.
+- If there's neither gas to draw on nor a cell to take it, the refusal is for want of gas.
+- A fire can spread after 8 minutes, and destroys a rack in 15, a gas cell in 20 and anything else
+  in 30. Helium cells and ballast tanks don't burn. Lightning tears a helium cell instead.
+- A rack catches fire as readily as a fuel tank, and loses no gas until it burns away, with its
+  bottles. If it still has gas, it then bursts, and sets fire to each part that can burn to either
+  side, above or below.
 - A ladder takes twice as long as a step. When two hands would arrive together, the lower number
   goes. The choice is by arrival alone, whoever would do the work faster.
 - If fire cuts a hand off, the log says so and the order passes to another free hand, if one can get
@@ -50,7 +72,7 @@ The owner has settled the first nine.
 - Hands stay where their last job left them, and their weight counts there.
 - A ship is lost after an hour with no engine running. A headwind never blows her backward.
 - A climb past 2,000 m is put down to one event: the largest of whichever kind has lightened the
-  ship most, out of weight thrown overboard, fuel burned and parts lost to fire.
+  ship most, out of weight thrown overboard, fuel burned, parts lost to fire and top-ups.
 - A broken keel is blamed on each cause without which she'd have hung at least a tenth of a degree
   less steeply. All the orders of a kind are judged together, and their line counts every one of
   them. If together they make less than that, they have no figure, and only have a line if they led
@@ -64,10 +86,15 @@ The owner has settled the first nine.
 - A trim or a cause's figure of more than 90.0° reads "over 90°" on every screen, with no plus sign.
   She still flies by the true size, and causes are ranked by it.
 - A chain of causes is indented for its first 30 steps, and no further, so that its words still fit.
-- Orders of one kind are one cause. The kinds are venting, dropping water, jettisoning and shifting
-  crates. Two or more make one line, with their number and their first and last times. Unless her
-  keel broke, the line counts those that are blamed, even if only for what they led to, such as a
-  climb, and gives their total. The whole log still lists each.
+- Orders of one kind are one cause. The kinds are venting, dropping water, jettisoning, shifting
+  crates and topping up, and if she was lost adrift with no fuel, each setting of the throttle. Two
+  or more make one line, with their number and their first and last times. Unless her keel broke,
+  the line counts those that are blamed, even if only for what they led to, such as a climb, and
+  gives their total. The whole log still lists each.
+- The sinking of a ship with racks gives what was topped up, even if that's nothing. Losses are
+  blamed in full, even if they were made good.
+- Any inquest of a ship with racks says how much bottled gas was unused, which includes any in a
+  rack that's still burning, and how much was lost to fire, if any was. Neither is lift lost.
 - The inquest of a ship that's lost adrift with no fuel says what she cast off with, the hangar's
   two times, when the fuel ran out and how far she then had to go. Its causes are these, in
   kilograms of fuel, the largest first. One that cost less than a kilogram is left out.
@@ -76,8 +103,8 @@ The owner has settled the first nine.
   - Each tank that burned away.
   - Each setting of the throttle, for what its own quarters burned beyond what cruise would have
     over the same distance. While cruise would have made no headway, a setting that does is neither
-    blamed nor credited. Part of a kilogram of waste carries over to the next wasteful spell at the
-    same setting, so many short spells are still blamed for their total.
+    blamed nor credited. All the spells at one setting that wasted any are blamed together, and
+    ranked by their total, however little each one wasted.
   - Flying more steeply than she cast off, for the fuel that the lost speed wasted. At any
     throttle, burning fuel is only what tipped her as far as it would have by itself.
   - If there's none of those, casting off with too little to spare, with no figure.
@@ -90,8 +117,8 @@ The owner has settled the first nine.
   tank, and that minute's quarters cost nothing.
 - If an earlier release saved her partway through a minute, the quarters that it didn't keep cost
   the same as the next one that she flies.
-- Repairs and rescues come out of a landing's freight, and never out of its fee. Gas, water, fuel
-  and cargo are refilled for nothing.
+- Repairs and rescues come out of a landing's freight, and never out of its fee. Gas, bottles,
+  water, fuel and cargo are refilled for nothing.
 - A wreck costs a tenth of the budget, but never takes it below the £2,300 that a company starts with.
 - Time stops while a dialog is open or the terminal is too small. A loaded voyage starts paused.
 - A saved voyage holds the whole company, so opening one also puts back its money and its ship.
