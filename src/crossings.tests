@@ -171,6 +171,7 @@ fn name_of_cause(voyage: Voyage, cause: Cause) -> Text {
     :dropped_water(_, _, _) => "dropping water"
     :jettisoned(_, _) => "jettisoning"
     :shifted_crate(_, _, _) => "shifting crates"
+    :throttle_set(throttle) if voyage.ending == :adrift and voyage.fuel() == 0 => throttle.name
     else => "event {id}"
   }
 }

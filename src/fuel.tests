@@ -59,14 +59,9 @@ test "a setting that was never in force as a minute ended is still blamed for it
   voyage.fly_to_end()
 
   // Each spell at full took 6 kg at 85 km/h, for which cruise would have needed 3.75 kg at 68.
-  // The odd quarters of a kilogram make a whole one at every fourth spell.
-  spells = List.filled_by(23, at => {
-    "0:{at.zero_pad(2)} The engines were set to full. -{if at % 4 == 3 { 3 } else { 2 }} kg fuel"
-  })
-
-  // The last spell had half a kilogram to burn, and what it wasted tops up what was carried over.
-  last: List<Text> = ["0:23 The engines were set to full. -1 kg fuel"]
-  expect voyage.why()[1..] == spells.sorted_by(row => row.contains("-2 kg")) + last
+  // There were 23 of those, and the last had half a kilogram to burn.
+  expect voyage.why()[1..]
+    == ["0:00 You had the engines set to full 24 times, from 0:00 to 0:23. -52 kg fuel"]
 }
 
 test "bursts of full throttle that each waste under a kilogram are still blamed for it all" {
@@ -78,9 +73,87 @@ test "bursts of full throttle that each waste under a kilogram are still blamed 
   }
 
   // There were 180 bursts, and each wasted three quarters of a kilogram.
-  rows = voyage.inquest_screen((80, 400)).filter(row => row.find(':') == 1)
-  expect rows[0].ends_with("The engines were set to full. -1 kg fuel")
-  expect rows.size == 135 and rows.all(row => row.ends_with("set to full. -1 kg fuel"))
+  expect voyage.why()
+    == ["0:00 You had the engines set to full 180 times, from 0:00 to 2:59. -135 kg fuel"]
+}
+
+// Flies a minute at full and a minute at cruise, so many times over.
+fn Voyage.fly_in_bursts(edit self, count: Int) {
+  for _ in 0..count {
+    @fly_at([Throttle.full; ticks_per_minute])
+    @fly_at([Throttle.cruise; ticks_per_minute])
+  }
+}
+
+test "the spells at one setting share a line, and the whole log still lists each" {
+  var voyage = calm(starter_with(1, 0, crates: 5), :sound)
+  voyage.fly_in_bursts(7)
+  voyage.fly_to_end()
+  expect voyage.why() == [
+    "0:00 She cast off short of fuel for the trip. -510 kg fuel",
+    "0:00 You had the engines set to full 7 times, from 0:00 to 0:12. -21 kg fuel",
+  ]
+  expect voyage.story().count(line => line == "The engines were set to full.") == 7
+}
+
+test "spells are ranked by their total, above a loss that's larger than any one of them" {
+  var voyage = calm(starter_with(1, 0, crates: 5), :sound)
+  voyage.fly_in_bursts(12)
+  voyage.burn_away("E7", voyage.brush_with(:thunder))
+  voyage.fly_to_end()
+  expect voyage.why().filter(row => row.ends_with("kg fuel"))[1..] == [
+    "0:00 You had the engines set to full 12 times, from 0:00 to 0:22. -36 kg fuel",
+    "0:24 └ The fuel tank at E7 burned away. -6 kg fuel",
+  ]
+}
+
+test "each setting has its own line, which leaves out a spell that saved fuel" {
+  var voyage = calm(starter_with(1, 0, crates: 5), :sound)
+  voyage.fly_at([Throttle.slow; ticks_per_minute])
+  voyage.fly_in_bursts(2)
+
+  // Hanging this steeply in a gale, she makes little headway at slow.
+  voyage.weather_event = voyage.brush_with(:gale)
+  voyage.legs[0] = :gale
+  for _ in 0..3 {
+    for throttle in [Throttle.slow, :cruise] {
+      voyage.pitch = 299
+      voyage.set_throttle(throttle)
+      voyage.tick += 1
+      voyage.burn_fuel()
+    }
+  }
+
+  voyage.legs[0] = :clear
+  voyage.pitch = 0
+  voyage.fly_to_end()
+  expect voyage.why().filter(row => row.contains("engines")) == [
+    "0:01 You had the engines set to full 2 times, from 0:01 to 0:03. -6 kg fuel",
+    "0:05 You had the engines set to slow 3 times, from 0:05 to 0:06. -1 kg fuel",
+  ]
+}
+
+test "a setting whose spells wasted less than a kilogram in all has no line" {
+  var voyage = calm(starter_with(1, 0, crates: 5), :sound)
+  voyage.fly_at([:full, :cruise])
+  voyage.fly_to_end()
+  expect voyage.why() == ["0:00 She cast off short of fuel for the trip. -510 kg fuel"]
+}
+
+test "spells that set her engines alight only share a line if she ran dry" {
+  is_dry = each(true, false)
+  var voyage = calm(starter_with(1, 0, crates: 5), :sound)
+  for engine in voyage.running_engines() {
+    voyage.fly_at([Throttle.full; ticks_per_minute])
+    voyage.ignite(engine, :overheating, voyage.throttle_event)
+    voyage.burn_out(engine, :engine, voyage.damage[engine].fire else panic("it's not alight"))
+    voyage.fly_at([Throttle.cruise; ticks_per_minute])
+  }
+
+  if is_dry { voyage.burn_away("E7", voyage.brush_with(:thunder)) }
+  voyage.fly_to_end()
+  expect voyage.why().count(row => row.ends_with("-1 engine")) == 2
+  expect voyage.why().count(row => row.contains("set to full")) == if is_dry { 1 } else { 2 }
 }
 
 // The kilograms that the quarter of a minute that she has just flown should cost.

@@ -15,12 +15,15 @@ import ./waste { Steepest }
 // Lift and fuel are in kilograms, a drag is in meters, and a tilt is in tenths of a degree.
 pub type Harm = lift_lost(Int) | dragged(Int) | tilted(Int) | fuel_lost(Int) | engine_stopped
 
-// The orders that can harm a ship, a little at a time.
+// The orders that can harm a ship, a little at a time. The throttle's settings are only such orders
+// for a ship that was lost adrift with no fuel.
 pub table OrderKind | deed: Str {
   venting           | "gas vented"
   dropping_water    | "water dropped"
   jettisoning       | "a crate thrown overboard"
   shifting_crates   | "a crate shifted"
+  running_slow      | "the engines set to slow"
+  running_full      | "the engines set to full"
 }
 
 pub type Cause =
@@ -168,7 +171,7 @@ fn tilting_events(voyage: Voyage) -> List<Blame> {
   }
 
   voyage.hull.accounts.filter_map((event, _) => {
-    if kind_of(voyage.journal.events[event].what) is not none { return none }
+    if kind_of(voyage, voyage.journal.events[event].what) is not none { return none }
     tilt = tilt_by(voyage, event)
     if tilt > 0 { Blame { cause: :event(event), harm: :tilted(tilt) } } else { none }
   })
@@ -230,7 +233,7 @@ fn orders_of(voyage: Voyage, kind: OrderKind) -> List<EventId> {
 
   var orders = List<EventId>()
   for id, event in voyage.journal.events {
-    if kind_of(event.what) == kind { orders.push(id) }
+    if kind_of(voyage, event.what) == kind { orders.push(id) }
   }
 
   orders
@@ -315,24 +318,13 @@ fn fuel_wasters(voyage: Voyage) -> List<Blame> {
     none => {}
   }
 
-  // Part of a kilogram carries over to the next spell at that throttle, or short ones would vanish.
-  var odd_grams = Map<Throttle, Int>()
   for id, event in voyage.journal.events {
-    fuel = match event.what {
-      :burnt_out(_, :fuel) => -voyage.hull.account_of(id).weight
-      :throttle_set(throttle) if throttle is not :cruise => {
-        wasted = voyage.grams_beyond_cruise(id, throttle)
-        if wasted <= 0 { continue }
-        grams = wasted + (odd_grams.get(throttle) else 0)
-        odd_grams[throttle] = grams % waste.grams_per_kilogram
-        grams / waste.grams_per_kilogram
-      }
-      else => 0
+    if event.what is :burnt_out(_, :fuel) {
+      blame_for_fuel(edit blamed, :event(id), -voyage.hull.account_of(id).weight)
     }
-
-    blame_for_fuel(edit blamed, :event(id), fuel)
   }
 
+  blamed.extend(wasteful_spells(voyage, :slow) + wasteful_spells(voyage, :full))
   if voyage.waste.steepest is some(steepest) {
     fuel = voyage.waste.grams_lost_to_pitch / waste.grams_per_kilogram
     blame_for_fuel(edit blamed, :steep_flying(steepest), fuel)
@@ -340,6 +332,28 @@ fn fuel_wasters(voyage: Voyage) -> List<Blame> {
 
   if blamed.is_empty() { blamed.push(Blame { cause: :little_to_spare, harm: none }) }
   blamed
+}
+
+// Every spell at this setting that wasted fuel, unless that came to less than a kilogram in all.
+// Part of a kilogram carries over to the next spell, so a short one may have no figure of its own.
+fn wasteful_spells(voyage: Voyage, throttle: Throttle) -> List<Blame> {
+  claim every blame in result {
+    blame.cause is :event(id)
+      and voyage.journal.what(id) == :throttle_set(throttle)
+      and (blame.harm is none or (blame.harm is some(:fuel_lost(fuel)) and fuel > 0))
+  }
+
+  var spells = List<Blame>(), odd_grams = 0
+  for id, event in voyage.journal.events {
+    if event.what != :throttle_set(throttle) { continue }
+    wasted = voyage.grams_beyond_cruise(id, throttle)
+    if wasted <= 0 { continue }
+    fuel = (odd_grams + wasted) / waste.grams_per_kilogram
+    odd_grams = (odd_grams + wasted) % waste.grams_per_kilogram
+    spells.push(Blame { cause: :event(id), harm: if fuel > 0 { :fuel_lost(fuel) } else { none } })
+  }
+
+  if spells.any(spell => spell.harm is not none) { spells } else { [] }
 }
 
 fn blame_for_fuel(edit blamed: List<Blame>, cause: Cause, fuel: Int) {

@@ -68,11 +68,14 @@ type Topic = orders(OrderKind) | single(Cause)
 spec fn topic_of(voyage: Voyage, cause: Cause) -> Topic {
   if cause is :orders(kind, _) { return :orders(kind) }
   :event(id) = cause else return :single(cause)
+  has_run_dry = voyage.ending == :adrift and voyage.is_dry()
   match voyage.journal.what(id) {
     some(:vented(_, _, _)) => :orders(:venting)
     some(:dropped_water(_, _, _)) => :orders(:dropping_water)
     some(:jettisoned(_, _)) => :orders(:jettisoning)
     some(:shifted_crate(_, _, _)) => :orders(:shifting_crates)
+    some(:throttle_set(:slow)) if has_run_dry => :orders(:running_slow)
+    some(:throttle_set(:full)) if has_run_dry => :orders(:running_full)
     else => :single(cause)
   }
 }

@@ -143,7 +143,7 @@ fn orders_in(trails: [Trail], voyage: Voyage, kind: OrderKind) -> List<EventId> 
 
   var orders = trails.filter_map(trail => {
     :event(id) = trail.causes[0] else return none
-    if kind_of(voyage.journal.events[id].what) == kind { id } else { none }
+    if kind_of(voyage, voyage.journal.events[id].what) == kind { id } else { none }
   })
 
   orders.sort()
@@ -200,15 +200,19 @@ fn join_orders(edit trails: List<Trail>, voyage: Voyage, kind: OrderKind, orders
   }
 }
 
-fn kind_of(what: Happening) -> OrderKind? {
+fn kind_of(voyage: Voyage, what: Happening) -> OrderKind? {
   match what {
     :vented(_, _, _) => :venting
     :dropped_water(_, _, _) => :dropping_water
     :jettisoned(_, _) => :jettisoning
     :shifted_crate(_, _, _) => :shifting_crates
+    :throttle_set(:slow) if is_lost_dry(voyage) => :running_slow
+    :throttle_set(:full) if is_lost_dry(voyage) => :running_full
     else => none
   }
 }
+
+fn is_lost_dry(voyage: Voyage) -> Bool { voyage.ending == :adrift and voyage.fuel() == 0 }
 
 // The trails that have this cause at some depth, and the harm that ranks them.
 data Branch { cause: Cause, trails: List<Trail>, harm: Int }
@@ -401,7 +405,7 @@ fn Cause.first_event(self) -> EventId {
   }
 }
 
-// Only orders share a line, and they're blamed either for lift or for tilt.
+// Only orders share a line, and they're blamed for just one of lift, tilt and fuel.
 fn total(trails: [Trail]) -> Harm? {
   claim every lift: Int {
     size_of(lift, result) == trails.sum(trail => size_of(lift, trail.harm))
@@ -416,6 +420,7 @@ fn total(trails: [Trail]) -> Harm? {
       (none, _) => harm
       (some(:lift_lost(a)), :lift_lost(b)) => :lift_lost(a + b)
       (some(:tilted(a)), :tilted(b)) => :tilted(a + b)
+      (some(:fuel_lost(a)), :fuel_lost(b)) => :fuel_lost(a + b)
       else => panic("one line has harms that don't add up")
     }
   }
