@@ -17,9 +17,12 @@ pub data Load {
   cargo: Size = 0,
   crew: Size = 0,
   ice: Size = 0,
+  // What a rack's bottles weigh, and the gas in them, which neither weighs nor lifts anything.
+  bottles: Size = 0,
+  bottled_gas: Size = 0,
 }
 
-pub fn Load.weight(self) -> Int { @frame + @water + @fuel + @cargo + @crew + @ice }
+pub fn Load.weight(self) -> Int { @frame + @water + @fuel + @cargo + @crew + @ice + @bottles }
 
 // Total lift and weight, each with its moments about the stern and about the lowest deck. These
 // simply add up, so a Balance can also stand for a change, with negative numbers for a loss.
@@ -61,7 +64,7 @@ pub spec fn Balance.measure(self, measure: Measure) -> Int {
 
 // What a load at this place adds to a measure.
 pub spec fn share(measure: Measure, place: Int, load: Load) -> Int {
-  weight = load.frame + load.water + load.fuel + load.cargo + load.crew + load.ice
+  weight = load.frame + load.water + load.fuel + load.cargo + load.crew + load.ice + load.bottles
   along = place % grid.columns
   up = grid.decks - 1 - place / grid.columns
   match measure {

@@ -3,7 +3,7 @@ import bytes { Bytes }
 import ./grid { Place, place_count }
 
 // `frame` is a part's own weight in kilograms. `measure` is how much one step of its fill adds: the
-// lift of its gas, or the weight of its water, its fuel or one crate.
+// lift of its gas or of one bottle's, or the weight of its water, its fuel or one crate.
 pub table Part | key: Char | title: Str | price: Int | frame: Int | measure: Int
     | is_walkable: Bool {
   hydrogen | 'g' | "gas cell"     | 60  | 140 | 150 | false
@@ -14,7 +14,11 @@ pub table Part | key: Char | title: Str | price: Int | frame: Int | measure: Int
   engine   | 'e' | "engine"       | 250 | 600 | 0   | false
   cabin    | 'c' | "cabin"        | 150 | 350 | 0   | true
   hold     | 'k' | "cargo hold"   | 60  | 150 | 150 | true
+  rack     | 't' | "bottle rack"  | 120 | 100 | 200 | false
 }
+
+// In kilograms, full or empty.
+pub const bottle_weight = 30
 
 pub const max_fill = 5
 pub type Fill = Int where 0 <= it <= max_fill
@@ -66,6 +70,8 @@ pub fn Design.places_of(self, part: Part) -> List<Place> {
 
   grid.places_where(place => @part_at(place) == part)
 }
+
+pub fn Design.has_racks(self) -> Bool { not @places_of(:rack).is_empty() }
 
 // How many of this part there are in the places before `end`.
 pub spec fn Design.count_before(self, part: Part, end: Int) -> Int {

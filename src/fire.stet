@@ -16,11 +16,12 @@ pub data Fire { event: EventId, age: Size = 0 }
 table chance_to_catch(part: Part) -> Int {
   :helium                                => 0
   :ballast                               => 0
-  :hydrogen or :fuel                     => 16
+  :hydrogen or :fuel or :rack            => 16
   :walkway or :engine or :cabin or :hold => 10
 }
 
 pub table ticks_to_burn_out(part: Part) -> Int {
+  :rack     => 60
   :hydrogen => 80
   else      => 120
 }

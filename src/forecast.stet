@@ -1,6 +1,6 @@
 // What the hangar says about a design: how it will fly, or why it can't.
 import ./balance { Balance, Load }
-import ./design { Design, Fitting }
+import ./design { Design, Fitting, bottle_weight }
 import ./engines { Throttle }
 import ./grid { Place, place_count }
 import ./paths { Chart }
@@ -56,6 +56,8 @@ pub spec fn is_as_designed(design: Design, place: Place, load: Load) -> Bool {
     and load.water == (if fitting.part is :ballast { contents } else { 0 })
     and load.fuel == (if fitting.part is :fuel { contents } else { 0 })
     and load.cargo == (if fitting.part is :hold { contents } else { 0 })
+    and load.bottles == (if fitting.part is :rack { 30 * fitting.fill } else { 0 })
+    and load.bottled_gas == (if fitting.part is :rack { contents } else { 0 })
     and load.crew == 80 * hands_berthed_at(design, place)
     and load.ice == 0
 }
@@ -73,6 +75,7 @@ fn load_of(fitting: Fitting) -> Load {
     :ballast => Load { frame, water: contents }
     :fuel => Load { frame, fuel: contents }
     :hold => Load { frame, cargo: contents }
+    :rack => Load { frame, bottles: bottle_weight * fitting.fill, bottled_gas: contents }
     :walkway | :engine | :cabin => Load { frame }
   }
 }
@@ -97,6 +100,7 @@ pub data Forecast {
   height: Int,
   trim: Int,
   fuel: Int,
+  bottled_gas: Int,
   // These are at cruising power. The burn is in kilograms a minute, and the endurance in minutes.
   airspeed: Int,
   burn: Int,
@@ -125,6 +129,7 @@ pub fn Forecast.of(design: Design) -> Forecast {
     height: total.float_height(),
     trim: total.trim(),
     fuel,
+    bottled_gas: loads.sum(load => load.bottled_gas),
     airspeed: engines.airspeed(engine_count, :cruise, design.places().size, total.trim()),
     burn,
     endurance: if burn == 0 { 0 } else { fuel.ceil_div(burn) },

@@ -43,6 +43,7 @@ test "each fault is found" {
 
 test "a part is out of reach unless it touches a way from a cabin" {
   expect out_of_reach(Design.starter()).is_empty()
+  expect out_of_reach(Design.drawn(["cwtw"])).map(grid.name_of) == ["A4"]
   expect out_of_reach(Design.drawn(["ggcwewk"])).map(grid.name_of) == ["A1", "A6", "A7"]
 }
 

@@ -36,6 +36,14 @@ pub fn thirsty_ship(seed: u64) -> Design {
   ship
 }
 
+// The starter ship with a full rack at E5, and then these fills.
+pub fn racked_starter(fills: [(Str, Int)] = []) -> Design {
+  var ship = Design.starter()
+  ship.fit(grid.named("E5"), :rack)
+  for (name, fill) in fills { ship.change_fill(grid.named(name), fill - 5) }
+  ship
+}
+
 // The starter ship in flight, just as she springs her first leak.
 pub fn leaking_voyage() -> Voyage {
   for seed in 0..100 {

@@ -73,6 +73,7 @@ fn describe(voyage: Voyage, place: Place) -> Text {
     ("water", load.water),
     ("fuel", load.fuel),
     ("cargo", load.cargo),
+    ("bottled gas", load.bottled_gas),
     ("ice", load.ice),
   ] {
     if amount > 0 { facts.push("{name} {words.kilograms(amount)}") }

@@ -2,7 +2,7 @@
 import extra/term_ui as ui
 import extra/tui { Frame, Run }
 import /src/company { Company }
-import /src/design { Design, Fitting, Part }
+import /src/design { Design, Fitting, Part, bottle_weight }
 import /src/forecast { Forecast }
 import /src/grid { Place }
 import /src/routes { Route }
@@ -22,12 +22,13 @@ pub fn show(edit app: App) {
   styles.key_row([
     ("g", "gas"),
     ("h", "helium"),
-    ("w", "walkway"),
+    ("w", "walk"),
     ("b", "ballast"),
     ("f", "fuel"),
     ("e", "engine"),
     ("c", "cabin"),
     ("k", "hold"),
+    ("t", "rack"),
   ])
   styles.key_row([
     ("x", "remove"),
@@ -77,6 +78,8 @@ fn describe(fitting: Fitting?) -> Text {
     :ballast => "holds {contents} of water ({fill}/5)."
     :fuel => "holds {contents} of fuel ({fill}/5)."
     :hold => "holds {fill.with_noun("crate", "crates")}, {contents}."
+    :rack =>
+      "{fill}/5 bottles, {words.kilograms(bottle_weight * fill)}, with gas to lift {contents}."
     :walkway => "lets the crew reach whatever it touches."
     :engine => "drives the ship, and burns fuel."
     :cabin => "berths two hands, up to eight in all."
@@ -99,6 +102,9 @@ fn show_forecast(design: Design, route: Route) {
       + gauge("Trim", words.trim(outlook.trim))
       + gauge("Airspeed", "{outlook.airspeed} km/h")
   )
+  if design.has_racks() {
+    styles.line(gauge("Bottled gas", words.kilograms(outlook.bottled_gas)))
+  }
 }
 
 fn show_heading(company: Company) {

@@ -9,7 +9,7 @@ import ./words
 const hangar_keys: List<(Text, Text)> = [
   ("arrows", "move the cursor"),
   ("x", "remove the part, for a full refund"),
-  ("+ -", "more or less gas, water, fuel or cargo"),
+  ("+ -", "more or less gas, water, fuel, cargo or bottles"),
   ("u n", "undo, or clear the whole plan"),
   ("r", "the next route. Each crossing opens another"),
   ("s o", "save this design, or open a design or a voyage"),
@@ -49,6 +49,10 @@ pub fn show_hangar_page() {
   }
 
   for (key, action) in hangar_keys { entry(key, action) }
+  ui.separator()
+  ui.text(
+    "A rack holds up to five bottles, for topping up gas cells in flight. Each weighs 30 kg, full or empty, and has hydrogen for 200 kg of lift. Nobody can walk through a rack."
+  )
 }
 
 pub fn show_flight_page() {

@@ -5,6 +5,7 @@ import /src/grid { Place }
 import /src/routes { Weather }
 import /src/voyage { Voyage, ticks_to_burn_out }
 import ./tiles { Box, Tile, ink }
+import ./words
 
 const altimeter_width = 7
 const altimeter_top = 2400
@@ -52,6 +53,12 @@ pub fn draw(edit frame: Frame, voyage: Voyage, cursor: Place?) {
   }
 
   draw_altimeter(edit frame, voyage)
+
+  // The instruments have no room for this, and she never leans into the sky amidships.
+  if voyage.design.has_racks() {
+    reading = " Bottled gas {words.kilograms(voyage.bottled_gas())} "
+    area.put_centered(edit frame, area.top, reading, Style { ..ink(157, 235), bold: true })
+  }
 }
 
 // Where a compartment goes once its column is raised or lowered to show the pitch.
@@ -103,7 +110,7 @@ fn draw_compartment(edit frame: Frame, box: Box, voyage: Voyage, place: Place, s
   load = voyage.hull.loads[place]
   tile = Tile {
     part,
-    contents: load.gas + load.water + load.fuel + load.cargo,
+    contents: load.gas + load.water + load.fuel + load.cargo + load.bottled_gas,
     has_ladder: voyage.design.has_ladder(place),
     turn: if voyage.running_engines().has(place) { voyage.tick } else { 0 },
   }

@@ -62,6 +62,10 @@ pub fn draw(edit frame: Frame, box: Box, tile: Tile, sky: u8) {
     :helium => draw_cell(edit frame, box, tile, ink(183, sky))
     :ballast => draw_tank(edit frame, box, tile, "≈", "H2O", ink(45, 24))
     :fuel => draw_tank(edit frame, box, tile, "▒", "OIL", ink(214, 58))
+    :rack => {
+      label = "{tile.share_of(max_fill)}/{max_fill}"
+      draw_tank(edit frame, box, tile, "▮", label, ink(157, 22))
+    }
     :engine => draw_engine(edit frame, box, tile, sky)
     :walkway => draw_room(edit frame, box, tile, ink(250, 237))
     :cabin => {
