@@ -75,6 +75,20 @@ fn Voyage.leak_gas(edit self, place: Place) {
   }
 }
 
+// The event that tore this cell, if it's still torn. For one that has leaked empty it's read from
+// the log, so that it's also known of a voyage that an earlier release saved.
+pub fn Voyage.tear_at(self, place: Place) -> EventId? {
+  claim if result is some(id) { @journal.what(id) is some(:torn(at, _)) and at == place }
+
+  if @damage[place].leak is some(leak) { return leak.event }
+  if @hull.loads[place].gas > 0 or @damage[place].burnt_out is not none { return none }
+  latest = try @journal.events.last_where(event => {
+    event.what is :emptied(at) | :patched(_, at) and at == place
+  })
+
+  if latest.what is :emptied(_) { latest.cause } else { none }
+}
+
 fn Voyage.feel_pressure(edit self) {
   if @altitude <= forecast.pressure_height {
     @too_high_event = none

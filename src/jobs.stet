@@ -29,6 +29,9 @@ pub spec fn Voyage.is_called_for(self, order: Order) -> Bool {
   match order.job {
     :stand | :stow_crate => @design.part_at(order.place) is some(:walkway | :cabin | :hold)
     :patch => @damage[order.place].leak is not none
+      or (@design.part_at(order.place) == :hydrogen
+        and @tear_at(order.place) is not none
+        and any load in @hull.loads { load.bottled_gas > 0 })
     :fight_fire => @damage[order.place].fire is not none
     :mend => @damage[order.place].stall is not none
     :chip_ice => @hull.loads[order.place].ice > 0
@@ -47,7 +50,7 @@ pub fn Voyage.has_work(self, order: Order) -> Bool {
   match order.job {
     :fight_fire => damage.fire is not none
     :stand | :stow_crate => @design.is_walkable(order.place)
-    :patch => damage.leak is not none
+    :patch => @needs_a_patch(order.place)
     :chip_ice => load.ice > 0
     :mend => damage.stall is not none
     :fetch_crate | :jettison => @loose_crates(order.place) > 0
@@ -73,7 +76,10 @@ fn Voyage.finish(edit self, who: Size, order: Order) {
       event = @record(:jettisoned(person, place))
       @hull.change(place, event, load => load.cargo -= crate_weight)
     }
-    :patch => _ = @record(:patched(person, place), @damage[place].leak.take()?.event)
+    :patch => {
+      _ = @record(:patched(person, place), @tear_at(place))
+      @damage[place].leak = none
+    }
     :chip_ice => _ = @record(:chipped_ice(person, place, @chip_ice(place)))
     :mend => _ = @record(:mended(person, place), @damage[place].stall.take())
     :fight_fire => _ = @record(:put_out(person, place), @damage[place].fire.take()?.event)

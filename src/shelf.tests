@@ -93,6 +93,12 @@ test "a voyage that was saved in the thick of a storm still opens, and ends as i
     == (155_509, 648, 8824 - 2)
 }
 
+test "a cell that leaked empty under an earlier release looks torn" {
+  var player = Player.new()
+  player.app.company = old_shelf().load_voyage(each("first_storm", "second_storm"))
+  expect player.screen().contains("TORN")
+}
+
 // A release that charged by the minute saved the starter ship after 10¾ minutes at full throttle.
 test "a minute that an earlier release left unfinished still costs a whole minute's fuel" {
   var voyage = old_shelf().load_voyage("mid_minute").voyage else panic("there's no voyage")

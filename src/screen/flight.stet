@@ -65,6 +65,8 @@ fn describe(voyage: Voyage, place: Place) -> Text {
 
   if damage.leak is some(leak) {
     facts.push("LEAKING {leak.rate * ticks_per_minute} kg a minute")
+  } else if voyage.tear_at(place) is not none {
+    facts.push("TORN, and empty")
   }
 
   if damage.stall is not none { facts.push("STOPPED") }

@@ -1,5 +1,6 @@
 // The keys that work in flight, and what the game says back.
 import extra/term_ui as ui
+import /src/crew { Order }
 import /src/engines { Throttle }
 import /src/grid { Place }
 import /src/mate { Command, Reply }
@@ -56,7 +57,7 @@ fn next_trouble(voyage: Voyage, cursor: Place) -> Place? {
   troubled = grid.places_where(place => {
     damage = voyage.damage[place]
     damage.fire is not none
-      or damage.leak is not none
+      or voyage.has_work(Order { job: :patch, place })
       or damage.stall is not none
       or voyage.hull.loads[place].ice > 0
   })

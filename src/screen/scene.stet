@@ -126,7 +126,12 @@ fn draw_compartment(edit frame: Frame, box: Box, voyage: Voyage, place: Place, s
       frame.put(box.left + 1, box.bottom() - 1, "■", ink(179, 236))
     }
 
-    if damage.leak is not none { draw_alarm(edit frame, box, "LEAK", voyage.tick) }
+    if damage.leak is not none {
+      draw_alarm(edit frame, box, "LEAK", voyage.tick)
+    } else if voyage.tear_at(place) is not none {
+      box.put_centered(edit frame, box.bottom(), "TORN", Style { ..ink(231, 88), bold: true })
+    }
+
     if damage.stall is not none { draw_alarm(edit frame, box, "STOP", voyage.tick) }
   }
 
