@@ -1,6 +1,10 @@
 // Bottled gas, and topping up cells with it.
 part of voyage
 
+// In kilograms of lift.
+const gas_per_top_up = 200
+const cell_capacity = Part.hydrogen.measure * max_fill
+
 pub fn Voyage.bottled_gas(self) -> Int {
   claim result >= 0 and (result > 0) == any load in @hull.loads { load.bottled_gas > 0 }
 
@@ -11,4 +15,65 @@ pub fn Voyage.bottled_gas(self) -> Int {
 fn Voyage.needs_a_patch(self, place: Place) -> Bool {
   @damage[place].leak is not none
     or (@design.part_at(place) == :hydrogen and @tear_at(place) is not none and @bottled_gas() > 0)
+}
+
+// The next three take the loads to judge by, so that the mate can ask what would happen later.
+
+// The fullest rack that has gas and isn't alight. A tie goes to the higher, then the further aft.
+pub fn Voyage.rack_to_draw_on(self, loads: [Load]) -> Place? {
+  grid
+    .places_where(place => loads[place].bottled_gas > 0 and @damage[place].fire is none)
+    .min_by(rack => (-loads[rack].bottled_gas, rack))
+}
+
+// Only a hydrogen cell that isn't torn, alight or burnt out has any.
+pub fn Voyage.room_in(self, cell: Place, loads: [Load]) -> Size {
+  if @design.part_at(cell) != :hydrogen or @harm_to_cell(cell) is not none { return 0 }
+  cell_capacity - loads[cell].gas
+}
+
+// What a top-up of this cell would move, or none if no gas can.
+pub fn Voyage.flow_to(self, cell: Place, loads: [Load]) -> Flow? {
+  room = @room_in(cell, loads)
+  if room == 0 { return none }
+  rack = try @rack_to_draw_on(loads)
+  Flow { rack, gas: min(gas_per_top_up, min(room, loads[rack].bottled_gas)) }
+}
+
+fn Voyage.top_up(edit self, person: Person, cell: Place) {
+  flow = @flow_to(cell, @hull.loads) else {
+    setback = @harm_to_cell(cell) else @want_of_room_or_gas(cell)
+    _ = @record(:top_up_failed(person, cell, setback.hitch), setback.cause)
+    return
+  }
+
+  event = @record(:topped_up(person, cell, flow))
+  @hull.change(flow.rack, event, load => load.bottled_gas -= flow.gas)
+  @hull.change(cell, event, load => load.gas += flow.gas)
+}
+
+// What keeps gas from moving, and the event behind that.
+data Setback { hitch: Hitch, cause: EventId? }
+
+fn Voyage.harm_to_cell(self, cell: Place) -> Setback? {
+  damage = @damage[cell]
+  if damage.burnt_out is some(cause) { return Setback { hitch: :burnt_out, cause } }
+  if damage.fire is some(fire) { return Setback { hitch: :alight, cause: fire.event } }
+  Setback { hitch: :torn, cause: try @tear_at(cell) }
+}
+
+// Why no gas can move to a cell that's sound.
+fn Voyage.want_of_room_or_gas(self, cell: Place) -> Setback {
+  events = @journal.events
+  if @hull.loads[cell].gas == cell_capacity {
+    cause = events.find_last_where(event => event.what is :topped_up(_, at, _) and at == cell)
+    return Setback { hitch: :full, cause }
+  }
+
+  if @hull.loads.find_where(load => load.bottled_gas > 0) is some(rack) {
+    return Setback { hitch: :rack_alight, cause: @damage[rack].fire?.event }
+  }
+
+  cause = events.find_last_where(event => event.what is :topped_up(_, _, _))
+  Setback { hitch: :no_gas, cause }
 }

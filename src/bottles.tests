@@ -87,3 +87,122 @@ test "a hand only goes on patching a cell that empties if there's bottled gas" {
   voyage.finish_work()
   expect voyage.story().has("Ada patched the cell at A7.") == (bottles > 0)
 }
+
+// Topping up
+
+// The gas in this cell, and in the rack at E5.
+fn Voyage.gas_in(self, cell: Str) -> (Int, Int) { (@load(cell).gas, @load("E5").bottled_gas) }
+
+test "a top-up takes three minutes beside the cell, and only then moves its gas" {
+  var voyage = calm(racked_starter([("B3", 3)]))
+  voyage.fly(voyage.give(order(:top_up, "B3")).ticks + 3 * ticks_per_minute - 1)
+  expect voyage.whereabouts().starts_with("B4") and voyage.gas_in("B3") == (450, 1000)
+  weight = voyage.hull.balance.weight
+  voyage.fly(1)
+  expect voyage.gas_in("B3") == (650, 800) and voyage.hull.balance.weight == weight
+  expect voyage.story().last() == "You had Ada top up the cell at B3 with 200 kg of lift."
+}
+
+test "a top-up is limited by the cell's room, and by the gas in one rack" {
+  var ship = racked_starter([("B3", 4), ("A7", 0), ("E5", 1), ("D4", 1), ("D11", 1)])
+  ship.fit(grid.named("E10"), :rack)
+  ship.change_fill(grid.named("E10"), -4)
+  var voyage = calm(ship)
+  voyage.stage_top_ups(["B3", "B3"])
+  expect voyage.gas_in("B3") == (750, 50)
+  voyage.stage_top_ups(["A7", "A7"])
+  expect voyage.gas_in("A7") == (250, 0) and voyage.bottled_gas() == 0
+}
+
+// Tops up these cells, a minute apart. Nobody walks, and no fuel is burned.
+fn Voyage.stage_top_ups(edit self, cells: [Str]) {
+  for cell in cells {
+    @tick += ticks_per_minute
+    @finish(0, order(:top_up, cell))
+  }
+}
+
+test "gas comes from the fullest rack that isn't alight, then the higher, then the further aft" {
+  var ship = racked_starter([("A7", 0), ("A8", 0), ("E5", 4)])
+  for rack in ["E10", "D12", "D3"] { ship.fit(grid.named(rack), :rack) }
+  var voyage = calm(ship)
+  voyage.stage_top_ups(["A7", "A7", "A7", "A8"])
+  voyage.set_alight("D12")
+  voyage.stage_top_ups(["A8", "A8"])
+  racks = voyage.journal.events.filter_map(event => {
+    if event.what is :topped_up(_, _, flow) { grid.name_of(flow.rack) } else { none }
+  })
+
+  expect racks == ["D3", "D12", "E10", "D3", "E5", "E10"]
+}
+
+test "if no gas can move when the work ends, none does, and the log says why" {
+  (mishap, reason, cause) = each(
+    (0, "it was torn", "A gust tore the cell at B3."),
+    (1, "it was torn", "A gust tore the cell at B3."),
+    (2, "it was on fire", "Lightning set fire to the gas cell at B3."),
+    (3, "it had burned away", "The gas cell at B3 burned away."),
+    (4, "it was full", "You had Ada top up the cell at B3 with 100 kg of lift."),
+    (5, "the only gas was in a burning rack", "Lightning set fire to the bottle rack at E5."),
+    (6, "no bottled gas was left", "You had Ada top up the cell at B12 with 100 kg of lift."),
+  )
+
+  var voyage = calm(racked_starter([("B3", 3), ("B12", 1), ("E5", 3), ("D4", 4), ("D11", 4)]))
+  voyage.fly(voyage.give(order(:top_up, "B3")).ticks + 1)
+  match mishap {
+    0 => voyage.tear("B3")
+    1 => voyage.leak_empty("B3")
+    2 | 3 => voyage.set_alight("B3")
+    4 => voyage.stage_top_ups(["B3", "B3"])
+    5 => voyage.set_alight("E5")
+    else => {
+      voyage.stage_top_ups(["B3", "B3", "B12", "B12"])
+      voyage.finish(0, order(:vent, "B3"))
+    }
+  }
+
+  if mishap == 3 { voyage.burn_down("B3") }
+  before = voyage
+  voyage.finish_work()
+  expect voyage.bottled_gas() == before.bottled_gas()
+  expect voyage.load("B3").gas <= before.load("B3").gas
+  expect voyage.chain_to(what => what is :top_up_failed(_, _, _)).first_items(2)
+    == ["Ada couldn't top up B3: {reason}.", cause]
+}
+
+test "a top-up goes through if the cell is torn and patched again before the work ends" {
+  var voyage = calm(racked_starter([("B3", 3)]))
+  _ = voyage.give(order(:top_up, "B3"))
+  voyage.tear("B3")
+  voyage.fly(2)
+  voyage.finish(1, order(:patch, "B3"))
+  voyage.finish_work()
+  expect voyage.gas_in("B3") == (450 - 2 * Tear.gust.rate + 200, 800)
+}
+
+test "hands who share a cell and a rack move no more than either allows" {
+  (bottles, left) = each((5, (750, 700)), (1, (650, 0)))
+  var voyage = calm(racked_starter([("C7", 3), ("E5", bottles)]))
+  for _ in 0..4 { _ = voyage.give(order(:top_up, "C7")) }
+  voyage.finish_work()
+  expect voyage.gas_in("C7") == left
+}
+
+test "a top-up passes to another hand if fire cuts the first one off" {
+  var voyage = calm(racked_starter([("B3", 3)]))
+  voyage.move_hand(3, grid.named("B11"))
+  expect voyage.give(order(:top_up, "B3")).who == 0
+  for ladder in ["C6", "C9"] { voyage.set_alight(ladder) }
+  voyage.fly(1)
+  expect voyage.story().last() == "Dov will top up the cell at B3 instead."
+}
+
+test "a voyage that's saved at any point in a top-up carries on just as it would have" {
+  var voyage = calm(racked_starter([("B3", 3)]))
+  _ = voyage.give(order(:top_up, "B3"))
+  voyage.fly(each(0..28))
+  var loaded = bytes.try_decode<Voyage>(bytes.encode(voyage)) else panic("it was refused")
+  voyage.fly(30)
+  loaded.fly(30)
+  expect loaded.gas_in("B3") == (650, 800) and bytes.encode(loaded) == bytes.encode(voyage)
+}

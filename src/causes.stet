@@ -20,6 +20,7 @@ pub spec fn could_do(what: Happening?, account: Balance) -> Bool {
     some(:throttle_set(_) | :dropped_water(_, _, _) | :jettisoned(_, _) | :bailed_out(_, _)) =>
       account.lift == 0 and account.weight <= 0
     some(:burnt_out(_, _)) => account.lift <= 0 and account.weight <= 0
+    some(:topped_up(_, _, flow)) => account.lift == flow.gas and account.weight == 0
     some(:icing_began) => account.lift == 0
     some(:crew_stirred | :shifted_crate(_, _, _)) => account.lift == 0 and account.weight == 0
     else => false
@@ -79,6 +80,7 @@ pub spec fn could_lead_to(cause: Happening?, effect: Happening) -> Bool {
     :bailed_out(_, place) => cause is some(:burnt_out(at, _)) and at == place
     :took_over(_, order) => cause is some(:turned_back(_, dropped)) and dropped == order
     :fuel_ran_out => cause is some(:throttle_set(_))
+    :top_up_failed(_, cell, hitch) => could_hinder(cause, cell, hitch)
     // These two are found by a search, and it's only tested that it finds something.
     :turned_back(_, _) => cause is none | some(:caught_fire(_, _, _) | :burnt_out(_, _))
     :rose_too_high => cause is none
@@ -86,7 +88,19 @@ pub spec fn could_lead_to(cause: Happening?, effect: Happening) -> Bool {
       or cause is some(:burnt_out(_, _) | :bailed_out(_, _))
     :cast_off | :throttle_set(_) | :entered(_) | :ended(_) | :crew_stirred => cause is none
     :chipped_ice(_, _, _) | :shifted_crate(_, _, _) | :jettisoned(_, _) => cause is none
-    :vented(_, _, _) | :dropped_water(_, _, _) => cause is none
+    :vented(_, _, _) | :dropped_water(_, _, _) | :topped_up(_, _, _) => cause is none
+  }
+}
+
+spec fn could_hinder(cause: Happening?, cell: Place, hitch: Hitch) -> Bool {
+  match hitch {
+    :burnt_out => cause is some(:burnt_out(at, _)) and at == cell
+    :alight => cause is some(:caught_fire(at, _, _)) and at == cell
+    :torn => cause is some(:torn(at, _)) and at == cell
+    :rack_alight => cause is some(:caught_fire(_, _, _))
+    // These two are found by a search, and it's only tested that it finds something.
+    :full => cause is none or (cause is some(:topped_up(_, at, _)) and at == cell)
+    :no_gas => cause is none | some(:topped_up(_, _, _))
   }
 }
 

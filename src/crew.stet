@@ -15,6 +15,7 @@ pub table Job | verb: Str | action: Str             | ticks: Int | reaches: Bool
   jettison    | "dump"    | "jettison a crate from" | 6          | false
   vent        | "vent"    | "vent gas from"         | 4          | true
   drop_water  | "drop"    | "drop water from"       | 4          | true
+  top_up      | "top up"  | "top up the cell at"    | 12         | true
 }
 
 // Only `fetch_crate` has a destination, which is the hold to stow the crate in.

@@ -34,6 +34,21 @@ pub type Happening =
   | jettisoned(Person, Place)
   | vented(Person, Place, Size)
   | dropped_water(Person, Place, Size)
+  | topped_up(Person, Place, Flow)
+  | top_up_failed(Person, Place, Hitch)
+
+// The gas that a top-up moves, in kilograms of lift, and the rack that it comes from.
+pub data Flow { rack: Place, gas: Size }
+
+// Why a top-up moved no gas.
+pub table Hitch | reason: Str {
+  burnt_out     | "it had burned away"
+  alight        | "it was on fire"
+  torn          | "it was torn"
+  full          | "it was full"
+  rack_alight   | "the only gas was in a burning rack"
+  no_gas        | "no bottled gas was left"
+}
 
 pub type Spark = lightning | overheating | spread_from(Place)
 
@@ -90,5 +105,9 @@ pub fn Happening.sentence(self) -> Text {
       "You had {person.title} vent {gas} kg of lift from {name_of(place)}."
     :dropped_water(person, place, water) =>
       "You had {person.title} drop {water} kg of water from {name_of(place)}."
+    :topped_up(person, place, flow) =>
+      "You had {person.title} top up the cell at {name_of(place)} with {flow.gas} kg of lift."
+    :top_up_failed(person, place, hitch) =>
+      "{person.title} couldn't top up {name_of(place)}: {hitch.reason}."
   }
 }

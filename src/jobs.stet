@@ -38,6 +38,7 @@ pub spec fn Voyage.is_called_for(self, order: Order) -> Bool {
     :vent => @hull.loads[order.place].gas > 0
     :drop_water => @hull.loads[order.place].water > 0
     :fetch_crate | :jettison => @crates_lying_at(order.place) > 0
+    :top_up => @design.part_at(order.place) == :hydrogen
   }
 }
 
@@ -56,6 +57,8 @@ pub fn Voyage.has_work(self, order: Order) -> Bool {
     :fetch_crate | :jettison => @loose_crates(order.place) > 0
     :vent => load.gas > 0
     :drop_water => load.water > 0
+    // Whether any gas can move is only settled as the work ends.
+    :top_up => @design.part_at(order.place) == :hydrogen
   }
 }
 
@@ -93,5 +96,6 @@ fn Voyage.finish(edit self, who: Size, order: Order) {
       event = @record(:dropped_water(person, place, water))
       @hull.change(place, event, load => load.water -= water)
     }
+    :top_up => @top_up(person, place)
   }
 }

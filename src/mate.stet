@@ -34,7 +34,7 @@ spec fn is_left_to_do(voyage: Voyage, order: Order) -> Bool {
   })
 
   voyage.is_called_for(order) and match order.job {
-    :stand | :stow_crate => true
+    :stand | :stow_crate | :top_up => true
     :patch | :fight_fire | :chip_ice | :mend => alike == 0
     :vent => voyage.hull.loads[order.place].gas > alike * 75
     :drop_water => voyage.hull.loads[order.place].water > alike * 200
@@ -159,7 +159,7 @@ fn is_waiting(voyage: Voyage, order: Order) -> Bool {
   alike = count_under_way(voyage, other => other.place == order.place and other.job == order.job)
   load = voyage.hull.loads[order.place]
   match order.job {
-    :stand | :stow_crate => true
+    :stand | :stow_crate | :top_up => true
     :patch | :fight_fire | :chip_ice | :mend => alike == 0
     :vent => load.gas > alike * gas_per_vent
     :drop_water => load.water > alike * water_per_drop
@@ -184,7 +184,7 @@ fn has_room(voyage: Voyage, hold: Place) -> Bool {
 fn rank(voyage: Voyage, order: Order) -> Int {
   damage = voyage.damage[order.place]
   match order.job {
-    :stand | :stow_crate | :mend => 0
+    :stand | :stow_crate | :mend | :top_up => 0
     :patch => -(damage.leak?.rate else 0)
     :fight_fire => -(damage.fire?.age else 0)
     :chip_ice => -voyage.hull.loads[order.place].ice

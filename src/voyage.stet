@@ -6,11 +6,11 @@ import bytes { Bytes }
 import random { Rng }
 import ./balance { Balance, Load }
 import ./crew { Assignment, Hand, Order, Person, Task }
-import ./design { Design, Part }
+import ./design { Design, Part, max_fill }
 import ./engines { Throttle }
 import ./forecast { Forecast }
 import ./grid { Place }
-import ./happening { Ending, Happening, Spark, Tear }
+import ./happening { Ending, Flow, Happening, Hitch, Spark, Tear }
 import ./hull { Hull }
 import ./journal { Event, EventId, Journal }
 import ./paths { Chart }
