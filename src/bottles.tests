@@ -108,27 +108,19 @@ test "a top-up is limited by the cell's room, and by the gas in one rack" {
   ship.fit(grid.named("E10"), :rack)
   ship.change_fill(grid.named("E10"), -4)
   var voyage = calm(ship)
-  voyage.stage_top_ups(["B3", "B3"])
+  voyage.stage(:top_up, ["B3"], 2)
   expect voyage.gas_in("B3") == (750, 50)
-  voyage.stage_top_ups(["A7", "A7"])
+  voyage.stage(:top_up, ["A7"], 2)
   expect voyage.gas_in("A7") == (250, 0) and voyage.bottled_gas() == 0
-}
-
-// Tops up these cells, a minute apart. Nobody walks, and no fuel is burned.
-fn Voyage.stage_top_ups(edit self, cells: [Str]) {
-  for cell in cells {
-    @tick += ticks_per_minute
-    @finish(0, order(:top_up, cell))
-  }
 }
 
 test "gas comes from the fullest rack that isn't alight, then the higher, then the further aft" {
   var ship = racked_starter([("A7", 0), ("A8", 0), ("E5", 4)])
   for rack in ["E10", "D12", "D3"] { ship.fit(grid.named(rack), :rack) }
   var voyage = calm(ship)
-  voyage.stage_top_ups(["A7", "A7", "A7", "A8"])
+  voyage.stage(:top_up, ["A7", "A7", "A7", "A8"], 1)
   voyage.set_alight("D12")
-  voyage.stage_top_ups(["A8", "A8"])
+  voyage.stage(:top_up, ["A8"], 2)
   racks = voyage.journal.events.filter_map(event => {
     if event.what is :topped_up(_, _, flow) { grid.name_of(flow.rack) } else { none }
   })
@@ -153,10 +145,10 @@ test "if no gas can move when the work ends, none does, and the log says why" {
     0 => voyage.tear("B3")
     1 => voyage.leak_empty("B3")
     2 | 3 => voyage.set_alight("B3")
-    4 => voyage.stage_top_ups(["B3", "B3"])
+    4 => voyage.stage(:top_up, ["B3"], 2)
     5 => voyage.set_alight("E5")
     else => {
-      voyage.stage_top_ups(["B3", "B3", "B12", "B12"])
+      voyage.stage(:top_up, ["B3", "B12"], 2)
       voyage.finish(0, order(:vent, "B3"))
     }
   }
@@ -205,4 +197,78 @@ test "a voyage that's saved at any point in a top-up carries on just as it would
   voyage.fly(30)
   loaded.fly(30)
   expect loaded.gas_in("B3") == (650, 800) and bytes.encode(loaded) == bytes.encode(voyage)
+}
+
+// Inquests
+
+// Skips to the tick in which she meets the sea.
+fn Voyage.skip_to_the_sea(edit self) {
+  @altitude = 1
+  @advance()
+  expect @ending == :ditched
+}
+
+test "a sinking's sum gives what was topped up, and the gas that was unused isn't lift lost" {
+  var voyage = calm(racked_starter([("B3", 3)]))
+  voyage.fly(50 * ticks_per_minute)
+  voyage.stage(:top_up, ["B3"], 2)
+  voyage.stage(:vent, ["A7", "A8"], 10)
+  voyage.skip_to_the_sea()
+  text = voyage.inquest_screen((80, 24)).join(" ")
+  expect text.contains(
+    "She cast off with 810 kg of lift to spare, shed 200 kg, topped up 300 kg, and ended with -190 kg. 700 kg of bottled gas was unused. ╭"
+  )
+  expect voyage.why() == ["0:53 You had gas vented 20 times, from 0:53 to 1:12. -1,500 kg"]
+}
+
+test "a loss is blamed in full, even if it was made good" {
+  var voyage = calm(racked_starter())
+  voyage.leak_empty("A7")
+  voyage.stage(:patch, ["A7"], 1)
+  voyage.stage(:top_up, ["A7"], 4)
+  voyage.drag_into_the_sea()
+  voyage.skip_to_the_sea()
+  expect voyage.inquest_text().contains("shed 0 kg, topped up 750 kg, and ended with 1,110 kg.")
+  expect voyage.why().has("0:00 └ A gust tore the cell at A7. -750 kg")
+}
+
+test "top-ups are judged together for a broken keel, and one that moved no gas isn't counted" {
+  var voyage = calm(racked_starter([("B12", 3), ("A11", 4), ("D4", 2), ("D11", 2)]))
+  voyage.stage(:top_up, ["B12", "B12", "A11"], 1)
+  voyage.stage(:vent, ["B3", "A4", "C4"], 10)
+  voyage.stage(:top_up, ["A11"], each(0, 1))
+  voyage.skip_to_the_wreck()
+  expect voyage.inquest_text()
+    .contains("was settling toward 37.3° tail down. 550 kg of bottled gas was unused.")
+  expect voyage.why().first_items(2) == [
+    "0:04 You had gas vented 30 times, from 0:04 to 0:33. +34.8°",
+    "0:01 You had a cell topped up 3 times, from 0:01 to 0:03. +6.1°",
+  ]
+}
+
+test "a climb is put down to a top-up, if top-ups lightened her most" {
+  (drops, cause) = each((0, "top up the cell"), (3, "top up the cell"), (5, "drop 200 kg"))
+  var voyage = calm(racked_starter([("A7", 2), ("A8", 2), ("D4", 1), ("D11", max(drops, 1))]))
+  voyage.stage(:top_up, ["A7", "A8"], 2)
+  if drops == 0 { expect voyage.settling_height() == 2193 }
+  voyage.stage(:drop_water, ["D11"], drops)
+
+  // By then she has burned more fuel than any one top-up lifts.
+  voyage.hull.change(grid.named("E7"), voyage.throttle_event, load => load.fuel -= 250)
+  voyage.altitude = 2001
+  voyage.fly(1)
+  expect voyage.chain_to(what => what is :rose_too_high)[1].contains(cause)
+}
+
+test "a ship that's lost adrift is told of her bottled gas, and a ship with no rack isn't" {
+  (ship, words) = each(
+    (racked_starter(), "of fuel left. 1,000 kg of bottled gas was unused. ╭"),
+    (racked_starter([("E5", 0)]), "of fuel left. 0 kg of bottled gas was unused. ╭"),
+    (Design.starter(), "of fuel left. ╭"),
+  )
+
+  var voyage = calm(ship)
+  for engine in voyage.running_engines() { voyage.stall(engine) }
+  voyage.fly_to_end()
+  expect voyage.inquest_text().contains(words)
 }

@@ -85,7 +85,7 @@ pub spec fn could_lead_to(cause: Happening?, effect: Happening) -> Bool {
     :turned_back(_, _) => cause is none | some(:caught_fire(_, _, _) | :burnt_out(_, _))
     :rose_too_high => cause is none
       or cause is some(:throttle_set(_) | :dropped_water(_, _, _) | :jettisoned(_, _))
-      or cause is some(:burnt_out(_, _) | :bailed_out(_, _))
+      or cause is some(:burnt_out(_, _) | :bailed_out(_, _) | :topped_up(_, _, _))
     :cast_off | :throttle_set(_) | :entered(_) | :ended(_) | :crew_stirred => cause is none
     :chipped_ice(_, _, _) | :shifted_crate(_, _, _) | :jettisoned(_, _) => cause is none
     :vented(_, _, _) | :dropped_water(_, _, _) | :topped_up(_, _, _) => cause is none

@@ -3,23 +3,6 @@ import ./inquest
 import ./screen/player { Player }
 import ./shipyard
 
-// Does this job so many times at each place, a minute apart. Nobody walks, and no fuel is burned.
-fn Voyage.stage(edit self, job: crew.Job, places: [Str], times: Int) {
-  for place in places {
-    for _ in 0..times {
-      @tick += ticks_per_minute
-      @finish(0, order(job, place))
-    }
-  }
-}
-
-// Skips to the tick in which she swings past 30°.
-fn Voyage.skip_to_the_wreck(edit self) {
-  @pitch = @hull.balance.trim().sign() * (breaking_pitch - 1)
-  @advance()
-  expect @ending == :broke_up
-}
-
 fn vented_aft() -> Voyage {
   var voyage = calm()
   voyage.stage(:vent, ["B3", "A4", "C4"], 10)

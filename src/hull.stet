@@ -121,12 +121,14 @@ pub fn Hull.change(edit self, place: Place, cause: EventId, update: fn(edit Load
 
 pub fn Hull.total(self, amount: fn(Load) -> Int) -> Int { @loads.sum(load => amount(load)) }
 
-// If no other event has cost her any spare lift, or given her gas, one account bounds the whole.
+// If no other event has cost her any spare lift, or given her weight, one account bounds the whole.
 pub proof fn one_account_and_the_rest(hull: Hull, one: EventId) {
   spec its = hull.account_of(one)
-  claim if every id, account in hull.accounts { id == one or account.weight <= account.lift <= 0 } {
+  claim if every id, account in hull.accounts {
+    id == one or account.weight <= min(account.lift, 0)
+  } {
     hull.balance.lift - hull.balance.weight >= its.lift - its.weight
-      and hull.balance.lift <= its.lift
+      and hull.balance.weight <= its.weight
   }
 }
 

@@ -22,6 +22,7 @@ pub table OrderKind | deed: Str {
   dropping_water    | "water dropped"
   jettisoning       | "a crate thrown overboard"
   shifting_crates   | "a crate shifted"
+  topping_up        | "a cell topped up"
   running_slow      | "the engines set to slow"
   running_full      | "the engines set to full"
 }
@@ -105,10 +106,10 @@ fn sinkers(voyage: Voyage) -> List<Blame> {
       or result.any(blame => blame.cause is :event(blamed) and blamed == event)
   }
 
-  // So if nothing is, she has no less lift to spare than she cast off with, and no more gas.
+  // So if nothing is, she has no less lift to spare than she cast off with, and no more weight.
   claim if result.is_empty() {
     (launch, now) = (voyage.hull.account_of(launch_event), voyage.hull.balance)
-    now.lift - now.weight >= launch.lift - launch.weight and now.lift <= launch.lift
+    now.lift - now.weight >= launch.lift - launch.weight and now.weight <= launch.weight
   }
 
   claim harm_blamed(voyage, none, result) == voyage.hull.accounts.entry_list().sum(entry => {
@@ -131,17 +132,31 @@ pub fn weight_shed(voyage: Voyage) -> Int {
   // A sinking's figures add up, with no kilogram left out or counted twice.
   spec launch = voyage.hull.account_of(launch_event)
   spec now = voyage.hull.balance
-  claim launch.lift - launch.weight + result - harm_blamed(voyage, none, sinkers(voyage))
+  claim launch.lift
+      - launch.weight
+      + result
+      + gas_topped_up(voyage)
+      - harm_blamed(voyage, none, sinkers(voyage))
     == now.lift - now.weight
 
   entries = voyage.hull.accounts.entry_list()
-  proof gains_and_losses(entries)
+  proof gains_and_losses(voyage, entries)
   proof spare_lift_adds_up(voyage.hull)
-  entries.sum(entry => if entry.key == launch_event {
+  entries.sum(entry => if entry.key == launch_event or is_top_up(voyage, entry.key) {
     0
   } else {
     max(entry.value.lift - entry.value.weight, 0)
   })
+}
+
+// The lift that her cells have been given from the racks.
+pub fn gas_topped_up(voyage: Voyage) -> Int {
+  voyage.hull.accounts.entry_list()
+    .sum(entry => if is_top_up(voyage, entry.key) { entry.value.lift } else { 0 })
+}
+
+fn is_top_up(voyage: Voyage, id: EventId) -> Bool {
+  voyage.journal.events.get(id)?.what is some(:topped_up(_, _, _))
 }
 
 fn downdrafts(voyage: Voyage) -> List<Blame> {

@@ -74,6 +74,7 @@ spec fn topic_of(voyage: Voyage, cause: Cause) -> Topic {
     some(:dropped_water(_, _, _)) => :orders(:dropping_water)
     some(:jettisoned(_, _)) => :orders(:jettisoning)
     some(:shifted_crate(_, _, _)) => :orders(:shifting_crates)
+    some(:topped_up(_, _, _)) => :orders(:topping_up)
     some(:throttle_set(:slow)) if has_run_dry => :orders(:running_slow)
     some(:throttle_set(:full)) if has_run_dry => :orders(:running_full)
     else => :single(cause)

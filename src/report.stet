@@ -206,6 +206,7 @@ fn kind_of(voyage: Voyage, what: Happening) -> OrderKind? {
     :dropped_water(_, _, _) => :dropping_water
     :jettisoned(_, _) => :jettisoning
     :shifted_crate(_, _, _) => :shifting_crates
+    :topped_up(_, _, _) => :topping_up
     :throttle_set(:slow) if is_lost_dry(voyage) => :running_slow
     :throttle_set(:full) if is_lost_dry(voyage) => :running_full
     else => none

@@ -99,14 +99,19 @@ proof fn one_above(voyage: Voyage, top: Finding, rest: [Finding]) {
   claim is_nested(voyage, [top] + rest, top.depth)
 }
 
-proof fn gains_and_losses(entries: [MapEntry<EventId, Balance>]) {
+proof fn gains_and_losses(voyage: Voyage, entries: [MapEntry<EventId, Balance>]) {
+  require every entry in entries {
+    not is_top_up(voyage, entry.key) or (entry.value.lift >= 0 and entry.value.weight == 0)
+  }
+
   claim entries.sum(entry => entry.value.lift) - entries.sum(entry => entry.value.weight)
     == entries.sum(entry => if entry.key == launch_event {
       entry.value.lift - entry.value.weight
     } else {
       0
     })
-      + entries.sum(entry => if entry.key == launch_event {
+      + entries.sum(entry => if is_top_up(voyage, entry.key) { entry.value.lift } else { 0 })
+      + entries.sum(entry => if entry.key == launch_event or is_top_up(voyage, entry.key) {
         0
       } else {
         max(entry.value.lift - entry.value.weight, 0)
@@ -117,7 +122,7 @@ proof fn gains_and_losses(entries: [MapEntry<EventId, Balance>]) {
         max(entry.value.weight - entry.value.lift, 0)
       })
 
-  if entries.size > 0 { gains_and_losses(entries[..entries.size - 1]) }
+  if entries.size > 0 { gains_and_losses(voyage, entries[..entries.size - 1]) }
 }
 
 proof fn spare_lift_adds_up(aboard: Hull) {

@@ -66,6 +66,10 @@ fn show_pay(company: Company, voyage: Voyage) {
 fn show_inquest(company: Company, voyage: Voyage, ending: Ending) {
   ui.label(" {ending.sentence}", style: styles.danger)
   ui.text(" {circumstances(voyage, ending)}")
+  if voyage.design.has_racks() {
+    ui.text(" {words.kilograms(voyage.bottled_gas())} of bottled gas was unused.")
+  }
+
   if ending is :broke_up {
     ui.text(" Figures show how much less she'd tilt without each cause, and needn't add up.")
   }
@@ -86,7 +90,14 @@ fn circumstances(voyage: Voyage, ending: Ending) -> Text {
   launch = voyage.hull.account_of(launch_event)
   now = voyage.hull.balance
   match ending {
-    :ditched => "She cast off with {words.kilograms(launch.spare_lift())} of lift to spare, shed {words.kilograms(inquest.weight_shed(voyage))}, and ended with {words.kilograms(now.spare_lift())}."
+    :ditched => {
+      var gains = "shed {words.kilograms(inquest.weight_shed(voyage))}"
+      if voyage.design.has_racks() {
+        gains += ", topped up {words.kilograms(inquest.gas_topped_up(voyage))}"
+      }
+
+      "She cast off with {words.kilograms(launch.spare_lift())} of lift to spare, {gains}, and ended with {words.kilograms(now.spare_lift())}."
+    }
     :broke_up =>
       "She cast off {words.trim(launch.trim())}, and was settling toward {words.trim(now.trim())}."
     :adrift | :landed => fuel_story(voyage)
