@@ -11,6 +11,10 @@ pub fn Voyage.bottled_gas(self) -> Int {
   @hull.total(load => load.bottled_gas)
 }
 
+pub fn Voyage.gas_lost_to_fire(self) -> Int {
+  @journal.events.sum(event => if event.what is :burst(_, gas) { gas } else { 0 })
+}
+
 // A cell that leaked empty is only worth patching if it could then be topped up.
 fn Voyage.needs_a_patch(self, place: Place) -> Bool {
   @damage[place].leak is not none
@@ -74,6 +78,6 @@ fn Voyage.want_of_room_or_gas(self, cell: Place) -> Setback {
     return Setback { hitch: :rack_alight, cause: @damage[rack].fire?.event }
   }
 
-  cause = events.find_last_where(event => event.what is :topped_up(_, _, _))
+  cause = events.find_last_where(event => event.what is :topped_up(_, _, _) | :burst(_, _))
   Setback { hitch: :no_gas, cause }
 }

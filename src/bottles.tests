@@ -199,6 +199,78 @@ test "a voyage that's saved at any point in a top-up carries on just as it would
   expect loaded.gas_in("B3") == (650, 800) and bytes.encode(loaded) == bytes.encode(voyage)
 }
 
+// Fire
+
+// Her engines are stopped, so that only the fire changes her weight.
+fn with_her_rack_alight(take ship: Design, seed: u64 = 1) -> Voyage {
+  var voyage = calm(ship)
+  voyage.rng = random.new(seed)
+  for engine in voyage.running_engines() { voyage.stall(engine) }
+  voyage.set_alight("E5")
+  voyage
+}
+
+test "after 15 minutes a burning rack bursts, and what's beside it is alight" (seed: u64) {
+  var voyage = with_her_rack_alight(racked_starter(), seed)
+  voyage.fly(15 * ticks_per_minute - 1)
+  expect voyage.bottled_gas() == 1000 and voyage.hull.balance.weight == 10_890
+  before = voyage
+  voyage.fly(1)
+  expect voyage.load("E5") == Load { frame: 100 } and voyage.hull.balance.weight == 10_890 - 150
+  expect voyage.gas_lost_to_fire() == 1000
+  for place in ["D5", "E6"].map(name => grid.named(name)) {
+    fire = voyage.damage[place].fire else panic("it's not alight")
+    if before.damage[place].fire is some(earlier) { expect fire.event == earlier.event }
+  }
+}
+
+test "the log traces a burst's fires to it, and it to the rack's fire" {
+  var ship = racked_starter()
+  ship.fit(grid.named("E4"), :ballast)
+  var voyage = with_her_rack_alight(ship)
+  voyage.burn_down("E5")
+  expect grid.places_where(place => voyage.damage[place].fire is not none).map(grid.name_of)
+    == ["D5", "E6"]
+  expect voyage.chain_to(what => what is :caught_fire(_, :hold, _)) == [
+    "The burst at E5 set fire to the cargo hold at D5.",
+    "The rack at E5 burst, with 1,000 kg of bottled gas.",
+    "Lightning set fire to the bottle rack at E5.",
+    "Flew into a thunderstorm.",
+  ]
+}
+
+test "a rack with no gas left burns away with its bottles, and doesn't burst" {
+  var voyage = with_her_rack_alight(racked_starter([("E5", 1), ("B3", 3)]))
+  fire = voyage.damage[grid.named("E5")].fire.take()
+  voyage.stage(:top_up, ["B3"], 1)
+  voyage.damage[grid.named("E5")].fire = fire
+  expect voyage.load("E5") == Load { frame: 100, bottles: 30 }
+  voyage.burn_down("E5")
+  expect voyage.story().last() == "The bottle rack at E5 burned away."
+  expect voyage.load("E5") == Load { frame: 100 } and voyage.gas_lost_to_fire() == 0
+  expect voyage.damage.all(damage => damage.fire is none)
+}
+
+test "a rack that's put out in time keeps all its gas" {
+  var voyage = with_her_rack_alight(racked_starter([("B3", 3)]))
+  voyage.carry_out(order(:fight_fire, "E5"))
+  voyage.carry_out(order(:top_up, "B3"))
+  expect voyage.gas_in("B3") == (650, 800)
+}
+
+test "a burst sets the next rack alight, and the gas of both is lost to fire" {
+  var ship = racked_starter([("B3", 3)])
+  ship.fit(grid.named("E4"), :rack)
+  var voyage = with_her_rack_alight(ship)
+  voyage.burn_down("E5")
+  voyage.burn_down("E4")
+  expect voyage.gas_lost_to_fire() == 2000 and voyage.bottled_gas() == 0
+  voyage.stage(:top_up, ["B3"], 1)
+  expect voyage.chain_to(what => what is :top_up_failed(_, _, _))[1].contains("rack at E4 burst")
+}
+
+expect chance_to_catch(:rack) == chance_to_catch(:fuel)
+
 // Inquests
 
 // Skips to the tick in which she meets the sea.
@@ -271,4 +343,17 @@ test "a ship that's lost adrift is told of her bottled gas, and a ship with no r
   for engine in voyage.running_engines() { voyage.stall(engine) }
   voyage.fly_to_end()
   expect voyage.inquest_text().contains(words)
+}
+
+test "an inquest says what bottled gas was lost to fire, which isn't lift lost" {
+  var voyage = with_her_rack_alight(racked_starter())
+  voyage.burn_down("E5")
+  voyage.drag_into_the_sea()
+  voyage.skip_to_the_sea()
+  expect voyage.inquest_screen((80, 24))
+    .join(" ")
+    .contains(
+      "shed 150 kg, topped up 0 kg, and ended with 1,260 kg. 1,000 kg of bottled gas was lost to fire, and 0 kg was unused."
+    )
+  expect voyage.why().all(row => not row.ends_with("kg"))
 }

@@ -73,7 +73,9 @@ pub spec fn could_lead_to(cause: Happening?, effect: Happening) -> Bool {
     :caught_fire(_, _, :overheating) => cause == :throttle_set(:full)
     :caught_fire(place, _, :spread_from(from)) =>
       cause is some(:caught_fire(at, _, _)) and at == from and grid.are_neighbors(from, place)
-    :burnt_out(place, _) | :put_out(_, place) =>
+    :caught_fire(place, _, :burst_at(rack)) =>
+      cause is some(:burst(at, _)) and at == rack and grid.are_neighbors(rack, place)
+    :burnt_out(place, _) | :burst(place, _) | :put_out(_, place) =>
       cause is some(:caught_fire(at, _, _)) and at == place
     :emptied(place) | :patched(_, place) => cause is some(:torn(at, _)) and at == place
     :mended(_, place) => cause == :stalled(place)
@@ -100,7 +102,7 @@ spec fn could_hinder(cause: Happening?, cell: Place, hitch: Hitch) -> Bool {
     :rack_alight => cause is some(:caught_fire(_, _, _))
     // These two are found by a search, and it's only tested that it finds something.
     :full => cause is none or (cause is some(:topped_up(_, at, _)) and at == cell)
-    :no_gas => cause is none | some(:topped_up(_, _, _))
+    :no_gas => cause is none | some(:topped_up(_, _, _) | :burst(_, _))
   }
 }
 

@@ -46,7 +46,11 @@ fn could_cause(cause: Happening?, effect: Happening) -> Bool {
     :caught_fire(_, _, :overheating) => cause == :throttle_set(:full)
     :caught_fire(place, _, :spread_from(from)) =>
       is_fire_at(cause, from) and grid.neighbors(place).has(from)
-    :burnt_out(place, _) | :put_out(_, place) => is_fire_at(cause, place)
+    :caught_fire(place, _, :burst_at(rack)) => cause is some(:burst(burst, gas))
+      and burst == rack
+      and gas > 0
+      and grid.neighbors(place).has(rack)
+    :burnt_out(place, _) | :burst(place, _) | :put_out(_, place) => is_fire_at(cause, place)
     :emptied(place) | :patched(_, place) => cause is some(:torn(torn, _)) and torn == place
     :mended(_, place) => cause == :stalled(place)
     :bailed_out(_, place) => cause is some(:burnt_out(burnt, _)) and burnt == place

@@ -21,6 +21,7 @@ pub type Happening =
   | stalled(Place)
   | caught_fire(Place, Part, Spark)
   | burnt_out(Place, Part)
+  | burst(Place, gas: Size)
   // The crew. The numbers are kilograms.
   | crew_stirred
   | patched(Person, Place)
@@ -50,7 +51,7 @@ pub table Hitch | reason: Str {
   no_gas        | "no bottled gas was left"
 }
 
-pub type Spark = lightning | overheating | spread_from(Place)
+pub type Spark = lightning | overheating | spread_from(Place) | burst_at(Place)
 
 // What tore a cell, and the kilograms of lift that then escape in a tick.
 pub table Tear | culprit: Str   | rate: Int {
@@ -90,6 +91,10 @@ pub fn Happening.sentence(self) -> Text {
       "The engine at {name_of(place)} overheated and caught fire."
     :caught_fire(place, part, :spread_from(from)) =>
       "Fire spread from {name_of(from)} to the {part.title} at {name_of(place)}."
+    :caught_fire(place, part, :burst_at(rack)) =>
+      "The burst at {name_of(rack)} set fire to the {part.title} at {name_of(place)}."
+    :burst(rack, gas) =>
+      "The rack at {name_of(rack)} burst, with {gas.with_commas()} kg of bottled gas."
     :burnt_out(place, part) => "The {part.title} at {name_of(place)} burned away."
     :put_out(person, place) => "{person.title} put out the fire at {name_of(place)}."
     :turned_back(person, order) => "{person.title} was cut off, and couldn't {order.phrase()}."

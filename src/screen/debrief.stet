@@ -66,10 +66,7 @@ fn show_pay(company: Company, voyage: Voyage) {
 fn show_inquest(company: Company, voyage: Voyage, ending: Ending) {
   ui.label(" {ending.sentence}", style: styles.danger)
   ui.text(" {circumstances(voyage, ending)}")
-  if voyage.design.has_racks() {
-    ui.text(" {words.kilograms(voyage.bottled_gas())} of bottled gas was unused.")
-  }
-
+  if voyage.design.has_racks() { ui.text(" {bottled_gas_story(voyage)}") }
   if ending is :broke_up {
     ui.text(" Figures show how much less she'd tilt without each cause, and needn't add up.")
   }
@@ -102,6 +99,12 @@ fn circumstances(voyage: Voyage, ending: Ending) -> Text {
       "She cast off {words.trim(launch.trim())}, and was settling toward {words.trim(now.trim())}."
     :adrift | :landed => fuel_story(voyage)
   }
+}
+
+fn bottled_gas_story(voyage: Voyage) -> Text {
+  (unused, lost) = (words.kilograms(voyage.bottled_gas()), voyage.gas_lost_to_fire())
+  if lost == 0 { return "{unused} of bottled gas was unused." }
+  "{words.kilograms(lost)} of bottled gas was lost to fire, and {unused} was unused."
 }
 
 fn fuel_story(voyage: Voyage) -> Text {

@@ -171,11 +171,17 @@ fn event_style(what: Happening) -> Style {
   match what {
     :caught_fire(_, _, _)
       | :burnt_out(_, _)
+      | :burst(_, _)
       | :bailed_out(_, _)
       | :turned_back(_, _)
       | :fuel_ran_out => styles.danger
-    :torn(_, _) | :emptied(_) | :stalled(_) | :icing_began | :downdraft(_) | :rose_too_high =>
-      styles.warning
+    :torn(_, _)
+      | :emptied(_)
+      | :stalled(_)
+      | :icing_began
+      | :downdraft(_)
+      | :rose_too_high
+      | :top_up_failed(_, _, _) => styles.warning
     else => styles.plain
   }
 }

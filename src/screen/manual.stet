@@ -51,7 +51,7 @@ pub fn show_hangar_page() {
   for (key, action) in hangar_keys { entry(key, action) }
   ui.separator()
   ui.text(
-    "A rack holds up to five bottles, for topping up gas cells in flight. Each weighs 30 kg, full or empty, and has hydrogen for 200 kg of lift. Nobody can walk through a rack."
+    "A rack holds up to five bottles, for topping up gas cells in flight. Each weighs 30 kg, full or empty, and has hydrogen for 200 kg of lift. Nobody can walk through a rack. One that burns for 15 minutes bursts, if it has gas, and sets fire to what's beside it."
   )
 }
 
