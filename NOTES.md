@@ -53,8 +53,9 @@ The owner has settled the first nine.
   sent goes on whatever becomes of the cell or the racks. If no gas can move at the end, the log
   says why, and an inquest doesn't count that order.
 - Unless the cursor is on a cell with room, cells with room for 100 kg are topped up first, and then
-  the rest. Of either, it's the one that leaves her nearest level once the orders under way are done.
-  Venting, dropping water and jettisoning allow for top-ups under way too.
+  the rest. Of either, it's the one that leaves her nearest level once the orders under way are
+  done, to a tenth of a degree. A tie goes to the higher cell, then the one further aft. Venting,
+  dropping water and jettisoning allow for top-ups under way too.
 - Room or gas that earlier top-ups will use isn't offered again. That's judged as things stand, in
   the order that they're due to end.
 - If there's neither gas to draw on nor a cell to take it, the refusal is for want of gas.

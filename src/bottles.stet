@@ -21,6 +21,15 @@ fn Voyage.needs_a_patch(self, place: Place) -> Bool {
     or (@design.part_at(place) == :hydrogen and @tear_at(place) is not none and @bottled_gas() > 0)
 }
 
+// What the claims mean by a hydrogen cell that isn't torn, alight or burnt out.
+pub spec fn Voyage.is_sound_cell(self, cell: Place) -> Bool {
+  @design.part_at(cell) == :hydrogen
+    and @damage[cell].leak is none
+    and @tear_at(cell) is none
+    and @damage[cell].fire is none
+    and @damage[cell].burnt_out is none
+}
+
 // The next three take the loads to judge by, so that the mate can ask what would happen later.
 
 // The fullest rack that has gas and isn't alight. A tie goes to the higher, then the further aft.
@@ -42,6 +51,32 @@ pub fn Voyage.flow_to(self, cell: Place, loads: [Load]) -> Flow? {
   if room == 0 { return none }
   rack = try @rack_to_draw_on(loads)
   Flow { rack, gas: min(gas_per_top_up, min(room, loads[rack].bottled_gas)) }
+}
+
+// What she'll hold once the top-ups that are under way have ended, if nothing else changes.
+pub fn Voyage.loads_after_top_ups(self) -> List<Load> {
+  claim result.size == grid.place_count
+
+  due = @crew.filter_map(hand => {
+    task = try hand.task
+    if task.order.job is :top_up { (@ticks_left(hand, task), task.order.place) } else { none }
+  })
+
+  var loads = copy @hull.loads
+  for (_, cell) in due.sorted_by(((ticks, _)) => ticks) {
+    flow = @flow_to(cell, loads) else continue
+    loads[flow.rack].bottled_gas -= flow.gas
+    loads[cell].gas += flow.gas
+  }
+
+  loads
+}
+
+// A hand who has just been cut off may yet be relieved, so their task counts as the last to end.
+fn Voyage.ticks_left(self, hand: Hand, task: Task) -> Int {
+  trip = @chart_for(task.order).trip_from(hand.place) else return Int.max_value()
+  walking = hand.person.pace * trip.effort - task.stride
+  walking + hand.person.ticks_for(task.order.job) - task.worked
 }
 
 fn Voyage.top_up(edit self, person: Person, cell: Place) {

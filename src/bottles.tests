@@ -19,6 +19,13 @@ fn Voyage.flight_screen(self, keys: Str = "") -> Text {
   player.press(keys)
 }
 
+// She burns no fuel, so her weight only changes if a test changes it.
+fn with_stopped_engines(take ship: Design) -> Voyage {
+  var voyage = calm(ship)
+  for engine in voyage.running_engines() { voyage.stall(engine) }
+  voyage
+}
+
 fn Voyage.finish_work(edit self) {
   while @ending is none and @crew.any(hand => hand.task is not none) { @advance() }
 }
@@ -199,13 +206,144 @@ test "a voyage that's saved at any point in a top-up carries on just as it would
   expect loaded.gas_in("B3") == (650, 800) and bytes.encode(loaded) == bytes.encode(voyage)
 }
 
+// The key
+
+const no_gas = "She has no bottled gas to draw on."
+const no_room = "No cell can take any gas."
+
+// The cell that the key is for, or else the refusal.
+fn Voyage.press_t(edit self, cursor: Str = "C6") -> Text {
+  answer = @answer_to("t", cursor)
+  (_, rest) = answer.cut_text("will top up the cell at ")
+  if rest is some(words) { words.cut(',').0 } else { answer }
+}
+
+test "two top-ups fill a cell that was launched part filled" {
+  var voyage = with_stopped_engines(racked_starter([("B3", 3)]))
+  expect voyage.altitude == 692
+  expect voyage.answer_to("t", "B3") == "Ada will top up the cell at B3, and is 4 min away."
+  expect voyage.flight_screen().contains("1 Ada top up B3")
+  voyage.finish_work()
+  expect voyage.gas_in("B3") == (650, 800) and voyage.hull.balance.weight == 10_890
+  expect voyage.press_t("B3") == "B3"
+  voyage.finish_work()
+  expect voyage.gas_in("B3") == (750, 700) and voyage.settling_height() == 925
+  expect voyage.flight_screen().contains("Bottled gas 700 kg")
+}
+
+test "room and gas that earlier orders will use aren't offered again, unless they're recalled" {
+  (bottles, answers) = each(
+    (5, ["B3", "B3", no_room]),
+    (2, ["B3", "B3", no_room]),
+    (1, ["B3", no_gas, no_gas]),
+    (0, [no_gas, no_gas, no_gas]),
+  )
+
+  var voyage = calm(racked_starter([("B3", 3), ("E5", bottles)]))
+  for answer in answers { expect voyage.press_t("B3") == answer }
+  voyage.recall(0)
+  expect voyage.press_t("B3") == answers[0]
+}
+
+test "the cell that leaves her nearest level is topped up, counting the orders under way" {
+  var voyage = calm(racked_starter([("B3", 3), ("B12", 3)]))
+  expect voyage.pitch == 22 and voyage.press_t() == "B3"
+  expect Balance.of(voyage.loads_after_top_ups()).trim() == -7
+
+  // The last 100 kg for B3 ties with 200 kg for B12, so it goes to the cell that's further aft.
+  ahead = Balance.of(voyage.loads_after_top_ups())
+  expect ahead.plus(Balance.at(grid.named("B3"), Load { gas: 100 })).trim() == -22
+  expect ahead.plus(Balance.at(grid.named("B12"), Load { gas: 200 })).trim() == 22
+  expect voyage.press_t() == "B3"
+
+  // With room for 200 kg in each, they take turns.
+  var emptier = calm(racked_starter([("B3", 2), ("B12", 2), ("D4", 4), ("D11", 4)]))
+  expect emptier.press_t() == "B3"
+  var pointed = copy emptier
+  expect emptier.press_t() == "B12" and pointed.press_t("B3") == "B3"
+}
+
+test "a cell with room for 100 kg comes before one that would leave her nearer level" {
+  (room, chosen) = each((99, "B12"), (100, "B3"))
+  var voyage = calm(racked_starter([("B12", 4)]))
+  vent = voyage.record(:vented(:ada, grid.named("B3"), room))
+  voyage.hull.change(grid.named("B3"), vent, load => load.gas -= room)
+  var pointed = copy voyage
+  expect voyage.press_t() == chosen and pointed.press_t("B3") == "B3"
+}
+
+test "venting allows for a top-up that's under way" {
+  var voyage = calm(racked_starter([("B3", 3), ("B12", 3)]))
+  var untouched = copy voyage
+  _ = voyage.press_t()
+  expect untouched.answer_to("v").contains("from B12") and voyage.answer_to("v").contains("from A4")
+}
+
+test "a cell that leaked empty can be topped up once it's patched, and the gas stays there" {
+  var voyage = calm(racked_starter())
+  voyage.tear("A7")
+  voyage.fly(10)
+  expect voyage.press_t("A7") == no_room
+  while voyage.load("A7").gas > 0 { voyage.advance() }
+  expect voyage.press_t("A7") == no_room
+  expect voyage.answer_to("p").contains("patch the leak at A7")
+  voyage.finish_work()
+  expect voyage.press_t() == "A7"
+  voyage.finish_work()
+  voyage.fly(40)
+  expect voyage.gas_in("A7") == (200, 800)
+}
+
+test "a helium cell is never topped up, and nor is one that's alight or burnt out" {
+  var ship = racked_starter([("A7", 3), ("A9", 3), ("D4", 4), ("D11", 4)])
+  ship.fit(grid.named("A5"), :helium)
+  ship.change_fill(grid.named("A5"), -2)
+  var voyage = calm(ship)
+  for cell in ["A7", "A9"] { voyage.set_alight(cell) }
+  voyage.burn_down("A9")
+  expect voyage.press_t(each("A5", "A7", "A9", "E5")) == no_room
+}
+
+test "a burning rack has no gas to draw on, whether or not a cell has room" {
+  var voyage = with_her_rack_alight(racked_starter([("B3", each(3, 5))]))
+  expect voyage.press_t("B3") == no_gas
+}
+
+test "a top-up whose cell has been torn holds back no gas" {
+  var voyage = calm(racked_starter([("B3", 3), ("B12", 3), ("E5", 1)]))
+  expect voyage.press_t() == "B3" and voyage.press_t() == no_gas
+  voyage.tear("B3")
+  expect voyage.press_t() == "B12"
+}
+
+test "what earlier orders will use is reckoned in the order that they'll end" {
+  var ship = racked_starter([("B3", 4), ("C8", 2), ("A7", 3), ("A8", 4), ("E5", 1)])
+  ship.fit(grid.named("E10"), :rack)
+  ship.change_fill(grid.named("E10"), -4)
+  var voyage = calm(ship)
+  voyage.stage(:top_up, ["A8"], 1)
+
+  // Cleo is on the spot, so she takes the one rack's 200 kg, and leaves Ada the other's 50.
+  expect voyage.press_t("B3") == "B3" and voyage.press_t("C8") == "C8"
+  expect voyage.press_t("A7") == no_gas
+  voyage.finish_work()
+  expect voyage.load("B3").gas == 650 and voyage.bottled_gas() == 0
+}
+
+test "a top-up is refused like any order if nobody is free, or there's no way there" {
+  var voyage = calm(racked_starter([("B3", 3)]))
+  var busy = copy voyage
+  _ = busy.answer_to("vvvv")
+  expect busy.press_t().starts_with("Nobody is free to top up the cell at B3.")
+  for ladder in ["C6", "C9"] { voyage.set_alight(ladder) }
+  expect voyage.press_t() == "No free hand has a safe route to top up the cell at B3."
+}
+
 // Fire
 
-// Her engines are stopped, so that only the fire changes her weight.
 fn with_her_rack_alight(take ship: Design, seed: u64 = 1) -> Voyage {
-  var voyage = calm(ship)
+  var voyage = with_stopped_engines(ship)
   voyage.rng = random.new(seed)
-  for engine in voyage.running_engines() { voyage.stall(engine) }
   voyage.set_alight("E5")
   voyage
 }
@@ -339,8 +477,7 @@ test "a ship that's lost adrift is told of her bottled gas, and a ship with no r
     (Design.starter(), "of fuel left. ╭"),
   )
 
-  var voyage = calm(ship)
-  for engine in voyage.running_engines() { voyage.stall(engine) }
+  var voyage = with_stopped_engines(ship)
   voyage.fly_to_end()
   expect voyage.inquest_text().contains(words)
 }

@@ -13,9 +13,21 @@ import ./shipyard
 import ./voyage { Dry, Voyage, crate_weight }
 
 fn expect_a_fair_tick(before: Voyage, after: Voyage) {
+  var given = [0; grid.place_count], drawn = [0; grid.place_count]
+  for event in after.journal.events[before.journal.events.size..] {
+    if event.what is :burst(rack, gas) { drawn[rack] += gas }
+    if event.what is :topped_up(_, cell, flow) {
+      expect after.design.part_at(cell) == :hydrogen and 0 < flow.gas <= 200
+      given[cell] += flow.gas
+      drawn[flow.rack] += flow.gas
+    }
+  }
+
   for place in 0..grid.place_count {
     (was, now) = (before.hull.loads[place], after.hull.loads[place])
-    expect now.gas <= was.gas and now.water <= was.water and now.fuel <= was.fuel
+    expect now.gas <= min(was.gas + given[place], 750)
+    expect now.bottled_gas == was.bottled_gas - drawn[place] and now.bottles <= was.bottles
+    expect now.water <= was.water and now.fuel <= was.fuel
     expect now.frame == was.frame and now.crew == 80 * after.crew.count(hand => hand.place == place)
     expect now.cargo % crate_weight == 0 and after.loose_crates(place) >= 0
   }
@@ -63,7 +75,17 @@ fn could_cause(cause: Happening?, effect: Happening) -> Bool {
         | :jettisoned(_, _)
         | :burnt_out(_, _)
         | :bailed_out(_, _)
+        | :topped_up(_, _, _)
     )
+    :top_up_failed(_, cell, hitch) => match cause {
+      some(:torn(at, _)) => hitch is :torn and at == cell
+      some(:caught_fire(at, part, _)) =>
+        (hitch is :alight and at == cell) or (hitch is :rack_alight and part is :rack)
+      some(:burnt_out(at, _)) => hitch is :burnt_out and at == cell
+      some(:topped_up(_, at, _)) => hitch is :no_gas or (hitch is :full and at == cell)
+      some(:burst(_, _)) => hitch is :no_gas
+      else => false
+    }
     else => cause is none
   }
 }
@@ -79,6 +101,7 @@ fn could_do(what: Happening, account: Balance) -> Bool {
     :torn(place, _) | :caught_fire(place, _, _) =>
       account.lift <= 0 and account == lift_at(place, account.lift)
     :vented(_, place, gas) => account == lift_at(place, -gas)
+    :topped_up(_, place, flow) => account == lift_at(place, flow.gas)
     :dropped_water(_, place, water) => account == weight_at(place, -water)
     :jettisoned(_, place) => account == weight_at(place, -150)
     :bailed_out(_, place) => account == weight_at(place, -80)
@@ -175,6 +198,7 @@ fn name_of_cause(voyage: Voyage, cause: Cause) -> Text {
     :dropped_water(_, _, _) => "dropping water"
     :jettisoned(_, _) => "jettisoning"
     :shifted_crate(_, _, _) => "shifting crates"
+    :topped_up(_, _, _) => "topping up"
     :throttle_set(throttle) if voyage.ending == :adrift and voyage.fuel() == 0 => throttle.name
     else => "event {id}"
   }
@@ -219,7 +243,7 @@ fn expect_the_worst_first(voyage: Voyage) {
 fn expect_orders_judged_together(voyage: Voyage) {
   findings = inquest.findings(voyage)
   events = List.filled_by(voyage.journal.events.size, id => Cause.event(id))
-  for kind in ["venting", "dropping water", "jettisoning", "shifting crates"] {
+  for kind in ["venting", "dropping water", "jettisoning", "shifting crates", "topping up"] {
     orders = events.filter(event => name_of_cause(voyage, event) == kind)
     var spared = Balance {}
     for id, account in voyage.hull.accounts {

@@ -16,13 +16,24 @@ pub table Command | key: Char | job: Job     | if_needless: Str {
   shift_aft       | ','       | :fetch_crate | "No crate has a hold with room aft of it."
   shift_forward   | '.'       | :fetch_crate | "No crate has a hold with room forward of it."
   jettison        | 'j'       | :jettison    | "There's no crate to throw overboard."
+  top_up          | 't'       | :top_up      | "No cell can take any gas."
   go              | 'g'       | :stand       | "The crew can only stand in walkways, cabins and holds."
 }
 
-pub type Reply = sent(Order, Assignment) | refused(Order, Refusal) | needless
+pub type Reply = sent(Order, Assignment) | refused(Order, Refusal) | needless | no_bottled_gas
+
+// A cell with this much room, in kilograms of lift, is topped up before any with less.
+const ample_room = 100
+
+// Here and below, `ahead` is what she'll hold once the top-ups that are under way have ended.
+spec fn has_gas_to_offer(voyage: Voyage, ahead: [Load]) -> Bool {
+  any rack in 0..grid.place_count {
+    ahead[rack].bottled_gas > 0 and voyage.damage[rack].fire is none
+  }
+}
 
 // Whether there's work here that the hands who already have orders won't see to.
-spec fn is_left_to_do(voyage: Voyage, order: Order) -> Bool {
+spec fn is_left_to_do(voyage: Voyage, ahead: [Load], order: Order) -> Bool {
   alike = voyage.crew.count(hand => {
     hand.task is some(task) and task.order.place == order.place and task.order.job == order.job
   })
@@ -34,11 +45,14 @@ spec fn is_left_to_do(voyage: Voyage, order: Order) -> Bool {
   })
 
   voyage.is_called_for(order) and match order.job {
-    :stand | :stow_crate | :top_up => true
+    :stand | :stow_crate => true
     :patch | :fight_fire | :chip_ice | :mend => alike == 0
     :vent => voyage.hull.loads[order.place].gas > alike * 75
     :drop_water => voyage.hull.loads[order.place].water > alike * 200
     :fetch_crate | :jettison => voyage.crates_lying_at(order.place) > takers
+    :top_up => has_gas_to_offer(voyage, ahead)
+      and voyage.is_sound_cell(order.place)
+      and ahead[order.place].gas < 750
   }
 }
 
@@ -55,8 +69,8 @@ spec fn can_take_a_crate(voyage: Voyage, hold: Place) -> Bool {
 }
 
 // Whether the order does what the command asks, and still needs doing.
-spec fn fits(voyage: Voyage, what: Command, order: Order) -> Bool {
-  order.job == what.job and is_left_to_do(voyage, order) and match order.destination {
+spec fn fits(voyage: Voyage, ahead: [Load], what: Command, order: Order) -> Bool {
+  order.job == what.job and is_left_to_do(voyage, ahead, order) and match order.destination {
     none => what is not :shift_aft | :shift_forward
     some(hold) => can_take_a_crate(voyage, hold)
       and ((what is :shift_aft and column_of(hold) < column_of(order.place))
@@ -65,19 +79,27 @@ spec fn fits(voyage: Voyage, what: Command, order: Order) -> Bool {
 }
 
 // A command means the cursor's place if it fits there. If not, any but `go` may mean any part.
-spec fn could_mean(voyage: Voyage, what: Command, cursor: Place, order: Order) -> Bool {
-  fits(voyage, what, order)
+spec fn could_mean(
+  voyage: Voyage,
+  ahead: [Load],
+  what: Command,
+  cursor: Place,
+  order: Order,
+) -> Bool {
+  fits(voyage, ahead, what, order)
     and (order.place == cursor
-      or (what is not :go
-        and voyage.design.at(order.place) is not none
-        and every other: Order { other.place != cursor or not fits(voyage, what, other) }))
+      or (what is not :go and voyage.design.at(order.place) is not none and every other: Order {
+        other.place != cursor or not fits(voyage, ahead, what, other)
+      }))
 }
 
 // If nobody can get to the most pressing place, the next is tried. A refusal is about the first.
 pub fn command(edit voyage: Voyage, what: Command, cursor: Place) -> Reply {
+  spec expected = (old voyage).loads_after_top_ups()
+
   // The order is one that was meant, and goes to the free hand who can get there soonest.
   claim if result is :sent(order, picked) {
-    could_mean(old voyage, what, cursor, order)
+    could_mean(old voyage, expected, what, cursor, order)
       and (old voyage).is_soonest(order, picked)
       and voyage.has_only_sent(old voyage, picked.who, order)
   }
@@ -85,21 +107,29 @@ pub fn command(edit voyage: Voyage, what: Command, cursor: Place) -> Reply {
   // Otherwise nothing changes, and there's a true reason against every order that it could mean.
   claim if result is not :sent(_, _) {
     identical(voyage, old voyage) and every order: Order {
-      if could_mean(old voyage, what, cursor, order) {
-        result is not :needless and (old voyage).is_impossible(order)
+      if could_mean(old voyage, expected, what, cursor, order) {
+        result is :refused(_, _) and (old voyage).is_impossible(order)
       }
     }
   }
 
   // The reason that the player is given is true.
   claim if result is :refused(order, refusal) {
-    could_mean(old voyage, what, cursor, order) and (old voyage).is_true_refusal(order, refusal)
+    could_mean(old voyage, expected, what, cursor, order)
+      and (old voyage).is_true_refusal(order, refusal)
   }
 
+  claim (result is :no_bottled_gas)
+    == (what is :top_up and not has_gas_to_offer(old voyage, expected))
+
+  ahead = voyage.loads_after_top_ups()
+  if what is :top_up and voyage.rack_to_draw_on(ahead) is none { return :no_bottled_gas }
+
   var reply = Reply.needless
-  orders = candidates(voyage, what, cursor)
+  orders = candidates(voyage, ahead, what, cursor)
   for tried, order in orders {
-    invariant identical(voyage, old voyage) and (tried == 0 or reply is not :needless)
+    invariant identical(voyage, old voyage)
+      and if tried == 0 { reply is :needless } else { reply is :refused(_, _) }
     invariant every at in 0..tried { (old voyage).is_impossible(orders[at]) }
 
     picked = voyage.give(order) catch refusal {
@@ -114,27 +144,32 @@ pub fn command(edit voyage: Voyage, what: Command, cursor: Place) -> Reply {
 }
 
 // The orders that a command could mean, the best first.
-fn candidates(voyage: Voyage, what: Command, cursor: Place) -> List<Order> {
-  claim every order: Order { result.has(order) == could_mean(voyage, what, cursor, order) }
-
-  at_cursor = orders_at(voyage, what, cursor)
-  if what is :go or not at_cursor.is_empty() { return at_cursor }
-  everywhere = voyage.design.places().flat_map(place => orders_at(voyage, what, place))
-  prove every order: Order {
-    everywhere.has(order)
-      == (voyage.design.at(order.place) is not none and fits(voyage, what, order))
+fn candidates(voyage: Voyage, ahead: [Load], what: Command, cursor: Place) -> List<Order> {
+  claim every order: Order {
+    result.has(order) == could_mean(voyage, ahead, what, cursor, order)
   }
 
-  everywhere.sorted_by(order => rank(voyage, order))
+  at_cursor = orders_at(voyage, ahead, what, cursor)
+  if what is :go or not at_cursor.is_empty() { return at_cursor }
+  everywhere = voyage.design.places().flat_map(place => orders_at(voyage, ahead, what, place))
+  prove every order: Order {
+    everywhere.has(order)
+      == (voyage.design.at(order.place) is not none and fits(voyage, ahead, what, order))
+  }
+
+  everywhere.sorted_by(order => {
+    is_nearly_full = order.job is :top_up and voyage.room_in(order.place, ahead) < ample_room
+    (is_nearly_full, rank(voyage, ahead, order))
+  })
 }
 
-fn orders_at(voyage: Voyage, what: Command, place: Place) -> List<Order> {
+fn orders_at(voyage: Voyage, ahead: [Load], what: Command, place: Place) -> List<Order> {
   claim every order: Order {
-    result.has(order) == (order.place == place and fits(voyage, what, order))
+    result.has(order) == (order.place == place and fits(voyage, ahead, what, order))
   }
 
   order = Order { job: what.job, place }
-  if not is_waiting(voyage, order) { return [] }
+  if not is_waiting(voyage, ahead, order) { return [] }
   if what is not :shift_aft | :shift_forward { return [order] }
 
   direction = if what is :shift_aft { -1 } else { 1 }
@@ -143,8 +178,8 @@ fn orders_at(voyage: Voyage, what: Command, place: Place) -> List<Order> {
   })
 
   shifts = holds.map(hold => Order { ..order, destination: hold })
-  prove every shift in shifts { shift.place == place and fits(voyage, what, shift) }
-  shifts.sorted_by(shift => rank(voyage, shift))
+  prove every shift in shifts { shift.place == place and fits(voyage, ahead, what, shift) }
+  shifts.sorted_by(shift => rank(voyage, ahead, shift))
 }
 
 inline fn count_under_way(voyage: Voyage, is_counted: fn(Order) -> Bool) -> Int {
@@ -152,14 +187,14 @@ inline fn count_under_way(voyage: Voyage, is_counted: fn(Order) -> Bool) -> Int 
 }
 
 // Whether there's work here beyond what has been ordered already.
-fn is_waiting(voyage: Voyage, order: Order) -> Bool {
-  claim result == is_left_to_do(voyage, order)
+fn is_waiting(voyage: Voyage, ahead: [Load], order: Order) -> Bool {
+  claim result == is_left_to_do(voyage, ahead, order)
 
   if not voyage.has_work(order) { return false }
   alike = count_under_way(voyage, other => other.place == order.place and other.job == order.job)
   load = voyage.hull.loads[order.place]
   match order.job {
-    :stand | :stow_crate | :top_up => true
+    :stand | :stow_crate => true
     :patch | :fight_fire | :chip_ice | :mend => alike == 0
     :vent => load.gas > alike * gas_per_vent
     :drop_water => load.water > alike * water_per_drop
@@ -167,6 +202,7 @@ fn is_waiting(voyage: Voyage, order: Order) -> Bool {
       > count_under_way(voyage, other => {
         other.place == order.place and other.job is :fetch_crate | :jettison
       })
+    :top_up => voyage.flow_to(order.place, ahead) is not none
   }
 }
 
@@ -180,17 +216,21 @@ fn has_room(voyage: Voyage, hold: Place) -> Bool {
   voyage.damage[hold].burnt_out is none and voyage.loose_crates(hold) + coming < max_fill
 }
 
-// The lower the rank, the better the order. Gas and weight go from wherever best levels the ship.
-fn rank(voyage: Voyage, order: Order) -> Int {
+// The lower the rank, the better the order. Gas and weight come and go wherever best levels her.
+fn rank(voyage: Voyage, ahead: [Load], order: Order) -> Int {
   damage = voyage.damage[order.place]
   match order.job {
-    :stand | :stow_crate | :mend | :top_up => 0
+    :stand | :stow_crate | :mend => 0
     :patch => -(damage.leak?.rate else 0)
     :fight_fire => -(damage.fire?.age else 0)
     :chip_ice => -voyage.hull.loads[order.place].ice
     :fetch_crate => -(column_of(order.destination else order.place) - column_of(order.place)).abs()
-    :vent | :drop_water | :jettison => {
-      var after = voyage.hull.balance.minus(let_go_by(order))
+    :vent | :drop_water | :jettison | :top_up => {
+      var after = Balance.of(ahead).minus(let_go_by(order))
+      if order.job is :top_up and voyage.flow_to(order.place, ahead) is some(flow) {
+        after = after.plus(Balance.at(order.place, Load { gas: flow.gas }))
+      }
+
       for other in voyage.crew.filter_map(hand => hand.task?.order) {
         after = after.minus(let_go_by(other))
       }

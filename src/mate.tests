@@ -10,6 +10,7 @@ fn said(edit voyage: Voyage, what: Command, cursor: Str = "A1") -> Text {
       + if order.destination is some(hold) { " to {grid.name_of(hold)}" } else { "" }
     :refused(order, refusal) => "{refusal.name}: {order.phrase()}"
     :needless => "needless"
+    :no_bottled_gas => "no bottled gas"
   }
 }
 

@@ -32,7 +32,8 @@ pub fn show(edit voyage: Voyage, edit desk: Desk, rows: Size) {
     ("i", "ice"),
     ("m", "mend"),
     ("v", "vent"),
-    ("d", "drop water"),
+    ("d", "drop"),
+    ("t", "top up"),
     ("< >", "cargo"),
     ("j", "jettison"),
   ])

@@ -46,6 +46,7 @@ fn give(edit voyage: Voyage, what: Command, cursor: Place) -> Notice {
     :refused(order, :no_safe_route) =>
       Notice.problem("No free hand has a safe route to {order.phrase()}.")
     :refused(_, :nothing_to_do) | :needless => Notice.problem(what.if_needless)
+    :no_bottled_gas => Notice.problem("She has no bottled gas to draw on.")
   }
 }
 

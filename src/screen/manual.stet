@@ -20,6 +20,10 @@ const hangar_keys: List<(Text, Text)> = [
 const flight_keys: List<(Text, Text)> = [
   ("p f i m", "patch a leak, fight a fire, chip ice, mend an engine"),
   ("v d j", "vent gas to sink, or drop water or jettison a crate to rise"),
+  (
+    "t",
+    "top up a hydrogen cell from a rack, by up to 200 kg. One that leaked empty needs a patch first",
+  ),
   ("< >", "carry a crate aft or forward. The , and . keys do too"),
   ("g", "send a hand to stand at the cursor"),
   ("1-8", "recall that hand from their job"),

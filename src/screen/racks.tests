@@ -49,3 +49,10 @@ test "a ship with no rack shows no bottled gas" {
   var player = Player.new()
   expect not player.screen().contains("Bottled") and not player.press("\r").contains("Bottled")
 }
+
+test "the flight's keys and its help have the top-up" {
+  var player = Player.new()
+  expect player.press("\r").contains("v vent  d drop  t top up  < > cargo  j jettison")
+  expect player.press("t").contains("She has no bottled gas to draw on.")
+  expect player.press("?").contains("top up a hydrogen cell from a rack")
+}
