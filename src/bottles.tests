@@ -1,4 +1,5 @@
 // Racks, and cells that are topped up from them. The helpers that aren't here are in voyage.tests.
+import ./mate
 import ./screen/player { Player }
 import ./shipyard { racked_starter }
 
@@ -328,6 +329,23 @@ test "what earlier orders will use is reckoned in the order that they'll end" {
   expect voyage.press_t("A7") == no_gas
   voyage.finish_work()
   expect voyage.load("B3").gas == 650 and voyage.bottled_gas() == 0
+}
+
+// This goes by what the hands then do, and knows nothing of how the mate reckons.
+test "in calm air, orders that are given at once use just the room and gas that were reckoned" (
+  seed: u64,
+) {
+  var voyage = with_stopped_engines(shipyard.racked_ship(seed)), rng = random.new(seed)
+  for _ in 0..12 {
+    _ = mate.command(edit voyage, :top_up, rng.below(grid.place_count))
+    voyage.fly(rng.below(4))
+  }
+
+  reckoned = voyage.loads_after_top_ups()
+  voyage.finish_work()
+  if voyage.ending is not none or voyage.too_high_event is not none { return }
+  expect voyage.hull.loads.map(load => (load.gas, load.bottled_gas))
+    == reckoned.map(load => (load.gas, load.bottled_gas))
 }
 
 test "a top-up is refused like any order if nobody is free, or there's no way there" {

@@ -16,6 +16,7 @@ pub fn sensible(edit voyage: Voyage) {
     (:drop_water, height < 450),
     (:patch, true),
     (:patch, true),
+    (:top_up, height < 900),
     (:mend, true),
     (:chip_ice, voyage.hull.total(load => load.ice) > 150),
     (:vent, height > 1850),

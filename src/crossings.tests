@@ -8,6 +8,7 @@ import ./forecast
 import ./grid { Place }
 import ./happening { Happening }
 import ./inquest { Cause, Harm }
+import ./mate
 import ./routes { Route }
 import ./shipyard
 import ./voyage { Dry, Voyage, crate_weight }
@@ -165,10 +166,22 @@ fn expect_a_true_log(voyage: Voyage) {
   }
 
   expect_the_worst_first(voyage)
+  expect_the_sums_to_add_up(voyage)
   if voyage.ending == :broke_up { expect_orders_judged_together(voyage) }
 
   // A voyage is held to its claims as it's opened, and no real one may fall foul of that.
   expect bytes.try_decode<Voyage>(bytes.encode(voyage)) is not none
+}
+
+fn expect_the_sums_to_add_up(voyage: Voyage) {
+  outlook = forecast.Forecast.of(voyage.design)
+  topped_up = inquest.gas_topped_up(voyage)
+  expect outlook.bottled_gas == topped_up + voyage.bottled_gas() + voyage.gas_lost_to_fire()
+  if voyage.ending != :ditched { return }
+  losses =
+    inquest.findings(voyage).sum(line => if line.harm is some(:lift_lost(lift)) { lift } else { 0 })
+  expect outlook.balance.spare_lift() + inquest.weight_shed(voyage) + topped_up - losses
+    == voyage.hull.balance.spare_lift()
 }
 
 fn parts_of(cause: Cause) -> List<Cause> {
@@ -275,6 +288,29 @@ test "whatever is ordered, nothing comes from nowhere and the log is true" (
   expect_a_true_log(voyage)
 }
 
+test "however a ship with racks is topped up, no gas comes from nowhere and the log is true" (
+  seed: u64,
+  route: Route,
+) {
+  set_time_limit(120s)
+  var voyage = Voyage.launch(shipyard.racked_ship(seed), route, seed), rng = random.new(seed)
+  while voyage.ending is none {
+    captain.reckless(edit voyage, edit rng)
+    if seed % 2 == 0 { captain.sensible(edit voyage) }
+    if rng.below(40) == 0 {
+      for _ in 0..4 {
+        _ = mate.command(edit voyage, :top_up, rng.below(grid.place_count))
+      }
+    }
+
+    before = voyage
+    voyage.advance()
+    expect_a_fair_tick(before, voyage)
+  }
+
+  expect_a_true_log(voyage)
+}
+
 test "a ship that runs dry in any weather has a true inquest, which never blames cruising" (
   seed: u64,
   route: Route,
@@ -328,11 +364,16 @@ fn landings(ship: Design, route: Route, is_crewed: Bool) -> Int {
   count
 }
 
-// The next three keep the game worth playing. Each flies twenty crossings.
+// The next four keep the game worth playing. Each flies twenty crossings.
 
 test "the first route forgives a captain who gives orders, and not one who doesn't" {
   expect landings(Design.starter(), :sound, is_crewed: true) == 20
   expect landings(Design.starter(), :sound, is_crewed: false) <= 3
+}
+
+test "a rack gets the starter ship across more often" {
+  expect landings(shipyard.racked_starter(), :skerries, is_crewed: true)
+    > landings(Design.starter(), :skerries, is_crewed: true)
 }
 
 test "the last route is beyond the starter ship" {

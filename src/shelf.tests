@@ -28,9 +28,14 @@ test "a design comes back as it was saved" (seed: u64) {
   expect shelf.load_design("Petrel") == ship
 }
 
-test "a voyage that's loaded carries on exactly as it would have" (seed: u64, ticks: u8) {
+test "a voyage that's loaded carries on exactly as it would have" (
+  seed: u64,
+  ticks: u8,
+  has_a_rack: Bool,
+) {
   shelf = new_shelf()
   var company = Company.new()
+  if has_a_rack { company.design = shipyard.racked_starter([("B3", 3)]) }
   company.launch(seed)
   fly(edit company, 2 * Int(ticks), seed)
   shelf.save_voyage("storm", company)

@@ -36,6 +36,20 @@ pub fn thirsty_ship(seed: u64) -> Design {
   ship
 }
 
+// Any ship, with racks wherever they fit and room in some of her cells. She's still fit to fly.
+pub fn racked_ship(seed: u64) -> Design {
+  var rng = random.new(seed), ship = any_ship(seed)
+  for _ in 0..40 {
+    var refit = ship
+    place = rng.below(grid.place_count)
+    if ship.at(place) is none { refit.fit(place, :rack) }
+    refit.change_fill(place, -rng.below(4))
+    if forecast.fault_in(refit) is none { ship = refit }
+  }
+
+  ship
+}
+
 // The starter ship with a full rack at E5, and then these fills.
 pub fn racked_starter(fills: [(Str, Int)] = []) -> Design {
   var ship = Design.starter()
