@@ -30,13 +30,34 @@ pub spec fn Voyage.is_sound_cell(self, cell: Place) -> Bool {
     and @damage[cell].burnt_out is none
 }
 
+pub spec fn Voyage.has_gas_to_draw_on(self, loads: [Load]) -> Bool {
+  any rack in 0..grid.place_count { loads[rack].bottled_gas > 0 and @damage[rack].fire is none }
+}
+
+// Places are counted from the top deck down, and along each from the stern.
+spec fn Voyage.is_fullest_rack(self, rack: Place, loads: [Load]) -> Bool {
+  gas = loads[rack].bottled_gas
+  gas > 0 and @damage[rack].fire is none and every other in 0..grid.place_count {
+    @damage[other].fire is not none
+      or loads[other].bottled_gas < gas
+      or (loads[other].bottled_gas == gas and rack <= other)
+  }
+}
+
 // The next three take the loads to judge by, so that the mate can ask what would happen later.
 
 // The fullest rack that has gas and isn't alight. A tie goes to the higher, then the further aft.
 pub fn Voyage.rack_to_draw_on(self, loads: [Load]) -> Place? {
-  grid
-    .places_where(place => loads[place].bottled_gas > 0 and @damage[place].fire is none)
-    .min_by(rack => (-loads[rack].bottled_gas, rack))
+  require loads.size == grid.place_count
+  claim (result is not none) == @has_gas_to_draw_on(loads)
+  claim if result is some(rack) { @is_fullest_rack(rack, loads) }
+
+  racks = grid.places_where(place => loads[place].bottled_gas > 0 and @damage[place].fire is none)
+  prove every place in 0..grid.place_count {
+    racks.has(place) == (loads[place].bottled_gas > 0 and @damage[place].fire is none)
+  }
+
+  racks.min_by(rack => (-loads[rack].bottled_gas, rack))
 }
 
 // Only a hydrogen cell that isn't torn, alight or burnt out has any.
@@ -47,6 +68,14 @@ pub fn Voyage.room_in(self, cell: Place, loads: [Load]) -> Size {
 
 // What a top-up of this cell would move, or none if no gas can.
 pub fn Voyage.flow_to(self, cell: Place, loads: [Load]) -> Flow? {
+  require loads.size == grid.place_count
+  claim (result is not none)
+    == (@is_sound_cell(cell) and loads[cell].gas < 750 and @has_gas_to_draw_on(loads))
+  claim if result is some(flow) {
+    @is_fullest_rack(flow.rack, loads)
+      and flow.gas == min(min(200, 750 - loads[cell].gas), loads[flow.rack].bottled_gas)
+  }
+
   room = @room_in(cell, loads)
   if room == 0 { return none }
   rack = try @rack_to_draw_on(loads)
@@ -80,6 +109,18 @@ fn Voyage.ticks_left(self, hand: Hand, task: Task) -> Int {
 }
 
 fn Voyage.top_up(edit self, person: Person, cell: Place) {
+  // The cell gains just what the rack loses, and nothing else aboard changes.
+  spec due = (old self).flow_to(cell, (old @hull).loads)
+  claim every place, was in (old @hull).loads {
+    now = @hull.loads[place]
+    now == Load { ..was, gas: now.gas, bottled_gas: now.bottled_gas }
+      and now.gas - was.gas == (if due is some(flow) and place == cell { flow.gas } else { 0 })
+      and was.bottled_gas - now.bottled_gas
+        == (if due is some(flow) and place == flow.rack { flow.gas } else { 0 })
+  }
+
+  claim @is_no_less_safe(old self)
+
   flow = @flow_to(cell, @hull.loads) else {
     setback = @harm_to_cell(cell) else @want_of_room_or_gas(cell)
     _ = @record(:top_up_failed(person, cell, setback.hitch), setback.cause)
@@ -94,7 +135,15 @@ fn Voyage.top_up(edit self, person: Person, cell: Place) {
 // What keeps gas from moving, and the event behind that.
 data Setback { hitch: Hitch, cause: EventId? }
 
+spec fn Voyage.explains(self, setback: Setback, cell: Place) -> Bool {
+  cause = if setback.cause is some(id) { @journal.what(id) } else { none }
+  could_hinder(cause, cell, setback.hitch)
+}
+
 fn Voyage.harm_to_cell(self, cell: Place) -> Setback? {
+  claim if result is some(setback) { @explains(setback, cell) }
+  claim if @design.part_at(cell) == :hydrogen { (result is none) == @is_sound_cell(cell) }
+
   damage = @damage[cell]
   if damage.burnt_out is some(cause) { return Setback { hitch: :burnt_out, cause } }
   if damage.fire is some(fire) { return Setback { hitch: :alight, cause: fire.event } }
@@ -103,14 +152,18 @@ fn Voyage.harm_to_cell(self, cell: Place) -> Setback? {
 
 // Why no gas can move to a cell that's sound.
 fn Voyage.want_of_room_or_gas(self, cell: Place) -> Setback {
+  claim @explains(result, cell)
+
   events = @journal.events
   if @hull.loads[cell].gas == cell_capacity {
     cause = events.find_last_where(event => event.what is :topped_up(_, at, _) and at == cell)
     return Setback { hitch: :full, cause }
   }
 
-  if @hull.loads.find_where(load => load.bottled_gas > 0) is some(rack) {
-    return Setback { hitch: :rack_alight, cause: @damage[rack].fire?.event }
+  for rack, load in @hull.loads {
+    if load.bottled_gas > 0 and @damage[rack].fire is some(fire) {
+      return Setback { hitch: :rack_alight, cause: fire.event }
+    }
   }
 
   cause = events.find_last_where(event => event.what is :topped_up(_, _, _) | :burst(_, _))

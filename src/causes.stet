@@ -60,6 +60,30 @@ pub spec fn Voyage.do_shifts_agree(self) -> Bool {
   }
 }
 
+// The shifts still agree after a step that undoes part of one, or that opposes none.
+proof fn one_step_charged(before: Voyage, after: Voyage, charged: EventId, along: Int, up: Int) {
+  spec was = before.hull.account_of(charged)
+  spec now = after.hull.account_of(charged)
+
+  require after.journal.events == before.journal.events and before.is_shift(charged)
+  require (along == 0 and up.abs() == 1) or (up == 0 and along.abs() == 1)
+  require now.weight_along == was.weight_along + 150 * along
+    and now.weight_up == was.weight_up + 150 * up
+  require every id, account in after.hull.accounts {
+    id == charged or before.hull.accounts.get(id) == account
+  }
+
+  require along * was.weight_along + up * was.weight_up < 0
+    or every id, account in before.hull.accounts {
+      not before.is_shift(id) or along * account.weight_along + up * account.weight_up >= 0
+    }
+
+  claim if before.do_shifts_agree() { after.do_shifts_agree() } by {
+    cases along == 0
+    cases along + up > 0
+  }
+}
+
 // Whether the log may give this as the cause of that. The weather and the player have no cause.
 pub spec fn could_lead_to(cause: Happening?, effect: Happening) -> Bool {
   match effect {
@@ -122,11 +146,38 @@ spec fn has_gained_nothing(before: [Load], after: [Load], but_ice: Bool) -> Bool
   after.size == before.size and every place, now in after {
     was = before[place]
     now.frame == was.frame
-      and now.gas <= was.gas
+      and now.bottles <= was.bottles
+      and now.bottled_gas <= was.bottled_gas
       and now.water <= was.water
       and now.fuel <= was.fuel
       and (but_ice or now.ice <= was.ice)
   }
+}
+
+// A cell gains no more than the log's top-ups gave it. A rack loses just what those same top-ups
+// took from it, and what it burst with.
+spec fn is_gas_conserved(before: [Load], old_log: Journal, after: [Load], log: Journal) -> Bool {
+  after.size == before.size and every place, now in after {
+    was = before[place]
+    now.gas - was.gas <= gas_given_to(log, place) - gas_given_to(old_log, place)
+      and was.bottled_gas - now.bottled_gas
+        == gas_taken_from(log, place) - gas_taken_from(old_log, place)
+  }
+}
+
+spec fn gas_given_to(log: Journal, place: Int) -> Int {
+  log.events.sum(event => match event.what {
+    :topped_up(_, cell, flow) if cell == place => flow.gas
+    else => 0
+  })
+}
+
+spec fn gas_taken_from(log: Journal, place: Int) -> Int {
+  log.events.sum(event => match event.what {
+    :topped_up(_, _, flow) if flow.rack == place => flow.gas
+    :burst(rack, gas) if rack == place => gas
+    else => 0
+  })
 }
 
 pub spec fn Voyage.is_dry(self) -> Bool {

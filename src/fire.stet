@@ -85,25 +85,44 @@ fn Voyage.spread_fire(edit self, from: Place, fire: Fire) {
   }
 }
 
-// Only the girders are left, with any ice that's on them.
 fn Voyage.burn_out(edit self, place: Place, part: Part, fire: Fire) {
   proved require @journal.what(fire.event) is some(:caught_fire(at, _, _)) and at == place
 
   if @hull.loads[place].bottled_gas > 0 { @burst(place, fire) }
   event = @record(:burnt_out(place, part), fire.event)
   @damage[place] = Damage { burnt_out: event }
-  while @crew.find_where(hand => hand.place == place) is some(who) { @bail_out(who, event) }
-  @hull.change(place, event, load => load = Load { frame: load.frame, ice: load.ice })
+  @abandon(place, event)
+  @gut(place, event)
+}
+
+fn Voyage.abandon(edit self, place: Place, cause: EventId) {
+  proved require @journal.what(cause) is some(:burnt_out(at, _)) and at == place
+  claim @hull.loads[place].crew == 0
+
+  while @crew.find_where(hand => hand.place == place) is some(who) { @bail_out(who, cause) }
+}
+
+// Only the girders are left, with any ice that's on them.
+fn Voyage.gut(edit self, place: Place, cause: EventId) {
+  proved require @journal.what(cause) is some(:burnt_out(_, _))
+  proved require @hull.loads[place].crew == 0 and @hull.loads[place].bottled_gas == 0
+
+  @hull.change(place, cause, load => load = Load { frame: load.frame, ice: load.ice })
 }
 
 // The gas that's lost neither weighed nor lifted anything, so it adds nothing to the fire's
 // account.
 fn Voyage.burst(edit self, rack: Place, fire: Fire) {
   proved require @journal.what(fire.event) is some(:caught_fire(at, _, _)) and at == rack
+  claim @hull.loads[rack].bottled_gas == 0
 
   event = @record(:burst(rack, @hull.loads[rack].bottled_gas), fire.event)
   @hull.change(rack, fire.event, load => load.bottled_gas = 0)
-  for next in grid.neighbors(rack) { @ignite(next, :burst_at(rack), event) }
+  for next in grid.neighbors(rack) {
+    invariant @hull.loads[rack].bottled_gas == 0
+
+    @ignite(next, :burst_at(rack), event)
+  }
 }
 
 fn Voyage.bail_out(edit self, who: Size, cause: EventId) {

@@ -333,13 +333,18 @@ fn fuel_wasters(voyage: Voyage) -> List<Blame> {
     none => {}
   }
 
+  spec is_short = blamed.any(blame => blame.cause is :short_of_fuel | :endless_trip)
   for id, event in voyage.journal.events {
+    invariant is_short == blamed.any(blame => blame.cause is :short_of_fuel | :endless_trip)
+
     if event.what is :burnt_out(_, :fuel) {
       blame_for_fuel(edit blamed, :event(id), -voyage.hull.account_of(id).weight)
     }
   }
 
-  blamed.extend(wasteful_spells(voyage, :slow) + wasteful_spells(voyage, :full))
+  blamed.extend(wasteful_spells(voyage, :slow))
+  blamed.extend(wasteful_spells(voyage, :full))
+  prove is_short == blamed.any(blame => blame.cause is :short_of_fuel | :endless_trip)
   if voyage.waste.steepest is some(steepest) {
     fuel = voyage.waste.grams_lost_to_pitch / waste.grams_per_kilogram
     blame_for_fuel(edit blamed, :steep_flying(steepest), fuel)

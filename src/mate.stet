@@ -25,14 +25,8 @@ pub type Reply = sent(Order, Assignment) | refused(Order, Refusal) | needless | 
 // A cell with this much room, in kilograms of lift, is topped up before any with less.
 const ample_room = 100
 
-// Here and below, `ahead` is what she'll hold once the top-ups that are under way have ended.
-spec fn has_gas_to_offer(voyage: Voyage, ahead: [Load]) -> Bool {
-  any rack in 0..grid.place_count {
-    ahead[rack].bottled_gas > 0 and voyage.damage[rack].fire is none
-  }
-}
-
-// Whether there's work here that the hands who already have orders won't see to.
+// Whether there's work here that the hands who already have orders won't see to. Here and below,
+// `ahead` is what she'll hold once the top-ups that are under way have ended.
 spec fn is_left_to_do(voyage: Voyage, ahead: [Load], order: Order) -> Bool {
   alike = voyage.crew.count(hand => {
     hand.task is some(task) and task.order.place == order.place and task.order.job == order.job
@@ -50,7 +44,7 @@ spec fn is_left_to_do(voyage: Voyage, ahead: [Load], order: Order) -> Bool {
     :vent => voyage.hull.loads[order.place].gas > alike * 75
     :drop_water => voyage.hull.loads[order.place].water > alike * 200
     :fetch_crate | :jettison => voyage.crates_lying_at(order.place) > takers
-    :top_up => has_gas_to_offer(voyage, ahead)
+    :top_up => voyage.has_gas_to_draw_on(ahead)
       and voyage.is_sound_cell(order.place)
       and ahead[order.place].gas < 750
   }
@@ -120,7 +114,7 @@ pub fn command(edit voyage: Voyage, what: Command, cursor: Place) -> Reply {
   }
 
   claim (result is :no_bottled_gas)
-    == (what is :top_up and not has_gas_to_offer(old voyage, expected))
+    == (what is :top_up and not (old voyage).has_gas_to_draw_on(expected))
 
   ahead = voyage.loads_after_top_ups()
   if what is :top_up and voyage.rack_to_draw_on(ahead) is none { return :no_bottled_gas }

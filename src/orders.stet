@@ -271,6 +271,7 @@ fn Voyage.move_crate(edit self, from: Place, to: Place, shift: EventId) {
   prove (along == 0 and up.abs() == 1) or (up == 0 and along.abs() == 1)
   prove @hull.account_of(charged).weight_along == was.weight_along + 150 * along
   prove @hull.account_of(charged).weight_up == was.weight_up + 150 * up
+  proof one_step_charged(old self, self, charged, along, up)
 }
 
 // The latest shift that's still charged with moving crates the opposite way to this step.

@@ -92,6 +92,11 @@ pub type Voyage {
   claim is_ice_weighed(@glazes, @hull.loads)
   // allow(slow-guard): as above.
   claim is_ice_charged(@glazes, @journal, @hull)
+  claim every load in @hull.loads { load.gas <= 750 }
+  // Gas never comes from nowhere. A top-up or a burst is logged just before its gas moves.
+  claim every method except [record] {
+    is_gas_conserved((old @hull).loads, old @journal, @hull.loads, @journal)
+  }
   // Nothing comes aboard in flight but ice, and that only in fog that's high enough to freeze.
   claim every method {
     has_gained_nothing((old self).hull.loads, @hull.loads, (old self).is_freezing())

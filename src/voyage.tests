@@ -725,11 +725,12 @@ test "a saved voyage whose crew, ice or causes don't agree with the rest of it i
   var voyage = in_weather(:fog, 1)
   voyage.fly(20)
   expect bytes.try_decode<Voyage>(bytes.encode(voyage)) is not none
-  match each(0..5) {
+  match each(0..6) {
     0 => voyage.crew[0].place = grid.named("B4")
     1 => voyage.glazes[0].weight += 1
     2 => voyage.damage[grid.named("E6")].stall = launch_event
     3 => voyage.unpaid.push(Quarter { ..voyage.this_quarter(), setting: launch_event })
+    4 => voyage.hull.change(grid.named("A7"), launch_event, load => load.gas += 1)
     else => voyage.damage.clear()
   }
 
