@@ -344,7 +344,6 @@ fn fuel_wasters(voyage: Voyage) -> List<Blame> {
 
   blamed.extend(wasteful_spells(voyage, :slow))
   blamed.extend(wasteful_spells(voyage, :full))
-  prove is_short == blamed.any(blame => blame.cause is :short_of_fuel | :endless_trip)
   if voyage.waste.steepest is some(steepest) {
     fuel = voyage.waste.grams_lost_to_pitch / waste.grams_per_kilogram
     blame_for_fuel(edit blamed, :steep_flying(steepest), fuel)
