@@ -1,5 +1,5 @@
 // Types into the built program, PROGRAM, on a terminal of its own, and checks what it draws.
-// It saves the design, casts off, and waits in real time for one order to be carried out.
+// It saves the design, adds a rack, casts off, and waits in real time for two orders to be done.
 import exec
 import net
 import settings
@@ -30,8 +30,15 @@ fn main() {
   wait_for(terminal, edit screen, "Floats at 1,133 m")
   terminal.add("sPetrel\r".bytes)
   wait_for(terminal, edit screen, "Saved \"Petrel\"")
+
+  // This builds a rack at E5, and leaves the cursor on B3, at 3/5.
+  terminal.add("\x1b[B\x1b[B\x1b[Dt\x1b[A\x1b[A\x1b[A\x1b[D\x1b[D--".bytes)
+  wait_for(terminal, edit screen, "Floats at 692 m")
   terminal.add("\rd".bytes)
   wait_for(terminal, edit screen, "You had Ada drop 200 kg of water")
+  terminal.add("t".bytes)
+  wait_for(terminal, edit screen, "top up the cell at B3 with 200 kg of lift")
+  wait_for(terminal, edit screen, "Bottled gas 800 kg")
   terminal.add("q".bytes)
 
   // Read to the end, since it can't end while the terminal's buffer is full.

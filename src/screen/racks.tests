@@ -1,6 +1,6 @@
 // What the screens show of racks, at 80 by 24.
 import /src/shipyard
-import ./player { Player, down, left }
+import ./player { Player, down, left, right }
 
 // The cursor stays on the rack.
 fn with_a_rack_at_e5() -> Player {
@@ -36,10 +36,10 @@ test "a rack's picture shows how full it is, in the hangar and in flight" {
 }
 
 test "the hangar describes a rack, and has its key" {
-  var player = with_a_rack_at_e5()
-  screen = player.screen()
+  var player = Player.new()
+  screen = player.press("{right.repeat(8)}t")
   expect screen.contains(
-    "bottle rack, £120, 100 kg; 5/5 bottles, 150 kg, with gas to lift 1,000 kg."
+    "C14: bottle rack, £120, 100 kg; 5/5 bottles, 150 kg, with gas to lift 1,000 kg."
   )
   expect screen.contains("k hold  t rack")
   expect player.press("?{down.repeat(20)}").contains("A rack holds up to five bottles")
