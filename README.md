@@ -12,9 +12,9 @@ where you left it.
 
 ## Playing
 **In the hangar,** move with the arrows and build with `g` gas cell, `h` helium cell, `w` walkway,
-`b` ballast, `f` fuel, `e` engine, `c` cabin and `k` cargo hold. `x` removes a part, and `+` and `-`
-fill it. The forecast below the plan follows every change. `r` picks a route, and Enter casts off.
-The starter ship is ready to fly.
+`b` ballast, `f` fuel, `e` engine, `c` cabin, `k` cargo hold and `t` bottle rack. `x` removes a
+part, and `+` and `-` fill it. The forecast below the plan follows every change. `r` picks a route,
+and Enter casts off. The starter ship is ready to fly.
 
 **In flight,** a second is a minute aboard, and Space pauses. Stay out of the sea, under 2,000 m and
 within 30° of level, with an engine running. Each quarter minute costs fuel at its own throttle
@@ -24,6 +24,7 @@ setting, and the gauge drops as the minute ends.
 |-|-|
 | `p` `f` `i` `m` | Patch a leak, fight a fire, chip off ice, mend an engine |
 | `v` `d` `j` | Vent gas, drop water, jettison a crate |
+| `t` | Top up a cell with bottled gas |
 | `<` `>` | Carry a crate aft or forward |
 | `g` | Go and stand at the cursor |
 | `1` to `8` | Recall that hand |
@@ -32,16 +33,27 @@ setting, and the gauge drops as the minute ends.
 An order is for the cursor's place if it fits there, and otherwise for the place that needs it most.
 Tab moves the cursor to the next trouble, and `l` shows the log.
 
+**Bottled gas** brings lost lift back. A rack costs £120, weighs 100 kg and holds up to five bottles.
+Each weighs 30 kg, full or empty, and has hydrogen for 200 kg of lift, which lifts nothing until
+it's in a cell. Nobody can walk through a rack. The gas that's left shows in the forecast, and above
+the ship in flight.
+- A top-up takes three minutes beside the cell, and gives it up to 200 kg from the fullest rack that
+  isn't alight. A cell holds 750 kg. It has to be a hydrogen cell that isn't torn, alight or burnt out.
+- A cell that leaked empty reads TORN. While there's bottled gas, `p` patches it, after live leaks.
+- A rack that burns for 15 minutes is gone. If it has gas, it bursts and sets fire to what's beside it.
+
 `s` saves the design in the hangar, or the voyage in flight, and `o` opens one.
 
 **After a wreck,** the inquest draws its causes as trees, with the one that did the most harm first.
 Your orders of one kind, such as venting, share a line, and `l` still lists each. For a sinking,
 that line has their total. For a broken keel, each figure is how much less steeply she'd have hung
 without that cause, or with none of those orders, so the figures needn't add up. Any angle past
-90.0° reads "over 90°".
+90.0° reads "over 90°". If she had racks, it says how much bottled gas was unused or lost to fire,
+and a sinking's sum gives what was topped up.
 
 If she was lost adrift with no fuel, it blames casting off short, fire, your throttle settings and
-steep flying, or else having too little to spare. It has two limits:
+steep flying, or else having too little to spare. All the blamed spells at one setting share a line,
+with their total. It has two limits:
 - Steep flying is traced back through only one event: the one that was tipping her most when she was
   at her steepest before the fuel ran out. Others may have tipped her too, or for longer.
 - The part of a saved voyage that an earlier release flew is judged by what that release kept. A
@@ -62,10 +74,23 @@ steep flying, or else having too little to spare. It has two limits:
   screens show its numbers, and that she goes on as forecast, are only tested.
 - Each hand always weighs 80 kg in the place where they are. That a crate goes with its carrier is
   only tested.
-- No compartment gains gas, water or fuel in flight, and ice only forms in fog at 400 m or higher.
+- No compartment gains water, fuel or bottled gas in flight, and ice only forms in fog at 400 m or higher.
   All the ice on the hull was left by some spell of icing, and each spell is charged with just the
   weight of its own ice that's still there. How fast ice forms and melts, where it forms and what
   chipping takes off are only tested.
+
+**Bottled gas**
+- No cell gains more gas in flight than the top-ups in the log gave it. Each rack loses just what
+  those top-ups took from it, and what it burst with. No cell ever holds more than 750 kg.
+- A top-up moves gas just when the cell is hydrogen, has room and isn't torn, alight or burnt out,
+  and some rack has gas and isn't alight. The cell gains the least of 200 kg, its room and the gas in
+  the fullest such rack, and that rack loses as much. A tie goes to the higher rack, then the one
+  further aft. No other load changes.
+- A top-up is only ordered for such a cell, with room and gas that earlier orders aren't reckoned to
+  use. It's refused for want of gas just when there's no such gas.
+- That reckoning, telling from the log that an empty cell is still torn, the three minutes, which
+  reason the log gives when no gas moves, and how a rack burns and what its burst sets alight, are
+  only tested.
 
 **Fuel**
 - Charging a quarter minute spends just a quarter of a minute's fuel for each running engine, at the
@@ -96,13 +121,14 @@ steep flying, or else having too little to spare. It has two limits:
   back. Which of several shifts a return trip undoes is only tested.
 - Every cause comes before its effect, and is of a kind and in a place that could have had it: hail
   for a tear by hail, or a fire next door for one that spread. Which of several such events is
-  named or charged is only tested, and so is that a climb or a hand's turning back names any.
+  named or charged is only tested, and so is that a climb, a hand's turning back or a top-up that
+  found no room or no gas names any.
 
 **The inquest**
 - Every wreck of a ship that the hangar let launch shows at least one cause.
 - A sinking is blamed on any downdraft, and on each event that cost her spare lift, for just what
-  its account shows. What she cast off with, plus what she shed, less those losses, is what she ended
-  with.
+  its account shows. What she cast off with, plus what she shed and topped up, less those losses, is
+  what she ended with. The figures for bottled gas that was unused or lost to fire are only tested.
 - A broken keel is blamed on each cause without which she'd have hung less steeply, by just that
   angle, and on the launch for any trim that way. All the orders of a kind in the log are one such
   cause, so no kind is blamed for more or less tilt than its orders made together. Any other event is
@@ -118,8 +144,9 @@ steep flying, or else having too little to spare. It has two limits:
   figures, and picking what tipped her, are only tested.
 - All that's blamed is shown, and each line is placed below the cause that the log gives for it.
   Each tree starts from a first cause, or just short of cruising if she was lost adrift. Each first
-  cause has one tree, as do all the orders of a kind. The figures against each cause add up to what
-  it's blamed for, and no tree comes after one whose figures come to less, except an endless trip.
+  cause has one tree, as do all the orders of a kind, and all the spells at one setting if she was
+  lost adrift with no fuel. The figures against each cause add up to what it's blamed for, and no
+  tree comes after one whose figures come to less, except an endless trip.
 - The order of the lines within a tree, that a cause has only one line there, that nothing else is
   shown, the count and times on a line of orders, and the indents, words and units on the screen,
   are only tested.
@@ -137,9 +164,9 @@ earlier releases are opened and flown on.
 
 ## What's checked as the game runs
 - A voyage that's opened is refused unless its accounts, its crew's weight, its ice and its log keep
-  the rules above. Two aren't checked then, and so are only proved of a voyage that this release has
-  flown from its launch: that a wreck shows a cause, and that no two shifts are charged with opposite
-  moves.
+  the rules above, and no cell is overfull. Three aren't checked then, and so are only proved of a
+  voyage that this release has flown from its launch: that a wreck shows a cause, that no two shifts
+  are charged with opposite moves, and that the racks hold what the log leaves them.
 - An index or a sum that isn't proved safe is checked, and so is that only like harms share a line.
   The proofs are about the calls that pass those checks.
 
