@@ -1,12 +1,13 @@
 # Notes
 
 ## Open questions about the spec
-- **Is a spell at the throttle "blamed" if it wasted less than a kilogram?** Here it is, so long as
-  its setting wasted a kilogram in all. So 180 bursts at full that wasted 135 kg read "180 times".
-  The other reading counts just the 135 that had a line of their own before.
-- **Does a top-up whose cell has since been torn still hold its gas back from later orders?** Here
-  it doesn't, since as things stand it will use none. If the cell is patched in time after all,
-  whichever top-up ends last may go short.
+- **Should `v`, `d`, `j` and `t` look as far ahead as `x` does?** To pick a tank, `x` goes by how
+  she'll hang once every order under way is done, as its ticket says, so it counts crates being
+  shifted, ice being chipped and where those hands will stand. The others don't count those three,
+  since a voyage with no draining has to fly as before.
+- **Is draining to blame if her engines had all stopped first?** Here, if she's then drained dry and
+  lost adrift, the draining is blamed and the engines are listed after it, as when fire takes the
+  fuel. The other reading blames just the engines.
 
 ## Rules that must always hold
 1. **Lift and trim come only from what's aboard and where it sits.** Losing gas aft sinks the tail,
@@ -20,15 +21,15 @@
    counted twice: what she cast off with, plus what she shed and topped up, less her losses, is what
    she ended with. No kind of order is blamed for more tilt than those orders made together.
 6. **Every crossing that I finish pays, once,** and no wreck leaves me unable to fly again.
-7. **What I save comes back exactly as it was,** even partway through a top-up, and a failed save
-   never destroys an earlier one. What an earlier release saved still opens.
+7. **What I save comes back exactly as it was,** even partway through a top-up or draining a tank,
+   and a failed save never destroys an earlier one. What an earlier release saved still opens.
 8. **However I work the throttle, at each whole minute the fuel burned is within a kilogram of what
    my quarter minutes cost,** until she runs dry.
 9. **Gas never comes from nowhere.** What the cells gain in flight is just what the racks gave them,
    and no cell holds more than 750 kg.
 
 ## Other rules
-The owner has settled the first nine.
+The owner has settled the first eleven.
 - An order that nobody is free for is refused, and isn't queued.
 - A safe route is one that enters nothing on fire or burnt out.
 - A wreck costs money, and doesn't end the game.
@@ -40,6 +41,9 @@ The owner has settled the first nine.
 - The trace of steep flying stops short of cruising. If fuel burned from an off-center tank tipped
   her most, the line for steep flying says so itself.
 - Engines that had all stopped before fire took the fuel are listed after the fuel.
+- A spell at the throttle that wasted under a kilogram still counts in its setting's line, so long
+  as that setting wasted a kilogram in all.
+- A top-up whose cell has since been torn holds back no gas from later orders.
 - A ship can launch if she's in one piece and within the budget, has a cabin, an engine and fuel,
   floats between 200 m and 1,800 m, hangs within 8° of level, and isn't top-heavy.
 - Too little fuel, or a part that the crew can't reach, only gets a warning.
@@ -59,6 +63,15 @@ The owner has settled the first nine.
 - Room or gas that earlier top-ups will use isn't offered again. That's judged as things stand, in
   the order that they're due to end.
 - If there's neither gas to draw on nor a cell to take it, the refusal is for want of gas.
+- Draining takes one minute beside the tank, whoever does it. As it ends, the tank loses 150 kg, or
+  all that it holds if that's less. A tank that's alight can be drained, and goes on burning. If the
+  tank is empty before then, the hand is freed and nothing is logged, as with water.
+- Unless the cursor's tank has fuel to drain, `x` is for the one that leaves her nearest level once
+  the orders under way are done, to a tenth of a degree. That goes by what the tank would really
+  lose, and leaves out the walk of whoever is sent. A tie goes to the higher tank, then the one
+  further aft. Venting, dropping water, jettisoning and topping up allow for draining under way.
+- Fuel that earlier orders will drain isn't offered again. That's judged by what the tanks hold now,
+  and none is kept back for the engines, so she can be drained dry.
 - A fire can spread after 8 minutes, and destroys a rack in 15, a gas cell in 20 and anything else
   in 30. Helium cells and ballast tanks don't burn. Lightning tears a helium cell instead.
 - A rack catches fire as readily as a fuel tank, and loses no gas until it burns away, with its
@@ -73,7 +86,8 @@ The owner has settled the first nine.
 - Hands stay where their last job left them, and their weight counts there.
 - A ship is lost after an hour with no engine running. A headwind never blows her backward.
 - A climb past 2,000 m is put down to one event: the largest of whichever kind has lightened the
-  ship most, out of weight thrown overboard, fuel burned, parts lost to fire and top-ups.
+  ship most, out of weight thrown overboard, fuel burned, parts lost to fire and top-ups. Fuel
+  that's drained is weight thrown overboard.
 - A broken keel is blamed on each cause without which she'd have hung at least a tenth of a degree
   less steeply. All the orders of a kind are judged together, and their line counts every one of
   them. If together they make less than that, they have no figure, and only have a line if they led
@@ -87,11 +101,11 @@ The owner has settled the first nine.
 - A trim or a cause's figure of more than 90.0° reads "over 90°" on every screen, with no plus sign.
   She still flies by the true size, and causes are ranked by it.
 - A chain of causes is indented for its first 30 steps, and no further, so that its words still fit.
-- Orders of one kind are one cause. The kinds are venting, dropping water, jettisoning, shifting
-  crates and topping up, and if she was lost adrift with no fuel, each setting of the throttle. Two
-  or more make one line, with their number and their first and last times. Unless her keel broke,
-  the line counts those that are blamed, even if only for what they led to, such as a climb, and
-  gives their total. The whole log still lists each.
+- Orders of one kind are one cause. The kinds are venting, dropping water, draining fuel,
+  jettisoning, shifting crates and topping up, and if she was lost adrift with no fuel, each setting
+  of the throttle. Two or more make one line, with their number and their first and last times.
+  Unless her keel broke, the line counts those that are blamed, even if only for what they led to,
+  such as a climb, and gives their total. The whole log still lists each.
 - The sinking of a ship with racks gives what was topped up, even if that's nothing. Losses are
   blamed in full, even if they were made good.
 - Any inquest of a ship with racks says how much bottled gas was unused, which includes any in a
@@ -102,6 +116,7 @@ The owner has settled the first nine.
   - Casting off short, if the hangar warned of it: the forecast trip's fuel at cruise, less what she
     had. For an endless trip it comes first, with no figure.
   - Each tank that burned away.
+  - Draining, for all the fuel that was drained.
   - Each setting of the throttle, for what its own quarters burned beyond what cruise would have
     over the same distance. While cruise would have made no headway, a setting that does is neither
     blamed nor credited. All the spells at one setting that wasted any are blamed together, and
@@ -114,8 +129,8 @@ The owner has settled the first nine.
 - The fuel leaves the tanks as each minute ends, in whole kilograms, and the rest carries over,
   through changes of setting and through a save. So the engines only run her dry on a whole minute,
   which at cruise is the one that the hangar gave.
-- If fire takes the last of the fuel partway through a minute, it's blamed for all that was in the
-  tank, and that minute's quarters cost nothing.
+- If fire or draining takes the last of the fuel before a minute is paid for, it's blamed for all
+  that was in the tank, and that minute's quarters cost nothing.
 - If an earlier release saved her partway through a minute, the quarters that it didn't keep cost
   the same as the next one that she flies.
 - Repairs and rescues come out of a landing's freight, and never out of its fee. Gas, bottles,
