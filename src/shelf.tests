@@ -112,6 +112,22 @@ test "a minute that an earlier release left unfinished still costs a whole minut
   expect voyage.fuel() == 1500 - 11 * 8
 }
 
+// The last release before fuel could be drained saved this ship, which has a rack.
+test "orders that an earlier release left under way are carried out as they were then" {
+  var voyage = old_shelf().load_voyage("topping_up").voyage else panic("there's no voyage")
+  expect voyage.tick == 34
+  expect voyage.crew.filter_map(hand => hand.task?.order.phrase())
+    == ["top up the cell at B3", "drop water from D4"]
+  while voyage.ending is none { voyage.advance() }
+  expect voyage.journal.events[4..6].map(event => event.what.sentence()) == [
+    "You had Ada top up the cell at B3 with 200 kg of lift.",
+    "You had Bram drop 200 kg of water from D4.",
+  ]
+  expect voyage.ending == :ditched and voyage.tick == 390 and voyage.journal.events.size == 23
+  expect (voyage.distance, voyage.hull.balance.lift, voyage.hull.balance.weight)
+    == (76_531, 8400, 10_102)
+}
+
 test "a design and a voyage can share a name, and other files aren't listed" {
   shelf = new_shelf()
   shelf.save_voyage("a", Company.new())
