@@ -1,35 +1,6 @@
 // Racks, and cells that are topped up from them. The helpers that aren't here are in voyage.tests.
 import ./mate
-import ./screen/player { Player }
 import ./shipyard { racked_starter }
-
-// What the game answers to these keys, with the cursor at this place.
-fn Voyage.answer_to(edit self, keys: Str, cursor: Str = "C6") -> Text {
-  var player = Player.new()
-  player.app.company.voyage = self
-  player.app.desk.cursor = grid.named(cursor)
-  _ = player.press(keys)
-  self = player.app.company.voyage else panic("there's no voyage")
-  player.app.desk.notice?.text else ""
-}
-
-fn Voyage.flight_screen(self, keys: Str = "") -> Text {
-  var player = Player.new()
-  player.app.company.voyage = self
-  _ = player.screen()
-  player.press(keys)
-}
-
-// She burns no fuel, so her weight only changes if a test changes it.
-fn with_stopped_engines(take ship: Design) -> Voyage {
-  var voyage = calm(ship)
-  for engine in voyage.running_engines() { voyage.stall(engine) }
-  voyage
-}
-
-fn Voyage.finish_work(edit self) {
-  while @ending is none and @crew.any(hand => hand.task is not none) { @advance() }
-}
 
 fn Voyage.leak_empty(edit self, cell: Str) {
   @tear(cell)
@@ -68,13 +39,6 @@ test "a cell that was launched empty, or has burnt out, isn't torn" {
   voyage.burn_down("A7")
   expect not voyage.flight_screen().contains("TORN")
   expect voyage.answer_to("p") == "No leak is waiting for a patch."
-}
-
-// Skips to the end of the fire here.
-fn Voyage.burn_down(edit self, name: Str) {
-  place = grid.named(name)
-  part = @design.part_at(place) else panic("there's no part")
-  @burn_out(place, part, @damage[place].fire else panic("it's not alight"))
 }
 
 test "live leaks are patched first, unless the cursor is on the empty cell" {

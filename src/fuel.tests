@@ -3,15 +3,6 @@
 import ./inquest
 import ./shipyard
 
-// The starter ship, with these fills in her tanks and this many crates in each hold.
-fn starter_with(aft_tank: Int, forward_tank: Int, crates: Int = 3) -> Design {
-  var ship = Design.starter()
-  ship.change_fill(grid.named("E7"), aft_tank - 5)
-  ship.change_fill(grid.named("E8"), forward_tank - 5)
-  for hold in ship.places_of(:hold) { ship.change_fill(hold, crates - 3) }
-  ship
-}
-
 fn Voyage.burn_away(edit self, tank: Str, storm: EventId) {
   place = grid.named(tank)
   @ignite(place, :lightning, storm)
@@ -24,10 +15,6 @@ fn Voyage.fly_at(edit self, settings: [Throttle]) {
     @set_throttle(throttle)
     @advance()
   }
-}
-
-fn Voyage.reopened(self) -> Voyage {
-  bytes.try_decode<Voyage>(bytes.encode(self)) else panic("it was refused")
 }
 
 test "each quarter of a minute is paid for at its own setting" {

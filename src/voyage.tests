@@ -48,6 +48,26 @@ fn Voyage.fly_to_end(edit self) {
   while @ending is none { @advance() }
 }
 
+// The starter ship, with these fills in her tanks and this many crates in each hold.
+fn starter_with(aft_tank: Int, forward_tank: Int, crates: Int = 3) -> Design {
+  var ship = Design.starter()
+  ship.change_fill(grid.named("E7"), aft_tank - 5)
+  ship.change_fill(grid.named("E8"), forward_tank - 5)
+  for hold in ship.places_of(:hold) { ship.change_fill(hold, crates - 3) }
+  ship
+}
+
+// She burns no fuel, so her weight only changes if a test changes it.
+fn with_stopped_engines(take ship: Design) -> Voyage {
+  var voyage = calm(ship)
+  for engine in voyage.running_engines() { voyage.stall(engine) }
+  voyage
+}
+
+fn Voyage.reopened(self) -> Voyage {
+  bytes.try_decode<Voyage>(bytes.encode(self)) else panic("it was refused")
+}
+
 test "any ship first flies as forecast" (seed: u64, route: Route) {
   ship = shipyard.any_ship(seed)
   outlook = Forecast.of(ship)
@@ -108,6 +128,27 @@ fn order(job: crew.Job, place: Str) -> Order { Order { job, place: grid.named(pl
 fn Voyage.load(self, place: Str) -> balance.Load { @hull.loads[grid.named(place)] }
 
 fn Voyage.whereabouts(self) -> Text { @crew.map(hand => grid.name_of(hand.place)).join(" ") }
+
+// What the game answers to these keys, with the cursor at this place.
+fn Voyage.answer_to(edit self, keys: Str, cursor: Str = "C6") -> Text {
+  var player = Player.new()
+  player.app.company.voyage = self
+  player.app.desk.cursor = grid.named(cursor)
+  _ = player.press(keys)
+  self = player.app.company.voyage else panic("there's no voyage")
+  player.app.desk.notice?.text else ""
+}
+
+fn Voyage.flight_screen(self, keys: Str = "") -> Text {
+  var player = Player.new()
+  player.app.company.voyage = self
+  _ = player.screen()
+  player.press(keys)
+}
+
+fn Voyage.finish_work(edit self) {
+  while @ending is none and @crew.any(hand => hand.task is not none) { @advance() }
+}
 
 test "a hand arrives exactly when promised, and their weight goes with them" {
   var voyage = calm()
@@ -296,6 +337,13 @@ test "a stalled engine gives no speed and burns no fuel until it's mended" {
 
 fn Voyage.set_alight(edit self, place: Str) {
   @ignite(grid.named(place), :lightning, @brush_with(:thunder))
+}
+
+// Skips to the end of the fire here.
+fn Voyage.burn_down(edit self, name: Str) {
+  place = grid.named(name)
+  part = @design.part_at(place) else panic("there's no part")
+  @burn_out(place, part, @damage[place].fire else panic("it's not alight"))
 }
 
 test "a fire that's left alone spreads and destroys cells, and each loss goes back to the spark" {
