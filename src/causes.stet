@@ -21,6 +21,7 @@ pub spec fn could_do(what: Happening?, account: Balance) -> Bool {
       account.lift == 0 and account.weight <= 0
     some(:burnt_out(_, _)) => account.lift <= 0 and account.weight <= 0
     some(:topped_up(_, _, flow)) => account.lift == flow.gas and account.weight == 0
+    some(:drained(_, _, fuel)) => account.lift == 0 and account.weight == -fuel
     some(:icing_began) => account.lift == 0
     some(:crew_stirred | :shifted_crate(_, _, _)) => account.lift == 0 and account.weight == 0
     else => false
@@ -105,16 +106,18 @@ pub spec fn could_lead_to(cause: Happening?, effect: Happening) -> Bool {
     :mended(_, place) => cause == :stalled(place)
     :bailed_out(_, place) => cause is some(:burnt_out(at, _)) and at == place
     :took_over(_, order) => cause is some(:turned_back(_, dropped)) and dropped == order
-    :fuel_ran_out => cause is some(:throttle_set(_))
+    :fuel_ran_out => cause is some(:throttle_set(_) | :drained(_, _, _))
     :top_up_failed(_, cell, hitch) => could_hinder(cause, cell, hitch)
     // These two are found by a search, and it's only tested that it finds something.
     :turned_back(_, _) => cause is none | some(:caught_fire(_, _, _) | :burnt_out(_, _))
     :rose_too_high => cause is none
       or cause is some(:throttle_set(_) | :dropped_water(_, _, _) | :jettisoned(_, _))
       or cause is some(:burnt_out(_, _) | :bailed_out(_, _) | :topped_up(_, _, _))
+      or cause is some(:drained(_, _, _))
     :cast_off | :throttle_set(_) | :entered(_) | :ended(_) | :crew_stirred => cause is none
     :chipped_ice(_, _, _) | :shifted_crate(_, _, _) | :jettisoned(_, _) => cause is none
-    :vented(_, _, _) | :dropped_water(_, _, _) | :topped_up(_, _, _) => cause is none
+    :vented(_, _, _) | :dropped_water(_, _, _) | :topped_up(_, _, _) | :drained(_, _, _) =>
+      cause is none
   }
 }
 

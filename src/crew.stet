@@ -16,6 +16,7 @@ pub table Job | verb: Str | action: Str             | ticks: Int | reaches: Bool
   vent        | "vent"    | "vent gas from"         | 4          | true
   drop_water  | "drop"    | "drop water from"       | 4          | true
   top_up      | "top up"  | "top up the cell at"    | 12         | true
+  drain       | "drain"   | "drain fuel from"       | 4          | true
 }
 
 // Only `fetch_crate` has a destination, which is the hold to stow the crate in.

@@ -37,6 +37,7 @@ pub type Happening =
   | dropped_water(Person, Place, Size)
   | topped_up(Person, Place, Flow)
   | top_up_failed(Person, Place, Hitch)
+  | drained(Person, Place, Size)
 
 // The gas that a top-up moves, in kilograms of lift, and the rack that it comes from.
 pub data Flow { rack: Place, gas: Size }
@@ -114,5 +115,7 @@ pub fn Happening.sentence(self) -> Text {
       "You had {person.title} top up the cell at {name_of(place)} with {flow.gas} kg of lift."
     :top_up_failed(person, place, hitch) =>
       "{person.title} couldn't top up {name_of(place)}: {hitch.reason}."
+    :drained(person, place, fuel) =>
+      "You had {person.title} drain {fuel} kg of fuel from {name_of(place)}."
   }
 }

@@ -37,6 +37,7 @@ pub spec fn Voyage.is_called_for(self, order: Order) -> Bool {
     :chip_ice => @hull.loads[order.place].ice > 0
     :vent => @hull.loads[order.place].gas > 0
     :drop_water => @hull.loads[order.place].water > 0
+    :drain => @hull.loads[order.place].fuel > 0
     :fetch_crate | :jettison => @crates_lying_at(order.place) > 0
     :top_up => @design.part_at(order.place) == :hydrogen
   }
@@ -57,6 +58,7 @@ pub fn Voyage.has_work(self, order: Order) -> Bool {
     :fetch_crate | :jettison => @loose_crates(order.place) > 0
     :vent => load.gas > 0
     :drop_water => load.water > 0
+    :drain => load.fuel > 0
     // Whether any gas can move is only settled as the work ends.
     :top_up => @design.part_at(order.place) == :hydrogen
   }
@@ -96,6 +98,7 @@ fn Voyage.finish(edit self, who: Size, order: Order) {
       event = @record(:dropped_water(person, place, water))
       @hull.change(place, event, load => load.water -= water)
     }
+    :drain => @drain(person, place)
     :top_up => @top_up(person, place)
   }
 }

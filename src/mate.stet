@@ -4,7 +4,7 @@ import ./balance { Balance, Load }
 import ./crew { Assignment, Job, Order }
 import ./design { max_fill }
 import ./grid { Place, column_of }
-import ./voyage { Refusal, Voyage, crate_weight, gas_per_vent, water_per_drop }
+import ./voyage { Refusal, Voyage, crate_weight, fuel_per_drain, gas_per_vent, water_per_drop }
 
 pub table Command | key: Char | job: Job     | if_needless: Str {
   patch           | 'p'       | :patch       | "No leak is waiting for a patch."
@@ -43,6 +43,7 @@ spec fn is_left_to_do(voyage: Voyage, ahead: [Load], order: Order) -> Bool {
     :patch | :fight_fire | :chip_ice | :mend => alike == 0
     :vent => voyage.hull.loads[order.place].gas > alike * 75
     :drop_water => voyage.hull.loads[order.place].water > alike * 200
+    :drain => voyage.hull.loads[order.place].fuel > alike * 150
     :fetch_crate | :jettison => voyage.crates_lying_at(order.place) > takers
     :top_up => voyage.has_gas_to_draw_on(ahead)
       and voyage.is_sound_cell(order.place)
@@ -192,6 +193,7 @@ fn is_waiting(voyage: Voyage, ahead: [Load], order: Order) -> Bool {
     :patch | :fight_fire | :chip_ice | :mend => alike == 0
     :vent => load.gas > alike * gas_per_vent
     :drop_water => load.water > alike * water_per_drop
+    :drain => load.fuel > alike * fuel_per_drain
     :fetch_crate | :jettison => voyage.loose_crates(order.place)
       > count_under_way(voyage, other => {
         other.place == order.place and other.job is :fetch_crate | :jettison
@@ -214,7 +216,7 @@ fn has_room(voyage: Voyage, hold: Place) -> Bool {
 fn rank(voyage: Voyage, ahead: [Load], order: Order) -> Int {
   damage = voyage.damage[order.place]
   match order.job {
-    :stand | :stow_crate | :mend => 0
+    :stand | :stow_crate | :mend | :drain => 0
     :patch => -(damage.leak?.rate else 0)
     :fight_fire => -(damage.fire?.age else 0)
     :chip_ice => -voyage.hull.loads[order.place].ice

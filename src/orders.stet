@@ -42,6 +42,7 @@ pub fn Voyage.is_safe(self, place: Place) -> Bool {
 pub spec fn can_work_from(order: Order, place: Place) -> Bool {
   place == order.place
     or (order.job is :patch | :fight_fire | :chip_ice | :mend | :vent | :drop_water | :top_up
+        | :drain
       and grid.are_neighbors(order.place, place))
 }
 
