@@ -150,6 +150,7 @@ test "a kind of order is blamed for just how much less she'd have hung without i
 
     for _ in 0..rng.below(4) { orders.push(Order { job: :drop_water, place }) }
     for _ in 0..rng.below(3) { orders.push(Order { job: :jettison, place }) }
+    for _ in 0..rng.below(4) { orders.push(Order { job: :drain, place }) }
   }
 
   rng.shuffle(edit orders)
@@ -158,7 +159,12 @@ test "a kind of order is blamed for just how much less she'd have hung without i
   logged = voyage.journal.events.size
   voyage.skip_to_the_wreck()
 
-  kinds: List<(crew.Job, Str)> = [(:vent, "vent"), (:drop_water, "water"), (:jettison, "crate")]
+  kinds: List<(crew.Job, Str)> = [
+    (:vent, "vent"),
+    (:drop_water, "water"),
+    (:jettison, "crate"),
+    (:drain, "drain"),
+  ]
   for (job, word) in kinds {
     sister = after_orders(ship, orders, job)
     tilt = voyage.pitch.sign() * (voyage.hull.balance.trim() - sister.hull.balance.trim())

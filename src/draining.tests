@@ -71,3 +71,100 @@ test "a voyage that's saved at any point in draining a tank carries on just as i
   loaded.fly(12 - loaded.tick)
   expect loaded.fuel() == left and bytes.encode(loaded) == bytes.encode(voyage)
 }
+
+// Inquests
+
+test "a ship that was drained until she couldn't get there is told so, in one line" {
+  var voyage = calm(starter_with(3, 3, crates: 5), :sound)
+  for tank in ["E7", "E8", "E7", "E8"] { voyage.carry_out(order(:drain, tank)) }
+  voyage.fly_to_end()
+  expect voyage.ending == :adrift
+  expect voyage.why() == ["0:01 You had fuel drained 4 times, from 0:01 to 0:04. -600 kg fuel"]
+  expect voyage.inquest_text().contains("The fuel ran out at 1:15")
+}
+
+test "draining is ranked by its total among the other reasons that she ran dry" {
+  // The engines have had 2 kg from E8 by the time that it's drained.
+  short = "0:00 She cast off short of fuel for the trip. -210 kg fuel"
+  (tanks, why) = each(
+    ("E7", "{short}\n0:01 You had Ada drain 150 kg of fuel from E7. -150 kg fuel"),
+    ("E7 E8", "0:01 You had fuel drained 2 times, from 0:01 to 0:02. -298 kg fuel\n{short}"),
+  )
+
+  var voyage = calm(starter_with(2, 1, crates: 5), :sound)
+  for tank in tanks.words() { voyage.carry_out(order(:drain, tank)) }
+  voyage.fly_to_end()
+  expect voyage.why().join("\n") == why
+}
+
+test "fuel that's drained from a burning tank isn't blamed on the fire as well" {
+  var voyage = calm(starter_with(3, 0, crates: 5), :sound)
+  voyage.set_alight("E7")
+  voyage.stage(:drain, ["E7"], 2)
+  voyage.burn_down("E7")
+  voyage.fly_to_end()
+  expect voyage.why().filter(row => row.ends_with("kg fuel")) == [
+    "0:01 You had fuel drained 2 times, from 0:01 to 0:02. -300 kg fuel",
+    "0:00 She cast off short of fuel for the trip. -222 kg fuel",
+    "0:02 └ The fuel tank at E7 burned away. -150 kg fuel",
+  ]
+}
+
+test "if her engines had all stopped, draining is only blamed if it left her dry, and they are too" {
+  drains = each(1, 2)
+  var voyage = with_stopped_engines(starter_with(2, 0, crates: 5))
+  for _ in 0..drains { voyage.carry_out(order(:drain, "E7")) }
+  voyage.fly_to_end()
+  expect voyage.why().count(row => row.ends_with("-1 engine")) == 2
+  expect voyage.why().find_where(row => row.contains("drain")) == if drains == 2 { 1 } else { none }
+}
+
+test "a sinking's sum counts drained fuel as shed, and doesn't blame it" {
+  var voyage = calm()
+  voyage.stage(:drain, ["E7", "E8"], 1)
+  voyage.stage(:vent, ["A7", "A8", "C7"], 8)
+  voyage.altitude = 1
+  voyage.fly_to_end()
+  expect voyage.inquest_text()
+    .contains("1,360 kg of lift to spare, shed 300 kg, and ended with -140 kg.")
+  expect voyage.why() == ["0:03 You had gas vented 24 times, from 0:03 to 0:26. -1,800 kg"]
+}
+
+test "a broken keel judges all the draining together" {
+  var voyage = calm()
+  voyage.stage(:vent, ["B3", "A4", "C4"], 10)
+  voyage.stage(:drain, ["E7", "E8", "E8", "E8"], 1)
+  voyage.skip_to_the_wreck()
+  expect voyage.why()[1..] == ["0:31 You had fuel drained 4 times, from 0:31 to 0:34. +2.2°"]
+}
+
+test "draining counts with the water toward a climb, and not with the fuel that's burned" {
+  (minutes, drains, drops, cause) = each(
+    (70, 1, 0, "set to cruise"),
+    (70, 2, 0, "drain 150 kg"),
+    (70, 1, 1, "drop 200 kg"),
+    (20, 1, 1, "drop 200 kg"),
+  )
+
+  var voyage = calm()
+  voyage.fly(minutes * ticks_per_minute)
+  voyage.stage(:drain, ["E7"], drains)
+  voyage.stage(:drop_water, ["D11"], drops)
+  voyage.altitude = 2100
+  voyage.fly(1)
+  expect voyage.chain_to(what => what is :rose_too_high)[1].contains(cause)
+}
+
+test "steep flying is traced back to the draining that tipped her" {
+  var ship = starter_with(5, 5, crates: 5)
+  for tank in ["D4", "D11"] { ship.fit(grid.named(tank), :fuel) }
+  for tank in ["E7", "E8"] { ship.fit(grid.named(tank), :ballast) }
+  var voyage = calm(ship, :maelstrom)
+  voyage.stage(:drain, ["D4"], 4)
+  voyage.fly_to_end()
+  expect voyage.why() == [
+    "0:01 You had fuel drained 4 times, from 0:01 to 0:04. -600 kg fuel",
+    "0:14 └ She flew steeply, at worst 7.1° nose down. -44 kg fuel",
+    "0:00 She cast off short of fuel for the trip. -124 kg fuel",
+  ]
+}

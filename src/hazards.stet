@@ -125,7 +125,8 @@ fn Voyage.greatest_lightening(self) -> EventId? {
 
 fn lightens_alike(a: Happening, b: Happening) -> Bool {
   match a {
-    :dropped_water(_, _, _) | :jettisoned(_, _) => b is :dropped_water(_, _, _) | :jettisoned(_, _)
+    :dropped_water(_, _, _) | :drained(_, _, _) | :jettisoned(_, _) =>
+      b is :dropped_water(_, _, _) | :drained(_, _, _) | :jettisoned(_, _)
     :burnt_out(_, _) | :bailed_out(_, _) => b is :burnt_out(_, _) | :bailed_out(_, _)
     :topped_up(_, _, _) => b is :topped_up(_, _, _)
     else => b is :throttle_set(_)

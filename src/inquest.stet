@@ -20,6 +20,7 @@ pub type Harm = lift_lost(Int) | dragged(Int) | tilted(Int) | fuel_lost(Int) | e
 pub table OrderKind | deed: Str {
   venting           | "gas vented"
   dropping_water    | "water dropped"
+  draining_fuel     | "fuel drained"
   jettisoning       | "a crate thrown overboard"
   shifting_crates   | "a crate shifted"
   topping_up        | "a cell topped up"
@@ -337,7 +338,7 @@ fn fuel_wasters(voyage: Voyage) -> List<Blame> {
   for id, event in voyage.journal.events {
     invariant is_short == blamed.any(blame => blame.cause is :short_of_fuel | :endless_trip)
 
-    if event.what is :burnt_out(_, :fuel) {
+    if event.what is :burnt_out(_, :fuel) | :drained(_, _, _) {
       blame_for_fuel(edit blamed, :event(id), -voyage.hull.account_of(id).weight)
     }
   }

@@ -72,6 +72,7 @@ spec fn topic_of(voyage: Voyage, cause: Cause) -> Topic {
   match voyage.journal.what(id) {
     some(:vented(_, _, _)) => :orders(:venting)
     some(:dropped_water(_, _, _)) => :orders(:dropping_water)
+    some(:drained(_, _, _)) => :orders(:draining_fuel)
     some(:jettisoned(_, _)) => :orders(:jettisoning)
     some(:shifted_crate(_, _, _)) => :orders(:shifting_crates)
     some(:topped_up(_, _, _)) => :orders(:topping_up)

@@ -204,6 +204,7 @@ fn kind_of(voyage: Voyage, what: Happening) -> OrderKind? {
   match what {
     :vented(_, _, _) => :venting
     :dropped_water(_, _, _) => :dropping_water
+    :drained(_, _, _) => :draining_fuel
     :jettisoned(_, _) => :jettisoning
     :shifted_crate(_, _, _) => :shifting_crates
     :topped_up(_, _, _) => :topping_up
