@@ -69,10 +69,11 @@ fn could_cause(cause: Happening?, effect: Happening) -> Bool {
     :bailed_out(_, place) => cause is some(:burnt_out(burnt, _)) and burnt == place
     :turned_back(_, _) => cause is some(:caught_fire(_, _, _) | :burnt_out(_, _))
     :took_over(_, _) => cause is some(:turned_back(_, _))
-    :fuel_ran_out => cause is some(:throttle_set(_))
+    :fuel_ran_out => cause is some(:throttle_set(_) | :drained(_, _, _))
     :rose_too_high => cause is some(
       :throttle_set(_)
         | :dropped_water(_, _, _)
+        | :drained(_, _, _)
         | :jettisoned(_, _)
         | :burnt_out(_, _)
         | :bailed_out(_, _)
@@ -104,6 +105,7 @@ fn could_do(what: Happening, account: Balance) -> Bool {
     :vented(_, place, gas) => account == lift_at(place, -gas)
     :topped_up(_, place, flow) => account == lift_at(place, flow.gas)
     :dropped_water(_, place, water) => account == weight_at(place, -water)
+    :drained(_, place, fuel) => 0 < fuel <= 150 and account == weight_at(place, -fuel)
     :jettisoned(_, place) => account == weight_at(place, -150)
     :bailed_out(_, place) => account == weight_at(place, -80)
     :burnt_out(place, _) =>
@@ -209,6 +211,7 @@ fn name_of_cause(voyage: Voyage, cause: Cause) -> Text {
   match voyage.journal.events[id].what {
     :vented(_, _, _) => "venting"
     :dropped_water(_, _, _) => "dropping water"
+    :drained(_, _, _) => "draining"
     :jettisoned(_, _) => "jettisoning"
     :shifted_crate(_, _, _) => "shifting crates"
     :topped_up(_, _, _) => "topping up"
@@ -256,7 +259,9 @@ fn expect_the_worst_first(voyage: Voyage) {
 fn expect_orders_judged_together(voyage: Voyage) {
   findings = inquest.findings(voyage)
   events = List.filled_by(voyage.journal.events.size, id => Cause.event(id))
-  for kind in ["venting", "dropping water", "jettisoning", "shifting crates", "topping up"] {
+  for kind in [
+    "venting", "dropping water", "draining", "jettisoning", "shifting crates", "topping up",
+  ] {
     orders = events.filter(event => name_of_cause(voyage, event) == kind)
     var spared = Balance {}
     for id, account in voyage.hull.accounts {

@@ -4,8 +4,11 @@ part of voyage
 // The most that one order drains, in kilograms.
 pub const fuel_per_drain = 150
 
+// What one order would drain from this load.
+pub fn drained_from(load: Load) -> Size { min(load.fuel, fuel_per_drain) }
+
 fn Voyage.drain(edit self, person: Person, tank: Place) {
-  fuel = min(@hull.loads[tank].fuel, fuel_per_drain)
+  fuel = drained_from(@hull.loads[tank])
   event = @record(:drained(person, tank, fuel))
   @hull.change(tank, event, load => load.fuel -= fuel)
   if @fuel() == 0 { _ = @record(:fuel_ran_out, event) }

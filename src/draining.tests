@@ -72,6 +72,127 @@ test "a voyage that's saved at any point in draining a tank carries on just as i
   expect loaded.fuel() == left and bytes.encode(loaded) == bytes.encode(voyage)
 }
 
+// The key
+
+const no_fuel = "There's no fuel left to drain."
+
+// The starter ship, with a third tank at E5.
+fn with_a_third_tank(fill: Int) -> Design {
+  var ship = Design.starter()
+  ship.fit(grid.named("E5"), :fuel)
+  ship.change_fill(grid.named("E5"), fill - 5)
+  ship
+}
+
+// The tank that the key is for, or else the refusal.
+fn Voyage.press_x(edit self, cursor: Str = "C6") -> Text {
+  answer = @answer_to("x", cursor)
+  (_, rest) = answer.cut_text("will drain fuel from ")
+  if rest is some(words) { words.cut(',').0 } else { answer }
+}
+
+test "the cursor's tank is drained, and she rises" {
+  var voyage = calm()
+  expect voyage.answer_to("x", "E7") == "Ada will drain fuel from E7, and is on the spot."
+  expect voyage.flight_screen().contains("1 Ada drain E7")
+  voyage.fly(ticks_per_minute)
+  screen = voyage.flight_screen()
+  expect screen.contains("0:01 You had Ada drain 150 kg of fuel from E7.")
+  expect screen.contains("Fuel 1,346 kg") and screen.contains("→ 1,261 m")
+}
+
+test "of two tanks that would leave her as level, the aft one is drained first, then the other" {
+  var voyage = calm()
+  expect voyage.answer_to("x") == "Ada will drain fuel from E7, and is on the spot."
+  expect voyage.answer_to("x") == "Cleo will drain fuel from E8, and is on the spot."
+  voyage.fly(ticks_per_minute)
+  screen = voyage.flight_screen()
+  expect screen.contains("Fuel 1,196 kg") and screen.contains("→ 1,386 m  Trim level  → level")
+}
+
+test "a tie between decks goes to the higher tank, even if it's further forward" {
+  var ship = starter_with(5, 0)
+  ship.fit(grid.named("C8"), :fuel)
+  ship.fit(grid.named("C7"), :fuel)
+  ship.change_fill(grid.named("C7"), -5)
+  var voyage = calm(ship)
+  trims = ["C8", "E7"].map(tank => {
+    voyage.hull.balance.minus(Balance.at(grid.named(tank), Load { fuel: 150 })).trim().abs()
+  })
+
+  expect trims[0] == trims[1] and voyage.press_x() == "C8"
+}
+
+test "the tank that best levels her is drained, unless the cursor is on another" {
+  (cursor, answer) = each(
+    ("C6", "Ada will drain fuel from E5, and is 1 min away."),
+    ("E8", "Cleo will drain fuel from E8, and is on the spot."),
+  )
+
+  var voyage = calm(with_a_third_tank(2))
+  expect voyage.flight_screen().contains("Trim 3.5° tail down")
+  expect voyage.answer_to("x", cursor) == answer
+}
+
+test "fuel that an earlier order will drain isn't offered again, even at the cursor" {
+  var voyage = calm(with_a_third_tank(1))
+  expect voyage.press_x("E5") == "E5"
+  expect voyage.answer_to("x", "E5").starts_with("Bram will drain fuel from E7,")
+  voyage.fly(3 * ticks_per_minute)
+  expect voyage.load("E5").fuel == 0 and voyage.flight_screen().contains("Fuel 1,338 kg")
+}
+
+test "a hand who's recalled drains nothing" {
+  var voyage = calm()
+  expect voyage.answer_to("x").starts_with("Ada will") and voyage.answer_to("1") == "Ada is free."
+  voyage.fly(ticks_per_minute)
+  expect voyage.flight_screen().contains("Fuel 1,496 kg") and voyage.drains() == []
+}
+
+test "draining is refused like any order if nobody is free, or there's no way there" {
+  var voyage = calm()
+  for tank in ["E7", "E8", "E7", "E8"] { expect voyage.press_x() == tank }
+  expect voyage.press_x() == "Nobody is free to drain fuel from E7. A hand's number recalls them."
+
+  var cut_off = calm(with_a_third_tank(2))
+  cut_off.set_alight("D6")
+  expect cut_off.press_x("E5") == "No free hand has a safe route to drain fuel from E5."
+  expect cut_off.press_x() == "E7"
+}
+
+test "once all her fuel is spoken for or gone, there's none left to drain" {
+  var voyage = calm(starter_with(2, 0, crates: 5))
+  voyage.fly(ticks_per_minute)
+  for answer in ["E7", "E7", no_fuel] { expect voyage.press_x() == answer }
+  voyage.recall(1)
+  expect voyage.press_x() == "E7"
+  voyage.finish_work()
+  expect voyage.fuel() == 0 and voyage.press_x("E7") == no_fuel
+}
+
+test "a tank is judged by what it would really lose" {
+  var voyage = calm(with_a_third_tank(1))
+  voyage.hull.change(grid.named("E5"), voyage.throttle_event, load => load.fuel = 10)
+
+  // Any whole measure from E5 would do more for her trim than one from E7.
+  expect voyage.hull.balance.trim() > 0 and voyage.press_x() == "E7"
+}
+
+test "the tank is picked for how she'll hang once any order under way is done" {
+  (key, cursor, tank) = each(
+    ("d", "D4", "E8"),
+    ("v", "B12", "E8"),
+    ("j", "D5", "E8"),
+    (">", "D5", "E8"),
+    ("g", "B11", "E8"),
+    ("<", "D10", "E7"),
+  )
+
+  var voyage = calm()
+  expect voyage.answer_to(key, cursor).contains(" will ")
+  expect voyage.press_x() == tank
+}
+
 // Inquests
 
 test "a ship that was drained until she couldn't get there is told so, in one line" {

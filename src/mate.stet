@@ -4,7 +4,9 @@ import ./balance { Balance, Load }
 import ./crew { Assignment, Job, Order }
 import ./design { max_fill }
 import ./grid { Place, column_of }
-import ./voyage { Refusal, Voyage, crate_weight, fuel_per_drain, gas_per_vent, water_per_drop }
+import ./voyage {
+  Refusal, Voyage, crate_weight, drained_from, fuel_per_drain, gas_per_vent, water_per_drop,
+}
 
 pub table Command | key: Char | job: Job     | if_needless: Str {
   patch           | 'p'       | :patch       | "No leak is waiting for a patch."
@@ -13,6 +15,7 @@ pub table Command | key: Char | job: Job     | if_needless: Str {
   mend            | 'm'       | :mend        | "No engine is waiting to be mended."
   vent            | 'v'       | :vent        | "There's no gas to vent."
   drop_water      | 'd'       | :drop_water  | "There's no water left to drop."
+  drain           | 'x'       | :drain       | "There's no fuel left to drain."
   shift_aft       | ','       | :fetch_crate | "No crate has a hold with room aft of it."
   shift_forward   | '.'       | :fetch_crate | "No crate has a hold with room forward of it."
   jettison        | 'j'       | :jettison    | "There's no crate to throw overboard."
@@ -152,9 +155,10 @@ fn candidates(voyage: Voyage, ahead: [Load], what: Command, cursor: Place) -> Li
       == (voyage.design.at(order.place) is not none and fits(voyage, ahead, what, order))
   }
 
+  later = if what is :drain { voyage.loads_after_orders() } else { copy ahead }
   everywhere.sorted_by(order => {
     is_nearly_full = order.job is :top_up and voyage.room_in(order.place, ahead) < ample_room
-    (is_nearly_full, rank(voyage, ahead, order))
+    (is_nearly_full, rank(voyage, later, order))
   })
 }
 
@@ -213,14 +217,19 @@ fn has_room(voyage: Voyage, hold: Place) -> Bool {
 }
 
 // The lower the rank, the better the order. Gas and weight come and go wherever best levels her.
+// For draining, `ahead` allows for every order under way, and not just the top-ups.
 fn rank(voyage: Voyage, ahead: [Load], order: Order) -> Int {
   damage = voyage.damage[order.place]
   match order.job {
-    :stand | :stow_crate | :mend | :drain => 0
+    :stand | :stow_crate | :mend => 0
     :patch => -(damage.leak?.rate else 0)
     :fight_fire => -(damage.fire?.age else 0)
     :chip_ice => -voyage.hull.loads[order.place].ice
     :fetch_crate => -(column_of(order.destination else order.place) - column_of(order.place)).abs()
+    :drain => {
+      drained = Load { fuel: drained_from(ahead[order.place]) }
+      Balance.of(ahead).minus(Balance.at(order.place, drained)).trim().abs()
+    }
     :vent | :drop_water | :jettison | :top_up => {
       var after = Balance.of(ahead).minus(let_go_by(order))
       if order.job is :top_up and voyage.flow_to(order.place, ahead) is some(flow) {

@@ -160,6 +160,13 @@ pub fn Voyage.recall(edit self, who: Size) {
   @crew[who].task = none
 }
 
+// What she'll hold once every order that's under way is done, if nothing else changes.
+pub fn Voyage.loads_after_orders(self) -> List<Load> {
+  var later = copy self
+  while later.crew.any(hand => hand.task is not none) { later.work_the_ship() }
+  later.hull.loads
+}
+
 fn Voyage.carry_on(edit self, who: Size) {
   claim @has_walked_safely(old @crew) and @is_no_less_safe(old self)
 

@@ -55,7 +55,7 @@ test "a hand who's cut off puts down their crate, and nobody is sent on without 
 test "in any ship, whoever is sent arrives just when promised" (seed: u64) {
   var voyage = calm(shipyard.any_ship(seed)), rng = random.new(seed)
   for _ in 0..8 {
-    what = [Command.go, :vent, :drop_water, :jettison][rng.below(4)]
+    what = [Command.go, :vent, :drop_water, :jettison, :drain][rng.below(5)]
     cursor = rng.choice(voyage.design.places()) else panic("she has no parts")
     :sent(sent, picked) = mate.command(edit voyage, what, cursor) else continue
     stations = stations_for(sent)
