@@ -1,4 +1,5 @@
 // Fuel that's drained overboard. The helpers that aren't here are in voyage.tests.
+import ./shipyard
 
 fn Voyage.drains(self) -> List<Text> { @story().filter(line => line.contains(" drain ")) }
 
@@ -191,6 +192,32 @@ test "the tank is picked for how she'll hang once any order under way is done" {
   var voyage = calm()
   expect voyage.answer_to(key, cursor).contains(" will ")
   expect voyage.press_x() == tank
+}
+
+test "dropping water allows for just the fuel that the orders under way will drain" {
+  (aft_fuel, tank) = each((150, "D11"), (10, "D4"))
+  var ship = with_a_third_tank(1)
+  ship.fit(grid.named("E10"), :fuel)
+  ship.change_fill(grid.named("E10"), -4)
+  var voyage = calm(ship)
+
+  // She's level, with as much in E10 as in E5. Then E8 and E5 are to be drained.
+  for name in ["E5", "E10"] {
+    voyage.hull.change(grid.named(name), voyage.throttle_event, load => load.fuel = aft_fuel)
+  }
+
+  for name in ["E8", "E5"] { expect voyage.press_x(name) == name }
+  expect voyage.answer_to("d").contains("will drop water from {tank},")
+}
+
+test "venting, jettisoning and topping up allow for draining too" {
+  (key, unaided, aided) = each(("v", "A7", "A4"), ("j", "D5", "D10"), ("t", "B3", "B12"))
+  var ship = shipyard.racked_starter([("B3", 4), ("B12", 4)])
+  ship.fit(grid.named("E10"), :rack)
+  var voyage = calm(ship), sister = calm(ship)
+  expect sister.answer_to(key).contains(" {unaided},")
+  for _ in 0..3 { expect voyage.press_x("E7") == "E7" }
+  expect voyage.answer_to(key).contains(" {aided},")
 }
 
 // Inquests

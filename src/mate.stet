@@ -155,7 +155,7 @@ fn candidates(voyage: Voyage, ahead: [Load], what: Command, cursor: Place) -> Li
       == (voyage.design.at(order.place) is not none and fits(voyage, ahead, what, order))
   }
 
-  later = if what is :drain { voyage.loads_after_orders() } else { copy ahead }
+  later = if what is :drain { voyage.loads_after_orders() } else { voyage.less_draining(ahead) }
   everywhere.sorted_by(order => {
     is_nearly_full = order.job is :top_up and voyage.room_in(order.place, ahead) < ample_room
     (is_nearly_full, rank(voyage, later, order))
@@ -217,7 +217,7 @@ fn has_room(voyage: Voyage, hold: Place) -> Bool {
 }
 
 // The lower the rank, the better the order. Gas and weight come and go wherever best levels her.
-// For draining, `ahead` allows for every order under way, and not just the top-ups.
+// Here `ahead` also allows for the draining that's under way, or to rank a drain, for every order.
 fn rank(voyage: Voyage, ahead: [Load], order: Order) -> Int {
   damage = voyage.damage[order.place]
   match order.job {
