@@ -1,5 +1,5 @@
 // Types into the built program, PROGRAM, on a terminal of its own, and checks what it draws.
-// It saves the design, adds a rack, casts off, and waits in real time for two orders to be done.
+// It saves the design, adds a rack, casts off, and waits in real time for three orders to be done.
 import exec
 import net
 import settings
@@ -39,6 +39,8 @@ fn main() {
   terminal.add("t".bytes)
   wait_for(terminal, edit screen, "top up the cell at B3 with 200 kg of lift")
   wait_for(terminal, edit screen, "Bottled gas 800 kg")
+  terminal.add("x".bytes)
+  wait_for(terminal, edit screen, "drain 150 kg of fuel from E7")
   terminal.add("q".bytes)
 
   // Read to the end, since it can't end while the terminal's buffer is full.

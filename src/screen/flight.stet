@@ -38,8 +38,9 @@ pub fn show(edit voyage: Voyage, edit desk: Desk, rows: Size) {
     ("j", "jettison"),
   ])
   styles.key_row([
+    ("x", "drain"),
     ("space", "pause"),
-    ("+ -", "throttle"),
+    ("+ -", "speed"),
     ("tab", "trouble"),
     ("1-8", "recall"),
     ("s", "save"),

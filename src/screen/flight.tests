@@ -61,6 +61,7 @@ test "each key gives its own order, and the answer names the hand who was sent" 
     ("{down}{left}j", "Ada will jettison a crate from D5, and is 1 min away."),
     ("{right}v", "Ada will vent gas from C7, and is on the spot."),
     ("{right}{right}v", "Cleo will vent gas from C8, and is on the spot."),
+    ("x", "Ada will drain fuel from E7, and is on the spot."),
     ("g", "Ada will go to C6, and is 2 min away."),
     ("p", "No leak is waiting for a patch."),
     ("i", "No ice is waiting to be chipped off."),
@@ -69,6 +70,23 @@ test "each key gives its own order, and the answer names the hand who was sent" 
 
   var player = Player.new()
   expect player.press("\r {keys}").contains(answer)
+}
+
+test "the keys and the help have draining, and all the keys fit the smallest screen" {
+  var player = Player.new((80, 24))
+  expect player.press("\r").lines().last_items(2).map(row => row.trim()) == [
+    "p patch  f fire  i ice  m mend  v vent  d drop  t top up  < > cargo  j jettison",
+    "x drain  space pause  + - speed  tab trouble  1-8 recall  s save  l log  ? help",
+  ]
+  expect player.press("?").contains("x          drain up to 150 kg of fuel to rise")
+}
+
+test "x removes a part in the hangar, and none in flight" {
+  var builder = Player.new(), flier = Player.new()
+  expect builder.press("x").contains("Cost £2,170")
+  _ = flier.press("\rx")
+  expect flier.app.company.design == Design.starter()
+    and flier.app.company.voyage?.design == Design.starter()
 }
 
 test "the player is told at once if there's no way there" {

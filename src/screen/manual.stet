@@ -20,6 +20,7 @@ const hangar_keys: List<(Text, Text)> = [
 const flight_keys: List<(Text, Text)> = [
   ("p f i m", "patch a leak, fight a fire, chip ice, mend an engine"),
   ("v d j", "vent gas to sink, or drop water or jettison a crate to rise"),
+  ("x", "drain up to 150 kg of fuel to rise. Leave enough to land on"),
   (
     "t",
     "top up a hydrogen cell from a rack, by up to 200 kg. One that leaked empty needs a patch first",
