@@ -14,8 +14,9 @@ import ./shipyard
 import ./voyage { Dry, Voyage, crate_weight }
 
 fn expect_a_fair_tick(before: Voyage, after: Voyage) {
-  var given = [0; grid.place_count], drawn = [0; grid.place_count]
+  var given = [0; grid.place_count], drawn = [0; grid.place_count], drained = [0; grid.place_count]
   for event in after.journal.events[before.journal.events.size..] {
+    if event.what is :drained(_, tank, fuel) { drained[tank] += fuel }
     if event.what is :burst(rack, gas) { drawn[rack] += gas }
     if event.what is :topped_up(_, cell, flow) {
       expect after.design.part_at(cell) == :hydrogen and 0 < flow.gas <= 200
@@ -28,7 +29,7 @@ fn expect_a_fair_tick(before: Voyage, after: Voyage) {
     (was, now) = (before.hull.loads[place], after.hull.loads[place])
     expect now.gas <= min(was.gas + given[place], 750)
     expect now.bottled_gas == was.bottled_gas - drawn[place] and now.bottles <= was.bottles
-    expect now.water <= was.water and now.fuel <= was.fuel
+    expect now.water <= was.water and now.fuel <= was.fuel - drained[place]
     expect now.frame == was.frame and now.crew == 80 * after.crew.count(hand => hand.place == place)
     expect now.cargo % crate_weight == 0 and after.loose_crates(place) >= 0
   }
@@ -351,6 +352,37 @@ test "a ship that runs dry in any weather has a true inquest, which never blames
   }
 
   expect wasted <= fuel
+}
+
+test "however a ship is drained, the log is true, and if she ran dry it blames all that went" (
+  seed: u64,
+  route: Route,
+) {
+  set_time_limit(120s)
+  var voyage = Voyage.launch(shipyard.tanked_ship(seed), route, seed), rng = random.new(seed)
+  var dry_at: Int? = none
+  while voyage.ending is none {
+    captain.sensible(edit voyage)
+    if rng.below(60) == 0 {
+      for _ in 0..3 {
+        _ = mate.command(edit voyage, :drain, rng.below(grid.place_count))
+      }
+    }
+
+    before = voyage
+    voyage.advance()
+    expect_a_fair_tick(before, voyage)
+    if voyage.fuel() == 0 { dry_at = dry_at else voyage.tick }
+  }
+
+  expect voyage.ran_dry()?.tick == dry_at
+  expect_a_true_log(voyage)
+  if voyage.ending != :adrift or voyage.fuel() > 0 { return }
+  drained =
+    voyage.journal.events.sum(event => if event.what is :drained(_, _, fuel) { fuel } else { 0 })
+  line =
+    inquest.findings(voyage).first_where(line => name_of_cause(voyage, line.cause) == "draining")
+  expect line?.harm == if drained > 0 { Harm.fuel_lost(drained) } else { none }
 }
 
 fn landings(ship: Design, route: Route, is_crewed: Bool) -> Int {

@@ -1,4 +1,5 @@
 // Fuel that's drained overboard. The helpers that aren't here are in voyage.tests.
+import ./mate { Command }
 import ./shipyard
 
 fn Voyage.drains(self) -> List<Text> { @story().filter(line => line.contains(" drain ")) }
@@ -71,6 +72,30 @@ test "a voyage that's saved at any point in draining a tank carries on just as i
   voyage.fly(12 - voyage.tick)
   loaded.fly(12 - loaded.tick)
   expect loaded.fuel() == left and bytes.encode(loaded) == bytes.encode(voyage)
+}
+
+test "however she's drained, what she burns is within a kilogram of what her quarters cost" (
+  seed: u64,
+) {
+  var voyage = calm(shipyard.tanked_ship(seed)), rng = random.new(seed), grams = 0
+  at_launch = voyage.fuel()
+  while voyage.ending is none and voyage.tick < 200 {
+    if rng.below(3) == 0 {
+      voyage.set_throttle(if rng.below(2) == 0 { :slow } else { :cruise })
+    }
+
+    if rng.below(20) == 0 {
+      _ = mate.command(edit voyage, :drain, rng.below(grid.place_count))
+    }
+
+    voyage.advance()
+    if voyage.fuel() == 0 { return }
+    grams += voyage.running_engines().size * if voyage.throttle is :slow { 250 } else { 500 }
+    if voyage.tick % ticks_per_minute != 0 { continue }
+    drained =
+      voyage.journal.events.sum(event => if event.what is :drained(_, _, fuel) { fuel } else { 0 })
+    expect at_launch - drained - voyage.fuel() == grams / 1000
+  }
 }
 
 // The key
@@ -192,6 +217,36 @@ test "the tank is picked for how she'll hang once any order under way is done" {
   var voyage = calm()
   expect voyage.answer_to(key, cursor).contains(" will ")
   expect voyage.press_x() == tank
+}
+
+// This goes by a sister ship that flies on until her hands are done.
+test "in any ship, no tank that could be drained would have left her nearer level" (seed: u64) {
+  var voyage = calm(shipyard.tanked_ship(seed)), rng = random.new(seed)
+  voyage.fly(rng.below(200))
+  for engine in voyage.running_engines() { voyage.stall(engine) }
+  for _ in 0..3 {
+    what = [Command.drain, :drain, :drop_water, :vent, :jettison, :shift_aft, :go][rng.below(7)]
+    _ = mate.command(edit voyage, what, rng.below(grid.place_count))
+    voyage.fly(rng.below(2))
+  }
+
+  var sister = copy voyage
+  sister.finish_work()
+  if sister.ending is not none or sister.journal.events.any(event => event.what is :rose_too_high) {
+    return
+  }
+
+  choices = voyage.design.places_of(:fuel).filter_map(tank => {
+    var loads = copy sister.hull.loads, trial = copy voyage
+    if loads[tank].fuel == 0 { return none }
+    _ = trial.give(Order { job: :drain, place: tank }) catch _ { return none }
+    loads[tank].fuel = max(loads[tank].fuel - 150, 0)
+    (Balance.of(loads).trim().abs(), grid.deck_of(tank), grid.column_of(tank))
+  })
+
+  reply = mate.command(edit voyage, :drain, voyage.design.places_of(:cabin)[0])
+  picked = if reply is :sent(sent, _) { sent.place } else { none }
+  expect picked == choices.min().map(((_, deck, column)) => grid.place_at(column, deck))
 }
 
 test "dropping water allows for just the fuel that the orders under way will drain" {

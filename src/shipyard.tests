@@ -50,6 +50,20 @@ pub fn racked_ship(seed: u64) -> Design {
   ship
 }
 
+// Any ship, with part-filled fuel tanks wherever they fit. She's still fit to fly.
+pub fn tanked_ship(seed: u64) -> Design {
+  var rng = random.new(seed), ship = any_ship(seed)
+  for _ in 0..40 {
+    var refit = ship
+    place = rng.below(grid.place_count)
+    if ship.part_at(place) is none | some(:ballast) { refit.fit(place, :fuel) }
+    if refit.part_at(place) == :fuel { refit.change_fill(place, -rng.below(5)) }
+    if forecast.fault_in(refit) is none { ship = refit }
+  }
+
+  ship
+}
+
 // The starter ship with a full rack at E5, and then these fills.
 pub fn racked_starter(fills: [(Str, Int)] = []) -> Design {
   var ship = Design.starter()
