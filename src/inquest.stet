@@ -323,6 +323,14 @@ fn fuel_wasters(voyage: Voyage) -> List<Blame> {
 
   claim every blame in result { blame.cause is not :orders(_, _) }
 
+  // Each draining is blamed for all the fuel that it took.
+  claim every id, event in voyage.journal.events {
+    lost = -voyage.hull.account_of(id).weight
+    if event.what is :drained(_, _, _) and lost > 0 {
+      result.has(Blame { cause: :event(id), harm: :fuel_lost(lost) })
+    }
+  }
+
   // Casting off short is blamed just when the hangar warned of it.
   claim result.any(blame => blame.cause is :short_of_fuel | :endless_trip)
     == (Forecast.of(voyage.design).shortfall(voyage.route) is not none)
