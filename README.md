@@ -24,6 +24,7 @@ setting, and the gauge drops as the minute ends.
 |-|-|
 | `p` `f` `i` `m` | Patch a leak, fight a fire, chip off ice, mend an engine |
 | `v` `d` `j` | Vent gas, drop water, jettison a crate |
+| `x` | Drain fuel overboard |
 | `t` | Top up a cell with bottled gas |
 | `<` `>` | Carry a crate aft or forward |
 | `g` | Go and stand at the cursor |
@@ -32,6 +33,11 @@ setting, and the gauge drops as the minute ends.
 
 An order is for the cursor's place if it fits there, and otherwise for the place that needs it most.
 Tab moves the cursor to the next trouble, and `l` shows the log.
+
+**Draining fuel** lightens her without costing a crate. It takes a minute beside the tank, which then
+loses 150 kg, or all that it holds if that's less. Unless the cursor is on a tank with fuel to drain,
+it's the one that leaves her nearest level once the orders under way are done. A burning tank can be
+drained, and goes on burning. Nothing is kept back for the engines, so watch the gauge.
 
 **Bottled gas** brings lost lift back. A rack costs £120, weighs 100 kg and holds up to five bottles.
 Each weighs 30 kg, full or empty, and has hydrogen for 200 kg of lift, which lifts nothing until
@@ -51,9 +57,9 @@ without that cause, or with none of those orders, so the figures needn't add up.
 90.0° reads "over 90°". If she had racks, it says how much bottled gas was unused or lost to fire,
 and a sinking's sum gives what was topped up.
 
-If she was lost adrift with no fuel, it blames casting off short, fire, your throttle settings and
-steep flying, or else having too little to spare. All the blamed spells at one setting share a line,
-with their total. It has two limits:
+If she was lost adrift with no fuel, it blames casting off short, fire, draining, your throttle
+settings and steep flying, or else having too little to spare. All the draining shares a line, with
+its total, and so do all the blamed spells at one setting. It has two limits:
 - Steep flying is traced back through only one event: the one that was tipping her most when she was
   at her steepest before the fuel ran out. Others may have tipped her too, or for longer.
 - The part of a saved voyage that an earlier release flew is judged by what that release kept. A
@@ -100,6 +106,11 @@ with their total. It has two limits:
 - That every quarter of a voyage is charged once and never forgotten, what a minute costs at each
   setting, which setting a kilogram is put down to, and that she runs dry when the hangar said, are
   only tested.
+- Draining a tank takes 150 kg from it, or all that it holds if that's less. No other load changes,
+  and no fire goes out. The log gives the hand, the tank and the amount, and says so if that left her
+  dry. It's only ordered for a tank that holds more than 150 kg for each earlier order to drain it.
+- That a hand drains the tank after just a minute's work, and which tank leaves her nearest level,
+  are only tested.
 
 **Orders**
 - A command, such as patching, gives an order of that kind for work that nobody is seeing to yet.
@@ -139,9 +150,10 @@ with their total. It has two limits:
   the burning away that keeps it stopped. Whether engines share the blame for a ship that also ran
   dry is only tested.
 - The search for why a ship ran dry never blames cruising for fuel, gives no figure of nothing, and
-  blames casting off short just when the forecast falls short. In any one quarter minute, the
-  throttle and steep flying together are charged with no more fuel than was burned. The sizes of the
-  figures, and picking what tipped her, are only tested.
+  blames casting off short just when the forecast falls short. It blames each draining for all the
+  fuel that it took. In any one quarter minute, the throttle and steep flying together are charged
+  with no more fuel than was burned. The sizes of the other figures, and picking what tipped her, are
+  only tested.
 - All that's blamed is shown, and each line is placed below the cause that the log gives for it.
   Each tree starts from a first cause, or just short of cruising if she was lost adrift. Each first
   cause has one tree, as do all the orders of a kind, and all the spells at one setting if she was
