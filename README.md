@@ -108,7 +108,7 @@ its total, and so do all the blamed spells at one setting. It has two limits:
   only tested.
 - Draining a tank takes 150 kg from it, or all that it holds if that's less. No other load changes,
   and no fire goes out. The log gives the hand, the tank and the amount, and says so if that left her
-  dry. It's only ordered for a tank that holds more than 150 kg for each earlier order to drain it.
+  dry. It's only ordered for a tank with fuel left after 150 kg for each earlier order to drain it.
 - That a hand drains the tank after just a minute's work, and which tank leaves her nearest level,
   are only tested.
 
