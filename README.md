@@ -67,6 +67,10 @@ its total, and so do all the blamed spells at one setting. It has two limits:
   fuel was wasted on, so the throttle's figure is for still air, and steep flying isn't counted.
 
 ## What's proved
+These are proved of the game's rules. Throughout, it's only tested that each key gives the right
+command, that the screens show the right words and numbers, and that a hand arrives when promised,
+works for the right time and then does what was ordered.
+
 **Lift and trim**
 - The lift, the weight and the balance that a ship flies by are always the sums of what her
   compartments hold and where they are. Her float height is the one at which the lift bears the
@@ -76,13 +80,14 @@ its total, and so do all the blamed spells at one setting. It has two limits:
   a meter. How she moves toward her height and trim is only tested.
 - The forecast and the launch are both of the ship that was designed. Each place holds its part's
   frame and filling, two hands if it's one of the first four cabins, and nothing else. She casts off
-  at exactly the forecast height and trim, and is in balance there. The forecast's speed, that the
-  screens show its numbers, and that she goes on as forecast, are only tested.
+  at exactly the forecast height and trim, and is in balance there. The forecast's speed, its time
+  for the trip, its warning that the fuel won't last, and that she goes on as forecast, are only
+  tested.
 - Each hand always weighs 80 kg in the place where they are. That a crate goes with its carrier is
   only tested.
-- No compartment gains water, fuel or bottled gas in flight, and ice only forms in fog at 400 m or higher.
-  All the ice on the hull was left by some spell of icing, and each spell is charged with just the
-  weight of its own ice that's still there. How fast ice forms and melts, where it forms and what
+- No compartment gains water, fuel or bottled gas in flight.
+- Ice only forms in fog at 400 m or higher. All the ice on the hull is put down to spells of icing,
+  each for just its own ice that's still there. How fast ice forms and melts, where it forms and what
   chipping takes off are only tested.
 
 **Bottled gas**
@@ -92,76 +97,78 @@ its total, and so do all the blamed spells at one setting. It has two limits:
   and some rack has gas and isn't alight. The cell gains the least of 200 kg, its room and the gas in
   the fullest such rack, and that rack loses as much. A tie goes to the higher rack, then the one
   further aft. No other load changes.
-- A top-up is only ordered for such a cell, with room and gas that earlier orders aren't reckoned to
-  use. It's refused for want of gas just when there's no such gas.
-- That reckoning, telling from the log that an empty cell is still torn, the three minutes, which
-  reason the log gives when no gas moves, and how a rack burns and what its burst sets alight, are
-  only tested.
+- A top-up is only ordered for such a cell, and only with room and gas that earlier top-ups won't
+  use. It's refused for want of gas just when there's no such gas. Working out what those earlier
+  top-ups will use is only tested.
+- Also only tested: that a cell that leaked empty still counts as torn, which reason the log gives
+  when no gas moves, how a rack burns and what its burst sets alight.
 
 **Fuel**
-- Charging a quarter minute spends just a quarter of a minute's fuel for each running engine, at the
-  throttle's setting, and only leaves her dry if all her fuel is spent. At a whole minute, the tanks
-  have given all that's spent, to within a kilogram. The first quarter after opening an earlier
-  release's save is left out, since it also pays for those that the release didn't keep.
-- That every quarter of a voyage is charged once and never forgotten, what a minute costs at each
-  setting, which setting a kilogram is put down to, and that she runs dry when the hangar said, are
-  only tested.
+- A quarter minute costs a quarter of a minute's fuel for each running engine, at the throttle's
+  setting, and the engines only run her dry once all her fuel is spent. At each whole minute, the
+  tanks have given all that's spent, to within a kilogram. This leaves out the first quarter after
+  opening an earlier release's save, which also pays for those that the release didn't keep.
+- Only tested: that every quarter is paid for just once, how many engines count as running, what a
+  minute costs at each setting, which setting a kilogram is put down to, and that she runs dry when
+  the hangar said.
 - Draining a tank takes 150 kg from it, or all that it holds if that's less. No other load changes,
   and no fire goes out. The log gives the hand, the tank and the amount, and says so if that left her
-  dry. It's only ordered for a tank with fuel left after 150 kg for each earlier order to drain it.
-- That a hand drains the tank after just a minute's work, and which tank leaves her nearest level,
-  are only tested.
+  dry.
+- Draining is only ordered for a tank that will still have fuel once each earlier order has taken
+  its 150 kg. Which tank leaves her nearest level is only tested.
 
 **Orders**
 - A command, such as patching, gives an order of that kind for work that nobody is seeing to yet.
-  It's for the cursor's place if it fits there. The order goes to a free hand with a safe route to
-  that place, or to next door for a job that can be done from there. No free hand could get there
-  sooner by any safe route, a tie goes to the lower number, and nothing else changes.
+  It's for the cursor's place if it fits there. Which other place needs it most is only tested.
+- The order goes to a free hand with a safe route to that place, or to next door for a job that can
+  be done from there. No free hand could get there sooner by any safe route, a tie goes to the lower
+  number, and nothing else changes.
 - If nobody is sent, nothing changes and the reason is true. No free hand could then have safely
   carried out any order that the command could mean.
-- At the end of a tick, every hand who has moved is in a walkway, cabin or hold that isn't on fire
-  or burnt out.
-- Which key gives which command, which of several places needs it most, the words of the answer, and
-  that the hand arrives when promised, are only tested.
+- After each quarter minute, every hand who moved in it is in a walkway, cabin or hold that isn't on
+  fire or burnt out.
 
 **The log**
-- Every change to a ship's load is on the account of one event, and the accounts add up to her
-  balance. No account shows a gain or loss that its kind of event couldn't make: a tear only loses
-  gas, for instance, and walking only moves weight.
+- Each event has an account of the lift and weight that it added, took away or moved. Every change
+  to her load is on one account, and together they add up to her balance. No account shows a gain or
+  loss that its kind of event couldn't make: a tear only loses gas, and walking only moves weight.
 - No shift of a crate is charged with moving weight one way while another is charged with moving it
   back. Which of several shifts a return trip undoes is only tested.
 - Every cause comes before its effect, and is of a kind and in a place that could have had it: hail
   for a tear by hail, or a fire next door for one that spread. Which of several such events is
-  named or charged is only tested, and so is that a climb, a hand's turning back or a top-up that
-  found no room or no gas names any.
+  named or charged is only tested. So is that the log gives any cause at all for a climb, for a hand
+  who turned back, or for a top-up that found no room or no gas.
 
 **The inquest**
 - Every wreck of a ship that the hangar let launch shows at least one cause.
 - A sinking is blamed on any downdraft, and on each event that cost her spare lift, for just what
   its account shows. What she cast off with, plus what she shed and topped up, less those losses, is
   what she ended with. The figures for bottled gas that was unused or lost to fire are only tested.
-- A broken keel is blamed on each cause without which she'd have hung less steeply, by just that
-  angle, and on the launch for any trim that way. All the orders of a kind in the log are one such
-  cause, so no kind is blamed for more or less tilt than its orders made together. Any other event is
-  judged alone, so one that another offset is still blamed in full.
-- If there's no such cause, the keel is blamed on an event that turned her that way. That this one
+- A broken keel is blamed on each cause without which she'd have hung less steeply. What's proved is
+  that the figure is just how much less she'd hang with that cause's account undone, and all else
+  left as it is. All the orders of a kind are one cause, and the launch is blamed for any trim that
+  way.
+- That isn't always how she'd really have hung, since a cause is blamed in full even if a later one
+  offset it. A shift is still blamed after its crate has gone overboard or burned, and a top-up
+  after its gas has leaked away. REVIEWS.md lists this as a bug.
+- If no cause has a figure, the keel is blamed on an event that turned her that way. That this one
   turned her hardest is only tested.
 - Drifting with fuel aboard is blamed on one event for each engine, which is the stall, the fire or
   the burning away that keeps it stopped. Whether engines share the blame for a ship that also ran
   dry is only tested.
-- The search for why a ship ran dry never blames cruising for fuel, gives no figure of nothing, and
-  blames casting off short just when the forecast falls short. It blames each draining for all the
-  fuel that it took. In any one quarter minute, the throttle and steep flying together are charged
-  with no more fuel than was burned. The sizes of the other figures, and picking what tipped her, are
-  only tested.
+- If she was lost adrift with no fuel, each draining is blamed for all the fuel that it took, and
+  casting off short is blamed just when the forecast said that the fuel wouldn't last. Cruising is
+  never blamed for fuel, and no figure is 0 kg. In any one quarter minute, the throttle and steep
+  flying together are charged with no more fuel than was burned. The sizes of the other figures, and
+  picking what tipped her, are only tested.
 - All that's blamed is shown, and each line is placed below the cause that the log gives for it.
   Each tree starts from a first cause, or just short of cruising if she was lost adrift. Each first
   cause has one tree, as do all the orders of a kind, and all the spells at one setting if she was
-  lost adrift with no fuel. The figures against each cause add up to what it's blamed for, and no
-  tree comes after one whose figures come to less, except an endless trip.
-- The order of the lines within a tree, that a cause has only one line there, that nothing else is
-  shown, the count and times on a line of orders, and the indents, words and units on the screen,
-  are only tested.
+  lost adrift with no fuel.
+- The figures against each cause add up to what it's blamed for. The trees are in order of their
+  totals, the largest first, except that an endless trip comes before all the rest.
+- Only tested: the order of the lines within a tree, that a cause has only one line there, that
+  nothing else is shown, the count and times on a line of orders, and the indents.
 
 **Money**
 - Settling a landing adds at least the route's fee to the budget, and ends that voyage, so it can't
