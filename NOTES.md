@@ -1,13 +1,7 @@
 # Notes
 
 ## Open questions about the spec
-- **Should `v`, `d`, `j` and `t` look as far ahead as `x` does?** To pick a tank, `x` goes by how
-  she'll hang once every order under way is done, as its ticket says, so it counts crates being
-  shifted, ice being chipped and where those hands will stand. The others don't count those three,
-  since a voyage with no draining has to fly as before.
-- **Is draining to blame if her engines had all stopped first?** Here, if she's then drained dry and
-  lost adrift, the draining is blamed and the engines are listed after it, as when fire takes the
-  fuel. The other reading blames just the engines.
+There are none.
 
 ## Rules that must always hold
 1. **Lift and trim come only from what's aboard and where it sits.** Losing gas aft sinks the tail,
@@ -29,7 +23,7 @@
    and no cell holds more than 750 kg.
 
 ## Other rules
-The owner has settled the first eleven.
+The owner has settled the first seventeen.
 - An order that nobody is free for is refused, and isn't queued.
 - A safe route is one that enters nothing on fire or burnt out.
 - A wreck costs money, and doesn't end the game.
@@ -44,6 +38,15 @@ The owner has settled the first eleven.
 - A spell at the throttle that wasted under a kilogram still counts in its setting's line, so long
   as that setting wasted a kilogram in all.
 - A top-up whose cell has since been torn holds back no gas from later orders.
+- `v`, `d`, `j` and `t` needn't look as far ahead as `x`. They don't count crates being shifted, ice
+  being chipped or where those hands will stand.
+- If she's drained dry and lost adrift, the draining is blamed before any engines that had already
+  stopped. The `x` that takes the last of the fuel gives no warning.
+- In a broken keel's inquest, a throttle setting's line stands for the fuel burned at it.
+- A hand who's caught in a fire steps to the first safe place out of aft, forward, up and down, even
+  if that's a dead end.
+- The last answer to a key stays on a wreck's screen until the next key.
+- A second Enter at a voyage's end casts off again.
 - A ship can launch if she's in one piece and within the budget, has a cabin, an engine and fuel,
   floats between 200 m and 1,800 m, hangs within 8° of level, and isn't top-heavy.
 - Too little fuel, or a part that the crew can't reach, only gets a warning.
@@ -81,8 +84,8 @@ The owner has settled the first eleven.
   goes. The choice is by arrival alone, whoever would do the work faster.
 - If fire cuts a hand off, the log says so and the order passes to another free hand, if one can get
   there. A hand who's cut off or recalled while carrying a crate puts it down where they are.
-- A hand who's caught in a fire steps out of it. With nowhere to step, they can't take orders, and
-  bail out when it burns away. They're back for the next voyage.
+- A hand who's caught in a fire with nowhere to step can't take orders, and bails out when it burns
+  away. They're back for the next voyage.
 - Hands stay where their last job left them, and their weight counts there.
 - A ship is lost after an hour with no engine running. A headwind never blows her backward.
 - A climb past 2,000 m is put down to one event: the largest of whichever kind has lightened the

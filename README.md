@@ -14,7 +14,8 @@ where you left it.
 **In the hangar,** move with the arrows and build with `g` gas cell, `h` helium cell, `w` walkway,
 `b` ballast, `f` fuel, `e` engine, `c` cabin, `k` cargo hold and `t` bottle rack. `x` removes a
 part, and `+` and `-` fill it. The forecast below the plan follows every change. `r` picks a route,
-and Enter casts off. The starter ship is ready to fly.
+and Enter casts off. The starter ship is ready to fly. Enter also brings you back here after a voyage,
+so pressing it twice casts off again with no refit.
 
 **In flight,** a second is a minute aboard, and Space pauses. Stay out of the sea, under 2,000 m and
 within 30° of level, with an engine running. Each quarter minute costs fuel at its own throttle
@@ -33,11 +34,15 @@ setting, and the gauge drops as the minute ends.
 
 An order is for the cursor's place if it fits there, and otherwise for the place that needs it most.
 Tab moves the cursor to the next trouble, and `l` shows the log.
+- `v`, `d`, `j` and `t` pick the place that best levels her, but don't allow for crates that are on
+  their way or ice that's being chipped.
+- A hand who's caught in a fire steps aft if that's safe, even into a dead end.
 
 **Draining fuel** lightens her without costing a crate. It takes a minute beside the tank, which then
 loses 150 kg, or all that it holds if that's less. Unless the cursor is on a tank with fuel to drain,
 it's the one that leaves her nearest level once the orders under way are done. A burning tank can be
-drained, and goes on burning. Nothing is kept back for the engines, so watch the gauge.
+drained, and goes on burning. Nothing is kept back for the engines, and the last `x` gives no
+warning, so watch the gauge.
 
 **Bottled gas** brings lost lift back. A rack costs £120, weighs 100 kg and holds up to five bottles.
 Each weighs 30 kg, full or empty, and has hydrogen for 200 kg of lift, which lifts nothing until
@@ -53,13 +58,15 @@ the ship in flight.
 **After a wreck,** the inquest draws its causes as trees, with the one that did the most harm first.
 Your orders of one kind, such as venting, share a line, and `l` still lists each. For a sinking,
 that line has their total. For a broken keel, each figure is how much less steeply she'd have hung
-without that cause, or with none of those orders, so the figures needn't add up. Any angle past
-90.0° reads "over 90°". If she had racks, it says how much bottled gas was unused or lost to fire,
-and a sinking's sum gives what was topped up.
+without that cause, or with none of those orders, so the figures needn't add up. A line such as "The
+engines were set to cruise" there stands for the fuel burned at that setting. Any angle past 90.0°
+reads "over 90°". If she had racks, it says how much bottled gas was unused or lost to fire, and a
+sinking's sum gives what was topped up.
 
 If she was lost adrift with no fuel, it blames casting off short, fire, draining, your throttle
 settings and steep flying, or else having too little to spare. All the draining shares a line, with
-its total, and so do all the blamed spells at one setting. It has two limits:
+its total, and so do all the blamed spells at one setting. Draining her dry is blamed ahead of her
+engines, even if they had already stopped. It has two limits:
 - Steep flying is traced back through only one event: the one that was tipping her most when she was
   at her steepest before the fuel ran out. Others may have tipped her too, or for longer.
 - The part of a saved voyage that an earlier release flew is judged by what that release kept. A
