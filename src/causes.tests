@@ -35,7 +35,7 @@ test "drops that together helped her have no line" {
   voyage.stage(:drop_water, ["D4", "D4", "D11"], 1)
   voyage.skip_to_the_wreck()
   expect voyage.inquest_text().contains("was settling toward 32.2° tail down.")
-  expect voyage.why() == ["0:01 You had gas vented 30 times, from 0:01 to 0:30. +35.0°"]
+  expect voyage.why() == ["0:01 You had gas vented 30 times, from 0:01 to 0:30. +32.2°"]
 }
 
 test "a lone drop that helped to snap her keel is told in full" {
@@ -61,6 +61,16 @@ test "drops that together helped her, but led to a tear, have a line with no fig
     "0:33 └ She rose past 2,000 m, where the gas swells.",
     "0:33 └ Swelling gas tore the cell at A5. +1.1°",
   ]
+}
+
+test "a cause without which she'd have hung the other way is blamed for her whole angle" {
+  var voyage = calm()
+  voyage.stage(:drop_water, ["D4"], 5)
+  expect voyage.hull.balance.trim() == -147
+  voyage.stage(:vent, ["B3", "A4", "C4", "A5", "C5"], 10)
+  voyage.skip_to_the_wreck()
+  expect voyage.inquest_text().contains("was settling toward 44.7° tail down.")
+  expect voyage.why() == ["0:06 You had gas vented 50 times, from 0:06 to 0:55. +44.7°"]
 }
 
 test "a trim and a figure past 90° read as over 90°, and all fits the smallest screen" {
