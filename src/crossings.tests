@@ -151,6 +151,8 @@ fn expect_a_true_log(voyage: Voyage) {
     expect finding.harm.map(harm => size_of(voyage, harm))
       == if own.is_empty() { none } else { own.sum(harm => size_of(voyage, harm)) }
 
+    if finding.harm is some(:tilted(tilt)) { expect tilt <= voyage.hull.balance.trim().abs() }
+
     // A line that led to nothing is there because it's blamed, or because a hand was cut off.
     if findings.get(at + 1) is not some(next) or next.depth <= finding.depth {
       expect not against.is_empty()

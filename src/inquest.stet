@@ -71,6 +71,11 @@ pub fn blames(voyage: Voyage) -> List<Blame> {
 
   claim if voyage.ending == :adrift { result == drifters(voyage) }
 
+  // No cause is blamed for more than her whole angle.
+  claim every blame in result {
+    blame.harm is not some(:tilted(tilt)) or tilt <= voyage.hull.balance.trim().abs()
+  }
+
   // No kind of order is blamed for more tilt than those orders made together, or for less.
   claim if voyage.ending == :broke_up {
     every kind: OrderKind {
