@@ -14,6 +14,7 @@ There are none.
    and the one that did the most harm comes first. A sinking's figures add up, with no kilogram
    counted twice: what she cast off with, plus what she shed and topped up, less her losses, is what
    she ended with. No kind of order is blamed for more tilt than those orders made together.
+   No cause of a broken keel is blamed for more than her whole angle.
 6. **Every crossing that I finish pays, once,** and no wreck leaves me unable to fly again.
 7. **What I save comes back exactly as it was,** even partway through a top-up or draining a tank,
    and a failed save never destroys an earlier one. What an earlier release saved still opens.
@@ -95,6 +96,8 @@ The owner has settled the first seventeen.
   less steeply. All the orders of a kind are judged together, and their line counts every one of
   them. If together they make less than that, they have no figure, and only have a line if they led
   to something that's blamed. Any other event is judged alone.
+- A broken keel's figure stops at level. If without the cause she'd have hung the other way, its
+  figure is her whole angle, and it's ranked by that.
 - A broken keel's inquest says in one sentence what its figures mean, and that they needn't add up.
 - If nothing makes a tenth of a degree, a broken keel is blamed on the one event that turned her
   hardest, with no figure. That may be one order of many.

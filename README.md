@@ -57,11 +57,13 @@ the ship in flight.
 
 **After a wreck,** the inquest draws its causes as trees, with the one that did the most harm first.
 Your orders of one kind, such as venting, share a line, and `l` still lists each. For a sinking,
-that line has their total. For a broken keel, each figure is how much less steeply she'd have hung
-without that cause, or with none of those orders, so the figures needn't add up. A line such as "The
-engines were set to cruise" there stands for the fuel burned at that setting. Any angle past 90.0°
-reads "over 90°". If she had racks, it says how much bottled gas was unused or lost to fire, and a
-sinking's sum gives what was topped up.
+that line has their total. Any angle past 90.0° reads "over 90°". If she had racks, it says how much
+bottled gas was unused or lost to fire, and a sinking's sum gives what was topped up.
+
+For a broken keel, each figure is how much less she'd have tilted that way without that cause, or
+with none of those orders, so the figures needn't add up.
+- A figure stops at level. If she'd otherwise have hung the other way, it's her whole angle.
+- A line such as "The engines were set to cruise" stands for the fuel burned at that setting.
 
 If she was lost adrift with no fuel, it blames casting off short, fire, draining, your throttle
 settings and steep flying, or else having too little to spare. All the draining shares a line, with
@@ -151,10 +153,10 @@ works for the right time and then does what was ordered.
 - A sinking is blamed on any downdraft, and on each event that cost her spare lift, for just what
   its account shows. What she cast off with, plus what she shed and topped up, less those losses, is
   what she ended with. The figures for bottled gas that was unused or lost to fire are only tested.
-- A broken keel is blamed on each cause without which she'd have hung less steeply. What's proved is
-  that the figure is just how much less she'd hang with that cause's account undone, and all else
-  left as it is. All the orders of a kind are one cause, and the launch is blamed for any trim that
-  way.
+- A broken keel is blamed on each cause without which she'd have tilted less that way, and on none
+  for more than her whole angle. What's proved is that the figure is just how much less she'd tilt,
+  stopping at level, with that cause's account undone and all else left as it is. All the orders of
+  a kind are one cause, and the launch is blamed for any trim that way.
 - That isn't always how she'd really have hung, since a cause is blamed in full even if a later one
   offset it. A shift is still blamed after its crate has gone overboard or burned, and a top-up
   after its gas has leaked away. REVIEWS.md lists this as a bug.

@@ -20,8 +20,7 @@ test "water that was dropped evenly is only blamed for what all the drops did to
   ]
 }
 
-const about_the_figures =
-  "Figures show how much less she'd tilt without each cause, and needn't add up."
+const about_the_figures = "Figures show how much less she'd tilt that way without each cause, stopping at level, and needn't add up."
 
 test "a broken keel's inquest says what its figures mean, and a sinking's doesn't" {
   var voyage = vented_aft()
@@ -85,7 +84,7 @@ test "a trim and a figure past 90° read as over 90°, and all fits the smallest
   expect inquest.findings(voyage)[0].harm == :tilted(909)
   rows = voyage.inquest_screen((80, 24))
   expect rows.has("She cast off level, and was settling toward over 90° tail down.")
-  expect rows.has(about_the_figures)
+  expect rows.join(" ").contains(about_the_figures)
   expect rows.filter(row => row.contains("You had")) == [
     "0:01 You had gas vented 70 times, from 0:01 to 1:10. over 90°",
     "1:11 You had water dropped 5 times, from 1:11 to 1:15. +17.6°",
@@ -177,7 +176,8 @@ test "a kind of order is blamed for just how much less she'd have hung without i
   ]
   for (job, word) in kinds {
     sister = after_orders(ship, orders, job)
-    tilt = voyage.pitch.sign() * (voyage.hull.balance.trim() - sister.hull.balance.trim())
+    tilt =
+      voyage.hull.balance.trim().abs() - max(voyage.pitch.sign() * sister.hull.balance.trim(), 0)
     count = logged - sister.journal.events.size
     rows = voyage.why()
     expect rows.count(row => row.contains(word)) == if tilt > 0 { 1 } else { 0 }

@@ -271,7 +271,7 @@ fn expect_orders_judged_together(voyage: Voyage) {
       if not orders.has(:event(id)) { spared = spared.plus(account) }
     }
 
-    tilt = voyage.pitch.sign() * (voyage.hull.balance.trim() - spared.trim())
+    tilt = voyage.hull.balance.trim().abs() - max(voyage.pitch.sign() * spared.trim(), 0)
     line = findings.first_where(finding => orders.has(parts_of(finding.cause)[0]))
     expect line?.harm == if tilt > 0 { Harm.tilted(tilt) } else { none }
     if line is some(finding) { expect parts_of(finding.cause) == orders }

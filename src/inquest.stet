@@ -180,7 +180,7 @@ fn tilting_events(voyage: Voyage) -> List<Blame> {
       and topic_of(voyage, blame.cause) is :single(_)
       and voyage.hull.accounts.has(event)
       and blame.harm is some(:tilted(tilt))
-      and tilt > 0
+      and 0 < tilt <= voyage.hull.balance.trim().abs()
       and tilt == tilt_by(voyage, event)
   }
 
@@ -204,7 +204,7 @@ fn tilting_orders(voyage: Voyage) -> List<Blame> {
   claim every blame in result {
     topic_of(voyage, blame.cause) is :orders(kind)
       and blame.harm is some(:tilted(tilt))
-      and tilt > 0
+      and 0 < tilt <= voyage.hull.balance.trim().abs()
       and tilt == tilt_by_orders(voyage, kind)
       and match blame.cause {
         :event(lone) => orders_of(voyage, kind) == [lone]
@@ -237,11 +237,18 @@ fn tilting_orders(voyage: Voyage) -> List<Blame> {
 // How much less steeply she'd have hung with no order of this kind.
 fn tilt_by_orders(voyage: Voyage, kind: OrderKind) -> Int {
   spec spared = voyage.hull.balance_without(orders_of(voyage, kind))
-  claim result == voyage.pitch.sign() * (voyage.hull.balance.trim() - spared.trim())
-  claim if orders_of(voyage, kind).is_empty() { result == 0 }
+  claim result == steepness(voyage, voyage.hull.balance) - max(steepness(voyage, spared), 0)
+  claim result <= voyage.hull.balance.trim().abs()
+  claim if orders_of(voyage, kind).is_empty() { result <= 0 }
 
   rest = voyage.hull.balance_without(orders_of(voyage, kind))
-  voyage.pitch.sign() * (voyage.hull.balance.trim() - rest.trim())
+  tilt_from(voyage, voyage.hull.balance.trim() - rest.trim())
+}
+
+// How much of her angle is due to a swing this far toward the tail. It stops at level, so a swing
+// that brought her over from the other side made her whole angle, and no more.
+fn tilt_from(voyage: Voyage, swing: Int) -> Int {
+  min(voyage.pitch.sign() * swing, voyage.pitch.sign() * voyage.hull.balance.trim())
 }
 
 fn orders_of(voyage: Voyage, kind: OrderKind) -> List<EventId> {
@@ -266,12 +273,15 @@ fn tilt_by(voyage: Voyage, event: EventId) -> Int {
   spec now = voyage.hull.balance
   spec its = voyage.hull.account_of(event)
   claim result
-    == voyage.pitch.sign()
-      * if event == launch_event { its.trim() } else { now.trim() - now.minus(its).trim() }
+    == if event == launch_event {
+      min(steepness(voyage, its), steepness(voyage, now))
+    } else {
+      steepness(voyage, now) - max(steepness(voyage, now.minus(its)), 0)
+    }
 
   account = voyage.hull.account_of(event)
   trim = if event == launch_event { account.trim() } else { voyage.hull.trim_due_to(event) }
-  voyage.pitch.sign() * trim
+  tilt_from(voyage, trim)
 }
 
 // This is for a ship that was tipped by so many small things that none makes a tenth of a degree.
@@ -308,6 +318,7 @@ fn drifters(voyage: Voyage) -> List<Blame> {
   claim if not voyage.is_dry() { result == engine_stoppers(voyage) }
   claim if voyage.is_dry() { fuel_wasters(voyage).is_prefix_of(result) }
   claim every blame in result { blame.cause is not :orders(_, _) }
+  claim every blame in result { blame.harm is not some(:tilted(_)) }
 
   dry = voyage.ran_dry() else return engine_stoppers(voyage)
   first_tick_adrift = voyage.tick - voyage.ticks_adrift + 1
@@ -319,6 +330,7 @@ fn fuel_wasters(voyage: Voyage) -> List<Blame> {
   // There's always a cause, nothing is blamed that cost no fuel, and cruising is never blamed.
   claim result.size > 0
   claim every blame in result { blame.harm is not some(:fuel_lost(fuel)) or fuel > 0 }
+  claim every blame in result { blame.harm is none | some(:fuel_lost(_)) }
   claim every blame in result {
     if blame.cause is :event(id) {
       id < voyage.journal.events.size

@@ -52,6 +52,9 @@ spec fn is_parent(lines: [Finding], above: Int, below: Int) -> Bool {
     and every between in above + 1..below { lines[between].depth >= lines[below].depth }
 }
 
+// The angle of this balance toward the end that she's down by. It's negative for the other end.
+spec fn steepness(voyage: Voyage, whole: Balance) -> Int { voyage.pitch.sign() * whole.trim() }
+
 // A figure as a number. A downdraft counts as the lift that would offset it.
 spec fn size_of(lift: Int, harm: Harm?) -> Int {
   match harm {

@@ -68,7 +68,9 @@ fn show_inquest(company: Company, voyage: Voyage, ending: Ending) {
   ui.text(" {circumstances(voyage, ending)}")
   if voyage.design.has_racks() { ui.text(" {bottled_gas_story(voyage)}") }
   if ending is :broke_up {
-    ui.text(" Figures show how much less she'd tilt without each cause, and needn't add up.")
+    ui.text(
+      " Figures show how much less she'd tilt that way without each cause, stopping at level, and needn't add up."
+    )
   }
 
   ui.panel("Why: each event led to those indented below it", height: :fill, () => {
