@@ -2,11 +2,6 @@
 import ./mate
 import ./shipyard { racked_starter }
 
-fn Voyage.leak_empty(edit self, cell: Str) {
-  @tear(cell)
-  while @load(cell).gas > 0 { @leak_gas(grid.named(cell)) }
-}
-
 // Cells that leaked empty
 
 test "a cell that leaked empty looks torn until it's patched, and the patch is put down to its tear" {

@@ -135,6 +135,108 @@ test "if nothing makes a tenth of a degree, the order that turned her hardest st
   expect voyage.why() == ["0:03 You had Ada drop 200 kg of water from D11."]
 }
 
+// Crates and gas that are gone
+
+// Has a crate carried along its deck toward `to`, and put down at `stop`. Nobody walks.
+fn Voyage.stage_shift(edit self, from: Str, to: Str, stop: Str? = none) {
+  @tick += ticks_per_minute
+  @finish(0, shift(from, to))
+  event = @crew[0].task.take()?.carrying else panic("no crate was picked up")
+  var at = grid.named(from)
+  end = grid.named(stop else to)
+  while at != end {
+    next = at + (end - at).sign()
+    @move_crate(at, next, event)
+    at = next
+  }
+}
+
+fn with_two_crates_shifted() -> Voyage {
+  var voyage = calm()
+  for _ in 0..2 { voyage.stage_shift("D5", "D10") }
+  voyage
+}
+
+fn Voyage.snap_by_the_bow(edit self) {
+  @stage(:vent, ["B12", "A11", "C11"], 10)
+  @skip_to_the_wreck()
+}
+
+test "crates that were shifted and then thrown overboard aren't blamed" {
+  var voyage = with_two_crates_shifted()
+  voyage.stage(:jettison, ["D10"], 5)
+  voyage.stage(:jettison, ["D5"], 1)
+  voyage.snap_by_the_bow()
+  expect voyage.inquest_text().contains("was settling toward 35.2° nose down.")
+  expect voyage.why() == ["0:09 You had gas vented 30 times, from 0:09 to 0:38. +35.2°"]
+}
+
+test "a hold's own crates go first, and the shifts are blamed for those that are left" {
+  (thrown, angle, figure) = each((4, "35.0°", "+3.0°"), (3, "36.4°", "+5.9°"))
+  var voyage = with_two_crates_shifted()
+  voyage.stage(:jettison, ["D10"], thrown)
+  voyage.snap_by_the_bow()
+  expect voyage.inquest_text().contains("was settling toward {angle} nose down.")
+  expect voyage.why()[1..] == ["0:01 You had a crate shifted 2 times, from 0:01 to 0:02. {figure}"]
+}
+
+test "crates that were shifted and then burned aren't blamed" {
+  var voyage = with_two_crates_shifted()
+  voyage.set_alight("D10")
+  voyage.burn_down("D10")
+  voyage.stage(:vent, ["A10"], 10)
+  voyage.snap_by_the_bow()
+  expect voyage.why() == ["0:03 You had gas vented 40 times, from 0:03 to 0:42. +46.6°"]
+}
+
+fn with_b3_topped_up() -> Voyage {
+  var voyage = calm(shipyard.racked_starter([("B3", 3)]))
+  voyage.stage(:top_up, ["B3"], 2)
+  voyage
+}
+
+fn Voyage.snap_a_light_ship_by_the_bow(edit self) {
+  @stage(:drop_water, ["D4"], 5)
+  @stage(:vent, ["A10"], 10)
+  @snap_by_the_bow()
+}
+
+test "a cell's own gas goes first, and the top-ups are blamed for what's left" {
+  var voyage = with_b3_topped_up()
+  voyage.stage(:vent, ["B3"], 8)
+  voyage.snap_a_light_ship_by_the_bow()
+  expect voyage.inquest_text().contains("was settling toward 49.5° nose down.")
+  expect voyage.why().first_items(3) == [
+    "0:03 You had gas vented 48 times, from 0:03 to 0:55. +38.0°",
+    "0:11 You had water dropped 5 times, from 0:11 to 0:15. +14.7°",
+    "0:01 You had a cell topped up 2 times, from 0:01 to 0:02. +2.7°",
+  ]
+}
+
+test "top-ups aren't blamed once their cell is empty, however that came about" {
+  var voyage = with_b3_topped_up()
+  match each("vented", "leaked", "burned") {
+    "vented" => voyage.stage(:vent, ["B3"], 10)
+    "leaked" => voyage.leak_empty("B3")
+    else => {
+      voyage.set_alight("B3")
+      voyage.burn_down("B3")
+    }
+  }
+
+  voyage.snap_a_light_ship_by_the_bow()
+  expect voyage.inquest_text().contains("was settling toward 46.8° nose down.")
+  expect voyage.why().filter(row => row.contains("topped up")) == []
+}
+
+test "if nothing makes a tenth of a degree, a crate that's gone still isn't blamed" {
+  var voyage = tipped_by_trifles(is_vented: false)
+  voyage.stage_shift("D10", "D5")
+  voyage.stage(:jettison, ["D5"], 4)
+  voyage.skip_to_the_wreck()
+  expect voyage.why() == ["0:00 Flew into hail.", "0:00 └ Hail tore the cell at B3."]
+}
+
 // The ship after all of these orders that have work to do, leaving out any for the job `spared`.
 fn after_orders(ship: Design, orders: [Order], spared: crew.Job?) -> Voyage {
   var voyage = calm(ship)

@@ -206,6 +206,11 @@ fn Voyage.tear(edit self, place: Str) {
   @tear_one_of([grid.named(place)], :gust, @brush_with(:gale))
 }
 
+fn Voyage.leak_empty(edit self, cell: Str) {
+  @tear(cell)
+  while @load(cell).gas > 0 { @leak_gas(grid.named(cell)) }
+}
+
 fn Voyage.story(self) -> List<Text> { @journal.events.map(event => event.what.sentence()) }
 
 // The last event that this is true of, then its cause, and so on.
