@@ -1,5 +1,6 @@
 // The inquests of keels that orders broke. The helpers that aren't here are in voyage.tests.
-import ./inquest
+import ./inquest { OrderKind }
+import ./mate
 import ./screen/player { Player }
 import ./shipyard
 
@@ -287,4 +288,135 @@ test "a kind of order is blamed for just how much less she'd have hung without i
     expect inquest.findings(voyage)[at].harm == :tilted(tilt)
     expect rows[at].contains(" {count} times") == (count > 1)
   }
+}
+
+// Follows each crate and each kilogram of gas as it goes, and knows nothing of the accounts.
+data Purser {
+  // For each place, where each of its crates was at the launch, in the order that they came.
+  crates: List<List<Place>>,
+  // For each place, what's left of the gas that she cast off with.
+  own_gas: List<Size>,
+}
+
+fn Purser.of(voyage: Voyage) -> Purser {
+  Purser {
+    crates: List.filled_by(grid.place_count, at => {
+      List.filled(voyage.hull.loads[at].cargo / 150, Place(at))
+    }),
+    own_gas: voyage.hull.loads.map(load => load.gas),
+  }
+}
+
+fn Purser.see_carried(edit self, from: Place, to: Place) {
+  at = @crates[from].find_last_where(home => home != from) else 0
+  home = @crates[from].remove(at)
+  @crates[to].push(home)
+}
+
+fn Purser.see_losses(edit self, before: Voyage, after: Voyage) {
+  for place, now in after.hull.loads {
+    @own_gas[place] = max(@own_gas[place] - max(before.hull.loads[place].gas - now.gas, 0), 0)
+    while 150 * @crates[place].size > now.cargo {
+      _ = @crates[place].remove(@crates[place].find(place) else 0)
+    }
+  }
+}
+
+// What she'd hold if the crates that are aboard had never moved, or with only her own gas.
+fn Purser.loads_without(self, kind: OrderKind, voyage: Voyage) -> List<Load> {
+  homes = @crates.flat_map(here => here)
+  List.filled_by(grid.place_count, place => if kind is :topping_up {
+    Load { ..voyage.hull.loads[place], gas: @own_gas[place] }
+  } else {
+    Load { ..voyage.hull.loads[place], cargo: 150 * homes.count(home => home == place) }
+  })
+}
+
+// Has one hand shift a crate, and often recalls them on the way.
+fn Voyage.shift_any_crate(edit self, edit purser: Purser, edit rng: Rng) {
+  what = [mate.Command.shift_aft, :shift_forward][rng.below(2)]
+  cursor = rng.choice(grid.places_where(place => @loose_crates(place) > 0)) else return
+  :sent(sent, picked) = mate.command(edit self, what, cursor) else return
+  while @crew[picked.who].task is some(task) and task.carrying is none { @work_the_ship() }
+  for _ in 0..rng.below(40) { @work_the_ship() }
+  @recall(picked.who)
+  purser.see_carried(sent.place, @crew[picked.who].place)
+}
+
+fn Voyage.lose_any_crates(edit self, edit rng: Rng) {
+  place = rng.choice(grid.places_where(place => @loose_crates(place) > 0)) else return
+  if rng.below(4) > 0 or @hull.loads[place].crew > 0 {
+    return @stage(:jettison, [grid.name_of(place)], rng.between(1, @loose_crates(place)))
+  }
+
+  @set_alight(grid.name_of(place))
+  @burn_down(grid.name_of(place))
+}
+
+fn Voyage.lose_any_gas(edit self, edit rng: Rng) {
+  cell = grid.name_of(rng.choice(@design.places_of(:hydrogen)) else return)
+  if @load(cell).gas == 0 { return }
+  if rng.below(2) == 0 { return @stage(:vent, [cell], rng.below(10)) }
+  @tear(cell)
+  for _ in 0..rng.below(120) { @leak_gas(grid.named(cell)) }
+  @stage(:patch, [cell], 1)
+}
+
+test "shifts and top-ups are blamed for just what's still aboard" (seed: u64) {
+  var ship = shipyard.racked_ship(seed), rng = random.new(seed)
+  for walkway in ship.places_of(:walkway) {
+    if rng.below(6) == 0 { ship.fit(walkway, :hold) }
+  }
+
+  var voyage = calm(ship), purser = Purser.of(voyage)
+  voyage.altitude = 1000  // With her extra holds, she may have been too heavy to rise.
+  for step in 1..=40 {
+    before = voyage
+    match rng.below(8) {
+      0..=2 => voyage.shift_any_crate(edit purser, edit rng)
+      3 => voyage.lose_any_crates(edit rng)
+      4 => voyage.lose_any_gas(edit rng)
+      else => if rng.choice(ship.places_of(:hydrogen)) is some(cell) {
+        voyage.stage(:top_up, [grid.name_of(cell)], 1)
+      }
+    }
+
+    purser.see_losses(before, voyage)
+    if step % 10 == 0 {
+      for end in [-1, 1] { expect_fair_figures(voyage, purser, end) }
+    }
+  }
+}
+
+// Vents from the stern, or for -1 from the bow, until she snaps.
+fn expect_fair_figures(take voyage: Voyage, take purser: Purser, end: Int) {
+  before = voyage
+  for place in voyage.design.places().sorted_by(place => end * grid.column_of(place)) {
+    while voyage.hull.loads[place].gas > 0 and voyage.hull.balance.trim().abs() < breaking_pitch {
+      voyage.stage(:vent, [grid.name_of(place)], 1)
+    }
+  }
+
+  if voyage.hull.balance.trim().abs() < breaking_pitch { return }
+  voyage.skip_to_the_wreck()
+  purser.see_losses(before, voyage)
+  for kind in [OrderKind.shifting_crates, :topping_up] {
+    spared = Balance.of(purser.loads_without(kind, voyage))
+    tilt = voyage.hull.balance.trim().abs() - max(voyage.pitch.sign() * spared.trim(), 0)
+    expect voyage.figure_for(kind) == if tilt > 0 { tilt } else { none }
+  }
+}
+
+fn Voyage.figure_for(self, kind: OrderKind) -> Int? {
+  line = try inquest.findings(self).first_where(finding => match finding.cause {
+    :orders(joined, _) => joined == kind
+    :event(id) => match @journal.events[id].what {
+      :shifted_crate(_, _, _) => kind is :shifting_crates
+      :topped_up(_, _, _) => kind is :topping_up
+      else => false
+    }
+    else => false
+  })
+
+  if line.harm is some(:tilted(tilt)) { tilt } else { none }
 }
