@@ -1,7 +1,9 @@
 import random
 import sim
 import system { FakeDisk }
+import ./balance { Load }
 import ./captain
+import ./grid
 import ./screen/player { Player }
 import ./shipyard
 
@@ -126,6 +128,19 @@ test "orders that an earlier release left under way are carried out as they were
   expect voyage.ending == :ditched and voyage.tick == 390 and voyage.journal.events.size == 23
   expect (voyage.distance, voyage.hull.balance.lift, voyage.hull.balance.weight)
     == (76_531, 8400, 10_102)
+}
+
+// The last release that didn't keep where a crate was put down saved the starter ship. One crate
+// from D5 was left at D6 on its way to D10, and the next got there.
+test "crates that an earlier release left partway are still where it left them" {
+  voyage = old_shelf().load_voyage("shifted").voyage else panic("there's no voyage")
+  expect crates_by_place(voyage.hull.loads) == ["D5 1", "D6 1", "D10 4"]
+}
+
+fn crates_by_place(loads: [Load]) -> List<Text> {
+  grid
+    .places_where(place => loads[place].cargo > 0)
+    .map(place => "{grid.name_of(place)} {loads[place].cargo / 150}")
 }
 
 test "a design and a voyage can share a name, and other files aren't listed" {
