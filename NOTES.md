@@ -1,7 +1,10 @@
 # Notes
 
 ## Open questions about the spec
-There are none.
+- **Who answers for a crate that was shifted and then lost?** Its shift no longer does, and no other
+  cause's figure changes, so a jettison or a fire still counts from where the crate was lost. If
+  crates are carried forward and thrown overboard there, no line has a figure for the lighter stern.
+  The other reading counts the loss from where she cast off with the crate.
 
 ## Rules that must always hold
 1. **Lift and trim come only from what's aboard and where it sits.** Losing gas aft sinks the tail,
@@ -14,7 +17,8 @@ There are none.
    and the one that did the most harm comes first. A sinking's figures add up, with no kilogram
    counted twice: what she cast off with, plus what she shed and topped up, less her losses, is what
    she ended with. No kind of order is blamed for more tilt than those orders made together.
-   No cause of a broken keel is blamed for more than her whole angle.
+   No cause of a broken keel is blamed for more than her whole angle, or for shifting or topping up
+   what's no longer aboard.
 6. **Every crossing that I finish pays, once,** and no wreck leaves me unable to fly again.
 7. **What I save comes back exactly as it was,** even partway through a top-up or draining a tank,
    and a failed save never destroys an earlier one. What an earlier release saved still opens.
@@ -100,7 +104,13 @@ The owner has settled the first seventeen.
   figure is her whole angle, and it's ranked by that.
 - A broken keel's inquest says in one sentence what its figures mean, and that they needn't add up.
 - If nothing makes a tenth of a degree, a broken keel is blamed on the one event that turned her
-  hardest, with no figure. That may be one order of many.
+  hardest, with no figure. That may be one order of many. If only shifts of crates that are gone
+  turned her, it's the loss of such a crate.
+- For a broken keel, shifts and top-ups count only for the crates and gas of theirs that are still
+  aboard, however the rest were lost. Their lines still count every order. Where a place held both,
+  what she cast off with there is lost first, and then what came earliest.
+- A shift takes the crate that was last sent to that place, before any that she cast off with there.
+  A crate that's back where it began counts as one that she cast off with.
 - A crate's step that undoes an earlier shift comes off the latest such shift, whichever crate that
   moved. So crates that end up where they began are blamed for nothing, as with the crew's walking.
 - An inquest ranks each first cause by all the harm that's indented below it, along with its own.

@@ -63,6 +63,11 @@ bottled gas was unused or lost to fire, and a sinking's sum gives what was toppe
 For a broken keel, each figure is how much less she'd have tilted that way without that cause, or
 with none of those orders, so the figures needn't add up.
 - A figure stops at level. If she'd otherwise have hung the other way, it's her whole angle.
+- Shifts and top-ups only count for the crates and gas of theirs that are still aboard, though their
+  lines count every order. Where a hold or a cell had both, what she cast off with there counts as
+  going first. A crate's loss is judged by where it was lost, even if it had been shifted there.
+- An earlier release's save doesn't say where a shift was cut short, so if crates are lost, the
+  inquest may be wrong about which of those it was.
 - A line such as "The engines were set to cruise" stands for the fuel burned at that setting.
 
 If she was lost adrift with no fuel, it blames casting off short, fire, draining, your throttle
@@ -157,11 +162,12 @@ works for the right time and then does what was ordered.
   for more than her whole angle. What's proved is that the figure is just how much less she'd tilt,
   stopping at level, with that cause's account undone and all else left as it is. All the orders of
   a kind are one cause, and the launch is blamed for any trim that way.
-- That isn't always how she'd really have hung, since a cause is blamed in full even if a later one
-  offset it. A shift is still blamed after its crate has gone overboard or burned, and a top-up
-  after its gas has leaked away. REVIEWS.md lists this as a bug.
-- If no cause has a figure, the keel is blamed on an event that turned her that way. That this one
-  turned her hardest is only tested.
+- For top-ups, what's undone is all that they gave each cell, or the gas that it still has if that's
+  less. For shifts, each crate that's still aboard is put back where it began. Finding those crates
+  and where they began is only tested.
+- If no cause has a figure, the keel is blamed on an event that turned her that way, or on the loss
+  of a crate whose shift did. That this one turned her hardest, and that it's never a shift or a
+  top-up of what's gone, are only tested.
 - Drifting with fuel aboard is blamed on one event for each engine, which is the stall, the fire or
   the burning away that keeps it stopped. Whether engines share the blame for a ship that also ran
   dry is only tested.

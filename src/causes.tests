@@ -93,8 +93,8 @@ test "a trim and a figure past 90° read as over 90°, and all fits the smallest
 }
 
 // Three cells aft lose their gas a kilogram at a time, by vents or by tears.
-fn tipped_by_trifles(is_vented: Bool) -> Voyage {
-  var voyage = calm()
+fn tipped_by_trifles(is_vented: Bool, take ship: Design = Design.starter()) -> Voyage {
+  var voyage = calm(ship)
 
   // With her engines stopped, she burns no fuel that could be blamed.
   for engine in voyage.running_engines() { voyage.stall(engine) }
@@ -236,6 +236,62 @@ test "if nothing makes a tenth of a degree, a crate that's gone still isn't blam
   voyage.stage(:jettison, ["D5"], 4)
   voyage.skip_to_the_wreck()
   expect voyage.why() == ["0:00 Flew into hail.", "0:00 └ Hail tore the cell at B3."]
+}
+
+test "if nothing makes a tenth of a degree, a top-up only counts for the gas that's left" {
+  (lost, cause) = each(
+    (100, "You had Ada top up the cell at A8 with 200 kg of lift."),
+    (199, "Hail tore the cell at B3."),
+    (200, "Hail tore the cell at B3."),
+  )
+
+  var ship = shipyard.racked_starter([("A8", 0)])
+  ship.fit(grid.named("E10"), :rack)
+  var voyage = tipped_by_trifles(is_vented: false, ship: ship)
+  voyage.stage(:top_up, ["A8"], 1)
+  for _ in 0..lost {
+    tear = voyage.record(:torn(grid.named("A8"), :hail), voyage.brush_with(:hail))
+    voyage.hull.change(grid.named("A8"), tear, load => load.gas -= 1)
+  }
+
+  voyage.skip_to_the_wreck()
+  expect voyage.why().last() is some(row) and row.ends_with(cause)
+}
+
+test "a keel that only crates that are gone turned is blamed on the loss of one" {
+  var ship = Design.drawn(["", "", "", "gggggggggg", "kwwwcwwkef"])
+  for (name, steps) in [("E1", 2), ("E8", -3), ("E10", -3)] {
+    ship.change_fill(grid.named(name), steps)
+  }
+
+  for cell in ship.places_of(:hydrogen) { ship.change_fill(cell, -2) }
+  var voyage = with_stopped_engines(ship)
+  for _ in 0..5 { voyage.stage_shift("E1", "E8") }
+  voyage.stage(:jettison, ["E8"], 5)
+  voyage.altitude = 1000
+  voyage.skip_to_the_wreck()
+  expect voyage.why() == ["0:06 You had Ada throw a crate overboard from E8."]
+}
+
+test "each crate counts from its own hold, wherever it was put down" {
+  var ship = Design.starter()
+  ship.fit(grid.named("D9"), :hold)
+  var voyage = calm(ship)
+  voyage.stage_shift("D5", "D10", stop: "D6")
+  voyage.stage_shift("D10", "D5", stop: "D8")
+  voyage.stage_shift("D9", "D10")
+  (thrown, homes) = each(("D6", [2, 3, 3]), ("D8", [3, 3, 2]))
+  voyage.stage(:jettison, [thrown], 1)
+  loads = voyage.loads_without_shifts()
+  expect ship.places_of(:hold).map(hold => loads[hold].cargo / 150) == homes
+}
+
+test "crates that two hands exchange at the same time aren't blamed when one hold is emptied" {
+  var voyage = calm()
+  for way in [shift("D5", "D10"), shift("D10", "D5")] { _ = voyage.give(way) }
+  voyage.finish_work()
+  voyage.stage(:jettison, [each("D5", "D10")], 3)
+  expect voyage.loads_without_shifts() == voyage.hull.loads
 }
 
 // The ship after all of these orders that have work to do, leaving out any for the job `spared`.

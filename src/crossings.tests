@@ -172,6 +172,7 @@ fn expect_a_true_log(voyage: Voyage) {
 
   expect_the_worst_first(voyage)
   expect_the_sums_to_add_up(voyage)
+  expect_the_crates_traced(voyage)
   if voyage.ending == :broke_up { expect_orders_judged_together(voyage) }
 
   // A voyage is held to its claims as it's opened, and no real one may fall foul of that.
@@ -259,6 +260,27 @@ fn expect_the_worst_first(voyage: Voyage) {
   expect shown == done
 }
 
+fn has_lost_crates(voyage: Voyage) -> Bool {
+  voyage.hull.total(load => load.cargo)
+    < forecast.launch_loads(voyage.design).sum(load => load.cargo)
+}
+
+fn has_lost_topped_up_gas(voyage: Voyage) -> Bool {
+  voyage.design.places().any(place => {
+    voyage.hull.loads[place].gas < voyage.journal.events.sum(event => {
+      if event.what is :topped_up(_, cell, flow) and cell == place { flow.gas } else { 0 }
+    })
+  })
+}
+
+// However many hands carried them at once, the crates are traced to where they really are.
+fn expect_the_crates_traced(voyage: Voyage) {
+  aboard = voyage.trace_crates().filter(crate => crate.lost_to is none)
+  for place, load in voyage.hull.loads {
+    expect crate_weight * aboard.count(crate => crate.place == place) == load.cargo
+  }
+}
+
 fn expect_orders_judged_together(voyage: Voyage) {
   findings = inquest.findings(voyage)
   events = List.filled_by(voyage.journal.events.size, id => Cause.event(id))
@@ -269,6 +291,15 @@ fn expect_orders_judged_together(voyage: Voyage) {
     var spared = Balance {}
     for id, account in voyage.hull.accounts {
       if not orders.has(:event(id)) { spared = spared.plus(account) }
+    }
+
+    // The purser in causes.tests checks these two. If nothing of theirs was lost, they're as above.
+    if kind == "shifting crates" and has_lost_crates(voyage) {
+      spared = Balance.of(voyage.loads_without_shifts())
+    }
+
+    if kind == "topping up" and has_lost_topped_up_gas(voyage) {
+      spared = Balance.of(voyage.loads_without_top_ups())
     }
 
     tilt = voyage.hull.balance.trim().abs() - max(voyage.pitch.sign() * spared.trim(), 0)

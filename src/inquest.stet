@@ -9,7 +9,7 @@ import ./forecast { Forecast }
 import ./happening { Happening }
 import ./hull { Hull }
 import ./journal { EventId }
-import ./voyage { Voyage, launch_event }
+import ./voyage { Crate, Voyage, launch_event }
 import ./waste { Steepest }
 
 // Lift and fuel are in kilograms, a drag is in meters, and a tilt is in tenths of a degree.
@@ -234,14 +234,30 @@ fn tilting_orders(voyage: Voyage) -> List<Blame> {
   blamed
 }
 
-// How much less steeply she'd have hung with no order of this kind.
+// How much less she'd have tilted with no order of this kind. Shifts and top-ups only count for
+// what of theirs is still aboard.
 fn tilt_by_orders(voyage: Voyage, kind: OrderKind) -> Int {
-  spec spared = voyage.hull.balance_without(orders_of(voyage, kind))
-  claim result == steepness(voyage, voyage.hull.balance) - max(steepness(voyage, spared), 0)
-  claim result <= voyage.hull.balance.trim().abs()
-  claim if orders_of(voyage, kind).is_empty() { result <= 0 }
+  spec spared = match kind {
+    :shifting_crates => Balance.of(voyage.loads_without_shifts())
+    :topping_up => Balance.of(voyage.loads_without_top_ups())
+    else => voyage.hull.balance_without(orders_of(voyage, kind))
+  }
 
-  rest = voyage.hull.balance_without(orders_of(voyage, kind))
+  claim if not orders_of(voyage, kind).is_empty() {
+    result == steepness(voyage, voyage.hull.balance) - max(steepness(voyage, spared), 0)
+  }
+
+  claim result <= voyage.hull.balance.trim().abs()
+  claim if orders_of(voyage, kind).is_empty() { result == 0 }
+
+  orders = orders_of(voyage, kind)
+  if orders.is_empty() { return 0 }
+  rest = match kind {
+    :shifting_crates => Balance.of(voyage.loads_without_shifts())
+    :topping_up => Balance.of(voyage.loads_without_top_ups())
+    else => voyage.hull.balance_without(orders)
+  }
+
   tilt_from(voyage, voyage.hull.balance.trim() - rest.trim())
 }
 
@@ -289,8 +305,10 @@ fn greatest_pusher(voyage: Voyage) -> List<Blame> {
   claim every blame in result {
     blame.harm is none
       and blame.cause is :event(event)
-      and voyage.hull.accounts.get(event) is some(account)
-      and voyage.pitch.sign() * balance.moment(voyage.hull.balance, account) > 0
+      and any id, account in voyage.hull.accounts {
+        event == (loss_after(voyage.trace_crates(), id) else id)
+          and voyage.pitch.sign() * balance.moment(voyage.hull.balance, account) > 0
+      }
   }
 
   claim if voyage.is_fate_true() and voyage.ending == :broke_up { result.size == 1 }
@@ -304,13 +322,35 @@ fn greatest_pusher(voyage: Voyage) -> List<Blame> {
     cases voyage.pitch > 0
   }
 
-  pushes = voyage.hull.accounts.filter_map((event, account) => {
-    push = voyage.pitch.sign() * voyage.hull.balance.moment_of(account)
-    if push > 0 { (event, push) } else { none }
+  crates = voyage.trace_crates()
+  pushers = voyage.hull.accounts.filter_map((event, account) => {
+    if push_of(voyage, account) > 0 { event } else { none }
   })
 
-  (event, _) = pushes.max_by(((_, push)) => push) else return []
-  [Blame { cause: :event(event), harm: none }]
+  // Every wreck has a cause. So if she was only turned by shifts of crates that are gone, it's the
+  // loss of such a crate.
+  hardest = pushers.max_by(event => {
+    is_gone = loss_after(crates, event) is not none
+    (if is_gone { 0 } else { push_of(voyage, what_remains(voyage, event)) }, is_gone)
+  }) else return []
+
+  [Blame { cause: :event(loss_after(crates, hardest) else hardest), harm: none }]
+}
+
+fn push_of(voyage: Voyage, change: Balance) -> Int {
+  voyage.pitch.sign() * voyage.hull.balance.moment_of(change)
+}
+
+// If this is the shift of a crate that's gone, the event that lost it.
+fn loss_after(crates: [Crate], event: EventId) -> EventId? {
+  crates.first_where(crate => crate.shifts.has(event))?.lost_to
+}
+
+// An event's account, or for a top-up, just the gas that's left of it.
+fn what_remains(voyage: Voyage, event: EventId) -> Balance {
+  if not is_top_up(voyage, event) { return voyage.hull.account_of(event) }
+  with_it = Balance.of(voyage.loads_without_top_ups(event + 1))
+  with_it.minus(Balance.of(voyage.loads_without_top_ups(event)))
 }
 
 // Engines that had all stopped while there was still fuel share the blame for a ship that ran dry.

@@ -75,6 +75,7 @@ fn Voyage.finish(edit self, who: Size, order: Order) {
     :fetch_crate => {
       hold = order.destination else panic("a crate was fetched with nowhere to take it")
       event = @record(:shifted_crate(person, place, hold))
+      @shifted_to[event] = place
       @crew[who].task = Task { order: Order { job: :stow_crate, place: hold }, carrying: event }
     }
     :jettison => {

@@ -267,8 +267,9 @@ fn Voyage.move_hand(edit self, who: Size, to: Place) {
 fn Voyage.move_crate(edit self, from: Place, to: Place, shift: EventId) {
   proved require @journal.what(shift) is some(:shifted_crate(_, _, _))
   proved require grid.are_neighbors(from, to)
-  claim identical(self, Voyage { ..old self, hull: @hull })
+  claim identical(self, Voyage { ..old self, hull: @hull, shifted_to: @shifted_to })
 
+  @shifted_to[shift] = to
   charged = @shift_undone_by(from, to) else shift
   @hull.change(from, charged, load => load.cargo -= crate_weight)
   @hull.change(to, charged, load => load.cargo += crate_weight)

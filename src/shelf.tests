@@ -3,6 +3,7 @@ import sim
 import system { FakeDisk }
 import ./balance { Load }
 import ./captain
+import ./crew { Order }
 import ./grid
 import ./screen/player { Player }
 import ./shipyard
@@ -135,6 +136,26 @@ test "orders that an earlier release left under way are carried out as they were
 test "crates that an earlier release left partway are still where it left them" {
   voyage = old_shelf().load_voyage("shifted").voyage else panic("there's no voyage")
   expect crates_by_place(voyage.hull.loads) == ["D5 1", "D6 1", "D10 4"]
+  expect crates_by_place(voyage.loads_without_shifts()) == ["D5 3", "D10 3"]
+}
+
+test "crates that an earlier release shifted stop counting as they're thrown overboard" {
+  var voyage = old_shelf().load_voyage("shifted").voyage else panic("there's no voyage")
+  steps: List<(Str, Int, List<Text>)> = [
+    ("D10", 3, ["D5 3"]),
+    ("D6", 1, ["D5 2"]),
+    ("D10", 1, ["D5 1"]),
+    ("D5", 1, []),
+  ]
+
+  for (place, count, homes) in steps {
+    for _ in 0..count {
+      _ = voyage.give(Order { job: :jettison, place: grid.named(place) })
+    }
+
+    while voyage.crew.any(hand => hand.task is not none) { voyage.advance() }
+    expect crates_by_place(voyage.loads_without_shifts()) == homes
+  }
 }
 
 fn crates_by_place(loads: [Load]) -> List<Text> {

@@ -1,6 +1,6 @@
 // One crossing, which moves on a tick at a time. It uses no clock and no chance but its own seed,
 // so the same orders always give the same voyage.
-part bottles, causes, draining, fire, fuel, hazards, ice, jobs, orders
+part bottles, causes, draining, fire, fuel, hazards, ice, jobs, orders, remains
 
 import bytes { Bytes }
 import random { Rng }
@@ -58,6 +58,8 @@ pub type Voyage {
   // and part of a kilogram from before them.
   unpaid: List<Quarter> = [],
   grams_carried: OddGrams = 0,
+  // How far each shift has carried its crate. The log only says which hold it set out for.
+  shifted_to: Map<EventId, Place> = Map(),
   rng: Rng,
 }
   claim @damage.size == grid.place_count
