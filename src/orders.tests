@@ -32,13 +32,31 @@ test "the oldest fire is fought first" {
 }
 
 test "the thickest ice is chipped first" {
+  var voyage = iced([("A5", 20), ("A7", 30), ("A9", 10)])
+  expect voyage.chosen_by(:chip_ice) == ["A7", "A5", "A9"]
+}
+
+fn iced(patches: [(Str, Size)]) -> Voyage {
   var voyage = calm()
   icing = voyage.begin_icing()
-  for (cell, weight) in [("A5", 20), ("A7", 30), ("A9", 10)] {
-    glaze(edit voyage, cell, icing, weight)
-  }
+  for (cell, weight) in patches { glaze(edit voyage, cell, icing, weight) }
+  voyage
+}
 
-  expect voyage.chosen_by(:chip_ice) == ["A7", "A5", "A9"]
+test "ice that an order will knock off isn't offered again, unless that hand is recalled" {
+  var voyage = iced([("A11", 100), ("A10", 90), ("A5", 80)])
+  cursor = each("C6", "A10")
+  expect voyage.answer_to("i").starts_with("Ada will chip the ice at A11")
+  expect voyage.answer_to("i", cursor).starts_with("Bram will chip the ice at A5")
+  expect voyage.answer_to("i", cursor) == "No ice is waiting to be chipped off."
+  expect voyage.answer_to("1i").starts_with("Ada will chip the ice at A11")
+}
+
+test "an order whose own ice has melted will knock none off, so the ice beside it is offered" {
+  var voyage = iced([("A11", 1), ("A10", 1)])
+  _ = voyage.give(order(:chip_ice, "A11"))
+  voyage.remove_ice(0, 1)
+  expect voyage.chosen_by(:chip_ice) == ["A10"]
 }
 
 test "a hand who's cut off puts down their crate, and nobody is sent on without it" {
