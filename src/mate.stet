@@ -43,7 +43,8 @@ spec fn is_left_to_do(voyage: Voyage, ahead: [Load], order: Order) -> Bool {
 
   voyage.is_called_for(order) and match order.job {
     :stand | :stow_crate => true
-    :patch | :fight_fire | :chip_ice | :mend => alike == 0
+    :patch | :fight_fire | :mend => alike == 0
+    :chip_ice => not will_be_knocked_off(voyage, order.place)
     :vent => voyage.hull.loads[order.place].gas > alike * 75
     :drop_water => voyage.hull.loads[order.place].water > alike * 200
     :drain => voyage.hull.loads[order.place].fuel > alike * 150
@@ -51,6 +52,16 @@ spec fn is_left_to_do(voyage: Voyage, ahead: [Load], order: Order) -> Bool {
     :top_up => voyage.has_gas_to_draw_on(ahead)
       and voyage.is_sound_cell(order.place)
       and ahead[order.place].gas < 750
+  }
+}
+
+// Chipping clears its own column and the one on either side, unless its own ice has already gone.
+spec fn will_be_knocked_off(voyage: Voyage, ice: Place) -> Bool {
+  any hand in voyage.crew {
+    hand.task is some(task)
+      and task.order.job is :chip_ice
+      and voyage.hull.loads[task.order.place].ice > 0
+      and -1 <= column_of(task.order.place) - column_of(ice) <= 1
   }
 }
 

@@ -87,3 +87,23 @@ test "in any ship, whoever is sent arrives just when promised" (seed: u64) {
     voyage.recall(picked.who)
   }
 }
+
+// This goes by what the hands then do, and knows nothing of how far a chip reaches.
+test "however often i is pressed, nobody walks for nothing, and no ice is passed over" (seed: u64) {
+  var voyage = calm(shipyard.any_ship(seed)), rng = random.new(seed)
+  icing = voyage.begin_icing()
+  for place in rng.sample(voyage.exposed_places(), rng.between(1, 8)) {
+    glaze(edit voyage, grid.name_of(place), icing, rng.between(1, 99))
+  }
+
+  var sent = 0, reply = mate.Reply.needless
+  loop {
+    cursor = rng.choice(voyage.exposed_places()) else panic("she has no parts")
+    reply = mate.command(edit voyage, :chip_ice, cursor)
+    if reply is :sent(_, _) { sent += 1 } else { break }
+  }
+
+  while voyage.crew.any(hand => hand.task is not none) { voyage.work_the_ship() }
+  expect voyage.journal.events.count(event => event.what is :chipped_ice(_, _, _)) == sent
+  expect (reply is :needless) == (voyage.ice() == 0)
+}
