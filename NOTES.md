@@ -80,6 +80,9 @@ The owner has settled the first seventeen.
   further aft. Venting, dropping water, jettisoning and topping up allow for draining under way.
 - Fuel that earlier orders will drain isn't offered again. That's judged by what the tanks hold now,
   and none is kept back for the engines, so she can be drained dry.
+- Chipping clears the ice of its own column and the one on either side. Ice that an order under way
+  will knock off isn't offered again, even under the cursor. If there's no other, the refusal says
+  that no ice is waiting.
 - A fire can spread after 8 minutes, and destroys a rack in 15, a gas cell in 20 and anything else
   in 30. Helium cells and ballast tanks don't burn. Lightning tears a helium cell instead.
 - A rack catches fire as readily as a fuel tank, and loses no gas until it burns away, with its

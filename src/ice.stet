@@ -53,12 +53,17 @@ fn Voyage.melt(edit self) {
   }
 }
 
-// Ice comes off in sheets, which take that of the columns on either side too. Returns its weight.
+// Ice comes off in sheets, which take that of the columns on either side too.
+pub fn is_same_sheet(chipped: Place, other: Place) -> Bool {
+  (grid.column_of(other) - grid.column_of(chipped)).abs() <= 1
+}
+
+// Returns the weight that came off.
 fn Voyage.chip_ice(edit self, place: Place) -> Size {
   var total: Size = 0
   for at in reverse 0..@glazes.size {
     glaze = @glazes[at]
-    if (grid.column_of(glaze.place) - grid.column_of(place)).abs() <= 1 {
+    if is_same_sheet(place, glaze.place) {
       total += glaze.weight
       @remove_ice(at, glaze.weight)
     }

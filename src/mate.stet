@@ -5,7 +5,8 @@ import ./crew { Assignment, Job, Order }
 import ./design { max_fill }
 import ./grid { Place, column_of }
 import ./voyage {
-  Refusal, Voyage, crate_weight, drained_from, fuel_per_drain, gas_per_vent, water_per_drop,
+  Refusal, Voyage, crate_weight, drained_from, fuel_per_drain, gas_per_vent, is_same_sheet,
+  water_per_drop,
 }
 
 pub table Command | key: Char | job: Job     | if_needless: Str {
@@ -205,7 +206,10 @@ fn is_waiting(voyage: Voyage, ahead: [Load], order: Order) -> Bool {
   load = voyage.hull.loads[order.place]
   match order.job {
     :stand | :stow_crate => true
-    :patch | :fight_fire | :chip_ice | :mend => alike == 0
+    :patch | :fight_fire | :mend => alike == 0
+    :chip_ice => count_under_way(voyage, other => {
+      other.job is :chip_ice and voyage.has_work(other) and is_same_sheet(other.place, order.place)
+    }) == 0
     :vent => load.gas > alike * gas_per_vent
     :drop_water => load.water > alike * water_per_drop
     :drain => load.fuel > alike * fuel_per_drain
