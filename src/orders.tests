@@ -31,6 +31,64 @@ test "the oldest fire is fought first" {
   expect voyage.chosen_by(:fight_fire) == ["A7", "A9", "A5"]
 }
 
+// A gust has torn this cell, and it has this much gas left.
+fn Voyage.leak_down_to(edit self, cell: Str, gas: Size) {
+  @tear(cell)
+  leak = @damage[grid.named(cell)].leak else panic("it isn't torn")
+  @hull.change(grid.named(cell), leak.event, load => load.gas = gas)
+}
+
+fn Voyage.burning_for(edit self, name: Str, ticks: Size) {
+  @set_alight(name)
+  if edit @damage[grid.named(name)].fire is some(fire) { fire.age = ticks }
+}
+
+test "a leak that will have emptied before it's patched comes after one that won't" {
+  var voyage = calm()
+  voyage.leak_down_to("A5", 50)
+  voyage.tear("A10")
+  expect voyage.answer_to("p").starts_with("Ada will patch the leak at A10")
+  voyage.finish_work()
+  expect voyage.load("A10").gas == 568
+}
+
+test "a leak still comes first if it can be saved, or is under the cursor, or is the only one" {
+  (gas, cursor, has_another) = each((200, "C6", true), (50, "A5", true), (50, "C6", false))
+  var voyage = calm()
+  voyage.leak_down_to("A5", gas)
+  if has_another { voyage.tear("A10") }
+  expect voyage.answer_to("p", cursor).starts_with("Ada will patch the leak at A5")
+}
+
+test "a leak is past saving if its last gas goes in the quarter minute that the patch would end" {
+  // Ada takes 12 ticks to get there, and 12 to patch it.
+  (gas, first) = each((24 * 7, "A10"), (24 * 7 + 1, "A5"))
+  var voyage = calm()
+  voyage.leak_down_to("A5", gas)
+  voyage.tear("A10")
+  expect voyage.chosen_by(:patch)[0] == first
+}
+
+test "leaks that are past saving go fastest first, and before a cell that has leaked empty" {
+  var voyage = calm(shipyard.racked_starter())
+  voyage.leak_empty("A4")
+  voyage.tear_one_of([grid.named("A5")], :hail, voyage.brush_with(:hail))
+  while voyage.load("A5").gas > 20 { voyage.leak_gas(grid.named("A5")) }
+  voyage.leak_down_to("A6", 20)
+  voyage.tear_one_of([grid.named("A7")], :lightning, voyage.brush_with(:thunder))
+  expect voyage.chosen_by(:patch) == ["A7", "A6", "A5", "A4"]
+}
+
+test "a fire that will have burned away before it's out comes after one that won't" {
+  var voyage = calm()
+  voyage.burning_for("B12", ticks_to_burn_out(:hydrogen) - 2 * ticks_per_minute)
+  voyage.set_alight("A6")
+  var pointed = copy voyage
+  expect voyage.answer_to("f").starts_with("Ada will fight the fire at A6")
+  expect voyage.answer_to("f").contains("will fight the fire at B12")
+  expect pointed.answer_to("f", "B12").contains("will fight the fire at B12")
+}
+
 test "the thickest ice is chipped first" {
   var voyage = iced([("A5", 20), ("A7", 30), ("A9", 10)])
   expect voyage.chosen_by(:chip_ice) == ["A7", "A5", "A9"]
