@@ -165,3 +165,64 @@ test "however often i is pressed, nobody walks for nothing, and no ice is passed
   expect voyage.journal.events.count(event => event.what is :chipped_ice(_, _, _)) == sent
   expect (reply is :needless) == (voyage.ice() == 0)
 }
+
+// Gives the order, and plays on with no new harm to see if it's done in time. It's none if nobody
+// could be sent.
+fn is_done_in_time(take voyage: Voyage, tried: Order) -> Bool? {
+  picked = voyage.give(tried) catch _ { return none }
+  while voyage.crew[picked.who].task is not none {
+    voyage.leak_gas(tried.place)
+    if voyage.damage[tried.place].fire is some(fire) {
+      part = voyage.design.part_at(tried.place) else panic("there's no part")
+      voyage.feed_fire(tried.place)
+      if fire.age + 1 == ticks_to_burn_out(part) { return false }
+    }
+
+    voyage.work_the_ship()
+    if tried.job is :patch and voyage.hull.loads[tried.place].gas == 0 { return false }
+  }
+
+  true
+}
+
+// The fastest leak or the oldest fire that nobody is seeing to, out of those that can be saved if
+// any can.
+fn most_pressing(voyage: Voyage, job: crew.Job) -> Place? {
+  choices = voyage.design.places().filter_map(place => {
+    (damage, tried) = (voyage.damage[place], Order { job, place })
+    urgency = try if job is :patch { damage.leak?.rate } else { damage.fire?.age }
+    if voyage.crew.any(hand => hand.task?.order == tried) { return none }
+    (not try is_done_in_time(voyage, tried), -urgency, place)
+  })
+
+  (try choices.min()).2
+}
+
+test "p and f go to what the hand would really save, whatever else is under way" (seed: u64) {
+  var voyage = calm(shipyard.any_ship(seed)), rng = random.new(seed)
+  cells = rng.sample(voyage.design.places_of(:hydrogen), 4)
+  for cell in cells {
+    if rng.below(4) > 0 and voyage.hull.loads[cell].gas > 0 {
+      voyage.leak_down_to(grid.name_of(cell), min(rng.between(1, 600), voyage.hull.loads[cell].gas))
+    }
+
+    if rng.below(2) == 0 { voyage.burning_for(grid.name_of(cell), rng.below(80)) }
+  }
+
+  if rng.choice(voyage.design.places_of(:engine)) is some(engine) {
+    voyage.burning_for(grid.name_of(engine), rng.below(120))
+  }
+
+  cabin = voyage.crew[0].place
+  for _ in 0..4 {
+    for what in [Command.patch, :fight_fire] {
+      var pressed = copy voyage
+      reply = mate.command(edit pressed, what, cabin)
+      chosen: Place? = if reply is :sent(sent, _) { sent.place } else { none }
+      expect chosen == most_pressing(voyage, what.job)
+    }
+
+    what = [Command.patch, :fight_fire, :vent][rng.below(3)]
+    _ = mate.command(edit voyage, what, rng.choice(cells) else return)
+  }
+}
