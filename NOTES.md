@@ -80,6 +80,11 @@ The owner has settled the first seventeen.
   further aft. Venting, dropping water, jettisoning and topping up allow for draining under way.
 - Fuel that earlier orders will drain isn't offered again. That's judged by what the tanks hold now,
   and none is kept back for the engines, so she can be drained dry.
+- A leak or fire is past saving if, as things stand, its cell will have emptied or its place burned
+  away by the quarter minute in which the hand who'd be sent would finish. That counts a leaking
+  cell's fire, and any venting or firefighting that's under way there. Unless the cursor is on one,
+  `p` and `f` take those after the ones that can be saved, and cells that have leaked empty last. In
+  each group, the fastest leak or the oldest fire is first.
 - Chipping clears the ice of its own column and the one on either side. Ice that an order under way
   will knock off isn't offered again, even under the cursor. If there's no other, the refusal says
   that no ice is waiting.

@@ -34,6 +34,8 @@ setting, and the gauge drops as the minute ends.
 
 An order is for the cursor's place if it fits there, and otherwise for the place that needs it most.
 Tab moves the cursor to the next trouble, and `l` shows the log.
+- `p` and `f` go for the fastest leak or the oldest fire. One that will have emptied or burned away
+  before the hand can finish comes after those that can be saved.
 - `i` clears three columns. Ice that an order under way will knock off isn't offered again, even
   under the cursor.
 - `v`, `d`, `j` and `t` pick the place that best levels her, but don't allow for crates that are on
@@ -136,8 +138,8 @@ works for the right time and then does what was ordered.
 **Orders**
 - A command, such as patching, gives an order of that kind for work that nobody is seeing to yet.
   Ice is being seen to if a hand is on the way to chip ice in its column or the next, or is at it.
-  The order is for the cursor's place if it fits there. Which other place needs it most is only
-  tested.
+  The order is for the cursor's place if it fits there. Which other place needs it most, and so
+  what's past saving, is only tested.
 - The order goes to a free hand with a safe route to that place, or to next door for a job that can
   be done from there. No free hand could get there sooner by any safe route, a tie goes to the lower
   number, and nothing else changes.

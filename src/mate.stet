@@ -170,7 +170,7 @@ fn candidates(voyage: Voyage, ahead: [Load], what: Command, cursor: Place) -> Li
   later = if what is :drain { voyage.loads_after_orders() } else { voyage.less_draining(ahead) }
   everywhere.sorted_by(order => {
     is_nearly_full = order.job is :top_up and voyage.room_in(order.place, ahead) < ample_room
-    (is_nearly_full, rank(voyage, later, order))
+    (is_nearly_full or voyage.is_past_saving(order), rank(voyage, later, order))
   })
 }
 
