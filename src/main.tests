@@ -89,3 +89,14 @@ test "it says so if the game can't be saved" {
   expect main() == 1 and Stdout.out.contains("Can't autosave")
   expect Log.lines.any(line => line.contains("can't save the game"))
 }
+
+test "an autosave that fails is told of once the answer to a key has had its four seconds" {
+  run_as_written()
+  io.make_folders("saves")
+  Fs.free_bytes = 0
+  Stdin.after(14s, "\r f")
+  (quit_at, is_told) = each((17900ms, false), (18100ms, true))
+  Stdin.after(quit_at, "q")
+  expect main() == 1 and Stdout.out.contains("No fire is waiting")
+  expect Stdout.out.contains("autosave") == is_told
+}

@@ -52,6 +52,15 @@ test "an order is answered at once, even while the game is paused" {
   expect player.wait(5).contains("C6: walkway")
 }
 
+test "a refusal that's repeated stays for its own four seconds" {
+  var player = Player.new()
+  expect player.press("\r vvvvv").contains("Nobody is free")
+  player.session.advance(3.7s)
+  expect player.screen().contains("Nobody is free") and player.press("v").contains("Nobody is free")
+  expect player.wait(3).contains("Nobody is free")
+  expect not player.wait(2).contains("Nobody is free")
+}
+
 test "each key gives its own order, and the answer names the hand who was sent" {
   (keys, answer) = each(
     ("<", "Ada will shift a crate from D10, and is 2 min away."),
