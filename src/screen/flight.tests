@@ -1,3 +1,4 @@
+import random
 import /src/design { Design }
 import /src/shipyard
 import ./player { Player, down, left, right, up }
@@ -59,6 +60,28 @@ test "a refusal that's repeated stays for its own four seconds" {
   expect player.screen().contains("Nobody is free") and player.press("v").contains("Nobody is free")
   expect player.wait(3).contains("Nobody is free")
   expect not player.wait(2).contains("Nobody is free")
+}
+
+test "whatever came before, an answer stays for just four seconds, or until the next key" (
+  seed: u64,
+  is_flying: Bool,
+) {
+  var player = Player.new(), rng = random.new(seed)
+  if is_flying { _ = player.press("\r ") }
+
+  // Some are answered in the same words each time, and some not at all.
+  keys = ["sa/b\r", "v", "f", "1", "\t", left]
+  var key = keys[0]
+  for _ in 0..6 {
+    if rng.below(2) == 0 { key = keys[rng.below(keys.size)] }
+    _ = player.press(key)
+    answer = player.app.desk.notice?.text
+    for quarters in 1..=rng.below(19) {
+      player.session.advance(250ms)
+      screen = player.screen()
+      if answer is some(words) { expect screen.contains(words) == (quarters < 16) }
+    }
+  }
 }
 
 test "each key gives its own order, and the answer names the hand who was sent" {
