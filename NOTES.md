@@ -160,6 +160,8 @@ The owner has settled the first seventeen.
 - Repairs and rescues come out of a landing's freight, and never out of its fee. Gas, bottles,
   water, fuel and cargo are refilled for nothing.
 - A wreck costs a tenth of the budget, but never takes it below the £2,300 that a company starts with.
+- Every answer to a key stays for its own four seconds, unless a later key replaces or clears it.
+  Word of a failed autosave waits until the answer has gone.
 - Time stops while a dialog is open or the terminal is too small. A loaded voyage starts paused.
 - A saved voyage holds the whole company, so opening one also puts back its money and its ship.
 - A saved voyage whose weights or causes don't agree with each other is refused as damaged.

@@ -39,7 +39,7 @@ fn open_shelf(options: Options) -> Shelf {
 // Play goes on after a failure, since the next try may work.
 fn autosave(edit app: App, shelf: Shelf) {
   if ui.every("autosave", autosave_interval) {
-    shelf.keep(app.company) catch e { app.desk.notice = Notice.problem("Can't autosave: {e}") }
+    shelf.keep(app.company) catch e { app.desk.alert = Notice.problem("Can't autosave: {e}") }
   }
 }
 

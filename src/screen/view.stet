@@ -20,9 +20,8 @@ const arrows: List<(Key, Direction)> = [
 ]
 
 pub fn show(edit app: App, shelf: Shelf) {
-  // A notice is about the last key, so any new key clears it.
   ui.intercept_keys(_ => {
-    app.desk.notice = none
+    app.desk.note_key()
     false
   })
 
@@ -45,6 +44,7 @@ fn show_stage(edit app: App, rows: Size) {
   if app.company.voyage is some(voyage) and voyage.ending is some(ending) {
     debrief.show(app.company, voyage, ending, rows)
     if app.desk.notice is some(notice) { notice.show() }
+    if app.desk.alert is some(alert) { alert.show() }
     if ui.is_pressed(:enter) { app.company.settle() }
     return
   }
