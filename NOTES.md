@@ -116,7 +116,7 @@ The owner has settled the first seventeen.
   turned her, it's the loss of such a crate.
 - For a broken keel, shifts and top-ups count only for the crates and gas of theirs that are still
   aboard, however the rest were lost. Their lines still count every order. Where a place held both,
-  what she cast off with there is lost first, and then what came earliest.
+  what she cast off with there is lost first, and then what was sent there earliest.
 - A shift takes the crate that was last sent to that place, before any that she cast off with there.
   A crate that's back where it began counts as one that she cast off with.
 - A crate's step that undoes an earlier shift comes off the latest such shift, whichever crate that

@@ -14,8 +14,8 @@ where you left it.
 **In the hangar,** move with the arrows and build with `g` gas cell, `h` helium cell, `w` walkway,
 `b` ballast, `f` fuel, `e` engine, `c` cabin, `k` cargo hold and `t` bottle rack. `x` removes a
 part, and `+` and `-` fill it. The forecast below the plan follows every change. `r` picks a route,
-and Enter casts off. The starter ship is ready to fly. Enter also brings you back here after a voyage,
-so pressing it twice casts off again with no refit.
+and Enter casts off. The starter ship is ready to fly. Enter also brings you back here after a
+voyage, so pressing it twice casts off again with no refit.
 
 **In flight,** a second is a minute aboard, and Space pauses. Stay out of the sea, under 2,000 m and
 within 30° of level, with an engine running. Each quarter minute costs fuel at its own throttle
@@ -70,14 +70,14 @@ with none of those orders, so the figures needn't add up.
 - Shifts and top-ups only count for the crates and gas of theirs that are still aboard, though their
   lines count every order. Where a hold or a cell had both, what she cast off with there counts as
   going first. A crate's loss is judged by where it was lost, even if it had been shifted there.
-- An earlier release's save doesn't say where a shift was cut short, so if crates are lost, the
-  inquest may be wrong about which of those it was.
+- An earlier release didn't save where a shift was cut short. If such a voyage loses crates, the
+  inquest can be wrong about which ones went.
 - A line such as "The engines were set to cruise" stands for the fuel burned at that setting.
 
 If she was lost adrift with no fuel, it blames casting off short, fire, draining, your throttle
 settings and steep flying, or else having too little to spare. All the draining shares a line, with
 its total, and so do all the blamed spells at one setting. Draining her dry is blamed ahead of her
-engines, even if they had already stopped. It has two limits:
+engines, even if they had already stopped. This inquest has two limits:
 - Steep flying is traced back through only one event: the one that was tipping her most when she was
   at her steepest before the fuel ran out. Others may have tipped her too, or for longer.
 - The part of a saved voyage that an earlier release flew is judged by what that release kept. A
@@ -170,7 +170,9 @@ works for the right time and then does what was ordered.
   a kind are one cause, and the launch is blamed for any trim that way.
 - For top-ups, what's undone is all that they gave each cell, or the gas that it still has if that's
   less. For shifts, each crate that's still aboard is put back where it began. Finding those crates
-  and where they began is only tested.
+  and where they began, and that nothing else is moved, are only tested.
+- That isn't always how she'd really have hung, since any other cause is blamed in full even if a
+  later one offset it.
 - If no cause has a figure, the keel is blamed on an event that turned her that way, or on the loss
   of a crate whose shift did. That this one turned her hardest, and that it's never a shift or a
   top-up of what's gone, are only tested.
