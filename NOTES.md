@@ -1,11 +1,5 @@
 # Notes
 
-## Open questions about the spec
-- **Who answers for a crate that was shifted and then lost?** Its shift no longer does, and no other
-  cause's figure changes, so a jettison or a fire still counts from where the crate was lost. If
-  crates are carried forward and thrown overboard there, no line has a figure for the lighter stern.
-  The other reading counts the loss from where she cast off with the crate.
-
 ## Rules that must always hold
 1. **Lift and trim come only from what's aboard and where it sits.** Losing gas aft sinks the tail,
    ice pulls the ship down, and burning fuel lets it rise.
