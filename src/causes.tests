@@ -181,6 +181,19 @@ test "a hold's own crates go first, and the shifts are blamed for those that are
   expect voyage.why()[1..] == ["0:01 You had a crate shifted 2 times, from 0:01 to 0:02. {figure}"]
 }
 
+test "a crate's loss is judged by where it was lost, even if it had been shifted there" {
+  var voyage = with_two_crates_shifted()
+  voyage.stage(:jettison, ["D10"], 5)
+  voyage.stage(:vent, ["B3", "A4", "C4"], 10)
+  voyage.skip_to_the_wreck()
+  expect voyage.fuel() == 1500
+  expect voyage.inquest_text().contains("was settling toward 36.6° tail down.")
+  expect voyage.why() == [
+    "0:08 You had gas vented 30 times, from 0:08 to 0:37. +35.1°",
+    "0:03 You had a crate thrown overboard 5 times, from 0:03 to 0:07. +7.5°",
+  ]
+}
+
 test "crates that were shifted and then burned aren't blamed" {
   var voyage = with_two_crates_shifted()
   voyage.set_alight("D10")

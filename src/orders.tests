@@ -226,3 +226,60 @@ test "p and f go to what the hand would really save, whatever else is under way"
     _ = mate.command(edit voyage, what, rng.choice(cells) else return)
   }
 }
+
+test "d doesn't allow for crates that are on their way, and x does" {
+  var ship = Design.starter()
+  ship.change_fill(grid.named("D10"), -1)
+  var voyage = calm(ship)
+  _ = voyage.answer_to(">>")
+  var dropping = copy voyage, draining = copy voyage
+  expect dropping.answer_to("d").starts_with("Cleo will drop water from D4,")
+  expect draining.answer_to("x").starts_with("Cleo will drain fuel from E8,")
+  voyage.finish_work()
+  expect voyage.load("D10").cargo == 4 * 150
+  expect voyage.answer_to("d").contains("will drop water from D11,")
+}
+
+test "a vent is judged as a full 75 kg, even from a cell that has less" {
+  var ship = Design.starter()
+  ship.fit(grid.named("B12"), :helium)
+  var voyage = calm(ship)
+  voyage.stage(:vent, ["B12"], 9)
+  voyage.stage(:vent, ["B3"], 10)
+  voyage.stage(:vent, ["A4"], 1)
+  expect voyage.load("B12").gas == 25 and voyage.flight_screen().contains("→ 1.4° tail down")
+  expect voyage.answer_to("v").contains("will vent gas from B12,")
+}
+
+test "a hand who's caught in a fire steps aft, even into a dead end" {
+  var voyage = calm()
+  voyage.move_hand(0, grid.named("B5"))
+  voyage.tear("A8")
+  expect voyage.answer_to("p").starts_with("Ada will patch the leak at A8,")
+  voyage.set_alight("B5")
+  voyage.fly(1)
+  expect voyage.whereabouts().starts_with("B4 ")
+  expect voyage.story().last_items(2) == [
+    "Ada was cut off, and couldn't patch the leak at A8.",
+    "Cleo will patch the leak at A8 instead.",
+  ]
+}
+
+test "hands who have nowhere to step out of a fire read TRAPPED" {
+  var voyage = calm()
+  for place in ["D7", "D8", "D9"] { voyage.set_alight(place) }
+  voyage.fly(ticks_per_minute)
+  screen = voyage.flight_screen()
+  for hand in ["Ada free", "Bram free", "Cleo TRAPPED", "Dov TRAPPED"] {
+    expect screen.contains(hand)
+  }
+}
+
+test "a ship that's adrift is told how long she has, and each stalled engine gets one hand" {
+  var voyage = with_stopped_engines(Design.starter())
+  voyage.fly(10 * ticks_per_minute)
+  expect voyage.flight_screen().contains("Adrift lost in 50 min")
+  expect voyage.answer_to("m").starts_with("Ada will mend the engine at E6,")
+  expect voyage.answer_to("m").starts_with("Cleo will mend the engine at E9,")
+  expect voyage.answer_to("m") == "No engine is waiting to be mended."
+}

@@ -789,3 +789,35 @@ test "a saved voyage whose crew, ice or causes don't agree with the rest of it i
 
   expect bytes.try_decode<Voyage>(bytes.encode(voyage)) is none
 }
+
+test "Tab goes to each kind of trouble in turn, from the cursor on, and then round again" {
+  var voyage = calm()
+  voyage.tear("A5")
+  glaze(edit voyage, "B12", voyage.begin_icing(), 100)
+  voyage.set_alight("D10")
+  voyage.stall(grid.named("E9"))
+  var player = Player.new()
+  player.app.company.voyage = voyage
+  for place in ["D10", "E9", "A5", "B12", "D10"] {
+    expect player.press("\t").contains(" {place}: ")
+  }
+}
+
+test "the last answer stays on a wreck's screen until any key, and two Enters cast off again" {
+  refusal = "No fire is waiting to be fought."
+  var voyage = calm()
+  voyage.drag_into_the_sea()
+  voyage.altitude = 10  // She sinks 5 m in a quarter of a second.
+  var player = Player.new()
+  player.app.company.voyage = voyage
+  player.app.desk.is_paused = false
+  expect player.press("f").contains(refusal)
+  screen = player.wait(10)
+  expect screen.contains("WRECKED") and screen.contains(refusal)
+  expect player.app.company.voyage?.tick == 2
+
+  cleared = player.press(each("z", " ", "f"))
+  expect cleared.contains("WRECKED") and not cleared.contains(refusal)
+  expect player.press("\r").contains("HANGAR")
+  expect player.press("\r").contains("0:00 Cast off.") and player.app.company.voyage?.tick == 0
+}

@@ -42,6 +42,11 @@ test "the throttle stops at full and at slow" {
   expect player.press("----").contains("49 km/h slow")
 }
 
+test "= opens the throttle, as + does" {
+  var player = Player.new()
+  expect player.press("\r=").contains("81 km/h full")
+}
+
 test "an order is answered at once, even while the game is paused" {
   var player = Player.new()
   screen = player.press("\r d")

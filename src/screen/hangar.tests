@@ -28,6 +28,17 @@ test "each part's key builds it under the cursor" {
   expect player.press("{up}{up}{up}{right}{part.key}").contains("A7: {part.title}")
 }
 
+test "Backspace and Delete remove a part, as x does" {
+  var player = Player.new()
+  screen = player.press(each("\x7f", "\x1b[3~"))
+  expect screen.contains("C6: empty") and screen.contains("Cost £2,170")
+}
+
+test "= fills a part, as + does" {
+  var player = Player.new()
+  expect player.press("{down}{left}=").contains("D5: cargo hold, £60, 150 kg; holds 4 crates")
+}
+
 test "the plan grows to fill the terminal" {
   var player = Player.new((160, 50))
   expect player.screen().contains("▐█████████▌")
