@@ -82,32 +82,6 @@ pub fn Voyage.flow_to(self, cell: Place, loads: [Load]) -> Flow? {
   Flow { rack, gas: min(gas_per_top_up, min(room, loads[rack].bottled_gas)) }
 }
 
-// What she'll hold once the top-ups that are under way have ended, if nothing else changes.
-pub fn Voyage.loads_after_top_ups(self) -> List<Load> {
-  claim result.size == grid.place_count
-
-  due = @crew.filter_map(hand => {
-    task = try hand.task
-    if task.order.job is :top_up { (@ticks_left(hand, task), task.order.place) } else { none }
-  })
-
-  var loads = copy @hull.loads
-  for (_, cell) in due.sorted_by(((ticks, _)) => ticks) {
-    flow = @flow_to(cell, loads) else continue
-    loads[flow.rack].bottled_gas -= flow.gas
-    loads[cell].gas += flow.gas
-  }
-
-  loads
-}
-
-// A hand who has just been cut off may yet be relieved, so their task counts as the last to end.
-fn Voyage.ticks_left(self, hand: Hand, task: Task) -> Int {
-  trip = @chart_for(task.order).trip_from(hand.place) else return Int.max_value()
-  walking = hand.person.pace * trip.effort - task.stride
-  walking + hand.person.ticks_for(task.order.job) - task.worked
-}
-
 fn Voyage.top_up(edit self, person: Person, cell: Place) {
   // The cell gains just what the rack loses, and nothing else aboard changes.
   spec due = (old self).flow_to(cell, (old @hull).loads)

@@ -5,19 +5,7 @@ part of voyage
 pub const fuel_per_drain = 150
 
 // What one order would drain from this load.
-pub fn drained_from(load: Load) -> Size { min(load.fuel, fuel_per_drain) }
-
-// These loads, less the fuel that the orders under way will drain from them.
-pub fn Voyage.less_draining(self, loads: [Load]) -> List<Load> {
-  var left = copy loads
-  for hand in @crew {
-    if hand.task?.order is some(Order { job: :drain, place, .. }) {
-      left[place].fuel -= drained_from(left[place])
-    }
-  }
-
-  left
-}
+fn drained_from(load: Load) -> Size { min(load.fuel, fuel_per_drain) }
 
 fn Voyage.drain(edit self, person: Person, tank: Place) {
   // The tank loses 150 kg, or all that it holds. No other load changes, and no fire goes out.

@@ -1,13 +1,10 @@
 // The first mate, who turns one key into an order. If the cursor is on something that the command
 // applies to, that's where it goes. Otherwise the mate picks the place that needs it most.
-import ./balance { Balance, Load }
+import ./balance { Load }
 import ./crew { Assignment, Job, Order }
 import ./design { max_fill }
 import ./grid { Place, column_of }
-import ./voyage {
-  Refusal, Voyage, crate_weight, drained_from, fuel_per_drain, gas_per_vent, is_same_sheet,
-  water_per_drop,
-}
+import ./voyage { Refusal, Voyage, fuel_per_drain, gas_per_vent, is_same_sheet, water_per_drop }
 
 pub table Command | key: Char | job: Job     | if_needless: Str {
   patch           | 'p'       | :patch       | "No leak is waiting for a patch."
@@ -29,9 +26,10 @@ pub type Reply = sent(Order, Assignment) | refused(Order, Refusal) | needless | 
 // A cell with this much room, in kilograms of lift, is topped up before any with less.
 const ample_room = 100
 
-// Whether there's work here that the hands who already have orders won't see to. Here and below,
-// `ahead` is what she'll hold once the top-ups that are under way have ended.
-spec fn is_left_to_do(voyage: Voyage, ahead: [Load], order: Order) -> Bool {
+// Throughout, `topped_up` is what she'll hold once the top-ups that are under way have ended.
+
+// Whether there's work here that the hands who already have orders won't see to.
+spec fn is_left_to_do(voyage: Voyage, topped_up: [Load], order: Order) -> Bool {
   alike = voyage.crew.count(hand => {
     hand.task is some(task) and task.order.place == order.place and task.order.job == order.job
   })
@@ -50,9 +48,9 @@ spec fn is_left_to_do(voyage: Voyage, ahead: [Load], order: Order) -> Bool {
     :drop_water => voyage.hull.loads[order.place].water > alike * 200
     :drain => voyage.hull.loads[order.place].fuel > alike * 150
     :fetch_crate | :jettison => voyage.crates_lying_at(order.place) > takers
-    :top_up => voyage.has_gas_to_draw_on(ahead)
+    :top_up => voyage.has_gas_to_draw_on(topped_up)
       and voyage.is_sound_cell(order.place)
-      and ahead[order.place].gas < 750
+      and topped_up[order.place].gas < 750
   }
 }
 
@@ -79,8 +77,8 @@ spec fn can_take_a_crate(voyage: Voyage, hold: Place) -> Bool {
 }
 
 // Whether the order does what the command asks, and still needs doing.
-spec fn fits(voyage: Voyage, ahead: [Load], what: Command, order: Order) -> Bool {
-  order.job == what.job and is_left_to_do(voyage, ahead, order) and match order.destination {
+spec fn fits(voyage: Voyage, topped_up: [Load], what: Command, order: Order) -> Bool {
+  order.job == what.job and is_left_to_do(voyage, topped_up, order) and match order.destination {
     none => what is not :shift_aft | :shift_forward
     some(hold) => can_take_a_crate(voyage, hold)
       and ((what is :shift_aft and column_of(hold) < column_of(order.place))
@@ -91,15 +89,15 @@ spec fn fits(voyage: Voyage, ahead: [Load], what: Command, order: Order) -> Bool
 // A command means the cursor's place if it fits there. If not, any but `go` may mean any part.
 spec fn could_mean(
   voyage: Voyage,
-  ahead: [Load],
+  topped_up: [Load],
   what: Command,
   cursor: Place,
   order: Order,
 ) -> Bool {
-  fits(voyage, ahead, what, order)
+  fits(voyage, topped_up, what, order)
     and (order.place == cursor
       or (what is not :go and voyage.design.at(order.place) is not none and every other: Order {
-        other.place != cursor or not fits(voyage, ahead, what, other)
+        other.place != cursor or not fits(voyage, topped_up, what, other)
       }))
 }
 
@@ -132,11 +130,11 @@ pub fn command(edit voyage: Voyage, what: Command, cursor: Place) -> Reply {
   claim (result is :no_bottled_gas)
     == (what is :top_up and not (old voyage).has_gas_to_draw_on(expected))
 
-  ahead = voyage.loads_after_top_ups()
-  if what is :top_up and voyage.rack_to_draw_on(ahead) is none { return :no_bottled_gas }
+  topped_up = voyage.loads_after_top_ups()
+  if what is :top_up and voyage.rack_to_draw_on(topped_up) is none { return :no_bottled_gas }
 
   var reply = Reply.needless
-  orders = candidates(voyage, ahead, what, cursor)
+  orders = candidates(voyage, topped_up, what, cursor)
   for tried, order in orders {
     invariant identical(voyage, old voyage)
       and if tried == 0 { reply is :needless } else { reply is :refused(_, _) }
@@ -154,33 +152,71 @@ pub fn command(edit voyage: Voyage, what: Command, cursor: Place) -> Reply {
 }
 
 // The orders that a command could mean, the best first.
-fn candidates(voyage: Voyage, ahead: [Load], what: Command, cursor: Place) -> List<Order> {
+fn candidates(voyage: Voyage, topped_up: [Load], what: Command, cursor: Place) -> List<Order> {
   claim every order: Order {
-    result.has(order) == could_mean(voyage, ahead, what, cursor, order)
+    result.has(order) == could_mean(voyage, topped_up, what, cursor, order)
   }
 
-  at_cursor = orders_at(voyage, ahead, what, cursor)
+  at_cursor = orders_at(voyage, topped_up, what, cursor)
   if what is :go or not at_cursor.is_empty() { return at_cursor }
-  everywhere = voyage.design.places().flat_map(place => orders_at(voyage, ahead, what, place))
+  everywhere = voyage.design.places().flat_map(place => orders_at(voyage, topped_up, what, place))
   prove every order: Order {
     everywhere.has(order)
-      == (voyage.design.at(order.place) is not none and fits(voyage, ahead, what, order))
+      == (voyage.design.at(order.place) is not none and fits(voyage, topped_up, what, order))
   }
 
-  later = if what is :drain { voyage.loads_after_orders() } else { voyage.less_draining(ahead) }
-  everywhere.sorted_by(order => {
-    is_nearly_full = order.job is :top_up and voyage.room_in(order.place, ahead) < ample_room
-    (is_nearly_full or voyage.is_past_saving(order), rank(voyage, later, order))
-  })
+  best_first(voyage, topped_up, what.job, everywhere)
 }
 
-fn orders_at(voyage: Voyage, ahead: [Load], what: Command, place: Place) -> List<Order> {
+// Sorts the orders for one job. A tie goes to the higher place, then the one further aft. Each job
+// looks only as far ahead as it says here, and foresight.stet has what those ways allow for.
+fn best_first(
+  voyage: Voyage,
+  topped_up: [Load],
+  job: Job,
+  take orders: List<Order>,
+) -> List<Order> {
+  claim every order: Order { result.has(order) == orders.has(order) }
+
+  match job {
+    :stand | :stow_crate | :mend => orders
+    :patch => orders.sorted_by(order => {
+      (voyage.is_past_saving(order), -(voyage.damage[order.place].leak?.rate else 0))
+    })
+    :fight_fire => orders.sorted_by(order => {
+      (voyage.is_past_saving(order), -(voyage.damage[order.place].fire?.age else 0))
+    })
+    :chip_ice => orders.sorted_by(order => -voyage.hull.loads[order.place].ice)
+    :fetch_crate => orders.sorted_by(order => -columns_carried(order))
+    :vent | :drop_water | :jettison => {
+      prospect = voyage.rough_prospect(topped_up)
+      orders.sorted_by(order => voyage.angle_after(prospect, order))
+    }
+    :top_up => {
+      prospect = voyage.rough_prospect(topped_up)
+      orders.sorted_by(order => {
+        is_nearly_full = voyage.room_in(order.place, topped_up) < ample_room
+        (is_nearly_full, voyage.angle_after(prospect, order))
+      })
+    }
+    :drain => {
+      prospect = voyage.full_prospect()
+      orders.sorted_by(order => voyage.angle_after(prospect, order))
+    }
+  }
+}
+
+fn columns_carried(shift: Order) -> Int {
+  (column_of(shift.destination else shift.place) - column_of(shift.place)).abs()
+}
+
+fn orders_at(voyage: Voyage, topped_up: [Load], what: Command, place: Place) -> List<Order> {
   claim every order: Order {
-    result.has(order) == (order.place == place and fits(voyage, ahead, what, order))
+    result.has(order) == (order.place == place and fits(voyage, topped_up, what, order))
   }
 
   order = Order { job: what.job, place }
-  if not is_waiting(voyage, ahead, order) { return [] }
+  if not is_waiting(voyage, topped_up, order) { return [] }
   if what is not :shift_aft | :shift_forward { return [order] }
 
   direction = if what is :shift_aft { -1 } else { 1 }
@@ -189,8 +225,11 @@ fn orders_at(voyage: Voyage, ahead: [Load], what: Command, place: Place) -> List
   })
 
   shifts = holds.map(hold => Order { ..order, destination: hold })
-  prove every shift in shifts { shift.place == place and fits(voyage, ahead, what, shift) }
-  shifts.sorted_by(shift => rank(voyage, ahead, shift))
+  prove every shift in shifts {
+    shift.place == place and fits(voyage, topped_up, what, shift)
+  }
+
+  shifts.sorted_by(shift => -columns_carried(shift))
 }
 
 inline fn count_under_way(voyage: Voyage, is_counted: fn(Order) -> Bool) -> Int {
@@ -198,8 +237,8 @@ inline fn count_under_way(voyage: Voyage, is_counted: fn(Order) -> Bool) -> Int 
 }
 
 // Whether there's work here beyond what has been ordered already.
-fn is_waiting(voyage: Voyage, ahead: [Load], order: Order) -> Bool {
-  claim result == is_left_to_do(voyage, ahead, order)
+fn is_waiting(voyage: Voyage, topped_up: [Load], order: Order) -> Bool {
+  claim result == is_left_to_do(voyage, topped_up, order)
 
   if not voyage.has_work(order) { return false }
   alike = count_under_way(voyage, other => other.place == order.place and other.job == order.job)
@@ -217,7 +256,7 @@ fn is_waiting(voyage: Voyage, ahead: [Load], order: Order) -> Bool {
       > count_under_way(voyage, other => {
         other.place == order.place and other.job is :fetch_crate | :jettison
       })
-    :top_up => voyage.flow_to(order.place, ahead) is not none
+    :top_up => voyage.flow_to(order.place, topped_up) is not none
   }
 }
 
@@ -229,43 +268,4 @@ fn has_room(voyage: Voyage, hold: Place) -> Bool {
   })
 
   voyage.damage[hold].burnt_out is none and voyage.loose_crates(hold) + coming < max_fill
-}
-
-// The lower the rank, the better the order. Gas and weight come and go wherever best levels her.
-// Here `ahead` also allows for the draining that's under way, or to rank a drain, for every order.
-fn rank(voyage: Voyage, ahead: [Load], order: Order) -> Int {
-  damage = voyage.damage[order.place]
-  match order.job {
-    :stand | :stow_crate | :mend => 0
-    :patch => -(damage.leak?.rate else 0)
-    :fight_fire => -(damage.fire?.age else 0)
-    :chip_ice => -voyage.hull.loads[order.place].ice
-    :fetch_crate => -(column_of(order.destination else order.place) - column_of(order.place)).abs()
-    :drain => {
-      drained = Load { fuel: drained_from(ahead[order.place]) }
-      Balance.of(ahead).minus(Balance.at(order.place, drained)).trim().abs()
-    }
-    :vent | :drop_water | :jettison | :top_up => {
-      var after = Balance.of(ahead).minus(let_go_by(order))
-      if order.job is :top_up and voyage.flow_to(order.place, ahead) is some(flow) {
-        after = after.plus(Balance.at(order.place, Load { gas: flow.gas }))
-      }
-
-      for other in voyage.crew.filter_map(hand => hand.task?.order) {
-        after = after.minus(let_go_by(other))
-      }
-
-      after.trim().abs()
-    }
-  }
-}
-
-// What an order takes off the ship, if there's a full measure there to take.
-fn let_go_by(order: Order) -> Balance {
-  Balance.at(order.place, match order.job {
-    :vent => Load { gas: gas_per_vent }
-    :drop_water => Load { water: water_per_drop }
-    :jettison => Load { cargo: crate_weight }
-    else => Load {}
-  })
 }

@@ -160,41 +160,6 @@ pub fn Voyage.recall(edit self, who: Size) {
   @crew[who].task = none
 }
 
-// What she'll hold once every order that's under way is done, if nothing else changes.
-pub fn Voyage.loads_after_orders(self) -> List<Load> {
-  var later = copy self
-  while later.crew.any(hand => hand.task is not none) { later.work_the_ship() }
-  later.hull.loads
-}
-
-// Whether this leak will have emptied its cell, or a fire have burned the place away, before the
-// hand who'd be sent can finish. It allows for the orders that are under way there, and for no new
-// harm.
-pub fn Voyage.is_past_saving(self, order: Order) -> Bool {
-  if order.job is not :patch | :fight_fire { return false }
-  picked = crew.soonest(@crew, @chart_for(order)) else return false
-  ticks = picked.ticks + @crew[picked.who].person.ticks_for(order.job)
-
-  damage = @damage[order.place]
-  var gas_lost = ticks * (damage.leak?.rate else 0)
-    + gas_per_vent * @ticks_until_done(:vent, order.place).count(left => left <= ticks)
-  if damage.fire is some(fire) and @design.part_at(order.place) is some(part) {
-    alight = min(ticks, @ticks_until_done(:fight_fire, order.place).min() else ticks)
-    if fire.age + alight >= ticks_to_burn_out(part) { return true }
-    gas_lost += alight * burning_rate
-  }
-
-  order.job is :patch and gas_lost >= @hull.loads[order.place].gas
-}
-
-// How long each hand who has this job at this place will take over it.
-fn Voyage.ticks_until_done(self, job: crew.Job, place: Place) -> List<Int> {
-  @crew.filter_map(hand => {
-    task = try hand.task
-    if task.order == Order { job, place } { @ticks_left(hand, task) } else { none }
-  })
-}
-
 fn Voyage.carry_on(edit self, who: Size) {
   claim @has_walked_safely(old @crew) and @is_no_less_safe(old self)
 

@@ -1,11 +1,11 @@
 // One crossing, which moves on a tick at a time. It uses no clock and no chance but its own seed,
 // so the same orders always give the same voyage.
-part bottles, causes, draining, fire, fuel, hazards, ice, jobs, orders, remains
+part bottles, causes, draining, fire, foresight, fuel, hazards, ice, jobs, orders, remains
 
 import bytes { Bytes }
 import random { Rng }
 import ./balance { Balance, Load }
-import ./crew { Assignment, Hand, Order, Person, Task }
+import ./crew { Assignment, Hand, Job, Order, Person, Task }
 import ./design { Design, Part, max_fill }
 import ./engines { Throttle }
 import ./forecast { Forecast }
