@@ -200,22 +200,6 @@ fn join_orders(edit trails: List<Trail>, voyage: Voyage, kind: OrderKind, orders
   }
 }
 
-fn kind_of(voyage: Voyage, what: Happening) -> OrderKind? {
-  match what {
-    :vented(_, _, _) => :venting
-    :dropped_water(_, _, _) => :dropping_water
-    :drained(_, _, _) => :draining_fuel
-    :jettisoned(_, _) => :jettisoning
-    :shifted_crate(_, _, _) => :shifting_crates
-    :topped_up(_, _, _) => :topping_up
-    :throttle_set(:slow) if is_lost_dry(voyage) => :running_slow
-    :throttle_set(:full) if is_lost_dry(voyage) => :running_full
-    else => none
-  }
-}
-
-fn is_lost_dry(voyage: Voyage) -> Bool { voyage.ending == :adrift and voyage.fuel() == 0 }
-
 // The trails that have this cause at some depth, and the harm that ranks them.
 data Branch { cause: Cause, trails: List<Trail>, harm: Int }
 
