@@ -10,7 +10,7 @@ import ./forecast { Forecast }
 import ./happening { Happening }
 import ./hull { Hull }
 import ./journal { EventId }
-import ./voyage { Crate, Voyage, launch_event }
+import ./voyage { Voyage, launch_event, loss_after }
 import ./waste { Steepest }
 
 // Lift and fuel are in kilograms, a drag is in meters, and a tilt is in tenths of a degree.
@@ -112,7 +112,7 @@ pub fn blames(voyage: Voyage) -> List<Blame> {
   // No kind of order is blamed for more tilt than those orders made together, or for less.
   claim if voyage.ending == :broke_up {
     every kind: OrderKind {
-      harm_blamed(voyage, :orders(kind), result) == max(tilt_by_orders(voyage, kind), 0)
+      harm_blamed(voyage, :orders(kind), result) == max(figure_together(voyage, kind), 0)
     }
   }
 

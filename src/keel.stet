@@ -1,4 +1,5 @@
-// What's blamed when her keel snaps.
+// What's blamed when her keel snaps. A cause's figure is how much less she'd have tilted that way
+// without it, in tenths of a degree. If no cause has one, the event that pushed hardest is named.
 part of inquest
 
 fn tilters(voyage: Voyage) -> List<Blame> { tilting_events(voyage) + tilting_orders(voyage) }
@@ -12,19 +13,19 @@ fn tilting_events(voyage: Voyage) -> List<Blame> {
       and voyage.hull.accounts.has(event)
       and blame.harm is some(:tilted(tilt))
       and 0 < tilt <= voyage.hull.balance.trim().abs()
-      and tilt == tilt_by(voyage, event)
+      and tilt == figure_alone(voyage, event)
   }
 
   // Whatever tipped her that way is blamed.
   claim every event, _ in voyage.hull.accounts {
     topic_of(voyage, :event(event)) is :orders(_)
-      or tilt_by(voyage, event) <= 0
+      or figure_alone(voyage, event) <= 0
       or result.any(blame => blame.cause == :event(event))
   }
 
   voyage.hull.accounts.filter_map((event, _) => {
     if kind_of(voyage, voyage.journal.events[event].what) is not none { return none }
-    tilt = tilt_by(voyage, event)
+    tilt = figure_alone(voyage, event)
     if tilt > 0 { Blame { cause: :event(event), harm: :tilted(tilt) } } else { none }
   })
 }
@@ -36,7 +37,7 @@ fn tilting_orders(voyage: Voyage) -> List<Blame> {
     topic_of(voyage, blame.cause) is :orders(kind)
       and blame.harm is some(:tilted(tilt))
       and 0 < tilt <= voyage.hull.balance.trim().abs()
-      and tilt == tilt_by_orders(voyage, kind)
+      and tilt == figure_together(voyage, kind)
       and match blame.cause {
         :event(lone) => orders_of(voyage, kind) == [lone]
         :orders(_, ids) => orders_of(voyage, kind) == ids and ids.size >= 2
@@ -45,17 +46,17 @@ fn tilting_orders(voyage: Voyage) -> List<Blame> {
   }
 
   claim every kind: OrderKind {
-    harm_blamed(voyage, :orders(kind), result) == max(tilt_by_orders(voyage, kind), 0)
+    harm_blamed(voyage, :orders(kind), result) == max(figure_together(voyage, kind), 0)
   }
 
   var blamed = List<Blame>()
   for done, kind in OrderKind.all {
     invariant every other: OrderKind {
       harm_blamed(voyage, :orders(other), blamed)
-        == if Int(other) < done { max(tilt_by_orders(voyage, other), 0) } else { 0 }
+        == if Int(other) < done { max(figure_together(voyage, other), 0) } else { 0 }
     }
 
-    tilt = tilt_by_orders(voyage, kind)
+    tilt = figure_together(voyage, kind)
     if tilt <= 0 { continue }
     orders = orders_of(voyage, kind)
     cause: Cause = if orders is [lone] { :event(lone) } else { :orders(kind, orders) }
@@ -65,9 +66,26 @@ fn tilting_orders(voyage: Voyage) -> List<Blame> {
   blamed
 }
 
-// How much less she'd have tilted with no order of this kind. Shifts and top-ups only count for
-// what of theirs is still aboard.
-fn tilt_by_orders(voyage: Voyage, kind: OrderKind) -> Int {
+// How much less she'd have tilted without this event, stopping at level. The launch answers for the
+// trim that she cast off with, up to her whole angle.
+fn figure_alone(voyage: Voyage, event: EventId) -> Int {
+  spec now = voyage.hull.balance
+  spec its = voyage.hull.account_of(event)
+  claim result
+    == if event == launch_event {
+      min(steepness(voyage, its), steepness(voyage, now))
+    } else {
+      steepness(voyage, now) - max(steepness(voyage, now.minus(its)), 0)
+    }
+
+  account = voyage.hull.account_of(event)
+  swing = if event == launch_event { account.trim() } else { voyage.hull.trim_due_to(event) }
+  stopped_at_level(voyage, swing)
+}
+
+// How much less she'd have tilted with no order of this kind, stopping at level. Shifts and top-ups
+// only count for what of theirs is still aboard.
+fn figure_together(voyage: Voyage, kind: OrderKind) -> Int {
   spec spared = match kind {
     :shifting_crates => Balance.of(voyage.loads_without_shifts())
     :topping_up => Balance.of(voyage.loads_without_top_ups())
@@ -89,33 +107,17 @@ fn tilt_by_orders(voyage: Voyage, kind: OrderKind) -> Int {
     else => voyage.hull.balance_without(orders)
   }
 
-  tilt_from(voyage, voyage.hull.balance.trim() - rest.trim())
+  stopped_at_level(voyage, voyage.hull.balance.trim() - rest.trim())
 }
 
 // How much of her angle is due to a swing this far toward the tail. It stops at level, so a swing
 // that brought her over from the other side made her whole angle, and no more.
-fn tilt_from(voyage: Voyage, swing: Int) -> Int {
+fn stopped_at_level(voyage: Voyage, swing: Int) -> Int {
   min(voyage.pitch.sign() * swing, voyage.pitch.sign() * voyage.hull.balance.trim())
 }
 
-// An event is to blame by how much less steeply the ship would have hung without it, and the launch
-// by the trim that she cast off with.
-fn tilt_by(voyage: Voyage, event: EventId) -> Int {
-  spec now = voyage.hull.balance
-  spec its = voyage.hull.account_of(event)
-  claim result
-    == if event == launch_event {
-      min(steepness(voyage, its), steepness(voyage, now))
-    } else {
-      steepness(voyage, now) - max(steepness(voyage, now.minus(its)), 0)
-    }
-
-  account = voyage.hull.account_of(event)
-  trim = if event == launch_event { account.trim() } else { voyage.hull.trim_due_to(event) }
-  tilt_from(voyage, trim)
-}
-
 // This is for a ship that was tipped by so many small things that none makes a tenth of a degree.
+// It names one event, even if that's one order of many.
 fn greatest_pusher(voyage: Voyage) -> List<Blame> {
   claim every blame in result {
     blame.harm is none
@@ -137,33 +139,24 @@ fn greatest_pusher(voyage: Voyage) -> List<Blame> {
     cases voyage.pitch > 0
   }
 
-  crates = voyage.trace_crates()
   pushers = voyage.hull.accounts.filter_map((event, account) => {
     if push_of(voyage, account) > 0 { event } else { none }
   })
 
-  // Every wreck has a cause. So if she was only turned by shifts of crates that are gone, it's the
-  // loss of such a crate.
-  hardest = pushers.max_by(event => {
-    is_gone = loss_after(crates, event) is not none
-    (if is_gone { 0 } else { push_of(voyage, what_remains(voyage, event)) }, is_gone)
-  }) else return []
+  crates = voyage.trace_crates()
+  hardest =
+    pushers.max_by(event => push_of(voyage, voyage.remains_of(event, crates))) else return []
+  if push_of(voyage, voyage.remains_of(hardest, crates)) > 0 {
+    return [Blame { cause: :event(hardest), harm: none }]
+  }
 
-  [Blame { cause: :event(loss_after(crates, hardest) else hardest), harm: none }]
+  // All that turned her is gone, but every wreck has a cause. So it's the loss of a crate whose
+  // shift turned her, if there's one.
+  losses = pushers.filter_map(event => loss_after(crates, event))
+  [Blame { cause: :event(losses.first() else hardest), harm: none }]
 }
 
+// How hard this change turns her the way that she hangs. Unlike a figure, it isn't rounded.
 fn push_of(voyage: Voyage, change: Balance) -> Int {
   voyage.pitch.sign() * voyage.hull.balance.moment_of(change)
-}
-
-// If this is the shift of a crate that's gone, the event that lost it.
-fn loss_after(crates: [Crate], event: EventId) -> EventId? {
-  crates.first_where(crate => crate.shifts.has(event))?.lost_to
-}
-
-// An event's account, or for a top-up, just the gas that's left of it.
-fn what_remains(voyage: Voyage, event: EventId) -> Balance {
-  if not is_top_up(voyage, event) { return voyage.hull.account_of(event) }
-  with_it = Balance.of(voyage.loads_without_top_ups(event + 1))
-  with_it.minus(Balance.of(voyage.loads_without_top_ups(event)))
 }

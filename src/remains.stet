@@ -32,6 +32,20 @@ pub fn Voyage.loads_without_shifts(self) -> List<Load> {
   loads
 }
 
+// What's left of an event's account. The shift of a crate that's gone leaves nothing, and a top-up
+// leaves the gas that its cell still has. `crates` is from `trace_crates`.
+pub fn Voyage.remains_of(self, event: EventId, crates: [Crate]) -> Balance {
+  if loss_after(crates, event) is not none { return Balance {} }
+  if @journal.events[event].what is not :topped_up(_, _, _) { return @hull.account_of(event) }
+  with_it = Balance.of(@loads_without_top_ups(event + 1))
+  with_it.minus(Balance.of(@loads_without_top_ups(event)))
+}
+
+// If this is the shift of a crate that's gone, the event that lost it.
+pub fn loss_after(crates: [Crate], event: EventId) -> EventId? {
+  crates.first_where(crate => crate.shifts.has(event))?.lost_to
+}
+
 // `home` is where she cast off with it, and `place` is where it is now, or where it was lost.
 pub data Crate { home: Place, place: Place, shifts: List<EventId> = [], lost_to: EventId? = none }
 
