@@ -42,6 +42,7 @@ pub fn findings(voyage: Voyage) -> List<Finding> {
   lines
 }
 
+// A trail for each thing that's blamed, in the same order, and then for each hand who was cut off.
 fn trails_of(voyage: Voyage) -> List<Trail> {
   claim every trail in result { is_true_trail(voyage, trail.causes) }
   claim result.size >= blames(voyage).size and every at, blame in blames(voyage) {
@@ -57,6 +58,19 @@ fn trails_of(voyage: Voyage) -> List<Trail> {
   claim every kind: OrderKind { are_joined(voyage, :orders(kind), result) }
 
   blamed = blames(voyage)
+  var trails = trace_each(voyage, blamed)
+  add_hands_cut_off(edit trails, voyage)
+  join_each_kind(edit trails, voyage, is_judged_by_tilt(blamed))
+  trails
+}
+
+// That her keel broke isn't enough to say so. If no cause has a figure, the one event that's named
+// may be one order of many, and the rest of its kind mustn't share its line.
+fn is_judged_by_tilt(blamed: [Blame]) -> Bool {
+  blamed.any(blame => blame.harm is some(:tilted(_)))
+}
+
+fn trace_each(voyage: Voyage, blamed: [Blame]) -> List<Trail> {
   var trails = List<Trail>()
   for done, blame in blamed {
     invariant every topic: Topic? {
@@ -66,7 +80,11 @@ fn trails_of(voyage: Voyage) -> List<Trail> {
     trails.push(Trail { causes: trace_back(voyage, blame.cause), harm: blame.harm })
   }
 
-  // A fire that kept the crew from one of those troubles had a part in it too.
+  trails
+}
+
+// A fire that kept the crew from a trouble in one of these trails had a part in the wreck too.
+fn add_hands_cut_off(edit trails: List<Trail>, voyage: Voyage) {
   for id, event in voyage.journal.events {
     if event.what is :turned_back(_, order)
         and trouble_behind(voyage, order, id) is some(trouble)
@@ -74,9 +92,31 @@ fn trails_of(voyage: Voyage) -> List<Trail> {
       trails.push(Trail { causes: trace_back(voyage, :event(id)), harm: none })
     }
   }
+}
 
-  // Orders that were judged together all count in their line, even if it has no figure.
-  is_judged_by_tilt = blamed.any(blame => blame.harm is some(:tilted(_)))
+// Gives each kind of order one line. A tilt is judged by all the orders of a kind together, so then
+// the line counts every one, even if it has no figure. Otherwise it counts those that have a trail.
+fn join_each_kind(edit trails: List<Trail>, voyage: Voyage, counts_every_order: Bool) {
+  proved require every trail in trails { is_true_trail(voyage, trail.causes) }
+  proved require every trail in trails {
+    trail.causes[0] is not :orders(kind, ids)
+      or (counts_every_order and ids == orders_of(voyage, kind) and ids.size >= 2)
+  }
+
+  claim trails.size == (old trails).size and every at, was in old trails {
+    now = trails[at]
+    now.harm == was.harm
+      and now.causes.size == was.causes.size
+      and (every step, cause in was.causes { stands_for(now.causes[step], cause) })
+      and is_true_trail(voyage, now.causes)
+  }
+
+  claim every topic: Topic? {
+    harm_traced(voyage, topic, trails) == harm_traced(voyage, topic, old trails)
+  }
+
+  claim every kind: OrderKind { are_joined(voyage, :orders(kind), trails) }
+
   for done, kind in OrderKind.all {
     invariant every other: OrderKind {
       if Int(other) < done {
@@ -85,12 +125,12 @@ fn trails_of(voyage: Voyage) -> List<Trail> {
         every trail in trails {
           trail.causes[0] is not :orders(joined, ids)
             or joined != other
-            or (is_judged_by_tilt and ids == orders_of(voyage, other) and ids.size >= 2)
+            or (counts_every_order and ids == orders_of(voyage, other) and ids.size >= 2)
         }
       }
     }
 
-    orders = if is_judged_by_tilt {
+    orders = if counts_every_order {
       orders_of(voyage, kind)
     } else {
       orders_in(trails, voyage, kind)
@@ -98,8 +138,6 @@ fn trails_of(voyage: Voyage) -> List<Trail> {
 
     join_orders(edit trails, voyage, kind, orders)
   }
-
-  trails
 }
 
 fn trace_back(voyage: Voyage, last: Cause) -> List<Cause> {
