@@ -10,7 +10,7 @@ import ./forecast { Forecast }
 import ./happening { Happening }
 import ./hull { Hull }
 import ./journal { EventId }
-import ./voyage { Voyage, launch_event, loss_after }
+import ./voyage { Crate, Voyage, launch_event, loss_after }
 import ./waste { Steepest }
 
 // Lift and fuel are in kilograms, a drag is in meters, and a tilt is in tenths of a degree.

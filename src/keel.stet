@@ -130,6 +130,19 @@ fn greatest_pusher(voyage: Voyage) -> List<Blame> {
 
   claim if voyage.is_fate_true() and voyage.ending == :broke_up { result.size == 1 }
 
+  event = hardest_of(voyage, pushers_of(voyage), voyage.trace_crates()) else return []
+  [Blame { cause: :event(event), harm: none }]
+}
+
+// The events whose accounts turn her the way that she hangs.
+fn pushers_of(voyage: Voyage) -> List<EventId> {
+  claim every id in result {
+    voyage.hull.accounts.get(id) is some(account)
+      and voyage.pitch.sign() * balance.moment(voyage.hull.balance, account) > 0
+  }
+
+  claim if voyage.is_fate_true() and voyage.ending == :broke_up { result.size > 0 }
+
   proof hull.moments_add_up(voyage.hull)
   prove if voyage.is_fate_true() and voyage.ending == :broke_up {
     any account in voyage.hull.accounts.values() {
@@ -139,21 +152,25 @@ fn greatest_pusher(voyage: Voyage) -> List<Blame> {
     cases voyage.pitch > 0
   }
 
-  pushers = voyage.hull.accounts.filter_map((event, account) => {
+  voyage.hull.accounts.filter_map((event, account) => {
     if push_of(voyage, account) > 0 { event } else { none }
   })
+}
 
-  crates = voyage.trace_crates()
-  hardest =
-    pushers.max_by(event => push_of(voyage, voyage.remains_of(event, crates))) else return []
-  if push_of(voyage, voyage.remains_of(hardest, crates)) > 0 {
-    return [Blame { cause: :event(hardest), harm: none }]
+// Each of these events counts for just what's still aboard of it.
+fn hardest_of(voyage: Voyage, pushers: [EventId], crates: [Crate]) -> EventId? {
+  claim (result is none) == pushers.is_empty()
+  claim if result is some(event) {
+    any id in pushers { event == (loss_after(crates, id) else id) }
   }
+
+  hardest = try pushers.max_by(event => push_of(voyage, voyage.remains_of(event, crates)))
+  if push_of(voyage, voyage.remains_of(hardest, crates)) > 0 { return hardest }
 
   // All that turned her is gone, but every wreck has a cause. So it's the loss of a crate whose
   // shift turned her, if there's one.
-  losses = pushers.filter_map(event => loss_after(crates, event))
-  [Blame { cause: :event(losses.first() else hardest), harm: none }]
+  shift = pushers.first_where(event => loss_after(crates, event) is not none) else return hardest
+  loss_after(crates, shift)
 }
 
 // How hard this change turns her the way that she hangs. Unlike a figure, it isn't rounded.
