@@ -6,19 +6,20 @@ import ./design { max_fill }
 import ./grid { Place, column_of }
 import ./voyage { Refusal, Voyage, fuel_per_drain, gas_per_vent, is_same_sheet, water_per_drop }
 
-pub table Command | key: Char | job: Job     | if_needless: Str {
-  patch           | 'p'       | :patch       | "No leak is waiting for a patch."
-  fight_fire      | 'f'       | :fight_fire  | "No fire is waiting to be fought."
-  chip_ice        | 'i'       | :chip_ice    | "No ice is waiting to be chipped off."
-  mend            | 'm'       | :mend        | "No engine is waiting to be mended."
-  vent            | 'v'       | :vent        | "There's no gas to vent."
-  drop_water      | 'd'       | :drop_water  | "There's no water left to drop."
-  drain           | 'x'       | :drain       | "There's no fuel left to drain."
-  shift_aft       | ','       | :fetch_crate | "No crate has a hold with room aft of it."
-  shift_forward   | '.'       | :fetch_crate | "No crate has a hold with room forward of it."
-  jettison        | 'j'       | :jettison    | "There's no crate to throw overboard."
-  top_up          | 't'       | :top_up      | "No cell can take any gas."
-  go              | 'g'       | :stand       | "The crew can only stand in walkways, cabins and holds."
+// screen/helm.stet has the keys for these, and the words for each reply.
+pub table Command | job: Job {
+  patch           | :patch
+  fight_fire      | :fight_fire
+  chip_ice        | :chip_ice
+  mend            | :mend
+  vent            | :vent
+  drop_water      | :drop_water
+  drain           | :drain
+  shift_aft       | :fetch_crate
+  shift_forward   | :fetch_crate
+  jettison        | :jettison
+  top_up          | :top_up
+  go              | :stand
 }
 
 pub type Reply = sent(Order, Assignment) | refused(Order, Refusal) | needless | no_bottled_gas

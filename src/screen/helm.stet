@@ -7,14 +7,29 @@ import /src/mate { Command, Reply }
 import /src/voyage { Voyage, ticks_per_minute }
 import ./styles { Notice }
 
+// Any one of these keys gives the command.
+table keys_for(what: Command) -> Str {
+  :patch         => "p"
+  :fight_fire    => "f"
+  :chip_ice      => "i"
+  :mend          => "m"
+  :vent          => "v"
+  :drop_water    => "d"
+  :drain         => "x"
+  :shift_aft     => "<,"
+  :shift_forward => ">."
+  :jettison      => "j"
+  :top_up        => "t"
+  :go            => "g"
+}
+
 // Returns what to tell the player, if a key called for an answer.
 pub fn handle_keys(edit voyage: Voyage, edit cursor: Place) -> Notice? {
   for what in Command.all {
-    if ui.is_pressed(:char(what.key)) { return give(edit voyage, what, cursor) }
+    for key in keys_for(what).chars {
+      if ui.is_pressed(:char(key)) { return give(edit voyage, what, cursor) }
+    }
   }
-
-  if ui.is_pressed(:char('<')) { return give(edit voyage, :shift_aft, cursor) }
-  if ui.is_pressed(:char('>')) { return give(edit voyage, :shift_forward, cursor) }
 
   for who in 0..voyage.crew.size {
     person = voyage.crew[who].person
@@ -45,9 +60,24 @@ fn give(edit voyage: Voyage, what: Command, cursor: Place) -> Notice {
       Notice.problem("Nobody is free to {order.phrase()}. A hand's number recalls them.")
     :refused(order, :no_safe_route) =>
       Notice.problem("No free hand has a safe route to {order.phrase()}.")
-    :refused(_, :nothing_to_do) | :needless => Notice.problem(what.if_needless)
+    :refused(_, :nothing_to_do) | :needless => Notice.problem(why_needless(what))
     :no_bottled_gas => Notice.problem("She has no bottled gas to draw on.")
   }
+}
+
+table why_needless(what: Command) -> Str {
+  :patch         => "No leak is waiting for a patch."
+  :fight_fire    => "No fire is waiting to be fought."
+  :chip_ice      => "No ice is waiting to be chipped off."
+  :mend          => "No engine is waiting to be mended."
+  :vent          => "There's no gas to vent."
+  :drop_water    => "There's no water left to drop."
+  :drain         => "There's no fuel left to drain."
+  :shift_aft     => "No crate has a hold with room aft of it."
+  :shift_forward => "No crate has a hold with room forward of it."
+  :jettison      => "There's no crate to throw overboard."
+  :top_up        => "No cell can take any gas."
+  :go            => "The crew can only stand in walkways, cabins and holds."
 }
 
 fn move_throttle(edit voyage: Voyage, steps: Int) {
