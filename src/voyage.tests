@@ -136,7 +136,7 @@ fn Voyage.answer_to(edit self, keys: Str, cursor: Str = "C6") -> Text {
   player.app.desk.cursor = grid.named(cursor)
   _ = player.press(keys)
   self = player.app.company.voyage else panic("there's no voyage")
-  player.app.desk.notice?.text else ""
+  player.app.desk.answer?.text else ""
 }
 
 fn Voyage.flight_screen(self, keys: Str = "") -> Text {

@@ -7,6 +7,7 @@ import /src/happening { Ending }
 import /src/inquest { Cause, Finding, Harm }
 import /src/routes { Route }
 import /src/voyage { Voyage, launch_event }
+import ./desk { Desk }
 import ./scene
 import ./styles { gauge }
 import ./words
@@ -17,7 +18,7 @@ const deepest_indent = 30
 // The inquest only has the wreck's picture above it on a screen with this many rows.
 const rows_for_picture = 36
 
-pub fn show(company: Company, voyage: Voyage, ending: Ending, rows: Size) {
+pub fn show(company: Company, voyage: Voyage, ending: Ending, desk: Desk, rows: Size) {
   is_landed = ending is :landed
   styles.line([
     Run { text: if is_landed { " LANDFALL " } else { " WRECKED " }, style: styles.banner },
@@ -38,6 +39,11 @@ pub fn show(company: Company, voyage: Voyage, ending: Ending, rows: Size) {
     ("o", "open"),
     ("q", "quit"),
   ])
+  desk.show_lasting_notices()
+}
+
+pub fn handle_keys(edit company: Company) {
+  if ui.is_pressed(:enter) { company.settle() }
 }
 
 fn show_pay(company: Company, voyage: Voyage) {

@@ -81,7 +81,7 @@ fn show_log(company: Company) {
   )
 }
 
-fn report(edit app: App, problem: Str) { app.desk.notice = Notice.problem(problem) }
+fn report(edit app: App, problem: Str) { app.desk.answer = Notice.problem(problem) }
 
 fn ask_name(edit app: App, shelf: Shelf, entry: Entry) {
   ui.dialog("save", "Save this {entry.kind.name} as", width: width, () => {
@@ -115,7 +115,7 @@ fn save(edit app: App, shelf: Shelf, entry: Entry) {
     return report(edit app, "Not saved: {e}")
   }
 
-  app.desk.notice = Notice.news("Saved \"{entry.name}\".")
+  app.desk.answer = Notice.news("Saved \"{entry.name}\".")
 }
 
 // Returns true at y. Any answer closes the dialog.

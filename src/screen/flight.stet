@@ -48,7 +48,7 @@ pub fn show(edit voyage: Voyage, edit desk: Desk, rows: Size) {
     ("?", "help"),
   ])
 
-  if helm.handle_keys(edit voyage, edit desk.cursor) is some(notice) { desk.notice = notice }
+  if helm.handle_keys(edit voyage, edit desk.cursor) is some(answer) { desk.answer = answer }
   if ui.is_pressed(:char(' ')) { desk.is_paused = not desk.is_paused }
   if desk.is_time_running() and ui.every("tick", tick_time) { voyage.advance() }
 }

@@ -80,7 +80,7 @@ test "whatever came before, an answer stays for just four seconds, or until the 
   for _ in 0..6 {
     if rng.below(2) == 0 { key = keys[rng.below(keys.size)] }
     _ = player.press(key)
-    answer = player.app.desk.notice?.text
+    answer = player.app.desk.answer?.text
     for quarters in 1..=rng.below(19) {
       player.session.advance(250ms)
       screen = player.screen()

@@ -42,11 +42,8 @@ pub fn show(edit app: App, shelf: Shelf) {
 
 fn show_stage(edit app: App, rows: Size) {
   if app.company.voyage is some(voyage) and voyage.ending is some(ending) {
-    debrief.show(app.company, voyage, ending, rows)
-    if app.desk.notice is some(notice) { notice.show() }
-    if app.desk.alert is some(alert) { alert.show() }
-    if ui.is_pressed(:enter) { app.company.settle() }
-    return
+    debrief.show(app.company, voyage, ending, app.desk, rows)
+    return debrief.handle_keys(edit app.company)
   }
 
   if edit app.company.voyage is some(voyage) {
