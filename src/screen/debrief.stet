@@ -31,7 +31,13 @@ pub fn show(company: Company, voyage: Voyage, ending: Ending, desk: Desk, rows: 
     ui.canvas((edit frame) => scene.draw(edit frame, voyage, cursor: none))
   }
 
-  if is_landed { show_pay(company, voyage) } else { show_inquest(company, voyage, ending) }
+  match ending {
+    :landed => show_pay(company, voyage)
+    :ditched => show_inquest(company, voyage, ending, lift_story(voyage))
+    :broke_up => show_inquest(company, voyage, ending, trim_story(voyage))
+    :adrift => show_inquest(company, voyage, ending, fuel_story(voyage))
+  }
+
   styles.key_row([
     ("enter", "back to the hangar"),
     ("l", "whole log"),
@@ -69,9 +75,9 @@ fn show_pay(company: Company, voyage: Voyage) {
   }
 }
 
-fn show_inquest(company: Company, voyage: Voyage, ending: Ending) {
+fn show_inquest(company: Company, voyage: Voyage, ending: Ending, circumstances: Str) {
   ui.label(" {ending.sentence}", style: styles.danger)
-  ui.text(" {circumstances(voyage, ending)}")
+  ui.text(" {circumstances}")
   if voyage.design.has_racks() { ui.text(" {bottled_gas_story(voyage)}") }
   if ending is :broke_up {
     ui.text(
@@ -91,22 +97,19 @@ fn show_inquest(company: Company, voyage: Voyage, ending: Ending) {
   )
 }
 
-fn circumstances(voyage: Voyage, ending: Ending) -> Text {
-  launch = voyage.hull.account_of(launch_event)
-  now = voyage.hull.balance
-  match ending {
-    :ditched => {
-      var gains = "shed {words.kilograms(inquest.weight_shed(voyage))}"
-      if voyage.design.has_racks() {
-        gains += ", topped up {words.kilograms(inquest.gas_topped_up(voyage))}"
-      }
-
-      "She cast off with {words.kilograms(launch.spare_lift())} of lift to spare, {gains}, and ended with {words.kilograms(now.spare_lift())}."
-    }
-    :broke_up =>
-      "She cast off {words.trim(launch.trim())}, and was settling toward {words.trim(now.trim())}."
-    :adrift | :landed => fuel_story(voyage)
+fn lift_story(voyage: Voyage) -> Text {
+  (launch, now) = (voyage.hull.account_of(launch_event), voyage.hull.balance)
+  var gains = "shed {words.kilograms(inquest.weight_shed(voyage))}"
+  if voyage.design.has_racks() {
+    gains += ", topped up {words.kilograms(inquest.gas_topped_up(voyage))}"
   }
+
+  "She cast off with {words.kilograms(launch.spare_lift())} of lift to spare, {gains}, and ended with {words.kilograms(now.spare_lift())}."
+}
+
+fn trim_story(voyage: Voyage) -> Text {
+  (launch, now) = (voyage.hull.account_of(launch_event), voyage.hull.balance)
+  "She cast off {words.trim(launch.trim())}, and was settling toward {words.trim(now.trim())}."
 }
 
 fn bottled_gas_story(voyage: Voyage) -> Text {
