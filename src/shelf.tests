@@ -48,8 +48,7 @@ test "a voyage that's loaded carries on exactly as it would have" (
   expect bytes.encode(loaded) == bytes.encode(company)
 }
 
-// The first release wrote these. The ship has 150 kg of fuel, and goes to full throttle at 0:00.
-// The game in progress is ten minutes into her voyage, and "dry" is its end.
+// Several earlier releases wrote these. The first test to open each says which, and what it holds.
 const old_saves = embed "old_saves/"
 
 fn old_shelf() -> Shelf {
@@ -58,6 +57,8 @@ fn old_shelf() -> Shelf {
   shelf
 }
 
+// The first release wrote "Petrel", "dry" and the game in progress. The ship has 150 kg of fuel,
+// and goes to full throttle at 0:00. The game is ten minutes into her voyage, and "dry" is its end.
 test "what the first release saved still opens, and flies on as it did then" {
   shelf = old_shelf()
   var game = shelf.resume()
