@@ -101,27 +101,6 @@ fn Voyage.note_steepness(edit self) {
   }
 }
 
-// The event since the launch that's doing most to tip her the way that she hangs.
-fn Voyage.greatest_tipper(self) -> EventId? {
-  launch = @launch_balance()
-  tilts = @hull.accounts.filter_map((id, account) => {
-    if id == launch_event { return none }
-
-    // Burning fuel also leaves her less steady, which makes any other tilt worse. It isn't
-    // charged with that, or it would outweigh each of the small things that really tipped her.
-    trim = if @journal.events[id].what is :throttle_set(_) {
-      launch.plus(account).trim() - launch.trim()
-    } else {
-      @hull.trim_due_to(id)
-    }
-
-    tilt = @pitch.sign() * trim
-    if tilt > 0 { (id, tilt) } else { none }
-  })
-
-  tilts.max_by(((_, tilt)) => tilt).map(((id, _)) => id)
-}
-
 // The grams that this setting of the throttle burned beyond what cruise would have over the
 // same distance. It's negative if the setting saved fuel.
 pub fn Voyage.grams_beyond_cruise(self, setting: EventId, throttle: Throttle) -> Int {

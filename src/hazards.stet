@@ -1,4 +1,4 @@
-// What the weather does to a ship.
+// What the weather and too great a height do to a ship, and the damage that she carries.
 part of voyage
 
 // `rate` is the kilograms of lift that escape in a tick.
@@ -98,37 +98,4 @@ fn Voyage.feel_pressure(edit self) {
   too_high = @too_high_event else @record(:rose_too_high, @greatest_lightening())
   @too_high_event = too_high
   if @happens(30) { @tear_one_of(@design.places(), :pressure, too_high) }
-}
-
-// What has done most to lighten the ship. Events of a kind count together, so that many small drops
-// of water outweigh a little fuel, and the largest of that kind is named.
-fn Voyage.greatest_lightening(self) -> EventId? {
-  claim if result is some(id) {
-    id != launch_event and @hull.accounts.get(id) is some(account) and account.lift > account.weight
-  }
-
-  claim is_fair(@journal, result, :rose_too_high)
-
-  gains = @hull.accounts.filter_map((id, account) => {
-    if id != launch_event and account.spare_lift() > 0 { (id, account.spare_lift()) } else { none }
-  })
-
-  greatest = try gains.max_by(((id, gain)) => {
-    alike = gains.filter(
-      ((other, _)) => lightens_alike(@journal.events[id].what, @journal.events[other].what)
-    )
-    (alike.sum(((_, amount)) => amount), gain)
-  })
-
-  greatest.0
-}
-
-fn lightens_alike(a: Happening, b: Happening) -> Bool {
-  match a {
-    :dropped_water(_, _, _) | :drained(_, _, _) | :jettisoned(_, _) =>
-      b is :dropped_water(_, _, _) | :drained(_, _, _) | :jettisoned(_, _)
-    :burnt_out(_, _) | :bailed_out(_, _) => b is :burnt_out(_, _) | :bailed_out(_, _)
-    :topped_up(_, _, _) => b is :topped_up(_, _, _)
-    else => b is :throttle_set(_)
-  }
 }

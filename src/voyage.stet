@@ -1,6 +1,6 @@
 // One crossing, which moves on a tick at a time. It uses no clock and no chance but its own seed,
 // so the same orders always give the same voyage.
-part bottles, causes, draining, fire, foresight, fuel, hazards, ice, jobs, orders, remains
+part bottles, causes, culprits, draining, fire, foresight, fuel, hazards, ice, jobs, orders, remains
 
 import bytes { Bytes }
 import random { Rng }
