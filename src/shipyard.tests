@@ -5,63 +5,59 @@ import ./forecast
 import ./grid
 import ./voyage { Damage, Voyage }
 
-// The starter ship after many random refits, each of which leaves it fit to fly.
-pub fn any_ship(seed: u64) -> Design {
-  var rng = random.new(seed), ship = Design.starter()
-  for _ in 0..rng.below(80) {
+// Tries so many refits, and keeps each one that leaves her fit to fly.
+fn after_refits(take ship: Design, tries: Int, change: fn(edit Design)) -> Design {
+  for _ in 0..tries {
     var refit = ship
+    change(edit refit)
+    if forecast.fault_in(refit) is none { ship = refit }
+  }
+
+  ship
+}
+
+// The starter ship after many random refits.
+pub fn any_ship(seed: u64) -> Design {
+  var rng = random.new(seed)
+  tries = rng.below(80)
+  after_refits(Design.starter(), tries, (edit ship) => {
     place = rng.below(grid.place_count)
     match rng.below(4) {
-      0 => refit.remove(place)
-      1 => refit.change_fill(place, -1)
-      else => refit.fit(place, Part.all[rng.below(Part.all.size)])
+      0 => ship.remove(place)
+      1 => ship.change_fill(place, -1)
+      else => ship.fit(place, Part.all[rng.below(Part.all.size)])
     }
-
-    if forecast.fault_in(refit) is none { ship = refit }
-  }
-
-  ship
+  })
 }
 
-// Any ship, with much of her fuel given up for cargo. She's still fit to fly.
+// Any ship, with much of her fuel given up for cargo.
 pub fn thirsty_ship(seed: u64) -> Design {
-  var rng = random.new(seed), ship = any_ship(seed)
-  for _ in 0..rng.between(4, 20) {
-    var refit = ship
-    if rng.choice(ship.places_of(:fuel)) is some(tank) { refit.change_fill(tank, -1) }
-    if rng.choice(ship.places_of(:hold)) is some(hold) { refit.change_fill(hold, 1) }
-    if forecast.fault_in(refit) is none { ship = refit }
-  }
-
-  ship
+  var rng = random.new(seed)
+  tries = rng.between(4, 20)
+  after_refits(any_ship(seed), tries, (edit ship) => {
+    if rng.choice(ship.places_of(:fuel)) is some(tank) { ship.change_fill(tank, -1) }
+    if rng.choice(ship.places_of(:hold)) is some(hold) { ship.change_fill(hold, 1) }
+  })
 }
 
-// Any ship, with racks wherever they fit and room in some of her cells. She's still fit to fly.
+// Any ship, with racks wherever they fit and room in some of her cells.
 pub fn racked_ship(seed: u64) -> Design {
-  var rng = random.new(seed), ship = any_ship(seed)
-  for _ in 0..40 {
-    var refit = ship
+  var rng = random.new(seed)
+  after_refits(any_ship(seed), 40, (edit ship) => {
     place = rng.below(grid.place_count)
-    if ship.at(place) is none { refit.fit(place, :rack) }
-    refit.change_fill(place, -rng.below(4))
-    if forecast.fault_in(refit) is none { ship = refit }
-  }
-
-  ship
+    if ship.at(place) is none { ship.fit(place, :rack) }
+    ship.change_fill(place, -rng.below(4))
+  })
 }
 
-// Any ship, with part-filled fuel tanks wherever they fit. She's still fit to fly.
+// Any ship, with part-filled fuel tanks wherever they fit.
 pub fn tanked_ship(seed: u64) -> Design {
-  var rng = random.new(seed), ship = any_ship(seed)
-  for _ in 0..40 {
-    var refit = ship
+  var rng = random.new(seed)
+  after_refits(any_ship(seed), 40, (edit ship) => {
     place = rng.below(grid.place_count)
-    if ship.part_at(place) is none | some(:ballast) { refit.fit(place, :fuel) }
-    if refit.part_at(place) == :fuel { refit.change_fill(place, -rng.below(5)) }
-    if forecast.fault_in(refit) is none { ship = refit }
-  }
-
-  ship
+    if ship.part_at(place) is none | some(:ballast) { ship.fit(place, :fuel) }
+    if ship.part_at(place) == :fuel { ship.change_fill(place, -rng.below(5)) }
+  })
 }
 
 // The starter ship with a full rack at E5, and then these fills.
