@@ -30,6 +30,14 @@ pub fn sensible(edit voyage: Voyage) {
   }
 }
 
+// Flies to the end, with the sensible captain's orders or with none.
+pub fn fly_out(edit voyage: Voyage, is_crewed: Bool) {
+  while voyage.ending is none {
+    if is_crewed { sensible(edit voyage) }
+    voyage.advance()
+  }
+}
+
 // Presses any key, with the cursor anywhere.
 pub fn reckless(edit voyage: Voyage, edit rng: Rng) {
   match rng.below(100) {

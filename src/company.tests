@@ -4,10 +4,7 @@ import ./grid
 fn Company.fly(edit self, is_crewed: Bool, seed: u64 = 1) {
   @launch(seed)
   edit voyage = @voyage else panic("it didn't launch")
-  while voyage.ending is none {
-    if is_crewed { captain.sensible(edit voyage) }
-    voyage.advance()
-  }
+  captain.fly_out(edit voyage, is_crewed)
 }
 
 test "a new company can fly its starter ship, on the first route only" {

@@ -1,6 +1,6 @@
 // Whole crossings, in random ships under random orders, checked against what must always hold.
 import bytes
-import random
+import random { Rng }
 import ./balance { Balance }
 import ./captain
 import ./design { Design }
@@ -309,22 +309,40 @@ fn expect_orders_judged_together(voyage: Voyage) {
   }
 }
 
+// Flies a whole crossing, with these orders before each tick. It checks every tick, when she ran
+// dry and the log.
+fn checked_crossing(
+  take ship: Design,
+  route: Route,
+  seed: u64,
+  give_orders: fn(edit Voyage, edit Rng),
+) -> Voyage {
+  var voyage = Voyage.launch(ship, route, seed), rng = random.new(seed), dry: Dry? = none
+  while voyage.ending is none {
+    give_orders(edit voyage, edit rng)
+    before = voyage
+    voyage.advance()
+    expect_a_fair_tick(before, voyage)
+    if voyage.fuel() == 0 and dry is none {
+      dry = Dry { tick: voyage.tick, distance_left: before.length() - before.distance }
+    }
+  }
+
+  expect voyage.ran_dry() == dry
+  expect_a_true_log(voyage)
+  voyage
+}
+
 test "whatever is ordered, nothing comes from nowhere and the log is true" (
   seed: u64,
   route: Route,
   is_helped: Bool,
 ) {
   set_time_limit(120s)
-  var voyage = Voyage.launch(shipyard.any_ship(seed), route, seed), rng = random.new(seed)
-  while voyage.ending is none {
+  _ = checked_crossing(shipyard.any_ship(seed), route, seed, (edit voyage, edit rng) => {
     captain.reckless(edit voyage, edit rng)
     if is_helped { captain.sensible(edit voyage) }
-    before = voyage
-    voyage.advance()
-    expect_a_fair_tick(before, voyage)
-  }
-
-  expect_a_true_log(voyage)
+  })
 }
 
 test "however a ship with racks is topped up, no gas comes from nowhere and the log is true" (
@@ -332,8 +350,7 @@ test "however a ship with racks is topped up, no gas comes from nowhere and the 
   route: Route,
 ) {
   set_time_limit(120s)
-  var voyage = Voyage.launch(shipyard.racked_ship(seed), route, seed), rng = random.new(seed)
-  while voyage.ending is none {
+  _ = checked_crossing(shipyard.racked_ship(seed), route, seed, (edit voyage, edit rng) => {
     captain.reckless(edit voyage, edit rng)
     if seed % 2 == 0 { captain.sensible(edit voyage) }
     if rng.below(40) == 0 {
@@ -341,13 +358,7 @@ test "however a ship with racks is topped up, no gas comes from nowhere and the 
         _ = mate.command(edit voyage, :top_up, rng.below(grid.place_count))
       }
     }
-
-    before = voyage
-    voyage.advance()
-    expect_a_fair_tick(before, voyage)
-  }
-
-  expect_a_true_log(voyage)
+  })
 }
 
 test "a ship that runs dry in any weather has a true inquest, which never blames cruising" (
@@ -355,23 +366,15 @@ test "a ship that runs dry in any weather has a true inquest, which never blames
   route: Route,
 ) {
   set_time_limit(120s)
-  var voyage = Voyage.launch(shipyard.thirsty_ship(seed), route, seed), rng = random.new(seed)
-  (fuel, launch_pitch) = (voyage.fuel(), voyage.pitch)
-  var dry: Dry? = none, steepest = 0
-  while voyage.ending is none {
-    if rng.below(4) == 0 { captain.reckless(edit voyage, edit rng) }
-    captain.sensible(edit voyage)
-    distance_left = voyage.length() - voyage.distance
-    voyage.advance()
-    if voyage.fuel() > 0 {
-      steepest = max(steepest, voyage.pitch.abs())
-    } else if dry is none {
-      dry = Dry { tick: voyage.tick, distance_left }
-    }
-  }
+  ship = shipyard.thirsty_ship(seed)
+  outlook = forecast.Forecast.of(ship)
+  var steepest = 0
+  voyage = checked_crossing(ship, route, seed, (edit flying, edit rng) => {
+    if flying.fuel() > 0 { steepest = max(steepest, flying.pitch.abs()) }
+    if rng.below(4) == 0 { captain.reckless(edit flying, edit rng) }
+    captain.sensible(edit flying)
+  })
 
-  expect voyage.ran_dry() == dry
-  expect_a_true_log(voyage)
   if voyage.ending != :adrift or voyage.fuel() > 0 { return }
   expect not inquest.findings(voyage).any(finding => is_cruising(voyage, finding.cause))
 
@@ -380,11 +383,11 @@ test "a ship that runs dry in any weather has a true inquest, which never blames
   for blame in inquest.blames(voyage) {
     if blame.cause is not :short_of_fuel and blame.harm is some(:fuel_lost(lost)) { wasted += lost }
     if blame.cause is :steep_flying(worst) {
-      expect worst.pitch.abs() == steepest > launch_pitch.abs()
+      expect worst.pitch.abs() == steepest > outlook.trim.abs()
     }
   }
 
-  expect wasted <= fuel
+  expect wasted <= outlook.fuel
 }
 
 test "however a ship is drained, the log is true, and if she ran dry it blames all that went" (
@@ -392,24 +395,15 @@ test "however a ship is drained, the log is true, and if she ran dry it blames a
   route: Route,
 ) {
   set_time_limit(120s)
-  var voyage = Voyage.launch(shipyard.tanked_ship(seed), route, seed), rng = random.new(seed)
-  var dry_at: Int? = none
-  while voyage.ending is none {
-    captain.sensible(edit voyage)
+  voyage = checked_crossing(shipyard.tanked_ship(seed), route, seed, (edit flying, edit rng) => {
+    captain.sensible(edit flying)
     if rng.below(60) == 0 {
       for _ in 0..3 {
-        _ = mate.command(edit voyage, :drain, rng.below(grid.place_count))
+        _ = mate.command(edit flying, :drain, rng.below(grid.place_count))
       }
     }
+  })
 
-    before = voyage
-    voyage.advance()
-    expect_a_fair_tick(before, voyage)
-    if voyage.fuel() == 0 { dry_at = dry_at else voyage.tick }
-  }
-
-  expect voyage.ran_dry()?.tick == dry_at
-  expect_a_true_log(voyage)
   if voyage.ending != :adrift or voyage.fuel() > 0 { return }
   drained =
     voyage.journal.events.sum(event => if event.what is :drained(_, _, fuel) { fuel } else { 0 })
@@ -422,11 +416,7 @@ fn landings(ship: Design, route: Route, is_crewed: Bool) -> Int {
   var count = 0
   for seed in 0..20 {
     var voyage = Voyage.launch(ship, route, u64(seed))
-    while voyage.ending is none {
-      if is_crewed { captain.sensible(edit voyage) }
-      voyage.advance()
-    }
-
+    captain.fly_out(edit voyage, is_crewed)
     expect_a_true_log(voyage)
     if voyage.ending == :landed { count += 1 }
   }

@@ -5,12 +5,7 @@ import ./player { Player }
 fn after_voyage(is_crewed: Bool, size: (Int, Int) = (80, 24)) -> Player {
   var player = Player.new(size)
   player.app.company.launch(1)
-  if edit player.app.company.voyage is some(voyage) {
-    while voyage.ending is none {
-      if is_crewed { captain.sensible(edit voyage) }
-      voyage.advance()
-    }
-  }
+  if edit player.app.company.voyage is some(voyage) { captain.fly_out(edit voyage, is_crewed) }
 
   player
 }
