@@ -77,8 +77,7 @@ test "a trim and a figure past 90° read as over 90°, and all fits the smallest
   var voyage = vented_aft()
   voyage.stage(:vent, ["A5", "C5", "A6", "A7"], 10)
   voyage.stage(:drop_water, ["D11"], 5)
-  var player = Player.new((80, 24))
-  player.app.company.voyage = voyage
+  var player = Player.aboard(voyage, (80, 24))
   expect player.screen().contains("Trim level  → over 90° tail down")
 
   voyage.skip_to_the_wreck()

@@ -7,6 +7,7 @@ import ./crew { Order }
 import ./grid
 import ./screen/player { Player }
 import ./shipyard
+import ./voyage { Voyage }
 
 with Fs, Disk, FileInfo, FileControl = FakeDisk.new()
 
@@ -57,6 +58,10 @@ fn old_shelf() -> Shelf {
   shelf
 }
 
+fn old_voyage(name: Str) -> Voyage {
+  old_shelf().load_voyage(name).voyage else panic("there's no voyage")
+}
+
 // The first release wrote "Petrel", "dry" and the game in progress. The ship has 150 kg of fuel,
 // and goes to full throttle at 0:00. The game is ten minutes into her voyage, and "dry" is its end.
 test "what the first release saved still opens, and flies on as it did then" {
@@ -74,12 +79,10 @@ test "what the first release saved still opens, and flies on as it did then" {
 }
 
 test "a voyage that the first release saved has a true inquest" {
-  var player = Player.new()
   (company, throttle_waste) = each((old_shelf().load_voyage("dry"), 55), (old_shelf().resume(), 54))
-  player.app.company = company
-  if edit player.app.company.voyage is some(voyage) {
-    while voyage.ending is none { voyage.advance() }
-  }
+  var voyage = company.voyage else panic("there's no voyage")
+  while voyage.ending is none { voyage.advance() }
+  var player = Player.aboard(voyage)
 
   // The throttle's figure is an estimate for whatever was burned before the save.
   screen = player.screen().words().list().join(" ")
@@ -91,8 +94,7 @@ test "a voyage that the first release saved has a true inquest" {
 // The first and second releases each saved this voyage. She has a fire, a leak, a stalled engine, a
 // burnt part, ice and a crate in someone's arms, so opening it meets all that a Voyage claims.
 test "a voyage that was saved in the thick of a storm still opens, and ends as it did then" {
-  company = old_shelf().load_voyage(each("first_storm", "second_storm"))
-  var voyage = company.voyage else panic("there's no voyage")
+  var voyage = old_voyage(each("first_storm", "second_storm"))
   expect voyage.tick == 594
   while voyage.ending is none { voyage.advance() }
   expect voyage.ending == :ditched and voyage.tick == 789 and voyage.journal.events.size == 121
@@ -103,14 +105,13 @@ test "a voyage that was saved in the thick of a storm still opens, and ends as i
 }
 
 test "a cell that leaked empty under an earlier release looks torn" {
-  var player = Player.new()
-  player.app.company = old_shelf().load_voyage(each("first_storm", "second_storm"))
+  var player = Player.aboard(old_voyage(each("first_storm", "second_storm")))
   expect player.screen().contains("TORN")
 }
 
 // A release that charged by the minute saved the starter ship after 10¾ minutes at full throttle.
 test "a minute that an earlier release left unfinished still costs a whole minute's fuel" {
-  var voyage = old_shelf().load_voyage("mid_minute").voyage else panic("there's no voyage")
+  var voyage = old_voyage("mid_minute")
   expect voyage.tick == 43 and voyage.fuel() == 1500 - 10 * 8
   voyage.advance()
   expect voyage.fuel() == 1500 - 11 * 8
@@ -118,7 +119,7 @@ test "a minute that an earlier release left unfinished still costs a whole minut
 
 // The last release before fuel could be drained saved this ship, which has a rack.
 test "orders that an earlier release left under way are carried out as they were then" {
-  var voyage = old_shelf().load_voyage("topping_up").voyage else panic("there's no voyage")
+  var voyage = old_voyage("topping_up")
   expect voyage.tick == 34
   expect voyage.crew.filter_map(hand => hand.task?.order.phrase())
     == ["top up the cell at B3", "drop water from D4"]
@@ -135,13 +136,13 @@ test "orders that an earlier release left under way are carried out as they were
 // The last release that didn't keep where a crate was put down saved the starter ship. One crate
 // from D5 was left at D6 on its way to D10, and the next got there.
 test "crates that an earlier release left partway are still where it left them" {
-  voyage = old_shelf().load_voyage("shifted").voyage else panic("there's no voyage")
+  voyage = old_voyage("shifted")
   expect crates_by_place(voyage.hull.loads) == ["D5 1", "D6 1", "D10 4"]
   expect crates_by_place(voyage.loads_without_shifts()) == ["D5 3", "D10 3"]
 }
 
 test "crates that an earlier release shifted stop counting as they're thrown overboard" {
-  var voyage = old_shelf().load_voyage("shifted").voyage else panic("there's no voyage")
+  var voyage = old_voyage("shifted")
   steps: List<(Str, Int, List<Text>)> = [
     ("D10", 3, ["D5 3"]),
     ("D6", 1, ["D5 2"]),

@@ -131,8 +131,7 @@ fn Voyage.whereabouts(self) -> Text { @crew.map(hand => grid.name_of(hand.place)
 
 // What the game answers to these keys, with the cursor at this place.
 fn Voyage.answer_to(edit self, keys: Str, cursor: Str = "C6") -> Text {
-  var player = Player.new()
-  player.app.company.voyage = self
+  var player = Player.aboard(self)
   player.app.desk.cursor = grid.named(cursor)
   _ = player.press(keys)
   self = player.app.company.voyage else panic("there's no voyage")
@@ -140,9 +139,7 @@ fn Voyage.answer_to(edit self, keys: Str, cursor: Str = "C6") -> Text {
 }
 
 fn Voyage.flight_screen(self, keys: Str = "") -> Text {
-  var player = Player.new()
-  player.app.company.voyage = self
-  _ = player.screen()
+  var player = Player.aboard(self)
   player.press(keys)
 }
 
@@ -555,8 +552,7 @@ test "a hand who couldn't reach an engine is only in the story if that stall set
 
 // The inquest as a player reads it: the rows of its screen, without their borders or padding.
 fn Voyage.inquest_screen(self, size: (Int, Int) = (160, 35)) -> List<Text> {
-  var player = Player.new(size)
-  player.app.company.voyage = self
+  var player = Player.aboard(self, size)
   player.screen().lines().map(row => row.replace("│", " ").words().list().join(" "))
 }
 
@@ -568,8 +564,7 @@ fn Voyage.why(self) -> List<Text> { @inquest_screen().filter(row => row.find(':'
 
 // The column at which each row of the panel of causes has its └, or none if it's a first cause.
 fn Voyage.indents(self) -> List<Int?> {
-  var player = Player.new((80, 250))
-  player.app.company.voyage = self
+  var player = Player.aboard(self, (80, 250))
   rows = player.screen().lines().filter(row => row.starts_with("│") and row.has(':'))
   rows.map(row => row.char_list().find('└'))
 }
@@ -690,8 +685,7 @@ test "a lone vent has its own line" {
 
 test "the whole log still lists every vent" {
   count = each(10, 30)
-  var player = Player.new((80, 60))
-  player.app.company.voyage = sunk_by_hail_and_vents(count)
+  var player = Player.aboard(sunk_by_hail_and_vents(count), (80, 60))
   expect player.press("l").count("vent 75 kg of lift") == count
 }
 
@@ -796,8 +790,7 @@ test "Tab goes to each kind of trouble in turn, from the cursor on, and then rou
   glaze(edit voyage, "B12", voyage.begin_icing(), 100)
   voyage.set_alight("D10")
   voyage.stall(grid.named("E9"))
-  var player = Player.new()
-  player.app.company.voyage = voyage
+  var player = Player.aboard(voyage)
   for place in ["D10", "E9", "A5", "B12", "D10"] {
     expect player.press("\t").contains(" {place}: ")
   }
@@ -808,8 +801,7 @@ test "the last answer stays on a wreck's screen until any key, and two Enters ca
   var voyage = calm()
   voyage.drag_into_the_sea()
   voyage.altitude = 10  // She sinks 5 m in a quarter of a second.
-  var player = Player.new()
-  player.app.company.voyage = voyage
+  var player = Player.aboard(voyage)
   player.app.desk.is_paused = false
   expect player.press("f").contains(refusal)
   screen = player.wait(10)

@@ -141,8 +141,7 @@ test "an order that's carried out shows in the log and on the instruments" {
 }
 
 test "a leak is marked on the ship, and Tab finds it" {
-  var player = Player.new()
-  player.app.company.voyage = shipyard.leaking_voyage()
+  var player = Player.aboard(shipyard.leaking_voyage())
   expect player.screen().contains("LEAK") and not player.screen().contains("LEAKING")
   expect Design.starter().places().any(_ => player.press("\t").contains("LEAKING"))
 }

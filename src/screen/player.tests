@@ -2,6 +2,7 @@
 import extra/term_ui as ui
 import /src/company { Company }
 import /src/shelf { Shelf }
+import /src/voyage { Voyage }
 import ./app { App }
 import ./view
 
@@ -15,6 +16,14 @@ pub data Player { app: App, session: ui.Session }
 
 pub fn Player.new(size: (Int, Int) = (80, 24)) -> Player {
   var player = Player { app: App.new(Company.new()), session: ui.Session.new(size) }
+  _ = player.screen()
+  player
+}
+
+// A player who has this voyage in front of them, paused.
+pub fn Player.aboard(take voyage: Voyage, size: (Int, Int) = (80, 24)) -> Player {
+  var player = Player.new(size)
+  player.app.company.voyage = voyage
   _ = player.screen()
   player
 }
