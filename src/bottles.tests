@@ -171,13 +171,6 @@ test "a voyage that's saved at any point in a top-up carries on just as it would
 const no_gas = "She has no bottled gas to draw on."
 const no_room = "No cell can take any gas."
 
-// The cell that the key is for, or else the refusal.
-fn Voyage.press_t(edit self, cursor: Str = "C6") -> Text {
-  answer = @answer_to("t", cursor)
-  (_, rest) = answer.cut_text("will top up the cell at ")
-  if rest is some(words) { words.cut(',').0 } else { answer }
-}
-
 test "two top-ups fill a cell that was launched part filled" {
   var voyage = with_stopped_engines(racked_starter([("B3", 3)]))
   expect voyage.altitude == 692
@@ -185,7 +178,7 @@ test "two top-ups fill a cell that was launched part filled" {
   expect voyage.flight_screen().contains("1 Ada top up B3")
   voyage.finish_work()
   expect voyage.gas_in("B3") == (650, 800) and voyage.hull.balance.weight == 10_890
-  expect voyage.press_t("B3") == "B3"
+  expect voyage.picked_by("t", "B3") == "B3"
   voyage.finish_work()
   expect voyage.gas_in("B3") == (750, 700) and voyage.settling_height() == 925
   expect voyage.flight_screen().contains("Bottled gas 700 kg")
@@ -200,27 +193,27 @@ test "room and gas that earlier orders will use aren't offered again, unless the
   )
 
   var voyage = calm(racked_starter([("B3", 3), ("E5", bottles)]))
-  for answer in answers { expect voyage.press_t("B3") == answer }
+  for answer in answers { expect voyage.picked_by("t", "B3") == answer }
   voyage.recall(0)
-  expect voyage.press_t("B3") == answers[0]
+  expect voyage.picked_by("t", "B3") == answers[0]
 }
 
 test "the cell that leaves her nearest level is topped up, counting the orders under way" {
   var voyage = calm(racked_starter([("B3", 3), ("B12", 3)]))
-  expect voyage.pitch == 22 and voyage.press_t() == "B3"
+  expect voyage.pitch == 22 and voyage.picked_by("t") == "B3"
   expect Balance.of(voyage.loads_after_top_ups()).trim() == -7
 
   // The last 100 kg for B3 ties with 200 kg for B12, so it goes to the cell that's further aft.
   ahead = Balance.of(voyage.loads_after_top_ups())
   expect ahead.plus(Balance.at(grid.named("B3"), Load { gas: 100 })).trim() == -22
   expect ahead.plus(Balance.at(grid.named("B12"), Load { gas: 200 })).trim() == 22
-  expect voyage.press_t() == "B3"
+  expect voyage.picked_by("t") == "B3"
 
   // With room for 200 kg in each, they take turns.
   var emptier = calm(racked_starter([("B3", 2), ("B12", 2), ("D4", 4), ("D11", 4)]))
-  expect emptier.press_t() == "B3"
+  expect emptier.picked_by("t") == "B3"
   var pointed = copy emptier
-  expect emptier.press_t() == "B12" and pointed.press_t("B3") == "B3"
+  expect emptier.picked_by("t") == "B12" and pointed.picked_by("t", "B3") == "B3"
 }
 
 test "a cell with room for 100 kg comes before one that would leave her nearer level" {
@@ -229,13 +222,13 @@ test "a cell with room for 100 kg comes before one that would leave her nearer l
   vent = voyage.record(:vented(:ada, grid.named("B3"), room))
   voyage.hull.change(grid.named("B3"), vent, load => load.gas -= room)
   var pointed = copy voyage
-  expect voyage.press_t() == chosen and pointed.press_t("B3") == "B3"
+  expect voyage.picked_by("t") == chosen and pointed.picked_by("t", "B3") == "B3"
 }
 
 test "venting allows for a top-up that's under way" {
   var voyage = calm(racked_starter([("B3", 3), ("B12", 3)]))
   var untouched = copy voyage
-  _ = voyage.press_t()
+  _ = voyage.picked_by("t")
   expect untouched.answer_to("v").contains("from B12") and voyage.answer_to("v").contains("from A4")
 }
 
@@ -243,12 +236,12 @@ test "a cell that leaked empty can be topped up once it's patched, and the gas s
   var voyage = calm(racked_starter())
   voyage.tear("A7")
   voyage.fly(10)
-  expect voyage.press_t("A7") == no_room
+  expect voyage.picked_by("t", "A7") == no_room
   while voyage.load("A7").gas > 0 { voyage.advance() }
-  expect voyage.press_t("A7") == no_room
+  expect voyage.picked_by("t", "A7") == no_room
   expect voyage.answer_to("p").contains("patch the leak at A7")
   voyage.finish_work()
-  expect voyage.press_t() == "A7"
+  expect voyage.picked_by("t") == "A7"
   voyage.finish_work()
   voyage.fly(40)
   expect voyage.gas_in("A7") == (200, 800)
@@ -261,19 +254,19 @@ test "a helium cell is never topped up, and nor is one that's alight or burnt ou
   var voyage = calm(ship)
   for cell in ["A7", "A9"] { voyage.set_alight(cell) }
   voyage.burn_down("A9")
-  expect voyage.press_t(each("A5", "A7", "A9", "E5")) == no_room
+  expect voyage.picked_by("t", each("A5", "A7", "A9", "E5")) == no_room
 }
 
 test "a burning rack has no gas to draw on, whether or not a cell has room" {
   var voyage = with_her_rack_alight(racked_starter([("B3", each(3, 5))]))
-  expect voyage.press_t("B3") == no_gas
+  expect voyage.picked_by("t", "B3") == no_gas
 }
 
 test "a top-up whose cell has been torn holds back no gas" {
   var voyage = calm(racked_starter([("B3", 3), ("B12", 3), ("E5", 1)]))
-  expect voyage.press_t() == "B3" and voyage.press_t() == no_gas
+  expect voyage.picked_by("t") == "B3" and voyage.picked_by("t") == no_gas
   voyage.tear("B3")
-  expect voyage.press_t() == "B12"
+  expect voyage.picked_by("t") == "B12"
 }
 
 test "what earlier orders will use is reckoned in the order that they'll end" {
@@ -284,8 +277,8 @@ test "what earlier orders will use is reckoned in the order that they'll end" {
   voyage.stage(:top_up, ["A8"], 1)
 
   // Cleo is on the spot, so she takes the one rack's 200 kg, and leaves Ada the other's 50.
-  expect voyage.press_t("B3") == "B3" and voyage.press_t("C8") == "C8"
-  expect voyage.press_t("A7") == no_gas
+  expect voyage.picked_by("t", "B3") == "B3" and voyage.picked_by("t", "C8") == "C8"
+  expect voyage.picked_by("t", "A7") == no_gas
   voyage.finish_work()
   expect voyage.load("B3").gas == 650 and voyage.bottled_gas() == 0
 }
@@ -311,9 +304,9 @@ test "a top-up is refused like any order if nobody is free, or there's no way th
   var voyage = calm(racked_starter([("B3", 3)]))
   var busy = copy voyage
   _ = busy.answer_to("vvvv")
-  expect busy.press_t().starts_with("Nobody is free to top up the cell at B3.")
+  expect busy.picked_by("t").starts_with("Nobody is free to top up the cell at B3.")
   for ladder in ["C6", "C9"] { voyage.set_alight(ladder) }
-  expect voyage.press_t() == "No free hand has a safe route to top up the cell at B3."
+  expect voyage.picked_by("t") == "No free hand has a safe route to top up the cell at B3."
 }
 
 // Fire

@@ -110,13 +110,6 @@ fn with_a_third_tank(fill: Int) -> Design {
   ship
 }
 
-// The tank that the key is for, or else the refusal.
-fn Voyage.press_x(edit self, cursor: Str = "C6") -> Text {
-  answer = @answer_to("x", cursor)
-  (_, rest) = answer.cut_text("will drain fuel from ")
-  if rest is some(words) { words.cut(',').0 } else { answer }
-}
-
 test "the cursor's tank is drained, and she rises" {
   var voyage = calm()
   expect voyage.answer_to("x", "E7") == "Ada will drain fuel from E7, and is on the spot."
@@ -146,7 +139,7 @@ test "a tie between decks goes to the higher tank, even if it's further forward"
     voyage.hull.balance.minus(Balance.at(grid.named(tank), Load { fuel: 150 })).trim().abs()
   })
 
-  expect trims[0] == trims[1] and voyage.press_x() == "C8"
+  expect trims[0] == trims[1] and voyage.picked_by("x") == "C8"
 }
 
 test "the tank that best levels her is drained, unless the cursor is on another" {
@@ -162,7 +155,7 @@ test "the tank that best levels her is drained, unless the cursor is on another"
 
 test "fuel that an earlier order will drain isn't offered again, even at the cursor" {
   var voyage = calm(with_a_third_tank(1))
-  expect voyage.press_x("E5") == "E5"
+  expect voyage.picked_by("x", "E5") == "E5"
   expect voyage.answer_to("x", "E5").starts_with("Bram will drain fuel from E7,")
   voyage.fly(3 * ticks_per_minute)
   expect voyage.load("E5").fuel == 0 and voyage.flight_screen().contains("Fuel 1,338 kg")
@@ -177,23 +170,24 @@ test "a hand who's recalled drains nothing" {
 
 test "draining is refused like any order if nobody is free, or there's no way there" {
   var voyage = calm()
-  for tank in ["E7", "E8", "E7", "E8"] { expect voyage.press_x() == tank }
-  expect voyage.press_x() == "Nobody is free to drain fuel from E7. A hand's number recalls them."
+  for tank in ["E7", "E8", "E7", "E8"] { expect voyage.picked_by("x") == tank }
+  expect voyage.picked_by("x")
+    == "Nobody is free to drain fuel from E7. A hand's number recalls them."
 
   var cut_off = calm(with_a_third_tank(2))
   cut_off.set_alight("D6")
-  expect cut_off.press_x("E5") == "No free hand has a safe route to drain fuel from E5."
-  expect cut_off.press_x() == "E7"
+  expect cut_off.picked_by("x", "E5") == "No free hand has a safe route to drain fuel from E5."
+  expect cut_off.picked_by("x") == "E7"
 }
 
 test "once all her fuel is spoken for or gone, there's none left to drain" {
   var voyage = calm(starter_with(2, 0, crates: 5))
   voyage.fly(ticks_per_minute)
-  for answer in ["E7", "E7", no_fuel] { expect voyage.press_x() == answer }
+  for answer in ["E7", "E7", no_fuel] { expect voyage.picked_by("x") == answer }
   voyage.recall(1)
-  expect voyage.press_x() == "E7"
+  expect voyage.picked_by("x") == "E7"
   voyage.finish_work()
-  expect voyage.fuel() == 0 and voyage.press_x("E7") == no_fuel
+  expect voyage.fuel() == 0 and voyage.picked_by("x", "E7") == no_fuel
 }
 
 test "a tank is judged by what it would really lose" {
@@ -201,7 +195,7 @@ test "a tank is judged by what it would really lose" {
   voyage.hull.change(grid.named("E5"), voyage.throttle_event, load => load.fuel = 10)
 
   // Any whole measure from E5 would do more for her trim than one from E7.
-  expect voyage.hull.balance.trim() > 0 and voyage.press_x() == "E7"
+  expect voyage.hull.balance.trim() > 0 and voyage.picked_by("x") == "E7"
 }
 
 test "the tank is picked for how she'll hang once any order under way is done" {
@@ -216,7 +210,7 @@ test "the tank is picked for how she'll hang once any order under way is done" {
 
   var voyage = calm()
   expect voyage.answer_to(key, cursor).contains(" will ")
-  expect voyage.press_x() == tank
+  expect voyage.picked_by("x") == tank
 }
 
 // This goes by a sister ship that flies on until her hands are done.
@@ -261,7 +255,7 @@ test "dropping water allows for just the fuel that the orders under way will dra
     voyage.hull.change(grid.named(name), voyage.throttle_event, load => load.fuel = aft_fuel)
   }
 
-  for name in ["E8", "E5"] { expect voyage.press_x(name) == name }
+  for name in ["E8", "E5"] { expect voyage.picked_by("x", name) == name }
   expect voyage.answer_to("d").contains("will drop water from {tank},")
 }
 
@@ -271,7 +265,7 @@ test "venting, jettisoning and topping up allow for draining too" {
   ship.fit(grid.named("E10"), :rack)
   var voyage = calm(ship), sister = calm(ship)
   expect sister.answer_to(key).contains(" {unaided},")
-  for _ in 0..3 { expect voyage.press_x("E7") == "E7" }
+  for _ in 0..3 { expect voyage.picked_by("x", "E7") == "E7" }
   expect voyage.answer_to(key).contains(" {aided},")
 }
 

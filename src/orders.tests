@@ -3,22 +3,16 @@
 import ./mate { Command }
 import ./shipyard
 
-// The places that are chosen when the key is pressed again and again, with the cursor on nothing.
-fn Voyage.chosen_by(edit self, what: Command) -> List<Text> {
-  var places = List<Text>()
-  while mate.command(edit self, what, grid.named("A1")) is :sent(sent, _) {
-    places.push(grid.name_of(sent.place))
-  }
-
-  places
-}
+const no_leak = "No leak is waiting for a patch."
+const no_fire = "No fire is waiting to be fought."
+const no_ice = "No ice is waiting to be chipped off."
 
 test "the fastest leak is patched first" {
   var voyage = calm()
   voyage.tear_one_of([grid.named("A5")], :hail, voyage.record(:entered(:hail)))
   voyage.tear_one_of([grid.named("A7")], :gust, voyage.record(:entered(:gale)))
   voyage.tear_one_of([grid.named("A9")], :lightning, voyage.record(:entered(:thunder)))
-  expect voyage.chosen_by(:patch) == ["A7", "A5", "A9"]
+  for pick in ["A7", "A5", "A9", no_leak] { expect voyage.picked_by("p") == pick }
 }
 
 test "the oldest fire is fought first" {
@@ -28,7 +22,7 @@ test "the oldest fire is fought first" {
     voyage.fly(1)
   }
 
-  expect voyage.chosen_by(:fight_fire) == ["A7", "A9", "A5"]
+  for pick in ["A7", "A9", "A5", no_fire] { expect voyage.picked_by("f") == pick }
 }
 
 // A gust has torn this cell, and it has this much gas left.
@@ -66,7 +60,7 @@ test "a leak is past saving if its last gas goes in the quarter minute that the 
   var voyage = calm()
   voyage.leak_down_to("A5", gas)
   voyage.tear("A10")
-  expect voyage.chosen_by(:patch)[0] == first
+  expect voyage.picked_by("p") == first
 }
 
 test "leaks that are past saving go fastest first, and before a cell that has leaked empty" {
@@ -76,7 +70,7 @@ test "leaks that are past saving go fastest first, and before a cell that has le
   while voyage.load("A5").gas > 20 { voyage.leak_gas(grid.named("A5")) }
   voyage.leak_down_to("A6", 20)
   voyage.tear_one_of([grid.named("A7")], :lightning, voyage.brush_with(:thunder))
-  expect voyage.chosen_by(:patch) == ["A7", "A6", "A5", "A4"]
+  for pick in ["A7", "A6", "A5", "A4", no_leak] { expect voyage.picked_by("p") == pick }
 }
 
 test "a fire that will have burned away before it's out comes after one that won't" {
@@ -91,7 +85,7 @@ test "a fire that will have burned away before it's out comes after one that won
 
 test "the thickest ice is chipped first" {
   var voyage = iced([("A5", 20), ("A7", 30), ("A9", 10)])
-  expect voyage.chosen_by(:chip_ice) == ["A7", "A5", "A9"]
+  for pick in ["A7", "A5", "A9", no_ice] { expect voyage.picked_by("i") == pick }
 }
 
 fn iced(patches: [(Str, Size)]) -> Voyage {
@@ -106,7 +100,7 @@ test "ice that an order will knock off isn't offered again, unless that hand is 
   cursor = each("C6", "A10")
   expect voyage.answer_to("i").starts_with("Ada will chip the ice at A11")
   expect voyage.answer_to("i", cursor).starts_with("Bram will chip the ice at A5")
-  expect voyage.answer_to("i", cursor) == "No ice is waiting to be chipped off."
+  expect voyage.answer_to("i", cursor) == no_ice
   expect voyage.answer_to("1i").starts_with("Ada will chip the ice at A11")
 }
 
@@ -114,7 +108,7 @@ test "an order whose own ice has melted will knock none off, so the ice beside i
   var voyage = iced([("A11", 1), ("A10", 1)])
   _ = voyage.give(order(:chip_ice, "A11"))
   voyage.remove_ice(0, 1)
-  expect voyage.chosen_by(:chip_ice) == ["A10"]
+  for pick in ["A10", no_ice] { expect voyage.picked_by("i") == pick }
 }
 
 test "a hand who's cut off puts down their crate, and nobody is sent on without it" {

@@ -138,6 +138,13 @@ fn Voyage.answer_to(edit self, keys: Str, cursor: Str = "C6") -> Text {
   player.app.desk.answer?.text else ""
 }
 
+// Just the place that the answer names, if a hand was sent, or else the whole refusal.
+fn Voyage.picked_by(edit self, key: Str, cursor: Str = "C6") -> Text {
+  answer = @answer_to(key, cursor)
+  (sent, some(_)) = answer.cut_text(", and is ") else return answer
+  sent.cut_last(' ').1 else panic("it names no place")
+}
+
 fn Voyage.flight_screen(self, keys: Str = "") -> Text {
   var player = Player.aboard(self)
   player.press(keys)
@@ -453,18 +460,7 @@ test "nobody is sent for a crate if the way on to its hold is on fire" {
 
 // Inquests. These are here because only this module's tests can stage a wreck.
 
-fn Voyage.report(self) -> List<Text> {
-  inquest.findings(self).map(finding => {
-    harm = if finding.harm is some(done) { " {done}" } else { "" }
-    cause = if finding.cause is :event(id) {
-      @journal.events[id].what.sentence()
-    } else {
-      "{finding.cause}"
-    }
-
-    "{"> ".repeat(finding.depth)}{cause}{harm}"
-  })
-}
+fn Voyage.depths(self) -> List<Size> { inquest.findings(self).map(finding => finding.depth) }
 
 test "a sinking is put down to the leaks, and not to a fire that was put out or ice that melted" {
   var voyage = calm()
@@ -476,12 +472,13 @@ test "a sinking is put down to the leaks, and not to a fire that was put out or 
   for cell in ["C7", "C8", "A7"] { voyage.tear_one_of([grid.named(cell)], :gust, gale) }
   voyage.fly_to_end()
   expect voyage.ending == :ditched
-  expect voyage.report() == [
-    "Flew into a gale.",
-    "> A gust tore the cell at C7. lift_lost(750)",
-    "> A gust tore the cell at C8. lift_lost(750)",
-    "> A gust tore the cell at A7. lift_lost(750)",
+  expect voyage.why() == [
+    "0:15 Flew into a gale.",
+    "0:15 └ A gust tore the cell at C7. -750 kg",
+    "0:15 └ A gust tore the cell at C8. -750 kg",
+    "0:15 └ A gust tore the cell at A7. -750 kg",
   ]
+  expect voyage.depths() == [0, 1, 1, 1]
 }
 
 test "a broken keel is put down to what tipped her that way, and not to a leak at the other end" {
@@ -492,30 +489,32 @@ test "a broken keel is put down to what tipped her that way, and not to a leak a
   for _ in 0..2 { _ = voyage.give(order(:drop_water, "D11")) }
   voyage.fly_to_end()
   expect voyage.ending == :broke_up and voyage.pitch > 0
-  report = voyage.report().join("\n")
-  expect report.starts_with("Flew into a gale.\n> A gust tore the cell at B3. tilted(")
-  expect voyage.why().any(row => row.contains("water dropped 2 times") and row.ends_with("°"))
-  expect not report.contains("A10")
+  rows = voyage.why()
+  expect rows.size == voyage.depths().size and rows[0] == "0:00 Flew into a gale."
+  expect rows[1].starts_with("0:00 └ A gust tore the cell at B3. +") and rows[1].ends_with("°")
+  expect rows.any(row => row.contains("water dropped 2 times") and row.ends_with("°"))
+  expect not rows.any(row => row.contains("A10"))
 }
 
 test "a downdraft is blamed when it's what puts a low ship in the sea" {
   var voyage = calm()
   voyage.drag_into_the_sea()
   voyage.fly_to_end()
-  expect voyage.report()
-    == ["Flew into a gale.", "> A downdraft began to drag her down by 2000 m. dragged(2000)"]
+  expect voyage.why()
+    == ["0:00 Flew into a gale.", "0:00 └ A downdraft began to drag her down by 2000 m. -2,000 m"]
 }
 
 test "drifting with fuel aboard is put down to what stopped each engine" {
   var iced = calm()
   for engine in iced.running_engines() { iced.stall(engine) }
   iced.fly_to_end()
-  expect iced.report() == [
-    "Flew into freezing fog.",
-    "> Ice began to build up on the hull.",
-    "> > The engine at E6 iced up and stopped. engine_stopped",
-    "> > The engine at E9 iced up and stopped. engine_stopped",
+  expect iced.why() == [
+    "0:00 Flew into freezing fog.",
+    "0:00 └ Ice began to build up on the hull.",
+    "0:00 └ The engine at E6 iced up and stopped. -1 engine",
+    "0:00 └ The engine at E9 iced up and stopped. -1 engine",
   ]
+  expect iced.depths() == [0, 1, 2, 2]
 }
 
 test "a fire that kept the crew from a leak is part of the story" {
@@ -524,7 +523,8 @@ test "a fire that kept the crew from a leak is part of the story" {
   _ = voyage.give(order(:patch, "A7"))
   for ladder in ["C6", "C9"] { voyage.set_alight(ladder) }
   voyage.fly_to_end()
-  expect voyage.report().has("> > Ada was cut off, and couldn't patch the leak at A7.")
+  expect voyage.why().find("0:00 └ Ada was cut off, and couldn't patch the leak at A7.") is some(at)
+    and voyage.depths()[at] == 2
 }
 
 test "a fire that only kept the crew from a harmless trouble isn't part of the story" {
@@ -534,8 +534,8 @@ test "a fire that only kept the crew from a harmless trouble isn't part of the s
   voyage.stall(engine)
   _ = voyage.record(:turned_back(:ada, order(:mend, "E6")))
   voyage.fly_to_end()
-  expect voyage.report()
-    == ["Flew into a gale.", "> A downdraft began to drag her down by 2000 m. dragged(2000)"]
+  expect voyage.why()
+    == ["0:00 Flew into a gale.", "0:00 └ A downdraft began to drag her down by 2000 m. -2,000 m"]
 }
 
 test "a hand who couldn't reach an engine is only in the story if that stall set her adrift" {
@@ -546,8 +546,8 @@ test "a hand who couldn't reach an engine is only in the story if that stall set
   for engine in ["E6", "E9"] { _ = voyage.record(:turned_back(:ada, order(:mend, engine))) }
   voyage.stall(aft)
   voyage.fly_to_end()
-  expect voyage.report().filter(line => line.contains("cut off"))
-    == ["Ada was cut off, and couldn't mend the engine at E9."]
+  expect voyage.why().filter(row => row.contains("cut off"))
+    == ["0:00 Ada was cut off, and couldn't mend the engine at E9."]
 }
 
 // The inquest as a player reads it: the rows of its screen, without their borders or padding.
