@@ -30,8 +30,7 @@ test "with no bottled gas, or in a helium cell, such a tear shows but isn't patc
 test "a cell that was launched empty, or has burnt out, isn't torn" {
   var voyage = calm(racked_starter([("A8", 0), ("D4", 0)]))
   voyage.leak_empty("A7")
-  voyage.set_alight("A7")
-  voyage.burn_down("A7")
+  voyage.burn_away("A7")
   expect not voyage.flight_screen().contains("TORN")
   expect voyage.answer_to("p") == "No leak is waiting for a patch."
 }
@@ -39,7 +38,7 @@ test "a cell that was launched empty, or has burnt out, isn't torn" {
 test "live leaks are patched first, unless the cursor is on the empty cell" {
   var voyage = calm(racked_starter())
   voyage.leak_empty("A5")
-  voyage.tear_one_of([grid.named("A9")], :lightning, voyage.brush_with(:thunder))
+  voyage.tear("A9", :lightning)
   var pointed = copy voyage
   expect voyage.answer_to("p").contains("at A9") and voyage.answer_to("p").contains("at A5")
   expect pointed.answer_to("p", "A5").contains("patch the leak at A5")
@@ -120,7 +119,7 @@ test "if no gas can move when the work ends, none does, and the log says why" {
     }
   }
 
-  if mishap == 3 { voyage.burn_down("B3") }
+  if mishap == 3 { voyage.burn_away("B3") }
   before = voyage
   voyage.finish_work()
   expect voyage.bottled_gas() == before.bottled_gas()
@@ -160,7 +159,7 @@ test "a voyage that's saved at any point in a top-up carries on just as it would
   var voyage = calm(racked_starter([("B3", 3)]))
   _ = voyage.give(order(:top_up, "B3"))
   voyage.fly(each(0..28))
-  var loaded = bytes.try_decode<Voyage>(bytes.encode(voyage)) else panic("it was refused")
+  var loaded = voyage.reopened()
   voyage.fly(30)
   loaded.fly(30)
   expect loaded.gas_in("B3") == (650, 800) and bytes.encode(loaded) == bytes.encode(voyage)
@@ -253,7 +252,7 @@ test "a helium cell is never topped up, and nor is one that's alight or burnt ou
   ship.change_fill(grid.named("A5"), -2)
   var voyage = calm(ship)
   for cell in ["A7", "A9"] { voyage.set_alight(cell) }
-  voyage.burn_down("A9")
+  voyage.burn_away("A9")
   expect voyage.picked_by("t", each("A5", "A7", "A9", "E5")) == no_room
 }
 
@@ -336,7 +335,7 @@ test "the log traces a burst's fires to it, and it to the rack's fire" {
   var ship = racked_starter()
   ship.fit(grid.named("E4"), :ballast)
   var voyage = with_her_rack_alight(ship)
-  voyage.burn_down("E5")
+  voyage.burn_away("E5")
   expect grid.places_where(place => voyage.damage[place].fire is not none).map(grid.name_of)
     == ["D5", "E6"]
   expect voyage.chain_to(what => what is :caught_fire(_, :hold, _)) == [
@@ -353,7 +352,7 @@ test "a rack with no gas left burns away with its bottles, and doesn't burst" {
   voyage.stage(:top_up, ["B3"], 1)
   voyage.damage[grid.named("E5")].fire = fire
   expect voyage.load("E5") == Load { frame: 100, bottles: 30 }
-  voyage.burn_down("E5")
+  voyage.burn_away("E5")
   expect voyage.story().last() == "The bottle rack at E5 burned away."
   expect voyage.load("E5") == Load { frame: 100 } and voyage.gas_lost_to_fire() == 0
   expect voyage.damage.all(damage => damage.fire is none)
@@ -370,8 +369,8 @@ test "a burst sets the next rack alight, and the gas of both is lost to fire" {
   var ship = racked_starter([("B3", 3)])
   ship.fit(grid.named("E4"), :rack)
   var voyage = with_her_rack_alight(ship)
-  voyage.burn_down("E5")
-  voyage.burn_down("E4")
+  voyage.burn_away("E5")
+  voyage.burn_away("E4")
   expect voyage.gas_lost_to_fire() == 2000 and voyage.bottled_gas() == 0
   voyage.stage(:top_up, ["B3"], 1)
   expect voyage.chain_to(what => what is :top_up_failed(_, _, _))[1].contains("rack at E4 burst")
@@ -380,13 +379,6 @@ test "a burst sets the next rack alight, and the gas of both is lost to fire" {
 expect chance_to_catch(:rack) == chance_to_catch(:fuel)
 
 // Inquests
-
-// Skips to the tick in which she meets the sea.
-fn Voyage.skip_to_the_sea(edit self) {
-  @altitude = 1
-  @advance()
-  expect @ending == :ditched
-}
 
 test "a sinking's sum gives what was topped up, and the gas that was unused isn't lift lost" {
   var voyage = calm(racked_starter([("B3", 3)]))
@@ -454,7 +446,7 @@ test "a ship that's lost adrift is told of her bottled gas, and a ship with no r
 
 test "an inquest says what bottled gas was lost to fire, which isn't lift lost" {
   var voyage = with_her_rack_alight(racked_starter())
-  voyage.burn_down("E5")
+  voyage.burn_away("E5")
   voyage.drag_into_the_sea()
   voyage.skip_to_the_sea()
   expect voyage.inquest_screen((80, 24))

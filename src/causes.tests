@@ -52,9 +52,8 @@ test "a lone drop that helped to snap her keel is told in full" {
 test "drops that together helped her, but led to a tear, have a line with no figure" {
   var voyage = vented_aft()
   voyage.stage(:drop_water, ["D4", "D4", "D11"], 1)
-  climb = voyage.record(:rose_too_high, voyage.greatest_lightening())
-  voyage.tear_one_of([grid.named("A5")], :pressure, climb)
-  for _ in 0..10 { voyage.leak_gas(grid.named("A5")) }
+  voyage.tear("A5", :pressure)
+  voyage.leak_for("A5", 10)
   voyage.skip_to_the_wreck()
   expect voyage.why()[1..] == [
     "0:31 You had water dropped 3 times, from 0:31 to 0:33.",
@@ -93,11 +92,8 @@ test "a trim and a figure past 90° read as over 90°, and all fits the smallest
 
 // Three cells aft lose their gas a kilogram at a time, by vents or by tears.
 fn tipped_by_trifles(is_vented: Bool, take ship: Design = Design.starter()) -> Voyage {
-  var voyage = calm(ship)
-
   // With her engines stopped, she burns no fuel that could be blamed.
-  for engine in voyage.running_engines() { voyage.stall(engine) }
-
+  var voyage = with_stopped_engines(ship)
   hail = voyage.brush_with(:hail)
   for cell in ["A4", "C4", "B3"] {
     place = grid.named(cell)
@@ -195,8 +191,7 @@ test "a crate's loss is judged by where it was lost, even if it had been shifted
 
 test "crates that were shifted and then burned aren't blamed" {
   var voyage = with_two_crates_shifted()
-  voyage.set_alight("D10")
-  voyage.burn_down("D10")
+  voyage.burn_away("D10")
   voyage.stage(:vent, ["A10"], 10)
   voyage.snap_by_the_bow()
   expect voyage.why() == ["0:03 You had gas vented 40 times, from 0:03 to 0:42. +46.6°"]
@@ -231,10 +226,7 @@ test "top-ups aren't blamed once their cell is empty, however that came about" {
   match each("vented", "leaked", "burned") {
     "vented" => voyage.stage(:vent, ["B3"], 10)
     "leaked" => voyage.leak_empty("B3")
-    else => {
-      voyage.set_alight("B3")
-      voyage.burn_down("B3")
-    }
+    else => voyage.burn_away("B3")
   }
 
   voyage.snap_a_light_ship_by_the_bow()
@@ -417,8 +409,7 @@ fn Voyage.lose_any_crates(edit self, edit rng: Rng) {
     return @stage(:jettison, [grid.name_of(place)], rng.between(1, @loose_crates(place)))
   }
 
-  @set_alight(grid.name_of(place))
-  @burn_down(grid.name_of(place))
+  @burn_away(grid.name_of(place))
 }
 
 fn Voyage.lose_any_gas(edit self, edit rng: Rng) {
@@ -426,7 +417,7 @@ fn Voyage.lose_any_gas(edit self, edit rng: Rng) {
   if @load(cell).gas == 0 { return }
   if rng.below(2) == 0 { return @stage(:vent, [cell], rng.below(10)) }
   @tear(cell)
-  for _ in 0..rng.below(120) { @leak_gas(grid.named(cell)) }
+  @leak_for(cell, rng.below(120))
   @stage(:patch, [cell], 1)
 }
 

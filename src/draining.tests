@@ -5,7 +5,7 @@ import ./shipyard
 fn Voyage.drains(self) -> List<Text> { @story().filter(line => line.contains(" drain ")) }
 
 test "draining takes a minute beside the tank, and only then does the fuel go" {
-  var voyage = with_stopped_engines(Design.starter())
+  var voyage = with_stopped_engines()
   expect voyage.give(order(:drain, "E7")) == Assignment { who: 0, ticks: 0 }
   voyage.fly(3)
   expect voyage.fuel() == 1500 and voyage.drains() == []
@@ -39,8 +39,7 @@ test "nothing is drained from a tank that burns away first" {
   var voyage = calm()
   _ = voyage.give(order(:drain, "E7"))
   voyage.fly(3)
-  voyage.set_alight("E7")
-  voyage.burn_down("E7")
+  voyage.burn_away("E7")
   voyage.fly(1)
   expect voyage.drains() == [] and voyage.crew.all(hand => hand.task is none)
 }
@@ -217,7 +216,7 @@ test "the tank is picked for how she'll hang once any order under way is done" {
 test "in any ship, no tank that could be drained would have left her nearer level" (seed: u64) {
   var voyage = calm(shipyard.tanked_ship(seed)), rng = random.new(seed)
   voyage.fly(rng.below(200))
-  for engine in voyage.running_engines() { voyage.stall(engine) }
+  voyage.stall_engines()
   for _ in 0..3 {
     what = [Command.drain, :drain, :drop_water, :vent, :jettison, :shift_aft, :go][rng.below(7)]
     _ = mate.command(edit voyage, what, rng.below(grid.place_count))
@@ -298,7 +297,7 @@ test "fuel that's drained from a burning tank isn't blamed on the fire as well" 
   var voyage = calm(starter_with(3, 0, crates: 5), :sound)
   voyage.set_alight("E7")
   voyage.stage(:drain, ["E7"], 2)
-  voyage.burn_down("E7")
+  voyage.burn_away("E7")
   voyage.fly_to_end()
   expect voyage.why().filter(row => row.ends_with("kg fuel")) == [
     "0:01 You had fuel drained 2 times, from 0:01 to 0:02. -300 kg fuel",
@@ -320,8 +319,7 @@ test "a sinking's sum counts drained fuel as shed, and doesn't blame it" {
   var voyage = calm()
   voyage.stage(:drain, ["E7", "E8"], 1)
   voyage.stage(:vent, ["A7", "A8", "C7"], 8)
-  voyage.altitude = 1
-  voyage.fly_to_end()
+  voyage.skip_to_the_sea()
   expect voyage.inquest_text()
     .contains("1,360 kg of lift to spare, shed 300 kg, and ended with -140 kg.")
   expect voyage.why() == ["0:03 You had gas vented 24 times, from 0:03 to 0:26. -1,800 kg"]

@@ -3,12 +3,6 @@
 import ./inquest
 import ./shipyard
 
-fn Voyage.burn_away(edit self, tank: Str, storm: EventId) {
-  place = grid.named(tank)
-  @ignite(place, :lightning, storm)
-  @burn_out(place, :fuel, @damage[place].fire else panic("it's not alight"))
-}
-
 // Flies a quarter of a minute at each of these settings.
 fn Voyage.fly_at(edit self, settings: [Throttle]) {
   for throttle in settings {
@@ -56,7 +50,7 @@ test "bursts of full throttle that each waste under a kilogram are still blamed 
   voyage.legs.push(:clear)  // It's further than forecast, but cruise would get her there.
   while voyage.ending is none {
     voyage.fly_at([if voyage.tick % ticks_per_minute == 0 { :full } else { :cruise }])
-    for edit damage in voyage.damage { damage.fire = none }
+    voyage.quench_fires()
   }
 
   // There were 180 bursts, and each wasted three quarters of a kilogram.
@@ -86,7 +80,7 @@ test "the spells at one setting share a line, and the whole log still lists each
 test "spells are ranked by their total, above a loss that's larger than any one of them" {
   var voyage = calm(starter_with(1, 0, crates: 5), :sound)
   voyage.fly_in_bursts(12)
-  voyage.burn_away("E7", voyage.brush_with(:thunder))
+  voyage.burn_away("E7")
   voyage.fly_to_end()
   expect voyage.why().filter(row => row.ends_with("kg fuel"))[1..] == [
     "0:00 You had the engines set to full 12 times, from 0:00 to 0:22. -36 kg fuel",
@@ -130,14 +124,14 @@ test "a setting whose spells wasted less than a kilogram in all has no line" {
 test "spells that set her engines alight only share a line if she ran dry" {
   is_dry = each(true, false)
   var voyage = calm(starter_with(1, 0, crates: 5), :sound)
-  for engine in voyage.running_engines() {
+  for engine in ["E6", "E9"] {
     voyage.fly_at([Throttle.full; ticks_per_minute])
-    voyage.ignite(engine, :overheating, voyage.throttle_event)
-    voyage.burn_out(engine, :engine, voyage.damage[engine].fire else panic("it's not alight"))
+    voyage.overheat(engine)
+    voyage.burn_away(engine)
     voyage.fly_at([Throttle.cruise; ticks_per_minute])
   }
 
-  if is_dry { voyage.burn_away("E7", voyage.brush_with(:thunder)) }
+  if is_dry { voyage.burn_away("E7") }
   voyage.fly_to_end()
   expect voyage.why().count(row => row.ends_with("-1 engine")) == 2
   expect voyage.why().count(row => row.contains("set to full")) == if is_dry { 1 } else { 2 }
@@ -172,7 +166,7 @@ test "however the throttle is worked and engines stop, she burns what her quarte
     engine = rng.choice(voyage.design.places_of(:engine)) else panic("she has no engine")
     match rng.below(40) {
       0..=15 => voyage.set_throttle(Throttle.all[rng.below(Throttle.all.size)])
-      16..=17 => voyage.stall(engine)
+      16..=17 => voyage.stall(grid.name_of(engine))
       18..=25 => voyage.damage[engine] = Damage {}
       26 => voyage = voyage.reopened()
       else => {}
@@ -212,7 +206,7 @@ test "if fire takes a tank partway through a minute, its quarters come out of an
   (forward_tank, left) = each((1, 148), (0, 0))
   var voyage = calm(starter_with(2, forward_tank, crates: 5))
   voyage.fly_at([:slow, :cruise, :cruise, :cruise, :slow, :slow])
-  voyage.burn_away("E7", voyage.brush_with(:thunder))
+  voyage.burn_away("E7")
   voyage.fly(2)
   expect voyage.fuel() == left and voyage.unpaid.is_empty()
 }
@@ -229,7 +223,7 @@ test "each setting is judged by the fuel and the distance of its own quarters" (
     voyage.advance()
     wasted.get_or_insert(voyage.throttle_event, 0.0) += voyage.fair_cost()
       - voyage.fuel_to_cruise(voyage.distance - before)
-    for edit damage in voyage.damage { damage.fire = none }
+    voyage.quench_fires()
   }
 
   // A tick's distance is in whole meters, hence the margin.
@@ -266,7 +260,7 @@ test "full throttle is blamed for what it burned beyond cruise" {
 test "fuel that steep flying wasted is traced back to what tipped her" {
   var voyage = calm(starter_with(3, 3), :banks)
   voyage.fly(20 * ticks_per_minute)
-  voyage.tear_one_of([grid.named("B3")], :hail, voyage.record(:entered(:hail)))
+  voyage.tear("B3", :hail)
   voyage.fly_to_end()
   expect voyage.inquest_text().contains("fuel for 3:45 against a trip of 3:45")
 
@@ -281,9 +275,7 @@ test "fuel that steep flying wasted is traced back to what tipped her" {
 test "each tank that burned away is blamed for its fuel, and cruising isn't" {
   var voyage = calm(route: :sound)
   voyage.fly(10 * ticks_per_minute)
-  storm = voyage.record(:entered(:thunder))
-  for tank in ["E7", "E8"] { voyage.burn_away(tank, storm) }
-  _ = voyage.record(:entered(:clear))
+  for tank in ["E7", "E8"] { voyage.burn_away(tank) }
   voyage.hull.change(grid.named("D7"), launch_event, load => load.frame += 1400)  // Keep her low.
   voyage.fly_to_end()
   expect voyage.why() == [
@@ -297,9 +289,7 @@ test "each tank that burned away is blamed for its fuel, and cruising isn't" {
 }
 
 test "a ship that drifts with fuel aboard is only told of her engines" {
-  var voyage = calm(starter_with(1, 0, crates: 5), :sound)
-  for engine in voyage.running_engines() { voyage.stall(engine) }
-
+  var voyage = with_stopped_engines(starter_with(1, 0, crates: 5))
   voyage.fly_to_end()
   expect voyage.inquest_screen().has("She had 150 kg of fuel left.")
   expect voyage.why() == [
@@ -315,7 +305,7 @@ test "an endless trip comes first, with no figure" {
   var ship = starter_with(1, 0, crates: 5)
   for engine in ship.places_of(:engine) { ship.fit(engine, :ballast) }
   var voyage = calm(ship, :sound)
-  voyage.burn_away("E7", voyage.record(:entered(:thunder)))
+  voyage.burn_away("E7")
   voyage.fly_to_end()
   expect voyage.inquest_text().contains("against an endless trip.")
   expect voyage.why()[0] == "0:00 She cast off short of fuel, for a trip that was endless."
@@ -336,11 +326,9 @@ test "if nothing wasted her fuel, she had too little to spare" {
 
 test "a storm is ranked by all the fuel that it cost, and its largest loss comes first" {
   var voyage = calm(starter_with(1, 4, crates: 5), :banks)
-  storm = voyage.record(:entered(:thunder))
-  _ = voyage.record(:entered(:clear))
   voyage.set_throttle(:full)
   voyage.fly(5 * ticks_per_minute)
-  for tank in ["E7", "E8"] { voyage.burn_away(tank, storm) }
+  for tank in ["E7", "E8"] { voyage.burn_away(tank) }
   voyage.fly_to_end()
   expect voyage.why().filter(row => row.ends_with("kg fuel")) == [
     "0:05 └ The fuel tank at E8 burned away. -560 kg fuel",
@@ -445,12 +433,11 @@ test "a cell that split as the fuel burned off is traced back to the climb, and 
 test "stopped engines are only blamed if they stopped before the fuel went" {
   is_stopped_first = each(true, false)
   var voyage = calm(starter_with(5, 0, crates: 5), :sound)
-  if not is_stopped_first { voyage.burn_away("E7", voyage.brush_with(:thunder)) }
+  if not is_stopped_first { voyage.burn_away("E7") }
   voyage.fly(10)
-  for engine in voyage.design.places_of(:engine) { voyage.stall(engine) }
-
+  voyage.stall_engines()
   voyage.fly(10)
-  if is_stopped_first { voyage.burn_away("E7", voyage.brush_with(:thunder)) }
+  if is_stopped_first { voyage.burn_away("E7") }
   voyage.hull.change(grid.named("D7"), launch_event, load => load.frame += 700)  // Keep her low.
   voyage.fly_to_end()
   expect voyage.why()[2].contains("The fuel tank at E7 burned away.")
@@ -460,9 +447,9 @@ test "stopped engines are only blamed if they stopped before the fuel went" {
 
 test "an engine that was already stopped isn't blamed if the other ran until the fuel went" {
   var voyage = calm(starter_with(1, 0, crates: 5), :sound)
-  voyage.stall(grid.named("E6"))
+  voyage.stall("E6")
   while voyage.fuel() > 0 { voyage.advance() }
-  voyage.stall(grid.named("E9"))
+  voyage.stall("E9")
   voyage.fly_to_end()
   expect voyage.ending == :adrift and not voyage.inquest_text().contains("-1 engine")
 }

@@ -9,9 +9,9 @@ const no_ice = "No ice is waiting to be chipped off."
 
 test "the fastest leak is patched first" {
   var voyage = calm()
-  voyage.tear_one_of([grid.named("A5")], :hail, voyage.record(:entered(:hail)))
-  voyage.tear_one_of([grid.named("A7")], :gust, voyage.record(:entered(:gale)))
-  voyage.tear_one_of([grid.named("A9")], :lightning, voyage.record(:entered(:thunder)))
+  voyage.tear("A5", :hail)
+  voyage.tear("A7")
+  voyage.tear("A9", :lightning)
   for pick in ["A7", "A5", "A9", no_leak] { expect voyage.picked_by("p") == pick }
 }
 
@@ -66,10 +66,10 @@ test "a leak is past saving if its last gas goes in the quarter minute that the 
 test "leaks that are past saving go fastest first, and before a cell that has leaked empty" {
   var voyage = calm(shipyard.racked_starter())
   voyage.leak_empty("A4")
-  voyage.tear_one_of([grid.named("A5")], :hail, voyage.brush_with(:hail))
+  voyage.tear("A5", :hail)
   while voyage.load("A5").gas > 20 { voyage.leak_gas(grid.named("A5")) }
   voyage.leak_down_to("A6", 20)
-  voyage.tear_one_of([grid.named("A7")], :lightning, voyage.brush_with(:thunder))
+  voyage.tear("A7", :lightning)
   for pick in ["A7", "A6", "A5", "A4", no_leak] { expect voyage.picked_by("p") == pick }
 }
 
@@ -270,7 +270,7 @@ test "hands who have nowhere to step out of a fire read TRAPPED" {
 }
 
 test "a ship that's adrift is told how long she has, and each stalled engine gets one hand" {
-  var voyage = with_stopped_engines(Design.starter())
+  var voyage = with_stopped_engines()
   voyage.fly(10 * ticks_per_minute)
   expect voyage.flight_screen().contains("Adrift lost in 50 min")
   expect voyage.answer_to("m").starts_with("Ada will mend the engine at E6,")

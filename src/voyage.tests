@@ -25,10 +25,15 @@ fn Voyage.brush_with(edit self, weather: Weather) -> EventId {
 
 fn Voyage.begin_icing(edit self) -> EventId { @record(:icing_began, @brush_with(:fog)) }
 
-fn Voyage.stall(edit self, engine: Place) {
+fn Voyage.stall(edit self, name: Str) {
+  engine = grid.named(name)
   icing = @icing_event else @begin_icing()
   @icing_event = icing
   @damage[engine].stall = @record(:stalled(engine), icing)
+}
+
+fn Voyage.stall_engines(edit self) {
+  for engine in @design.places_of(:engine) { @stall(grid.name_of(engine)) }
 }
 
 // Ice only forms in fog, so this takes a calm voyage into some for a moment.
@@ -58,9 +63,9 @@ fn starter_with(aft_tank: Int, forward_tank: Int, crates: Int = 3) -> Design {
 }
 
 // She burns no fuel, so her weight only changes if a test changes it.
-fn with_stopped_engines(take ship: Design) -> Voyage {
+fn with_stopped_engines(take ship: Design = Design.starter()) -> Voyage {
   var voyage = calm(ship)
-  for engine in voyage.running_engines() { voyage.stall(engine) }
+  voyage.stall_engines()
   voyage
 }
 
@@ -206,8 +211,21 @@ test "hands who share a tank take no more than it holds" {
 
 // Leaks and downdrafts
 
-fn Voyage.tear(edit self, place: Str) {
-  @tear_one_of([grid.named(place)], :gust, @brush_with(:gale))
+// What tears it has a true cause in the log, which for pressure is a climb of its own.
+fn Voyage.tear(edit self, cell: Str, by: Tear = :gust) {
+  cause = match by {
+    :gust => @brush_with(:gale)
+    :hail => @brush_with(:hail)
+    :lightning => @brush_with(:thunder)
+    :pressure => @record(:rose_too_high, @greatest_lightening())
+  }
+
+  @tear_one_of([grid.named(cell)], by, cause)
+}
+
+// Lets a torn cell leak for so many ticks, while nothing else happens.
+fn Voyage.leak_for(edit self, cell: Str, ticks: Int) {
+  for _ in 0..ticks { @leak_gas(grid.named(cell)) }
 }
 
 fn Voyage.leak_empty(edit self, cell: Str) {
@@ -334,7 +352,7 @@ test "chipping clears three columns, and credits the fog that left each part of 
 
 test "a stalled engine gives no speed and burns no fuel until it's mended" {
   var voyage = calm()
-  voyage.stall(grid.named("E6"))
+  voyage.stall("E6")
   voyage.fly(4)
   expect voyage.airspeed() == 45 and voyage.fuel() == 1498
   _ = voyage.give(order(:mend, "E6"))
@@ -348,11 +366,20 @@ fn Voyage.set_alight(edit self, place: Str) {
   @ignite(grid.named(place), :lightning, @brush_with(:thunder))
 }
 
-// Skips to the end of the fire here.
-fn Voyage.burn_down(edit self, name: Str) {
+// Skips to the end of a fire here, which lightning starts if there isn't one.
+fn Voyage.burn_away(edit self, name: Str) {
   place = grid.named(name)
+  if @damage[place].fire is none { @set_alight(name) }
   part = @design.part_at(place) else panic("there's no part")
-  @burn_out(place, part, @damage[place].fire else panic("it's not alight"))
+  @burn_out(place, part, @damage[place].fire else panic("it can't burn"))
+}
+
+fn Voyage.quench_fires(edit self) {
+  for edit damage in @damage { damage.fire = none }
+}
+
+fn Voyage.overheat(edit self, engine: Str) {
+  @ignite(grid.named(engine), :overheating, @throttle_event)
 }
 
 test "a fire that's left alone spreads and destroys cells, and each loss goes back to the spark" {
@@ -468,8 +495,7 @@ test "a sinking is put down to the leaks, and not to a fire that was put out or 
   voyage.set_alight("D5")
   _ = voyage.give(order(:fight_fire, "D5"))
   voyage.fly(60)
-  gale = voyage.record(:entered(:gale))
-  for cell in ["C7", "C8", "A7"] { voyage.tear_one_of([grid.named(cell)], :gust, gale) }
+  for cell in ["C7", "C8", "A7"] { voyage.tear(cell) }
   voyage.fly_to_end()
   expect voyage.ending == :ditched
   expect voyage.why() == [
@@ -483,9 +509,8 @@ test "a sinking is put down to the leaks, and not to a fire that was put out or 
 
 test "a broken keel is put down to what tipped her that way, and not to a leak at the other end" {
   var voyage = calm()
-  gale = voyage.record(:entered(:gale))
-  voyage.tear_one_of([grid.named("A10")], :hail, voyage.brush_with(:hail))
-  for cell in ["B3", "A4", "C4"] { voyage.tear_one_of([grid.named(cell)], :gust, gale) }
+  voyage.tear("A10", :hail)
+  for cell in ["B3", "A4", "C4"] { voyage.tear(cell) }
   for _ in 0..2 { _ = voyage.give(order(:drop_water, "D11")) }
   voyage.fly_to_end()
   expect voyage.ending == :broke_up and voyage.pitch > 0
@@ -505,8 +530,7 @@ test "a downdraft is blamed when it's what puts a low ship in the sea" {
 }
 
 test "drifting with fuel aboard is put down to what stopped each engine" {
-  var iced = calm()
-  for engine in iced.running_engines() { iced.stall(engine) }
+  var iced = with_stopped_engines()
   iced.fly_to_end()
   expect iced.why() == [
     "0:00 Flew into freezing fog.",
@@ -530,8 +554,7 @@ test "a fire that kept the crew from a leak is part of the story" {
 test "a fire that only kept the crew from a harmless trouble isn't part of the story" {
   var voyage = calm()
   voyage.drag_into_the_sea()
-  engine = grid.named("E6")
-  voyage.stall(engine)
+  voyage.stall("E6")
   _ = voyage.record(:turned_back(:ada, order(:mend, "E6")))
   voyage.fly_to_end()
   expect voyage.why()
@@ -540,11 +563,10 @@ test "a fire that only kept the crew from a harmless trouble isn't part of the s
 
 test "a hand who couldn't reach an engine is only in the story if that stall set her adrift" {
   var voyage = calm()
-  (aft, forward) = (grid.named("E6"), grid.named("E9"))
-  voyage.stall(aft)  // This one is over before she drifts.
-  voyage.stall(forward)
+  voyage.stall("E6")  // This one is over before she drifts.
+  voyage.stall("E9")
   for engine in ["E6", "E9"] { _ = voyage.record(:turned_back(:ada, order(:mend, engine))) }
-  voyage.stall(aft)
+  voyage.stall("E6")
   voyage.fly_to_end()
   expect voyage.why().filter(row => row.contains("cut off"))
     == ["0:00 Ada was cut off, and couldn't mend the engine at E9."]
@@ -594,8 +616,7 @@ test "each step of a fire that ran the length of the ship is drawn below the las
   voyage.run_fire_along(List.filled_by(10, at => grid.named("B{3 + at}")))
   voyage.fly(1)
   voyage.drag_into_the_sea()
-  voyage.altitude = 1
-  voyage.fly_to_end()
+  voyage.skip_to_the_sea()
   indents = voyage.indents().last_items(10).filter_map(indent => indent)
   expect indents == List.filled_by(10, at => indents[0] + at)
 }
@@ -614,12 +635,11 @@ test "at any hour and any depth up to 30, each line is drawn as far in as it's d
 
     voyage.run_fire_along(path)
     voyage.fly(1)
-    for edit damage in voyage.damage { damage.fire = none }
+    voyage.quench_fires()
   }
 
   voyage.drag_into_the_sea()
-  voyage.altitude = 1
-  voyage.fly_to_end()
+  voyage.skip_to_the_sea()
   indents = voyage.indents()
   first_step = indents[1] else panic("the second line isn't indented")
   expect indents.map(indent => if indent is some(column) { column - first_step + 1 } else { 0 })
@@ -649,10 +669,16 @@ fn Voyage.skip_to_the_wreck(edit self) {
   expect @ending == :broke_up
 }
 
+// Skips to the tick in which she meets the sea.
+fn Voyage.skip_to_the_sea(edit self) {
+  @altitude = 1
+  @advance()
+  expect @ending == :ditched
+}
+
 fn sunk_by_hail_and_vents(count: Int) -> Voyage {
   var voyage = calm()
-  hail = voyage.record(:entered(:hail))
-  for cell in ["A7", "A8"] { voyage.tear_one_of([grid.named(cell)], :hail, hail) }
+  for cell in ["A7", "A8"] { voyage.tear(cell, :hail) }
   for turn in 0..count {
     voyage.altitude = 1500  // This keeps her aloft until the last order.
     voyage.carry_out(order(:vent, ["A6", "A9", "A5", "A10"][turn % 4]))
@@ -692,8 +718,7 @@ test "the whole log still lists every vent" {
 test "drops of water that helped to snap her keel are one cause" {
   var voyage = calm()
   voyage.fly(160 * ticks_per_minute)
-  gale = voyage.record(:entered(:gale))
-  for cell in ["A4", "A5", "A6"] { voyage.tear_one_of([grid.named(cell)], :gust, gale) }
+  for cell in ["A4", "A5", "A6"] { voyage.tear(cell) }
   for _ in 0..5 { voyage.carry_out(order(:drop_water, "D11")) }
   voyage.fly_to_end()
   expect inquest.blames(voyage).count(blame => blame.cause is :orders(:dropping_water, _)) == 1
@@ -762,9 +787,7 @@ test "each kind of order has its own line" {
 
 test "repairs are the price of what burned away, and 50 for each hand who bailed out" {
   var voyage = calm()
-  voyage.set_alight("D8")
-  cabin = grid.named("D8")
-  voyage.burn_out(cabin, :cabin, voyage.damage[cabin].fire else panic("it's not alight"))
+  voyage.burn_away("D8")
   expect Pay.of(voyage) == Pay { fee: 800, freight: 6 * 140, repairs: 150 + 2 * 50 }
 }
 
@@ -789,7 +812,7 @@ test "Tab goes to each kind of trouble in turn, from the cursor on, and then rou
   voyage.tear("A5")
   glaze(edit voyage, "B12", voyage.begin_icing(), 100)
   voyage.set_alight("D10")
-  voyage.stall(grid.named("E9"))
+  voyage.stall("E9")
   var player = Player.aboard(voyage)
   for place in ["D10", "E9", "A5", "B12", "D10"] {
     expect player.press("\t").contains(" {place}: ")
