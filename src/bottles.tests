@@ -1,5 +1,8 @@
 // Racks, and cells that are topped up from them. The helpers that aren't here are in voyage.tests.
 import ./mate
+import ./screen/player {
+  answer_to, flight_screen, inquest_screen, inquest_text, no_gas, no_leak, no_room, picked_by, why,
+}
 import ./shipyard { racked_starter }
 
 // Cells that leaked empty
@@ -7,14 +10,14 @@ import ./shipyard { racked_starter }
 test "a cell that leaked empty looks torn until it's patched, and the patch is put down to its tear" {
   var voyage = calm(racked_starter())
   voyage.leak_empty("A7")
-  expect voyage.flight_screen("\t").contains("A7: gas cell, TORN, and empty")
-  expect voyage.flight_screen().count("TORN") == 1 and not voyage.flight_screen().contains("LEAK")
-  expect voyage.answer_to("p").starts_with("Ada will patch the leak at A7")
-  expect voyage.answer_to("p") == "No leak is waiting for a patch."
+  expect flight_screen(voyage, "\t").contains("A7: gas cell, TORN, and empty")
+  expect flight_screen(voyage).count("TORN") == 1 and not flight_screen(voyage).contains("LEAK")
+  expect answer_to(edit voyage, "p").starts_with("Ada will patch the leak at A7")
+  expect answer_to(edit voyage, "p") == no_leak
   voyage.finish_work()
   expect voyage.chain_to(what => what is :patched(_, _))[1] == "A gust tore the cell at A7."
-  expect not voyage.flight_screen().contains("TORN")
-  expect voyage.answer_to("p") == "No leak is waiting for a patch."
+  expect not flight_screen(voyage).contains("TORN")
+  expect answer_to(edit voyage, "p") == no_leak
 }
 
 test "with no bottled gas, or in a helium cell, such a tear shows but isn't patched" {
@@ -22,17 +25,17 @@ test "with no bottled gas, or in a helium cell, such a tear shows but isn't patc
   helium.fit(grid.named("A7"), :helium)
   var voyage = calm(each(racked_starter([("E5", 0)]), Design.starter(), helium))
   voyage.leak_empty("A7")
-  expect voyage.flight_screen().contains("TORN")
-  expect voyage.answer_to("p", "A7") == "No leak is waiting for a patch."
-  expect voyage.answer_to("\t") == "All's well."
+  expect flight_screen(voyage).contains("TORN")
+  expect answer_to(edit voyage, "p", "A7") == no_leak
+  expect answer_to(edit voyage, "\t") == "All's well."
 }
 
 test "a cell that was launched empty, or has burnt out, isn't torn" {
   var voyage = calm(racked_starter([("A8", 0), ("D4", 0)]))
   voyage.leak_empty("A7")
   voyage.burn_away("A7")
-  expect not voyage.flight_screen().contains("TORN")
-  expect voyage.answer_to("p") == "No leak is waiting for a patch."
+  expect not flight_screen(voyage).contains("TORN")
+  expect answer_to(edit voyage, "p") == no_leak
 }
 
 test "live leaks are patched first, unless the cursor is on the empty cell" {
@@ -40,8 +43,9 @@ test "live leaks are patched first, unless the cursor is on the empty cell" {
   voyage.leak_empty("A5")
   voyage.tear("A9", :lightning)
   var pointed = copy voyage
-  expect voyage.answer_to("p").contains("at A9") and voyage.answer_to("p").contains("at A5")
-  expect pointed.answer_to("p", "A5").contains("patch the leak at A5")
+  expect answer_to(edit voyage, "p").contains("at A9")
+    and answer_to(edit voyage, "p").contains("at A5")
+  expect answer_to(edit pointed, "p", "A5").contains("patch the leak at A5")
 }
 
 test "a hand only goes on patching a cell that empties if there's bottled gas" {
@@ -167,20 +171,17 @@ test "a voyage that's saved at any point in a top-up carries on just as it would
 
 // The key
 
-const no_gas = "She has no bottled gas to draw on."
-const no_room = "No cell can take any gas."
-
 test "two top-ups fill a cell that was launched part filled" {
   var voyage = with_stopped_engines(racked_starter([("B3", 3)]))
   expect voyage.altitude == 692
-  expect voyage.answer_to("t", "B3") == "Ada will top up the cell at B3, and is 4 min away."
-  expect voyage.flight_screen().contains("1 Ada top up B3")
+  expect answer_to(edit voyage, "t", "B3") == "Ada will top up the cell at B3, and is 4 min away."
+  expect flight_screen(voyage).contains("1 Ada top up B3")
   voyage.finish_work()
   expect voyage.gas_in("B3") == (650, 800) and voyage.hull.balance.weight == 10_890
-  expect voyage.picked_by("t", "B3") == "B3"
+  expect picked_by(edit voyage, "t", "B3") == "B3"
   voyage.finish_work()
   expect voyage.gas_in("B3") == (750, 700) and voyage.settling_height() == 925
-  expect voyage.flight_screen().contains("Bottled gas 700 kg")
+  expect flight_screen(voyage).contains("Bottled gas 700 kg")
 }
 
 test "room and gas that earlier orders will use aren't offered again, unless they're recalled" {
@@ -192,27 +193,27 @@ test "room and gas that earlier orders will use aren't offered again, unless the
   )
 
   var voyage = calm(racked_starter([("B3", 3), ("E5", bottles)]))
-  for answer in answers { expect voyage.picked_by("t", "B3") == answer }
+  for answer in answers { expect picked_by(edit voyage, "t", "B3") == answer }
   voyage.recall(0)
-  expect voyage.picked_by("t", "B3") == answers[0]
+  expect picked_by(edit voyage, "t", "B3") == answers[0]
 }
 
 test "the cell that leaves her nearest level is topped up, counting the orders under way" {
   var voyage = calm(racked_starter([("B3", 3), ("B12", 3)]))
-  expect voyage.pitch == 22 and voyage.picked_by("t") == "B3"
+  expect voyage.pitch == 22 and picked_by(edit voyage, "t") == "B3"
   expect Balance.of(voyage.loads_after_top_ups()).trim() == -7
 
   // The last 100 kg for B3 ties with 200 kg for B12, so it goes to the cell that's further aft.
   ahead = Balance.of(voyage.loads_after_top_ups())
   expect ahead.plus(Balance.at(grid.named("B3"), Load { gas: 100 })).trim() == -22
   expect ahead.plus(Balance.at(grid.named("B12"), Load { gas: 200 })).trim() == 22
-  expect voyage.picked_by("t") == "B3"
+  expect picked_by(edit voyage, "t") == "B3"
 
   // With room for 200 kg in each, they take turns.
   var emptier = calm(racked_starter([("B3", 2), ("B12", 2), ("D4", 4), ("D11", 4)]))
-  expect emptier.picked_by("t") == "B3"
+  expect picked_by(edit emptier, "t") == "B3"
   var pointed = copy emptier
-  expect emptier.picked_by("t") == "B12" and pointed.picked_by("t", "B3") == "B3"
+  expect picked_by(edit emptier, "t") == "B12" and picked_by(edit pointed, "t", "B3") == "B3"
 }
 
 test "a cell with room for 100 kg comes before one that would leave her nearer level" {
@@ -221,26 +222,27 @@ test "a cell with room for 100 kg comes before one that would leave her nearer l
   vent = voyage.record(:vented(:ada, grid.named("B3"), room))
   voyage.hull.change(grid.named("B3"), vent, load => load.gas -= room)
   var pointed = copy voyage
-  expect voyage.picked_by("t") == chosen and pointed.picked_by("t", "B3") == "B3"
+  expect picked_by(edit voyage, "t") == chosen and picked_by(edit pointed, "t", "B3") == "B3"
 }
 
 test "venting allows for a top-up that's under way" {
   var voyage = calm(racked_starter([("B3", 3), ("B12", 3)]))
   var untouched = copy voyage
-  _ = voyage.picked_by("t")
-  expect untouched.answer_to("v").contains("from B12") and voyage.answer_to("v").contains("from A4")
+  _ = picked_by(edit voyage, "t")
+  expect answer_to(edit untouched, "v").contains("from B12")
+    and answer_to(edit voyage, "v").contains("from A4")
 }
 
 test "a cell that leaked empty can be topped up once it's patched, and the gas stays there" {
   var voyage = calm(racked_starter())
   voyage.tear("A7")
   voyage.fly(10)
-  expect voyage.picked_by("t", "A7") == no_room
+  expect picked_by(edit voyage, "t", "A7") == no_room
   while voyage.load("A7").gas > 0 { voyage.advance() }
-  expect voyage.picked_by("t", "A7") == no_room
-  expect voyage.answer_to("p").contains("patch the leak at A7")
+  expect picked_by(edit voyage, "t", "A7") == no_room
+  expect answer_to(edit voyage, "p").contains("patch the leak at A7")
   voyage.finish_work()
-  expect voyage.picked_by("t") == "A7"
+  expect picked_by(edit voyage, "t") == "A7"
   voyage.finish_work()
   voyage.fly(40)
   expect voyage.gas_in("A7") == (200, 800)
@@ -253,19 +255,19 @@ test "a helium cell is never topped up, and nor is one that's alight or burnt ou
   var voyage = calm(ship)
   for cell in ["A7", "A9"] { voyage.set_alight(cell) }
   voyage.burn_away("A9")
-  expect voyage.picked_by("t", each("A5", "A7", "A9", "E5")) == no_room
+  expect picked_by(edit voyage, "t", each("A5", "A7", "A9", "E5")) == no_room
 }
 
 test "a burning rack has no gas to draw on, whether or not a cell has room" {
   var voyage = with_her_rack_alight(racked_starter([("B3", each(3, 5))]))
-  expect voyage.picked_by("t", "B3") == no_gas
+  expect picked_by(edit voyage, "t", "B3") == no_gas
 }
 
 test "a top-up whose cell has been torn holds back no gas" {
   var voyage = calm(racked_starter([("B3", 3), ("B12", 3), ("E5", 1)]))
-  expect voyage.picked_by("t") == "B3" and voyage.picked_by("t") == no_gas
+  expect picked_by(edit voyage, "t") == "B3" and picked_by(edit voyage, "t") == no_gas
   voyage.tear("B3")
-  expect voyage.picked_by("t") == "B12"
+  expect picked_by(edit voyage, "t") == "B12"
 }
 
 test "what earlier orders will use is reckoned in the order that they'll end" {
@@ -276,8 +278,8 @@ test "what earlier orders will use is reckoned in the order that they'll end" {
   voyage.stage(:top_up, ["A8"], 1)
 
   // Cleo is on the spot, so she takes the one rack's 200 kg, and leaves Ada the other's 50.
-  expect voyage.picked_by("t", "B3") == "B3" and voyage.picked_by("t", "C8") == "C8"
-  expect voyage.picked_by("t", "A7") == no_gas
+  expect picked_by(edit voyage, "t", "B3") == "B3" and picked_by(edit voyage, "t", "C8") == "C8"
+  expect picked_by(edit voyage, "t", "A7") == no_gas
   voyage.finish_work()
   expect voyage.load("B3").gas == 650 and voyage.bottled_gas() == 0
 }
@@ -302,10 +304,10 @@ test "in calm air, orders that are given at once use just the room and gas that 
 test "a top-up is refused like any order if nobody is free, or there's no way there" {
   var voyage = calm(racked_starter([("B3", 3)]))
   var busy = copy voyage
-  _ = busy.answer_to("vvvv")
-  expect busy.picked_by("t").starts_with("Nobody is free to top up the cell at B3.")
+  _ = answer_to(edit busy, "vvvv")
+  expect picked_by(edit busy, "t").starts_with("Nobody is free to top up the cell at B3.")
   for ladder in ["C6", "C9"] { voyage.set_alight(ladder) }
-  expect voyage.picked_by("t") == "No free hand has a safe route to top up the cell at B3."
+  expect picked_by(edit voyage, "t") == "No free hand has a safe route to top up the cell at B3."
 }
 
 // Fire
@@ -386,11 +388,11 @@ test "a sinking's sum gives what was topped up, and the gas that was unused isn'
   voyage.stage(:top_up, ["B3"], 2)
   voyage.stage(:vent, ["A7", "A8"], 10)
   voyage.skip_to_the_sea()
-  text = voyage.inquest_screen((80, 24)).join(" ")
+  text = inquest_screen(voyage, (80, 24)).join(" ")
   expect text.contains(
     "She cast off with 810 kg of lift to spare, shed 200 kg, topped up 300 kg, and ended with -190 kg. 700 kg of bottled gas was unused. ╭"
   )
-  expect voyage.why() == ["0:53 You had gas vented 20 times, from 0:53 to 1:12. -1,500 kg"]
+  expect why(voyage) == ["0:53 You had gas vented 20 times, from 0:53 to 1:12. -1,500 kg"]
 }
 
 test "a loss is blamed in full, even if it was made good" {
@@ -400,8 +402,8 @@ test "a loss is blamed in full, even if it was made good" {
   voyage.stage(:top_up, ["A7"], 4)
   voyage.drag_into_the_sea()
   voyage.skip_to_the_sea()
-  expect voyage.inquest_text().contains("shed 0 kg, topped up 750 kg, and ended with 1,110 kg.")
-  expect voyage.why().has("0:00 └ A gust tore the cell at A7. -750 kg")
+  expect inquest_text(voyage).contains("shed 0 kg, topped up 750 kg, and ended with 1,110 kg.")
+  expect why(voyage).has("0:00 └ A gust tore the cell at A7. -750 kg")
 }
 
 test "top-ups are judged together for a broken keel, and one that moved no gas isn't counted" {
@@ -410,9 +412,9 @@ test "top-ups are judged together for a broken keel, and one that moved no gas i
   voyage.stage(:vent, ["B3", "A4", "C4"], 10)
   voyage.stage(:top_up, ["A11"], each(0, 1))
   voyage.skip_to_the_wreck()
-  expect voyage.inquest_text()
+  expect inquest_text(voyage)
     .contains("was settling toward 37.3° tail down. 550 kg of bottled gas was unused.")
-  expect voyage.why().first_items(2) == [
+  expect why(voyage).first_items(2) == [
     "0:04 You had gas vented 30 times, from 0:04 to 0:33. +34.8°",
     "0:01 You had a cell topped up 3 times, from 0:01 to 0:03. +6.1°",
   ]
@@ -441,7 +443,7 @@ test "a ship that's lost adrift is told of her bottled gas, and a ship with no r
 
   var voyage = with_stopped_engines(ship)
   voyage.fly_to_end()
-  expect voyage.inquest_text().contains(words)
+  expect inquest_text(voyage).contains(words)
 }
 
 test "an inquest says what bottled gas was lost to fire, which isn't lift lost" {
@@ -449,10 +451,10 @@ test "an inquest says what bottled gas was lost to fire, which isn't lift lost" 
   voyage.burn_away("E5")
   voyage.drag_into_the_sea()
   voyage.skip_to_the_sea()
-  expect voyage.inquest_screen((80, 24))
+  expect inquest_screen(voyage, (80, 24))
     .join(" ")
     .contains(
       "shed 150 kg, topped up 0 kg, and ended with 1,260 kg. 1,000 kg of bottled gas was lost to fire, and 0 kg was unused."
     )
-  expect voyage.why().all(row => not row.ends_with("kg"))
+  expect why(voyage).all(row => not row.ends_with("kg"))
 }

@@ -1,7 +1,7 @@
 // The inquests of keels that orders broke. The helpers that aren't here are in voyage.tests.
 import ./inquest { OrderKind }
 import ./mate
-import ./screen/player { Player }
+import ./screen/player { Player, inquest_screen, inquest_text, why }
 import ./shipyard
 
 fn vented_aft() -> Voyage {
@@ -14,8 +14,8 @@ test "water that was dropped evenly is only blamed for what all the drops did to
   var voyage = vented_aft()
   voyage.stage(:drop_water, ["D4", "D11"], 5)
   voyage.skip_to_the_wreck()
-  expect voyage.inquest_text().contains("was settling toward 36.1° tail down.")
-  expect voyage.why() == [
+  expect inquest_text(voyage).contains("was settling toward 36.1° tail down.")
+  expect why(voyage) == [
     "0:01 You had gas vented 30 times, from 0:01 to 0:30. +36.1°",
     "0:31 You had water dropped 10 times, from 0:31 to 0:40. +1.5°",
   ]
@@ -26,24 +26,24 @@ const about_the_figures = "Figures show how much less she'd tilt that way withou
 test "a broken keel's inquest says what its figures mean, and a sinking's doesn't" {
   var voyage = vented_aft()
   voyage.skip_to_the_wreck()
-  expect voyage.inquest_screen().has(about_the_figures)
-  expect not sunk_by_hail_and_vents(10).inquest_text().contains("needn't add up")
+  expect inquest_screen(voyage).has(about_the_figures)
+  expect not inquest_text(sunk_by_hail_and_vents(10)).contains("needn't add up")
 }
 
 test "drops that together helped her have no line" {
   var voyage = vented_aft()
   voyage.stage(:drop_water, ["D4", "D4", "D11"], 1)
   voyage.skip_to_the_wreck()
-  expect voyage.inquest_text().contains("was settling toward 32.2° tail down.")
-  expect voyage.why() == ["0:01 You had gas vented 30 times, from 0:01 to 0:30. +32.2°"]
+  expect inquest_text(voyage).contains("was settling toward 32.2° tail down.")
+  expect why(voyage) == ["0:01 You had gas vented 30 times, from 0:01 to 0:30. +32.2°"]
 }
 
 test "a lone drop that helped to snap her keel is told in full" {
   var voyage = vented_aft()
   voyage.stage(:drop_water, ["D11"], 1)
   voyage.skip_to_the_wreck()
-  expect voyage.inquest_text().contains("was settling toward 37.4° tail down.")
-  expect voyage.why() == [
+  expect inquest_text(voyage).contains("was settling toward 37.4° tail down.")
+  expect why(voyage) == [
     "0:01 You had gas vented 30 times, from 0:01 to 0:30. +34.8°",
     "0:31 You had Ada drop 200 kg of water from D11. +2.8°",
   ]
@@ -55,7 +55,7 @@ test "drops that together helped her, but led to a tear, have a line with no fig
   voyage.tear("A5", :pressure)
   voyage.leak_for("A5", 10)
   voyage.skip_to_the_wreck()
-  expect voyage.why()[1..] == [
+  expect why(voyage)[1..] == [
     "0:31 You had water dropped 3 times, from 0:31 to 0:33.",
     "0:33 └ She rose past 2,000 m, where the gas swells.",
     "0:33 └ Swelling gas tore the cell at A5. +1.1°",
@@ -68,8 +68,8 @@ test "a cause without which she'd have hung the other way is blamed for her whol
   expect voyage.hull.balance.trim() == -147
   voyage.stage(:vent, ["B3", "A4", "C4", "A5", "C5"], 10)
   voyage.skip_to_the_wreck()
-  expect voyage.inquest_text().contains("was settling toward 44.7° tail down.")
-  expect voyage.why() == ["0:06 You had gas vented 50 times, from 0:06 to 0:55. +44.7°"]
+  expect inquest_text(voyage).contains("was settling toward 44.7° tail down.")
+  expect why(voyage) == ["0:06 You had gas vented 50 times, from 0:06 to 0:55. +44.7°"]
 }
 
 test "a trim and a figure past 90° read as over 90°, and all fits the smallest screen" {
@@ -81,7 +81,7 @@ test "a trim and a figure past 90° read as over 90°, and all fits the smallest
 
   voyage.skip_to_the_wreck()
   expect inquest.findings(voyage)[0].harm == :tilted(909)
-  rows = voyage.inquest_screen((80, 24))
+  rows = inquest_screen(voyage, (80, 24))
   expect rows.has("She cast off level, and was settling toward over 90° tail down.")
   expect rows.join(" ").contains(about_the_figures)
   expect rows.filter(row => row.contains("You had")) == [
@@ -114,21 +114,21 @@ fn tipped_by_trifles(is_vented: Bool, take ship: Design = Design.starter()) -> V
 test "vents that are each too small to measure are blamed for what they did together" {
   var voyage = tipped_by_trifles(is_vented: true)
   voyage.fly_to_end()
-  expect voyage.why() == ["0:00 You had gas vented 2220 times, from 0:00 to 0:00. +34.1°"]
+  expect why(voyage) == ["0:00 You had gas vented 2220 times, from 0:00 to 0:00. +34.1°"]
 }
 
 test "a keel that's snapped by things too small to measure still has a cause" {
   var voyage = tipped_by_trifles(is_vented: false)
   voyage.fly_to_end()
   expect voyage.ending == :broke_up
-  expect voyage.why() == ["0:00 Flew into hail.", "0:00 └ Hail tore the cell at B3."]
+  expect why(voyage) == ["0:00 Flew into hail.", "0:00 └ Hail tore the cell at B3."]
 }
 
 test "if nothing makes a tenth of a degree, the order that turned her hardest stands alone" {
   var voyage = tipped_by_trifles(is_vented: false)
   voyage.stage(:drop_water, ["D4", "D4", "D11"], 1)
   voyage.skip_to_the_wreck()
-  expect voyage.why() == ["0:03 You had Ada drop 200 kg of water from D11."]
+  expect why(voyage) == ["0:03 You had Ada drop 200 kg of water from D11."]
 }
 
 // Crates and gas that are gone
@@ -163,8 +163,8 @@ test "crates that were shifted and then thrown overboard aren't blamed" {
   voyage.stage(:jettison, ["D10"], 5)
   voyage.stage(:jettison, ["D5"], 1)
   voyage.snap_by_the_bow()
-  expect voyage.inquest_text().contains("was settling toward 35.2° nose down.")
-  expect voyage.why() == ["0:09 You had gas vented 30 times, from 0:09 to 0:38. +35.2°"]
+  expect inquest_text(voyage).contains("was settling toward 35.2° nose down.")
+  expect why(voyage) == ["0:09 You had gas vented 30 times, from 0:09 to 0:38. +35.2°"]
 }
 
 test "a hold's own crates go first, and the shifts are blamed for those that are left" {
@@ -172,8 +172,8 @@ test "a hold's own crates go first, and the shifts are blamed for those that are
   var voyage = with_two_crates_shifted()
   voyage.stage(:jettison, ["D10"], thrown)
   voyage.snap_by_the_bow()
-  expect voyage.inquest_text().contains("was settling toward {angle} nose down.")
-  expect voyage.why()[1..] == ["0:01 You had a crate shifted 2 times, from 0:01 to 0:02. {figure}"]
+  expect inquest_text(voyage).contains("was settling toward {angle} nose down.")
+  expect why(voyage)[1..] == ["0:01 You had a crate shifted 2 times, from 0:01 to 0:02. {figure}"]
 }
 
 test "a crate's loss is judged by where it was lost, even if it had been shifted there" {
@@ -182,8 +182,8 @@ test "a crate's loss is judged by where it was lost, even if it had been shifted
   voyage.stage(:vent, ["B3", "A4", "C4"], 10)
   voyage.skip_to_the_wreck()
   expect voyage.fuel() == 1500
-  expect voyage.inquest_text().contains("was settling toward 36.6° tail down.")
-  expect voyage.why() == [
+  expect inquest_text(voyage).contains("was settling toward 36.6° tail down.")
+  expect why(voyage) == [
     "0:08 You had gas vented 30 times, from 0:08 to 0:37. +35.1°",
     "0:03 You had a crate thrown overboard 5 times, from 0:03 to 0:07. +7.5°",
   ]
@@ -194,7 +194,7 @@ test "crates that were shifted and then burned aren't blamed" {
   voyage.burn_away("D10")
   voyage.stage(:vent, ["A10"], 10)
   voyage.snap_by_the_bow()
-  expect voyage.why() == ["0:03 You had gas vented 40 times, from 0:03 to 0:42. +46.6°"]
+  expect why(voyage) == ["0:03 You had gas vented 40 times, from 0:03 to 0:42. +46.6°"]
 }
 
 fn with_b3_topped_up() -> Voyage {
@@ -213,8 +213,8 @@ test "a cell's own gas goes first, and the top-ups are blamed for what's left" {
   var voyage = with_b3_topped_up()
   voyage.stage(:vent, ["B3"], 8)
   voyage.snap_a_light_ship_by_the_bow()
-  expect voyage.inquest_text().contains("was settling toward 49.5° nose down.")
-  expect voyage.why().first_items(3) == [
+  expect inquest_text(voyage).contains("was settling toward 49.5° nose down.")
+  expect why(voyage).first_items(3) == [
     "0:03 You had gas vented 48 times, from 0:03 to 0:55. +38.0°",
     "0:11 You had water dropped 5 times, from 0:11 to 0:15. +14.7°",
     "0:01 You had a cell topped up 2 times, from 0:01 to 0:02. +2.7°",
@@ -230,8 +230,8 @@ test "top-ups aren't blamed once their cell is empty, however that came about" {
   }
 
   voyage.snap_a_light_ship_by_the_bow()
-  expect voyage.inquest_text().contains("was settling toward 46.8° nose down.")
-  expect voyage.why().filter(row => row.contains("topped up")) == []
+  expect inquest_text(voyage).contains("was settling toward 46.8° nose down.")
+  expect why(voyage).filter(row => row.contains("topped up")) == []
 }
 
 test "if nothing makes a tenth of a degree, a crate that's gone still isn't blamed" {
@@ -239,7 +239,7 @@ test "if nothing makes a tenth of a degree, a crate that's gone still isn't blam
   voyage.stage_shift("D10", "D5")
   voyage.stage(:jettison, ["D5"], 4)
   voyage.skip_to_the_wreck()
-  expect voyage.why() == ["0:00 Flew into hail.", "0:00 └ Hail tore the cell at B3."]
+  expect why(voyage) == ["0:00 Flew into hail.", "0:00 └ Hail tore the cell at B3."]
 }
 
 test "if nothing makes a tenth of a degree, a top-up only counts for the gas that's left" {
@@ -259,7 +259,7 @@ test "if nothing makes a tenth of a degree, a top-up only counts for the gas tha
   }
 
   voyage.skip_to_the_wreck()
-  expect voyage.why().last() is some(row) and row.ends_with(cause)
+  expect why(voyage).last() is some(row) and row.ends_with(cause)
 }
 
 test "a keel that only crates that are gone turned is blamed on the loss of one" {
@@ -274,7 +274,7 @@ test "a keel that only crates that are gone turned is blamed on the loss of one"
   voyage.stage(:jettison, ["E8"], 5)
   voyage.altitude = 1000
   voyage.skip_to_the_wreck()
-  expect voyage.why() == ["0:06 You had Ada throw a crate overboard from E8."]
+  expect why(voyage) == ["0:06 You had Ada throw a crate overboard from E8."]
 }
 
 test "each crate counts from its own hold, wherever it was put down" {
@@ -342,7 +342,7 @@ test "a kind of order is blamed for just how much less she'd have hung without i
     tilt =
       voyage.hull.balance.trim().abs() - max(voyage.pitch.sign() * sister.hull.balance.trim(), 0)
     count = logged - sister.journal.events.size
-    rows = voyage.why()
+    rows = why(voyage)
     expect rows.count(row => row.contains(word)) == if tilt > 0 { 1 } else { 0 }
     at = rows.find_where(row => row.contains(word)) else continue
     expect inquest.findings(voyage)[at].harm == :tilted(tilt)

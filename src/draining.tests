@@ -1,6 +1,7 @@
 // Fuel that's drained overboard. The helpers that aren't here are in voyage.tests.
 import ./mate { Command }
-import ./shipyard
+import ./screen/player { answer_to, flight_screen, inquest_text, no_fuel, picked_by, why }
+import ./shipyard { starter_with, with_a_third_tank }
 
 fn Voyage.drains(self) -> List<Text> { @story().filter(line => line.contains(" drain ")) }
 
@@ -99,32 +100,22 @@ test "however she's drained, what she burns is within a kilogram of what her qua
 
 // The key
 
-const no_fuel = "There's no fuel left to drain."
-
-// The starter ship, with a third tank at E5.
-fn with_a_third_tank(fill: Int) -> Design {
-  var ship = Design.starter()
-  ship.fit(grid.named("E5"), :fuel)
-  ship.change_fill(grid.named("E5"), fill - 5)
-  ship
-}
-
 test "the cursor's tank is drained, and she rises" {
   var voyage = calm()
-  expect voyage.answer_to("x", "E7") == "Ada will drain fuel from E7, and is on the spot."
-  expect voyage.flight_screen().contains("1 Ada drain E7")
+  expect answer_to(edit voyage, "x", "E7") == "Ada will drain fuel from E7, and is on the spot."
+  expect flight_screen(voyage).contains("1 Ada drain E7")
   voyage.fly(ticks_per_minute)
-  screen = voyage.flight_screen()
+  screen = flight_screen(voyage)
   expect screen.contains("0:01 You had Ada drain 150 kg of fuel from E7.")
   expect screen.contains("Fuel 1,346 kg") and screen.contains("→ 1,261 m")
 }
 
 test "of two tanks that would leave her as level, the aft one is drained first, then the other" {
   var voyage = calm()
-  expect voyage.answer_to("x") == "Ada will drain fuel from E7, and is on the spot."
-  expect voyage.answer_to("x") == "Cleo will drain fuel from E8, and is on the spot."
+  expect answer_to(edit voyage, "x") == "Ada will drain fuel from E7, and is on the spot."
+  expect answer_to(edit voyage, "x") == "Cleo will drain fuel from E8, and is on the spot."
   voyage.fly(ticks_per_minute)
-  screen = voyage.flight_screen()
+  screen = flight_screen(voyage)
   expect screen.contains("Fuel 1,196 kg") and screen.contains("→ 1,386 m  Trim level  → level")
 }
 
@@ -138,7 +129,7 @@ test "a tie between decks goes to the higher tank, even if it's further forward"
     voyage.hull.balance.minus(Balance.at(grid.named(tank), Load { fuel: 150 })).trim().abs()
   })
 
-  expect trims[0] == trims[1] and voyage.picked_by("x") == "C8"
+  expect trims[0] == trims[1] and picked_by(edit voyage, "x") == "C8"
 }
 
 test "the tank that best levels her is drained, unless the cursor is on another" {
@@ -148,45 +139,47 @@ test "the tank that best levels her is drained, unless the cursor is on another"
   )
 
   var voyage = calm(with_a_third_tank(2))
-  expect voyage.flight_screen().contains("Trim 3.5° tail down")
-  expect voyage.answer_to("x", cursor) == answer
+  expect flight_screen(voyage).contains("Trim 3.5° tail down")
+  expect answer_to(edit voyage, "x", cursor) == answer
 }
 
 test "fuel that an earlier order will drain isn't offered again, even at the cursor" {
   var voyage = calm(with_a_third_tank(1))
-  expect voyage.picked_by("x", "E5") == "E5"
-  expect voyage.answer_to("x", "E5").starts_with("Bram will drain fuel from E7,")
+  expect picked_by(edit voyage, "x", "E5") == "E5"
+  expect answer_to(edit voyage, "x", "E5").starts_with("Bram will drain fuel from E7,")
   voyage.fly(3 * ticks_per_minute)
-  expect voyage.load("E5").fuel == 0 and voyage.flight_screen().contains("Fuel 1,338 kg")
+  expect voyage.load("E5").fuel == 0 and flight_screen(voyage).contains("Fuel 1,338 kg")
 }
 
 test "a hand who's recalled drains nothing" {
   var voyage = calm()
-  expect voyage.answer_to("x").starts_with("Ada will") and voyage.answer_to("1") == "Ada is free."
+  expect answer_to(edit voyage, "x").starts_with("Ada will")
+    and answer_to(edit voyage, "1") == "Ada is free."
   voyage.fly(ticks_per_minute)
-  expect voyage.flight_screen().contains("Fuel 1,496 kg") and voyage.drains() == []
+  expect flight_screen(voyage).contains("Fuel 1,496 kg") and voyage.drains() == []
 }
 
 test "draining is refused like any order if nobody is free, or there's no way there" {
   var voyage = calm()
-  for tank in ["E7", "E8", "E7", "E8"] { expect voyage.picked_by("x") == tank }
-  expect voyage.picked_by("x")
+  for tank in ["E7", "E8", "E7", "E8"] { expect picked_by(edit voyage, "x") == tank }
+  expect picked_by(edit voyage, "x")
     == "Nobody is free to drain fuel from E7. A hand's number recalls them."
 
   var cut_off = calm(with_a_third_tank(2))
   cut_off.set_alight("D6")
-  expect cut_off.picked_by("x", "E5") == "No free hand has a safe route to drain fuel from E5."
-  expect cut_off.picked_by("x") == "E7"
+  expect picked_by(edit cut_off, "x", "E5")
+    == "No free hand has a safe route to drain fuel from E5."
+  expect picked_by(edit cut_off, "x") == "E7"
 }
 
 test "once all her fuel is spoken for or gone, there's none left to drain" {
   var voyage = calm(starter_with(2, 0, crates: 5))
   voyage.fly(ticks_per_minute)
-  for answer in ["E7", "E7", no_fuel] { expect voyage.picked_by("x") == answer }
+  for answer in ["E7", "E7", no_fuel] { expect picked_by(edit voyage, "x") == answer }
   voyage.recall(1)
-  expect voyage.picked_by("x") == "E7"
+  expect picked_by(edit voyage, "x") == "E7"
   voyage.finish_work()
-  expect voyage.fuel() == 0 and voyage.picked_by("x", "E7") == no_fuel
+  expect voyage.fuel() == 0 and picked_by(edit voyage, "x", "E7") == no_fuel
 }
 
 test "a tank is judged by what it would really lose" {
@@ -194,7 +187,7 @@ test "a tank is judged by what it would really lose" {
   voyage.hull.change(grid.named("E5"), voyage.throttle_event, load => load.fuel = 10)
 
   // Any whole measure from E5 would do more for her trim than one from E7.
-  expect voyage.hull.balance.trim() > 0 and voyage.picked_by("x") == "E7"
+  expect voyage.hull.balance.trim() > 0 and picked_by(edit voyage, "x") == "E7"
 }
 
 test "the tank is picked for how she'll hang once any order under way is done" {
@@ -208,8 +201,8 @@ test "the tank is picked for how she'll hang once any order under way is done" {
   )
 
   var voyage = calm()
-  expect voyage.answer_to(key, cursor).contains(" will ")
-  expect voyage.picked_by("x") == tank
+  expect answer_to(edit voyage, key, cursor).contains(" will ")
+  expect picked_by(edit voyage, "x") == tank
 }
 
 // This goes by a sister ship that flies on until her hands are done.
@@ -254,8 +247,8 @@ test "dropping water allows for just the fuel that the orders under way will dra
     voyage.hull.change(grid.named(name), voyage.throttle_event, load => load.fuel = aft_fuel)
   }
 
-  for name in ["E8", "E5"] { expect voyage.picked_by("x", name) == name }
-  expect voyage.answer_to("d").contains("will drop water from {tank},")
+  for name in ["E8", "E5"] { expect picked_by(edit voyage, "x", name) == name }
+  expect answer_to(edit voyage, "d").contains("will drop water from {tank},")
 }
 
 test "venting, jettisoning and topping up allow for draining too" {
@@ -263,9 +256,9 @@ test "venting, jettisoning and topping up allow for draining too" {
   var ship = shipyard.racked_starter([("B3", 4), ("B12", 4)])
   ship.fit(grid.named("E10"), :rack)
   var voyage = calm(ship), sister = calm(ship)
-  expect sister.answer_to(key).contains(" {unaided},")
-  for _ in 0..3 { expect voyage.picked_by("x", "E7") == "E7" }
-  expect voyage.answer_to(key).contains(" {aided},")
+  expect answer_to(edit sister, key).contains(" {unaided},")
+  for _ in 0..3 { expect picked_by(edit voyage, "x", "E7") == "E7" }
+  expect answer_to(edit voyage, key).contains(" {aided},")
 }
 
 // Inquests
@@ -275,14 +268,14 @@ test "a ship that was drained until she couldn't get there is told so, in one li
   for tank in ["E7", "E8", "E7", "E8"] { voyage.carry_out(order(:drain, tank)) }
   voyage.fly_to_end()
   expect voyage.ending == :adrift
-  expect voyage.why() == ["0:01 You had fuel drained 4 times, from 0:01 to 0:04. -600 kg fuel"]
-  expect voyage.inquest_text().contains("The fuel ran out at 1:15")
+  expect why(voyage) == ["0:01 You had fuel drained 4 times, from 0:01 to 0:04. -600 kg fuel"]
+  expect inquest_text(voyage).contains("The fuel ran out at 1:15")
 }
 
 test "draining is ranked by its total among the other reasons that she ran dry" {
   // The engines have had 2 kg from E8 by the time that it's drained.
   short = "0:00 She cast off short of fuel for the trip. -210 kg fuel"
-  (tanks, why) = each(
+  (tanks, rows) = each(
     ("E7", "{short}\n0:01 You had Ada drain 150 kg of fuel from E7. -150 kg fuel"),
     ("E7 E8", "0:01 You had fuel drained 2 times, from 0:01 to 0:02. -298 kg fuel\n{short}"),
   )
@@ -290,7 +283,7 @@ test "draining is ranked by its total among the other reasons that she ran dry" 
   var voyage = calm(starter_with(2, 1, crates: 5), :sound)
   for tank in tanks.words() { voyage.carry_out(order(:drain, tank)) }
   voyage.fly_to_end()
-  expect voyage.why().join("\n") == why
+  expect why(voyage).join("\n") == rows
 }
 
 test "fuel that's drained from a burning tank isn't blamed on the fire as well" {
@@ -299,7 +292,7 @@ test "fuel that's drained from a burning tank isn't blamed on the fire as well" 
   voyage.stage(:drain, ["E7"], 2)
   voyage.burn_away("E7")
   voyage.fly_to_end()
-  expect voyage.why().filter(row => row.ends_with("kg fuel")) == [
+  expect why(voyage).filter(row => row.ends_with("kg fuel")) == [
     "0:01 You had fuel drained 2 times, from 0:01 to 0:02. -300 kg fuel",
     "0:00 She cast off short of fuel for the trip. -222 kg fuel",
     "0:02 └ The fuel tank at E7 burned away. -150 kg fuel",
@@ -311,8 +304,8 @@ test "if her engines had all stopped, draining is only blamed if it left her dry
   var voyage = with_stopped_engines(starter_with(2, 0, crates: 5))
   for _ in 0..drains { voyage.carry_out(order(:drain, "E7")) }
   voyage.fly_to_end()
-  expect voyage.why().count(row => row.ends_with("-1 engine")) == 2
-  expect voyage.why().find_where(row => row.contains("drain")) == if drains == 2 { 1 } else { none }
+  expect why(voyage).count(row => row.ends_with("-1 engine")) == 2
+  expect why(voyage).find_where(row => row.contains("drain")) == if drains == 2 { 1 } else { none }
 }
 
 test "a sinking's sum counts drained fuel as shed, and doesn't blame it" {
@@ -320,9 +313,9 @@ test "a sinking's sum counts drained fuel as shed, and doesn't blame it" {
   voyage.stage(:drain, ["E7", "E8"], 1)
   voyage.stage(:vent, ["A7", "A8", "C7"], 8)
   voyage.skip_to_the_sea()
-  expect voyage.inquest_text()
+  expect inquest_text(voyage)
     .contains("1,360 kg of lift to spare, shed 300 kg, and ended with -140 kg.")
-  expect voyage.why() == ["0:03 You had gas vented 24 times, from 0:03 to 0:26. -1,800 kg"]
+  expect why(voyage) == ["0:03 You had gas vented 24 times, from 0:03 to 0:26. -1,800 kg"]
 }
 
 test "a broken keel judges all the draining together" {
@@ -330,7 +323,7 @@ test "a broken keel judges all the draining together" {
   voyage.stage(:vent, ["B3", "A4", "C4"], 10)
   voyage.stage(:drain, ["E7", "E8", "E8", "E8"], 1)
   voyage.skip_to_the_wreck()
-  expect voyage.why()[1..] == ["0:31 You had fuel drained 4 times, from 0:31 to 0:34. +2.2°"]
+  expect why(voyage)[1..] == ["0:31 You had fuel drained 4 times, from 0:31 to 0:34. +2.2°"]
 }
 
 test "draining counts with the water toward a climb, and not with the fuel that's burned" {
@@ -357,7 +350,7 @@ test "steep flying is traced back to the draining that tipped her" {
   var voyage = calm(ship, :maelstrom)
   voyage.stage(:drain, ["D4"], 4)
   voyage.fly_to_end()
-  expect voyage.why() == [
+  expect why(voyage) == [
     "0:01 You had fuel drained 4 times, from 0:01 to 0:04. -600 kg fuel",
     "0:14 └ She flew steeply, at worst 7.1° nose down. -44 kg fuel",
     "0:00 She cast off short of fuel for the trip. -124 kg fuel",

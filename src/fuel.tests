@@ -1,7 +1,8 @@
 // What the engines burn, and the inquests of ships that ran dry. The helpers that aren't here are
 // in voyage.tests.
 import ./inquest
-import ./shipyard
+import ./screen/player { inquest_screen, inquest_text, why }
+import ./shipyard { starter_with }
 
 // Flies a quarter of a minute at each of these settings.
 fn Voyage.fly_at(edit self, settings: [Throttle]) {
@@ -41,7 +42,7 @@ test "a setting that was never in force as a minute ended is still blamed for it
 
   // Each spell at full took 6 kg at 85 km/h, for which cruise would have needed 3.75 kg at 68.
   // There were 23 of those, and the last had half a kilogram to burn.
-  expect voyage.why()[1..]
+  expect why(voyage)[1..]
     == ["0:00 You had the engines set to full 24 times, from 0:00 to 0:23. -52 kg fuel"]
 }
 
@@ -54,7 +55,7 @@ test "bursts of full throttle that each waste under a kilogram are still blamed 
   }
 
   // There were 180 bursts, and each wasted three quarters of a kilogram.
-  expect voyage.why()
+  expect why(voyage)
     == ["0:00 You had the engines set to full 180 times, from 0:00 to 2:59. -135 kg fuel"]
 }
 
@@ -70,7 +71,7 @@ test "the spells at one setting share a line, and the whole log still lists each
   var voyage = calm(starter_with(1, 0, crates: 5), :sound)
   voyage.fly_in_bursts(7)
   voyage.fly_to_end()
-  expect voyage.why() == [
+  expect why(voyage) == [
     "0:00 She cast off short of fuel for the trip. -510 kg fuel",
     "0:00 You had the engines set to full 7 times, from 0:00 to 0:12. -21 kg fuel",
   ]
@@ -82,7 +83,7 @@ test "spells are ranked by their total, above a loss that's larger than any one 
   voyage.fly_in_bursts(12)
   voyage.burn_away("E7")
   voyage.fly_to_end()
-  expect voyage.why().filter(row => row.ends_with("kg fuel"))[1..] == [
+  expect why(voyage).filter(row => row.ends_with("kg fuel"))[1..] == [
     "0:00 You had the engines set to full 12 times, from 0:00 to 0:22. -36 kg fuel",
     "0:24 └ The fuel tank at E7 burned away. -6 kg fuel",
   ]
@@ -108,7 +109,7 @@ test "each setting has its own line, which leaves out a spell that saved fuel" {
   voyage.legs[0] = :clear
   voyage.pitch = 0
   voyage.fly_to_end()
-  expect voyage.why().filter(row => row.contains("engines")) == [
+  expect why(voyage).filter(row => row.contains("engines")) == [
     "0:01 You had the engines set to full 2 times, from 0:01 to 0:03. -6 kg fuel",
     "0:05 You had the engines set to slow 3 times, from 0:05 to 0:06. -1 kg fuel",
   ]
@@ -118,7 +119,7 @@ test "a setting whose spells wasted less than a kilogram in all has no line" {
   var voyage = calm(starter_with(1, 0, crates: 5), :sound)
   voyage.fly_at([:full, :cruise])
   voyage.fly_to_end()
-  expect voyage.why() == ["0:00 She cast off short of fuel for the trip. -510 kg fuel"]
+  expect why(voyage) == ["0:00 She cast off short of fuel for the trip. -510 kg fuel"]
 }
 
 test "spells that set her engines alight only share a line if she ran dry" {
@@ -133,8 +134,8 @@ test "spells that set her engines alight only share a line if she ran dry" {
 
   if is_dry { voyage.burn_away("E7") }
   voyage.fly_to_end()
-  expect voyage.why().count(row => row.ends_with("-1 engine")) == 2
-  expect voyage.why().count(row => row.contains("set to full")) == if is_dry { 1 } else { 2 }
+  expect why(voyage).count(row => row.ends_with("-1 engine")) == 2
+  expect why(voyage).count(row => row.contains("set to full")) == if is_dry { 1 } else { 2 }
 }
 
 // The kilograms that the quarter of a minute that she has just flown should cost.
@@ -237,10 +238,10 @@ test "a ship that cast off short of fuel is told so, and by how much" {
   var voyage = calm(starter_with(1, 0, crates: 5), :sound)
   voyage.fly_to_end()
   expect voyage.ending == :adrift and voyage.tick / ticks_per_minute == 97
-  expect voyage.why() == ["0:00 She cast off short of fuel for the trip. -510 kg fuel"]
+  expect why(voyage) == ["0:00 She cast off short of fuel for the trip. -510 kg fuel"]
 
   // She has drifted 5 km nearer since then.
-  expect voyage.inquest_text().contains(
+  expect inquest_text(voyage).contains(
     "She cast off with 150 kg of fuel. The hangar gave fuel for 0:38 against a trip of 2:45. The fuel ran out at 0:38, with 118 km to go."
   )
 }
@@ -251,7 +252,7 @@ test "full throttle is blamed for what it burned beyond cruise" {
   voyage.fly_to_end()
 
   // She makes 85 km/h and not 68, so cruise would have needed 94 kg of her 150.
-  expect voyage.why() == [
+  expect why(voyage) == [
     "0:00 She cast off short of fuel for the trip. -510 kg fuel",
     "0:00 The engines were set to full. -56 kg fuel",
   ]
@@ -262,10 +263,10 @@ test "fuel that steep flying wasted is traced back to what tipped her" {
   voyage.fly(20 * ticks_per_minute)
   voyage.tear("B3", :hail)
   voyage.fly_to_end()
-  expect voyage.inquest_text().contains("fuel for 3:45 against a trip of 3:45")
+  expect inquest_text(voyage).contains("fuel for 3:45 against a trip of 3:45")
 
   // She flew 206 km on her 900 kg. Level, at 69 km/h, that would have taken about 718.
-  expect voyage.why() == [
+  expect why(voyage) == [
     "0:20 Flew into hail.",
     "0:20 └ Hail tore the cell at B3.",
     "3:41 └ She flew steeply, at worst 13.5° tail down. -180 kg fuel",
@@ -278,21 +279,21 @@ test "each tank that burned away is blamed for its fuel, and cruising isn't" {
   for tank in ["E7", "E8"] { voyage.burn_away(tank) }
   voyage.hull.change(grid.named("D7"), launch_event, load => load.frame += 1400)  // Keep her low.
   voyage.fly_to_end()
-  expect voyage.why() == [
+  expect why(voyage) == [
     "0:10 Flew into a thunderstorm.",
     "0:10 └ Lightning set fire to the fuel tank at E7.",
     "0:10 └ The fuel tank at E7 burned away. -730 kg fuel",
     "0:10 └ Lightning set fire to the fuel tank at E8.",
     "0:10 └ The fuel tank at E8 burned away. -730 kg fuel",
   ]
-  expect voyage.inquest_text().contains("The fuel ran out at 0:10, with 149 km to go.")
+  expect inquest_text(voyage).contains("The fuel ran out at 0:10, with 149 km to go.")
 }
 
 test "a ship that drifts with fuel aboard is only told of her engines" {
   var voyage = with_stopped_engines(starter_with(1, 0, crates: 5))
   voyage.fly_to_end()
-  expect voyage.inquest_screen().has("She had 150 kg of fuel left.")
-  expect voyage.why() == [
+  expect inquest_screen(voyage).has("She had 150 kg of fuel left.")
+  expect why(voyage) == [
     "0:00 Flew into freezing fog.",
     "0:00 └ Ice began to build up on the hull.",
     "0:00 └ The engine at E6 iced up and stopped. -1 engine",
@@ -307,9 +308,9 @@ test "an endless trip comes first, with no figure" {
   var voyage = calm(ship, :sound)
   voyage.burn_away("E7")
   voyage.fly_to_end()
-  expect voyage.inquest_text().contains("against an endless trip.")
-  expect voyage.why()[0] == "0:00 She cast off short of fuel, for a trip that was endless."
-  expect voyage.why().last() == "0:00 └ The fuel tank at E7 burned away. -150 kg fuel"
+  expect inquest_text(voyage).contains("against an endless trip.")
+  expect why(voyage)[0] == "0:00 She cast off short of fuel, for a trip that was endless."
+  expect why(voyage).last() == "0:00 └ The fuel tank at E7 burned away. -150 kg fuel"
 }
 
 test "if nothing wasted her fuel, she had too little to spare" {
@@ -321,7 +322,7 @@ test "if nothing wasted her fuel, she had too little to spare" {
   voyage.fly(10 * ticks_per_minute)
   voyage.set_throttle(:cruise)
   voyage.fly_to_end()
-  expect voyage.why() == ["0:00 She cast off with too little fuel to spare."]
+  expect why(voyage) == ["0:00 She cast off with too little fuel to spare."]
 }
 
 test "a storm is ranked by all the fuel that it cost, and its largest loss comes first" {
@@ -330,7 +331,7 @@ test "a storm is ranked by all the fuel that it cost, and its largest loss comes
   voyage.fly(5 * ticks_per_minute)
   for tank in ["E7", "E8"] { voyage.burn_away(tank) }
   voyage.fly_to_end()
-  expect voyage.why().filter(row => row.ends_with("kg fuel")) == [
+  expect why(voyage).filter(row => row.ends_with("kg fuel")) == [
     "0:05 └ The fuel tank at E8 burned away. -560 kg fuel",
     "0:05 └ The fuel tank at E7 burned away. -150 kg fuel",
     "0:00 She cast off short of fuel for the trip. -182 kg fuel",
@@ -349,7 +350,7 @@ test "steep flying is traced to what tipped her at her steepest, and not to what
   while voyage.fuel() > 0 { voyage.advance() }
   voyage.tear("B3")
   voyage.fly_to_end()
-  expect voyage.why()[1..] == [
+  expect why(voyage)[1..] == [
     "0:00 Flew into freezing fog.",
     "0:00 └ Ice began to build up on the hull.",
     "0:13 └ She flew steeply, at worst 9.5° nose down. -19 kg fuel",
@@ -363,7 +364,7 @@ test "flying no more steeply than she cast off isn't blamed" {
   expect voyage.pitch > 20
   voyage.carry_out(shift("D5", "D10"))
   voyage.fly_to_end()
-  expect voyage.why() == ["0:00 She cast off short of fuel for the trip. -400 kg fuel"]
+  expect why(voyage) == ["0:00 She cast off short of fuel for the trip. -400 kg fuel"]
 }
 
 test "fuel that's burned from one end tips her, and cruising still has no line" {
@@ -374,7 +375,7 @@ test "fuel that's burned from one end tips her, and cruising still has no line" 
   expect forecast.fault_in(ship) is none
   var voyage = calm(ship, :banks)
   voyage.fly_to_end()
-  expect voyage.why()[1..]
+  expect why(voyage)[1..]
     == ["3:07 Burning fuel tipped her to 11.0° nose down, and she lost speed. -73 kg fuel"]
 }
 
@@ -386,7 +387,7 @@ test "fuel that's burned from one end is said to have tipped her at any throttle
   var voyage = calm(ship, :maelstrom)
   voyage.set_throttle(:slow)
   voyage.fly_to_end()
-  expect voyage.why().last() is some(row) and row.contains("Burning fuel tipped her")
+  expect why(voyage).last() is some(row) and row.contains("Burning fuel tipped her")
 }
 
 test "burning fuel isn't said to have tipped a ship that many small vents tipped" {
@@ -402,7 +403,7 @@ test "burning fuel isn't said to have tipped a ship that many small vents tipped
     if event.what is :vented(_, _, _) { expect voyage.hull.trim_due_to(id) < unsteadiness }
   }
 
-  [vent, steep] = voyage.why() else panic("there aren't two lines")
+  [vent, steep] = why(voyage) else panic("there aren't two lines")
   expect vent.contains("vent 75 kg of lift") and steep.contains("└ She flew steeply")
 }
 
@@ -415,7 +416,7 @@ test "the throttle isn't said to have tipped a ship that many small vents tipped
 
   for who, cabin in forecast.berths(voyage.design) { voyage.move_hand(who, cabin) }
   voyage.fly_to_end()
-  [_, vent, steep] = voyage.why() else panic("there aren't three lines")
+  [_, vent, steep] = why(voyage) else panic("there aren't three lines")
   expect vent.contains("vent 75 kg of lift") and steep.contains("└ She flew steeply")
 }
 
@@ -423,7 +424,7 @@ test "a cell that split as the fuel burned off is traced back to the climb, and 
   var voyage = calm(starter_with(3, 3), :maelstrom)
   while voyage.damage.all(damage => damage.leak is none) { voyage.advance() }
   voyage.fly_to_end()
-  expect voyage.why()[1..] == [
+  expect why(voyage)[1..] == [
     "1:51 She rose past 2,000 m, where the gas swells.",
     "1:57 └ Swelling gas tore the cell at A11.",
     "3:44 └ She flew steeply, at worst 19.2° nose down. -129 kg fuel",
@@ -440,8 +441,8 @@ test "stopped engines are only blamed if they stopped before the fuel went" {
   if is_stopped_first { voyage.burn_away("E7") }
   voyage.hull.change(grid.named("D7"), launch_event, load => load.frame += 700)  // Keep her low.
   voyage.fly_to_end()
-  expect voyage.why()[2].contains("The fuel tank at E7 burned away.")
-  expect voyage.why().count(row => row.ends_with("-1 engine"))
+  expect why(voyage)[2].contains("The fuel tank at E7 burned away.")
+  expect why(voyage).count(row => row.ends_with("-1 engine"))
     == if is_stopped_first { 2 } else { 0 }
 }
 
@@ -451,7 +452,7 @@ test "an engine that was already stopped isn't blamed if the other ran until the
   while voyage.fuel() > 0 { voyage.advance() }
   voyage.stall("E9")
   voyage.fly_to_end()
-  expect voyage.ending == :adrift and not voyage.inquest_text().contains("-1 engine")
+  expect voyage.ending == :adrift and not inquest_text(voyage).contains("-1 engine")
 }
 
 // This goes by how far she really got in each tick, and knows nothing of why she was slow.

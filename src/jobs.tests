@@ -1,6 +1,7 @@
 // What's blamed for crates that are carried to and fro. The helpers that aren't here are in
 // voyage.tests.
 import ./mate
+import ./screen/player { why }
 import ./screen/words
 import ./shipyard
 
@@ -24,8 +25,8 @@ fn Voyage.snap_her_keel(edit self) {
 test "crates that were put back aren't blamed for a broken keel" {
   var voyage = after_round_trips(each(1, 16))
   voyage.snap_her_keel()
-  expect voyage.why()[0].contains("Flew into a gale.")
-  expect voyage.why().filter(row => row.contains("crate")) == []
+  expect why(voyage)[0].contains("Flew into a gale.")
+  expect why(voyage).filter(row => row.contains("crate")) == []
 }
 
 // The shifts that are still charged with moving any weight, each with its time.
@@ -42,7 +43,7 @@ test "of many shifts, all are counted, and only the one that wasn't undone adds 
   voyage.carry_out(shift("D10", "D5"))
   voyage.snap_her_keel()
   expect voyage.shifts_charged() == ["0:26 You had Ada carry a crate from D10 toward D5."]
-  expect voyage.why().filter(row => row.contains("crate"))
+  expect why(voyage).filter(row => row.contains("crate"))
     == ["0:02 You had a crate shifted 7 times, from 0:02 to 0:26. +2.9°"]
 }
 

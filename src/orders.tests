@@ -1,18 +1,15 @@
 // Which trouble a key goes to, and orders that fire interrupts. The helpers that aren't here are in
 // voyage.tests.
 import ./mate { Command }
+import ./screen/player { answer_to, flight_screen, no_fire, no_ice, no_leak, picked_by }
 import ./shipyard
-
-const no_leak = "No leak is waiting for a patch."
-const no_fire = "No fire is waiting to be fought."
-const no_ice = "No ice is waiting to be chipped off."
 
 test "the fastest leak is patched first" {
   var voyage = calm()
   voyage.tear("A5", :hail)
   voyage.tear("A7")
   voyage.tear("A9", :lightning)
-  for pick in ["A7", "A5", "A9", no_leak] { expect voyage.picked_by("p") == pick }
+  for pick in ["A7", "A5", "A9", no_leak] { expect picked_by(edit voyage, "p") == pick }
 }
 
 test "the oldest fire is fought first" {
@@ -22,7 +19,7 @@ test "the oldest fire is fought first" {
     voyage.fly(1)
   }
 
-  for pick in ["A7", "A9", "A5", no_fire] { expect voyage.picked_by("f") == pick }
+  for pick in ["A7", "A9", "A5", no_fire] { expect picked_by(edit voyage, "f") == pick }
 }
 
 // A gust has torn this cell, and it has this much gas left.
@@ -41,7 +38,7 @@ test "a leak that will have emptied before it's patched comes after one that won
   var voyage = calm()
   voyage.leak_down_to("A5", 50)
   voyage.tear("A10")
-  expect voyage.answer_to("p").starts_with("Ada will patch the leak at A10")
+  expect answer_to(edit voyage, "p").starts_with("Ada will patch the leak at A10")
   voyage.finish_work()
   expect voyage.load("A10").gas == 568
 }
@@ -51,7 +48,7 @@ test "a leak still comes first if it can be saved, or is under the cursor, or is
   var voyage = calm()
   voyage.leak_down_to("A5", gas)
   if has_another { voyage.tear("A10") }
-  expect voyage.answer_to("p", cursor).starts_with("Ada will patch the leak at A5")
+  expect answer_to(edit voyage, "p", cursor).starts_with("Ada will patch the leak at A5")
 }
 
 test "a leak is past saving if its last gas goes in the quarter minute that the patch would end" {
@@ -60,7 +57,7 @@ test "a leak is past saving if its last gas goes in the quarter minute that the 
   var voyage = calm()
   voyage.leak_down_to("A5", gas)
   voyage.tear("A10")
-  expect voyage.picked_by("p") == first
+  expect picked_by(edit voyage, "p") == first
 }
 
 test "leaks that are past saving go fastest first, and before a cell that has leaked empty" {
@@ -70,7 +67,7 @@ test "leaks that are past saving go fastest first, and before a cell that has le
   while voyage.load("A5").gas > 20 { voyage.leak_gas(grid.named("A5")) }
   voyage.leak_down_to("A6", 20)
   voyage.tear("A7", :lightning)
-  for pick in ["A7", "A6", "A5", "A4", no_leak] { expect voyage.picked_by("p") == pick }
+  for pick in ["A7", "A6", "A5", "A4", no_leak] { expect picked_by(edit voyage, "p") == pick }
 }
 
 test "a fire that will have burned away before it's out comes after one that won't" {
@@ -78,14 +75,14 @@ test "a fire that will have burned away before it's out comes after one that won
   voyage.burning_for("B12", ticks_to_burn_out(:hydrogen) - 2 * ticks_per_minute)
   voyage.set_alight("A6")
   var pointed = copy voyage
-  expect voyage.answer_to("f").starts_with("Ada will fight the fire at A6")
-  expect voyage.answer_to("f").contains("will fight the fire at B12")
-  expect pointed.answer_to("f", "B12").contains("will fight the fire at B12")
+  expect answer_to(edit voyage, "f").starts_with("Ada will fight the fire at A6")
+  expect answer_to(edit voyage, "f").contains("will fight the fire at B12")
+  expect answer_to(edit pointed, "f", "B12").contains("will fight the fire at B12")
 }
 
 test "the thickest ice is chipped first" {
   var voyage = iced([("A5", 20), ("A7", 30), ("A9", 10)])
-  for pick in ["A7", "A5", "A9", no_ice] { expect voyage.picked_by("i") == pick }
+  for pick in ["A7", "A5", "A9", no_ice] { expect picked_by(edit voyage, "i") == pick }
 }
 
 fn iced(patches: [(Str, Size)]) -> Voyage {
@@ -98,17 +95,17 @@ fn iced(patches: [(Str, Size)]) -> Voyage {
 test "ice that an order will knock off isn't offered again, unless that hand is recalled" {
   var voyage = iced([("A11", 100), ("A10", 90), ("A5", 80)])
   cursor = each("C6", "A10")
-  expect voyage.answer_to("i").starts_with("Ada will chip the ice at A11")
-  expect voyage.answer_to("i", cursor).starts_with("Bram will chip the ice at A5")
-  expect voyage.answer_to("i", cursor) == no_ice
-  expect voyage.answer_to("1i").starts_with("Ada will chip the ice at A11")
+  expect answer_to(edit voyage, "i").starts_with("Ada will chip the ice at A11")
+  expect answer_to(edit voyage, "i", cursor).starts_with("Bram will chip the ice at A5")
+  expect answer_to(edit voyage, "i", cursor) == no_ice
+  expect answer_to(edit voyage, "1i").starts_with("Ada will chip the ice at A11")
 }
 
 test "an order whose own ice has melted will knock none off, so the ice beside it is offered" {
   var voyage = iced([("A11", 1), ("A10", 1)])
   _ = voyage.give(order(:chip_ice, "A11"))
   voyage.remove_ice(0, 1)
-  for pick in ["A10", no_ice] { expect voyage.picked_by("i") == pick }
+  for pick in ["A10", no_ice] { expect picked_by(edit voyage, "i") == pick }
 }
 
 test "a hand who's cut off puts down their crate, and nobody is sent on without it" {
@@ -225,13 +222,13 @@ test "d doesn't allow for crates that are on their way, and x does" {
   var ship = Design.starter()
   ship.change_fill(grid.named("D10"), -1)
   var voyage = calm(ship)
-  _ = voyage.answer_to(">>")
+  _ = answer_to(edit voyage, ">>")
   var dropping = copy voyage, draining = copy voyage
-  expect dropping.answer_to("d").starts_with("Cleo will drop water from D4,")
-  expect draining.answer_to("x").starts_with("Cleo will drain fuel from E8,")
+  expect answer_to(edit dropping, "d").starts_with("Cleo will drop water from D4,")
+  expect answer_to(edit draining, "x").starts_with("Cleo will drain fuel from E8,")
   voyage.finish_work()
   expect voyage.load("D10").cargo == 4 * 150
-  expect voyage.answer_to("d").contains("will drop water from D11,")
+  expect answer_to(edit voyage, "d").contains("will drop water from D11,")
 }
 
 test "a vent is judged as a full 75 kg, even from a cell that has less" {
@@ -241,15 +238,15 @@ test "a vent is judged as a full 75 kg, even from a cell that has less" {
   voyage.stage(:vent, ["B12"], 9)
   voyage.stage(:vent, ["B3"], 10)
   voyage.stage(:vent, ["A4"], 1)
-  expect voyage.load("B12").gas == 25 and voyage.flight_screen().contains("→ 1.4° tail down")
-  expect voyage.answer_to("v").contains("will vent gas from B12,")
+  expect voyage.load("B12").gas == 25 and flight_screen(voyage).contains("→ 1.4° tail down")
+  expect answer_to(edit voyage, "v").contains("will vent gas from B12,")
 }
 
 test "a hand who's caught in a fire steps aft, even into a dead end" {
   var voyage = calm()
   voyage.move_hand(0, grid.named("B5"))
   voyage.tear("A8")
-  expect voyage.answer_to("p").starts_with("Ada will patch the leak at A8,")
+  expect answer_to(edit voyage, "p").starts_with("Ada will patch the leak at A8,")
   voyage.set_alight("B5")
   voyage.fly(1)
   expect voyage.whereabouts().starts_with("B4 ")
@@ -263,7 +260,7 @@ test "hands who have nowhere to step out of a fire read TRAPPED" {
   var voyage = calm()
   for place in ["D7", "D8", "D9"] { voyage.set_alight(place) }
   voyage.fly(ticks_per_minute)
-  screen = voyage.flight_screen()
+  screen = flight_screen(voyage)
   for hand in ["Ada free", "Bram free", "Cleo TRAPPED", "Dov TRAPPED"] {
     expect screen.contains(hand)
   }
@@ -272,8 +269,8 @@ test "hands who have nowhere to step out of a fire read TRAPPED" {
 test "a ship that's adrift is told how long she has, and each stalled engine gets one hand" {
   var voyage = with_stopped_engines()
   voyage.fly(10 * ticks_per_minute)
-  expect voyage.flight_screen().contains("Adrift lost in 50 min")
-  expect voyage.answer_to("m").starts_with("Ada will mend the engine at E6,")
-  expect voyage.answer_to("m").starts_with("Cleo will mend the engine at E9,")
-  expect voyage.answer_to("m") == "No engine is waiting to be mended."
+  expect flight_screen(voyage).contains("Adrift lost in 50 min")
+  expect answer_to(edit voyage, "m").starts_with("Ada will mend the engine at E6,")
+  expect answer_to(edit voyage, "m").starts_with("Cleo will mend the engine at E9,")
+  expect answer_to(edit voyage, "m") == "No engine is waiting to be mended."
 }

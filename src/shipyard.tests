@@ -60,6 +60,23 @@ pub fn tanked_ship(seed: u64) -> Design {
   })
 }
 
+// The starter ship, with these fills in her tanks and this many crates in each hold.
+pub fn starter_with(aft_tank: Int, forward_tank: Int, crates: Int = 3) -> Design {
+  var ship = Design.starter()
+  ship.change_fill(grid.named("E7"), aft_tank - 5)
+  ship.change_fill(grid.named("E8"), forward_tank - 5)
+  for hold in ship.places_of(:hold) { ship.change_fill(hold, crates - 3) }
+  ship
+}
+
+// The starter ship, with a third tank at E5.
+pub fn with_a_third_tank(fill: Int) -> Design {
+  var ship = Design.starter()
+  ship.fit(grid.named("E5"), :fuel)
+  ship.change_fill(grid.named("E5"), fill - 5)
+  ship
+}
+
 // The starter ship with a full rack at E5, and then these fills.
 pub fn racked_starter(fills: [(Str, Int)] = []) -> Design {
   var ship = Design.starter()

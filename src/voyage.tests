@@ -2,7 +2,7 @@ import ./company { Pay }
 import ./inquest
 import ./shipyard
 import ./balance
-import ./screen/player { Player }
+import ./screen/player { Player, why }
 
 // A voyage in clear air all the way, where nothing happens unless a test does it.
 fn calm(take ship: Design = Design.starter(), route: Route = :maelstrom) -> Voyage {
@@ -51,15 +51,6 @@ fn Voyage.drag_into_the_sea(edit self) {
 
 fn Voyage.fly_to_end(edit self) {
   while @ending is none { @advance() }
-}
-
-// The starter ship, with these fills in her tanks and this many crates in each hold.
-fn starter_with(aft_tank: Int, forward_tank: Int, crates: Int = 3) -> Design {
-  var ship = Design.starter()
-  ship.change_fill(grid.named("E7"), aft_tank - 5)
-  ship.change_fill(grid.named("E8"), forward_tank - 5)
-  for hold in ship.places_of(:hold) { ship.change_fill(hold, crates - 3) }
-  ship
 }
 
 // She burns no fuel, so her weight only changes if a test changes it.
@@ -133,27 +124,6 @@ fn order(job: crew.Job, place: Str) -> Order { Order { job, place: grid.named(pl
 fn Voyage.load(self, place: Str) -> balance.Load { @hull.loads[grid.named(place)] }
 
 fn Voyage.whereabouts(self) -> Text { @crew.map(hand => grid.name_of(hand.place)).join(" ") }
-
-// What the game answers to these keys, with the cursor at this place.
-fn Voyage.answer_to(edit self, keys: Str, cursor: Str = "C6") -> Text {
-  var player = Player.aboard(self)
-  player.app.desk.cursor = grid.named(cursor)
-  _ = player.press(keys)
-  self = player.app.company.voyage else panic("there's no voyage")
-  player.app.desk.answer?.text else ""
-}
-
-// Just the place that the answer names, if a hand was sent, or else the whole refusal.
-fn Voyage.picked_by(edit self, key: Str, cursor: Str = "C6") -> Text {
-  answer = @answer_to(key, cursor)
-  (sent, some(_)) = answer.cut_text(", and is ") else return answer
-  sent.cut_last(' ').1 else panic("it names no place")
-}
-
-fn Voyage.flight_screen(self, keys: Str = "") -> Text {
-  var player = Player.aboard(self)
-  player.press(keys)
-}
 
 fn Voyage.finish_work(edit self) {
   while @ending is none and @crew.any(hand => hand.task is not none) { @advance() }
@@ -498,7 +468,7 @@ test "a sinking is put down to the leaks, and not to a fire that was put out or 
   for cell in ["C7", "C8", "A7"] { voyage.tear(cell) }
   voyage.fly_to_end()
   expect voyage.ending == :ditched
-  expect voyage.why() == [
+  expect why(voyage) == [
     "0:15 Flew into a gale.",
     "0:15 └ A gust tore the cell at C7. -750 kg",
     "0:15 └ A gust tore the cell at C8. -750 kg",
@@ -514,7 +484,7 @@ test "a broken keel is put down to what tipped her that way, and not to a leak a
   for _ in 0..2 { _ = voyage.give(order(:drop_water, "D11")) }
   voyage.fly_to_end()
   expect voyage.ending == :broke_up and voyage.pitch > 0
-  rows = voyage.why()
+  rows = why(voyage)
   expect rows.size == voyage.depths().size and rows[0] == "0:00 Flew into a gale."
   expect rows[1].starts_with("0:00 └ A gust tore the cell at B3. +") and rows[1].ends_with("°")
   expect rows.any(row => row.contains("water dropped 2 times") and row.ends_with("°"))
@@ -525,14 +495,14 @@ test "a downdraft is blamed when it's what puts a low ship in the sea" {
   var voyage = calm()
   voyage.drag_into_the_sea()
   voyage.fly_to_end()
-  expect voyage.why()
+  expect why(voyage)
     == ["0:00 Flew into a gale.", "0:00 └ A downdraft began to drag her down by 2000 m. -2,000 m"]
 }
 
 test "drifting with fuel aboard is put down to what stopped each engine" {
   var iced = with_stopped_engines()
   iced.fly_to_end()
-  expect iced.why() == [
+  expect why(iced) == [
     "0:00 Flew into freezing fog.",
     "0:00 └ Ice began to build up on the hull.",
     "0:00 └ The engine at E6 iced up and stopped. -1 engine",
@@ -547,7 +517,7 @@ test "a fire that kept the crew from a leak is part of the story" {
   _ = voyage.give(order(:patch, "A7"))
   for ladder in ["C6", "C9"] { voyage.set_alight(ladder) }
   voyage.fly_to_end()
-  expect voyage.why().find("0:00 └ Ada was cut off, and couldn't patch the leak at A7.") is some(at)
+  expect why(voyage).find("0:00 └ Ada was cut off, and couldn't patch the leak at A7.") is some(at)
     and voyage.depths()[at] == 2
 }
 
@@ -557,7 +527,7 @@ test "a fire that only kept the crew from a harmless trouble isn't part of the s
   voyage.stall("E6")
   _ = voyage.record(:turned_back(:ada, order(:mend, "E6")))
   voyage.fly_to_end()
-  expect voyage.why()
+  expect why(voyage)
     == ["0:00 Flew into a gale.", "0:00 └ A downdraft began to drag her down by 2000 m. -2,000 m"]
 }
 
@@ -568,21 +538,9 @@ test "a hand who couldn't reach an engine is only in the story if that stall set
   for engine in ["E6", "E9"] { _ = voyage.record(:turned_back(:ada, order(:mend, engine))) }
   voyage.stall("E6")
   voyage.fly_to_end()
-  expect voyage.why().filter(row => row.contains("cut off"))
+  expect why(voyage).filter(row => row.contains("cut off"))
     == ["0:00 Ada was cut off, and couldn't mend the engine at E9."]
 }
-
-// The inquest as a player reads it: the rows of its screen, without their borders or padding.
-fn Voyage.inquest_screen(self, size: (Int, Int) = (160, 35)) -> List<Text> {
-  var player = Player.aboard(self, size)
-  player.screen().lines().map(row => row.replace("│", " ").words().list().join(" "))
-}
-
-// The inquest's words, without the breaks between its rows.
-fn Voyage.inquest_text(self) -> Text { @inquest_screen().join(" ") }
-
-// The rows of the panel of causes, each of which begins with a time.
-fn Voyage.why(self) -> List<Text> { @inquest_screen().filter(row => row.find(':') == 1) }
 
 // The column at which each row of the panel of causes has its └, or none if it's a first cause.
 fn Voyage.indents(self) -> List<Int?> {
@@ -695,9 +653,9 @@ test "many vents are one cause, which is ranked by their total" {
     "0:00 └ Hail tore the cell at A8. -750 kg",
   ]
 
-  expect sunk_by_hail_and_vents(30).why()
+  expect why(sunk_by_hail_and_vents(30))
     == ["0:03 You had gas vented 30 times, from 0:03 to 1:30. -2,250 kg"] + hail
-  expect sunk_by_hail_and_vents(10).why()
+  expect why(sunk_by_hail_and_vents(10))
     == hail + ["0:03 You had gas vented 10 times, from 0:03 to 0:30. -750 kg"]
 }
 
@@ -706,7 +664,7 @@ test "a lone vent has its own line" {
   for cell in ["A6", "A7", "A8", "A9"] { voyage.tear(cell) }
   voyage.carry_out(order(:vent, "A5"))
   voyage.fly_to_end()
-  expect voyage.why().last() == "0:04 You had Ada vent 75 kg of lift from A5. -75 kg"
+  expect why(voyage).last() == "0:04 You had Ada vent 75 kg of lift from A5. -75 kg"
 }
 
 test "the whole log still lists every vent" {
@@ -722,7 +680,7 @@ test "drops of water that helped to snap her keel are one cause" {
   for _ in 0..5 { voyage.carry_out(order(:drop_water, "D11")) }
   voyage.fly_to_end()
   expect inquest.blames(voyage).count(blame => blame.cause is :orders(:dropping_water, _)) == 1
-  expect voyage.why() == [
+  expect why(voyage) == [
     "2:40 Flew into a gale.",
     "2:40 └ A gust tore the cell at A4. +16.1°",
     "2:40 └ A gust tore the cell at A5. +12.8°",
@@ -746,7 +704,7 @@ fn after_dropping_all_her_water(seed: u64) -> Voyage {
 test "a climb that sank her is still traced back to the dropping of water" {
   voyage = after_dropping_all_her_water(0)
   expect voyage.ending == :ditched
-  expect voyage.why().first_items(3) == [
+  expect why(voyage).first_items(3) == [
     "0:02 You had Ada drop 200 kg of water from D4.",
     "0:45 └ She rose past 2,000 m, where the gas swells.",
     "1:03 └ Swelling gas tore the cell at A11. -750 kg",
@@ -754,14 +712,14 @@ test "a climb that sank her is still traced back to the dropping of water" {
 }
 
 test "what any of the orders led to is below their one line" {
-  expect after_dropping_all_her_water(1).why().first_items(3) == [
+  expect why(after_dropping_all_her_water(1)).first_items(3) == [
     "0:02 You had water dropped 10 times, from 0:02 to 0:12. +1.6°",
     "0:45 └ She rose past 2,000 m, where the gas swells.",
     "0:53 └ Swelling gas tore the cell at C10. +9.6°",
   ]
 
   // Here the drop that's blamed for the climb was from the end that went down.
-  expect after_dropping_all_her_water(2).why().first_items(2) == [
+  expect why(after_dropping_all_her_water(2)).first_items(2) == [
     "0:02 You had water dropped 10 times, from 0:02 to 0:12. +1.9°",
     "0:45 └ She rose past 2,000 m, where the gas swells.",
   ]
@@ -777,7 +735,7 @@ test "each kind of order has its own line" {
   for _ in 0..2 { voyage.carry_out(order(:vent, "A4")) }
   voyage.tear("B3")
   voyage.fly_to_end()
-  expect voyage.why().filter(row => row.contains("You had")) == [
+  expect why(voyage).filter(row => row.contains("You had")) == [
     "0:18 You had water dropped 2 times, from 0:18 to 0:19. +6.6°",
     "0:02 You had a crate shifted 2 times, from 0:02 to 0:08. +6.5°",
     "0:15 You had a crate thrown overboard 2 times, from 0:15 to 0:17. +3.8°",

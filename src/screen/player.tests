@@ -1,6 +1,7 @@
-// A player at a terminal that isn't there.
+// A player at a terminal that isn't there, and what they read there of a voyage.
 import extra/term_ui as ui
 import /src/company { Company }
+import /src/grid
 import /src/shelf { Shelf }
 import /src/voyage { Voyage }
 import ./app { App }
@@ -50,4 +51,51 @@ pub fn Player.wait(edit self, seconds: Int) -> Text {
   }
 
   @screen()
+}
+
+// Keys in flight
+
+// The refusals that many tests expect.
+pub const no_leak = "No leak is waiting for a patch."
+pub const no_fire = "No fire is waiting to be fought."
+pub const no_ice = "No ice is waiting to be chipped off."
+pub const no_fuel = "There's no fuel left to drain."
+pub const no_gas = "She has no bottled gas to draw on."
+pub const no_room = "No cell can take any gas."
+
+// What the game answers to these keys, with the cursor at this place.
+pub fn answer_to(edit voyage: Voyage, keys: Str, cursor: Str = "C6") -> Text {
+  var player = Player.aboard(voyage)
+  player.app.desk.cursor = grid.named(cursor)
+  _ = player.press(keys)
+  voyage = player.app.company.voyage else panic("there's no voyage")
+  player.app.desk.answer?.text else ""
+}
+
+// Just the place that the answer names, if a hand was sent, or else the whole refusal.
+pub fn picked_by(edit voyage: Voyage, key: Str, cursor: Str = "C6") -> Text {
+  answer = answer_to(edit voyage, key, cursor)
+  (sent, some(_)) = answer.cut_text(", and is ") else return answer
+  sent.cut_last(' ').1 else panic("it names no place")
+}
+
+pub fn flight_screen(voyage: Voyage, keys: Str = "") -> Text {
+  var player = Player.aboard(voyage)
+  player.press(keys)
+}
+
+// After a wreck
+
+// The inquest as a player reads it: the rows of its screen, without their borders or padding.
+pub fn inquest_screen(voyage: Voyage, size: (Int, Int) = (160, 35)) -> List<Text> {
+  var player = Player.aboard(voyage, size)
+  player.screen().lines().map(row => row.replace("│", " ").words().list().join(" "))
+}
+
+// The inquest's words, without the breaks between its rows.
+pub fn inquest_text(voyage: Voyage) -> Text { inquest_screen(voyage).join(" ") }
+
+// The rows of the panel of causes, each of which begins with a time.
+pub fn why(voyage: Voyage) -> List<Text> {
+  inquest_screen(voyage).filter(row => row.find(':') == 1)
 }
