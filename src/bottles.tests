@@ -1,4 +1,4 @@
-// Racks, and cells that are topped up from them. The helpers that aren't here are in voyage.tests.
+// Racks, and cells that are topped up from them.
 import ./mate
 import ./screen/player {
   answer_to, flight_screen, inquest_screen, inquest_text, no_gas, no_leak, no_room, picked_by, why,
@@ -9,13 +9,13 @@ import ./shipyard { racked_starter }
 
 test "a cell that leaked empty looks torn until it's patched, and the patch is put down to its tear" {
   var voyage = calm(racked_starter())
-  voyage.leak_empty("A7")
+  leak_empty(edit voyage, "A7")
   expect flight_screen(voyage, "\t").contains("A7: gas cell, TORN, and empty")
   expect flight_screen(voyage).count("TORN") == 1 and not flight_screen(voyage).contains("LEAK")
   expect answer_to(edit voyage, "p").starts_with("Ada will patch the leak at A7")
   expect answer_to(edit voyage, "p") == no_leak
-  voyage.finish_work()
-  expect voyage.chain_to(what => what is :patched(_, _))[1] == "A gust tore the cell at A7."
+  finish_work(edit voyage)
+  expect chain_to(voyage, what => what is :patched(_, _))[1] == "A gust tore the cell at A7."
   expect not flight_screen(voyage).contains("TORN")
   expect answer_to(edit voyage, "p") == no_leak
 }
@@ -24,7 +24,7 @@ test "with no bottled gas, or in a helium cell, such a tear shows but isn't patc
   var helium = racked_starter()
   helium.fit(grid.named("A7"), :helium)
   var voyage = calm(each(racked_starter([("E5", 0)]), Design.starter(), helium))
-  voyage.leak_empty("A7")
+  leak_empty(edit voyage, "A7")
   expect flight_screen(voyage).contains("TORN")
   expect answer_to(edit voyage, "p", "A7") == no_leak
   expect answer_to(edit voyage, "\t") == "All's well."
@@ -32,16 +32,16 @@ test "with no bottled gas, or in a helium cell, such a tear shows but isn't patc
 
 test "a cell that was launched empty, or has burnt out, isn't torn" {
   var voyage = calm(racked_starter([("A8", 0), ("D4", 0)]))
-  voyage.leak_empty("A7")
-  voyage.burn_away("A7")
+  leak_empty(edit voyage, "A7")
+  burn_away(edit voyage, "A7")
   expect not flight_screen(voyage).contains("TORN")
   expect answer_to(edit voyage, "p") == no_leak
 }
 
 test "live leaks are patched first, unless the cursor is on the empty cell" {
   var voyage = calm(racked_starter())
-  voyage.leak_empty("A5")
-  voyage.tear("A9", :lightning)
+  leak_empty(edit voyage, "A5")
+  tear(edit voyage, "A9", :lightning)
   var pointed = copy voyage
   expect answer_to(edit voyage, "p").contains("at A9")
     and answer_to(edit voyage, "p").contains("at A5")
@@ -51,26 +51,28 @@ test "live leaks are patched first, unless the cursor is on the empty cell" {
 test "a hand only goes on patching a cell that empties if there's bottled gas" {
   bottles = each(0, 1)
   var voyage = calm(racked_starter([("E5", bottles)]))
-  voyage.tear("A7")
+  tear(edit voyage, "A7")
   _ = voyage.give(order(:patch, "A7"))
-  while voyage.load("A7").gas > 0 { voyage.leak_gas(grid.named("A7")) }
-  voyage.finish_work()
-  expect voyage.story().has("Ada patched the cell at A7.") == (bottles > 0)
+  while load(voyage, "A7").gas > 0 { voyage.leak_gas(grid.named("A7")) }
+  finish_work(edit voyage)
+  expect story(voyage).has("Ada patched the cell at A7.") == (bottles > 0)
 }
 
 // Topping up
 
 // The gas in this cell, and in the rack at E5.
-fn Voyage.gas_in(self, cell: Str) -> (Int, Int) { (@load(cell).gas, @load("E5").bottled_gas) }
+fn Voyage.gas_in(self, cell: Str) -> (Int, Int) {
+  (load(self, cell).gas, load(self, "E5").bottled_gas)
+}
 
 test "a top-up takes three minutes beside the cell, and only then moves its gas" {
   var voyage = calm(racked_starter([("B3", 3)]))
-  voyage.fly(voyage.give(order(:top_up, "B3")).ticks + 3 * ticks_per_minute - 1)
-  expect voyage.whereabouts().starts_with("B4") and voyage.gas_in("B3") == (450, 1000)
+  fly(edit voyage, voyage.give(order(:top_up, "B3")).ticks + 3 * ticks_per_minute - 1)
+  expect whereabouts(voyage).starts_with("B4") and voyage.gas_in("B3") == (450, 1000)
   weight = voyage.hull.balance.weight
-  voyage.fly(1)
+  fly(edit voyage, 1)
   expect voyage.gas_in("B3") == (650, 800) and voyage.hull.balance.weight == weight
-  expect voyage.story().last() == "You had Ada top up the cell at B3 with 200 kg of lift."
+  expect story(voyage).last() == "You had Ada top up the cell at B3 with 200 kg of lift."
 }
 
 test "a top-up is limited by the cell's room, and by the gas in one rack" {
@@ -78,9 +80,9 @@ test "a top-up is limited by the cell's room, and by the gas in one rack" {
   ship.fit(grid.named("E10"), :rack)
   ship.change_fill(grid.named("E10"), -4)
   var voyage = calm(ship)
-  voyage.stage(:top_up, ["B3"], 2)
+  stage(edit voyage, :top_up, ["B3"], 2)
   expect voyage.gas_in("B3") == (750, 50)
-  voyage.stage(:top_up, ["A7"], 2)
+  stage(edit voyage, :top_up, ["A7"], 2)
   expect voyage.gas_in("A7") == (250, 0) and voyage.bottled_gas() == 0
 }
 
@@ -88,9 +90,9 @@ test "gas comes from the fullest rack that isn't alight, then the higher, then t
   var ship = racked_starter([("A7", 0), ("A8", 0), ("E5", 4)])
   for rack in ["E10", "D12", "D3"] { ship.fit(grid.named(rack), :rack) }
   var voyage = calm(ship)
-  voyage.stage(:top_up, ["A7", "A7", "A7", "A8"], 1)
-  voyage.set_alight("D12")
-  voyage.stage(:top_up, ["A8"], 2)
+  stage(edit voyage, :top_up, ["A7", "A7", "A7", "A8"], 1)
+  set_alight(edit voyage, "D12")
+  stage(edit voyage, :top_up, ["A8"], 2)
   racks = voyage.journal.events.filter_map(event => {
     if event.what is :topped_up(_, _, flow) { grid.name_of(flow.rack) } else { none }
   })
@@ -110,35 +112,35 @@ test "if no gas can move when the work ends, none does, and the log says why" {
   )
 
   var voyage = calm(racked_starter([("B3", 3), ("B12", 1), ("E5", 3), ("D4", 4), ("D11", 4)]))
-  voyage.fly(voyage.give(order(:top_up, "B3")).ticks + 1)
+  fly(edit voyage, voyage.give(order(:top_up, "B3")).ticks + 1)
   match mishap {
-    0 => voyage.tear("B3")
-    1 => voyage.leak_empty("B3")
-    2 | 3 => voyage.set_alight("B3")
-    4 => voyage.stage(:top_up, ["B3"], 2)
-    5 => voyage.set_alight("E5")
+    0 => tear(edit voyage, "B3")
+    1 => leak_empty(edit voyage, "B3")
+    2 | 3 => set_alight(edit voyage, "B3")
+    4 => stage(edit voyage, :top_up, ["B3"], 2)
+    5 => set_alight(edit voyage, "E5")
     else => {
-      voyage.stage(:top_up, ["B3", "B12"], 2)
+      stage(edit voyage, :top_up, ["B3", "B12"], 2)
       voyage.finish(0, order(:vent, "B3"))
     }
   }
 
-  if mishap == 3 { voyage.burn_away("B3") }
+  if mishap == 3 { burn_away(edit voyage, "B3") }
   before = voyage
-  voyage.finish_work()
+  finish_work(edit voyage)
   expect voyage.bottled_gas() == before.bottled_gas()
-  expect voyage.load("B3").gas <= before.load("B3").gas
-  expect voyage.chain_to(what => what is :top_up_failed(_, _, _)).first_items(2)
+  expect load(voyage, "B3").gas <= load(before, "B3").gas
+  expect chain_to(voyage, what => what is :top_up_failed(_, _, _)).first_items(2)
     == ["Ada couldn't top up B3: {reason}.", cause]
 }
 
 test "a top-up goes through if the cell is torn and patched again before the work ends" {
   var voyage = calm(racked_starter([("B3", 3)]))
   _ = voyage.give(order(:top_up, "B3"))
-  voyage.tear("B3")
-  voyage.fly(2)
+  tear(edit voyage, "B3")
+  fly(edit voyage, 2)
   voyage.finish(1, order(:patch, "B3"))
-  voyage.finish_work()
+  finish_work(edit voyage)
   expect voyage.gas_in("B3") == (450 - 2 * Tear.gust.rate + 200, 800)
 }
 
@@ -146,7 +148,7 @@ test "hands who share a cell and a rack move no more than either allows" {
   (bottles, left) = each((5, (750, 700)), (1, (650, 0)))
   var voyage = calm(racked_starter([("C7", 3), ("E5", bottles)]))
   for _ in 0..4 { _ = voyage.give(order(:top_up, "C7")) }
-  voyage.finish_work()
+  finish_work(edit voyage)
   expect voyage.gas_in("C7") == left
 }
 
@@ -154,18 +156,18 @@ test "a top-up passes to another hand if fire cuts the first one off" {
   var voyage = calm(racked_starter([("B3", 3)]))
   voyage.move_hand(3, grid.named("B11"))
   expect voyage.give(order(:top_up, "B3")).who == 0
-  for ladder in ["C6", "C9"] { voyage.set_alight(ladder) }
-  voyage.fly(1)
-  expect voyage.story().last() == "Dov will top up the cell at B3 instead."
+  for ladder in ["C6", "C9"] { set_alight(edit voyage, ladder) }
+  fly(edit voyage, 1)
+  expect story(voyage).last() == "Dov will top up the cell at B3 instead."
 }
 
 test "a voyage that's saved at any point in a top-up carries on just as it would have" {
   var voyage = calm(racked_starter([("B3", 3)]))
   _ = voyage.give(order(:top_up, "B3"))
-  voyage.fly(each(0..28))
-  var loaded = voyage.reopened()
-  voyage.fly(30)
-  loaded.fly(30)
+  fly(edit voyage, each(0..28))
+  var loaded = reopened(voyage)
+  fly(edit voyage, 30)
+  fly(edit loaded, 30)
   expect loaded.gas_in("B3") == (650, 800) and bytes.encode(loaded) == bytes.encode(voyage)
 }
 
@@ -176,10 +178,10 @@ test "two top-ups fill a cell that was launched part filled" {
   expect voyage.altitude == 692
   expect answer_to(edit voyage, "t", "B3") == "Ada will top up the cell at B3, and is 4 min away."
   expect flight_screen(voyage).contains("1 Ada top up B3")
-  voyage.finish_work()
+  finish_work(edit voyage)
   expect voyage.gas_in("B3") == (650, 800) and voyage.hull.balance.weight == 10_890
   expect picked_by(edit voyage, "t", "B3") == "B3"
-  voyage.finish_work()
+  finish_work(edit voyage)
   expect voyage.gas_in("B3") == (750, 700) and voyage.settling_height() == 925
   expect flight_screen(voyage).contains("Bottled gas 700 kg")
 }
@@ -235,16 +237,16 @@ test "venting allows for a top-up that's under way" {
 
 test "a cell that leaked empty can be topped up once it's patched, and the gas stays there" {
   var voyage = calm(racked_starter())
-  voyage.tear("A7")
-  voyage.fly(10)
+  tear(edit voyage, "A7")
+  fly(edit voyage, 10)
   expect picked_by(edit voyage, "t", "A7") == no_room
-  while voyage.load("A7").gas > 0 { voyage.advance() }
+  while load(voyage, "A7").gas > 0 { voyage.advance() }
   expect picked_by(edit voyage, "t", "A7") == no_room
   expect answer_to(edit voyage, "p").contains("patch the leak at A7")
-  voyage.finish_work()
+  finish_work(edit voyage)
   expect picked_by(edit voyage, "t") == "A7"
-  voyage.finish_work()
-  voyage.fly(40)
+  finish_work(edit voyage)
+  fly(edit voyage, 40)
   expect voyage.gas_in("A7") == (200, 800)
 }
 
@@ -253,8 +255,8 @@ test "a helium cell is never topped up, and nor is one that's alight or burnt ou
   ship.fit(grid.named("A5"), :helium)
   ship.change_fill(grid.named("A5"), -2)
   var voyage = calm(ship)
-  for cell in ["A7", "A9"] { voyage.set_alight(cell) }
-  voyage.burn_away("A9")
+  for cell in ["A7", "A9"] { set_alight(edit voyage, cell) }
+  burn_away(edit voyage, "A9")
   expect picked_by(edit voyage, "t", each("A5", "A7", "A9", "E5")) == no_room
 }
 
@@ -266,7 +268,7 @@ test "a burning rack has no gas to draw on, whether or not a cell has room" {
 test "a top-up whose cell has been torn holds back no gas" {
   var voyage = calm(racked_starter([("B3", 3), ("B12", 3), ("E5", 1)]))
   expect picked_by(edit voyage, "t") == "B3" and picked_by(edit voyage, "t") == no_gas
-  voyage.tear("B3")
+  tear(edit voyage, "B3")
   expect picked_by(edit voyage, "t") == "B12"
 }
 
@@ -275,13 +277,13 @@ test "what earlier orders will use is reckoned in the order that they'll end" {
   ship.fit(grid.named("E10"), :rack)
   ship.change_fill(grid.named("E10"), -4)
   var voyage = calm(ship)
-  voyage.stage(:top_up, ["A8"], 1)
+  stage(edit voyage, :top_up, ["A8"], 1)
 
   // Cleo is on the spot, so she takes the one rack's 200 kg, and leaves Ada the other's 50.
   expect picked_by(edit voyage, "t", "B3") == "B3" and picked_by(edit voyage, "t", "C8") == "C8"
   expect picked_by(edit voyage, "t", "A7") == no_gas
-  voyage.finish_work()
-  expect voyage.load("B3").gas == 650 and voyage.bottled_gas() == 0
+  finish_work(edit voyage)
+  expect load(voyage, "B3").gas == 650 and voyage.bottled_gas() == 0
 }
 
 // This goes by what the hands then do, and knows nothing of how the mate reckons.
@@ -291,11 +293,11 @@ test "in calm air, orders that are given at once use just the room and gas that 
   var voyage = with_stopped_engines(shipyard.racked_ship(seed)), rng = random.new(seed)
   for _ in 0..12 {
     _ = mate.command(edit voyage, :top_up, rng.below(grid.place_count))
-    voyage.fly(rng.below(4))
+    fly(edit voyage, rng.below(4))
   }
 
   reckoned = voyage.loads_after_top_ups()
-  voyage.finish_work()
+  finish_work(edit voyage)
   if voyage.ending is not none or voyage.too_high_event is not none { return }
   expect voyage.hull.loads.map(load => (load.gas, load.bottled_gas))
     == reckoned.map(load => (load.gas, load.bottled_gas))
@@ -306,7 +308,7 @@ test "a top-up is refused like any order if nobody is free, or there's no way th
   var busy = copy voyage
   _ = answer_to(edit busy, "vvvv")
   expect picked_by(edit busy, "t").starts_with("Nobody is free to top up the cell at B3.")
-  for ladder in ["C6", "C9"] { voyage.set_alight(ladder) }
+  for ladder in ["C6", "C9"] { set_alight(edit voyage, ladder) }
   expect picked_by(edit voyage, "t") == "No free hand has a safe route to top up the cell at B3."
 }
 
@@ -315,17 +317,17 @@ test "a top-up is refused like any order if nobody is free, or there's no way th
 fn with_her_rack_alight(take ship: Design, seed: u64 = 1) -> Voyage {
   var voyage = with_stopped_engines(ship)
   voyage.rng = random.new(seed)
-  voyage.set_alight("E5")
+  set_alight(edit voyage, "E5")
   voyage
 }
 
 test "after 15 minutes a burning rack bursts, and what's beside it is alight" (seed: u64) {
   var voyage = with_her_rack_alight(racked_starter(), seed)
-  voyage.fly(15 * ticks_per_minute - 1)
+  fly(edit voyage, 15 * ticks_per_minute - 1)
   expect voyage.bottled_gas() == 1000 and voyage.hull.balance.weight == 10_890
   before = voyage
-  voyage.fly(1)
-  expect voyage.load("E5") == Load { frame: 100 } and voyage.hull.balance.weight == 10_890 - 150
+  fly(edit voyage, 1)
+  expect load(voyage, "E5") == Load { frame: 100 } and voyage.hull.balance.weight == 10_890 - 150
   expect voyage.gas_lost_to_fire() == 1000
   for place in ["D5", "E6"].map(name => grid.named(name)) {
     fire = voyage.damage[place].fire else panic("it's not alight")
@@ -337,10 +339,10 @@ test "the log traces a burst's fires to it, and it to the rack's fire" {
   var ship = racked_starter()
   ship.fit(grid.named("E4"), :ballast)
   var voyage = with_her_rack_alight(ship)
-  voyage.burn_away("E5")
+  burn_away(edit voyage, "E5")
   expect grid.places_where(place => voyage.damage[place].fire is not none).map(grid.name_of)
     == ["D5", "E6"]
-  expect voyage.chain_to(what => what is :caught_fire(_, :hold, _)) == [
+  expect chain_to(voyage, what => what is :caught_fire(_, :hold, _)) == [
     "The burst at E5 set fire to the cargo hold at D5.",
     "The rack at E5 burst, with 1,000 kg of bottled gas.",
     "Lightning set fire to the bottle rack at E5.",
@@ -351,19 +353,19 @@ test "the log traces a burst's fires to it, and it to the rack's fire" {
 test "a rack with no gas left burns away with its bottles, and doesn't burst" {
   var voyage = with_her_rack_alight(racked_starter([("E5", 1), ("B3", 3)]))
   fire = voyage.damage[grid.named("E5")].fire.take()
-  voyage.stage(:top_up, ["B3"], 1)
+  stage(edit voyage, :top_up, ["B3"], 1)
   voyage.damage[grid.named("E5")].fire = fire
-  expect voyage.load("E5") == Load { frame: 100, bottles: 30 }
-  voyage.burn_away("E5")
-  expect voyage.story().last() == "The bottle rack at E5 burned away."
-  expect voyage.load("E5") == Load { frame: 100 } and voyage.gas_lost_to_fire() == 0
+  expect load(voyage, "E5") == Load { frame: 100, bottles: 30 }
+  burn_away(edit voyage, "E5")
+  expect story(voyage).last() == "The bottle rack at E5 burned away."
+  expect load(voyage, "E5") == Load { frame: 100 } and voyage.gas_lost_to_fire() == 0
   expect voyage.damage.all(damage => damage.fire is none)
 }
 
 test "a rack that's put out in time keeps all its gas" {
   var voyage = with_her_rack_alight(racked_starter([("B3", 3)]))
-  voyage.carry_out(order(:fight_fire, "E5"))
-  voyage.carry_out(order(:top_up, "B3"))
+  carry_out(edit voyage, order(:fight_fire, "E5"))
+  carry_out(edit voyage, order(:top_up, "B3"))
   expect voyage.gas_in("B3") == (650, 800)
 }
 
@@ -371,11 +373,11 @@ test "a burst sets the next rack alight, and the gas of both is lost to fire" {
   var ship = racked_starter([("B3", 3)])
   ship.fit(grid.named("E4"), :rack)
   var voyage = with_her_rack_alight(ship)
-  voyage.burn_away("E5")
-  voyage.burn_away("E4")
+  burn_away(edit voyage, "E5")
+  burn_away(edit voyage, "E4")
   expect voyage.gas_lost_to_fire() == 2000 and voyage.bottled_gas() == 0
-  voyage.stage(:top_up, ["B3"], 1)
-  expect voyage.chain_to(what => what is :top_up_failed(_, _, _))[1].contains("rack at E4 burst")
+  stage(edit voyage, :top_up, ["B3"], 1)
+  expect chain_to(voyage, what => what is :top_up_failed(_, _, _))[1].contains("rack at E4 burst")
 }
 
 expect chance_to_catch(:rack) == chance_to_catch(:fuel)
@@ -384,10 +386,10 @@ expect chance_to_catch(:rack) == chance_to_catch(:fuel)
 
 test "a sinking's sum gives what was topped up, and the gas that was unused isn't lift lost" {
   var voyage = calm(racked_starter([("B3", 3)]))
-  voyage.fly(50 * ticks_per_minute)
-  voyage.stage(:top_up, ["B3"], 2)
-  voyage.stage(:vent, ["A7", "A8"], 10)
-  voyage.skip_to_the_sea()
+  fly(edit voyage, 50 * ticks_per_minute)
+  stage(edit voyage, :top_up, ["B3"], 2)
+  stage(edit voyage, :vent, ["A7", "A8"], 10)
+  skip_to_the_sea(edit voyage)
   text = inquest_screen(voyage, (80, 24)).join(" ")
   expect text.contains(
     "She cast off with 810 kg of lift to spare, shed 200 kg, topped up 300 kg, and ended with -190 kg. 700 kg of bottled gas was unused. ╭"
@@ -397,21 +399,21 @@ test "a sinking's sum gives what was topped up, and the gas that was unused isn'
 
 test "a loss is blamed in full, even if it was made good" {
   var voyage = calm(racked_starter())
-  voyage.leak_empty("A7")
-  voyage.stage(:patch, ["A7"], 1)
-  voyage.stage(:top_up, ["A7"], 4)
-  voyage.drag_into_the_sea()
-  voyage.skip_to_the_sea()
+  leak_empty(edit voyage, "A7")
+  stage(edit voyage, :patch, ["A7"], 1)
+  stage(edit voyage, :top_up, ["A7"], 4)
+  drag_into_the_sea(edit voyage)
+  skip_to_the_sea(edit voyage)
   expect inquest_text(voyage).contains("shed 0 kg, topped up 750 kg, and ended with 1,110 kg.")
   expect why(voyage).has("0:00 └ A gust tore the cell at A7. -750 kg")
 }
 
 test "top-ups are judged together for a broken keel, and one that moved no gas isn't counted" {
   var voyage = calm(racked_starter([("B12", 3), ("A11", 4), ("D4", 2), ("D11", 2)]))
-  voyage.stage(:top_up, ["B12", "B12", "A11"], 1)
-  voyage.stage(:vent, ["B3", "A4", "C4"], 10)
-  voyage.stage(:top_up, ["A11"], each(0, 1))
-  voyage.skip_to_the_wreck()
+  stage(edit voyage, :top_up, ["B12", "B12", "A11"], 1)
+  stage(edit voyage, :vent, ["B3", "A4", "C4"], 10)
+  stage(edit voyage, :top_up, ["A11"], each(0, 1))
+  skip_to_the_wreck(edit voyage)
   expect inquest_text(voyage)
     .contains("was settling toward 37.3° tail down. 550 kg of bottled gas was unused.")
   expect why(voyage).first_items(2) == [
@@ -423,15 +425,15 @@ test "top-ups are judged together for a broken keel, and one that moved no gas i
 test "a climb is put down to a top-up, if top-ups lightened her most" {
   (drops, cause) = each((0, "top up the cell"), (3, "top up the cell"), (5, "drop 200 kg"))
   var voyage = calm(racked_starter([("A7", 2), ("A8", 2), ("D4", 1), ("D11", max(drops, 1))]))
-  voyage.stage(:top_up, ["A7", "A8"], 2)
+  stage(edit voyage, :top_up, ["A7", "A8"], 2)
   if drops == 0 { expect voyage.settling_height() == 2193 }
-  voyage.stage(:drop_water, ["D11"], drops)
+  stage(edit voyage, :drop_water, ["D11"], drops)
 
   // By then she has burned more fuel than any one top-up lifts.
   voyage.hull.change(grid.named("E7"), voyage.throttle_event, load => load.fuel -= 250)
   voyage.altitude = 2001
-  voyage.fly(1)
-  expect voyage.chain_to(what => what is :rose_too_high)[1].contains(cause)
+  fly(edit voyage, 1)
+  expect chain_to(voyage, what => what is :rose_too_high)[1].contains(cause)
 }
 
 test "a ship that's lost adrift is told of her bottled gas, and a ship with no rack isn't" {
@@ -442,15 +444,15 @@ test "a ship that's lost adrift is told of her bottled gas, and a ship with no r
   )
 
   var voyage = with_stopped_engines(ship)
-  voyage.fly_to_end()
+  fly_to_end(edit voyage)
   expect inquest_text(voyage).contains(words)
 }
 
 test "an inquest says what bottled gas was lost to fire, which isn't lift lost" {
   var voyage = with_her_rack_alight(racked_starter())
-  voyage.burn_away("E5")
-  voyage.drag_into_the_sea()
-  voyage.skip_to_the_sea()
+  burn_away(edit voyage, "E5")
+  drag_into_the_sea(edit voyage)
+  skip_to_the_sea(edit voyage)
   expect inquest_screen(voyage, (80, 24))
     .join(" ")
     .contains(

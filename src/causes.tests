@@ -1,4 +1,4 @@
-// The inquests of keels that orders broke. The helpers that aren't here are in voyage.tests.
+// The inquests of keels that orders broke.
 import ./inquest { OrderKind }
 import ./mate
 import ./screen/player { Player, inquest_screen, inquest_text, why }
@@ -6,14 +6,14 @@ import ./shipyard
 
 fn vented_aft() -> Voyage {
   var voyage = calm()
-  voyage.stage(:vent, ["B3", "A4", "C4"], 10)
+  stage(edit voyage, :vent, ["B3", "A4", "C4"], 10)
   voyage
 }
 
 test "water that was dropped evenly is only blamed for what all the drops did together" {
   var voyage = vented_aft()
-  voyage.stage(:drop_water, ["D4", "D11"], 5)
-  voyage.skip_to_the_wreck()
+  stage(edit voyage, :drop_water, ["D4", "D11"], 5)
+  skip_to_the_wreck(edit voyage)
   expect inquest_text(voyage).contains("was settling toward 36.1° tail down.")
   expect why(voyage) == [
     "0:01 You had gas vented 30 times, from 0:01 to 0:30. +36.1°",
@@ -25,23 +25,23 @@ const about_the_figures = "Figures show how much less she'd tilt that way withou
 
 test "a broken keel's inquest says what its figures mean, and a sinking's doesn't" {
   var voyage = vented_aft()
-  voyage.skip_to_the_wreck()
+  skip_to_the_wreck(edit voyage)
   expect inquest_screen(voyage).has(about_the_figures)
   expect not inquest_text(sunk_by_hail_and_vents(10)).contains("needn't add up")
 }
 
 test "drops that together helped her have no line" {
   var voyage = vented_aft()
-  voyage.stage(:drop_water, ["D4", "D4", "D11"], 1)
-  voyage.skip_to_the_wreck()
+  stage(edit voyage, :drop_water, ["D4", "D4", "D11"], 1)
+  skip_to_the_wreck(edit voyage)
   expect inquest_text(voyage).contains("was settling toward 32.2° tail down.")
   expect why(voyage) == ["0:01 You had gas vented 30 times, from 0:01 to 0:30. +32.2°"]
 }
 
 test "a lone drop that helped to snap her keel is told in full" {
   var voyage = vented_aft()
-  voyage.stage(:drop_water, ["D11"], 1)
-  voyage.skip_to_the_wreck()
+  stage(edit voyage, :drop_water, ["D11"], 1)
+  skip_to_the_wreck(edit voyage)
   expect inquest_text(voyage).contains("was settling toward 37.4° tail down.")
   expect why(voyage) == [
     "0:01 You had gas vented 30 times, from 0:01 to 0:30. +34.8°",
@@ -51,10 +51,10 @@ test "a lone drop that helped to snap her keel is told in full" {
 
 test "drops that together helped her, but led to a tear, have a line with no figure" {
   var voyage = vented_aft()
-  voyage.stage(:drop_water, ["D4", "D4", "D11"], 1)
-  voyage.tear("A5", :pressure)
-  voyage.leak_for("A5", 10)
-  voyage.skip_to_the_wreck()
+  stage(edit voyage, :drop_water, ["D4", "D4", "D11"], 1)
+  tear(edit voyage, "A5", :pressure)
+  leak_for(edit voyage, "A5", 10)
+  skip_to_the_wreck(edit voyage)
   expect why(voyage)[1..] == [
     "0:31 You had water dropped 3 times, from 0:31 to 0:33.",
     "0:33 └ She rose past 2,000 m, where the gas swells.",
@@ -64,22 +64,22 @@ test "drops that together helped her, but led to a tear, have a line with no fig
 
 test "a cause without which she'd have hung the other way is blamed for her whole angle" {
   var voyage = calm()
-  voyage.stage(:drop_water, ["D4"], 5)
+  stage(edit voyage, :drop_water, ["D4"], 5)
   expect voyage.hull.balance.trim() == -147
-  voyage.stage(:vent, ["B3", "A4", "C4", "A5", "C5"], 10)
-  voyage.skip_to_the_wreck()
+  stage(edit voyage, :vent, ["B3", "A4", "C4", "A5", "C5"], 10)
+  skip_to_the_wreck(edit voyage)
   expect inquest_text(voyage).contains("was settling toward 44.7° tail down.")
   expect why(voyage) == ["0:06 You had gas vented 50 times, from 0:06 to 0:55. +44.7°"]
 }
 
 test "a trim and a figure past 90° read as over 90°, and all fits the smallest screen" {
   var voyage = vented_aft()
-  voyage.stage(:vent, ["A5", "C5", "A6", "A7"], 10)
-  voyage.stage(:drop_water, ["D11"], 5)
+  stage(edit voyage, :vent, ["A5", "C5", "A6", "A7"], 10)
+  stage(edit voyage, :drop_water, ["D11"], 5)
   var player = Player.aboard(voyage, (80, 24))
   expect player.screen().contains("Trim level  → over 90° tail down")
 
-  voyage.skip_to_the_wreck()
+  skip_to_the_wreck(edit voyage)
   expect inquest.findings(voyage)[0].harm == :tilted(909)
   rows = inquest_screen(voyage, (80, 24))
   expect rows.has("She cast off level, and was settling toward over 90° tail down.")
@@ -94,7 +94,7 @@ test "a trim and a figure past 90° read as over 90°, and all fits the smallest
 fn tipped_by_trifles(is_vented: Bool, take ship: Design = Design.starter()) -> Voyage {
   // With her engines stopped, she burns no fuel that could be blamed.
   var voyage = with_stopped_engines(ship)
-  hail = voyage.brush_with(:hail)
+  hail = brush_with(edit voyage, :hail)
   for cell in ["A4", "C4", "B3"] {
     place = grid.named(cell)
     for _ in 0..740 {
@@ -113,55 +113,41 @@ fn tipped_by_trifles(is_vented: Bool, take ship: Design = Design.starter()) -> V
 
 test "vents that are each too small to measure are blamed for what they did together" {
   var voyage = tipped_by_trifles(is_vented: true)
-  voyage.fly_to_end()
+  fly_to_end(edit voyage)
   expect why(voyage) == ["0:00 You had gas vented 2220 times, from 0:00 to 0:00. +34.1°"]
 }
 
 test "a keel that's snapped by things too small to measure still has a cause" {
   var voyage = tipped_by_trifles(is_vented: false)
-  voyage.fly_to_end()
+  fly_to_end(edit voyage)
   expect voyage.ending == :broke_up
   expect why(voyage) == ["0:00 Flew into hail.", "0:00 └ Hail tore the cell at B3."]
 }
 
 test "if nothing makes a tenth of a degree, the order that turned her hardest stands alone" {
   var voyage = tipped_by_trifles(is_vented: false)
-  voyage.stage(:drop_water, ["D4", "D4", "D11"], 1)
-  voyage.skip_to_the_wreck()
+  stage(edit voyage, :drop_water, ["D4", "D4", "D11"], 1)
+  skip_to_the_wreck(edit voyage)
   expect why(voyage) == ["0:03 You had Ada drop 200 kg of water from D11."]
 }
 
 // Crates and gas that are gone
 
-// Has a crate carried along its deck toward `to`, and put down at `stop`. Nobody walks.
-fn Voyage.stage_shift(edit self, from: Str, to: Str, stop: Str? = none) {
-  @tick += ticks_per_minute
-  @finish(0, shift(from, to))
-  event = @crew[0].task.take()?.carrying else panic("no crate was picked up")
-  var at = grid.named(from)
-  end = grid.named(stop else to)
-  while at != end {
-    next = at + (end - at).sign()
-    @move_crate(at, next, event)
-    at = next
-  }
-}
-
 fn with_two_crates_shifted() -> Voyage {
   var voyage = calm()
-  for _ in 0..2 { voyage.stage_shift("D5", "D10") }
+  for _ in 0..2 { stage_shift(edit voyage, "D5", "D10") }
   voyage
 }
 
 fn Voyage.snap_by_the_bow(edit self) {
-  @stage(:vent, ["B12", "A11", "C11"], 10)
-  @skip_to_the_wreck()
+  stage(edit self, :vent, ["B12", "A11", "C11"], 10)
+  skip_to_the_wreck(edit self)
 }
 
 test "crates that were shifted and then thrown overboard aren't blamed" {
   var voyage = with_two_crates_shifted()
-  voyage.stage(:jettison, ["D10"], 5)
-  voyage.stage(:jettison, ["D5"], 1)
+  stage(edit voyage, :jettison, ["D10"], 5)
+  stage(edit voyage, :jettison, ["D5"], 1)
   voyage.snap_by_the_bow()
   expect inquest_text(voyage).contains("was settling toward 35.2° nose down.")
   expect why(voyage) == ["0:09 You had gas vented 30 times, from 0:09 to 0:38. +35.2°"]
@@ -170,7 +156,7 @@ test "crates that were shifted and then thrown overboard aren't blamed" {
 test "a hold's own crates go first, and the shifts are blamed for those that are left" {
   (thrown, angle, figure) = each((4, "35.0°", "+3.0°"), (3, "36.4°", "+5.9°"))
   var voyage = with_two_crates_shifted()
-  voyage.stage(:jettison, ["D10"], thrown)
+  stage(edit voyage, :jettison, ["D10"], thrown)
   voyage.snap_by_the_bow()
   expect inquest_text(voyage).contains("was settling toward {angle} nose down.")
   expect why(voyage)[1..] == ["0:01 You had a crate shifted 2 times, from 0:01 to 0:02. {figure}"]
@@ -178,9 +164,9 @@ test "a hold's own crates go first, and the shifts are blamed for those that are
 
 test "a crate's loss is judged by where it was lost, even if it had been shifted there" {
   var voyage = with_two_crates_shifted()
-  voyage.stage(:jettison, ["D10"], 5)
-  voyage.stage(:vent, ["B3", "A4", "C4"], 10)
-  voyage.skip_to_the_wreck()
+  stage(edit voyage, :jettison, ["D10"], 5)
+  stage(edit voyage, :vent, ["B3", "A4", "C4"], 10)
+  skip_to_the_wreck(edit voyage)
   expect voyage.fuel() == 1500
   expect inquest_text(voyage).contains("was settling toward 36.6° tail down.")
   expect why(voyage) == [
@@ -191,27 +177,27 @@ test "a crate's loss is judged by where it was lost, even if it had been shifted
 
 test "crates that were shifted and then burned aren't blamed" {
   var voyage = with_two_crates_shifted()
-  voyage.burn_away("D10")
-  voyage.stage(:vent, ["A10"], 10)
+  burn_away(edit voyage, "D10")
+  stage(edit voyage, :vent, ["A10"], 10)
   voyage.snap_by_the_bow()
   expect why(voyage) == ["0:03 You had gas vented 40 times, from 0:03 to 0:42. +46.6°"]
 }
 
 fn with_b3_topped_up() -> Voyage {
   var voyage = calm(shipyard.racked_starter([("B3", 3)]))
-  voyage.stage(:top_up, ["B3"], 2)
+  stage(edit voyage, :top_up, ["B3"], 2)
   voyage
 }
 
 fn Voyage.snap_a_light_ship_by_the_bow(edit self) {
-  @stage(:drop_water, ["D4"], 5)
-  @stage(:vent, ["A10"], 10)
+  stage(edit self, :drop_water, ["D4"], 5)
+  stage(edit self, :vent, ["A10"], 10)
   @snap_by_the_bow()
 }
 
 test "a cell's own gas goes first, and the top-ups are blamed for what's left" {
   var voyage = with_b3_topped_up()
-  voyage.stage(:vent, ["B3"], 8)
+  stage(edit voyage, :vent, ["B3"], 8)
   voyage.snap_a_light_ship_by_the_bow()
   expect inquest_text(voyage).contains("was settling toward 49.5° nose down.")
   expect why(voyage).first_items(3) == [
@@ -224,9 +210,9 @@ test "a cell's own gas goes first, and the top-ups are blamed for what's left" {
 test "top-ups aren't blamed once their cell is empty, however that came about" {
   var voyage = with_b3_topped_up()
   match each("vented", "leaked", "burned") {
-    "vented" => voyage.stage(:vent, ["B3"], 10)
-    "leaked" => voyage.leak_empty("B3")
-    else => voyage.burn_away("B3")
+    "vented" => stage(edit voyage, :vent, ["B3"], 10)
+    "leaked" => leak_empty(edit voyage, "B3")
+    else => burn_away(edit voyage, "B3")
   }
 
   voyage.snap_a_light_ship_by_the_bow()
@@ -236,9 +222,9 @@ test "top-ups aren't blamed once their cell is empty, however that came about" {
 
 test "if nothing makes a tenth of a degree, a crate that's gone still isn't blamed" {
   var voyage = tipped_by_trifles(is_vented: false)
-  voyage.stage_shift("D10", "D5")
-  voyage.stage(:jettison, ["D5"], 4)
-  voyage.skip_to_the_wreck()
+  stage_shift(edit voyage, "D10", "D5")
+  stage(edit voyage, :jettison, ["D5"], 4)
+  skip_to_the_wreck(edit voyage)
   expect why(voyage) == ["0:00 Flew into hail.", "0:00 └ Hail tore the cell at B3."]
 }
 
@@ -252,13 +238,13 @@ test "if nothing makes a tenth of a degree, a top-up only counts for the gas tha
   var ship = shipyard.racked_starter([("A8", 0)])
   ship.fit(grid.named("E10"), :rack)
   var voyage = tipped_by_trifles(is_vented: false, ship: ship)
-  voyage.stage(:top_up, ["A8"], 1)
+  stage(edit voyage, :top_up, ["A8"], 1)
   for _ in 0..lost {
-    tear = voyage.record(:torn(grid.named("A8"), :hail), voyage.brush_with(:hail))
+    tear = voyage.record(:torn(grid.named("A8"), :hail), brush_with(edit voyage, :hail))
     voyage.hull.change(grid.named("A8"), tear, load => load.gas -= 1)
   }
 
-  voyage.skip_to_the_wreck()
+  skip_to_the_wreck(edit voyage)
   expect why(voyage).last() is some(row) and row.ends_with(cause)
 }
 
@@ -270,10 +256,10 @@ test "a keel that only crates that are gone turned is blamed on the loss of one"
 
   for cell in ship.places_of(:hydrogen) { ship.change_fill(cell, -2) }
   var voyage = with_stopped_engines(ship)
-  for _ in 0..5 { voyage.stage_shift("E1", "E8") }
-  voyage.stage(:jettison, ["E8"], 5)
+  for _ in 0..5 { stage_shift(edit voyage, "E1", "E8") }
+  stage(edit voyage, :jettison, ["E8"], 5)
   voyage.altitude = 1000
-  voyage.skip_to_the_wreck()
+  skip_to_the_wreck(edit voyage)
   expect why(voyage) == ["0:06 You had Ada throw a crate overboard from E8."]
 }
 
@@ -281,11 +267,11 @@ test "each crate counts from its own hold, wherever it was put down" {
   var ship = Design.starter()
   ship.fit(grid.named("D9"), :hold)
   var voyage = calm(ship)
-  voyage.stage_shift("D5", "D10", stop: "D6")
-  voyage.stage_shift("D10", "D5", stop: "D8")
-  voyage.stage_shift("D9", "D10")
+  stage_shift(edit voyage, "D5", "D10", stop: "D6")
+  stage_shift(edit voyage, "D10", "D5", stop: "D8")
+  stage_shift(edit voyage, "D9", "D10")
   (thrown, homes) = each(("D6", [2, 3, 3]), ("D8", [3, 3, 2]))
-  voyage.stage(:jettison, [thrown], 1)
+  stage(edit voyage, :jettison, [thrown], 1)
   loads = voyage.loads_without_shifts()
   expect ship.places_of(:hold).map(hold => loads[hold].cargo / 150) == homes
 }
@@ -293,8 +279,8 @@ test "each crate counts from its own hold, wherever it was put down" {
 test "crates that two hands exchange at the same time aren't blamed when one hold is emptied" {
   var voyage = calm()
   for way in [shift("D5", "D10"), shift("D10", "D5")] { _ = voyage.give(way) }
-  voyage.finish_work()
-  voyage.stage(:jettison, [each("D5", "D10")], 3)
+  finish_work(edit voyage)
+  stage(edit voyage, :jettison, [each("D5", "D10")], 3)
   expect voyage.loads_without_shifts() == voyage.hull.loads
 }
 
@@ -329,7 +315,7 @@ test "a kind of order is blamed for just how much less she'd have hung without i
   var voyage = after_orders(ship, orders, none)
   if voyage.hull.balance.trim().abs() < breaking_pitch { return }
   logged = voyage.journal.events.size
-  voyage.skip_to_the_wreck()
+  skip_to_the_wreck(edit voyage)
 
   kinds: List<(crew.Job, Str)> = [
     (:vent, "vent"),
@@ -406,19 +392,19 @@ fn Voyage.shift_any_crate(edit self, edit purser: Purser, edit rng: Rng) {
 fn Voyage.lose_any_crates(edit self, edit rng: Rng) {
   place = rng.choice(grid.places_where(place => @loose_crates(place) > 0)) else return
   if rng.below(4) > 0 or @hull.loads[place].crew > 0 {
-    return @stage(:jettison, [grid.name_of(place)], rng.between(1, @loose_crates(place)))
+    return stage(edit self, :jettison, [grid.name_of(place)], rng.between(1, @loose_crates(place)))
   }
 
-  @burn_away(grid.name_of(place))
+  burn_away(edit self, grid.name_of(place))
 }
 
 fn Voyage.lose_any_gas(edit self, edit rng: Rng) {
   cell = grid.name_of(rng.choice(@design.places_of(:hydrogen)) else return)
-  if @load(cell).gas == 0 { return }
-  if rng.below(2) == 0 { return @stage(:vent, [cell], rng.below(10)) }
-  @tear(cell)
-  @leak_for(cell, rng.below(120))
-  @stage(:patch, [cell], 1)
+  if load(self, cell).gas == 0 { return }
+  if rng.below(2) == 0 { return stage(edit self, :vent, [cell], rng.below(10)) }
+  tear(edit self, cell)
+  leak_for(edit self, cell, rng.below(120))
+  stage(edit self, :patch, [cell], 1)
 }
 
 test "shifts and top-ups are blamed for just what's still aboard" (seed: u64) {
@@ -436,7 +422,7 @@ test "shifts and top-ups are blamed for just what's still aboard" (seed: u64) {
       3 => voyage.lose_any_crates(edit rng)
       4 => voyage.lose_any_gas(edit rng)
       else => if rng.choice(ship.places_of(:hydrogen)) is some(cell) {
-        voyage.stage(:top_up, [grid.name_of(cell)], 1)
+        stage(edit voyage, :top_up, [grid.name_of(cell)], 1)
       }
     }
 
@@ -452,12 +438,12 @@ fn expect_fair_figures(take voyage: Voyage, take purser: Purser, end: Int) {
   before = voyage
   for place in voyage.design.places().sorted_by(place => end * grid.column_of(place)) {
     while voyage.hull.loads[place].gas > 0 and voyage.hull.balance.trim().abs() < breaking_pitch {
-      voyage.stage(:vent, [grid.name_of(place)], 1)
+      stage(edit voyage, :vent, [grid.name_of(place)], 1)
     }
   }
 
   if voyage.hull.balance.trim().abs() < breaking_pitch { return }
-  voyage.skip_to_the_wreck()
+  skip_to_the_wreck(edit voyage)
   purser.see_losses(before, voyage)
   for kind in [OrderKind.shifting_crates, :topping_up] {
     spared = Balance.of(purser.loads_without(kind, voyage))

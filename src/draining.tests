@@ -1,17 +1,17 @@
-// Fuel that's drained overboard. The helpers that aren't here are in voyage.tests.
+// Fuel that's drained overboard.
 import ./mate { Command }
 import ./screen/player { answer_to, flight_screen, inquest_text, no_fuel, picked_by, why }
 import ./shipyard { starter_with, with_a_third_tank }
 
-fn Voyage.drains(self) -> List<Text> { @story().filter(line => line.contains(" drain ")) }
+fn Voyage.drains(self) -> List<Text> { story(self).filter(line => line.contains(" drain ")) }
 
 test "draining takes a minute beside the tank, and only then does the fuel go" {
   var voyage = with_stopped_engines()
   expect voyage.give(order(:drain, "E7")) == Assignment { who: 0, ticks: 0 }
-  voyage.fly(3)
+  fly(edit voyage, 3)
   expect voyage.fuel() == 1500 and voyage.drains() == []
-  voyage.fly(1)
-  expect voyage.load("E7").fuel == 600 and voyage.load("E8").fuel == 750
+  fly(edit voyage, 1)
+  expect load(voyage, "E7").fuel == 600 and load(voyage, "E8").fuel == 750
   expect voyage.drains() == ["You had Ada drain 150 kg of fuel from E7."]
 
   // She hangs just like a ship that cast off without that fuel.
@@ -20,9 +20,9 @@ test "draining takes a minute beside the tank, and only then does the fuel go" {
 
 test "hands who share a tank drain no more than it holds when their work ends" {
   var voyage = calm(starter_with(2, 0, crates: 5))
-  voyage.fly(ticks_per_minute)
+  fly(edit voyage, ticks_per_minute)
   for _ in 0..3 { _ = voyage.give(order(:drain, "E7")) }
-  voyage.finish_work()
+  finish_work(edit voyage)
   expect voyage.drains()
     == ["You had Ada drain 150 kg of fuel from E7.", "You had Bram drain 146 kg of fuel from E7."]
   expect voyage.give(order(:drain, "E7")) fails Refusal.nothing_to_do
@@ -30,47 +30,47 @@ test "hands who share a tank drain no more than it holds when their work ends" {
 
 test "a tank that's alight can be drained, and goes on burning" {
   var voyage = calm(starter_with(1, 5))
-  voyage.set_alight("E7")
-  voyage.carry_out(order(:drain, "E7"))
+  set_alight(edit voyage, "E7")
+  carry_out(edit voyage, order(:drain, "E7"))
   expect voyage.drains() == ["You had Ada drain 150 kg of fuel from E7."]
-  expect voyage.load("E7").fuel == 0 and voyage.damage[grid.named("E7")].fire?.age == 4
+  expect load(voyage, "E7").fuel == 0 and voyage.damage[grid.named("E7")].fire?.age == 4
 }
 
 test "nothing is drained from a tank that burns away first" {
   var voyage = calm()
   _ = voyage.give(order(:drain, "E7"))
-  voyage.fly(3)
-  voyage.burn_away("E7")
-  voyage.fly(1)
+  fly(edit voyage, 3)
+  burn_away(edit voyage, "E7")
+  fly(edit voyage, 1)
   expect voyage.drains() == [] and voyage.crew.all(hand => hand.task is none)
 }
 
 test "draining the last of the fuel stops her engines at once, and the log says why" {
   var voyage = calm(starter_with(1, 0, crates: 5))
-  voyage.fly(each(0..ticks_per_minute))
+  fly(edit voyage, each(0..ticks_per_minute))
   left = if voyage.tick == 0 { 150 } else { 146 }  // A later order lets one minute be paid for.
   _ = voyage.give(order(:drain, "E7"))
-  voyage.fly(3)
+  fly(edit voyage, 3)
   dry = Dry { tick: voyage.tick + 1, distance_left: voyage.length() - voyage.distance }
-  voyage.fly(1)
+  fly(edit voyage, 1)
   expect voyage.airspeed() == 0
-  expect voyage.chain_to(what => what is :fuel_ran_out)
+  expect chain_to(voyage, what => what is :fuel_ran_out)
     == ["The last of the fuel is gone.", "You had Ada drain {left} kg of fuel from E7."]
 
-  voyage.fly_to_end()
+  fly_to_end(edit voyage)
   expect voyage.ending == :adrift and voyage.ran_dry() == dry
-  expect voyage.story().count(line => line == "The last of the fuel is gone.") == 1
+  expect story(voyage).count(line => line == "The last of the fuel is gone.") == 1
 }
 
 test "a voyage that's saved at any point in draining a tank carries on just as it would have" {
   (ship, left) = each((Design.starter(), 1500 - 150 - 12), (starter_with(1, 0, crates: 5), 0))
   var voyage = calm(ship)
-  voyage.fly(1)
+  fly(edit voyage, 1)
   _ = voyage.give(order(:drain, "E7"))
-  voyage.fly(each(0..8))
-  var loaded = voyage.reopened()
-  voyage.fly(12 - voyage.tick)
-  loaded.fly(12 - loaded.tick)
+  fly(edit voyage, each(0..8))
+  var loaded = reopened(voyage)
+  fly(edit voyage, 12 - voyage.tick)
+  fly(edit loaded, 12 - loaded.tick)
   expect loaded.fuel() == left and bytes.encode(loaded) == bytes.encode(voyage)
 }
 
@@ -104,7 +104,7 @@ test "the cursor's tank is drained, and she rises" {
   var voyage = calm()
   expect answer_to(edit voyage, "x", "E7") == "Ada will drain fuel from E7, and is on the spot."
   expect flight_screen(voyage).contains("1 Ada drain E7")
-  voyage.fly(ticks_per_minute)
+  fly(edit voyage, ticks_per_minute)
   screen = flight_screen(voyage)
   expect screen.contains("0:01 You had Ada drain 150 kg of fuel from E7.")
   expect screen.contains("Fuel 1,346 kg") and screen.contains("→ 1,261 m")
@@ -114,7 +114,7 @@ test "of two tanks that would leave her as level, the aft one is drained first, 
   var voyage = calm()
   expect answer_to(edit voyage, "x") == "Ada will drain fuel from E7, and is on the spot."
   expect answer_to(edit voyage, "x") == "Cleo will drain fuel from E8, and is on the spot."
-  voyage.fly(ticks_per_minute)
+  fly(edit voyage, ticks_per_minute)
   screen = flight_screen(voyage)
   expect screen.contains("Fuel 1,196 kg") and screen.contains("→ 1,386 m  Trim level  → level")
 }
@@ -147,15 +147,15 @@ test "fuel that an earlier order will drain isn't offered again, even at the cur
   var voyage = calm(with_a_third_tank(1))
   expect picked_by(edit voyage, "x", "E5") == "E5"
   expect answer_to(edit voyage, "x", "E5").starts_with("Bram will drain fuel from E7,")
-  voyage.fly(3 * ticks_per_minute)
-  expect voyage.load("E5").fuel == 0 and flight_screen(voyage).contains("Fuel 1,338 kg")
+  fly(edit voyage, 3 * ticks_per_minute)
+  expect load(voyage, "E5").fuel == 0 and flight_screen(voyage).contains("Fuel 1,338 kg")
 }
 
 test "a hand who's recalled drains nothing" {
   var voyage = calm()
   expect answer_to(edit voyage, "x").starts_with("Ada will")
     and answer_to(edit voyage, "1") == "Ada is free."
-  voyage.fly(ticks_per_minute)
+  fly(edit voyage, ticks_per_minute)
   expect flight_screen(voyage).contains("Fuel 1,496 kg") and voyage.drains() == []
 }
 
@@ -166,7 +166,7 @@ test "draining is refused like any order if nobody is free, or there's no way th
     == "Nobody is free to drain fuel from E7. A hand's number recalls them."
 
   var cut_off = calm(with_a_third_tank(2))
-  cut_off.set_alight("D6")
+  set_alight(edit cut_off, "D6")
   expect picked_by(edit cut_off, "x", "E5")
     == "No free hand has a safe route to drain fuel from E5."
   expect picked_by(edit cut_off, "x") == "E7"
@@ -174,11 +174,11 @@ test "draining is refused like any order if nobody is free, or there's no way th
 
 test "once all her fuel is spoken for or gone, there's none left to drain" {
   var voyage = calm(starter_with(2, 0, crates: 5))
-  voyage.fly(ticks_per_minute)
+  fly(edit voyage, ticks_per_minute)
   for answer in ["E7", "E7", no_fuel] { expect picked_by(edit voyage, "x") == answer }
   voyage.recall(1)
   expect picked_by(edit voyage, "x") == "E7"
-  voyage.finish_work()
+  finish_work(edit voyage)
   expect voyage.fuel() == 0 and picked_by(edit voyage, "x", "E7") == no_fuel
 }
 
@@ -208,16 +208,16 @@ test "the tank is picked for how she'll hang once any order under way is done" {
 // This goes by a sister ship that flies on until her hands are done.
 test "in any ship, no tank that could be drained would have left her nearer level" (seed: u64) {
   var voyage = calm(shipyard.tanked_ship(seed)), rng = random.new(seed)
-  voyage.fly(rng.below(200))
-  voyage.stall_engines()
+  fly(edit voyage, rng.below(200))
+  stall_engines(edit voyage)
   for _ in 0..3 {
     what = [Command.drain, :drain, :drop_water, :vent, :jettison, :shift_aft, :go][rng.below(7)]
     _ = mate.command(edit voyage, what, rng.below(grid.place_count))
-    voyage.fly(rng.below(2))
+    fly(edit voyage, rng.below(2))
   }
 
   var sister = copy voyage
-  sister.finish_work()
+  finish_work(edit sister)
   if sister.ending is not none or sister.journal.events.any(event => event.what is :rose_too_high) {
     return
   }
@@ -265,8 +265,8 @@ test "venting, jettisoning and topping up allow for draining too" {
 
 test "a ship that was drained until she couldn't get there is told so, in one line" {
   var voyage = calm(starter_with(3, 3, crates: 5), :sound)
-  for tank in ["E7", "E8", "E7", "E8"] { voyage.carry_out(order(:drain, tank)) }
-  voyage.fly_to_end()
+  for tank in ["E7", "E8", "E7", "E8"] { carry_out(edit voyage, order(:drain, tank)) }
+  fly_to_end(edit voyage)
   expect voyage.ending == :adrift
   expect why(voyage) == ["0:01 You had fuel drained 4 times, from 0:01 to 0:04. -600 kg fuel"]
   expect inquest_text(voyage).contains("The fuel ran out at 1:15")
@@ -281,17 +281,17 @@ test "draining is ranked by its total among the other reasons that she ran dry" 
   )
 
   var voyage = calm(starter_with(2, 1, crates: 5), :sound)
-  for tank in tanks.words() { voyage.carry_out(order(:drain, tank)) }
-  voyage.fly_to_end()
+  for tank in tanks.words() { carry_out(edit voyage, order(:drain, tank)) }
+  fly_to_end(edit voyage)
   expect why(voyage).join("\n") == rows
 }
 
 test "fuel that's drained from a burning tank isn't blamed on the fire as well" {
   var voyage = calm(starter_with(3, 0, crates: 5), :sound)
-  voyage.set_alight("E7")
-  voyage.stage(:drain, ["E7"], 2)
-  voyage.burn_away("E7")
-  voyage.fly_to_end()
+  set_alight(edit voyage, "E7")
+  stage(edit voyage, :drain, ["E7"], 2)
+  burn_away(edit voyage, "E7")
+  fly_to_end(edit voyage)
   expect why(voyage).filter(row => row.ends_with("kg fuel")) == [
     "0:01 You had fuel drained 2 times, from 0:01 to 0:02. -300 kg fuel",
     "0:00 She cast off short of fuel for the trip. -222 kg fuel",
@@ -302,17 +302,17 @@ test "fuel that's drained from a burning tank isn't blamed on the fire as well" 
 test "if her engines had all stopped, draining is only blamed if it left her dry, and they are too" {
   drains = each(1, 2)
   var voyage = with_stopped_engines(starter_with(2, 0, crates: 5))
-  for _ in 0..drains { voyage.carry_out(order(:drain, "E7")) }
-  voyage.fly_to_end()
+  for _ in 0..drains { carry_out(edit voyage, order(:drain, "E7")) }
+  fly_to_end(edit voyage)
   expect why(voyage).count(row => row.ends_with("-1 engine")) == 2
   expect why(voyage).find_where(row => row.contains("drain")) == if drains == 2 { 1 } else { none }
 }
 
 test "a sinking's sum counts drained fuel as shed, and doesn't blame it" {
   var voyage = calm()
-  voyage.stage(:drain, ["E7", "E8"], 1)
-  voyage.stage(:vent, ["A7", "A8", "C7"], 8)
-  voyage.skip_to_the_sea()
+  stage(edit voyage, :drain, ["E7", "E8"], 1)
+  stage(edit voyage, :vent, ["A7", "A8", "C7"], 8)
+  skip_to_the_sea(edit voyage)
   expect inquest_text(voyage)
     .contains("1,360 kg of lift to spare, shed 300 kg, and ended with -140 kg.")
   expect why(voyage) == ["0:03 You had gas vented 24 times, from 0:03 to 0:26. -1,800 kg"]
@@ -320,9 +320,9 @@ test "a sinking's sum counts drained fuel as shed, and doesn't blame it" {
 
 test "a broken keel judges all the draining together" {
   var voyage = calm()
-  voyage.stage(:vent, ["B3", "A4", "C4"], 10)
-  voyage.stage(:drain, ["E7", "E8", "E8", "E8"], 1)
-  voyage.skip_to_the_wreck()
+  stage(edit voyage, :vent, ["B3", "A4", "C4"], 10)
+  stage(edit voyage, :drain, ["E7", "E8", "E8", "E8"], 1)
+  skip_to_the_wreck(edit voyage)
   expect why(voyage)[1..] == ["0:31 You had fuel drained 4 times, from 0:31 to 0:34. +2.2°"]
 }
 
@@ -335,12 +335,12 @@ test "draining counts with the water toward a climb, and not with the fuel that'
   )
 
   var voyage = calm()
-  voyage.fly(minutes * ticks_per_minute)
-  voyage.stage(:drain, ["E7"], drains)
-  voyage.stage(:drop_water, ["D11"], drops)
+  fly(edit voyage, minutes * ticks_per_minute)
+  stage(edit voyage, :drain, ["E7"], drains)
+  stage(edit voyage, :drop_water, ["D11"], drops)
   voyage.altitude = 2100
-  voyage.fly(1)
-  expect voyage.chain_to(what => what is :rose_too_high)[1].contains(cause)
+  fly(edit voyage, 1)
+  expect chain_to(voyage, what => what is :rose_too_high)[1].contains(cause)
 }
 
 test "steep flying is traced back to the draining that tipped her" {
@@ -348,8 +348,8 @@ test "steep flying is traced back to the draining that tipped her" {
   for tank in ["D4", "D11"] { ship.fit(grid.named(tank), :fuel) }
   for tank in ["E7", "E8"] { ship.fit(grid.named(tank), :ballast) }
   var voyage = calm(ship, :maelstrom)
-  voyage.stage(:drain, ["D4"], 4)
-  voyage.fly_to_end()
+  stage(edit voyage, :drain, ["D4"], 4)
+  fly_to_end(edit voyage)
   expect why(voyage) == [
     "0:01 You had fuel drained 4 times, from 0:01 to 0:04. -600 kg fuel",
     "0:14 └ She flew steeply, at worst 7.1° nose down. -44 kg fuel",

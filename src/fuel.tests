@@ -1,22 +1,13 @@
-// What the engines burn, and the inquests of ships that ran dry. The helpers that aren't here are
-// in voyage.tests.
+// What the engines burn, and the inquests of ships that ran dry.
 import ./inquest
 import ./screen/player { inquest_screen, inquest_text, why }
 import ./shipyard { starter_with }
 
-// Flies a quarter of a minute at each of these settings.
-fn Voyage.fly_at(edit self, settings: [Throttle]) {
-  for throttle in settings {
-    @set_throttle(throttle)
-    @advance()
-  }
-}
-
 test "each quarter of a minute is paid for at its own setting" {
   var hasty = calm(), thrifty = calm()
   for _ in 0..12 {
-    hasty.fly_at([:full, :full, :full, :slow])
-    thrifty.fly_at([:slow, :slow, :slow, :full])
+    fly_at(edit hasty, [:full, :full, :full, :slow])
+    fly_at(edit thrifty, [:slow, :slow, :slow, :full])
   }
 
   expect hasty.fuel() == 1422 and thrifty.fuel() == 1500 - 42
@@ -28,8 +19,8 @@ test "part of a kilogram carries over, through changes of setting and through a 
   ship.remove(grid.named("E9"))
   var voyage = calm(ship)
   for quarter in 0..8 * ticks_per_minute {
-    voyage.fly_at([if quarter % 2 == 0 { :slow } else { :cruise }])
-    if is_saved { voyage = voyage.reopened() }
+    fly_at(edit voyage, [if quarter % 2 == 0 { :slow } else { :cruise }])
+    if is_saved { voyage = reopened(voyage) }
   }
 
   expect voyage.fuel() == 1500 - 12
@@ -37,8 +28,8 @@ test "part of a kilogram carries over, through changes of setting and through a 
 
 test "a setting that was never in force as a minute ended is still blamed for its own quarters" {
   var voyage = calm(starter_with(1, 0, crates: 5), :sound)
-  while voyage.fuel() > 0 { voyage.fly_at([:full, :full, :full, :slow]) }
-  voyage.fly_to_end()
+  while voyage.fuel() > 0 { fly_at(edit voyage, [:full, :full, :full, :slow]) }
+  fly_to_end(edit voyage)
 
   // Each spell at full took 6 kg at 85 km/h, for which cruise would have needed 3.75 kg at 68.
   // There were 23 of those, and the last had half a kilogram to burn.
@@ -50,8 +41,8 @@ test "bursts of full throttle that each waste under a kilogram are still blamed 
   var voyage = calm(starter_with(3, 3, crates: 5), :banks)
   voyage.legs.push(:clear)  // It's further than forecast, but cruise would get her there.
   while voyage.ending is none {
-    voyage.fly_at([if voyage.tick % ticks_per_minute == 0 { :full } else { :cruise }])
-    voyage.quench_fires()
+    fly_at(edit voyage, [if voyage.tick % ticks_per_minute == 0 { :full } else { :cruise }])
+    quench_fires(edit voyage)
   }
 
   // There were 180 bursts, and each wasted three quarters of a kilogram.
@@ -62,27 +53,27 @@ test "bursts of full throttle that each waste under a kilogram are still blamed 
 // Flies a minute at full and a minute at cruise, so many times over.
 fn Voyage.fly_in_bursts(edit self, count: Int) {
   for _ in 0..count {
-    @fly_at([Throttle.full; ticks_per_minute])
-    @fly_at([Throttle.cruise; ticks_per_minute])
+    fly_at(edit self, [Throttle.full; ticks_per_minute])
+    fly_at(edit self, [Throttle.cruise; ticks_per_minute])
   }
 }
 
 test "the spells at one setting share a line, and the whole log still lists each" {
   var voyage = calm(starter_with(1, 0, crates: 5), :sound)
   voyage.fly_in_bursts(7)
-  voyage.fly_to_end()
+  fly_to_end(edit voyage)
   expect why(voyage) == [
     "0:00 She cast off short of fuel for the trip. -510 kg fuel",
     "0:00 You had the engines set to full 7 times, from 0:00 to 0:12. -21 kg fuel",
   ]
-  expect voyage.story().count(line => line == "The engines were set to full.") == 7
+  expect story(voyage).count(line => line == "The engines were set to full.") == 7
 }
 
 test "spells are ranked by their total, above a loss that's larger than any one of them" {
   var voyage = calm(starter_with(1, 0, crates: 5), :sound)
   voyage.fly_in_bursts(12)
-  voyage.burn_away("E7")
-  voyage.fly_to_end()
+  burn_away(edit voyage, "E7")
+  fly_to_end(edit voyage)
   expect why(voyage).filter(row => row.ends_with("kg fuel"))[1..] == [
     "0:00 You had the engines set to full 12 times, from 0:00 to 0:22. -36 kg fuel",
     "0:24 └ The fuel tank at E7 burned away. -6 kg fuel",
@@ -91,11 +82,11 @@ test "spells are ranked by their total, above a loss that's larger than any one 
 
 test "each setting has its own line, which leaves out a spell that saved fuel" {
   var voyage = calm(starter_with(1, 0, crates: 5), :sound)
-  voyage.fly_at([Throttle.slow; ticks_per_minute])
+  fly_at(edit voyage, [Throttle.slow; ticks_per_minute])
   voyage.fly_in_bursts(2)
 
   // Hanging this steeply in a gale, she makes little headway at slow.
-  voyage.weather_event = voyage.brush_with(:gale)
+  voyage.weather_event = brush_with(edit voyage, :gale)
   voyage.legs[0] = :gale
   for _ in 0..3 {
     for throttle in [Throttle.slow, :cruise] {
@@ -108,7 +99,7 @@ test "each setting has its own line, which leaves out a spell that saved fuel" {
 
   voyage.legs[0] = :clear
   voyage.pitch = 0
-  voyage.fly_to_end()
+  fly_to_end(edit voyage)
   expect why(voyage).filter(row => row.contains("engines")) == [
     "0:01 You had the engines set to full 2 times, from 0:01 to 0:03. -6 kg fuel",
     "0:05 You had the engines set to slow 3 times, from 0:05 to 0:06. -1 kg fuel",
@@ -117,8 +108,8 @@ test "each setting has its own line, which leaves out a spell that saved fuel" {
 
 test "a setting whose spells wasted less than a kilogram in all has no line" {
   var voyage = calm(starter_with(1, 0, crates: 5), :sound)
-  voyage.fly_at([:full, :cruise])
-  voyage.fly_to_end()
+  fly_at(edit voyage, [:full, :cruise])
+  fly_to_end(edit voyage)
   expect why(voyage) == ["0:00 She cast off short of fuel for the trip. -510 kg fuel"]
 }
 
@@ -126,14 +117,14 @@ test "spells that set her engines alight only share a line if she ran dry" {
   is_dry = each(true, false)
   var voyage = calm(starter_with(1, 0, crates: 5), :sound)
   for engine in ["E6", "E9"] {
-    voyage.fly_at([Throttle.full; ticks_per_minute])
-    voyage.overheat(engine)
-    voyage.burn_away(engine)
-    voyage.fly_at([Throttle.cruise; ticks_per_minute])
+    fly_at(edit voyage, [Throttle.full; ticks_per_minute])
+    overheat(edit voyage, engine)
+    burn_away(edit voyage, engine)
+    fly_at(edit voyage, [Throttle.cruise; ticks_per_minute])
   }
 
-  if is_dry { voyage.burn_away("E7") }
-  voyage.fly_to_end()
+  if is_dry { burn_away(edit voyage, "E7") }
+  fly_to_end(edit voyage)
   expect why(voyage).count(row => row.ends_with("-1 engine")) == 2
   expect why(voyage).count(row => row.contains("set to full")) == if is_dry { 1 } else { 2 }
 }
@@ -167,9 +158,9 @@ test "however the throttle is worked and engines stop, she burns what her quarte
     engine = rng.choice(voyage.design.places_of(:engine)) else panic("she has no engine")
     match rng.below(40) {
       0..=15 => voyage.set_throttle(Throttle.all[rng.below(Throttle.all.size)])
-      16..=17 => voyage.stall(grid.name_of(engine))
+      16..=17 => stall(edit voyage, grid.name_of(engine))
       18..=25 => voyage.damage[engine] = Damage {}
-      26 => voyage = voyage.reopened()
+      26 => voyage = reopened(voyage)
       else => {}
     }
 
@@ -206,9 +197,9 @@ test "at one setting, each minute takes a whole minute's fuel, and cruise lasts 
 test "if fire takes a tank partway through a minute, its quarters come out of any other" {
   (forward_tank, left) = each((1, 148), (0, 0))
   var voyage = calm(starter_with(2, forward_tank, crates: 5))
-  voyage.fly_at([:slow, :cruise, :cruise, :cruise, :slow, :slow])
-  voyage.burn_away("E7")
-  voyage.fly(2)
+  fly_at(edit voyage, [:slow, :cruise, :cruise, :cruise, :slow, :slow])
+  burn_away(edit voyage, "E7")
+  fly(edit voyage, 2)
   expect voyage.fuel() == left and voyage.unpaid.is_empty()
 }
 
@@ -224,7 +215,7 @@ test "each setting is judged by the fuel and the distance of its own quarters" (
     voyage.advance()
     wasted.get_or_insert(voyage.throttle_event, 0.0) += voyage.fair_cost()
       - voyage.fuel_to_cruise(voyage.distance - before)
-    voyage.quench_fires()
+    quench_fires(edit voyage)
   }
 
   // A tick's distance is in whole meters, hence the margin.
@@ -236,7 +227,7 @@ test "each setting is judged by the fuel and the distance of its own quarters" (
 
 test "a ship that cast off short of fuel is told so, and by how much" {
   var voyage = calm(starter_with(1, 0, crates: 5), :sound)
-  voyage.fly_to_end()
+  fly_to_end(edit voyage)
   expect voyage.ending == :adrift and voyage.tick / ticks_per_minute == 97
   expect why(voyage) == ["0:00 She cast off short of fuel for the trip. -510 kg fuel"]
 
@@ -249,7 +240,7 @@ test "a ship that cast off short of fuel is told so, and by how much" {
 test "full throttle is blamed for what it burned beyond cruise" {
   var voyage = calm(starter_with(1, 0, crates: 5), :sound)
   voyage.set_throttle(:full)
-  voyage.fly_to_end()
+  fly_to_end(edit voyage)
 
   // She makes 85 km/h and not 68, so cruise would have needed 94 kg of her 150.
   expect why(voyage) == [
@@ -260,9 +251,9 @@ test "full throttle is blamed for what it burned beyond cruise" {
 
 test "fuel that steep flying wasted is traced back to what tipped her" {
   var voyage = calm(starter_with(3, 3), :banks)
-  voyage.fly(20 * ticks_per_minute)
-  voyage.tear("B3", :hail)
-  voyage.fly_to_end()
+  fly(edit voyage, 20 * ticks_per_minute)
+  tear(edit voyage, "B3", :hail)
+  fly_to_end(edit voyage)
   expect inquest_text(voyage).contains("fuel for 3:45 against a trip of 3:45")
 
   // She flew 206 km on her 900 kg. Level, at 69 km/h, that would have taken about 718.
@@ -275,10 +266,10 @@ test "fuel that steep flying wasted is traced back to what tipped her" {
 
 test "each tank that burned away is blamed for its fuel, and cruising isn't" {
   var voyage = calm(route: :sound)
-  voyage.fly(10 * ticks_per_minute)
-  for tank in ["E7", "E8"] { voyage.burn_away(tank) }
+  fly(edit voyage, 10 * ticks_per_minute)
+  for tank in ["E7", "E8"] { burn_away(edit voyage, tank) }
   voyage.hull.change(grid.named("D7"), launch_event, load => load.frame += 1400)  // Keep her low.
-  voyage.fly_to_end()
+  fly_to_end(edit voyage)
   expect why(voyage) == [
     "0:10 Flew into a thunderstorm.",
     "0:10 └ Lightning set fire to the fuel tank at E7.",
@@ -291,7 +282,7 @@ test "each tank that burned away is blamed for its fuel, and cruising isn't" {
 
 test "a ship that drifts with fuel aboard is only told of her engines" {
   var voyage = with_stopped_engines(starter_with(1, 0, crates: 5))
-  voyage.fly_to_end()
+  fly_to_end(edit voyage)
   expect inquest_screen(voyage).has("She had 150 kg of fuel left.")
   expect why(voyage) == [
     "0:00 Flew into freezing fog.",
@@ -306,8 +297,8 @@ test "an endless trip comes first, with no figure" {
   var ship = starter_with(1, 0, crates: 5)
   for engine in ship.places_of(:engine) { ship.fit(engine, :ballast) }
   var voyage = calm(ship, :sound)
-  voyage.burn_away("E7")
-  voyage.fly_to_end()
+  burn_away(edit voyage, "E7")
+  fly_to_end(edit voyage)
   expect inquest_text(voyage).contains("against an endless trip.")
   expect why(voyage)[0] == "0:00 She cast off short of fuel, for a trip that was endless."
   expect why(voyage).last() == "0:00 └ The fuel tank at E7 burned away. -150 kg fuel"
@@ -319,18 +310,18 @@ test "if nothing wasted her fuel, she had too little to spare" {
 
   // Slow saves fuel, so it isn't blamed, and nor is the return to cruise.
   voyage.set_throttle(:slow)
-  voyage.fly(10 * ticks_per_minute)
+  fly(edit voyage, 10 * ticks_per_minute)
   voyage.set_throttle(:cruise)
-  voyage.fly_to_end()
+  fly_to_end(edit voyage)
   expect why(voyage) == ["0:00 She cast off with too little fuel to spare."]
 }
 
 test "a storm is ranked by all the fuel that it cost, and its largest loss comes first" {
   var voyage = calm(starter_with(1, 4, crates: 5), :banks)
   voyage.set_throttle(:full)
-  voyage.fly(5 * ticks_per_minute)
-  for tank in ["E7", "E8"] { voyage.burn_away(tank) }
-  voyage.fly_to_end()
+  fly(edit voyage, 5 * ticks_per_minute)
+  for tank in ["E7", "E8"] { burn_away(edit voyage, tank) }
+  fly_to_end(edit voyage)
   expect why(voyage).filter(row => row.ends_with("kg fuel")) == [
     "0:05 └ The fuel tank at E8 burned away. -560 kg fuel",
     "0:05 └ The fuel tank at E7 burned away. -150 kg fuel",
@@ -341,15 +332,15 @@ test "a storm is ranked by all the fuel that it cost, and its largest loss comes
 
 test "steep flying is traced to what tipped her at her steepest, and not to what came later" {
   var voyage = calm(starter_with(1, 1, crates: 5), :sound)
-  glaze(edit voyage, "B12", voyage.begin_icing(), 600)
-  voyage.fly(60)
+  glaze(edit voyage, "B12", begin_icing(edit voyage), 600)
+  fly(edit voyage, 60)
   _ = voyage.chip_ice(grid.named("B12"))
 
   // A vent tips her less, for far longer. Then a tear tips her more, but the fuel has gone.
-  voyage.carry_out(order(:vent, "B3"))
+  carry_out(edit voyage, order(:vent, "B3"))
   while voyage.fuel() > 0 { voyage.advance() }
-  voyage.tear("B3")
-  voyage.fly_to_end()
+  tear(edit voyage, "B3")
+  fly_to_end(edit voyage)
   expect why(voyage)[1..] == [
     "0:00 Flew into freezing fog.",
     "0:00 └ Ice began to build up on the hull.",
@@ -362,8 +353,8 @@ test "flying no more steeply than she cast off isn't blamed" {
   ship.change_fill(grid.named("D11"), -1)
   var voyage = calm(ship, :sound)
   expect voyage.pitch > 20
-  voyage.carry_out(shift("D5", "D10"))
-  voyage.fly_to_end()
+  carry_out(edit voyage, shift("D5", "D10"))
+  fly_to_end(edit voyage)
   expect why(voyage) == ["0:00 She cast off short of fuel for the trip. -400 kg fuel"]
 }
 
@@ -374,7 +365,7 @@ test "fuel that's burned from one end tips her, and cruising still has no line" 
   ship.change_fill(grid.named("D11"), -1)
   expect forecast.fault_in(ship) is none
   var voyage = calm(ship, :banks)
-  voyage.fly_to_end()
+  fly_to_end(edit voyage)
   expect why(voyage)[1..]
     == ["3:07 Burning fuel tipped her to 11.0° nose down, and she lost speed. -73 kg fuel"]
 }
@@ -386,18 +377,18 @@ test "fuel that's burned from one end is said to have tipped her at any throttle
   ship.change_fill(grid.named("D11"), -1)
   var voyage = calm(ship, :maelstrom)
   voyage.set_throttle(:slow)
-  voyage.fly_to_end()
+  fly_to_end(edit voyage)
   expect why(voyage).last() is some(row) and row.contains("Burning fuel tipped her")
 }
 
 test "burning fuel isn't said to have tipped a ship that many small vents tipped" {
   var voyage = calm(starter_with(3, 3), :banks)
   for _ in 0..8 {
-    for cell in ["A5", "C5"] { voyage.carry_out(order(:vent, cell)) }
+    for cell in ["A5", "C5"] { carry_out(edit voyage, order(:vent, cell)) }
   }
 
   for who, cabin in forecast.berths(voyage.design) { voyage.move_hand(who, cabin) }
-  voyage.fly_to_end()
+  fly_to_end(edit voyage)
   unsteadiness = voyage.hull.trim_due_to(voyage.throttle_event)
   for id, event in voyage.journal.events {
     if event.what is :vented(_, _, _) { expect voyage.hull.trim_due_to(id) < unsteadiness }
@@ -411,11 +402,11 @@ test "the throttle isn't said to have tipped a ship that many small vents tipped
   var voyage = calm(starter_with(3, 3, crates: 5), :maelstrom)
   voyage.set_throttle(:slow)
   for _ in 0..8 {
-    for cell in ["A5", "C5"] { voyage.carry_out(order(:vent, cell)) }
+    for cell in ["A5", "C5"] { carry_out(edit voyage, order(:vent, cell)) }
   }
 
   for who, cabin in forecast.berths(voyage.design) { voyage.move_hand(who, cabin) }
-  voyage.fly_to_end()
+  fly_to_end(edit voyage)
   [_, vent, steep] = why(voyage) else panic("there aren't three lines")
   expect vent.contains("vent 75 kg of lift") and steep.contains("└ She flew steeply")
 }
@@ -423,7 +414,7 @@ test "the throttle isn't said to have tipped a ship that many small vents tipped
 test "a cell that split as the fuel burned off is traced back to the climb, and no further" {
   var voyage = calm(starter_with(3, 3), :maelstrom)
   while voyage.damage.all(damage => damage.leak is none) { voyage.advance() }
-  voyage.fly_to_end()
+  fly_to_end(edit voyage)
   expect why(voyage)[1..] == [
     "1:51 She rose past 2,000 m, where the gas swells.",
     "1:57 └ Swelling gas tore the cell at A11.",
@@ -434,13 +425,13 @@ test "a cell that split as the fuel burned off is traced back to the climb, and 
 test "stopped engines are only blamed if they stopped before the fuel went" {
   is_stopped_first = each(true, false)
   var voyage = calm(starter_with(5, 0, crates: 5), :sound)
-  if not is_stopped_first { voyage.burn_away("E7") }
-  voyage.fly(10)
-  voyage.stall_engines()
-  voyage.fly(10)
-  if is_stopped_first { voyage.burn_away("E7") }
+  if not is_stopped_first { burn_away(edit voyage, "E7") }
+  fly(edit voyage, 10)
+  stall_engines(edit voyage)
+  fly(edit voyage, 10)
+  if is_stopped_first { burn_away(edit voyage, "E7") }
   voyage.hull.change(grid.named("D7"), launch_event, load => load.frame += 700)  // Keep her low.
-  voyage.fly_to_end()
+  fly_to_end(edit voyage)
   expect why(voyage)[2].contains("The fuel tank at E7 burned away.")
   expect why(voyage).count(row => row.ends_with("-1 engine"))
     == if is_stopped_first { 2 } else { 0 }
@@ -448,10 +439,10 @@ test "stopped engines are only blamed if they stopped before the fuel went" {
 
 test "an engine that was already stopped isn't blamed if the other ran until the fuel went" {
   var voyage = calm(starter_with(1, 0, crates: 5), :sound)
-  voyage.stall("E6")
+  stall(edit voyage, "E6")
   while voyage.fuel() > 0 { voyage.advance() }
-  voyage.stall("E9")
-  voyage.fly_to_end()
+  stall(edit voyage, "E9")
+  fly_to_end(edit voyage)
   expect voyage.ending == :adrift and not inquest_text(voyage).contains("-1 engine")
 }
 
@@ -468,7 +459,7 @@ test "the fuel that's blamed is the fuel that didn't carry her anywhere" (
       match rng.below(40) {
         0 => voyage.set_throttle(:full)
         1..=3 => voyage.set_throttle(:cruise)
-        4 => voyage.tear_one_of(voyage.design.places(), :gust, voyage.brush_with(:gale))
+        4 => voyage.tear_one_of(voyage.design.places(), :gust, brush_with(edit voyage, :gale))
         else => {}
       }
     }

@@ -1,5 +1,4 @@
-// What's blamed for crates that are carried to and fro. The helpers that aren't here are in
-// voyage.tests.
+// What's blamed for crates that are carried to and fro.
 import ./mate
 import ./screen/player { why }
 import ./screen/words
@@ -9,16 +8,16 @@ import ./shipyard
 fn after_round_trips(count: Int) -> Voyage {
   var voyage = calm()
   for _ in 0..count {
-    voyage.carry_out(shift("D10", "D5"))
-    voyage.carry_out(shift("D5", "D10"))
+    carry_out(edit voyage, shift("D10", "D5"))
+    carry_out(edit voyage, shift("D5", "D10"))
   }
 
   voyage
 }
 
 fn Voyage.snap_her_keel(edit self) {
-  for cell in ["B3", "A4", "C4"] { @tear(cell) }
-  @fly_to_end()
+  for cell in ["B3", "A4", "C4"] { tear(edit self, cell) }
+  fly_to_end(edit self)
   expect @ending == :broke_up
 }
 
@@ -40,7 +39,7 @@ fn Voyage.shifts_charged(self) -> List<Text> {
 
 test "of many shifts, all are counted, and only the one that wasn't undone adds to the figure" {
   var voyage = after_round_trips(3)
-  voyage.carry_out(shift("D10", "D5"))
+  carry_out(edit voyage, shift("D10", "D5"))
   voyage.snap_her_keel()
   expect voyage.shifts_charged() == ["0:26 You had Ada carry a crate from D10 toward D5."]
   expect why(voyage).filter(row => row.contains("crate"))
@@ -49,15 +48,15 @@ test "of many shifts, all are counted, and only the one that wasn't undone adds 
 
 test "a return trip undoes the latest shift" {
   var voyage = calm()
-  for _ in 0..2 { voyage.carry_out(shift("D10", "D5")) }
-  voyage.carry_out(shift("D5", "D10"))
+  for _ in 0..2 { carry_out(edit voyage, shift("D10", "D5")) }
+  carry_out(edit voyage, shift("D5", "D10"))
   expect voyage.shifts_charged() == ["0:02 You had Ada carry a crate from D10 toward D5."]
 }
 
 test "steep flying isn't traced to a crate that was put back" {
   var voyage = after_round_trips(1)
-  for _ in 0..6 { voyage.carry_out(order(:vent, "A5")) }
-  voyage.fly(200)
+  for _ in 0..6 { carry_out(edit voyage, order(:vent, "A5")) }
+  fly(edit voyage, 200)
   tipper = voyage.waste.steepest?.tipper else panic("nothing tipped her")
   expect voyage.journal.events[tipper].what is :vented(_, _, _)
 }

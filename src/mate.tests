@@ -1,63 +1,64 @@
 import ./design { Design }
+import ./grid
+import ./screen/player { answer_to, no_leak, picked_by }
 import ./shipyard
+import ./voyage { calm }
 
-fn launched(take ship: Design = Design.starter()) -> Voyage { Voyage.launch(ship, :sound, 1) }
-
-// Gives a command with the cursor at a place, and says what came of it.
-fn said(edit voyage: Voyage, what: Command, cursor: Str = "A1") -> Text {
-  match command(edit voyage, what, grid.named(cursor)) {
-    :sent(order, _) => order.phrase()
-      + if order.destination is some(hold) { " to {grid.name_of(hold)}" } else { "" }
-    :refused(order, refusal) => "{refusal.name}: {order.phrase()}"
-    :needless => "needless"
-    :no_bottled_gas => "no bottled gas"
-  }
+// Each crate that a hand has been sent for, and the hold that it's bound for.
+fn Voyage.shifts_under_way(self) -> List<Text> {
+  @crew.filter_map(hand => {
+    sent = (try hand.task).order
+    "{grid.name_of(sent.place)} to {grid.name_of(try sent.destination)}"
+  })
 }
 
 test "water goes from the cursor's tank, or else from whichever keeps her level" {
-  var voyage = launched()
-  expect said(edit voyage, :drop_water, "D11") == "drop water from D11"
-  expect said(edit voyage, :drop_water) == "drop water from D4"
+  var voyage = calm()
+  expect picked_by(edit voyage, "d", "D11") == "D11"
+  expect picked_by(edit voyage, "d") == "D4"
 }
 
 test "gas is vented from the high end" {
   var ship = Design.starter()
   ship.change_fill(grid.named("D11"), -2)
-  var voyage = launched(ship)
-  expect said(edit voyage, :vent) == "vent gas from B12"
+  var voyage = calm(ship)
+  expect picked_by(edit voyage, "v") == "B12"
 }
 
 test "crates go to the furthest hold, until it's full counting those on their way" {
-  var voyage = launched()
-  expect said(edit voyage, :shift_forward) == "shift a crate from D5 to D10"
-  expect said(edit voyage, :shift_forward, "D10") == "shift a crate from D5 to D10"
-  expect said(edit voyage, :shift_forward) == "needless"
-  expect said(edit voyage, :shift_aft) == "shift a crate from D10 to D5"
+  var voyage = calm()
+  expect picked_by(edit voyage, ">") == "D5" and picked_by(edit voyage, ">", "D10") == "D5"
+  expect picked_by(edit voyage, ">") == "No crate has a hold with room forward of it."
+  expect picked_by(edit voyage, "<") == "D10"
+  expect voyage.shifts_under_way() == ["D5 to D10", "D5 to D10", "D10 to D5"]
 }
 
 test "a leak gets one hand, however often the key is pressed" {
   var voyage = shipyard.leaking_voyage()
-  expect said(edit voyage, :patch).starts_with("patch the leak at")
-  expect said(edit voyage, :patch) == "needless"
+  expect answer_to(edit voyage, "p").contains("will patch the leak at")
+  expect answer_to(edit voyage, "p") == no_leak
 }
 
 test "a place that nobody can reach is refused at the cursor, and passed over otherwise" {
   var ship = Design.starter()
   ship.fit(grid.named("D12"), :ballast)
-  var voyage = launched(ship)
-  expect said(edit voyage, :drop_water, "D12") == "no_safe_route: drop water from D12"
-  expect said(edit voyage, :drop_water) == "drop water from D11"
+  var voyage = calm(ship)
+  expect picked_by(edit voyage, "d", "D12")
+    == "No free hand has a safe route to drop water from D12."
+  expect picked_by(edit voyage, "d") == "D11"
 }
 
 test "a hand is only ever sent to stand at the cursor" {
-  var voyage = launched()
-  expect said(edit voyage, :go) == "needless" and said(edit voyage, :go, "B4") == "go to B4"
+  var voyage = calm()
+  expect picked_by(edit voyage, "g", "A1")
+    == "The crew can only stand in walkways, cabins and holds."
+  expect picked_by(edit voyage, "g", "B4") == "B4"
 }
 
 test "of several holds with room, a crate goes to the furthest" {
   var ship = Design.starter()
   ship.fit(grid.named("D9"), :hold)
-  var voyage = launched(ship)
-  expect said(edit voyage, :shift_forward, "D5") == "shift a crate from D5 to D10"
-  expect said(edit voyage, :shift_aft) == "shift a crate from D10 to D5"
+  var voyage = calm(ship)
+  expect picked_by(edit voyage, ">", "D5") == "D5" and picked_by(edit voyage, "<") == "D10"
+  expect voyage.shifts_under_way() == ["D5 to D10", "D10 to D5"]
 }

@@ -1,53 +1,40 @@
-// Which trouble a key goes to, and orders that fire interrupts. The helpers that aren't here are in
-// voyage.tests.
+// Which trouble a key goes to, and orders that fire interrupts.
 import ./mate { Command }
 import ./screen/player { answer_to, flight_screen, no_fire, no_ice, no_leak, picked_by }
 import ./shipyard
 
 test "the fastest leak is patched first" {
   var voyage = calm()
-  voyage.tear("A5", :hail)
-  voyage.tear("A7")
-  voyage.tear("A9", :lightning)
+  tear(edit voyage, "A5", :hail)
+  tear(edit voyage, "A7")
+  tear(edit voyage, "A9", :lightning)
   for pick in ["A7", "A5", "A9", no_leak] { expect picked_by(edit voyage, "p") == pick }
 }
 
 test "the oldest fire is fought first" {
   var voyage = calm()
   for cell in ["A7", "A9", "A5"] {
-    voyage.set_alight(cell)
-    voyage.fly(1)
+    set_alight(edit voyage, cell)
+    fly(edit voyage, 1)
   }
 
   for pick in ["A7", "A9", "A5", no_fire] { expect picked_by(edit voyage, "f") == pick }
 }
 
-// A gust has torn this cell, and it has this much gas left.
-fn Voyage.leak_down_to(edit self, cell: Str, gas: Size) {
-  @tear(cell)
-  leak = @damage[grid.named(cell)].leak else panic("it isn't torn")
-  @hull.change(grid.named(cell), leak.event, load => load.gas = gas)
-}
-
-fn Voyage.burning_for(edit self, name: Str, ticks: Size) {
-  @set_alight(name)
-  if edit @damage[grid.named(name)].fire is some(fire) { fire.age = ticks }
-}
-
 test "a leak that will have emptied before it's patched comes after one that won't" {
   var voyage = calm()
-  voyage.leak_down_to("A5", 50)
-  voyage.tear("A10")
+  leak_down_to(edit voyage, "A5", 50)
+  tear(edit voyage, "A10")
   expect answer_to(edit voyage, "p").starts_with("Ada will patch the leak at A10")
-  voyage.finish_work()
-  expect voyage.load("A10").gas == 568
+  finish_work(edit voyage)
+  expect load(voyage, "A10").gas == 568
 }
 
 test "a leak still comes first if it can be saved, or is under the cursor, or is the only one" {
   (gas, cursor, has_another) = each((200, "C6", true), (50, "A5", true), (50, "C6", false))
   var voyage = calm()
-  voyage.leak_down_to("A5", gas)
-  if has_another { voyage.tear("A10") }
+  leak_down_to(edit voyage, "A5", gas)
+  if has_another { tear(edit voyage, "A10") }
   expect answer_to(edit voyage, "p", cursor).starts_with("Ada will patch the leak at A5")
 }
 
@@ -55,25 +42,25 @@ test "a leak is past saving if its last gas goes in the quarter minute that the 
   // Ada takes 12 ticks to get there, and 12 to patch it.
   (gas, first) = each((24 * 7, "A10"), (24 * 7 + 1, "A5"))
   var voyage = calm()
-  voyage.leak_down_to("A5", gas)
-  voyage.tear("A10")
+  leak_down_to(edit voyage, "A5", gas)
+  tear(edit voyage, "A10")
   expect picked_by(edit voyage, "p") == first
 }
 
 test "leaks that are past saving go fastest first, and before a cell that has leaked empty" {
   var voyage = calm(shipyard.racked_starter())
-  voyage.leak_empty("A4")
-  voyage.tear("A5", :hail)
-  while voyage.load("A5").gas > 20 { voyage.leak_gas(grid.named("A5")) }
-  voyage.leak_down_to("A6", 20)
-  voyage.tear("A7", :lightning)
+  leak_empty(edit voyage, "A4")
+  tear(edit voyage, "A5", :hail)
+  while load(voyage, "A5").gas > 20 { voyage.leak_gas(grid.named("A5")) }
+  leak_down_to(edit voyage, "A6", 20)
+  tear(edit voyage, "A7", :lightning)
   for pick in ["A7", "A6", "A5", "A4", no_leak] { expect picked_by(edit voyage, "p") == pick }
 }
 
 test "a fire that will have burned away before it's out comes after one that won't" {
   var voyage = calm()
-  voyage.burning_for("B12", ticks_to_burn_out(:hydrogen) - 2 * ticks_per_minute)
-  voyage.set_alight("A6")
+  burning_for(edit voyage, "B12", ticks_to_burn_out(:hydrogen) - 2 * ticks_per_minute)
+  set_alight(edit voyage, "A6")
   var pointed = copy voyage
   expect answer_to(edit voyage, "f").starts_with("Ada will fight the fire at A6")
   expect answer_to(edit voyage, "f").contains("will fight the fire at B12")
@@ -83,13 +70,6 @@ test "a fire that will have burned away before it's out comes after one that won
 test "the thickest ice is chipped first" {
   var voyage = iced([("A5", 20), ("A7", 30), ("A9", 10)])
   for pick in ["A7", "A5", "A9", no_ice] { expect picked_by(edit voyage, "i") == pick }
-}
-
-fn iced(patches: [(Str, Size)]) -> Voyage {
-  var voyage = calm()
-  icing = voyage.begin_icing()
-  for (cell, weight) in patches { glaze(edit voyage, cell, icing, weight) }
-  voyage
 }
 
 test "ice that an order will knock off isn't offered again, unless that hand is recalled" {
@@ -112,10 +92,10 @@ test "a hand who's cut off puts down their crate, and nobody is sent on without 
   var voyage = calm()
   voyage.move_hand(3, grid.named("D10"))
   _ = voyage.give(shift("D5", "D10"))
-  voyage.fly(2 * 2 + 4 + 2)
-  voyage.set_alight("D9")
-  voyage.fly(1)
-  expect voyage.story().last() == "Ada was cut off, and couldn't carry a crate to D10."
+  fly(edit voyage, 2 * 2 + 4 + 2)
+  set_alight(edit voyage, "D9")
+  fly(edit voyage, 1)
+  expect story(voyage).last() == "Ada was cut off, and couldn't carry a crate to D10."
   expect voyage.loose_crates(grid.named("D6")) == 1 and voyage.crew.all(hand => hand.task is none)
 }
 
@@ -140,7 +120,7 @@ test "in any ship, whoever is sent arrives just when promised" (seed: u64) {
 // This goes by what the hands then do, and knows nothing of how far a chip reaches.
 test "however often i is pressed, nobody walks for nothing, and no ice is passed over" (seed: u64) {
   var voyage = calm(shipyard.any_ship(seed)), rng = random.new(seed)
-  icing = voyage.begin_icing()
+  icing = begin_icing(edit voyage)
   for place in rng.sample(voyage.exposed_places(), rng.between(1, 8)) {
     glaze(edit voyage, grid.name_of(place), icing, rng.between(1, 99))
   }
@@ -154,7 +134,7 @@ test "however often i is pressed, nobody walks for nothing, and no ice is passed
 
   while voyage.crew.any(hand => hand.task is not none) { voyage.work_the_ship() }
   expect voyage.journal.events.count(event => event.what is :chipped_ice(_, _, _)) == sent
-  expect (reply is :needless) == (voyage.ice() == 0)
+  expect (reply is :needless) == (ice(voyage) == 0)
 }
 
 // Gives the order, and plays on with no new harm to see if it's done in time. It's none if nobody
@@ -194,14 +174,18 @@ test "p and f go to what the hand would really save, whatever else is under way"
   cells = rng.sample(voyage.design.places_of(:hydrogen), 4)
   for cell in cells {
     if rng.below(4) > 0 and voyage.hull.loads[cell].gas > 0 {
-      voyage.leak_down_to(grid.name_of(cell), min(rng.between(1, 600), voyage.hull.loads[cell].gas))
+      leak_down_to(
+        edit voyage,
+        grid.name_of(cell),
+        min(rng.between(1, 600), voyage.hull.loads[cell].gas),
+      )
     }
 
-    if rng.below(2) == 0 { voyage.burning_for(grid.name_of(cell), rng.below(80)) }
+    if rng.below(2) == 0 { burning_for(edit voyage, grid.name_of(cell), rng.below(80)) }
   }
 
   if rng.choice(voyage.design.places_of(:engine)) is some(engine) {
-    voyage.burning_for(grid.name_of(engine), rng.below(120))
+    burning_for(edit voyage, grid.name_of(engine), rng.below(120))
   }
 
   cabin = voyage.crew[0].place
@@ -226,8 +210,8 @@ test "d doesn't allow for crates that are on their way, and x does" {
   var dropping = copy voyage, draining = copy voyage
   expect answer_to(edit dropping, "d").starts_with("Cleo will drop water from D4,")
   expect answer_to(edit draining, "x").starts_with("Cleo will drain fuel from E8,")
-  voyage.finish_work()
-  expect voyage.load("D10").cargo == 4 * 150
+  finish_work(edit voyage)
+  expect load(voyage, "D10").cargo == 4 * 150
   expect answer_to(edit voyage, "d").contains("will drop water from D11,")
 }
 
@@ -235,22 +219,22 @@ test "a vent is judged as a full 75 kg, even from a cell that has less" {
   var ship = Design.starter()
   ship.fit(grid.named("B12"), :helium)
   var voyage = calm(ship)
-  voyage.stage(:vent, ["B12"], 9)
-  voyage.stage(:vent, ["B3"], 10)
-  voyage.stage(:vent, ["A4"], 1)
-  expect voyage.load("B12").gas == 25 and flight_screen(voyage).contains("→ 1.4° tail down")
+  stage(edit voyage, :vent, ["B12"], 9)
+  stage(edit voyage, :vent, ["B3"], 10)
+  stage(edit voyage, :vent, ["A4"], 1)
+  expect load(voyage, "B12").gas == 25 and flight_screen(voyage).contains("→ 1.4° tail down")
   expect answer_to(edit voyage, "v").contains("will vent gas from B12,")
 }
 
 test "a hand who's caught in a fire steps aft, even into a dead end" {
   var voyage = calm()
   voyage.move_hand(0, grid.named("B5"))
-  voyage.tear("A8")
+  tear(edit voyage, "A8")
   expect answer_to(edit voyage, "p").starts_with("Ada will patch the leak at A8,")
-  voyage.set_alight("B5")
-  voyage.fly(1)
-  expect voyage.whereabouts().starts_with("B4 ")
-  expect voyage.story().last_items(2) == [
+  set_alight(edit voyage, "B5")
+  fly(edit voyage, 1)
+  expect whereabouts(voyage).starts_with("B4 ")
+  expect story(voyage).last_items(2) == [
     "Ada was cut off, and couldn't patch the leak at A8.",
     "Cleo will patch the leak at A8 instead.",
   ]
@@ -258,8 +242,8 @@ test "a hand who's caught in a fire steps aft, even into a dead end" {
 
 test "hands who have nowhere to step out of a fire read TRAPPED" {
   var voyage = calm()
-  for place in ["D7", "D8", "D9"] { voyage.set_alight(place) }
-  voyage.fly(ticks_per_minute)
+  for place in ["D7", "D8", "D9"] { set_alight(edit voyage, place) }
+  fly(edit voyage, ticks_per_minute)
   screen = flight_screen(voyage)
   for hand in ["Ada free", "Bram free", "Cleo TRAPPED", "Dov TRAPPED"] {
     expect screen.contains(hand)
@@ -268,7 +252,7 @@ test "hands who have nowhere to step out of a fire read TRAPPED" {
 
 test "a ship that's adrift is told how long she has, and each stalled engine gets one hand" {
   var voyage = with_stopped_engines()
-  voyage.fly(10 * ticks_per_minute)
+  fly(edit voyage, 10 * ticks_per_minute)
   expect flight_screen(voyage).contains("Adrift lost in 50 min")
   expect answer_to(edit voyage, "m").starts_with("Ada will mend the engine at E6,")
   expect answer_to(edit voyage, "m").starts_with("Cleo will mend the engine at E9,")

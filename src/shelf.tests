@@ -3,11 +3,10 @@ import sim
 import system { FakeDisk }
 import ./balance { Load }
 import ./captain
-import ./crew { Order }
 import ./grid
 import ./screen/player { Player }
 import ./shipyard
-import ./voyage { Voyage }
+import ./voyage { Voyage, finish_work, fly_to_end, order }
 
 with Fs, Disk, FileInfo, FileControl = FakeDisk.new()
 
@@ -16,7 +15,7 @@ fn new_shelf() -> Shelf {
   Shelf { folder: "saves" }
 }
 
-fn fly(edit company: Company, ticks: Int, seed: u64) {
+fn fly_recklessly(edit company: Company, ticks: Int, seed: u64) {
   var rng = random.new(seed)
   edit voyage = company.voyage else panic("there's no voyage")
   for _ in 0..ticks {
@@ -41,11 +40,11 @@ test "a voyage that's loaded carries on exactly as it would have" (
   var company = Company.new()
   if has_a_rack { company.design = shipyard.racked_starter([("B3", 3)]) }
   company.launch(seed)
-  fly(edit company, 2 * Int(ticks), seed)
+  fly_recklessly(edit company, 2 * Int(ticks), seed)
   shelf.save_voyage("storm", company)
   var loaded = shelf.load_voyage("storm")
-  fly(edit company, 100, seed)
-  fly(edit loaded, 100, seed)
+  fly_recklessly(edit company, 100, seed)
+  fly_recklessly(edit loaded, 100, seed)
   expect bytes.encode(loaded) == bytes.encode(company)
 }
 
@@ -72,7 +71,7 @@ test "what the first release saved still opens, and flies on as it did then" {
   wreck = shelf.load_voyage("dry").voyage else panic("there's no wreck")
   edit voyage = game.voyage else panic("there's no voyage")
   expect voyage.tick == 40 and wreck.ending == :adrift
-  while voyage.ending is none { voyage.advance() }
+  fly_to_end(edit voyage)
   expect voyage.journal.events == wreck.journal.events and voyage.hull.loads == wreck.hull.loads
   expect (voyage.distance, voyage.altitude, voyage.pitch)
     == (wreck.distance, wreck.altitude, wreck.pitch)
@@ -81,7 +80,7 @@ test "what the first release saved still opens, and flies on as it did then" {
 test "a voyage that the first release saved has a true inquest" {
   (company, throttle_waste) = each((old_shelf().load_voyage("dry"), 55), (old_shelf().resume(), 54))
   var voyage = company.voyage else panic("there's no voyage")
-  while voyage.ending is none { voyage.advance() }
+  fly_to_end(edit voyage)
   var player = Player.aboard(voyage)
 
   // The throttle's figure is an estimate for whatever was burned before the save.
@@ -96,7 +95,7 @@ test "a voyage that the first release saved has a true inquest" {
 test "a voyage that was saved in the thick of a storm still opens, and ends as it did then" {
   var voyage = old_voyage(each("first_storm", "second_storm"))
   expect voyage.tick == 594
-  while voyage.ending is none { voyage.advance() }
+  fly_to_end(edit voyage)
   expect voyage.ending == :ditched and voyage.tick == 789 and voyage.journal.events.size == 121
 
   // Her last engine stops halfway through a minute, and those releases didn't charge for that half.
@@ -123,7 +122,7 @@ test "orders that an earlier release left under way are carried out as they were
   expect voyage.tick == 34
   expect voyage.crew.filter_map(hand => hand.task?.order.phrase())
     == ["top up the cell at B3", "drop water from D4"]
-  while voyage.ending is none { voyage.advance() }
+  fly_to_end(edit voyage)
   expect voyage.journal.events[4..6].map(event => event.what.sentence()) == [
     "You had Ada top up the cell at B3 with 200 kg of lift.",
     "You had Bram drop 200 kg of water from D4.",
@@ -151,11 +150,9 @@ test "crates that an earlier release shifted stop counting as they're thrown ove
   ]
 
   for (place, count, homes) in steps {
-    for _ in 0..count {
-      _ = voyage.give(Order { job: :jettison, place: grid.named(place) })
-    }
+    for _ in 0..count { _ = voyage.give(order(:jettison, place)) }
 
-    while voyage.crew.any(hand => hand.task is not none) { voyage.advance() }
+    finish_work(edit voyage)
     expect crates_by_place(voyage.loads_without_shifts()) == homes
   }
 }

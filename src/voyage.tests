@@ -1,68 +1,247 @@
+// The helpers that stage a voyage, and then the tests of how she flies. The helpers are here since
+// only this module's tests can reach inside a Voyage, and any other tests can import them.
+// shipyard.tests has ships, captain.tests has captains, and screen/player.tests reads the screen.
 import ./company { Pay }
 import ./inquest
 import ./shipyard
 import ./balance
 import ./screen/player { Player, why }
 
+// Voyages to start from
+
 // A voyage in clear air all the way, where nothing happens unless a test does it.
-fn calm(take ship: Design = Design.starter(), route: Route = :maelstrom) -> Voyage {
+pub fn calm(take ship: Design = Design.starter(), route: Route = :maelstrom) -> Voyage {
   var voyage = Voyage.launch(ship, route, 1)
   voyage.legs = List.filled(voyage.legs.size, Weather.clear)
   voyage
 }
 
-fn Voyage.fly(edit self, ticks: Int) {
-  for _ in 0..ticks { @advance() }
+// She burns no fuel, so her weight only changes if a test changes it.
+pub fn with_stopped_engines(take ship: Design = Design.starter()) -> Voyage {
+  var voyage = calm(ship)
+  stall_engines(edit voyage)
+  voyage
 }
 
+pub fn iced(patches: [(Str, Size)]) -> Voyage {
+  var voyage = calm()
+  icing = begin_icing(edit voyage)
+  for (cell, weight) in patches { glaze(edit voyage, cell, icing, weight) }
+  voyage
+}
+
+pub fn in_weather(weather: Weather, seed: u64, take ship: Design = Design.starter()) -> Voyage {
+  var voyage = Voyage.launch(ship, :banks, seed)
+  voyage.weather_event = voyage.record(:entered(weather))
+  voyage.legs = List.filled(voyage.legs.size, weather)
+  voyage
+}
+
+pub fn reopened(voyage: Voyage) -> Voyage {
+  bytes.try_decode<Voyage>(bytes.encode(voyage)) else panic("it was refused")
+}
+
+// Flying on
+
+pub fn fly(edit voyage: Voyage, ticks: Int) {
+  for _ in 0..ticks { voyage.advance() }
+}
+
+// Flies a quarter of a minute at each of these settings.
+pub fn fly_at(edit voyage: Voyage, settings: [Throttle]) {
+  for throttle in settings {
+    voyage.set_throttle(throttle)
+    voyage.advance()
+  }
+}
+
+pub fn fly_to_end(edit voyage: Voyage) {
+  while voyage.ending is none { voyage.advance() }
+}
+
+pub fn finish_work(edit voyage: Voyage) {
+  while voyage.ending is none and voyage.crew.any(hand => hand.task is not none) {
+    voyage.advance()
+  }
+}
+
+// Skips to the tick in which she swings past 30°.
+pub fn skip_to_the_wreck(edit voyage: Voyage) {
+  voyage.pitch = voyage.hull.balance.trim().sign() * (breaking_pitch - 1)
+  voyage.advance()
+  expect voyage.ending == :broke_up
+}
+
+// Skips to the tick in which she meets the sea.
+pub fn skip_to_the_sea(edit voyage: Voyage) {
+  voyage.altitude = 1
+  voyage.advance()
+  expect voyage.ending == :ditched
+}
+
+// Giving orders
+
+pub fn order(job: crew.Job, place: Str) -> Order { Order { job, place: grid.named(place) } }
+
+pub fn shift(from: Str, to: Str) -> Order {
+  Order { ..order(:fetch_crate, from), destination: grid.named(to) }
+}
+
+// Gives an order, and flies until it has been carried out.
+pub fn carry_out(edit voyage: Voyage, order: Order) {
+  who = voyage.give(order).who
+  while voyage.ending is none and voyage.crew[who].task is not none { voyage.advance() }
+}
+
+// Does this job so many times at each place, a minute apart. Nobody walks, and no fuel is burned.
+pub fn stage(edit voyage: Voyage, job: crew.Job, places: [Str], times: Int) {
+  for place in places {
+    for _ in 0..times {
+      voyage.tick += ticks_per_minute
+      voyage.finish(0, order(job, place))
+    }
+  }
+}
+
+// Has a crate carried along its deck toward `to`, and put down at `stop`. Nobody walks.
+pub fn stage_shift(edit voyage: Voyage, from: Str, to: Str, stop: Str? = none) {
+  voyage.tick += ticks_per_minute
+  voyage.finish(0, shift(from, to))
+  event = voyage.crew[0].task.take()?.carrying else panic("no crate was picked up")
+  var at = grid.named(from)
+  end = grid.named(stop else to)
+  while at != end {
+    next = at + (end - at).sign()
+    voyage.move_crate(at, next, event)
+    at = next
+  }
+}
+
+// Doing her harm
+
 // The event of a brief brush with this weather, to be the cause of what a test stages.
-fn Voyage.brush_with(edit self, weather: Weather) -> EventId {
-  if @journal.events.find_where(event => event.what == :entered(weather)) is some(id) { return id }
-  event = @record(:entered(weather))
-  _ = @record(:entered(:clear))
+pub fn brush_with(edit voyage: Voyage, weather: Weather) -> EventId {
+  if voyage.journal.events.find_where(event => event.what == :entered(weather)) is some(id) {
+    return id
+  }
+
+  event = voyage.record(:entered(weather))
+  _ = voyage.record(:entered(:clear))
   event
 }
 
-fn Voyage.begin_icing(edit self) -> EventId { @record(:icing_began, @brush_with(:fog)) }
-
-fn Voyage.stall(edit self, name: Str) {
-  engine = grid.named(name)
-  icing = @icing_event else @begin_icing()
-  @icing_event = icing
-  @damage[engine].stall = @record(:stalled(engine), icing)
+pub fn drag_into_the_sea(edit voyage: Voyage) {
+  event = voyage.record(:downdraft(2000), brush_with(edit voyage, :gale))
+  voyage.downdraft = Downdraft { event, depth: 2000, ends: 9999 }
 }
 
-fn Voyage.stall_engines(edit self) {
-  for engine in @design.places_of(:engine) { @stall(grid.name_of(engine)) }
+// What tears it has a true cause in the log, which for pressure is a climb of its own.
+pub fn tear(edit voyage: Voyage, cell: Str, by: Tear = :gust) {
+  cause = match by {
+    :gust => brush_with(edit voyage, :gale)
+    :hail => brush_with(edit voyage, :hail)
+    :lightning => brush_with(edit voyage, :thunder)
+    :pressure => voyage.record(:rose_too_high, voyage.greatest_lightening())
+  }
+
+  voyage.tear_one_of([grid.named(cell)], by, cause)
+}
+
+// Lets a torn cell leak for so many ticks, while nothing else happens.
+pub fn leak_for(edit voyage: Voyage, cell: Str, ticks: Int) {
+  for _ in 0..ticks { voyage.leak_gas(grid.named(cell)) }
+}
+
+// A gust has torn this cell, and it has this much gas left.
+pub fn leak_down_to(edit voyage: Voyage, cell: Str, gas: Size) {
+  tear(edit voyage, cell)
+  leak = voyage.damage[grid.named(cell)].leak else panic("it isn't torn")
+  voyage.hull.change(grid.named(cell), leak.event, load => load.gas = gas)
+}
+
+pub fn leak_empty(edit voyage: Voyage, cell: Str) {
+  tear(edit voyage, cell)
+  while load(voyage, cell).gas > 0 { voyage.leak_gas(grid.named(cell)) }
+}
+
+pub fn begin_icing(edit voyage: Voyage) -> EventId {
+  voyage.record(:icing_began, brush_with(edit voyage, :fog))
 }
 
 // Ice only forms in fog, so this takes a calm voyage into some for a moment.
-fn glaze(edit voyage: Voyage, place: Str, icing: EventId, weight: Size) {
-  voyage.weather_event = voyage.brush_with(:fog)
+pub fn glaze(edit voyage: Voyage, place: Str, icing: EventId, weight: Size) {
+  voyage.weather_event = brush_with(edit voyage, :fog)
   voyage.legs[voyage.leg()] = :fog
   voyage.add_ice(grid.named(place), icing, weight)
   voyage.legs[voyage.leg()] = :clear
 }
 
-fn Voyage.drag_into_the_sea(edit self) {
-  event = @record(:downdraft(2000), @brush_with(:gale))
-  @downdraft = Downdraft { event, depth: 2000, ends: 9999 }
+pub fn stall(edit voyage: Voyage, name: Str) {
+  engine = grid.named(name)
+  icing = voyage.icing_event else begin_icing(edit voyage)
+  voyage.icing_event = icing
+  voyage.damage[engine].stall = voyage.record(:stalled(engine), icing)
 }
 
-fn Voyage.fly_to_end(edit self) {
-  while @ending is none { @advance() }
+pub fn stall_engines(edit voyage: Voyage) {
+  for engine in voyage.design.places_of(:engine) { stall(edit voyage, grid.name_of(engine)) }
 }
 
-// She burns no fuel, so her weight only changes if a test changes it.
-fn with_stopped_engines(take ship: Design = Design.starter()) -> Voyage {
-  var voyage = calm(ship)
-  voyage.stall_engines()
-  voyage
+pub fn set_alight(edit voyage: Voyage, place: Str) {
+  voyage.ignite(grid.named(place), :lightning, brush_with(edit voyage, :thunder))
 }
 
-fn Voyage.reopened(self) -> Voyage {
-  bytes.try_decode<Voyage>(bytes.encode(self)) else panic("it was refused")
+pub fn overheat(edit voyage: Voyage, engine: Str) {
+  voyage.ignite(grid.named(engine), :overheating, voyage.throttle_event)
 }
+
+pub fn burning_for(edit voyage: Voyage, name: Str, ticks: Size) {
+  set_alight(edit voyage, name)
+  if edit voyage.damage[grid.named(name)].fire is some(fire) { fire.age = ticks }
+}
+
+// A fire that runs along this path, and is put out behind it, so that only its end is blamed.
+pub fn run_fire_along(edit voyage: Voyage, path: [Place]) {
+  voyage.ignite(path[0], :lightning, brush_with(edit voyage, :thunder))
+  for at in 1..path.size {
+    fire = voyage.damage[path[at - 1]].fire.take() else panic("it's not alight")
+    voyage.ignite(path[at], :spread_from(path[at - 1]), fire.event)
+  }
+}
+
+// Skips to the end of a fire here, which lightning starts if there isn't one.
+pub fn burn_away(edit voyage: Voyage, name: Str) {
+  place = grid.named(name)
+  if voyage.damage[place].fire is none { set_alight(edit voyage, name) }
+  part = voyage.design.part_at(place) else panic("there's no part")
+  voyage.burn_out(place, part, voyage.damage[place].fire else panic("it can't burn"))
+}
+
+pub fn quench_fires(edit voyage: Voyage) {
+  for edit damage in voyage.damage { damage.fire = none }
+}
+
+// Looking at her
+
+pub fn load(voyage: Voyage, place: Str) -> balance.Load { voyage.hull.loads[grid.named(place)] }
+
+pub fn ice(voyage: Voyage) -> Int { voyage.hull.total(load => load.ice) }
+
+pub fn whereabouts(voyage: Voyage) -> Text {
+  voyage.crew.map(hand => grid.name_of(hand.place)).join(" ")
+}
+
+pub fn story(voyage: Voyage) -> List<Text> {
+  voyage.journal.events.map(event => event.what.sentence())
+}
+
+// The last event that this is true of, then its cause, and so on.
+pub fn chain_to(voyage: Voyage, is_wanted: fn(Happening) -> Bool) -> List<Text> {
+  last = voyage.journal.events.find_last_where(event => is_wanted(event.what)) else return []
+  voyage.journal.chain(last).map(id => voyage.journal.events[id].what.sentence())
+}
+
+// How she flies
 
 test "any ship first flies as forecast" (seed: u64, route: Route) {
   ship = shipyard.any_ship(seed)
@@ -70,12 +249,12 @@ test "any ship first flies as forecast" (seed: u64, route: Route) {
   var voyage = Voyage.launch(ship, route, seed)
 
   // Until the engines first draw fuel, nothing at all has changed.
-  voyage.fly(ticks_per_minute - 1)
+  fly(edit voyage, ticks_per_minute - 1)
   expect (voyage.altitude, voyage.pitch, voyage.airspeed())
     == (outlook.height, outlook.trim, outlook.airspeed)
 
   // After that, only the fuel has.
-  voyage.fly(3 * ticks_per_minute)
+  fly(edit voyage, 3 * ticks_per_minute)
   burned = 3 * ship.places_of(:engine).size * Throttle.cruise.burn
   expect voyage.hull.balance.spare_lift() == outlook.balance.spare_lift() + burned
   expect 0 <= voyage.altitude - outlook.height <= 2 * burned
@@ -83,7 +262,7 @@ test "any ship first flies as forecast" (seed: u64, route: Route) {
 
 test "burning fuel leaves the ship lighter and higher, and still level" {
   var voyage = calm()
-  voyage.fly(100 * ticks_per_minute)
+  fly(edit voyage, 100 * ticks_per_minute)
   expect voyage.fuel() == 1500 - 400 and voyage.settling_height() == 1466
   expect voyage.altitude > 1450 and voyage.pitch == 0
 }
@@ -91,9 +270,9 @@ test "burning fuel leaves the ship lighter and higher, and still level" {
 test "a calm crossing ends in a landing, after which nothing moves" {
   var voyage = calm()
   voyage.legs.truncate(2)
-  voyage.fly_to_end()
+  fly_to_end(edit voyage)
   expect voyage.ending == :landed and voyage.tick / ticks_per_minute == 35
-  voyage.fly(10)
+  fly(edit voyage, 10)
   expect voyage.tick / ticks_per_minute == 35
 }
 
@@ -102,43 +281,33 @@ test "the fuel lasts as long as forecast, and a ship without any is lost in an h
   for tank in ship.places_of(:fuel) { ship.change_fill(tank, -4) }
   for tank in ship.places_of(:hold) { ship.change_fill(tank, 2) }
   var voyage = calm(ship)
-  voyage.fly(Forecast.of(ship).endurance * ticks_per_minute - 1)
+  fly(edit voyage, Forecast.of(ship).endurance * ticks_per_minute - 1)
   expect voyage.fuel() > 0
-  voyage.fly(1)
+  fly(edit voyage, 1)
   expect voyage.fuel() == 0 and voyage.airspeed() == 0
-  voyage.fly_to_end()
+  fly_to_end(edit voyage)
   expect voyage.ending == :adrift and voyage.tick == (75 + 60) * ticks_per_minute - 1
 }
 
 test "full throttle is faster, and burns twice the fuel" {
   var voyage = calm()
   voyage.set_throttle(:full)
-  voyage.fly(10 * ticks_per_minute)
+  fly(edit voyage, 10 * ticks_per_minute)
   expect voyage.airspeed() == 81 and voyage.fuel() == 1500 - 80
 }
 
 // Orders
-
-fn order(job: crew.Job, place: Str) -> Order { Order { job, place: grid.named(place) } }
-
-fn Voyage.load(self, place: Str) -> balance.Load { @hull.loads[grid.named(place)] }
-
-fn Voyage.whereabouts(self) -> Text { @crew.map(hand => grid.name_of(hand.place)).join(" ") }
-
-fn Voyage.finish_work(edit self) {
-  while @ending is none and @crew.any(hand => hand.task is not none) { @advance() }
-}
 
 test "a hand arrives exactly when promised, and their weight goes with them" {
   var voyage = calm()
 
   // Ada takes one step aft, two ladders and two more steps.
   expect voyage.give(order(:stand, "B4")) == Assignment { who: 0, ticks: 2 * 7 }
-  voyage.fly(13)
-  expect voyage.whereabouts() == "B5 D7 D8 D8"
-  voyage.fly(1)
-  expect voyage.whereabouts() == "B4 D7 D8 D8"
-  expect voyage.load("B4").crew == 80 and voyage.load("D7").crew == 80
+  fly(edit voyage, 13)
+  expect whereabouts(voyage) == "B5 D7 D8 D8"
+  fly(edit voyage, 1)
+  expect whereabouts(voyage) == "B4 D7 D8 D8"
+  expect load(voyage, "B4").crew == 80 and load(voyage, "D7").crew == 80
   expect voyage.hull.balance.trim() > 0
 }
 
@@ -146,10 +315,10 @@ test "dropping water aft lifts the ship and her tail, and venting aft sinks both
   var light = calm(), heavy = calm()
   _ = light.give(order(:drop_water, "D4"))
   _ = heavy.give(order(:vent, "A4"))
-  light.fly(100)
-  heavy.fly(100)
-  expect light.load("D4").water == 800 and light.altitude > 1300 and light.pitch < 0
-  expect heavy.load("A4").gas == 675 and heavy.settling_height() < 1216 and heavy.pitch > 0
+  fly(edit light, 100)
+  fly(edit heavy, 100)
+  expect load(light, "D4").water == 800 and light.altitude > 1300 and light.pitch < 0
+  expect load(heavy, "A4").gas == 675 and heavy.settling_height() < 1216 and heavy.pitch > 0
 }
 
 test "an order is refused at once when everyone is busy, until someone is recalled" {
@@ -174,72 +343,35 @@ test "hands who share a tank take no more than it holds" {
   ship.change_fill(grid.named("D4"), -4)
   var voyage = calm(ship)
   for _ in 0..4 { _ = voyage.give(order(:drop_water, "D4")) }
-  voyage.fly(40)
-  expect voyage.load("D4").water == 0 and voyage.crew.all(hand => hand.task is none)
+  fly(edit voyage, 40)
+  expect load(voyage, "D4").water == 0 and voyage.crew.all(hand => hand.task is none)
   expect voyage.journal.events.count(event => event.what is :dropped_water(_, _, _)) == 1
 }
 
 // Leaks and downdrafts
 
-// What tears it has a true cause in the log, which for pressure is a climb of its own.
-fn Voyage.tear(edit self, cell: Str, by: Tear = :gust) {
-  cause = match by {
-    :gust => @brush_with(:gale)
-    :hail => @brush_with(:hail)
-    :lightning => @brush_with(:thunder)
-    :pressure => @record(:rose_too_high, @greatest_lightening())
-  }
-
-  @tear_one_of([grid.named(cell)], by, cause)
-}
-
-// Lets a torn cell leak for so many ticks, while nothing else happens.
-fn Voyage.leak_for(edit self, cell: Str, ticks: Int) {
-  for _ in 0..ticks { @leak_gas(grid.named(cell)) }
-}
-
-fn Voyage.leak_empty(edit self, cell: Str) {
-  @tear(cell)
-  while @load(cell).gas > 0 { @leak_gas(grid.named(cell)) }
-}
-
-fn Voyage.story(self) -> List<Text> { @journal.events.map(event => event.what.sentence()) }
-
-// The last event that this is true of, then its cause, and so on.
-fn Voyage.chain_to(self, is_wanted: fn(Happening) -> Bool) -> List<Text> {
-  last = @journal.events.find_last_where(event => is_wanted(event.what)) else return []
-  @journal.chain(last).map(id => @journal.events[id].what.sentence())
-}
-
-fn in_weather(weather: Weather, seed: u64, take ship: Design = Design.starter()) -> Voyage {
-  var voyage = Voyage.launch(ship, :banks, seed)
-  voyage.weather_event = voyage.record(:entered(weather))
-  voyage.legs = List.filled(voyage.legs.size, weather)
-  voyage
-}
-
 test "a torn cell aft sinks the tail, until it's empty" {
   var voyage = calm()
-  voyage.tear("B3")
-  voyage.fly(250)
-  expect voyage.load("B3").gas == 0 and voyage.damage[grid.named("B3")].leak is none
+  tear(edit voyage, "B3")
+  fly(edit voyage, 250)
+  expect load(voyage, "B3").gas == 0 and voyage.damage[grid.named("B3")].leak is none
   expect voyage.pitch > 100 and voyage.altitude < 800
-  expect voyage.story().last() == "The cell at B3 has no gas left."
+  expect story(voyage).last() == "The cell at B3 has no gas left."
 }
 
 test "a patch stops the leak, and the gas that was lost stays lost" {
   var voyage = calm()
-  voyage.tear("C7")
+  tear(edit voyage, "C7")
   picked = voyage.give(order(:patch, "C7"))
-  voyage.fly(100)
-  expect voyage.load("C7").gas
+  fly(edit voyage, 100)
+  expect load(voyage, "C7").gas
     == 750 - Tear.gust.rate * (picked.ticks + Person.ada.ticks_for(:patch))
-  expect voyage.chain_to(what => what is :patched(_, _))[1] == "A gust tore the cell at C7."
+  expect chain_to(voyage, what => what is :patched(_, _))[1] == "A gust tore the cell at C7."
 }
 
 test "hail only tears cells that are open to the sky" (seed: u64) {
   var voyage = in_weather(:hail, seed)
-  voyage.fly(150)
+  fly(edit voyage, 150)
   for event in voyage.journal.events {
     if event.what is :torn(place, _) {
       expect grid.name_of(place) is "B3" | "B12" or grid.deck_of(place) == 0
@@ -249,12 +381,12 @@ test "hail only tears cells that are open to the sky" (seed: u64) {
 
 test "a downdraft pulls the ship down for a while, and leaves her balance alone" {
   var voyage = calm()
-  voyage.weather_event = voyage.brush_with(:gale)
+  voyage.weather_event = brush_with(edit voyage, :gale)
   voyage.start_downdraft()
   expect voyage.hull.balance.float_height() == 1133 and voyage.settling_height() < 1000
-  voyage.fly(40)
+  fly(edit voyage, 40)
   expect voyage.altitude < 1050
-  voyage.fly(40)
+  fly(edit voyage, 40)
   expect voyage.downdraft is none
 }
 
@@ -262,14 +394,14 @@ test "dropping too much water sends her up until her cells split" {
   var voyage = calm()
 
   // After an hour, she has burned more fuel than any one of the drops weighs.
-  voyage.fly(each(0, 60 * ticks_per_minute))
+  fly(edit voyage, each(0, 60 * ticks_per_minute))
   for _ in 0..4 {
     for tank in ["D4", "D11"] { _ = voyage.give(order(:drop_water, tank)) }
-    voyage.fly(20)
+    fly(edit voyage, 20)
   }
 
   while voyage.damage.all(damage => damage.leak is none) { voyage.advance() }
-  chain = voyage.chain_to(what => what is :torn(_, :pressure))
+  chain = chain_to(voyage, what => what is :torn(_, :pressure))
   expect chain.size == 3 and chain[1].contains("past 2,000 m") and chain[2].contains("drop 200 kg")
 }
 
@@ -277,41 +409,39 @@ test "water and crates that are thrown overboard count together toward a climb" 
   var voyage = calm()
 
   // She burns 280 kg, which is more than either and less than both.
-  voyage.fly(70 * ticks_per_minute)
-  voyage.carry_out(order(:jettison, "D5"))
-  voyage.carry_out(order(:drop_water, "D11"))
+  fly(edit voyage, 70 * ticks_per_minute)
+  carry_out(edit voyage, order(:jettison, "D5"))
+  carry_out(edit voyage, order(:drop_water, "D11"))
   voyage.altitude = 2100
-  voyage.fly(1)
-  expect voyage.chain_to(what => what is :rose_too_high)[1].contains("drop 200 kg of water")
+  fly(edit voyage, 1)
+  expect chain_to(voyage, what => what is :rose_too_high)[1].contains("drop 200 kg of water")
 }
 
 // Ice
 
-fn Voyage.ice(self) -> Int { @hull.total(load => load.ice) }
-
 test "ice weighs the ship down, mostly by the bow" {
   var voyage = in_weather(:fog, 1)
-  voyage.fly(80)
-  expect voyage.ice() == 80 * 11 and voyage.settling_height() < 650 and voyage.pitch < -20
+  fly(edit voyage, 80)
+  expect ice(voyage) == 80 * 11 and voyage.settling_height() < 650 and voyage.pitch < -20
 }
 
 test "ice melts in clear air, and in fog that's low enough" {
   var clearing = in_weather(:fog, 1)
-  clearing.fly(20)
+  fly(edit clearing, 20)
   var low = copy clearing
   low.altitude = freezing_height - 100
-  low.fly(10)
-  expect low.ice() == 20 * 11 - 10 * melting_rate
+  fly(edit low, 10)
+  expect ice(low) == 20 * 11 - 10 * melting_rate
 
   clearing.legs = List.filled(clearing.legs.size, Weather.clear)
-  clearing.fly(110)
-  expect clearing.ice() == 0 and clearing.glazes.is_empty()
+  fly(edit clearing, 110)
+  expect ice(clearing) == 0 and clearing.glazes.is_empty()
 }
 
 test "chipping clears three columns, and credits the fog that left each part of the ice" {
   var voyage = calm()
-  first = voyage.begin_icing()
-  second = voyage.begin_icing()
+  first = begin_icing(edit voyage)
+  second = begin_icing(edit voyage)
   glaze(edit voyage, "A10", first, 50)
   glaze(edit voyage, "A11", second, 60)
   glaze(edit voyage, "B12", first, 70)
@@ -322,69 +452,49 @@ test "chipping clears three columns, and credits the fog that left each part of 
 
 test "a stalled engine gives no speed and burns no fuel until it's mended" {
   var voyage = calm()
-  voyage.stall("E6")
-  voyage.fly(4)
+  stall(edit voyage, "E6")
+  fly(edit voyage, 4)
   expect voyage.airspeed() == 45 and voyage.fuel() == 1498
   _ = voyage.give(order(:mend, "E6"))
-  voyage.fly(40)
+  fly(edit voyage, 40)
   expect voyage.running_engines().size == 2
 }
 
 // Fire
 
-fn Voyage.set_alight(edit self, place: Str) {
-  @ignite(grid.named(place), :lightning, @brush_with(:thunder))
-}
-
-// Skips to the end of a fire here, which lightning starts if there isn't one.
-fn Voyage.burn_away(edit self, name: Str) {
-  place = grid.named(name)
-  if @damage[place].fire is none { @set_alight(name) }
-  part = @design.part_at(place) else panic("there's no part")
-  @burn_out(place, part, @damage[place].fire else panic("it can't burn"))
-}
-
-fn Voyage.quench_fires(edit self) {
-  for edit damage in @damage { damage.fire = none }
-}
-
-fn Voyage.overheat(edit self, engine: Str) {
-  @ignite(grid.named(engine), :overheating, @throttle_event)
-}
-
 test "a fire that's left alone spreads and destroys cells, and each loss goes back to the spark" {
   var voyage = calm()
-  voyage.set_alight("A7")
-  voyage.fly(160)
-  expect voyage.load("A7") == Load { frame: 140 }
-  chain = voyage.chain_to(what => what is :burnt_out(_, _))
+  set_alight(edit voyage, "A7")
+  fly(edit voyage, 160)
+  expect load(voyage, "A7") == Load { frame: 140 }
+  chain = chain_to(voyage, what => what is :burnt_out(_, _))
   expect chain.size > 3 and chain[1].starts_with("Fire spread")
   expect chain[chain.size - 2] == "Lightning set fire to the gas cell at A7."
 }
 
 test "a fire that's put out in time only costs the gas that it burned" {
   var voyage = calm()
-  voyage.set_alight("A7")
+  set_alight(edit voyage, "A7")
   ticks = voyage.give(order(:fight_fire, "A7")).ticks + Person.ada.ticks_for(:fight_fire)
-  voyage.fly(200)
+  fly(edit voyage, 200)
   expect voyage.damage.all(damage => damage == Damage {})
-    and voyage.load("A7").gas == 750 - burning_rate * ticks
+    and load(voyage, "A7").gas == 750 - burning_rate * ticks
 }
 
 test "helium and water don't burn" {
   var ship = Design.starter()
   ship.fit(grid.named("A7"), :helium)
   var voyage = calm(ship)
-  voyage.set_alight("A7")
-  voyage.set_alight("D4")
+  set_alight(edit voyage, "A7")
+  set_alight(edit voyage, "D4")
   expect voyage.damage.all(damage => damage.fire is none)
 }
 
 test "the crew go the long way round a fire, and are refused when both ways are blocked" {
   var voyage = calm()
-  voyage.set_alight("C6")
+  set_alight(edit voyage, "C6")
   expect voyage.give(order(:stand, "B5")) == Assignment { who: 0, ticks: 2 * 10 }
-  voyage.set_alight("C9")
+  set_alight(edit voyage, "C9")
   expect voyage.give(order(:stand, "B5")) fails Refusal.no_safe_route
 }
 
@@ -392,10 +502,10 @@ test "a hand who's cut off says so at once, and one who's already aloft takes ov
   var voyage = calm()
   voyage.move_hand(3, grid.named("B11"))
   expect voyage.give(order(:stand, "B5")).who == 0
-  voyage.set_alight("C6")
-  voyage.set_alight("C9")
-  voyage.fly(1)
-  expect voyage.chain_to(what => what is :took_over(_, _)).first_items(3) == [
+  set_alight(edit voyage, "C6")
+  set_alight(edit voyage, "C9")
+  fly(edit voyage, 1)
+  expect chain_to(voyage, what => what is :took_over(_, _)).first_items(3) == [
     "Dov will go to B5 instead.",
     "Ada was cut off, and couldn't go to B5.",
     "Lightning set fire to the walkway at C6.",
@@ -404,54 +514,50 @@ test "a hand who's cut off says so at once, and one who's already aloft takes ov
 
 test "hands jump out of a burning cabin, and bail out if they're trapped in it" {
   var voyage = calm()
-  voyage.set_alight("D7")
-  voyage.fly(1)
-  expect voyage.whereabouts() == "D6 D6 D8 D8"
+  set_alight(edit voyage, "D7")
+  fly(edit voyage, 1)
+  expect whereabouts(voyage) == "D6 D6 D8 D8"
 
   var trapped = calm()
-  for place in ["D8", "D7", "D9"] { trapped.set_alight(place) }
-  trapped.fly(120)
-  expect not trapped.crew.any(hand => hand.person is :cleo | :dov) and trapped.load("D8").crew == 0
+  for place in ["D8", "D7", "D9"] { set_alight(edit trapped, place) }
+  fly(edit trapped, 120)
+  expect not trapped.crew.any(hand => hand.person is :cleo | :dov) and load(trapped, "D8").crew == 0
 }
 
 test "engines that are kept at full throttle catch fire" {
   var voyage = calm()
   voyage.set_throttle(:full)
   while voyage.ending is none and voyage.running_engines().size == 2 { voyage.advance() }
-  expect voyage.chain_to(what => what is :caught_fire(_, :engine, _))[1]
+  expect chain_to(voyage, what => what is :caught_fire(_, :engine, _))[1]
     == "The engines were set to full."
 }
 
 // Cargo
 
-fn shift(from: Str, to: Str) -> Order {
-  Order { ..order(:fetch_crate, from), destination: grid.named(to) }
-}
-
 test "a crate's weight travels with its carrier, and ends up tipping the ship" {
   var voyage = calm()
   _ = voyage.give(shift("D5", "D10"))
-  voyage.fly(2 * 2 + 4 + 3 * 2)
-  expect voyage.load("D5").cargo == 300 and voyage.load("D8").cargo == 150
+  fly(edit voyage, 2 * 2 + 4 + 3 * 2)
+  expect load(voyage, "D5").cargo == 300 and load(voyage, "D8").cargo == 150
   expect voyage.loose_crates(grid.named("D8")) == 0
-  voyage.fly(30)
-  expect voyage.load("D10").cargo == 600 and voyage.crates_aboard() == 6 and voyage.pitch < -20
+  fly(edit voyage, 30)
+  expect load(voyage, "D10").cargo == 600 and voyage.crates_aboard() == 6 and voyage.pitch < -20
 }
 
 test "a crate that's put down on the way can be picked up again" {
   var voyage = calm()
   _ = voyage.give(shift("D5", "D10"))
-  voyage.fly(2 * 2 + 4 + 2)
+  fly(edit voyage, 2 * 2 + 4 + 2)
   voyage.recall(0)
   expect voyage.loose_crates(grid.named("D6")) == 1
   _ = voyage.give(order(:jettison, "D6"))
-  voyage.fly(6)
-  expect voyage.crates_aboard() == 5 and voyage.load("D6").cargo == 0
+  fly(edit voyage, 6)
+  expect voyage.crates_aboard() == 5 and load(voyage, "D6").cargo == 0
 }
 
 test "nobody is sent for a crate if the way on to its hold is on fire" {
   var voyage = calm()
-  voyage.set_alight("D9")
+  set_alight(edit voyage, "D9")
   expect voyage.give(shift("D5", "D10")) fails Refusal.no_safe_route
 }
 
@@ -461,12 +567,12 @@ fn Voyage.depths(self) -> List<Size> { inquest.findings(self).map(finding => fin
 
 test "a sinking is put down to the leaks, and not to a fire that was put out or ice that melted" {
   var voyage = calm()
-  glaze(edit voyage, "A7", voyage.begin_icing(), 100)
-  voyage.set_alight("D5")
+  glaze(edit voyage, "A7", begin_icing(edit voyage), 100)
+  set_alight(edit voyage, "D5")
   _ = voyage.give(order(:fight_fire, "D5"))
-  voyage.fly(60)
-  for cell in ["C7", "C8", "A7"] { voyage.tear(cell) }
-  voyage.fly_to_end()
+  fly(edit voyage, 60)
+  for cell in ["C7", "C8", "A7"] { tear(edit voyage, cell) }
+  fly_to_end(edit voyage)
   expect voyage.ending == :ditched
   expect why(voyage) == [
     "0:15 Flew into a gale.",
@@ -479,10 +585,10 @@ test "a sinking is put down to the leaks, and not to a fire that was put out or 
 
 test "a broken keel is put down to what tipped her that way, and not to a leak at the other end" {
   var voyage = calm()
-  voyage.tear("A10", :hail)
-  for cell in ["B3", "A4", "C4"] { voyage.tear(cell) }
+  tear(edit voyage, "A10", :hail)
+  for cell in ["B3", "A4", "C4"] { tear(edit voyage, cell) }
   for _ in 0..2 { _ = voyage.give(order(:drop_water, "D11")) }
-  voyage.fly_to_end()
+  fly_to_end(edit voyage)
   expect voyage.ending == :broke_up and voyage.pitch > 0
   rows = why(voyage)
   expect rows.size == voyage.depths().size and rows[0] == "0:00 Flew into a gale."
@@ -493,15 +599,15 @@ test "a broken keel is put down to what tipped her that way, and not to a leak a
 
 test "a downdraft is blamed when it's what puts a low ship in the sea" {
   var voyage = calm()
-  voyage.drag_into_the_sea()
-  voyage.fly_to_end()
+  drag_into_the_sea(edit voyage)
+  fly_to_end(edit voyage)
   expect why(voyage)
     == ["0:00 Flew into a gale.", "0:00 └ A downdraft began to drag her down by 2000 m. -2,000 m"]
 }
 
 test "drifting with fuel aboard is put down to what stopped each engine" {
   var iced = with_stopped_engines()
-  iced.fly_to_end()
+  fly_to_end(edit iced)
   expect why(iced) == [
     "0:00 Flew into freezing fog.",
     "0:00 └ Ice began to build up on the hull.",
@@ -513,31 +619,31 @@ test "drifting with fuel aboard is put down to what stopped each engine" {
 
 test "a fire that kept the crew from a leak is part of the story" {
   var voyage = calm()
-  for cell in ["A6", "A7", "A8", "A9"] { voyage.tear(cell) }
+  for cell in ["A6", "A7", "A8", "A9"] { tear(edit voyage, cell) }
   _ = voyage.give(order(:patch, "A7"))
-  for ladder in ["C6", "C9"] { voyage.set_alight(ladder) }
-  voyage.fly_to_end()
+  for ladder in ["C6", "C9"] { set_alight(edit voyage, ladder) }
+  fly_to_end(edit voyage)
   expect why(voyage).find("0:00 └ Ada was cut off, and couldn't patch the leak at A7.") is some(at)
     and voyage.depths()[at] == 2
 }
 
 test "a fire that only kept the crew from a harmless trouble isn't part of the story" {
   var voyage = calm()
-  voyage.drag_into_the_sea()
-  voyage.stall("E6")
+  drag_into_the_sea(edit voyage)
+  stall(edit voyage, "E6")
   _ = voyage.record(:turned_back(:ada, order(:mend, "E6")))
-  voyage.fly_to_end()
+  fly_to_end(edit voyage)
   expect why(voyage)
     == ["0:00 Flew into a gale.", "0:00 └ A downdraft began to drag her down by 2000 m. -2,000 m"]
 }
 
 test "a hand who couldn't reach an engine is only in the story if that stall set her adrift" {
   var voyage = calm()
-  voyage.stall("E6")  // This one is over before she drifts.
-  voyage.stall("E9")
+  stall(edit voyage, "E6")  // This one is over before she drifts.
+  stall(edit voyage, "E9")
   for engine in ["E6", "E9"] { _ = voyage.record(:turned_back(:ada, order(:mend, engine))) }
-  voyage.stall("E6")
-  voyage.fly_to_end()
+  stall(edit voyage, "E6")
+  fly_to_end(edit voyage)
   expect why(voyage).filter(row => row.contains("cut off"))
     == ["0:00 Ada was cut off, and couldn't mend the engine at E9."]
 }
@@ -552,29 +658,20 @@ fn Voyage.indents(self) -> List<Int?> {
 test "a tear after ten hours isn't drawn below the tear before it" {
   var voyage = calm()
   voyage.tick = 599 * ticks_per_minute
-  voyage.tear("A7")
-  voyage.fly(2 * ticks_per_minute)
-  for cell in ["A8", "C7"] { voyage.tear(cell) }
-  voyage.fly_to_end()
+  tear(edit voyage, "A7")
+  fly(edit voyage, 2 * ticks_per_minute)
+  for cell in ["A8", "C7"] { tear(edit voyage, cell) }
+  fly_to_end(edit voyage)
   [none, some(first), second, third] = voyage.indents() else panic("there aren't four lines")
   expect second == first and third == first
 }
 
-// A fire that runs along this path, and is put out behind it, so that only its end is blamed.
-fn Voyage.run_fire_along(edit self, path: [Place]) {
-  @ignite(path[0], :lightning, @brush_with(:thunder))
-  for at in 1..path.size {
-    fire = @damage[path[at - 1]].fire.take() else panic("it's not alight")
-    @ignite(path[at], :spread_from(path[at - 1]), fire.event)
-  }
-}
-
 test "each step of a fire that ran the length of the ship is drawn below the last" {
   var voyage = calm()
-  voyage.run_fire_along(List.filled_by(10, at => grid.named("B{3 + at}")))
-  voyage.fly(1)
-  voyage.drag_into_the_sea()
-  voyage.skip_to_the_sea()
+  run_fire_along(edit voyage, List.filled_by(10, at => grid.named("B{3 + at}")))
+  fly(edit voyage, 1)
+  drag_into_the_sea(edit voyage)
+  skip_to_the_sea(edit voyage)
   indents = voyage.indents().last_items(10).filter_map(indent => indent)
   expect indents == List.filled_by(10, at => indents[0] + at)
 }
@@ -591,58 +688,28 @@ test "at any hour and any depth up to 30, each line is drawn as far in as it's d
       path.push(rng.choice(onward) else break)
     }
 
-    voyage.run_fire_along(path)
-    voyage.fly(1)
-    voyage.quench_fires()
+    run_fire_along(edit voyage, path)
+    fly(edit voyage, 1)
+    quench_fires(edit voyage)
   }
 
-  voyage.drag_into_the_sea()
-  voyage.skip_to_the_sea()
+  drag_into_the_sea(edit voyage)
+  skip_to_the_sea(edit voyage)
   indents = voyage.indents()
   first_step = indents[1] else panic("the second line isn't indented")
   expect indents.map(indent => if indent is some(column) { column - first_step + 1 } else { 0 })
     == inquest.findings(voyage).map(finding => finding.depth)
 }
 
-// Gives an order, and flies until it has been carried out.
-fn Voyage.carry_out(edit self, order: Order) {
-  who = @give(order).who
-  while @ending is none and @crew[who].task is not none { @advance() }
-}
-
-// Does this job so many times at each place, a minute apart. Nobody walks, and no fuel is burned.
-fn Voyage.stage(edit self, job: crew.Job, places: [Str], times: Int) {
-  for place in places {
-    for _ in 0..times {
-      @tick += ticks_per_minute
-      @finish(0, order(job, place))
-    }
-  }
-}
-
-// Skips to the tick in which she swings past 30°.
-fn Voyage.skip_to_the_wreck(edit self) {
-  @pitch = @hull.balance.trim().sign() * (breaking_pitch - 1)
-  @advance()
-  expect @ending == :broke_up
-}
-
-// Skips to the tick in which she meets the sea.
-fn Voyage.skip_to_the_sea(edit self) {
-  @altitude = 1
-  @advance()
-  expect @ending == :ditched
-}
-
 fn sunk_by_hail_and_vents(count: Int) -> Voyage {
   var voyage = calm()
-  for cell in ["A7", "A8"] { voyage.tear(cell, :hail) }
+  for cell in ["A7", "A8"] { tear(edit voyage, cell, :hail) }
   for turn in 0..count {
     voyage.altitude = 1500  // This keeps her aloft until the last order.
-    voyage.carry_out(order(:vent, ["A6", "A9", "A5", "A10"][turn % 4]))
+    carry_out(edit voyage, order(:vent, ["A6", "A9", "A5", "A10"][turn % 4]))
   }
 
-  voyage.fly_to_end()
+  fly_to_end(edit voyage)
   voyage
 }
 
@@ -661,9 +728,9 @@ test "many vents are one cause, which is ranked by their total" {
 
 test "a lone vent has its own line" {
   var voyage = calm()
-  for cell in ["A6", "A7", "A8", "A9"] { voyage.tear(cell) }
-  voyage.carry_out(order(:vent, "A5"))
-  voyage.fly_to_end()
+  for cell in ["A6", "A7", "A8", "A9"] { tear(edit voyage, cell) }
+  carry_out(edit voyage, order(:vent, "A5"))
+  fly_to_end(edit voyage)
   expect why(voyage).last() == "0:04 You had Ada vent 75 kg of lift from A5. -75 kg"
 }
 
@@ -675,10 +742,10 @@ test "the whole log still lists every vent" {
 
 test "drops of water that helped to snap her keel are one cause" {
   var voyage = calm()
-  voyage.fly(160 * ticks_per_minute)
-  for cell in ["A4", "A5", "A6"] { voyage.tear(cell) }
-  for _ in 0..5 { voyage.carry_out(order(:drop_water, "D11")) }
-  voyage.fly_to_end()
+  fly(edit voyage, 160 * ticks_per_minute)
+  for cell in ["A4", "A5", "A6"] { tear(edit voyage, cell) }
+  for _ in 0..5 { carry_out(edit voyage, order(:drop_water, "D11")) }
+  fly_to_end(edit voyage)
   expect inquest.blames(voyage).count(blame => blame.cause is :orders(:dropping_water, _)) == 1
   expect why(voyage) == [
     "2:40 Flew into a gale.",
@@ -694,10 +761,10 @@ fn after_dropping_all_her_water(seed: u64) -> Voyage {
   var voyage = calm()
   voyage.rng = random.new(seed)
   for _ in 0..5 {
-    for tank in ["D4", "D11"] { voyage.carry_out(order(:drop_water, tank)) }
+    for tank in ["D4", "D11"] { carry_out(edit voyage, order(:drop_water, tank)) }
   }
 
-  voyage.fly_to_end()
+  fly_to_end(edit voyage)
   voyage
 }
 
@@ -729,12 +796,12 @@ test "each kind of order has its own line" {
   var ship = Design.starter()
   ship.change_fill(grid.named("D10"), 1)
   var voyage = calm(ship)
-  for _ in 0..2 { voyage.carry_out(shift("D10", "D5")) }
-  for _ in 0..2 { voyage.carry_out(order(:jettison, "D10")) }
-  for _ in 0..2 { voyage.carry_out(order(:drop_water, "D11")) }
-  for _ in 0..2 { voyage.carry_out(order(:vent, "A4")) }
-  voyage.tear("B3")
-  voyage.fly_to_end()
+  for _ in 0..2 { carry_out(edit voyage, shift("D10", "D5")) }
+  for _ in 0..2 { carry_out(edit voyage, order(:jettison, "D10")) }
+  for _ in 0..2 { carry_out(edit voyage, order(:drop_water, "D11")) }
+  for _ in 0..2 { carry_out(edit voyage, order(:vent, "A4")) }
+  tear(edit voyage, "B3")
+  fly_to_end(edit voyage)
   expect why(voyage).filter(row => row.contains("You had")) == [
     "0:18 You had water dropped 2 times, from 0:18 to 0:19. +6.6°",
     "0:02 You had a crate shifted 2 times, from 0:02 to 0:08. +6.5°",
@@ -745,13 +812,13 @@ test "each kind of order has its own line" {
 
 test "repairs are the price of what burned away, and 50 for each hand who bailed out" {
   var voyage = calm()
-  voyage.burn_away("D8")
+  burn_away(edit voyage, "D8")
   expect Pay.of(voyage) == Pay { fee: 800, freight: 6 * 140, repairs: 150 + 2 * 50 }
 }
 
 test "a saved voyage whose crew, ice or causes don't agree with the rest of it is refused" {
   var voyage = in_weather(:fog, 1)
-  voyage.fly(20)
+  fly(edit voyage, 20)
   expect bytes.try_decode<Voyage>(bytes.encode(voyage)) is not none
   match each(0..6) {
     0 => voyage.crew[0].place = grid.named("B4")
@@ -767,10 +834,10 @@ test "a saved voyage whose crew, ice or causes don't agree with the rest of it i
 
 test "Tab goes to each kind of trouble in turn, from the cursor on, and then round again" {
   var voyage = calm()
-  voyage.tear("A5")
-  glaze(edit voyage, "B12", voyage.begin_icing(), 100)
-  voyage.set_alight("D10")
-  voyage.stall("E9")
+  tear(edit voyage, "A5")
+  glaze(edit voyage, "B12", begin_icing(edit voyage), 100)
+  set_alight(edit voyage, "D10")
+  stall(edit voyage, "E9")
   var player = Player.aboard(voyage)
   for place in ["D10", "E9", "A5", "B12", "D10"] {
     expect player.press("\t").contains(" {place}: ")
@@ -780,7 +847,7 @@ test "Tab goes to each kind of trouble in turn, from the cursor on, and then rou
 test "the last answer stays on a wreck's screen until any key, and two Enters cast off again" {
   refusal = "No fire is waiting to be fought."
   var voyage = calm()
-  voyage.drag_into_the_sea()
+  drag_into_the_sea(edit voyage)
   voyage.altitude = 10  // She sinks 5 m in a quarter of a second.
   var player = Player.aboard(voyage)
   player.app.desk.is_paused = false
