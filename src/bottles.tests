@@ -1,7 +1,6 @@
 // Racks, and cells that are topped up from them.
-import ./mate
 import ./screen/player {
-  answer_to, flight_screen, inquest_screen, inquest_text, no_gas, no_leak, no_room, picked_by, why,
+  answer_to, flight_screen, inquest_screen, inquest_text, no_leak, picked_by, why,
 }
 import ./shipyard { racked_starter }
 
@@ -36,16 +35,6 @@ test "a cell that was launched empty, or has burnt out, isn't torn" {
   burn_away(edit voyage, "A7")
   expect not flight_screen(voyage).contains("TORN")
   expect answer_to(edit voyage, "p") == no_leak
-}
-
-test "live leaks are patched first, unless the cursor is on the empty cell" {
-  var voyage = calm(racked_starter())
-  leak_empty(edit voyage, "A5")
-  tear(edit voyage, "A9", :lightning)
-  var pointed = copy voyage
-  expect answer_to(edit voyage, "p").contains("at A9")
-    and answer_to(edit voyage, "p").contains("at A5")
-  expect answer_to(edit pointed, "p", "A5").contains("patch the leak at A5")
 }
 
 test "a hand only goes on patching a cell that empties if there's bottled gas" {
@@ -171,8 +160,6 @@ test "a voyage that's saved at any point in a top-up carries on just as it would
   expect loaded.gas_in("B3") == (650, 800) and bytes.encode(loaded) == bytes.encode(voyage)
 }
 
-// The key
-
 test "two top-ups fill a cell that was launched part filled" {
   var voyage = with_stopped_engines(racked_starter([("B3", 3)]))
   expect voyage.altitude == 692
@@ -184,132 +171,6 @@ test "two top-ups fill a cell that was launched part filled" {
   finish_work(edit voyage)
   expect voyage.gas_in("B3") == (750, 700) and voyage.settling_height() == 925
   expect flight_screen(voyage).contains("Bottled gas 700 kg")
-}
-
-test "room and gas that earlier orders will use aren't offered again, unless they're recalled" {
-  (bottles, answers) = each(
-    (5, ["B3", "B3", no_room]),
-    (2, ["B3", "B3", no_room]),
-    (1, ["B3", no_gas, no_gas]),
-    (0, [no_gas, no_gas, no_gas]),
-  )
-
-  var voyage = calm(racked_starter([("B3", 3), ("E5", bottles)]))
-  for answer in answers { expect picked_by(edit voyage, "t", "B3") == answer }
-  voyage.recall(0)
-  expect picked_by(edit voyage, "t", "B3") == answers[0]
-}
-
-test "the cell that leaves her nearest level is topped up, counting the orders under way" {
-  var voyage = calm(racked_starter([("B3", 3), ("B12", 3)]))
-  expect voyage.pitch == 22 and picked_by(edit voyage, "t") == "B3"
-  expect Balance.of(voyage.loads_after_top_ups()).trim() == -7
-
-  // The last 100 kg for B3 ties with 200 kg for B12, so it goes to the cell that's further aft.
-  ahead = Balance.of(voyage.loads_after_top_ups())
-  expect ahead.plus(Balance.at(grid.named("B3"), Load { gas: 100 })).trim() == -22
-  expect ahead.plus(Balance.at(grid.named("B12"), Load { gas: 200 })).trim() == 22
-  expect picked_by(edit voyage, "t") == "B3"
-
-  // With room for 200 kg in each, they take turns.
-  var emptier = calm(racked_starter([("B3", 2), ("B12", 2), ("D4", 4), ("D11", 4)]))
-  expect picked_by(edit emptier, "t") == "B3"
-  var pointed = copy emptier
-  expect picked_by(edit emptier, "t") == "B12" and picked_by(edit pointed, "t", "B3") == "B3"
-}
-
-test "a cell with room for 100 kg comes before one that would leave her nearer level" {
-  (room, chosen) = each((99, "B12"), (100, "B3"))
-  var voyage = calm(racked_starter([("B12", 4)]))
-  vent = voyage.record(:vented(:ada, grid.named("B3"), room))
-  voyage.hull.change(grid.named("B3"), vent, load => load.gas -= room)
-  var pointed = copy voyage
-  expect picked_by(edit voyage, "t") == chosen and picked_by(edit pointed, "t", "B3") == "B3"
-}
-
-test "venting allows for a top-up that's under way" {
-  var voyage = calm(racked_starter([("B3", 3), ("B12", 3)]))
-  var untouched = copy voyage
-  _ = picked_by(edit voyage, "t")
-  expect answer_to(edit untouched, "v").contains("from B12")
-    and answer_to(edit voyage, "v").contains("from A4")
-}
-
-test "a cell that leaked empty can be topped up once it's patched, and the gas stays there" {
-  var voyage = calm(racked_starter())
-  tear(edit voyage, "A7")
-  fly(edit voyage, 10)
-  expect picked_by(edit voyage, "t", "A7") == no_room
-  while load(voyage, "A7").gas > 0 { voyage.advance() }
-  expect picked_by(edit voyage, "t", "A7") == no_room
-  expect answer_to(edit voyage, "p").contains("patch the leak at A7")
-  finish_work(edit voyage)
-  expect picked_by(edit voyage, "t") == "A7"
-  finish_work(edit voyage)
-  fly(edit voyage, 40)
-  expect voyage.gas_in("A7") == (200, 800)
-}
-
-test "a helium cell is never topped up, and nor is one that's alight or burnt out" {
-  var ship = racked_starter([("A7", 3), ("A9", 3), ("D4", 4), ("D11", 4)])
-  ship.fit(grid.named("A5"), :helium)
-  ship.change_fill(grid.named("A5"), -2)
-  var voyage = calm(ship)
-  for cell in ["A7", "A9"] { set_alight(edit voyage, cell) }
-  burn_away(edit voyage, "A9")
-  expect picked_by(edit voyage, "t", each("A5", "A7", "A9", "E5")) == no_room
-}
-
-test "a burning rack has no gas to draw on, whether or not a cell has room" {
-  var voyage = with_her_rack_alight(racked_starter([("B3", each(3, 5))]))
-  expect picked_by(edit voyage, "t", "B3") == no_gas
-}
-
-test "a top-up whose cell has been torn holds back no gas" {
-  var voyage = calm(racked_starter([("B3", 3), ("B12", 3), ("E5", 1)]))
-  expect picked_by(edit voyage, "t") == "B3" and picked_by(edit voyage, "t") == no_gas
-  tear(edit voyage, "B3")
-  expect picked_by(edit voyage, "t") == "B12"
-}
-
-test "what earlier orders will use is reckoned in the order that they'll end" {
-  var ship = racked_starter([("B3", 4), ("C8", 2), ("A7", 3), ("A8", 4), ("E5", 1)])
-  ship.fit(grid.named("E10"), :rack)
-  ship.change_fill(grid.named("E10"), -4)
-  var voyage = calm(ship)
-  stage(edit voyage, :top_up, ["A8"], 1)
-
-  // Cleo is on the spot, so she takes the one rack's 200 kg, and leaves Ada the other's 50.
-  expect picked_by(edit voyage, "t", "B3") == "B3" and picked_by(edit voyage, "t", "C8") == "C8"
-  expect picked_by(edit voyage, "t", "A7") == no_gas
-  finish_work(edit voyage)
-  expect load(voyage, "B3").gas == 650 and voyage.bottled_gas() == 0
-}
-
-// This goes by what the hands then do, and knows nothing of how the mate reckons.
-test "in calm air, orders that are given at once use just the room and gas that were reckoned" (
-  seed: u64,
-) {
-  var voyage = with_stopped_engines(shipyard.racked_ship(seed)), rng = random.new(seed)
-  for _ in 0..12 {
-    _ = mate.command(edit voyage, :top_up, rng.below(grid.place_count))
-    fly(edit voyage, rng.below(4))
-  }
-
-  reckoned = voyage.loads_after_top_ups()
-  finish_work(edit voyage)
-  if voyage.ending is not none or voyage.too_high_event is not none { return }
-  expect voyage.hull.loads.map(load => (load.gas, load.bottled_gas))
-    == reckoned.map(load => (load.gas, load.bottled_gas))
-}
-
-test "a top-up is refused like any order if nobody is free, or there's no way there" {
-  var voyage = calm(racked_starter([("B3", 3)]))
-  var busy = copy voyage
-  _ = answer_to(edit busy, "vvvv")
-  expect picked_by(edit busy, "t").starts_with("Nobody is free to top up the cell at B3.")
-  for ladder in ["C6", "C9"] { set_alight(edit voyage, ladder) }
-  expect picked_by(edit voyage, "t") == "No free hand has a safe route to top up the cell at B3."
 }
 
 // Fire

@@ -1,7 +1,7 @@
 // Fuel that's drained overboard.
 import ./mate { Command }
-import ./screen/player { answer_to, flight_screen, inquest_text, no_fuel, picked_by, why }
-import ./shipyard { starter_with, with_a_third_tank }
+import ./screen/player { answer_to, flight_screen, inquest_text, why }
+import ./shipyard { starter_with }
 
 fn Voyage.drains(self) -> List<Text> { story(self).filter(line => line.contains(" drain ")) }
 
@@ -98,167 +98,12 @@ test "however she's drained, what she burns is within a kilogram of what her qua
   }
 }
 
-// The key
-
-test "the cursor's tank is drained, and she rises" {
-  var voyage = calm()
-  expect answer_to(edit voyage, "x", "E7") == "Ada will drain fuel from E7, and is on the spot."
-  expect flight_screen(voyage).contains("1 Ada drain E7")
-  fly(edit voyage, ticks_per_minute)
-  screen = flight_screen(voyage)
-  expect screen.contains("0:01 You had Ada drain 150 kg of fuel from E7.")
-  expect screen.contains("Fuel 1,346 kg") and screen.contains("→ 1,261 m")
-}
-
-test "of two tanks that would leave her as level, the aft one is drained first, then the other" {
-  var voyage = calm()
-  expect answer_to(edit voyage, "x") == "Ada will drain fuel from E7, and is on the spot."
-  expect answer_to(edit voyage, "x") == "Cleo will drain fuel from E8, and is on the spot."
-  fly(edit voyage, ticks_per_minute)
-  screen = flight_screen(voyage)
-  expect screen.contains("Fuel 1,196 kg") and screen.contains("→ 1,386 m  Trim level  → level")
-}
-
-test "a tie between decks goes to the higher tank, even if it's further forward" {
-  var ship = starter_with(5, 0)
-  ship.fit(grid.named("C8"), :fuel)
-  ship.fit(grid.named("C7"), :fuel)
-  ship.change_fill(grid.named("C7"), -5)
-  var voyage = calm(ship)
-  trims = ["C8", "E7"].map(tank => {
-    voyage.hull.balance.minus(Balance.at(grid.named(tank), Load { fuel: 150 })).trim().abs()
-  })
-
-  expect trims[0] == trims[1] and picked_by(edit voyage, "x") == "C8"
-}
-
-test "the tank that best levels her is drained, unless the cursor is on another" {
-  (cursor, answer) = each(
-    ("C6", "Ada will drain fuel from E5, and is 1 min away."),
-    ("E8", "Cleo will drain fuel from E8, and is on the spot."),
-  )
-
-  var voyage = calm(with_a_third_tank(2))
-  expect flight_screen(voyage).contains("Trim 3.5° tail down")
-  expect answer_to(edit voyage, "x", cursor) == answer
-}
-
-test "fuel that an earlier order will drain isn't offered again, even at the cursor" {
-  var voyage = calm(with_a_third_tank(1))
-  expect picked_by(edit voyage, "x", "E5") == "E5"
-  expect answer_to(edit voyage, "x", "E5").starts_with("Bram will drain fuel from E7,")
-  fly(edit voyage, 3 * ticks_per_minute)
-  expect load(voyage, "E5").fuel == 0 and flight_screen(voyage).contains("Fuel 1,338 kg")
-}
-
 test "a hand who's recalled drains nothing" {
   var voyage = calm()
   expect answer_to(edit voyage, "x").starts_with("Ada will")
     and answer_to(edit voyage, "1") == "Ada is free."
   fly(edit voyage, ticks_per_minute)
   expect flight_screen(voyage).contains("Fuel 1,496 kg") and voyage.drains() == []
-}
-
-test "draining is refused like any order if nobody is free, or there's no way there" {
-  var voyage = calm()
-  for tank in ["E7", "E8", "E7", "E8"] { expect picked_by(edit voyage, "x") == tank }
-  expect picked_by(edit voyage, "x")
-    == "Nobody is free to drain fuel from E7. A hand's number recalls them."
-
-  var cut_off = calm(with_a_third_tank(2))
-  set_alight(edit cut_off, "D6")
-  expect picked_by(edit cut_off, "x", "E5")
-    == "No free hand has a safe route to drain fuel from E5."
-  expect picked_by(edit cut_off, "x") == "E7"
-}
-
-test "once all her fuel is spoken for or gone, there's none left to drain" {
-  var voyage = calm(starter_with(2, 0, crates: 5))
-  fly(edit voyage, ticks_per_minute)
-  for answer in ["E7", "E7", no_fuel] { expect picked_by(edit voyage, "x") == answer }
-  voyage.recall(1)
-  expect picked_by(edit voyage, "x") == "E7"
-  finish_work(edit voyage)
-  expect voyage.fuel() == 0 and picked_by(edit voyage, "x", "E7") == no_fuel
-}
-
-test "a tank is judged by what it would really lose" {
-  var voyage = calm(with_a_third_tank(1))
-  voyage.hull.change(grid.named("E5"), voyage.throttle_event, load => load.fuel = 10)
-
-  // Any whole measure from E5 would do more for her trim than one from E7.
-  expect voyage.hull.balance.trim() > 0 and picked_by(edit voyage, "x") == "E7"
-}
-
-test "the tank is picked for how she'll hang once any order under way is done" {
-  (key, cursor, tank) = each(
-    ("d", "D4", "E8"),
-    ("v", "B12", "E8"),
-    ("j", "D5", "E8"),
-    (">", "D5", "E8"),
-    ("g", "B11", "E8"),
-    ("<", "D10", "E7"),
-  )
-
-  var voyage = calm()
-  expect answer_to(edit voyage, key, cursor).contains(" will ")
-  expect picked_by(edit voyage, "x") == tank
-}
-
-// This goes by a sister ship that flies on until her hands are done.
-test "in any ship, no tank that could be drained would have left her nearer level" (seed: u64) {
-  var voyage = calm(shipyard.tanked_ship(seed)), rng = random.new(seed)
-  fly(edit voyage, rng.below(200))
-  stall_engines(edit voyage)
-  for _ in 0..3 {
-    what = [Command.drain, :drain, :drop_water, :vent, :jettison, :shift_aft, :go][rng.below(7)]
-    _ = mate.command(edit voyage, what, rng.below(grid.place_count))
-    fly(edit voyage, rng.below(2))
-  }
-
-  var sister = copy voyage
-  finish_work(edit sister)
-  if sister.ending is not none or sister.journal.events.any(event => event.what is :rose_too_high) {
-    return
-  }
-
-  choices = voyage.design.places_of(:fuel).filter_map(tank => {
-    var loads = copy sister.hull.loads, trial = copy voyage
-    if loads[tank].fuel == 0 { return none }
-    _ = trial.give(Order { job: :drain, place: tank }) catch _ { return none }
-    loads[tank].fuel = max(loads[tank].fuel - 150, 0)
-    (Balance.of(loads).trim().abs(), grid.deck_of(tank), grid.column_of(tank))
-  })
-
-  reply = mate.command(edit voyage, :drain, voyage.design.places_of(:cabin)[0])
-  picked = if reply is :sent(sent, _) { sent.place } else { none }
-  expect picked == choices.min().map(((_, deck, column)) => grid.place_at(column, deck))
-}
-
-test "dropping water allows for just the fuel that the orders under way will drain" {
-  (aft_fuel, tank) = each((150, "D11"), (10, "D4"))
-  var ship = with_a_third_tank(1)
-  ship.fit(grid.named("E10"), :fuel)
-  ship.change_fill(grid.named("E10"), -4)
-  var voyage = calm(ship)
-
-  // She's level, with as much in E10 as in E5. Then E8 and E5 are to be drained.
-  for name in ["E5", "E10"] {
-    voyage.hull.change(grid.named(name), voyage.throttle_event, load => load.fuel = aft_fuel)
-  }
-
-  for name in ["E8", "E5"] { expect picked_by(edit voyage, "x", name) == name }
-  expect answer_to(edit voyage, "d").contains("will drop water from {tank},")
-}
-
-test "venting, jettisoning and topping up allow for draining too" {
-  (key, unaided, aided) = each(("v", "A7", "A4"), ("j", "D5", "D10"), ("t", "B3", "B12"))
-  var ship = shipyard.racked_starter([("B3", 4), ("B12", 4)])
-  ship.fit(grid.named("E10"), :rack)
-  var voyage = calm(ship), sister = calm(ship)
-  expect answer_to(edit sister, key).contains(" {unaided},")
-  for _ in 0..3 { expect picked_by(edit voyage, "x", "E7") == "E7" }
-  expect answer_to(edit voyage, key).contains(" {aided},")
 }
 
 // Inquests

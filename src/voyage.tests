@@ -221,6 +221,16 @@ pub fn quench_fires(edit voyage: Voyage) {
   for edit damage in voyage.damage { damage.fire = none }
 }
 
+// Changing her by hand
+
+pub fn record(edit voyage: Voyage, what: Happening, cause: EventId? = none) -> EventId {
+  voyage.record(what, cause)
+}
+
+pub fn change_load(edit voyage: Voyage, place: Str, cause: EventId, update: fn(edit Load)) {
+  voyage.hull.change(grid.named(place), cause, update)
+}
+
 // Looking at her
 
 pub fn load(voyage: Voyage, place: Str) -> balance.Load { voyage.hull.loads[grid.named(place)] }
