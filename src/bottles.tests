@@ -1,7 +1,5 @@
 // Racks, and cells that are topped up from them.
-import ./screen/player {
-  answer_to, flight_screen, inquest_screen, inquest_text, no_leak, picked_by, why,
-}
+import ./screen/player { answer_to, flight_screen, inquest_text, no_leak, picked_by, why }
 import ./shipyard { racked_starter }
 
 // Cells that leaked empty
@@ -243,32 +241,6 @@ test "a burst sets the next rack alight, and the gas of both is lost to fire" {
 
 expect chance_to_catch(:rack) == chance_to_catch(:fuel)
 
-// Inquests
-
-test "a sinking's sum gives what was topped up, and the gas that was unused isn't lift lost" {
-  var voyage = calm(racked_starter([("B3", 3)]))
-  fly(edit voyage, 50 * ticks_per_minute)
-  stage(edit voyage, :top_up, ["B3"], 2)
-  stage(edit voyage, :vent, ["A7", "A8"], 10)
-  skip_to_the_sea(edit voyage)
-  text = inquest_screen(voyage, (80, 24)).join(" ")
-  expect text.contains(
-    "She cast off with 810 kg of lift to spare, shed 200 kg, topped up 300 kg, and ended with -190 kg. 700 kg of bottled gas was unused. ╭"
-  )
-  expect why(voyage) == ["0:53 You had gas vented 20 times, from 0:53 to 1:12. -1,500 kg"]
-}
-
-test "a loss is blamed in full, even if it was made good" {
-  var voyage = calm(racked_starter())
-  leak_empty(edit voyage, "A7")
-  stage(edit voyage, :patch, ["A7"], 1)
-  stage(edit voyage, :top_up, ["A7"], 4)
-  drag_into_the_sea(edit voyage)
-  skip_to_the_sea(edit voyage)
-  expect inquest_text(voyage).contains("shed 0 kg, topped up 750 kg, and ended with 1,110 kg.")
-  expect why(voyage).has("0:00 └ A gust tore the cell at A7. -750 kg")
-}
-
 test "top-ups are judged together for a broken keel, and one that moved no gas isn't counted" {
   var voyage = calm(racked_starter([("B12", 3), ("A11", 4), ("D4", 2), ("D11", 2)]))
   stage(edit voyage, :top_up, ["B12", "B12", "A11"], 1)
@@ -295,29 +267,4 @@ test "a climb is put down to a top-up, if top-ups lightened her most" {
   voyage.altitude = 2001
   fly(edit voyage, 1)
   expect chain_to(voyage, what => what is :rose_too_high)[1].contains(cause)
-}
-
-test "a ship that's lost adrift is told of her bottled gas, and a ship with no rack isn't" {
-  (ship, words) = each(
-    (racked_starter(), "of fuel left. 1,000 kg of bottled gas was unused. ╭"),
-    (racked_starter([("E5", 0)]), "of fuel left. 0 kg of bottled gas was unused. ╭"),
-    (Design.starter(), "of fuel left. ╭"),
-  )
-
-  var voyage = with_stopped_engines(ship)
-  fly_to_end(edit voyage)
-  expect inquest_text(voyage).contains(words)
-}
-
-test "an inquest says what bottled gas was lost to fire, which isn't lift lost" {
-  var voyage = with_her_rack_alight(racked_starter())
-  burn_away(edit voyage, "E5")
-  drag_into_the_sea(edit voyage)
-  skip_to_the_sea(edit voyage)
-  expect inquest_screen(voyage, (80, 24))
-    .join(" ")
-    .contains(
-      "shed 150 kg, topped up 0 kg, and ended with 1,260 kg. 1,000 kg of bottled gas was lost to fire, and 0 kg was unused."
-    )
-  expect why(voyage).all(row => not row.ends_with("kg"))
 }

@@ -27,7 +27,11 @@ test "a broken keel's inquest says what its figures mean, and a sinking's doesn'
   var voyage = vented_aft()
   skip_to_the_wreck(edit voyage)
   expect inquest_screen(voyage).has(about_the_figures)
-  expect not inquest_text(sunk_by_hail_and_vents(10)).contains("needn't add up")
+
+  var sunk = calm()
+  stage(edit sunk, :vent, ["A7", "A8"], 10)
+  skip_to_the_sea(edit sunk)
+  expect not inquest_text(sunk).contains("needn't add up")
 }
 
 test "drops that together helped her have no line" {

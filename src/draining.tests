@@ -153,16 +153,6 @@ test "if her engines had all stopped, draining is only blamed if it left her dry
   expect why(voyage).find_where(row => row.contains("drain")) == if drains == 2 { 1 } else { none }
 }
 
-test "a sinking's sum counts drained fuel as shed, and doesn't blame it" {
-  var voyage = calm()
-  stage(edit voyage, :drain, ["E7", "E8"], 1)
-  stage(edit voyage, :vent, ["A7", "A8", "C7"], 8)
-  skip_to_the_sea(edit voyage)
-  expect inquest_text(voyage)
-    .contains("1,360 kg of lift to spare, shed 300 kg, and ended with -140 kg.")
-  expect why(voyage) == ["0:03 You had gas vented 24 times, from 0:03 to 0:26. -1,800 kg"]
-}
-
 test "a broken keel judges all the draining together" {
   var voyage = calm()
   stage(edit voyage, :vent, ["B3", "A4", "C4"], 10)

@@ -5,7 +5,7 @@ import ./company { Pay }
 import ./inquest
 import ./shipyard
 import ./balance
-import ./screen/player { Player, why }
+import ./screen/player { Player, depths, why }
 
 // Voyages to start from
 
@@ -222,6 +222,14 @@ pub fn quench_fires(edit voyage: Voyage) {
 }
 
 // Changing her by hand
+
+// Moves the clock on, while nothing happens.
+pub fn skip_ticks(edit voyage: Voyage, ticks: Size) { voyage.tick += ticks }
+
+pub fn set_altitude(edit voyage: Voyage, meters: Int) { voyage.altitude = meters }
+
+// Gives her other luck from here on.
+pub fn reseed(edit voyage: Voyage, seed: u64) { voyage.rng = random.new(seed) }
 
 pub fn record(edit voyage: Voyage, what: Happening, cause: EventId? = none) -> EventId {
   voyage.record(what, cause)
@@ -573,26 +581,6 @@ test "nobody is sent for a crate if the way on to its hold is on fire" {
 
 // Inquests. These are here because only this module's tests can stage a wreck.
 
-fn Voyage.depths(self) -> List<Size> { inquest.findings(self).map(finding => finding.depth) }
-
-test "a sinking is put down to the leaks, and not to a fire that was put out or ice that melted" {
-  var voyage = calm()
-  glaze(edit voyage, "A7", begin_icing(edit voyage), 100)
-  set_alight(edit voyage, "D5")
-  _ = voyage.give(order(:fight_fire, "D5"))
-  fly(edit voyage, 60)
-  for cell in ["C7", "C8", "A7"] { tear(edit voyage, cell) }
-  fly_to_end(edit voyage)
-  expect voyage.ending == :ditched
-  expect why(voyage) == [
-    "0:15 Flew into a gale.",
-    "0:15 └ A gust tore the cell at C7. -750 kg",
-    "0:15 └ A gust tore the cell at C8. -750 kg",
-    "0:15 └ A gust tore the cell at A7. -750 kg",
-  ]
-  expect voyage.depths() == [0, 1, 1, 1]
-}
-
 test "a broken keel is put down to what tipped her that way, and not to a leak at the other end" {
   var voyage = calm()
   tear(edit voyage, "A10", :hail)
@@ -601,18 +589,10 @@ test "a broken keel is put down to what tipped her that way, and not to a leak a
   fly_to_end(edit voyage)
   expect voyage.ending == :broke_up and voyage.pitch > 0
   rows = why(voyage)
-  expect rows.size == voyage.depths().size and rows[0] == "0:00 Flew into a gale."
+  expect rows.size == depths(voyage).size and rows[0] == "0:00 Flew into a gale."
   expect rows[1].starts_with("0:00 └ A gust tore the cell at B3. +") and rows[1].ends_with("°")
   expect rows.any(row => row.contains("water dropped 2 times") and row.ends_with("°"))
   expect not rows.any(row => row.contains("A10"))
-}
-
-test "a downdraft is blamed when it's what puts a low ship in the sea" {
-  var voyage = calm()
-  drag_into_the_sea(edit voyage)
-  fly_to_end(edit voyage)
-  expect why(voyage)
-    == ["0:00 Flew into a gale.", "0:00 └ A downdraft began to drag her down by 2000 m. -2,000 m"]
 }
 
 test "drifting with fuel aboard is put down to what stopped each engine" {
@@ -624,130 +604,7 @@ test "drifting with fuel aboard is put down to what stopped each engine" {
     "0:00 └ The engine at E6 iced up and stopped. -1 engine",
     "0:00 └ The engine at E9 iced up and stopped. -1 engine",
   ]
-  expect iced.depths() == [0, 1, 2, 2]
-}
-
-test "a fire that kept the crew from a leak is part of the story" {
-  var voyage = calm()
-  for cell in ["A6", "A7", "A8", "A9"] { tear(edit voyage, cell) }
-  _ = voyage.give(order(:patch, "A7"))
-  for ladder in ["C6", "C9"] { set_alight(edit voyage, ladder) }
-  fly_to_end(edit voyage)
-  expect why(voyage).find("0:00 └ Ada was cut off, and couldn't patch the leak at A7.") is some(at)
-    and voyage.depths()[at] == 2
-}
-
-test "a fire that only kept the crew from a harmless trouble isn't part of the story" {
-  var voyage = calm()
-  drag_into_the_sea(edit voyage)
-  stall(edit voyage, "E6")
-  _ = voyage.record(:turned_back(:ada, order(:mend, "E6")))
-  fly_to_end(edit voyage)
-  expect why(voyage)
-    == ["0:00 Flew into a gale.", "0:00 └ A downdraft began to drag her down by 2000 m. -2,000 m"]
-}
-
-test "a hand who couldn't reach an engine is only in the story if that stall set her adrift" {
-  var voyage = calm()
-  stall(edit voyage, "E6")  // This one is over before she drifts.
-  stall(edit voyage, "E9")
-  for engine in ["E6", "E9"] { _ = voyage.record(:turned_back(:ada, order(:mend, engine))) }
-  stall(edit voyage, "E6")
-  fly_to_end(edit voyage)
-  expect why(voyage).filter(row => row.contains("cut off"))
-    == ["0:00 Ada was cut off, and couldn't mend the engine at E9."]
-}
-
-// The column at which each row of the panel of causes has its └, or none if it's a first cause.
-fn Voyage.indents(self) -> List<Int?> {
-  var player = Player.aboard(self, (80, 250))
-  rows = player.screen().lines().filter(row => row.starts_with("│") and row.has(':'))
-  rows.map(row => row.char_list().find('└'))
-}
-
-test "a tear after ten hours isn't drawn below the tear before it" {
-  var voyage = calm()
-  voyage.tick = 599 * ticks_per_minute
-  tear(edit voyage, "A7")
-  fly(edit voyage, 2 * ticks_per_minute)
-  for cell in ["A8", "C7"] { tear(edit voyage, cell) }
-  fly_to_end(edit voyage)
-  [none, some(first), second, third] = voyage.indents() else panic("there aren't four lines")
-  expect second == first and third == first
-}
-
-test "each step of a fire that ran the length of the ship is drawn below the last" {
-  var voyage = calm()
-  run_fire_along(edit voyage, List.filled_by(10, at => grid.named("B{3 + at}")))
-  fly(edit voyage, 1)
-  drag_into_the_sea(edit voyage)
-  skip_to_the_sea(edit voyage)
-  indents = voyage.indents().last_items(10).filter_map(indent => indent)
-  expect indents == List.filled_by(10, at => indents[0] + at)
-}
-
-test "at any hour and any depth up to 30, each line is drawn as far in as it's deep" (seed: u64) {
-  var voyage = calm(), rng = random.new(seed)
-  for _ in 0..3 {
-    voyage.tick += rng.below(7 * 60 * ticks_per_minute)
-
-    // The fire wanders about the ship, and is blamed if it ends in a gas cell.
-    var path: List<Place> = [grid.named("B7")]
-    for _ in 0..rng.below(28) {
-      onward = grid.neighbors(path[path.size - 1]).filter(next => voyage.can_catch_fire(next))
-      path.push(rng.choice(onward) else break)
-    }
-
-    run_fire_along(edit voyage, path)
-    fly(edit voyage, 1)
-    quench_fires(edit voyage)
-  }
-
-  drag_into_the_sea(edit voyage)
-  skip_to_the_sea(edit voyage)
-  indents = voyage.indents()
-  first_step = indents[1] else panic("the second line isn't indented")
-  expect indents.map(indent => if indent is some(column) { column - first_step + 1 } else { 0 })
-    == inquest.findings(voyage).map(finding => finding.depth)
-}
-
-fn sunk_by_hail_and_vents(count: Int) -> Voyage {
-  var voyage = calm()
-  for cell in ["A7", "A8"] { tear(edit voyage, cell, :hail) }
-  for turn in 0..count {
-    voyage.altitude = 1500  // This keeps her aloft until the last order.
-    carry_out(edit voyage, order(:vent, ["A6", "A9", "A5", "A10"][turn % 4]))
-  }
-
-  fly_to_end(edit voyage)
-  voyage
-}
-
-test "many vents are one cause, which is ranked by their total" {
-  hail: List<Text> = [
-    "0:00 Flew into hail.",
-    "0:00 └ Hail tore the cell at A7. -750 kg",
-    "0:00 └ Hail tore the cell at A8. -750 kg",
-  ]
-
-  expect why(sunk_by_hail_and_vents(30))
-    == ["0:03 You had gas vented 30 times, from 0:03 to 1:30. -2,250 kg"] + hail
-  expect why(sunk_by_hail_and_vents(10))
-    == hail + ["0:03 You had gas vented 10 times, from 0:03 to 0:30. -750 kg"]
-}
-
-test "a lone vent has its own line" {
-  var voyage = calm()
-  for cell in ["A6", "A7", "A8", "A9"] { tear(edit voyage, cell) }
-  carry_out(edit voyage, order(:vent, "A5"))
-  fly_to_end(edit voyage)
-  expect why(voyage).last() == "0:04 You had Ada vent 75 kg of lift from A5. -75 kg"
-}
-
-test "the whole log still lists every vent" {
-  count = each(10, 30)
-  var player = Player.aboard(sunk_by_hail_and_vents(count), (80, 60))
-  expect player.press("l").count("vent 75 kg of lift") == count
+  expect depths(iced) == [0, 1, 2, 2]
 }
 
 test "drops of water that helped to snap her keel are one cause" {
@@ -764,59 +621,6 @@ test "drops of water that helped to snap her keel are one cause" {
     "2:40 └ A gust tore the cell at A6. +9.4°",
     "2:42 You had water dropped 5 times, from 2:42 to 2:46. +20.5°",
     "0:00 The engines were set to cruise. +5.1°",
-  ]
-}
-
-fn after_dropping_all_her_water(seed: u64) -> Voyage {
-  var voyage = calm()
-  voyage.rng = random.new(seed)
-  for _ in 0..5 {
-    for tank in ["D4", "D11"] { carry_out(edit voyage, order(:drop_water, tank)) }
-  }
-
-  fly_to_end(edit voyage)
-  voyage
-}
-
-test "a climb that sank her is still traced back to the dropping of water" {
-  voyage = after_dropping_all_her_water(0)
-  expect voyage.ending == :ditched
-  expect why(voyage).first_items(3) == [
-    "0:02 You had Ada drop 200 kg of water from D4.",
-    "0:45 └ She rose past 2,000 m, where the gas swells.",
-    "1:03 └ Swelling gas tore the cell at A11. -750 kg",
-  ]
-}
-
-test "what any of the orders led to is below their one line" {
-  expect why(after_dropping_all_her_water(1)).first_items(3) == [
-    "0:02 You had water dropped 10 times, from 0:02 to 0:12. +1.6°",
-    "0:45 └ She rose past 2,000 m, where the gas swells.",
-    "0:53 └ Swelling gas tore the cell at C10. +9.6°",
-  ]
-
-  // Here the drop that's blamed for the climb was from the end that went down.
-  expect why(after_dropping_all_her_water(2)).first_items(2) == [
-    "0:02 You had water dropped 10 times, from 0:02 to 0:12. +1.9°",
-    "0:45 └ She rose past 2,000 m, where the gas swells.",
-  ]
-}
-
-test "each kind of order has its own line" {
-  var ship = Design.starter()
-  ship.change_fill(grid.named("D10"), 1)
-  var voyage = calm(ship)
-  for _ in 0..2 { carry_out(edit voyage, shift("D10", "D5")) }
-  for _ in 0..2 { carry_out(edit voyage, order(:jettison, "D10")) }
-  for _ in 0..2 { carry_out(edit voyage, order(:drop_water, "D11")) }
-  for _ in 0..2 { carry_out(edit voyage, order(:vent, "A4")) }
-  tear(edit voyage, "B3")
-  fly_to_end(edit voyage)
-  expect why(voyage).filter(row => row.contains("You had")) == [
-    "0:18 You had water dropped 2 times, from 0:18 to 0:19. +6.6°",
-    "0:02 You had a crate shifted 2 times, from 0:02 to 0:08. +6.5°",
-    "0:15 You had a crate thrown overboard 2 times, from 0:15 to 0:17. +3.8°",
-    "0:23 You had gas vented 2 times, from 0:23 to 0:24. +2.4°",
   ]
 }
 

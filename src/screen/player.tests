@@ -2,6 +2,7 @@
 import extra/term_ui as ui
 import /src/company { Company }
 import /src/grid
+import /src/inquest
 import /src/shelf { Shelf }
 import /src/voyage { Voyage }
 import ./app { App }
@@ -98,4 +99,9 @@ pub fn inquest_text(voyage: Voyage) -> Text { inquest_screen(voyage).join(" ") }
 // The rows of the panel of causes, each of which begins with a time.
 pub fn why(voyage: Voyage) -> List<Text> {
   inquest_screen(voyage).filter(row => row.find(':') == 1)
+}
+
+// How deep each of those rows is in its tree, which `why` leaves out.
+pub fn depths(voyage: Voyage) -> List<Size> {
+  inquest.findings(voyage).map(finding => finding.depth)
 }
