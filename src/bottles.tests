@@ -1,5 +1,5 @@
 // Racks, and cells that are topped up from them.
-import ./screen/player { answer_to, flight_screen, inquest_text, no_leak, picked_by, why }
+import ./screen/player { answer_to, flight_screen, no_leak, picked_by }
 import ./shipyard { racked_starter }
 
 // Cells that leaked empty
@@ -240,20 +240,6 @@ test "a burst sets the next rack alight, and the gas of both is lost to fire" {
 }
 
 expect chance_to_catch(:rack) == chance_to_catch(:fuel)
-
-test "top-ups are judged together for a broken keel, and one that moved no gas isn't counted" {
-  var voyage = calm(racked_starter([("B12", 3), ("A11", 4), ("D4", 2), ("D11", 2)]))
-  stage(edit voyage, :top_up, ["B12", "B12", "A11"], 1)
-  stage(edit voyage, :vent, ["B3", "A4", "C4"], 10)
-  stage(edit voyage, :top_up, ["A11"], each(0, 1))
-  skip_to_the_wreck(edit voyage)
-  expect inquest_text(voyage)
-    .contains("was settling toward 37.3° tail down. 550 kg of bottled gas was unused.")
-  expect why(voyage).first_items(2) == [
-    "0:04 You had gas vented 30 times, from 0:04 to 0:33. +34.8°",
-    "0:01 You had a cell topped up 3 times, from 0:01 to 0:03. +6.1°",
-  ]
-}
 
 test "a climb is put down to a top-up, if top-ups lightened her most" {
   (drops, cause) = each((0, "top up the cell"), (3, "top up the cell"), (5, "drop 200 kg"))

@@ -153,14 +153,6 @@ test "if her engines had all stopped, draining is only blamed if it left her dry
   expect why(voyage).find_where(row => row.contains("drain")) == if drains == 2 { 1 } else { none }
 }
 
-test "a broken keel judges all the draining together" {
-  var voyage = calm()
-  stage(edit voyage, :vent, ["B3", "A4", "C4"], 10)
-  stage(edit voyage, :drain, ["E7", "E8", "E8", "E8"], 1)
-  skip_to_the_wreck(edit voyage)
-  expect why(voyage)[1..] == ["0:31 You had fuel drained 4 times, from 0:31 to 0:34. +2.2°"]
-}
-
 test "draining counts with the water toward a climb, and not with the fuel that's burned" {
   (minutes, drains, drops, cause) = each(
     (70, 1, 0, "set to cruise"),

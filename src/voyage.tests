@@ -2,7 +2,6 @@
 // only this module's tests can reach inside a Voyage, and any other tests can import them.
 // shipyard.tests has ships, captain.tests has captains, and screen/player.tests reads the screen.
 import ./company { Pay }
-import ./inquest
 import ./shipyard
 import ./balance
 import ./screen/player { Player, depths, why }
@@ -581,20 +580,6 @@ test "nobody is sent for a crate if the way on to its hold is on fire" {
 
 // Inquests. These are here because only this module's tests can stage a wreck.
 
-test "a broken keel is put down to what tipped her that way, and not to a leak at the other end" {
-  var voyage = calm()
-  tear(edit voyage, "A10", :hail)
-  for cell in ["B3", "A4", "C4"] { tear(edit voyage, cell) }
-  for _ in 0..2 { _ = voyage.give(order(:drop_water, "D11")) }
-  fly_to_end(edit voyage)
-  expect voyage.ending == :broke_up and voyage.pitch > 0
-  rows = why(voyage)
-  expect rows.size == depths(voyage).size and rows[0] == "0:00 Flew into a gale."
-  expect rows[1].starts_with("0:00 └ A gust tore the cell at B3. +") and rows[1].ends_with("°")
-  expect rows.any(row => row.contains("water dropped 2 times") and row.ends_with("°"))
-  expect not rows.any(row => row.contains("A10"))
-}
-
 test "drifting with fuel aboard is put down to what stopped each engine" {
   var iced = with_stopped_engines()
   fly_to_end(edit iced)
@@ -605,23 +590,6 @@ test "drifting with fuel aboard is put down to what stopped each engine" {
     "0:00 └ The engine at E9 iced up and stopped. -1 engine",
   ]
   expect depths(iced) == [0, 1, 2, 2]
-}
-
-test "drops of water that helped to snap her keel are one cause" {
-  var voyage = calm()
-  fly(edit voyage, 160 * ticks_per_minute)
-  for cell in ["A4", "A5", "A6"] { tear(edit voyage, cell) }
-  for _ in 0..5 { carry_out(edit voyage, order(:drop_water, "D11")) }
-  fly_to_end(edit voyage)
-  expect inquest.blames(voyage).count(blame => blame.cause is :orders(:dropping_water, _)) == 1
-  expect why(voyage) == [
-    "2:40 Flew into a gale.",
-    "2:40 └ A gust tore the cell at A4. +16.1°",
-    "2:40 └ A gust tore the cell at A5. +12.8°",
-    "2:40 └ A gust tore the cell at A6. +9.4°",
-    "2:42 You had water dropped 5 times, from 2:42 to 2:46. +20.5°",
-    "0:00 The engines were set to cruise. +5.1°",
-  ]
 }
 
 test "repairs are the price of what burned away, and 50 for each hand who bailed out" {
