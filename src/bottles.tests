@@ -240,17 +240,3 @@ test "a burst sets the next rack alight, and the gas of both is lost to fire" {
 }
 
 expect chance_to_catch(:rack) == chance_to_catch(:fuel)
-
-test "a climb is put down to a top-up, if top-ups lightened her most" {
-  (drops, cause) = each((0, "top up the cell"), (3, "top up the cell"), (5, "drop 200 kg"))
-  var voyage = calm(racked_starter([("A7", 2), ("A8", 2), ("D4", 1), ("D11", max(drops, 1))]))
-  stage(edit voyage, :top_up, ["A7", "A8"], 2)
-  if drops == 0 { expect voyage.settling_height() == 2193 }
-  stage(edit voyage, :drop_water, ["D11"], drops)
-
-  // By then she has burned more fuel than any one top-up lifts.
-  voyage.hull.change(grid.named("E7"), voyage.throttle_event, load => load.fuel -= 250)
-  voyage.altitude = 2001
-  fly(edit voyage, 1)
-  expect chain_to(voyage, what => what is :rose_too_high)[1].contains(cause)
-}

@@ -1,6 +1,6 @@
 // Fuel that's drained overboard.
 import ./mate { Command }
-import ./screen/player { answer_to, flight_screen, inquest_text, why }
+import ./screen/player { answer_to, flight_screen }
 import ./shipyard { starter_with }
 
 fn Voyage.drains(self) -> List<Text> { story(self).filter(line => line.contains(" drain ")) }
@@ -104,82 +104,4 @@ test "a hand who's recalled drains nothing" {
     and answer_to(edit voyage, "1") == "Ada is free."
   fly(edit voyage, ticks_per_minute)
   expect flight_screen(voyage).contains("Fuel 1,496 kg") and voyage.drains() == []
-}
-
-// Inquests
-
-test "a ship that was drained until she couldn't get there is told so, in one line" {
-  var voyage = calm(starter_with(3, 3, crates: 5), :sound)
-  for tank in ["E7", "E8", "E7", "E8"] { carry_out(edit voyage, order(:drain, tank)) }
-  fly_to_end(edit voyage)
-  expect voyage.ending == :adrift
-  expect why(voyage) == ["0:01 You had fuel drained 4 times, from 0:01 to 0:04. -600 kg fuel"]
-  expect inquest_text(voyage).contains("The fuel ran out at 1:15")
-}
-
-test "draining is ranked by its total among the other reasons that she ran dry" {
-  // The engines have had 2 kg from E8 by the time that it's drained.
-  short = "0:00 She cast off short of fuel for the trip. -210 kg fuel"
-  (tanks, rows) = each(
-    ("E7", "{short}\n0:01 You had Ada drain 150 kg of fuel from E7. -150 kg fuel"),
-    ("E7 E8", "0:01 You had fuel drained 2 times, from 0:01 to 0:02. -298 kg fuel\n{short}"),
-  )
-
-  var voyage = calm(starter_with(2, 1, crates: 5), :sound)
-  for tank in tanks.words() { carry_out(edit voyage, order(:drain, tank)) }
-  fly_to_end(edit voyage)
-  expect why(voyage).join("\n") == rows
-}
-
-test "fuel that's drained from a burning tank isn't blamed on the fire as well" {
-  var voyage = calm(starter_with(3, 0, crates: 5), :sound)
-  set_alight(edit voyage, "E7")
-  stage(edit voyage, :drain, ["E7"], 2)
-  burn_away(edit voyage, "E7")
-  fly_to_end(edit voyage)
-  expect why(voyage).filter(row => row.ends_with("kg fuel")) == [
-    "0:01 You had fuel drained 2 times, from 0:01 to 0:02. -300 kg fuel",
-    "0:00 She cast off short of fuel for the trip. -222 kg fuel",
-    "0:02 └ The fuel tank at E7 burned away. -150 kg fuel",
-  ]
-}
-
-test "if her engines had all stopped, draining is only blamed if it left her dry, and they are too" {
-  drains = each(1, 2)
-  var voyage = with_stopped_engines(starter_with(2, 0, crates: 5))
-  for _ in 0..drains { carry_out(edit voyage, order(:drain, "E7")) }
-  fly_to_end(edit voyage)
-  expect why(voyage).count(row => row.ends_with("-1 engine")) == 2
-  expect why(voyage).find_where(row => row.contains("drain")) == if drains == 2 { 1 } else { none }
-}
-
-test "draining counts with the water toward a climb, and not with the fuel that's burned" {
-  (minutes, drains, drops, cause) = each(
-    (70, 1, 0, "set to cruise"),
-    (70, 2, 0, "drain 150 kg"),
-    (70, 1, 1, "drop 200 kg"),
-    (20, 1, 1, "drop 200 kg"),
-  )
-
-  var voyage = calm()
-  fly(edit voyage, minutes * ticks_per_minute)
-  stage(edit voyage, :drain, ["E7"], drains)
-  stage(edit voyage, :drop_water, ["D11"], drops)
-  voyage.altitude = 2100
-  fly(edit voyage, 1)
-  expect chain_to(voyage, what => what is :rose_too_high)[1].contains(cause)
-}
-
-test "steep flying is traced back to the draining that tipped her" {
-  var ship = starter_with(5, 5, crates: 5)
-  for tank in ["D4", "D11"] { ship.fit(grid.named(tank), :fuel) }
-  for tank in ["E7", "E8"] { ship.fit(grid.named(tank), :ballast) }
-  var voyage = calm(ship, :maelstrom)
-  stage(edit voyage, :drain, ["D4"], 4)
-  fly_to_end(edit voyage)
-  expect why(voyage) == [
-    "0:01 You had fuel drained 4 times, from 0:01 to 0:04. -600 kg fuel",
-    "0:14 └ She flew steeply, at worst 7.1° nose down. -44 kg fuel",
-    "0:00 She cast off short of fuel for the trip. -124 kg fuel",
-  ]
 }

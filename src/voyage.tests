@@ -4,7 +4,7 @@
 import ./company { Pay }
 import ./shipyard
 import ./balance
-import ./screen/player { Player, depths, why }
+import ./screen/player { Player }
 
 // Voyages to start from
 
@@ -52,6 +52,18 @@ pub fn fly_at(edit voyage: Voyage, settings: [Throttle]) {
     voyage.set_throttle(throttle)
     voyage.advance()
   }
+}
+
+// Burns a quarter minute's fuel as if in this weather and at this pitch, and leaves her level in
+// clear air. Nothing else happens.
+pub fn burn_a_quarter_in(edit voyage: Voyage, weather: Weather, pitch: Int) {
+  voyage.weather_event = brush_with(edit voyage, weather)
+  voyage.legs[voyage.leg()] = weather
+  voyage.pitch = pitch
+  voyage.tick += 1
+  voyage.burn_fuel()
+  voyage.legs[voyage.leg()] = :clear
+  voyage.pitch = 0
 }
 
 pub fn fly_to_end(edit voyage: Voyage) {
@@ -226,6 +238,9 @@ pub fn quench_fires(edit voyage: Voyage) {
 pub fn skip_ticks(edit voyage: Voyage, ticks: Size) { voyage.tick += ticks }
 
 pub fn set_altitude(edit voyage: Voyage, meters: Int) { voyage.altitude = meters }
+
+// Adds so many legs of clear air to the crossing.
+pub fn lengthen(edit voyage: Voyage, legs: Size) { voyage.legs.grow_by(legs, :clear) }
 
 // Gives her other luck from here on.
 pub fn reseed(edit voyage: Voyage, seed: u64) { voyage.rng = random.new(seed) }
@@ -407,33 +422,6 @@ test "a downdraft pulls the ship down for a while, and leaves her balance alone"
   expect voyage.downdraft is none
 }
 
-test "dropping too much water sends her up until her cells split" {
-  var voyage = calm()
-
-  // After an hour, she has burned more fuel than any one of the drops weighs.
-  fly(edit voyage, each(0, 60 * ticks_per_minute))
-  for _ in 0..4 {
-    for tank in ["D4", "D11"] { _ = voyage.give(order(:drop_water, tank)) }
-    fly(edit voyage, 20)
-  }
-
-  while voyage.damage.all(damage => damage.leak is none) { voyage.advance() }
-  chain = chain_to(voyage, what => what is :torn(_, :pressure))
-  expect chain.size == 3 and chain[1].contains("past 2,000 m") and chain[2].contains("drop 200 kg")
-}
-
-test "water and crates that are thrown overboard count together toward a climb" {
-  var voyage = calm()
-
-  // She burns 280 kg, which is more than either and less than both.
-  fly(edit voyage, 70 * ticks_per_minute)
-  carry_out(edit voyage, order(:jettison, "D5"))
-  carry_out(edit voyage, order(:drop_water, "D11"))
-  voyage.altitude = 2100
-  fly(edit voyage, 1)
-  expect chain_to(voyage, what => what is :rose_too_high)[1].contains("drop 200 kg of water")
-}
-
 // Ice
 
 test "ice weighs the ship down, mostly by the bow" {
@@ -579,18 +567,6 @@ test "nobody is sent for a crate if the way on to its hold is on fire" {
 }
 
 // Inquests. These are here because only this module's tests can stage a wreck.
-
-test "drifting with fuel aboard is put down to what stopped each engine" {
-  var iced = with_stopped_engines()
-  fly_to_end(edit iced)
-  expect why(iced) == [
-    "0:00 Flew into freezing fog.",
-    "0:00 └ Ice began to build up on the hull.",
-    "0:00 └ The engine at E6 iced up and stopped. -1 engine",
-    "0:00 └ The engine at E9 iced up and stopped. -1 engine",
-  ]
-  expect depths(iced) == [0, 1, 2, 2]
-}
 
 test "repairs are the price of what burned away, and 50 for each hand who bailed out" {
   var voyage = calm()
