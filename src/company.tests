@@ -1,5 +1,6 @@
 import ./captain
 import ./grid
+import ./voyage { burn_away, calm }
 
 fn Company.fly(edit self, is_crewed: Bool, seed: u64 = 1) {
   @launch(seed)
@@ -55,4 +56,10 @@ test "burnt parts and rescues come out of the freight" {
   expect flown.damage.count(damage => damage.burnt_out is not none) > 3
   pay = Pay.of(flown)
   expect pay.repairs == pay.freight and pay.total() == 300
+}
+
+test "repairs are the price of what burned away, and 50 for each hand who bailed out" {
+  var voyage = calm()
+  burn_away(edit voyage, "D8")
+  expect Pay.of(voyage) == Pay { fee: 800, freight: 6 * 140, repairs: 150 + 2 * 50 }
 }
