@@ -175,7 +175,7 @@ test "two top-ups fill a cell that was launched part filled" {
 
 fn with_her_rack_alight(take ship: Design, seed: u64 = 1) -> Voyage {
   var voyage = with_stopped_engines(ship)
-  voyage.rng = random.new(seed)
+  reseed(edit voyage, seed)
   set_alight(edit voyage, "E5")
   voyage
 }

@@ -26,7 +26,7 @@ test "water and crates that are thrown overboard count together toward a climb" 
   fly(edit voyage, 70 * ticks_per_minute)
   carry_out(edit voyage, order(:jettison, "D5"))
   carry_out(edit voyage, order(:drop_water, "D11"))
-  voyage.altitude = 2100
+  set_altitude(edit voyage, 2100)
   fly(edit voyage, 1)
   expect chain_to(voyage, what => what is :rose_too_high)[1].contains("drop 200 kg of water")
 }
@@ -43,7 +43,7 @@ test "draining counts with the water toward a climb, and not with the fuel that'
   fly(edit voyage, minutes * ticks_per_minute)
   stage(edit voyage, :drain, ["E7"], drains)
   stage(edit voyage, :drop_water, ["D11"], drops)
-  voyage.altitude = 2100
+  set_altitude(edit voyage, 2100)
   fly(edit voyage, 1)
   expect chain_to(voyage, what => what is :rose_too_high)[1].contains(cause)
 }
@@ -56,8 +56,8 @@ test "a climb is put down to a top-up, if top-ups lightened her most" {
   stage(edit voyage, :drop_water, ["D11"], drops)
 
   // By then she has burned more fuel than any one top-up lifts.
-  voyage.hull.change(grid.named("E7"), voyage.throttle_event, load => load.fuel -= 250)
-  voyage.altitude = 2001
+  change_load(edit voyage, "E7", voyage.throttle_event, load => load.fuel -= 250)
+  set_altitude(edit voyage, 2001)
   fly(edit voyage, 1)
   expect chain_to(voyage, what => what is :rose_too_high)[1].contains(cause)
 }

@@ -74,7 +74,7 @@ fn is_done_in_time(take voyage: Voyage, tried: Order) -> Bool? {
 
 // The fastest leak or the oldest fire that nobody is seeing to, out of those that can be saved if
 // any can.
-fn most_pressing(voyage: Voyage, job: crew.Job) -> Place? {
+fn most_pressing(voyage: Voyage, job: Job) -> Place? {
   choices = voyage.design.places().filter_map(place => {
     (damage, tried) = (voyage.damage[place], Order { job, place })
     urgency = try if job is :patch { damage.leak?.rate } else { damage.fire?.age }
@@ -250,7 +250,7 @@ test "once all her fuel is spoken for or gone, there's none left to drain" {
 
 test "a tank is judged by what it would really lose" {
   var voyage = calm(with_a_third_tank(1))
-  voyage.hull.change(grid.named("E5"), voyage.throttle_event, load => load.fuel = 10)
+  change_load(edit voyage, "E5", voyage.throttle_event, load => load.fuel = 10)
 
   // Any whole measure from E5 would do more for her trim than one from E7.
   expect voyage.hull.balance.trim() > 0 and picked_by(edit voyage, "x") == "E7"
@@ -344,7 +344,7 @@ test "dropping water allows for just the fuel that the orders under way will dra
 
   // She's level, with as much in E10 as in E5. Then E8 and E5 are to be drained.
   for name in ["E5", "E10"] {
-    voyage.hull.change(grid.named(name), voyage.throttle_event, load => load.fuel = aft_fuel)
+    change_load(edit voyage, name, voyage.throttle_event, load => load.fuel = aft_fuel)
   }
 
   for name in ["E8", "E5"] { expect picked_by(edit voyage, "x", name) == name }

@@ -288,7 +288,7 @@ test "shifts and top-ups are blamed for just what's still aboard" (seed: u64) {
   }
 
   var voyage = calm(ship), purser = Purser.of(voyage)
-  voyage.altitude = 1000  // With her extra holds, she may have been too heavy to rise.
+  set_altitude(edit voyage, 1000)  // With her extra holds, she may have been too heavy to rise.
   for step in 1..=40 {
     before = voyage
     match rng.below(8) {

@@ -2,7 +2,6 @@
 // only this module's tests can reach inside a Voyage, and any other tests can import them.
 // shipyard.tests has ships, captain.tests has captains, and screen/player.tests reads the screen.
 import ./shipyard
-import ./balance
 
 // Voyages to start from
 
@@ -20,6 +19,7 @@ pub fn with_stopped_engines(take ship: Design = Design.starter()) -> Voyage {
   voyage
 }
 
+// The starter ship, with this much ice in each of these places.
 pub fn iced(patches: [(Str, Size)]) -> Voyage {
   var voyage = calm()
   icing = begin_icing(edit voyage)
@@ -34,6 +34,7 @@ pub fn in_weather(weather: Weather, seed: u64, take ship: Design = Design.starte
   voyage
 }
 
+// She's saved, and opened again.
 pub fn reopened(voyage: Voyage) -> Voyage {
   bytes.try_decode<Voyage>(bytes.encode(voyage)) else panic("it was refused")
 }
@@ -90,7 +91,7 @@ pub fn skip_to_the_sea(edit voyage: Voyage) {
 
 // Giving orders
 
-pub fn order(job: crew.Job, place: Str) -> Order { Order { job, place: grid.named(place) } }
+pub fn order(job: Job, place: Str) -> Order { Order { job, place: grid.named(place) } }
 
 pub fn shift(from: Str, to: Str) -> Order {
   Order { ..order(:fetch_crate, from), destination: grid.named(to) }
@@ -103,7 +104,7 @@ pub fn carry_out(edit voyage: Voyage, order: Order) {
 }
 
 // Does this job so many times at each place, a minute apart. Nobody walks, and no fuel is burned.
-pub fn stage(edit voyage: Voyage, job: crew.Job, places: [Str], times: Int) {
+pub fn stage(edit voyage: Voyage, job: Job, places: [Str], times: Int) {
   for place in places {
     for _ in 0..times {
       voyage.tick += ticks_per_minute
@@ -204,6 +205,7 @@ pub fn overheat(edit voyage: Voyage, engine: Str) {
   voyage.ignite(grid.named(engine), :overheating, voyage.throttle_event)
 }
 
+// A fire here that has already burned for so many ticks.
 pub fn burning_for(edit voyage: Voyage, name: Str, ticks: Size) {
   set_alight(edit voyage, name)
   if edit voyage.damage[grid.named(name)].fire is some(fire) { fire.age = ticks }
@@ -253,7 +255,7 @@ pub fn change_load(edit voyage: Voyage, place: Str, cause: EventId, update: fn(e
 
 // Looking at her
 
-pub fn load(voyage: Voyage, place: Str) -> balance.Load { voyage.hull.loads[grid.named(place)] }
+pub fn load(voyage: Voyage, place: Str) -> Load { voyage.hull.loads[grid.named(place)] }
 
 pub fn ice(voyage: Voyage) -> Int { voyage.hull.total(load => load.ice) }
 
