@@ -293,7 +293,7 @@ fn expect_orders_judged_together(voyage: Voyage) {
       if not orders.has(:event(id)) { spared = spared.plus(account) }
     }
 
-    // The purser in causes.tests checks these two. If nothing of theirs was lost, they're as above.
+    // The purser in remains.tests checks these two. If they lost nothing, they're as above.
     if kind == "shifting crates" and has_lost_crates(voyage) {
       spared = Balance.of(voyage.loads_without_shifts())
     }
