@@ -92,6 +92,7 @@ These are the ones that neither SPEC.md nor README.md gives.
   keel broke, it counts those that are blamed, even if only for what they led to, such as a climb.
 - A figure of more than 90.0° has no plus sign. A trim reads "over 90°" on every screen, but she
   flies by its true size, and causes are ranked by theirs.
+- A first cause is ranked by all the harm that's indented below it, along with its own.
 - A chain of causes is indented for its first 30 steps, and no further, so that its words still fit.
 - The sinking of a ship with racks gives what was topped up, even if that's nothing. Losses are
   blamed in full, even if they were made good. Unused bottled gas includes any in a rack that's

@@ -79,7 +79,7 @@ each one goes.
   true reason. Nobody is walked into a fire.
 - No water, fuel or bottled gas comes aboard in flight, and a cell gains no more gas than its
   top-ups gave it.
-- Every wreck shows a cause, and a sinking's figures add up.
+- Every wreck of a ship that this release launched shows a cause, and a sinking's figures add up.
 - A landing pays at least its fee, and only once.
 
 The weather, how fire spreads, the crew's timing, which place needs an order most, saving and
