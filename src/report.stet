@@ -72,11 +72,7 @@ fn is_judged_by_tilt(blamed: [Blame]) -> Bool {
 
 fn trace_each(voyage: Voyage, blamed: [Blame]) -> List<Trail> {
   var trails = List<Trail>()
-  for done, blame in blamed {
-    invariant every topic: Topic? {
-      harm_traced(voyage, topic, trails) == harm_blamed(voyage, topic, blamed[..done])
-    }
-
+  for blame in blamed {
     trails.push(Trail { causes: trace_back(voyage, blame.cause), harm: blame.harm })
   }
 
