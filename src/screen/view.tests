@@ -5,6 +5,7 @@ import ./player { Player }
 
 // The seed is her weather, and `delay` is how many seconds the player takes to pause.
 test "the first crossing in README.md runs as shown, in any weather" (seed: u64) {
+  set_time_limit(120s)
   delay = each(0, 1, 5)
   var player = Player.new()
   expect player.screen().contains("Floats at 1,133 m  Trim level  Airspeed 64 km/h")
